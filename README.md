@@ -1,0 +1,4 @@
+# whomay
+
+Picks the people who may take a step of a case, under same-person, different-person and
+different-team rules.

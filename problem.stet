@@ -1,0 +1,21 @@
+part of whomay
+
+// Why a workflow, or a question about one, was refused.
+pub type Problem =
+  | duplicate_step(Text)
+  | duplicate_team(Text)
+  | unknown_step(Text)
+  | repeated_step(rule: Text, step: Text)
+  | no_team(rule: Text, person: Text)
+
+Problem is Shown {
+  fn text(self) -> Text {
+    match self {
+      :duplicate_step(step) => "two steps are named '{step}'"
+      :duplicate_team(team) => "two teams are named '{team}'"
+      :unknown_step(step) => "no step is named '{step}'"
+      :repeated_step(rule, step) => "the rule '{rule}' names the step '{step}' twice"
+      :no_team(rule, person) => "the rule '{rule}' compares teams, but '{person}' isn't on any"
+    }
+  }
+}

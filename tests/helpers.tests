@@ -1,0 +1,20 @@
+// Short ways to write a workflow. Lists of names are separated by spaces.
+import whomay { Rule, Step, Team }
+
+pub fn names(text: Str) -> List<Text> { text.words().map(word => "{word}") }
+
+pub fn step(name: Str, candidates: Str) -> Step { Step { name, candidates: names(candidates) } }
+
+pub fn team(name: Str, members: Str) -> Team { Team { name, members: names(members) } }
+
+pub fn same(steps: Str) -> Rule {
+  Rule { name: "same: {steps}", kind: :same_person, steps: names(steps) }
+}
+
+pub fn different(steps: Str) -> Rule {
+  Rule { name: "different: {steps}", kind: :different_person, steps: names(steps) }
+}
+
+pub fn apart(steps: Str) -> Rule {
+  Rule { name: "apart: {steps}", kind: :different_team, steps: names(steps) }
+}

@@ -1,0 +1,45 @@
+import whomay { Problem, Step, Workflow }
+import ./helpers { apart, different, same, step, team }
+
+fn two_steps() -> List<Step> { [step("draft", "ann bo"), step("review", "bo cy")] }
+
+test "a workflow keeps what it was given" {
+  workflow = Workflow.new(two_steps(), [team("red", "ann ann")], [different("draft review")])
+  expect workflow.steps == two_steps()
+  expect workflow.teams == [team("red", "ann ann")]
+  expect workflow.rules == [different("draft review")]
+}
+
+test "two steps or two teams can't have the same name" {
+  expect Workflow.new([step("a", "ann"), step("a", "bo")], [], []) fails :duplicate_step("a")
+  expect Workflow.new([], [team("red", "ann"), team("red", "bo")], []) fails :duplicate_team("red")
+}
+
+test "a slip in a rule's steps is refused, since the rule would then protect nothing" {
+  expect Workflow.new(two_steps(), [], [different("draft reveiw")]) fails :unknown_step("reveiw")
+  expect Workflow.new(two_steps(), [], [different("draft draft")]) fails :repeated_step(
+    "different: draft draft",
+    "draft",
+  )
+}
+
+test "a rule may have one step or none, as a generated one can" {
+  expect Workflow.new(two_steps(), [], [different("draft"), same("")]).rules.size == 2
+}
+
+test "a candidate needs a team only where a rule compares teams" {
+  teams = [team("red", "ann bo"), team("blue", "Cy")]
+  expect Workflow.new(two_steps(), teams, [apart("draft review")]) fails :no_team(
+    "apart: draft review",
+    "cy",
+  )
+  _ = Workflow.new(two_steps() + [step("file", "ann")], teams, [apart("draft file")])
+}
+
+test "a problem names what's wrong" {
+  expect "{Problem.duplicate_step("a")}" == "two steps are named 'a'"
+  expect "{Problem.duplicate_team("red")}" == "two teams are named 'red'"
+  expect "{Problem.unknown_step("a")}" == "no step is named 'a'"
+  expect "{Problem.repeated_step("r", "a")}" == "the rule 'r' names the step 'a' twice"
+  expect "{Problem.no_team("r", "cy")}" == "the rule 'r' compares teams, but 'cy' isn't on any"
+}

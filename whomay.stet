@@ -1,0 +1,6 @@
+// Picks the people who may take a step of a case, under same-person, different-person and
+// different-team rules.
+
+pub module
+
+part problem, workflow

@@ -1,0 +1,140 @@
+// What the user supplies: the steps, the teams and the rules.
+
+part of whomay
+
+// A step, and the people who are qualified to take it.
+pub data Step { name: Text, candidates: List<Text> }
+
+// A person may be on several teams.
+pub data Team { name: Text, members: List<Text> }
+
+// `different_team` asks for two people who have no team in common.
+pub type Kind = same_person | different_person | different_team
+
+// A rule holds between every two of its steps. Its name is only for showing to people.
+pub data Rule { name: Text, kind: Kind, steps: List<Text> }
+
+// One kind of case. It doesn't record who has done what, so it can serve any number of cases.
+pub type Workflow {
+  pub readonly steps: List<Step>,
+  pub readonly teams: List<Team>,
+  pub readonly rules: List<Rule>,
+  qualified: Map<Text, Set<Text>>,
+  teams_of: Map<Text, Set<Size>>,
+}
+  claim indexes_steps(@qualified, @steps)
+  claim indexes_teams(@teams_of, @teams)
+
+pub fn Workflow.new(
+  take steps: List<Step>,
+  take teams: List<Team>,
+  take rules: List<Rule>,
+) -> Workflow fails Problem {
+  claim if succeeds {
+    result.steps == old steps and result.teams == old teams and result.rules == old rules
+  }
+
+  claim if succeeds {
+    every rule in result.rules {
+      every name in rule.steps { result.has_step(name) }
+    }
+  }
+
+  if first_repeat(teams.map(team => team.name)) is some(name) { fail :duplicate_team(name) }
+  qualified = index_steps(steps)
+  teams_of = index_teams(teams)
+  workflow = Workflow { steps, teams, rules, qualified, teams_of }
+  for rule in workflow.rules { workflow.check_rule(rule) }
+  workflow
+}
+
+fn Workflow.check_rule(self, rule: Rule) fails Problem {
+  claim if succeeds {
+    every name in rule.steps { @has_step(name) }
+  }
+
+  if first_repeat(rule.steps) is some(step) { fail :repeated_step(rule.name, step) }
+  for step in rule.steps {
+    candidates = @qualified.get(step) else fail :unknown_step(step)
+    for person in candidates { @check_has_team(rule, person) }
+  }
+}
+
+// If someone on no team were taken to share none, a misspelled membership would let teammates check
+// each other.
+fn Workflow.check_has_team(self, rule: Rule, person: Str) fails Problem {
+  if rule.kind == :different_team and not @teams_of.has(person) { fail :no_team(rule.name, person) }
+}
+
+fn first_repeat(names: [Text]) -> Text? {
+  var seen = Set<Text>()
+  for name in names {
+    if not seen.add(name) { return name }
+  }
+
+  none
+}
+
+// Returns each step's candidates, by the step's name.
+fn index_steps(steps: [Step]) -> Map<Text, Set<Text>> fails Problem {
+  claim if succeeds { indexes_steps(result, steps) }
+
+  var qualified = Map<Text, Set<Text>>()
+  for at, step in steps {
+    invariant indexes_steps(qualified, steps[..at])
+
+    if qualified.has(step.name) { fail :duplicate_step(step.name) }
+    qualified[step.name] = Set.of(step.candidates)
+  }
+
+  qualified
+}
+
+// Returns the positions of each person's teams, by the person's name.
+fn index_teams(teams: [Team]) -> Map<Text, Set<Size>> {
+  claim indexes_teams(result, teams)
+
+  var teams_of = Map<Text, Set<Size>>()
+  for at, team in teams {
+    invariant indexes_teams(teams_of, teams[..at])
+
+    for next, member in team.members {
+      invariant every person: Text, other: Size {
+        is_indexed(teams_of, person, other)
+          == if other == at {
+            team.members[..next].has(person)
+          } else {
+            other < at and teams[other].members.has(person)
+          }
+      }
+
+      teams_of.get_or_insert(member, Set()).add(at)
+    }
+  }
+
+  teams_of
+}
+
+pub spec fn Workflow.has_step(self, name: Str) -> Bool {
+  any step in @steps { step.name == name }
+}
+
+spec fn indexes_steps(qualified: Map<Text, Set<Text>>, steps: [Step]) -> Bool {
+  (every name, _ in qualified {
+    any step in steps { step.name == name }
+  })
+    and every step in steps {
+      qualified.get(step.name) is some(people)
+        and every person: Text { people.has(person) == step.candidates.has(person) }
+    }
+}
+
+spec fn indexes_teams(teams_of: Map<Text, Set<Size>>, teams: [Team]) -> Bool {
+  every person: Text, at: Size {
+    is_indexed(teams_of, person, at) == (at < teams.size and teams[at].members.has(person))
+  }
+}
+
+spec fn is_indexed(teams_of: Map<Text, Set<Size>>, person: Str, team: Size) -> Bool {
+  teams_of.get(person) is some(teams) and teams.has(team)
+}
