@@ -3,4 +3,4 @@
 
 pub module
 
-part problem, workflow
+part problem, rules, workflow

@@ -1,5 +1,5 @@
 // Short ways to write a workflow. Lists of names are separated by spaces.
-import whomay { Rule, Step, Team }
+import whomay { Assignment, Rule, Step, Team }
 
 pub fn names(text: Str) -> List<Text> { text.words().map(word => "{word}") }
 
@@ -17,4 +17,12 @@ pub fn different(steps: Str) -> Rule {
 
 pub fn apart(steps: Str) -> Rule {
   Rule { name: "apart: {steps}", kind: :different_team, steps: names(steps) }
+}
+
+// Reads pairs such as "draft=ann review=bo".
+pub fn assignment(pairs: Str) -> Assignment {
+  Map.of(names(pairs), pair => {
+    (name, person) = pair.cut('=')
+    ("{name}", "{person else panic("a pair has an =")}")
+  })
 }
