@@ -7,6 +7,7 @@ pub type Problem =
   | unknown_step(Text)
   | repeated_step(rule: Text, step: Text)
   | no_team(rule: Text, person: Text)
+  | already_broken(rule: Text, first_step: Text, second_step: Text)
 
 Problem is Shown {
   fn text(self) -> Text {
@@ -16,6 +17,9 @@ Problem is Shown {
       :unknown_step(step) => "no step is named '{step}'"
       :repeated_step(rule, step) => "the rule '{rule}' names the step '{step}' twice"
       :no_team(rule, person) => "the rule '{rule}' compares teams, but '{person}' isn't on any"
+      :already_broken(rule, first, second) => {
+        "the rule '{rule}' was already broken by who did '{first}' and '{second}'"
+      }
     }
   }
 }

@@ -1,9 +1,6 @@
-// What the rules mean, and the checks that apply them. None of this looks ahead.
+// What the rules mean, and whom they bar from a step. None of this looks ahead.
 
 part of whomay
-
-// Says who takes each step, by the step's name.
-pub type Assignment = Map<Text, Text>
 
 // A rule that a candidate would break, the earlier step responsible, and who did that step.
 pub data Conflict { rule: Rule, earlier_step: Text, done_by: Text }

@@ -3,4 +3,4 @@
 
 pub module
 
-part problem, rules, workflow
+part assignment, problem, rules, workflow

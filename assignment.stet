@@ -1,0 +1,88 @@
+// Checks on a whole assignment: what the user says was done, or what the lookahead proposes.
+
+part of whomay
+
+// Says who takes each step, by the step's name.
+pub type Assignment = Map<Text, Text>
+
+// Whoever did a step needn't be among its candidates, since they may have left that job since.
+fn Workflow.check_done(self, done: Assignment) fails Problem {
+  claim if succeeds {
+    @obeys_rules(done) and every name, _ in done { @has_step(name) }
+  }
+
+  for name, _ in done {
+    if not @qualified.has(name) { fail :unknown_step(name) }
+  }
+
+  for rule in @rules {
+    for name in rule.steps {
+      if done.get(name) is some(person) { @check_has_team(rule, person) }
+    }
+
+    if @first_breach(rule, done) is some((first, second)) {
+      fail :already_broken(rule.name, first, second)
+    }
+  }
+}
+
+// This check is what the promise about allowed people rests on, so that the lookahead needs no
+// proof.
+fn Workflow.is_finished_by(self, sample: Assignment, done: Assignment) -> Bool {
+  claim result == @finishes(sample, done)
+
+  sample.all((name, _) => @qualified.has(name))
+    and @steps.all(step => {
+      person = sample.get(step.name) else return false
+      if done.get(step.name) is some(done_by) {
+        person == done_by
+      } else {
+        @qualified[step.name].has(person)
+      }
+    })
+    and @rules.all(rule => @first_breach(rule, sample) is none)
+}
+
+// Returns two steps whose people break the rule. Steps that have nobody yet are left out.
+fn Workflow.first_breach(self, rule: Rule, assignment: Assignment) -> (Text, Text)? {
+  claim (result is none) == @obeys(rule, assignment)
+
+  for at, second in rule.steps {
+    second_person = assignment.get(second) else continue
+    for first in rule.steps[..at] {
+      first_person = assignment.get(first) else continue
+      if not @permits(rule.kind, first_person, second_person) { return (first, second) }
+    }
+  }
+
+  none
+}
+
+// Whether `sample` gives a person to each step and to nothing else, keeps what's been done, gives
+// the other steps to their candidates, and obeys every rule.
+pub spec fn Workflow.finishes(self, sample: Assignment, done: Assignment) -> Bool {
+  (every name, _ in sample { @has_step(name) })
+    and (every step in @steps {
+      sample.get(step.name) is some(person) and fits(step, person, done)
+    })
+    and @obeys_rules(sample)
+}
+
+pub spec fn fits(step: Step, person: Str, done: Assignment) -> Bool {
+  if done.get(step.name) is some(done_by) { person == done_by } else { step.candidates.has(person) }
+}
+
+pub spec fn Workflow.obeys_rules(self, assignment: Assignment) -> Bool {
+  every rule in @rules { @obeys(rule, assignment) }
+}
+
+pub spec fn Workflow.obeys(self, rule: Rule, assignment: Assignment) -> Bool {
+  every j in 0..rule.steps.size {
+    every i in 0..j {
+      if assignment.get(rule.steps[i]) is some(first)
+          and assignment.get(rule.steps[j]) is some(second) {
+        @may_pair(rule.kind, first, second)
+      }
+    }
+  }
+}
