@@ -7,6 +7,8 @@ pub type Problem =
   | unknown_step(Text)
   | repeated_step(rule: Text, step: Text)
   | no_team(rule: Text, person: Text)
+  | not_a_candidate(step: Text, person: Text)
+  | already_done(Text)
   | already_broken(rule: Text, first_step: Text, second_step: Text)
 
 Problem is Shown {
@@ -17,6 +19,8 @@ Problem is Shown {
       :unknown_step(step) => "no step is named '{step}'"
       :repeated_step(rule, step) => "the rule '{rule}' names the step '{step}' twice"
       :no_team(rule, person) => "the rule '{rule}' compares teams, but '{person}' isn't on any"
+      :not_a_candidate(step, person) => "'{person}' isn't a candidate for '{step}'"
+      :already_done(step) => "the step '{step}' is already done"
       :already_broken(rule, first, second) => {
         "the rule '{rule}' was already broken by who did '{first}' and '{second}'"
       }

@@ -7,12 +7,7 @@ pub data Conflict { rule: Rule, earlier_step: Text, done_by: Text }
 
 // Returns every way in which `person` would break a rule by taking `step`, in the rules' order.
 fn Workflow.conflicts(self, step: Str, person: Str, done: Assignment) -> List<Conflict> {
-  claim every conflict in result { @is_real(conflict, step, person, done) }
-  claim every rule in @rules {
-    every earlier in rule.steps {
-      if @clashes(rule, step, person, earlier, done) { cites(result, rule, earlier) }
-    }
-  }
+  claim @are_all(result, step, person, done)
 
   var found = List<Conflict>()
   for at, rule in @rules {
@@ -100,6 +95,28 @@ pub spec fn Workflow.clashes(
     and rule.steps.has(earlier)
     and done.get(earlier) is some(done_by)
     and not @may_pair(rule.kind, person, done_by)
+}
+
+pub spec fn Workflow.is_barred(self, step: Str, person: Str, done: Assignment) -> Bool {
+  any rule in @rules {
+    any earlier in rule.steps { @clashes(rule, step, person, earlier, done) }
+  }
+}
+
+// Whether each of the conflicts is real, and no real one is missing.
+pub spec fn Workflow.are_all(
+  self,
+  conflicts: [Conflict],
+  step: Str,
+  person: Str,
+  done: Assignment,
+) -> Bool {
+  (every conflict in conflicts { @is_real(conflict, step, person, done) })
+    and every rule in @rules {
+      every earlier in rule.steps {
+        if @clashes(rule, step, person, earlier, done) { cites(conflicts, rule, earlier) }
+      }
+    }
 }
 
 pub spec fn Workflow.is_real(

@@ -1,6 +1,100 @@
 // Picks the people who may take a step of a case, under same-person, different-person and
-// different-team rules.
+// different-team rules. It looks ahead, so that one choice doesn't strand the remaining steps.
 
 pub module
 
+import ./lookahead/puzzle { Puzzle }
+import ./lookahead/roster { Roster, number_in }
+import ./lookahead/search
+
 part assignment, problem, rules, workflow
+
+// How many guesses the lookahead may make for one candidate.
+pub const default_budget = 10_000
+
+pub type Verdict =
+  // It holds a sample assignment that finishes the case.
+  | allowed(Assignment)
+  // Taking the step would break a rule now.
+  | barred(List<Conflict>)
+  // It would break no rule now, but the case could never be finished.
+  | fatal
+  // The budget ran out, so the truth is either `allowed` or `fatal`.
+  | undecided
+
+// Says whether one of a step's candidates may take it, given who has done what so far.
+pub fn Workflow.verdict(
+  self,
+  step: Str,
+  person: Str,
+  done: Assignment,
+  budget: Size = default_budget,
+) -> Verdict fails Problem {
+  claim if succeeds { @is_justified(result, step, person, done) }
+
+  @check_question(step, done)
+  if not @qualified[step].has(person) { fail :not_a_candidate(step, person) }
+  roster = Roster.new(self, done)
+  @judge(step, person, done, roster, Puzzle.new(roster), budget)
+}
+
+fn Workflow.check_question(self, step: Str, done: Assignment) fails Problem {
+  claim if succeeds { @has_step(step) and not done.has(step) }
+
+  if not @qualified.has(step) { fail :unknown_step(step) }
+  if done.has(step) { fail :already_done(step) }
+  @check_done(done)
+}
+
+fn Workflow.judge(
+  self,
+  step: Str,
+  person: Str,
+  done: Assignment,
+  roster: Roster,
+  puzzle: Puzzle,
+  budget: Size,
+) -> Verdict {
+  claim @is_justified(result, step, person, done)
+
+  conflicts = @conflicts(step, person, done)
+  if not conflicts.is_empty() { return :barred(conflicts) }
+
+  var left = budget
+  step_number = number_in(roster.steps, step)
+  match search.look_ahead(
+    roster,
+    puzzle,
+    step_number,
+    number_in(roster.people, person),
+    edit left,
+  ) {
+    :finished(people) => {
+      sample = roster.named(people)
+      if sample.get(step) != person or not @is_finished_by(sample, done) {
+        panic("the lookahead's assignment failed its check")
+      }
+
+      :allowed(sample)
+    }
+    :stuck => :fatal
+    :out_of_budget => :undecided
+  }
+}
+
+// What's promised of a verdict. That a fatal choice can't be recovered from is left to the tests.
+pub spec fn Workflow.is_justified(
+  self,
+  verdict: Verdict,
+  step: Str,
+  person: Str,
+  done: Assignment,
+) -> Bool {
+  match verdict {
+    :allowed(sample) => {
+      sample.get(step) == person and @finishes(sample, done) and not @is_barred(step, person, done)
+    }
+    :barred(conflicts) => not conflicts.is_empty() and @are_all(conflicts, step, person, done)
+    :fatal | :undecided => not @is_barred(step, person, done)
+  }
+}

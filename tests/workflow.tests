@@ -42,6 +42,8 @@ test "a problem names what's wrong" {
   expect "{Problem.unknown_step("a")}" == "no step is named 'a'"
   expect "{Problem.repeated_step("r", "a")}" == "the rule 'r' names the step 'a' twice"
   expect "{Problem.no_team("r", "cy")}" == "the rule 'r' compares teams, but 'cy' isn't on any"
+  expect "{Problem.not_a_candidate("a", "cy")}" == "'cy' isn't a candidate for 'a'"
+  expect "{Problem.already_done("a")}" == "the step 'a' is already done"
   expect "{Problem.already_broken("r", "a", "b")}"
     == "the rule 'r' was already broken by who did 'a' and 'b'"
 }

@@ -1,0 +1,59 @@
+// A case with its names replaced by numbers, which is the form that the search works on.
+
+import bitset { BitSet }
+import ../whomay { Assignment, Kind, Workflow }
+
+// Steps and rules are numbered by their positions in the workflow.
+pub data NumberedRule { kind: Kind, steps: List<Size> }
+
+pub type Roster {
+  pub readonly steps: Set<Text>,
+  pub readonly people: Set<Text>,
+  pub readonly rules: List<NumberedRule>,
+  // Who may take each step. For one that's done, that's just whoever did it.
+  pub readonly options: List<BitSet>,
+  members: List<BitSet>,
+  teams_of: List<List<Size>>,
+}
+
+pub fn Roster.new(workflow: Workflow, done: Assignment) -> Roster {
+  steps = Set.of(workflow.steps.map(step => step.name))
+  rules = workflow.rules.map(rule => {
+    NumberedRule { kind: rule.kind, steps: rule.steps.map(name => number_in(steps, name)) }
+  })
+
+  var people = Set<Text>(), options = List<BitSet>()
+  for step in workflow.steps {
+    names = if done.get(step.name) is some(person) { [person] } else { step.candidates }
+    people.extend(names)
+    options.push(BitSet.of(names.map(name => number_in(people, name))))
+  }
+
+  var members = List<BitSet>(), teams_of = List.filled(people.size, List<Size>())
+  for at, team in workflow.teams {
+    members.push(
+      BitSet.of(team.members.filter_map(name => people.position(name).map(n => Size(n))))
+    )
+    for person in members[at].iter() { teams_of[person].push(at) }
+  }
+
+  Roster { steps, people, rules, options, members, teams_of }
+}
+
+pub fn number_in(names: Set<Text>, name: Str) -> Size {
+  names.position(name) else panic("a name is checked before it's numbered")
+}
+
+// Turns each step's person back into names.
+pub fn Roster.named(self, people: [Size]) -> Assignment {
+  var assignment = Assignment()
+  for step, person in people { assignment[@steps.key_at(step)] = @people.key_at(person) }
+  assignment
+}
+
+// Returns a person, and everyone who shares a team with them.
+pub fn Roster.colleagues(self, person: Size) -> BitSet {
+  var colleagues = BitSet.of([person])
+  for team in @teams_of[person] { colleagues.add_all(@members[team]) }
+  colleagues
+}

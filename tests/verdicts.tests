@@ -1,0 +1,55 @@
+import whomay { Conflict, Workflow }
+import ./helpers { apart, assignment, different, same, step, team }
+
+// Only Cy can approve, and the approver can't be the reviewer.
+fn report() -> Workflow {
+  Workflow.new(
+    [step("draft", "ann bo"), step("review", "ann bo cy di"), step("approve", "cy")],
+    [team("red", "ann bo"), team("blue", "cy di")],
+    [apart("draft review"), different("review approve")],
+  )
+}
+
+test "someone allowed comes with an assignment that finishes the case" {
+  expect report().verdict("review", "di", assignment("draft=bo"))
+    == :allowed(assignment("draft=bo review=di approve=cy"))
+}
+
+test "someone barred is shown the rule and the earlier step" {
+  expect report().verdict("review", "ann", assignment("draft=bo"))
+    == :barred([Conflict { rule: apart("draft review"), earlier_step: "draft", done_by: "bo" }])
+}
+
+test "a choice that uses up the only approver is fatal" {
+  expect report().verdict("review", "cy", assignment("draft=bo")) is :fatal
+}
+
+test "same-person rules are followed through a step that's still open" {
+  workflow = Workflow.new(
+    [step("a", "ann bo"), step("b", "ann bo"), step("c", "ann bo")],
+    [],
+    [same("a b"), same("b c")],
+  )
+
+  expect workflow.verdict("c", "ann", assignment("a=ann")) is :allowed(_)
+  expect workflow.verdict("c", "bo", assignment("a=ann")) is :fatal
+}
+
+test "a candidate is undecided if the budget runs out, and only a guess uses any" {
+  expect report().verdict("review", "di", Map(), budget: 0) is :undecided
+  expect report().verdict("review", "di", Map(), budget: 1) is :allowed(_)
+  expect report().verdict("review", "di", assignment("draft=bo"), budget: 0) is :allowed(_)
+  expect report().verdict("review", "cy", Map(), budget: 0) is :fatal
+  expect report().verdict("review", "bo", assignment("draft=bo"), budget: 0) is :barred(_)
+}
+
+test "a question has to be about an open step and one of its candidates" {
+  expect report().verdict("reveiw", "di", Map()) fails :unknown_step("reveiw")
+  expect report().verdict("draft", "ann", assignment("draft=bo")) fails :already_done("draft")
+  expect report().verdict("draft", "di", Map()) fails :not_a_candidate("draft", "di")
+  expect report().verdict("approve", "cy", assignment("draft=ann review=bo")) fails :already_broken(
+    "apart: draft review",
+    "draft",
+    "review",
+  )
+}
