@@ -1,0 +1,62 @@
+// A slow, plain reading of the spec, which tries every assignment. It calls none of the package's
+// code.
+import whomay { Assignment, Conflict, Rule, Step, Team }
+
+pub data Case { steps: List<Step>, teams: List<Team>, rules: List<Rule>, done: Assignment }
+
+// Whether the steps that have people so far obey the rules.
+pub fn Case.obeys(self, assignment: Assignment) -> Bool {
+  for rule in @rules {
+    for first in rule.steps {
+      for second in rule.steps {
+        if first == second or not assignment.has(first) or not assignment.has(second) { continue }
+        if @breaks(rule, assignment[first], assignment[second]) { return false }
+      }
+    }
+  }
+
+  true
+}
+
+fn Case.breaks(self, rule: Rule, one: Str, other: Str) -> Bool {
+  match rule.kind {
+    :same_person => one != other
+    :different_person => one == other
+    :different_team => @teams.any(team => team.members.has(one) and team.members.has(other))
+  }
+}
+
+pub fn Case.after(self, step: Str, person: Str) -> Case {
+  var next = copy self
+  next.done[step] = person
+  next
+}
+
+pub fn Case.open_steps(self) -> List<Step> { @steps.filter(step => not @done.has(step.name)) }
+
+pub fn Case.can_finish(self) -> Bool {
+  if not @obeys(@done) { return false }
+  step = @steps.first_where(step => not @done.has(step.name)) else return true
+  step.candidates.any(person => @after(step.name, person).can_finish())
+}
+
+pub fn Case.is_finished_by(self, sample: Assignment) -> Bool {
+  sample.size == @steps.size
+    and @done.all((step, person) => sample[step] == person)
+    and @open_steps().all(step => step.candidates.has(sample[step.name]))
+    and @obeys(sample)
+}
+
+pub fn Case.conflicts(self, step: Str, person: Str) -> List<Conflict> {
+  var conflicts = List<Conflict>()
+  for rule in @rules {
+    for earlier_step in rule.steps {
+      done_by = @done.get(earlier_step) else continue
+      if rule.steps.has(step) and @breaks(rule, person, done_by) {
+        conflicts.push(Conflict { rule, earlier_step, done_by })
+      }
+    }
+  }
+
+  conflicts
+}

@@ -1,0 +1,92 @@
+// Compares the package with the model, on cases that are small and tight.
+import random { Rng }
+import whomay { Kind, Rule, Step, Team, Workflow }
+import ./model { Case }
+
+fn random_case(edit rng: Rng) -> Case {
+  people = List.filled_by(Size(rng.between(2, 6)), n => "person {n}")
+  share = 0.4 + 0.6 * rng.float()
+  steps = List.filled_by(Size(rng.between(2, 7)), n => {
+    Step { name: "step {n}", candidates: people.filter(_ => rng.chance(share)) }
+  })
+
+  var teams = List.filled_by(Size(rng.between(2, 5)), n => Team { name: "team {n}", members: [] })
+  for person in people {
+    for _ in 0..if rng.chance(0.2) { 2 } else { 1 } {
+      teams[rng.below(teams.size)].members.push(person)
+    }
+  }
+
+  names = steps.map(step => step.name)
+  rules = List.filled_by(Size(rng.below(steps.size + 3)), n => random_rule(edit rng, n, names))
+  var case = Case { steps, teams, rules, done: Map() }
+  for name in names {
+    // Whoever did an earlier step may not be among its candidates.
+    if rng.chance(0.2) { case.done[name] = people[rng.below(people.size)] }
+  }
+
+  case
+}
+
+fn random_rule(edit rng: Rng, number: Int, steps: [Text]) -> Rule {
+  kind: Kind = match rng.below(8) {
+    0 => :same_person
+    1..=4 => :different_person
+    else => :different_team
+  }
+
+  size = if rng.chance(0.7) { 2 } else { rng.between(2, min(4, steps.size)) }
+  Rule { name: "rule {number}", kind, steps: rng.sample(steps, Size(size)) }
+}
+
+// Checks the verdict on every candidate for every open step, and counts the verdicts of each kind.
+fn compare(case: Case, edit counts: Map<Text, Int>) {
+  workflow = Workflow.new(case.steps, case.teams, case.rules)
+  for step in case.open_steps() {
+    for person in step.candidates {
+      if case.obeys(case.done) {
+        counts.increment(compare_one(case, workflow, step.name, person))
+      } else {
+        expect workflow.verdict(step.name, person, case.done) fails :already_broken(_, _, _)
+      }
+    }
+  }
+}
+
+fn compare_one(case: Case, workflow: Workflow, step: Str, person: Str) -> Text {
+  taken = case.after(step, person)
+  verdict = workflow.verdict(step, person, case.done)
+
+  // A small budget can leave someone undecided, but can't change their verdict.
+  hurried = workflow.verdict(step, person, case.done, budget: 1)
+  match verdict {
+    :allowed(sample) => {
+      expect taken.is_finished_by(sample)
+      expect hurried == verdict or hurried is :undecided
+      "allowed"
+    }
+    :barred(conflicts) => {
+      expect not taken.obeys(taken.done) and conflicts == case.conflicts(step, person)
+      expect hurried == verdict
+      "barred"
+    }
+    :fatal => {
+      expect taken.obeys(taken.done) and not taken.can_finish()
+      expect hurried is :fatal | :undecided
+      "fatal"
+    }
+    :undecided => panic("the default budget is plenty for so small a case")
+  }
+}
+
+test "verdicts agree with the model" (seed: u32) {
+  var rng = random.new(seed), counts = Map<Text, Int>()
+  compare(random_case(edit rng), edit counts)
+}
+
+test "verdicts agree with the model on 2,000 fixed cases, which have plenty of each kind" {
+  set_time_limit(120s)
+  var rng = random.new(1), counts = Map<Text, Int>()
+  for _ in 0..2_000 { compare(random_case(edit rng), edit counts) }
+  expect ["allowed", "barred", "fatal"].all(kind => counts[kind] > 1_000)
+}
