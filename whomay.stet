@@ -22,6 +22,51 @@ pub type Verdict =
   // The budget ran out, so the truth is either `allowed` or `fatal`.
   | undecided
 
+// A step's candidates, sorted by their verdicts. Each part is in the order of the step's list.
+pub data Answer {
+  allowed: Map<Text, Assignment> = Map(),
+  barred: Map<Text, List<Conflict>> = Map(),
+  fatal: Set<Text> = Set(),
+  undecided: Set<Text> = Set(),
+}
+
+// Sorts a step's candidates, given who has done what so far. Each of them gets the whole budget, so
+// that nobody's verdict depends on how hard the others were to judge.
+pub fn Workflow.who_may_take(
+  self,
+  step: Str,
+  done: Assignment,
+  budget: Size = default_budget,
+) -> Answer fails Problem {
+  claim if succeeds { @is_sound(result, step, done) }
+  claim if succeeds {
+    every asked in @steps, person: Text {
+      if asked.name == step { result.mentions(person) == Int(asked.candidates.has(person)) }
+    }
+  }
+
+  @check_question(step, done)
+  roster = Roster.new(self, done)
+  puzzle = Puzzle.new(roster)
+  candidates = @qualified[step]
+  var answer = Answer {}
+  for person in candidates {
+    invariant @is_sound(answer, step, done)
+    invariant every other: Text {
+      answer.mentions(other) == Int(candidates.has(other) and not _rest.has(other))
+    }
+
+    match take @judge(step, person, done, roster, puzzle, budget) {
+      :allowed(sample) => answer.allowed[person] = sample
+      :barred(conflicts) => answer.barred[person] = conflicts
+      :fatal => answer.fatal.add(person)
+      :undecided => answer.undecided.add(person)
+    }
+  }
+
+  answer
+}
+
 // Says whether one of a step's candidates may take it, given who has done what so far.
 pub fn Workflow.verdict(
   self,
@@ -97,4 +142,19 @@ pub spec fn Workflow.is_justified(
     :barred(conflicts) => not conflicts.is_empty() and @are_all(conflicts, step, person, done)
     :fatal | :undecided => not @is_barred(step, person, done)
   }
+}
+
+pub spec fn Workflow.is_sound(self, answer: Answer, step: Str, done: Assignment) -> Bool {
+  (every person, sample in answer.allowed { @is_justified(:allowed(sample), step, person, done) })
+    and (every person, why in answer.barred { @is_justified(:barred(why), step, person, done) })
+    and (every person in answer.fatal { not @is_barred(step, person, done) })
+    and every person in answer.undecided { not @is_barred(step, person, done) }
+}
+
+// How many of the answer's four parts have this person.
+pub spec fn Answer.mentions(self, person: Str) -> Int {
+  Int(@allowed.has(person))
+    + Int(@barred.has(person))
+    + Int(@fatal.has(person))
+    + Int(@undecided.has(person))
 }

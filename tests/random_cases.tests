@@ -1,6 +1,6 @@
 // Compares the package with the model, on cases that are small and tight.
 import random { Rng }
-import whomay { Kind, Rule, Step, Team, Workflow }
+import whomay { Answer, Kind, Rule, Step, Team, Verdict, Workflow }
 import ./model { Case }
 
 fn random_case(edit rng: Rng) -> Case {
@@ -43,19 +43,32 @@ fn random_rule(edit rng: Rng, number: Int, steps: [Text]) -> Rule {
 fn compare(case: Case, edit counts: Map<Text, Int>) {
   workflow = Workflow.new(case.steps, case.teams, case.rules)
   for step in case.open_steps() {
-    for person in step.candidates {
-      if case.obeys(case.done) {
-        counts.increment(compare_one(case, workflow, step.name, person))
-      } else {
+    if not case.obeys(case.done) {
+      expect workflow.who_may_take(step.name, case.done) fails :already_broken(_, _, _)
+      for person in step.candidates {
         expect workflow.verdict(step.name, person, case.done) fails :already_broken(_, _, _)
       }
+
+      continue
+    }
+
+    answer = workflow.who_may_take(step.name, case.done)
+    for person in step.candidates {
+      verdict = workflow.verdict(step.name, person, case.done)
+      expect verdict == verdict_in(answer, person)
+      counts.increment(compare_one(case, workflow, step.name, person, verdict))
     }
   }
 }
 
-fn compare_one(case: Case, workflow: Workflow, step: Str, person: Str) -> Text {
+fn verdict_in(answer: Answer, person: Str) -> Verdict {
+  if answer.allowed.get(person) is some(sample) { return :allowed(sample) }
+  if answer.barred.get(person) is some(conflicts) { return :barred(conflicts) }
+  if answer.fatal.has(person) { :fatal } else { :undecided }
+}
+
+fn compare_one(case: Case, workflow: Workflow, step: Str, person: Str, verdict: Verdict) -> Text {
   taken = case.after(step, person)
-  verdict = workflow.verdict(step, person, case.done)
 
   // A small budget can leave someone undecided, but can't change their verdict.
   hurried = workflow.verdict(step, person, case.done, budget: 1)

@@ -1,4 +1,4 @@
-import whomay { Conflict, Workflow }
+import whomay { Answer, Conflict, Workflow }
 import ./helpers { apart, assignment, different, same, step, team }
 
 // Only Cy can approve, and the approver can't be the reviewer.
@@ -52,4 +52,21 @@ test "a question has to be about an open step and one of its candidates" {
     "draft",
     "review",
   )
+}
+
+test "a step's candidates are sorted by verdict, in the order of its list" {
+  answer = report().who_may_take("review", assignment("draft=bo"))
+  expect answer.allowed.keys() == ["di"] and answer.barred.keys() == ["ann", "bo"]
+  expect answer.fatal.keys() == ["cy"] and answer.undecided.is_empty()
+}
+
+test "each candidate gets the whole budget" {
+  expect report().who_may_take("review", Map(), budget: 0).undecided.keys() == ["di"]
+  workflow = Workflow.new([step("a", "ann bo"), step("b", "cy di")], [], [different("a b")])
+  expect workflow.who_may_take("a", Map(), budget: 1).allowed.keys() == ["ann", "bo"]
+}
+
+test "a candidate who's listed twice is judged once, and a step may have none" {
+  expect Workflow.new([step("a", "ann ann")], [], []).who_may_take("a", Map()).allowed.size == 1
+  expect Workflow.new([step("a", "")], [], []).who_may_take("a", Map()) == Answer {}
 }
