@@ -3,7 +3,7 @@
 
 pub module
 
-import ./lookahead/puzzle { Puzzle }
+import ./lookahead/puzzle { Cause, Puzzle }
 import ./lookahead/roster { Roster, number_in }
 import ./lookahead/search
 
@@ -18,15 +18,19 @@ pub type Verdict =
   // Taking the step would break a rule now.
   | barred(List<Conflict>)
   // It would break no rule now, but the case could never be finished.
-  | fatal
+  | fatal(DeadEnd)
   // The budget ran out, so the truth is either `allowed` or `fatal`.
   | undecided
+
+// Remaining steps that couldn't all be filled after a fatal choice, and the rules that see to that.
+// Both are in the workflow's order. No rule is involved if a step simply has no candidates.
+pub data DeadEnd { steps: List<Text>, rules: List<Rule> }
 
 // A step's candidates, sorted by their verdicts. Each part is in the order of the step's list.
 pub data Answer {
   allowed: Map<Text, Assignment> = Map(),
   barred: Map<Text, List<Conflict>> = Map(),
-  fatal: Set<Text> = Set(),
+  fatal: Map<Text, DeadEnd> = Map(),
   undecided: Set<Text> = Set(),
 }
 
@@ -59,7 +63,7 @@ pub fn Workflow.who_may_take(
     match take @judge(step, person, done, roster, puzzle, budget) {
       :allowed(sample) => answer.allowed[person] = sample
       :barred(conflicts) => answer.barred[person] = conflicts
-      :fatal => answer.fatal.add(person)
+      :fatal(dead_end) => answer.fatal[person] = dead_end
       :undecided => answer.undecided.add(person)
     }
   }
@@ -122,8 +126,16 @@ fn Workflow.judge(
 
       :allowed(sample)
     }
-    :stuck => :fatal
+    :stuck(cause) => :fatal(@dead_end(cause, step, done))
     :out_of_budget => :undecided
+  }
+}
+
+fn Workflow.dead_end(self, cause: Cause, step: Str, done: Assignment) -> DeadEnd {
+  names = cause.steps.map(number => @steps[number].name)
+  DeadEnd {
+    steps: names.filter(name => name != step and not done.has(name)),
+    rules: cause.rules.map(number => @rules[number]),
   }
 }
 
@@ -140,14 +152,14 @@ pub spec fn Workflow.is_justified(
       sample.get(step) == person and @finishes(sample, done) and not @is_barred(step, person, done)
     }
     :barred(conflicts) => not conflicts.is_empty() and @are_all(conflicts, step, person, done)
-    :fatal | :undecided => not @is_barred(step, person, done)
+    :fatal(_) | :undecided => not @is_barred(step, person, done)
   }
 }
 
 pub spec fn Workflow.is_sound(self, answer: Answer, step: Str, done: Assignment) -> Bool {
   (every person, sample in answer.allowed { @is_justified(:allowed(sample), step, person, done) })
     and (every person, why in answer.barred { @is_justified(:barred(why), step, person, done) })
-    and (every person in answer.fatal { not @is_barred(step, person, done) })
+    and (every person, _ in answer.fatal { not @is_barred(step, person, done) })
     and every person in answer.undecided { not @is_barred(step, person, done) }
 }
 

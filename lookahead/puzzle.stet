@@ -3,16 +3,21 @@
 
 import bitset { BitSet }
 import graph
-import ./roster { Roster }
+import ./roster { NumberedRule, Roster }
 
 pub data Group {
   // The people who may take all of the group's steps.
   options: BitSet,
+  // The rules that hold between the group's own steps.
+  inner_rules: List<Size> = [],
   // The number of the link to each neighboring group.
   links: Map<Size, Size> = Map(),
 }
 
-pub data Link { first: Size, second: Size, by_team: Bool }
+pub data Link { first: Size, second: Size, by_team: Bool, rule: Size }
+
+// Some steps, and rules under which they can't all be filled. Both are in the workflow's order.
+pub data Cause { steps: List<Size>, rules: List<Size> }
 
 pub type Puzzle {
   pub readonly group_of: List<Size>,
@@ -38,23 +43,29 @@ pub fn Puzzle.new(roster: Roster) -> Puzzle {
     }
   }
 
-  for rule in roster.rules {
-    if rule.kind == :same_person { continue }
-    groups = rule.steps.map(step => puzzle.group_of[step])
-    for at, second in groups {
-      for first in groups[..at] {
-        puzzle.add(Link { first, second, by_team: rule.kind == :different_team })
-      }
-    }
-  }
-
+  for number, rule in roster.rules { puzzle.add_rule(number, rule) }
   puzzle
 }
 
+fn Puzzle.add_rule(edit self, number: Size, rule: NumberedRule) {
+  groups = rule.steps.map(step => @group_of[step])
+  if rule.kind == :same_person {
+    if groups.first() is some(group) { @groups[group].inner_rules.push(number) }
+    return
+  }
+
+  for at, second in groups {
+    for first in groups[..at] {
+      @add_link(Link { first, second, by_team: rule.kind == :different_team, rule: number })
+    }
+  }
+}
+
 // Two groups need only their strongest link, since different teams mean different people.
-fn Puzzle.add(edit self, link: Link) {
+fn Puzzle.add_link(edit self, link: Link) {
   if link.first == link.second {
     @groups[link.first].options.clear()  // Nobody differs from themselves.
+    @groups[link.first].inner_rules.push(link.rule)
   } else if @groups[link.first].links.get(link.second) is some(number) {
     if link.by_team { @links[number] = link }
   } else {
@@ -62,4 +73,23 @@ fn Puzzle.add(edit self, link: Link) {
     @groups[link.second].links[link.first] = @links.size
     @links.push(link)
   }
+}
+
+// Returns the steps and rules behind a group that can't be filled and the links that are to blame.
+pub fn Puzzle.cause(self, stuck_group: Size, blamed: BitSet) -> Cause {
+  var groups = BitSet.of([stuck_group]), rules = BitSet.new()
+  for number in blamed.iter() {
+    link = @links[number]
+    groups.add(link.first)
+    groups.add(link.second)
+    rules.add(link.rule)
+  }
+
+  for group in groups.iter() { rules.add_all(BitSet.of(@groups[group].inner_rules)) }
+  var steps = List<Size>()
+  for step, group in @group_of {
+    if groups.has(group) { steps.push(step) }
+  }
+
+  Cause { steps, rules: rules.list() }
 }

@@ -1,15 +1,19 @@
 // Looks for a way to finish a case. It fills the group with the fewest people left, takes that
 // choice away from the group's neighbors, and backs up when a group has nobody.
 //
+// Each dead end comes with a set of links to blame: with those links alone, the choices so far lead
+// nowhere. The search backs up past any choice that none of them touches, and the last such set is
+// what explains a fatal verdict.
+//
 // The choices are kept in a list, and not on the stack, so that a case may have any number of
 // steps.
 
 import bitset { BitSet }
-import ./puzzle { Puzzle }
+import ./puzzle { Cause, Puzzle }
 import ./roster { Roster }
 
 // `finished` holds each step's person.
-pub type Outcome = finished(List<Size>) | stuck | out_of_budget
+pub type Outcome = finished(List<Size>) | stuck(Cause) | out_of_budget
 
 type Search {
   roster: read Roster,
@@ -25,6 +29,8 @@ type Choice {
   group: Size,
   // The people who are known to lead nowhere, given the earlier choices.
   failed: BitSet = BitSet.new(),
+  // The links that are to blame for that.
+  blamed: BitSet = BitSet.new(),
   // The free people of each neighbor, from before the present holder narrowed them.
   saved: List<(Size, BitSet)> = [],
 }
@@ -60,13 +66,16 @@ fn Seat.narrow_to(edit self, people: BitSet) {
 fn Search.run(edit self, edit budget: Size) -> Outcome {
   while @tightest_open_group() is some(group) {
     @choices.push(Choice { group })
-    person = @next_person() else return :stuck
+    while @next_person() is none {
+      if @back_up() is some(cause) { return :stuck(cause) }
+    }
+
     if @seats[@latest().group].free_count > 1 {
       if budget == 0 { return :out_of_budget }
       budget -= 1
     }
 
-    @fill(person)
+    @fill(@next_person() else panic("the loop above found someone"))
   }
 
   :finished(@puzzle.group_of.map(group => @holder(group)))
@@ -90,18 +99,53 @@ fn Search.tightest_open_group(self) -> Size? {
   best
 }
 
-// Backs up until the latest choice has someone left to try. Returns none if no choice has.
-fn Search.next_person(edit self) -> Size? {
-  loop {
-    decreases @choices.size
+fn Search.next_person(self) -> Size? {
+  choice = @latest()
+  @seats[choice.group].free.iter().first_where(person => not choice.failed.has(person))
+}
 
-    untried = @seats[@latest().group].free.iter().first_where(one => not @latest().failed.has(one))
-    if untried is not none { return untried }
-    _ = @choices.pop()
-    if @choices.is_empty() { return none }
+// Gives up the latest choice, which has nobody left to try, and reopens the last one that had a
+// part in that. If none had, the case can't be finished, and this returns why.
+fn Search.back_up(edit self) -> Cause? {
+  spent = @choices.pop() else panic("there's a choice to give up")
+  var blamed = copy spent.blamed, missing = copy @puzzle.groups[spent.group].options
+  missing.remove_all(spent.failed)
+  blamed.add_all(@links_that_rule_out(spent.group, missing))
+
+  while not @choices.is_empty() {
     person = @vacate()
-    @latest().failed.add(person)
+    if @puzzle.groups[@latest().group].links.any((_, link) => blamed.has(link)) {
+      @latest().failed.add(person)
+      @latest().blamed.add_all(blamed)
+      return none
+    }
+
+    _ = @choices.pop()
   }
+
+  @puzzle.cause(spent.group, blamed)
+}
+
+// Returns links to filled groups that are enough to keep these people from a group. It prefers
+// earlier choices, so that the search can back up further.
+fn Search.links_that_rule_out(self, group: Size, take people: BitSet) -> BitSet {
+  var links = BitSet.new()
+  for choice in @choices {
+    link = @puzzle.groups[group].links.get(choice.group) else continue
+    holder = @seats[choice.group].holder else continue
+    ruled_out = if @puzzle.links[link].by_team {
+      @roster.colleagues(holder)
+    } else {
+      BitSet.of([holder])
+    }
+
+    if people.has_any(ruled_out) {
+      people.remove_all(ruled_out)
+      links.add(link)
+    }
+  }
+
+  links
 }
 
 // Gives the latest choice's group to a person.

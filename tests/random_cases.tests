@@ -1,6 +1,6 @@
 // Compares the package with the model, on cases that are small and tight.
 import random { Rng }
-import whomay { Answer, Kind, Rule, Step, Team, Verdict, Workflow }
+import whomay { Answer, DeadEnd, Kind, Rule, Step, Team, Verdict, Workflow }
 import ./model { Case }
 
 fn random_case(edit rng: Rng) -> Case {
@@ -64,7 +64,7 @@ fn compare(case: Case, edit counts: Map<Text, Int>) {
 fn verdict_in(answer: Answer, person: Str) -> Verdict {
   if answer.allowed.get(person) is some(sample) { return :allowed(sample) }
   if answer.barred.get(person) is some(conflicts) { return :barred(conflicts) }
-  if answer.fatal.has(person) { :fatal } else { :undecided }
+  if answer.fatal.get(person) is some(dead_end) { :fatal(dead_end) } else { :undecided }
 }
 
 fn compare_one(case: Case, workflow: Workflow, step: Str, person: Str, verdict: Verdict) -> Text {
@@ -83,13 +83,27 @@ fn compare_one(case: Case, workflow: Workflow, step: Str, person: Str, verdict: 
       expect hurried == verdict
       "barred"
     }
-    :fatal => {
+    :fatal(dead_end) => {
       expect taken.obeys(taken.done) and not taken.can_finish()
-      expect hurried is :fatal | :undecided
+      check_dead_end(taken, dead_end)
+      if hurried is :fatal(found) {
+        check_dead_end(taken, found)
+      } else {
+        expect hurried is :undecided
+      }
+
       "fatal"
     }
     :undecided => panic("the default budget is plenty for so small a case")
   }
+}
+
+// The steps and rules that are shown have to strand the case with no help from the others.
+fn check_dead_end(taken: Case, dead_end: DeadEnd) {
+  steps = taken.open_steps().filter(step => dead_end.steps.has(step.name))
+  expect not steps.is_empty() and dead_end.steps == steps.map(step => step.name)
+  expect dead_end.rules == taken.rules.filter(rule => dead_end.rules.has(rule))
+  expect not Case { ..taken, steps, rules: dead_end.rules }.can_finish()
 }
 
 test "verdicts agree with the model" (seed: u32) {

@@ -1,4 +1,4 @@
-import whomay { Answer, Conflict, Workflow }
+import whomay { Answer, Conflict, DeadEnd, Workflow }
 import ./helpers { apart, assignment, different, same, step, team }
 
 // Only Cy can approve, and the approver can't be the reviewer.
@@ -21,7 +21,8 @@ test "someone barred is shown the rule and the earlier step" {
 }
 
 test "a choice that uses up the only approver is fatal" {
-  expect report().verdict("review", "cy", assignment("draft=bo")) is :fatal
+  expect report().verdict("review", "cy", assignment("draft=bo"))
+    == :fatal(DeadEnd { steps: ["approve"], rules: [different("review approve")] })
 }
 
 test "same-person rules are followed through a step that's still open" {
@@ -32,14 +33,27 @@ test "same-person rules are followed through a step that's still open" {
   )
 
   expect workflow.verdict("c", "ann", assignment("a=ann")) is :allowed(_)
-  expect workflow.verdict("c", "bo", assignment("a=ann")) is :fatal
+  expect workflow.verdict("c", "bo", assignment("a=ann"))
+    == :fatal(DeadEnd { steps: ["b"], rules: [same("a b"), same("b c")] })
+}
+
+test "a remaining step with no candidates is fatal for everyone, by no rule" {
+  workflow =
+    Workflow.new([step("a", "ann"), step("b", "bo"), step("c", "")], [], [different("a b")])
+  expect workflow.verdict("a", "ann", Map()) == :fatal(DeadEnd { steps: ["c"], rules: [] })
+}
+
+test "rules that contradict each other are fatal for everyone, and are shown" {
+  rules = [same("b c"), different("b c")]
+  workflow = Workflow.new([step("a", "ann"), step("b", "bo cy"), step("c", "bo cy")], [], rules)
+  expect workflow.verdict("a", "ann", Map()) == :fatal(DeadEnd { steps: ["b", "c"], rules })
 }
 
 test "a candidate is undecided if the budget runs out, and only a guess uses any" {
   expect report().verdict("review", "di", Map(), budget: 0) is :undecided
   expect report().verdict("review", "di", Map(), budget: 1) is :allowed(_)
   expect report().verdict("review", "di", assignment("draft=bo"), budget: 0) is :allowed(_)
-  expect report().verdict("review", "cy", Map(), budget: 0) is :fatal
+  expect report().verdict("review", "cy", Map(), budget: 0) is :fatal(_)
   expect report().verdict("review", "bo", assignment("draft=bo"), budget: 0) is :barred(_)
 }
 
