@@ -57,3 +57,10 @@ pub fn Roster.colleagues(self, person: Size) -> BitSet {
   for team in @teams_of[person] { colleagues.add_all(@members[team]) }
   colleagues
 }
+
+// Returns those who are on each of a person's teams, and so have all of that person's colleagues.
+pub fn Roster.on_all_teams_of(self, person: Size) -> BitSet {
+  var people = @colleagues(person)
+  for team in @teams_of[person] { people.retain_all(@members[team]) }
+  people
+}

@@ -114,34 +114,44 @@ fn Search.back_up(edit self) -> Cause? {
 
   while not @choices.is_empty() {
     person = @vacate()
-    if @puzzle.groups[@latest().group].links.any((_, link) => blamed.has(link)) {
-      @latest().failed.add(person)
-      @latest().blamed.add_all(blamed)
-      return none
-    }
-
+    if @learn_from(person, blamed) { return none }
     _ = @choices.pop()
   }
 
   @puzzle.cause(spent.group, blamed)
 }
 
-// Returns links to filled groups that are enough to keep these people from a group. It prefers
-// earlier choices, so that the search can back up further.
+// Records that a person led nowhere in the latest choice. Returns false if that choice had no part
+// in it.
+fn Search.learn_from(edit self, person: Size, blamed: BitSet) -> Bool {
+  links = @puzzle.groups[@latest().group].links.values().filter(link => blamed.has(link))
+  if links.is_empty() { return false }
+  if links.all(link => @puzzle.links[link].by_team) {
+    // Only the person's teams mattered, so anyone who's on all of those would do no better.
+    @latest().failed.add_all(@roster.on_all_teams_of(person))
+  } else {
+    @latest().failed.add(person)
+  }
+
+  @latest().blamed.add_all(blamed)
+  true
+}
+
+// Returns links to filled groups that are enough to keep these people from a group. It prefers team
+// links, so that whole teams can be passed over, and then earlier choices, so that the search can
+// back up further.
 fn Search.links_that_rule_out(self, group: Size, take people: BitSet) -> BitSet {
   var links = BitSet.new()
-  for choice in @choices {
-    link = @puzzle.groups[group].links.get(choice.group) else continue
-    holder = @seats[choice.group].holder else continue
-    ruled_out = if @puzzle.links[link].by_team {
-      @roster.colleagues(holder)
-    } else {
-      BitSet.of([holder])
-    }
-
-    if people.has_any(ruled_out) {
-      people.remove_all(ruled_out)
-      links.add(link)
+  for by_team in [true, false] {
+    for choice in @choices {
+      link = @puzzle.groups[group].links.get(choice.group) else continue
+      holder = @seats[choice.group].holder else continue
+      if @puzzle.links[link].by_team != by_team { continue }
+      ruled_out = if by_team { @roster.colleagues(holder) } else { BitSet.of([holder]) }
+      if people.has_any(ruled_out) {
+        people.remove_all(ruled_out)
+        links.add(link)
+      }
     }
   }
 

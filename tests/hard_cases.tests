@@ -1,6 +1,15 @@
 // Cases that would use up any budget if the lookahead tried every combination.
-import whomay { DeadEnd, Rule, Step, Workflow }
-import ./helpers { different, step }
+import whomay { DeadEnd, Rule, Step, Team, Workflow }
+import ./helpers { apart, assignment, different, step, team }
+
+fn numbered(word: Str, count: Size) -> List<Text> { List.filled_by(count, n => "{word}{n}") }
+
+// Shares people out among some teams.
+fn teams_of(people: [Text], count: Size) -> List<Team> {
+  var teams = numbered("team", count).map(name => Team { name, members: [] })
+  for at, person in people { teams[at % count].members.push(person) }
+  teams
+}
 
 test "choices that have nothing to do with a dead end aren't tried again" {
   var steps: List<Step> = [step("start", "ann")], rules = List<Rule>()
@@ -13,4 +22,25 @@ test "choices that have nothing to do with a dead end aren't tried again" {
   rules.push(different("w x y z"))
   expect Workflow.new(steps, [], rules).verdict("start", "ann", Map(), budget: 100)
     == :fatal(DeadEnd { steps: ["w", "x", "y", "z"], rules: [different("w x y z")] })
+}
+
+test "when only teams matter, one member is tried for the whole team" {
+  // Two teams can't take turns around a ring of seven.
+  people = numbered("person", 400)
+  ring = numbered("step", 7)
+  steps = ring.map(name => Step { name, candidates: people })
+  rules =
+    [different(ring.join(" "))] + List.filled_by(7, n => apart("{ring[n]} {ring[(n + 1) % 7]}"))
+  workflow = Workflow.new(steps, teams_of(people, 2), rules)
+  expect workflow.verdict("step0", "person0", Map(), budget: 20) is :fatal(_)
+}
+
+test "a teammate is still tried if the first member failed because of a second team" {
+  workflow = Workflow.new(
+    [step("start", "ed"), step("a", "ann bo"), step("b", "cy di")],
+    [team("red", "ann bo"), team("blue", "ann cy di")],
+    [apart("a b")],
+  )
+
+  expect workflow.verdict("start", "ed", Map()) == :allowed(assignment("start=ed a=bo b=cy"))
 }
