@@ -75,16 +75,21 @@ fn Puzzle.add_link(edit self, link: Link) {
   }
 }
 
-// Returns the steps and rules behind a group that can't be filled and the links that are to blame.
-pub fn Puzzle.cause(self, stuck_group: Size, blamed: BitSet) -> Cause {
-  var groups = BitSet.of([stuck_group]), rules = BitSet.new()
-  for number in blamed.iter() {
-    link = @links[number]
-    groups.add(link.first)
-    groups.add(link.second)
-    rules.add(link.rule)
+pub fn Puzzle.groups_linked_by(self, links: BitSet) -> BitSet {
+  var groups = BitSet.new()
+  for link in links.iter() {
+    groups.add(@links[link].first)
+    groups.add(@links[link].second)
   }
 
+  groups
+}
+
+// Returns the steps and rules behind a dead end. If no link is to blame, `last_group` had nobody
+// from the start.
+pub fn Puzzle.cause(self, last_group: Size, blamed: BitSet) -> Cause {
+  groups = if blamed.is_empty() { BitSet.of([last_group]) } else { @groups_linked_by(blamed) }
+  var rules = BitSet.of(blamed.iter().map(link => @links[link].rule))
   for group in groups.iter() { rules.add_all(BitSet.of(@groups[group].inner_rules)) }
   var steps = List<Size>()
   for step, group in @group_of {

@@ -12,7 +12,8 @@ pub type Roster {
   pub readonly rules: List<NumberedRule>,
   // Who may take each step. For one that's done, that's just whoever did it.
   pub readonly options: List<BitSet>,
-  members: List<BitSet>,
+  pub readonly members: List<BitSet>,
+  // Each person's teams, largest first.
   teams_of: List<List<Size>>,
 }
 
@@ -26,15 +27,14 @@ pub fn Roster.new(workflow: Workflow, done: Assignment) -> Roster {
   for step in workflow.steps {
     names = if done.get(step.name) is some(person) { [person] } else { step.candidates }
     people.extend(names)
-    options.push(BitSet.of(names.map(name => number_in(people, name))))
+    options.push(numbers_in(people, names))
   }
 
-  var members = List<BitSet>(), teams_of = List.filled(people.size, List<Size>())
-  for at, team in workflow.teams {
-    members.push(
-      BitSet.of(team.members.filter_map(name => people.position(name).map(n => Size(n))))
-    )
-    for person in members[at].iter() { teams_of[person].push(at) }
+  var members = workflow.teams.map(team => numbers_in(people, team.members))
+  members.sort_by_int(team => -team.count())
+  var teams_of = List.filled(people.size, List<Size>())
+  for at, team in members {
+    for person in team.iter() { teams_of[person].push(at) }
   }
 
   Roster { steps, people, rules, options, members, teams_of }
@@ -42,6 +42,11 @@ pub fn Roster.new(workflow: Workflow, done: Assignment) -> Roster {
 
 pub fn number_in(names: Set<Text>, name: Str) -> Size {
   names.position(name) else panic("a name is checked before it's numbered")
+}
+
+// Leaves out the names that have no number, such as a team's members who have no part in the case.
+fn numbers_in(people: Set<Text>, names: [Text]) -> BitSet {
+  BitSet.of(names.filter_map(name => people.position(name).map(number => Size(number))))
 }
 
 // Turns each step's person back into names.
@@ -63,4 +68,8 @@ pub fn Roster.on_all_teams_of(self, person: Size) -> BitSet {
   var people = @colleagues(person)
   for team in @teams_of[person] { people.retain_all(@members[team]) }
   people
+}
+
+pub fn Roster.largest_team_of(self, person: Size) -> Size {
+  @teams_of[person].first() else panic("everyone under a different-team rule has a team")
 }

@@ -9,8 +9,11 @@
 // steps.
 
 import bitset { BitSet }
+import graph
 import ./puzzle { Cause, Puzzle }
 import ./roster { Roster }
+
+part counting
 
 // `finished` holds each step's person.
 pub type Outcome = finished(List<Size>) | stuck(Cause) | out_of_budget
@@ -108,13 +111,12 @@ fn Search.next_person(self) -> Size? {
 // part in that. If none had, the case can't be finished, and this returns why.
 fn Search.back_up(edit self) -> Cause? {
   spent = @choices.pop() else panic("there's a choice to give up")
-  var blamed = copy spent.blamed, missing = copy @puzzle.groups[spent.group].options
-  missing.remove_all(spent.failed)
-  blamed.add_all(@links_that_rule_out(spent.group, missing))
+  var blamed = @links_that_rule_out(spent.group, spent.failed)
+  blamed.add_all(spent.blamed)
 
   while not @choices.is_empty() {
     person = @vacate()
-    if @learn_from(person, blamed) { return none }
+    if @learn_from(person, blamed) { blamed = @shortage() else return none }
     _ = @choices.pop()
   }
 
@@ -137,11 +139,12 @@ fn Search.learn_from(edit self, person: Size, blamed: BitSet) -> Bool {
   true
 }
 
-// Returns links to filled groups that are enough to keep these people from a group. It prefers team
-// links, so that whole teams can be passed over, and then earlier choices, so that the search can
-// back up further.
-fn Search.links_that_rule_out(self, group: Size, take people: BitSet) -> BitSet {
-  var links = BitSet.new()
+// Returns links to filled groups that are enough to rule out all of a group's options but `except`.
+// It prefers team links, so that whole teams can be passed over, and then earlier choices, so that
+// the search can back up further.
+fn Search.links_that_rule_out(self, group: Size, except: BitSet) -> BitSet {
+  var links = BitSet.new(), people = copy @puzzle.groups[group].options
+  people.remove_all(except)
   for by_team in [true, false] {
     for choice in @choices {
       link = @puzzle.groups[group].links.get(choice.group) else continue

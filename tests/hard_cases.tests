@@ -44,3 +44,34 @@ test "a teammate is still tried if the first member failed because of a second t
 
   expect workflow.verdict("start", "ed", Map()) == :allowed(assignment("start=ed a=bo b=cy"))
 }
+
+// Writes a rule over many steps as one rule for each two of them.
+fn in_pairs(rule: Rule) -> List<Rule> {
+  var pairs = List<Rule>()
+  for at, second in rule.steps {
+    for first in rule.steps[..at] { pairs.push(Rule { ..rule, steps: [first, second] }) }
+  }
+
+  pairs
+}
+
+test "a panel of 20 can't spare any of its 20 people, however its rule is written" {
+  people = numbered("person", 20)
+  seats = numbered("seat", 20)
+  steps = [step("chair", "person7 outsider")] + seats.map(name => Step { name, candidates: people })
+  rule = different("chair {seats.join(" ")}")
+  workflow = Workflow.new(steps, [], if each(true, false) { [rule] } else { in_pairs(rule) })
+  answer = workflow.who_may_take("chair", Map(), budget: 100)
+  expect answer.allowed.keys() == ["outsider"] and answer.fatal.keys() == ["person7"]
+}
+
+test "15 seats can't be shared among 14 teams, whoever takes the other steps" {
+  people = numbered("person", 700)
+  seats = numbered("seat", 15)
+  clerks = numbered("clerk", 4)
+  steps = clerks.map(name => Step { name, candidates: people[..40] })
+    + seats.map(name => Step { name, candidates: people })
+  rules = [different((clerks + seats).join(" ")), apart(seats.join(" "))]
+  expect Workflow.new(steps, teams_of(people, 14), rules).verdict("clerk0", "person0", Map(), 100)
+    == :fatal(DeadEnd { steps: seats, rules: [rules[1]] })
+}
