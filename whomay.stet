@@ -6,6 +6,7 @@ pub module
 import ./lookahead/puzzle { Cause, Puzzle }
 import ./lookahead/roster { Roster, number_in }
 import ./lookahead/search
+import ./lookahead/trimming
 
 part assignment, problem, rules, workflow
 
@@ -51,7 +52,7 @@ pub fn Workflow.who_may_take(
 
   @check_question(step, done)
   roster = Roster.new(self, done)
-  puzzle = Puzzle.new(roster)
+  puzzle = Puzzle.with_all_rules(roster)
   candidates = @qualified[step]
   var answer = Answer {}
   for person in candidates {
@@ -84,7 +85,7 @@ pub fn Workflow.verdict(
   @check_question(step, done)
   if not @qualified[step].has(person) { fail :not_a_candidate(step, person) }
   roster = Roster.new(self, done)
-  @judge(step, person, done, roster, Puzzle.new(roster), budget)
+  @judge(step, person, done, roster, Puzzle.with_all_rules(roster), budget)
 }
 
 fn Workflow.check_question(self, step: Str, done: Assignment) fails Problem {
@@ -111,13 +112,8 @@ fn Workflow.judge(
 
   var left = budget
   step_number = number_in(roster.steps, step)
-  match search.look_ahead(
-    roster,
-    puzzle,
-    step_number,
-    number_in(roster.people, person),
-    edit left,
-  ) {
+  person_number = number_in(roster.people, person)
+  match search.look_ahead(roster, puzzle, step_number, person_number, edit left) {
     :finished(people) => {
       sample = roster.named(people)
       if sample.get(step) != person or not @is_finished_by(sample, done) {
@@ -126,7 +122,10 @@ fn Workflow.judge(
 
       :allowed(sample)
     }
-    :stuck(cause) => :fatal(@dead_end(cause, step, done))
+    :stuck(found) => {
+      cause = trimming.trim(roster, found, step_number, person_number, edit left)
+      :fatal(@dead_end(cause, step, done))
+    }
     :out_of_budget => :undecided
   }
 }

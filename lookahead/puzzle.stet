@@ -25,9 +25,15 @@ pub type Puzzle {
   pub readonly links: List<Link>,
 }
 
-pub fn Puzzle.new(roster: Roster) -> Puzzle {
+pub fn Puzzle.with_all_rules(roster: Roster) -> Puzzle {
+  Puzzle.new(roster, List.filled_by(roster.rules.size, number => Size(number)))
+}
+
+// Applies only the rules that have these numbers.
+pub fn Puzzle.new(roster: Roster, rules: [Size]) -> Puzzle {
   var merged = graph.UnionFind.new()
-  for rule in roster.rules {
+  for number in rules {
+    rule = roster.rules[number]
     if rule.kind != :same_person { continue }
     for step in rule.steps { _ = merged.union(rule.steps[0], step) }
   }
@@ -43,7 +49,7 @@ pub fn Puzzle.new(roster: Roster) -> Puzzle {
     }
   }
 
-  for number, rule in roster.rules { puzzle.add_rule(number, rule) }
+  for number in rules { puzzle.add_rule(number, roster.rules[number]) }
   puzzle
 }
 

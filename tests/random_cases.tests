@@ -86,6 +86,10 @@ fn compare_one(case: Case, workflow: Workflow, step: Str, person: Str, verdict: 
     :fatal(dead_end) => {
       expect taken.obeys(taken.done) and not taken.can_finish()
       check_dead_end(taken, dead_end)
+      for rule in dead_end.rules {
+        expect Case { ..taken, rules: dead_end.rules.filter(other => other != rule) }.can_finish()
+      }
+
       if hurried is :fatal(found) {
         check_dead_end(taken, found)
       } else {

@@ -84,3 +84,13 @@ test "a candidate who's listed twice is judged once, and a step may have none" {
   expect Workflow.new([step("a", "ann ann")], [], []).who_may_take("a", Map()).allowed.size == 1
   expect Workflow.new([step("a", "")], [], []).who_may_take("a", Map()) == Answer {}
 }
+
+test "a dead end shows only the rules that it needs, unless the budget runs out first" {
+  steps = [step("draft", "ann"), step("sign", "bo"), step("file", "ann bo")]
+  rules = [same("draft sign"), same("sign file")]
+  workflow = Workflow.new(steps, [], rules)
+  expect workflow.verdict("draft", "ann", Map())
+    == :fatal(DeadEnd { steps: ["sign"], rules: [same("draft sign")] })
+  expect workflow.verdict("draft", "ann", Map(), budget: 0)
+    == :fatal(DeadEnd { steps: ["sign", "file"], rules })
+}
