@@ -43,7 +43,7 @@ pub fn Workflow.who_may_take(
   done: Assignment,
   budget: Size = default_budget,
 ) -> Answer fails Problem {
-  claim if succeeds { @is_sound(result, step, done) }
+  claim if succeeds { @is_open(step, done) and @is_sound(result, step, done) }
   claim if succeeds {
     every asked in @steps, person: Text {
       if asked.name == step { result.mentions(person) == Int(asked.candidates.has(person)) }
@@ -80,7 +80,15 @@ pub fn Workflow.verdict(
   done: Assignment,
   budget: Size = default_budget,
 ) -> Verdict fails Problem {
-  claim if succeeds { @is_justified(result, step, person, done) }
+  claim if succeeds {
+    @is_open(step, done) and @is_justified(result, step, person, done)
+  }
+
+  claim if succeeds {
+    every asked in @steps {
+      if asked.name == step { asked.candidates.has(person) }
+    }
+  }
 
   @check_question(step, done)
   if not @qualified[step].has(person) { fail :not_a_candidate(step, person) }
@@ -89,7 +97,7 @@ pub fn Workflow.verdict(
 }
 
 fn Workflow.check_question(self, step: Str, done: Assignment) fails Problem {
-  claim if succeeds { @has_step(step) and not done.has(step) }
+  claim if succeeds { @is_open(step, done) }
 
   if not @qualified.has(step) { fail :unknown_step(step) }
   if done.has(step) { fail :already_done(step) }
@@ -136,6 +144,14 @@ fn Workflow.dead_end(self, cause: Cause, step: Str, done: Assignment) -> DeadEnd
     steps: names.filter(name => name != step and not done.has(name)),
     rules: cause.rules.map(number => @rules[number]),
   }
+}
+
+// Whether `step` is still to be done, in a case that's in order so far.
+pub spec fn Workflow.is_open(self, step: Str, done: Assignment) -> Bool {
+  @has_step(step)
+    and not done.has(step)
+    and @obeys_rules(done)
+    and every name, _ in done { @has_step(name) }
 }
 
 // What's promised of a verdict. That a fatal choice can't be recovered from is left to the tests.

@@ -1,0 +1,48 @@
+// The harm that the rules are there to prevent, said without the definitions that the other claims
+// use. This file is only here for its proofs.
+import ./whomay { Answer, Assignment, Problem, Workflow }
+
+pub fn nobody_checks_their_own_work(
+  workflow: Workflow,
+  step: Str,
+  done: Assignment,
+  budget: Size,
+) -> Answer fails Problem {
+  // Nobody is allowed who did a step that this one has to be kept apart from.
+  claim if succeeds {
+    every rule in workflow.rules, earlier in rule.steps {
+      if rule.kind != :same_person and rule.steps.has(step) and done.get(earlier) is some(author) {
+        not result.allowed.has(author)
+      }
+    }
+  }
+
+  // Nor is any of their teammates, if the rule is about teams.
+  claim if succeeds {
+    every rule in workflow.rules, earlier in rule.steps, team in workflow.teams {
+      if rule.kind == :different_team
+          and rule.steps.has(step)
+          and done.get(earlier) is some(author)
+          and team.members.has(author) {
+        every member in team.members { not result.allowed.has(member) }
+      }
+    }
+  }
+
+  workflow.who_may_take(step, done, budget)
+}
+
+pub fn a_sample_never_rewrites_the_past(
+  workflow: Workflow,
+  step: Str,
+  done: Assignment,
+  budget: Size,
+) -> Answer fails Problem {
+  claim if succeeds {
+    every _, sample in result.allowed {
+      every earlier, author in done { sample.get(earlier) == author }
+    }
+  }
+
+  workflow.who_may_take(step, done, budget)
+}
