@@ -26,3 +26,10 @@
 - Names are compared exactly, so "Ann" and "ann" are two people.
 - A person may be listed twice as a candidate or as a team's member, and counts once.
 - Two rules may have the same name. Two steps, or two teams, may not.
+- Whoever did an earlier step needn't still be among its candidates. They do still need a team, if a
+  different-team rule names that step.
+- Only a rule that names both this step and an earlier one bars a candidate. A clash that runs
+  through a step that's still open, such as a chain of same-person rules, is fatal.
+- If the case can't be finished whoever takes the step, everyone who isn't barred is fatal. That
+  includes rules that contradict each other, and a remaining step with no candidates.
+- A rule with one step, or none, is accepted and relates nothing.

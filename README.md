@@ -1,4 +1,108 @@
 # whomay
-
 Picks the people who may take a step of a case, under same-person, different-person and
-different-team rules.
+different-team rules. It looks ahead, so that one choice doesn't strand the remaining steps.
+
+Add it to a Stet project with `stet add DIR you/whomay`, where DIR is this folder. It uses no ports
+and keeps no state.
+
+```stet
+import you/whomay { Rule, Step, Team, Workflow }
+
+fn main() {
+  workflow = Workflow.new(
+    [
+      Step { name: "draft", candidates: ["Ann", "Bo"] },
+      Step { name: "review", candidates: ["Bo", "Cy", "Di"] },
+      Step { name: "approve", candidates: ["Cy"] },
+    ],
+    [Team { name: "Sales", members: ["Ann", "Bo"] }, Team { name: "Audit", members: ["Cy", "Di"] }],
+    [
+      Rule { name: "outside review", kind: :different_team, steps: ["draft", "review"] },
+      Rule { name: "four eyes", kind: :different_person, steps: ["review", "approve"] },
+    ],
+  )
+
+  done = Map<Text, Text>.of_pairs([("draft", "Ann")])
+  answer = workflow.who_may_take("review", done)
+  for person, sample in answer.allowed {
+    Console.print("{person} may, and then {sample["approve"]} can approve")
+  }
+
+  for person, conflicts in answer.barred {
+    Console.print("{person} may not: {conflicts[0].rule.name}, after {conflicts[0].earlier_step}")
+  }
+
+  for person, dead_end in answer.fatal {
+    Console.print("{person} would leave nobody to {dead_end.steps.join(" and ")}")
+  }
+
+  for person in answer.undecided { Console.print("{person} needs a larger budget") }
+}
+```
+```text
+Di may, and then Cy can approve
+Bo may not: outside review, after draft
+Cy would leave nobody to approve
+```
+demo/main.stet takes a longer case from start to finish.
+
+## The calls
+| Call | What it does |
+|-|-|
+| `Workflow.new(steps, teams, rules)` | Describes one kind of case. Make it once, and use it for every case. |
+| `workflow.who_may_take(step, done)` | Sorts the step's candidates into the four parts below. `done` maps each finished step to who did it. |
+| `workflow.verdict(step, person, done)` | Judges one candidate in the same way, as when they press the button. |
+
+| Verdict | It means | It comes with |
+|-|-|-|
+| `allowed` | The case can still be finished. | A sample assignment of every step. |
+| `barred` | Taking the step breaks a rule now. | Each rule that it breaks, with the earlier step and who did that. |
+| `fatal` | It breaks no rule now, but the case could never be finished. | Remaining steps that couldn't all be filled, and the rules involved. |
+| `undecided` | The budget ran out. They aren't barred, but may be fatal. | Nothing. |
+
+An answer is only good for the `done` that it was given. If two steps can be claimed at the same
+time, ask for the verdict and record the step under one lock or transaction.
+
+A rule holds between every two of its steps, so one rule can keep a whole panel apart. A person may
+be on several teams, and `:different_team` asks for two people with none in common.
+
+The calls fail with a `Problem` if a step is unknown, two steps or two teams share a name, a rule
+names a step twice, or someone under a different-team rule has no team. A question is also refused
+if its step is done, if the person isn't a candidate for it, or if what's done already breaks a rule.
+
+## The budget
+Both questions take an optional `budget`, which is 10,000 unless you say otherwise. It's how many
+guesses the lookahead may make for each candidate. A guess is giving a remaining step to one of
+several people who could still take it, so an easy case needs at most one for each step. What's left
+over goes to trimming a fatal verdict's rules, until each of them is needed. The same question always
+gets the same answer.
+
+These times are from bench/main.stet, for sorting all of one step's candidates on one core:
+
+| Case | Steps | People | Time |
+|-|-:|-:|-:|
+| An office, with 33 rules | 20 | 200 | 1 ms |
+| A firm, with 220 rules | 100 | 10,000 | 0.4 s |
+| A long case, with 5,500 rules | 5,000 | 20 | 0.5 s |
+| A panel that's one team short | 12 | 2,000 | 0.06 s |
+| A tangle of 270 team rules, where everyone is fatal | 60 | 200 | 3.3 s |
+| A tangle of 2,400, where everyone is undecided | 150 | 48 | 1.6 s |
+
+## What's proved, and what isn't
+**Proved,** for every question that gets an answer:
+- A candidate is barred exactly when they'd break a rule against an earlier step, whatever the
+  budget. Every conflict that they're shown is real, and none is left out.
+- Nobody is allowed to take a step that has to be kept apart from one that they did, or under a team
+  rule, from one that a teammate did.
+- Each candidate is in exactly one part of the answer, and nobody else is in any.
+
+**Checked on every call:** an allowed person's sample gives them the step, keeps what's been done,
+gives every other step to one of its candidates, and obeys every rule. The check is proved to mean
+just that. If a sample ever failed it, the call would panic and not return it.
+
+**Only tested:**
+- That a fatal choice really can't be recovered from, and that the steps and rules shown are enough
+  to strand the case. Small cases are compared with a model that tries every assignment, and larger
+  ones are built around a hidden solution.
+- That the lookahead ends, keeps to its budget, and leaves someone undecided only when that runs out.
+- That input is refused exactly when it has one of the problems above.
