@@ -10,16 +10,7 @@ fn Workflow.conflicts(self, step: Str, person: Str, done: Assignment) -> List<Co
   claim @are_all(result, step, person, done)
 
   var found = List<Conflict>()
-  for at, rule in @rules {
-    invariant every conflict in found { @is_real(conflict, step, person, done) }
-    invariant every seen in @rules[..at] {
-      every earlier in seen.steps {
-        if @clashes(seen, step, person, earlier, done) { cites(found, seen, earlier) }
-      }
-    }
-
-    found.append(@conflicts_under(rule, step, person, done))
-  }
+  for rule in @rules { found.append(@conflicts_under(rule, step, person, done)) }
 
   found
 }

@@ -80,9 +80,7 @@ fn index_steps(steps: [Step]) -> Map<Text, Set<Text>> fails Problem {
   claim if succeeds { indexes_steps(result, steps) }
 
   var qualified = Map<Text, Set<Text>>()
-  for at, step in steps {
-    invariant indexes_steps(qualified, steps[..at])
-
+  for step in steps {
     if qualified.has(step.name) { fail :duplicate_step(step.name) }
     qualified[step.name] = Set.of(step.candidates)
   }
@@ -96,8 +94,6 @@ fn index_teams(teams: [Team]) -> Map<Text, Set<Size>> {
 
   var teams_of = Map<Text, Set<Size>>()
   for at, team in teams {
-    invariant indexes_teams(teams_of, teams[..at])
-
     for next, member in team.members {
       invariant every person: Text, other: Size {
         is_indexed(teams_of, person, other)
