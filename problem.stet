@@ -10,6 +10,7 @@ pub type Problem =
   | not_a_candidate(step: Text, person: Text)
   | already_done(Text)
   | already_broken(rule: Text, first_step: Text, second_step: Text)
+  | unknown_person(step: Text, person: Text)
 
 Problem is Shown {
   fn text(self) -> Text {
@@ -23,6 +24,9 @@ Problem is Shown {
       :already_done(step) => "the step '{step}' is already done"
       :already_broken(rule, first, second) => {
         "the rule '{rule}' was already broken by who did '{first}' and '{second}'"
+      }
+      :unknown_person(step, person) => {
+        "the step '{step}' was done by '{person}', who isn't a candidate for any step or on any team"
       }
     }
   }

@@ -46,4 +46,6 @@ test "a problem names what's wrong" {
   expect "{Problem.already_done("a")}" == "the step 'a' is already done"
   expect "{Problem.already_broken("r", "a", "b")}"
     == "the rule 'r' was already broken by who did 'a' and 'b'"
+  expect "{Problem.unknown_person("a", "cy")}"
+    == "the step 'a' was done by 'cy', who isn't a candidate for any step or on any team"
 }
