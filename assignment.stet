@@ -86,3 +86,24 @@ pub spec fn Workflow.obeys(self, rule: Rule, assignment: Assignment) -> Bool {
     }
   }
 }
+
+// Whether everyone who did a step under a different-team rule is on a team.
+pub spec fn Workflow.has_teams_for(self, done: Assignment) -> Bool {
+  every rule in @rules, name in rule.steps {
+    if rule.kind == :different_team and done.get(name) is some(person) { @is_on_a_team(person) }
+  }
+}
+
+// Whether a rule names `step`, and it was done by someone whom the workflow doesn't know.
+pub spec fn Workflow.has_unknown_person(self, step: Str, done: Assignment) -> Bool {
+  (any rule in @rules { rule.steps.has(step) })
+    and done.get(step) is some(person)
+    and not @knows(person)
+}
+
+// Whether `step` is the workflow's first such step, and `person` is who did it.
+pub spec fn Workflow.is_first_unknown(self, step: Str, person: Str, done: Assignment) -> Bool {
+  @steps.first_where(other => @has_unknown_person(other.name, done)) is some(first)
+    and first.name == step
+    and done.get(step) == person
+}

@@ -29,6 +29,16 @@ pub fn nobody_checks_their_own_work(
     }
   }
 
+  // And no rule is judged against a name that matches nobody, which could be anyone's misspelled.
+  claim if succeeds {
+    every rule in workflow.rules, earlier in rule.steps {
+      if done.get(earlier) is some(author) {
+        (any other in workflow.steps { other.candidates.has(author) })
+          or any team in workflow.teams { team.members.has(author) }
+      }
+    }
+  }
+
   workflow.who_may_take(step, done, budget)
 }
 

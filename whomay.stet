@@ -43,12 +43,15 @@ pub fn Workflow.who_may_take(
   done: Assignment,
   budget: Size = default_budget,
 ) -> Answer fails Problem {
-  claim if succeeds { @is_open(step, done) and @is_sound(result, step, done) }
+  claim succeeds == @is_open(step, done)
+  claim if succeeds { @is_sound(result, step, done) }
   claim if succeeds {
     every asked in @steps, person: Text {
       if asked.name == step { result.mentions(person) == Int(asked.candidates.has(person)) }
     }
   }
+
+  claim if fails :unknown_person(earlier, name) { @is_first_unknown(earlier, name, done) }
 
   @check_question(step, done)
   roster = Roster.new(self, done)
@@ -80,15 +83,9 @@ pub fn Workflow.verdict(
   done: Assignment,
   budget: Size = default_budget,
 ) -> Verdict fails Problem {
-  claim if succeeds {
-    @is_open(step, done) and @is_justified(result, step, person, done)
-  }
-
-  claim if succeeds {
-    every asked in @steps {
-      if asked.name == step { asked.candidates.has(person) }
-    }
-  }
+  claim succeeds == (@is_open(step, done) and @is_candidate(step, person))
+  claim if succeeds { @is_justified(result, step, person, done) }
+  claim if fails :unknown_person(earlier, name) { @is_first_unknown(earlier, name, done) }
 
   @check_question(step, done)
   if not @qualified[step].has(person) { fail :not_a_candidate(step, person) }
@@ -151,7 +148,8 @@ pub spec fn Workflow.is_open(self, step: Str, done: Assignment) -> Bool {
   @has_step(step)
     and not done.has(step)
     and @obeys_rules(done)
-    and every name, _ in done { @has_step(name) }
+    and @has_teams_for(done)
+    and every name, _ in done { @has_step(name) and not @has_unknown_person(name, done) }
 }
 
 // What's promised of a verdict. That a fatal choice can't be recovered from is left to the tests.

@@ -115,6 +115,21 @@ pub spec fn Workflow.has_step(self, name: Str) -> Bool {
   any step in @steps { step.name == name }
 }
 
+pub spec fn Workflow.is_candidate(self, name: Str, person: Str) -> Bool {
+  @has_step(name) and every step in @steps {
+    if step.name == name { step.candidates.has(person) }
+  }
+}
+
+// Someone is known if they're a candidate for any step, or a member of any team.
+pub spec fn Workflow.knows(self, person: Str) -> Bool {
+  (any step in @steps { step.candidates.has(person) }) or @is_on_a_team(person)
+}
+
+pub spec fn Workflow.is_on_a_team(self, person: Str) -> Bool {
+  any team in @teams { team.members.has(person) }
+}
+
 spec fn indexes_steps(qualified: Map<Text, Set<Text>>, steps: [Step]) -> Bool {
   (every name, _ in qualified {
     any step in steps { step.name == name }

@@ -1,6 +1,6 @@
 // A slow, plain reading of the spec, which tries every assignment. It calls none of the package's
 // code.
-import whomay { Assignment, Conflict, Rule, Step, Team }
+import whomay { Assignment, Conflict, Problem, Rule, Step, Team }
 
 pub data Case { steps: List<Step>, teams: List<Team>, rules: List<Rule>, done: Assignment }
 
@@ -60,3 +60,39 @@ pub fn Case.conflicts(self, step: Str, person: Str) -> List<Conflict> {
 
   conflicts
 }
+
+// Returns the refusal for a history whose steps all exist. An unknown person comes last.
+pub fn Case.history_problem(self) -> Problem? {
+  for rule in @rules {
+    finished = rule.steps.filter(step => @done.has(step))
+    for step in finished {
+      if rule.kind == :different_team and not @has_team(@done[step]) {
+        return :no_team(rule.name, @done[step])
+      }
+    }
+
+    for at, second in finished {
+      for first in finished[..at] {
+        if @breaks(rule, @done[first], @done[second]) {
+          return :already_broken(rule.name, first, second)
+        }
+      }
+    }
+  }
+
+  @unknown_person()
+}
+
+pub fn Case.unknown_person(self) -> Problem? {
+  for step in @steps {
+    person = @done.get(step.name) else continue
+    is_known = @has_team(person) or @steps.any(other => other.candidates.has(person))
+    if not is_known and @rules.any(rule => rule.steps.has(step.name)) {
+      return :unknown_person(step.name, person)
+    }
+  }
+
+  none
+}
+
+pub fn Case.has_team(self, person: Str) -> Bool { @teams.any(team => team.members.has(person)) }

@@ -8,17 +8,13 @@ fn texts(names: [Name]) -> List<Text> { names.map(name => "{name.name}") }
 
 fn has_repeat(names: [Text]) -> Bool { Set.of(names).size < names.size }
 
-fn lacks_team(case: Case, person: Str) -> Bool {
-  not case.teams.any(team => team.members.has(person))
-}
-
 fn is_bad_workflow(case: Case) -> Bool {
   has_repeat(case.steps.map(step => step.name))
     or has_repeat(case.teams.map(team => team.name))
     or case.rules.any(
       rule => has_repeat(rule.steps) or rule.steps.any(name => {
         step = case.steps.first_where(step => step.name == name) else return true
-        rule.kind == :different_team and step.candidates.any(person => lacks_team(case, person))
+        rule.kind == :different_team and step.candidates.any(person => not case.has_team(person))
       })
     )
 }
@@ -28,9 +24,10 @@ fn is_bad_question(case: Case, asked: Str) -> Bool {
   not names.has(asked)
     or case.done.has(asked)
     or not case.obeys(case.done)
+    or case.unknown_person() is not none
     or case.done.any((name, person) => {
       not names.has(name)
-        or lacks_team(case, person)
+        or not case.has_team(person)
           and case.rules.any(rule => rule.kind == :different_team and rule.steps.has(name))
     })
 }

@@ -121,3 +121,38 @@ test "verdicts agree with the model on 2,000 fixed cases, which have plenty of e
   for _ in 0..2_000 { compare(random_case(edit rng), edit counts) }
   expect ["allowed", "barred", "fatal"].all(kind => counts[kind] > 1_000)
 }
+
+// Finishes more of a case's steps, in any order, under names that may be misspelled.
+fn with_careless_history(take case: Case, edit rng: Rng) -> Case {
+  people = case.teams.flat_map(team => team.members)
+  for step in rng.sample(case.steps, case.steps.size / 2) {
+    person = people[rng.below(people.size)]
+    spellings = [person, person, person.upper_ascii(), "{person} ", ""]
+    case.done[step.name] = spellings[rng.below(spellings.size)]
+  }
+
+  case
+}
+
+test "a careless history gets the model's refusal, or else the model's verdicts" {
+  set_time_limit(120s)
+  var rng = random.new(3), counts = Map<Text, Int>()
+  for _ in 0..2_000 {
+    case = with_careless_history(random_case(edit rng), edit rng)
+    problem = case.history_problem() else {
+      compare(case, edit counts)
+      continue
+    }
+
+    workflow = Workflow.new(case.steps, case.teams, case.rules)
+    for step in case.open_steps() {
+      counts.increment(if problem is :unknown_person(_, _) { "unknown" } else { "other problem" })
+      expect workflow.who_may_take(step.name, case.done) fails problem
+      for person in step.candidates {
+        expect workflow.verdict(step.name, person, case.done) fails problem
+      }
+    }
+  }
+
+  expect ["allowed", "unknown", "other problem"].all(kind => counts[kind] > 500)
+}
