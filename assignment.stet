@@ -7,9 +7,9 @@ pub type Assignment = Map<Text, Text>
 
 // Whoever did a step needn't be among its candidates, since they may have left that job since.
 fn Workflow.check_done(self, done: Assignment) fails Problem {
-  claim if succeeds {
-    @obeys_rules(done) and every name, _ in done { @has_step(name) }
-  }
+  claim succeeds
+    == (@obeys_rules(done) and @has_teams_for(done) and every name, _ in done { @has_step(name) })
+  claim never fails :unknown_person(_, _)
 
   for name, _ in done {
     if not @qualified.has(name) { fail :unknown_step(name) }
@@ -23,6 +23,18 @@ fn Workflow.check_done(self, done: Assignment) fails Problem {
     if @first_breach(rule, done) is some((first, second)) {
       fail :already_broken(rule.name, first, second)
     }
+  }
+}
+
+// A name that matches nobody may be a candidate's, misspelled, who could then check their own work.
+fn Workflow.check_people_known(self, done: Assignment) fails Problem {
+  claim fails == any step in @steps { @has_unknown_person(step.name, done) }
+  claim if fails :unknown_person(earlier, name) { @is_first_unknown(earlier, name, done) }
+
+  for step in @steps {
+    person = done.get(step.name) else continue
+    is_known = @candidates.has(person) or @teams_of.has(person)
+    if @ruled_steps.has(step.name) and not is_known { fail :unknown_person(step.name, person) }
   }
 }
 

@@ -53,7 +53,7 @@ pub fn Workflow.who_may_take(
 
   claim if fails :unknown_person(earlier, name) { @is_first_unknown(earlier, name, done) }
 
-  @check_question(step, done)
+  @check_question(step, none, done)
   roster = Roster.new(self, done)
   puzzle = Puzzle.with_all_rules(roster)
   candidates = @qualified[step]
@@ -87,18 +87,25 @@ pub fn Workflow.verdict(
   claim if succeeds { @is_justified(result, step, person, done) }
   claim if fails :unknown_person(earlier, name) { @is_first_unknown(earlier, name, done) }
 
-  @check_question(step, done)
-  if not @qualified[step].has(person) { fail :not_a_candidate(step, person) }
+  @check_question(step, person, done)
   roster = Roster.new(self, done)
   @judge(step, person, done, roster, Puzzle.with_all_rules(roster), budget)
 }
 
-fn Workflow.check_question(self, step: Str, done: Assignment) fails Problem {
-  claim if succeeds { @is_open(step, done) }
+// `about` is none if the question is about all of the step's candidates.
+fn Workflow.check_question(self, step: Str, about: Str?, done: Assignment) fails Problem {
+  claim succeeds
+    == (@is_open(step, done) and if about is some(person) { @is_candidate(step, person) })
+  claim if fails :unknown_person(earlier, name) { @is_first_unknown(earlier, name, done) }
 
   if not @qualified.has(step) { fail :unknown_step(step) }
   if done.has(step) { fail :already_done(step) }
   @check_done(done)
+  if about is some(person) and not @qualified[step].has(person) {
+    fail :not_a_candidate(step, person)
+  }
+
+  @check_people_known(done)
 }
 
 fn Workflow.judge(

@@ -21,9 +21,19 @@ pub type Workflow {
   pub readonly rules: List<Rule>,
   qualified: Map<Text, Set<Text>>,
   teams_of: Map<Text, Set<Size>>,
+  // Everyone who's a candidate for some step.
+  candidates: Set<Text>,
+  // The steps that some rule names.
+  ruled_steps: Set<Text>,
 }
   claim indexes_steps(@qualified, @steps)
   claim indexes_teams(@teams_of, @teams)
+  claim every person: Text {
+    @candidates.has(person) == any step in @steps { step.candidates.has(person) }
+  }
+  claim every name: Text {
+    @ruled_steps.has(name) == any rule in @rules { rule.steps.has(name) }
+  }
 
 pub fn Workflow.new(
   take steps: List<Step>,
@@ -43,7 +53,11 @@ pub fn Workflow.new(
   if first_repeat(teams.map(team => team.name)) is some(name) { fail :duplicate_team(name) }
   qualified = index_steps(steps)
   teams_of = index_teams(teams)
-  workflow = Workflow { steps, teams, rules, qualified, teams_of }
+  var candidates = Set<Text>(), ruled_steps = Set<Text>()
+  for step in steps { candidates.extend(step.candidates) }
+  for rule in rules { ruled_steps.extend(rule.steps) }
+
+  workflow = Workflow { steps, teams, rules, qualified, teams_of, candidates, ruled_steps }
   for rule in workflow.rules { workflow.check_rule(rule) }
   workflow
 }
@@ -141,9 +155,12 @@ spec fn indexes_steps(qualified: Map<Text, Set<Text>>, steps: [Step]) -> Bool {
 }
 
 spec fn indexes_teams(teams_of: Map<Text, Set<Size>>, teams: [Team]) -> Bool {
-  every person: Text, at: Size {
-    is_indexed(teams_of, person, at) == (at < teams.size and teams[at].members.has(person))
-  }
+  (every person: Text {
+    teams_of.has(person) == any team in teams { team.members.has(person) }
+  })
+    and every person: Text, at: Size {
+      is_indexed(teams_of, person, at) == (at < teams.size and teams[at].members.has(person))
+    }
 }
 
 spec fn is_indexed(teams_of: Map<Text, Set<Size>>, person: Str, team: Size) -> Bool {
