@@ -1,13 +1,7 @@
 # Notes
 
 ## Open questions about the spec
-- **Is someone who's on no team on a "different team"?** The spec doesn't say. A misspelled or
-  missing membership would let teammates check each other, so the package doesn't guess. It refuses
-  a person with no team wherever a different-team rule applies to them. Give a freelancer a team of
-  their own.
-- **What if the steps already done break a rule?** No assignment can obey every rule then, so the
-  question is refused, with the rule and the two steps. There's no way to waive one past breach,
-  other than leaving that rule out.
+None.
 
 ## What must always hold
 1. Everyone called allowed comes with a complete assignment that obeys every rule, gives them this
@@ -18,18 +12,23 @@
    they're shown are enough to strand it.
 4. If the lookahead budget runs out, the candidate is undecided, and never guessed at.
 5. Every candidate for the step gets exactly one verdict, and nobody else gets any.
-6. Nobody checks their own work or a teammate's because of a slip in the input: a name that matches
-   nothing is refused, and not ignored.
+6. No question is answered if a step that a rule names was done by someone the workflow doesn't
+   know. A slip that spells another known name, or one within the lists of candidates or members,
+   can't always be caught.
+7. A known person's past work is never refused merely because they're no longer a candidate for that
+   step.
+8. A step's name that matches no step is refused, and not ignored. So is someone on no team,
+   wherever a different-team rule applies to them.
 
 ## Other rules
 - Steps have no order. The caller says which is next, and every step has to be done once.
-- Names are compared exactly, so "Ann" and "ann" are two people.
 - A person may be listed twice as a candidate or as a team's member, and counts once.
 - Two rules may have the same name. Two steps, or two teams, may not.
-- Whoever did an earlier step needn't still be among its candidates. They do still need a team, if a
-  different-team rule names that step.
+- A history that already breaks a rule is refused with the rule and the two steps. There's no way to
+  waive one past breach, other than leaving that rule out.
 - Only a rule that names both this step and an earlier one bars a candidate. A clash that runs
   through a step that's still open, such as a chain of same-person rules, is fatal.
 - If the case can't be finished whoever takes the step, everyone who isn't barred is fatal. That
   includes rules that contradict each other, and a remaining step with no candidates.
-- A rule with one step, or none, is accepted and relates nothing.
+- A rule with one step, or none, is accepted and relates nothing. It still names that one step, so
+  whoever did it has to be known.

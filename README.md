@@ -68,7 +68,22 @@ be on several teams, and `:different_team` asks for two people with none in comm
 
 The calls fail with a `Problem` if a step is unknown, two steps or two teams share a name, a rule
 names a step twice, or someone under a different-team rule has no team. A question is also refused
-if its step is done, if the person isn't a candidate for it, or if what's done already breaks a rule.
+if its step is done, if the person isn't a candidate for it, if what's done already breaks a rule, or
+if someone unknown did a step that a rule names. Give a freelancer a team of their own.
+
+## Names in the history
+A person is known if they're a candidate for any step, or a member of any team. Names are compared
+exactly, so "Ann" and "ann" are two people. If a rule names a finished step, and whoever did it isn't
+known, both questions fail with `unknown_person(step, person)`. That gives the first such step in the
+workflow's order, and only if the question has no other problem. A step that no rule names may have
+been done by anyone.
+
+Someone who has left stays known by being kept on a team, such as "Former staff". A different-team
+rule goes by the teams as they're listed now, so where one applies to their work, keep them on their
+old team instead.
+
+A slip that happens to spell another known name, or one within the lists of candidates or members,
+can't always be caught.
 
 ## The budget
 Both questions take an optional `budget`, which is 10,000 unless you say otherwise. It's how many
@@ -89,7 +104,13 @@ These times are from bench/main.stet, for sorting all of one step's candidates o
 | A tangle of 2,400, where everyone is undecided | 150 | 48 | 1.6 s |
 
 ## What's proved, and what isn't
-**Proved,** for every question that gets an answer:
+**Proved,** for every question:
+- It's refused exactly when it has one of a question's problems above. So it's never answered if
+  someone unknown did a step that a rule names, and never refused merely because a known person is no
+  longer a candidate for a step that they did.
+- A refusal for an unknown person gives the first such step, and who did it.
+
+**Proved,** for every question that gets an answer, taking each name to be a different person:
 - A candidate is barred exactly when they'd break a rule against an earlier step, whatever the
   budget. Every conflict that they're shown is real, and none is left out.
 - Nobody is allowed to take a step that has to be kept apart from one that they did, or under a team
@@ -105,4 +126,5 @@ just that. If a sample ever failed it, the call would panic and not return it.
   to strand the case. Small cases are compared with a model that tries every assignment, and larger
   ones are built around a hidden solution.
 - That the lookahead ends, keeps to its budget, and leaves someone undecided only when that runs out.
-- That input is refused exactly when it has one of the problems above.
+- That `Workflow.new` refuses a workflow exactly when it has one of the problems above.
+- What the other refusals say, and which is given when a question has several problems.
