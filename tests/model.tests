@@ -40,6 +40,35 @@ pub fn Case.can_finish(self) -> Bool {
   step.candidates.any(person => @after(step.name, person).can_finish())
 }
 
+// Gives the same answer as `can_finish`, quickly enough for larger cases. It fills the step with
+// the fewest people left, but it never backs up past a choice, passes over a team or counts a
+// panel.
+pub fn Case.can_finish_by_narrowing(self) -> Bool {
+  var open = @open_steps()
+  for step, person in @done { open = @narrowed(open, step, person) }
+  @obeys(@done) and @can_fill(open)
+}
+
+fn Case.can_fill(self, open: [Step]) -> Bool {
+  step = open.min_by(step => step.candidates.size) else return true
+  others = open.filter(other => other.name != step.name)
+  step.candidates.any(person => @can_fill(@narrowed(others, step.name, person)))
+}
+
+// Leaves the open steps with just the candidates who could take them if `person` took `step`.
+fn Case.narrowed(self, take open: List<Step>, step: Str, person: Str) -> List<Step> {
+  for rule in @rules {
+    if not rule.steps.has(step) { continue }
+    for edit other in open {
+      if rule.steps.has(other.name) {
+        other.candidates.retain(candidate => not @breaks(rule, person, candidate))
+      }
+    }
+  }
+
+  open
+}
+
 pub fn Case.is_finished_by(self, sample: Assignment) -> Bool {
   sample.size == @steps.size
     and @done.all((step, person) => sample[step] == person)

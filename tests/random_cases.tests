@@ -70,6 +70,9 @@ fn verdict_in(answer: Answer, person: Str) -> Verdict {
 fn compare_one(case: Case, workflow: Workflow, step: Str, person: Str, verdict: Verdict) -> Text {
   taken = case.after(step, person)
 
+  // Larger cases are checked by the quicker model alone.
+  expect taken.can_finish_by_narrowing() == taken.can_finish()
+
   // A small budget can leave someone undecided, but can't change their verdict.
   hurried = workflow.verdict(step, person, case.done, budget: 1)
   match verdict {

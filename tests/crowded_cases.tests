@@ -1,0 +1,103 @@
+// Cases of up to 20 steps, in which many people are on several teams and panels are short of room.
+// They make the lookahead back up past choices, pass over teams and count places.
+import random { Rng }
+import whomay { DeadEnd, Kind, Rule, Step, Team, Workflow }
+import ./model { Case }
+
+fn crowded_case(edit rng: Rng) -> Case {
+  people = List.filled_by(Size(rng.between(8, 14)), n => "p{n}")
+  var teams = List.filled_by(Size(rng.between(4, 7)), n => Team { name: "t{n}", members: [] })
+  overlap = 0.15 + 0.45 * rng.float()
+  for at, person in people {
+    teams[at % teams.size].members.push(person)
+    for _ in 0..2 {
+      if rng.chance(overlap / 2.0) { teams[rng.below(teams.size)].members.push(person) }
+    }
+  }
+
+  names = List.filled_by(Size(rng.between(8, 20)), n => "s{n}")
+  steps = names.map(name => Step { name, candidates: rng.sample(people, Size(rng.between(5, 8))) })
+  var case = Case { steps, teams, rules: [], done: Map() }
+  for name in rng.sample(names, Size(rng.below(3))) {
+    case.done[name] = people[rng.below(people.size)]
+  }
+
+  // Leaving out the rules that would strand the case keeps it on the edge, where dead ends are
+  // deep.
+  for n in 0..names.size * 2 {
+    (kind, size) = rule_shape(edit rng, n)
+    case.rules.push(Rule { name: "r{n}", kind, steps: rng.sample(names, Size(size)) })
+    if not seems_open(case) { _ = case.rules.pop() }
+  }
+
+  rng.shuffle(edit case.rules)
+  case
+}
+
+// This only shapes the case, so it can ask the package, which is far quicker than the model.
+fn seems_open(case: Case) -> Bool {
+  if not case.obeys(case.done) { return false }
+  workflow = Workflow.new(case.steps, case.teams, case.rules)
+  step = case.open_steps()[0]
+  step.candidates.any(person => workflow.verdict(step.name, person, case.done) is :allowed(_))
+}
+
+// Returns a kind of rule and a number of steps. Panels come first, while there's room for them.
+fn rule_shape(edit rng: Rng, number: Int) -> (Kind, Int) {
+  match number {
+    0 => (:different_team, rng.between(3, 4))
+    1 => (:different_person, rng.between(4, 7))
+    2 => (:same_person, 2)
+    else => (if rng.chance(0.6) { :different_team } else { :different_person }, rng.between(2, 3))
+  }
+}
+
+// Checks the verdicts for two of the open steps, and counts those of each kind.
+fn compare(case: Case, edit counts: Map<Text, Int>) {
+  workflow = Workflow.new(case.steps, case.teams, case.rules)
+  for step in case.open_steps().first_items(2) {
+    answer = workflow.who_may_take(step.name, case.done)
+    expect answer.undecided.is_empty()
+    for person, sample in answer.allowed {
+      expect case.after(step.name, person).is_finished_by(sample)
+      counts.increment("allowed")
+    }
+
+    for person, dead_end in answer.fatal {
+      taken = case.after(step.name, person)
+      expect strands(taken, dead_end)
+      for rule in dead_end.rules {
+        others = dead_end.rules.filter(other => other != rule)
+        expect not strands(taken, DeadEnd { ..dead_end, rules: others })
+      }
+
+      // A small budget leaves the dead end as the search found it.
+      if workflow.verdict(step.name, person, case.done, budget: 3) is :fatal(untrimmed) {
+        expect strands(taken, untrimmed)
+      }
+
+      counts.increment(if dead_end.steps.size >= 6 { "large dead end" } else { "small dead end" })
+    }
+  }
+}
+
+// Whether the steps and rules that are shown strand the case with no help from the others.
+fn strands(taken: Case, dead_end: DeadEnd) -> Bool {
+  steps = taken.open_steps().filter(step => dead_end.steps.has(step.name))
+  expect not steps.is_empty() and dead_end.steps == steps.map(step => step.name)
+  expect dead_end.rules == taken.rules.filter(rule => dead_end.rules.has(rule))
+  not Case { ..taken, steps, rules: dead_end.rules }.can_finish_by_narrowing()
+}
+
+test "a crowded case's samples finish it, and its dead ends strand it" (seed: u32) {
+  set_time_limit(120s)
+  var rng = random.new(seed), counts = Map<Text, Int>()
+  compare(crowded_case(edit rng), edit counts)
+}
+
+test "so do those of 300 fixed cases, which have plenty of large dead ends" {
+  set_time_limit(120s)
+  var rng = random.new(4), counts = Map<Text, Int>()
+  for _ in 0..300 { compare(crowded_case(edit rng), edit counts) }
+  expect ["allowed", "small dead end", "large dead end"].all(kind => counts[kind] > 100)
+}
