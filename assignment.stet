@@ -17,7 +17,7 @@ fn Workflow.check_done(self, done: Assignment) fails Problem {
 
   for rule in @rules {
     for name in rule.steps {
-      if done.get(name) is some(person) { @check_has_team(rule, person) }
+      if done.get(name) is some(person) { check_has_team(rule, person, @teams_of) }
     }
 
     if @first_breach(rule, done) is some((first, second)) {

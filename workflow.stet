@@ -34,20 +34,16 @@ pub type Workflow {
   claim every name: Text {
     @ruled_steps.has(name) == any rule in @rules { rule.steps.has(name) }
   }
+  claim is_well_formed(@steps, @teams, @rules)
 
 pub fn Workflow.new(
   take steps: List<Step>,
   take teams: List<Team>,
   take rules: List<Rule>,
 ) -> Workflow fails Problem {
+  claim succeeds == is_well_formed(steps, teams, rules)
   claim if succeeds {
     result.steps == old steps and result.teams == old teams and result.rules == old rules
-  }
-
-  claim if succeeds {
-    every rule in result.rules {
-      every name in rule.steps { result.has_step(name) }
-    }
   }
 
   if first_repeat(teams.map(team => team.name)) is some(name) { fail :duplicate_team(name) }
@@ -57,30 +53,34 @@ pub fn Workflow.new(
   for step in steps { candidates.extend(step.candidates) }
   for rule in rules { ruled_steps.extend(rule.steps) }
 
-  workflow = Workflow { steps, teams, rules, qualified, teams_of, candidates, ruled_steps }
-  for rule in workflow.rules { workflow.check_rule(rule) }
-  workflow
+  for rule in rules { check_rule(rule, qualified, teams_of) }
+  Workflow { steps, teams, rules, qualified, teams_of, candidates, ruled_steps }
 }
 
-fn Workflow.check_rule(self, rule: Rule) fails Problem {
-  claim if succeeds {
-    every name in rule.steps { @has_step(name) }
-  }
+fn check_rule(rule: Rule, qualified: Map<Text, Set<Text>>, teams_of: Map<Text, Set<Size>>)
+    fails Problem {
+  claim succeeds
+    == (rule.steps.all_distinct(name => name) and every name in rule.steps {
+      qualified.get(name) is some(people)
+        and every person in people { rule.kind != :different_team or teams_of.has(person) }
+    })
 
   if first_repeat(rule.steps) is some(step) { fail :repeated_step(rule.name, step) }
   for step in rule.steps {
-    candidates = @qualified.get(step) else fail :unknown_step(step)
-    for person in candidates { @check_has_team(rule, person) }
+    candidates = qualified.get(step) else fail :unknown_step(step)
+    for person in candidates { check_has_team(rule, person, teams_of) }
   }
 }
 
 // If someone on no team were taken to share none, a misspelled membership would let teammates check
 // each other.
-fn Workflow.check_has_team(self, rule: Rule, person: Str) fails Problem {
-  if rule.kind == :different_team and not @teams_of.has(person) { fail :no_team(rule.name, person) }
+fn check_has_team(rule: Rule, person: Str, teams_of: Map<Text, Set<Size>>) fails Problem {
+  if rule.kind == :different_team and not teams_of.has(person) { fail :no_team(rule.name, person) }
 }
 
 fn first_repeat(names: [Text]) -> Text? {
+  claim (result is none) == names.all_distinct(name => name)
+
   var seen = Set<Text>()
   for name in names {
     if not seen.add(name) { return name }
@@ -91,6 +91,7 @@ fn first_repeat(names: [Text]) -> Text? {
 
 // Returns each step's candidates, by the step's name.
 fn index_steps(steps: [Step]) -> Map<Text, Set<Text>> fails Problem {
+  claim succeeds == steps.all_distinct(step => step.name)
   claim if succeeds { indexes_steps(result, steps) }
 
   var qualified = Map<Text, Set<Text>>()
@@ -123,6 +124,27 @@ fn index_teams(teams: [Team]) -> Map<Text, Set<Size>> {
   }
 
   teams_of
+}
+
+// Whether these make a workflow. No two steps or teams have the same name, and every rule is in
+// order.
+pub spec fn is_well_formed(steps: [Step], teams: [Team], rules: [Rule]) -> Bool {
+  steps.all_distinct(step => step.name)
+    and teams.all_distinct(team => team.name)
+    and every rule in rules { is_in_order(rule, steps, teams) }
+}
+
+// Whether a rule names only real steps, each once, and has the teams that it needs to compare.
+pub spec fn is_in_order(rule: Rule, steps: [Step], teams: [Team]) -> Bool {
+  rule.steps.all_distinct(name => name)
+    and (every name in rule.steps {
+      any step in steps { step.name == name }
+    })
+    and every step in steps, person in step.candidates {
+      if rule.kind == :different_team and rule.steps.has(step.name) {
+        any team in teams { team.members.has(person) }
+      }
+    }
 }
 
 pub spec fn Workflow.has_step(self, name: Str) -> Bool {
