@@ -117,6 +117,8 @@ fn Workflow.judge(
   puzzle: Puzzle,
   budget: Size,
 ) -> Verdict {
+  proved require @is_candidate(step, person) and not done.has(step)
+  proved require roster.describes(self, done)
   claim @is_justified(result, step, person, done)
 
   conflicts = @conflicts(step, person, done)

@@ -1,7 +1,7 @@
 // A case with its names replaced by numbers, which is the form that the search works on.
 
 import bitset { BitSet }
-import ../whomay { Assignment, Kind, Workflow }
+import ../whomay { Assignment, Kind, Rule, Step, Team, Workflow, fits }
 
 // Steps and rules are numbered by their positions in the workflow.
 pub data NumberedRule { kind: Kind, steps: List<Size> }
@@ -16,36 +16,97 @@ pub type Roster {
   // Each person's teams, largest first.
   teams_of: List<List<Size>>,
 }
+  claim @options.size == @steps.size and @teams_of.size == @people.size
+  claim every rule in @rules, step in rule.steps { step < @steps.size }
+  claim every people in @options { is_below(people, @people.size) }
+  claim lists_teams(@teams_of, @members)
 
 pub fn Roster.new(workflow: Workflow, done: Assignment) -> Roster {
+  claim result.describes(workflow, done)
+
   steps = Set.of(workflow.steps.map(step => step.name))
-  rules = workflow.rules.map(rule => {
-    NumberedRule { kind: rule.kind, steps: rule.steps.map(name => number_in(steps, name)) }
-  })
+  prove every at, step in workflow.steps { steps.key_at(at) == step.name }
+  rules = workflow.rules.map(rule => number_rule(rule, steps))
+  (people, options) = number_people(workflow.steps, done)
+  members = number_teams(workflow.teams, people)
+  Roster { steps, people, rules, options, members, teams_of: teams_by_person(members, people.size) }
+}
+
+fn number_rule(rule: Rule, steps: Set<Text>) -> NumberedRule {
+  proved require every name in rule.steps { steps.has(name) }
+  claim result.describes(rule, steps)
+
+  NumberedRule { kind: rule.kind, steps: rule.steps.map(name => number_in(steps, name)) }
+}
+
+// Returns everyone who has a part in the case, and each step's options.
+fn number_people(steps: [Step], done: Assignment) -> (Set<Text>, List<BitSet>) {
+  claim result.1.size == steps.size
+  claim every at, step in steps { are_options(result.1[at], step, done, result.0) }
 
   var people = Set<Text>(), options = List<BitSet>()
-  for step in workflow.steps {
+  for at, step in steps {
+    invariant options.size == at
+    invariant every i in 0..at { are_options(options[i], steps[i], done, people) }
+
     names = if done.get(step.name) is some(person) { [person] } else { step.candidates }
     people.extend(names)
     options.push(numbers_in(people, names))
   }
 
-  var members = workflow.teams.map(team => numbers_in(people, team.members))
-  members.sort_by_int(team => -team.count())
-  var teams_of = List.filled(people.size, List<Size>())
-  for at, team in members {
-    for person in team.iter() { teams_of[person].push(at) }
+  (people, options)
+}
+
+// Returns each team's members, with the largest team first.
+fn number_teams(teams: [Team], people: Set<Text>) -> List<BitSet> {
+  claim every numbers in result { is_below(numbers, people.size) }
+  claim every p in 0..people.size, q in 0..people.size {
+    (any numbers in result { numbers.has(p) and numbers.has(q) }) == any team in teams {
+      team.members.has(people.key_at(p)) and team.members.has(people.key_at(q))
+    }
   }
 
-  Roster { steps, people, rules, options, members, teams_of }
+  var members = teams.map(team => numbers_in(people, team.members))
+  members.sort_by_int(team => -team.count())
+  members
+}
+
+fn teams_by_person(members: [BitSet], people: Size) -> List<List<Size>> {
+  proved require every team in members { is_below(team, people) }
+  claim result.size == people and lists_teams(result, members)
+
+  var teams_of = List.filled(people, List<Size>())
+  for at, team in members {
+    invariant teams_of.size == people and lists_teams(teams_of, members[..at])
+
+    listed = team.list()
+    for next, person in listed {
+      invariant teams_of.size == people
+      invariant every p, teams in teams_of, t: Size {
+        teams.has(t)
+          == if t == at { listed[..next].has(Size(p)) } else { t < at and members[t].has(p) }
+      }
+
+      teams_of[person].push(at)
+    }
+  }
+
+  teams_of
 }
 
 pub fn number_in(names: Set<Text>, name: Str) -> Size {
-  names.position(name) else panic("a name is checked before it's numbered")
+  proved require names.has(name)
+  claim result < names.size and names.key_at(result) == name
+
+  names.position(name) else never
 }
 
 // Leaves out the names that have no number, such as a team's members who have no part in the case.
 fn numbers_in(people: Set<Text>, names: [Text]) -> BitSet {
+  claim every n: Int {
+    result.has(n) == (0 <= n < people.size and names.has(people.key_at(n)))
+  }
+
   BitSet.of(names.filter_map(name => people.position(name).map(number => Size(number))))
 }
 
@@ -58,6 +119,8 @@ pub fn Roster.named(self, people: [Size]) -> Assignment {
 
 // Returns a person, and everyone who shares a team with them.
 pub fn Roster.colleagues(self, person: Size) -> BitSet {
+  claim every other: Int { result.has(other) == @are_colleagues(person, other) }
+
   var colleagues = BitSet.of([person])
   for team in @teams_of[person] { colleagues.add_all(@members[team]) }
   colleagues
@@ -65,11 +128,72 @@ pub fn Roster.colleagues(self, person: Size) -> BitSet {
 
 // Returns those who are on each of a person's teams, and so have all of that person's colleagues.
 pub fn Roster.on_all_teams_of(self, person: Size) -> BitSet {
+  claim result.has(person)
+  claim every other: Int {
+    if result.has(other) { @has_colleagues_of(other, person) }
+  }
+
   var people = @colleagues(person)
   for team in @teams_of[person] { people.retain_all(@members[team]) }
   people
 }
 
 pub fn Roster.largest_team_of(self, person: Size) -> Size {
+  claim result < @members.size and @members[result].has(person)
+
   @teams_of[person].first() else panic("everyone under a different-team rule has a team")
+}
+
+// Whether these are the same person, or two who share a team.
+pub spec fn Roster.are_colleagues(self, first: Int, second: Int) -> Bool {
+  first == second or any team in @members { team.has(first) and team.has(second) }
+}
+
+// Whether `other` is a colleague of everyone that `person` is.
+pub spec fn Roster.has_colleagues_of(self, other: Int, person: Int) -> Bool {
+  every third: Int {
+    if @are_colleagues(person, third) { @are_colleagues(other, third) }
+  }
+}
+
+// Whether the roster says just what the workflow and the history do.
+pub spec fn Roster.describes(self, workflow: Workflow, done: Assignment) -> Bool {
+  @steps.size == workflow.steps.size
+    and @rules.size == workflow.rules.size
+    and (every at, step in workflow.steps {
+      @steps.key_at(at) == step.name and are_options(@options[at], step, done, @people)
+    })
+    and (every at, rule in workflow.rules { @rules[at].describes(rule, @steps) })
+    and every p in 0..@people.size, q in 0..@people.size {
+      (any team in @members { team.has(p) and team.has(q) })
+        == workflow.are_teammates(@people.key_at(p), @people.key_at(q))
+    }
+}
+
+pub spec fn NumberedRule.describes(self, rule: Rule, steps: Set<Text>) -> Bool {
+  @kind == rule.kind
+    and @steps.size == rule.steps.size
+    and every at, step in @steps { step < steps.size and steps.key_at(step) == rule.steps[at] }
+}
+
+// Whether `options` has the numbers of just those who could have the step in a finished case.
+pub spec fn are_options(options: BitSet, step: Step, done: Assignment, people: Set<Text>) -> Bool {
+  (every name: Text {
+    if fits(step, name, done) { people.has(name) }
+  })
+    and every n: Int {
+      options.has(n) == (0 <= n < people.size and fits(step, people.key_at(n), done))
+    }
+}
+
+pub spec fn is_below(numbers: BitSet, limit: Int) -> Bool {
+  every n: Int {
+    if numbers.has(n) { 0 <= n < limit }
+  }
+}
+
+spec fn lists_teams(teams_of: [List<Size>], members: [BitSet]) -> Bool {
+  every person, teams in teams_of, team: Size {
+    teams.has(team) == (team < members.size and members[team].has(person))
+  }
 }
