@@ -118,7 +118,7 @@ fn Workflow.judge(
   budget: Size,
 ) -> Verdict {
   proved require @is_candidate(step, person) and not done.has(step)
-  proved require roster.describes(self, done)
+  proved require roster.describes(self, done) and puzzle.follows_from(roster)
   claim @is_justified(result, step, person, done)
 
   conflicts = @conflicts(step, person, done)

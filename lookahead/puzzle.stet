@@ -2,8 +2,10 @@
 // become links, each of which keeps two groups apart.
 
 import bitset { BitSet }
-import graph
-import ./roster { NumberedRule, Roster }
+import graph { UnionFind }
+import ./roster { NumberedRule, Plan, Roster, is_below }
+
+part proofs/puzzle
 
 pub data Group {
   // The people who may take all of the group's steps.
@@ -24,51 +26,130 @@ pub type Puzzle {
   pub readonly groups: List<Group>,
   pub readonly links: List<Link>,
 }
+  claim every group in @group_of { group < @groups.size }
+  claim index_links(@groups, @links)
 
 pub fn Puzzle.with_all_rules(roster: Roster) -> Puzzle {
+  claim result.follows_from(roster)
+
   Puzzle.new(roster, List.filled_by(roster.rules.size, number => Size(number)))
 }
 
 // Applies only the rules that have these numbers.
 pub fn Puzzle.new(roster: Roster, rules: [Size]) -> Puzzle {
-  var merged = graph.UnionFind.new()
-  for number in rules {
-    rule = roster.rules[number]
-    if rule.kind != :same_person { continue }
-    for step in rule.steps { _ = merged.union(rule.steps[0], step) }
+  proved require every number in rules { number < roster.rules.size }
+  claim result.follows_from(roster)
+
+  merged = merge_steps(roster, rules)
+  var puzzle = Puzzle.of_groups(roster, merged.labels(roster.steps.size))
+  spec group_of = puzzle.group_of
+  for at, number in rules {
+    invariant puzzle.group_of == group_of and puzzle.has_reasons_in(roster)
+    invariant every i in 0..at { puzzle.records(roster, rules[i]) }
+
+    puzzle.add_rule(roster, number)
   }
 
-  var puzzle = Puzzle { group_of: [], groups: [], links: [] }, numbers = Map<Size, Size>()
-  for step, root in merged.labels(roster.steps.size) {
-    group = numbers.get_or_insert(root, puzzle.groups.size)
-    puzzle.group_of.push(group)
-    if group == puzzle.groups.size {
-      puzzle.groups.push(Group { options: roster.options[step] })
-    } else {
-      puzzle.groups[group].options.retain_all(roster.options[step])
-    }
-  }
-
-  for number in rules { puzzle.add_rule(number, roster.rules[number]) }
+  proof groups_are_tied(puzzle, roster, rules, merged)
   puzzle
 }
 
-fn Puzzle.add_rule(edit self, number: Size, rule: NumberedRule) {
+fn merge_steps(roster: Roster, rules: [Size]) -> UnionFind {
+  proved require every number in rules { number < roster.rules.size }
+  claim every number in rules { has_merged(result, roster.rules[number]) }
+  claim is_forced(result, roster, rules)
+
+  var merged = UnionFind.new()
+  for at, number in rules {
+    invariant every i in 0..at { has_merged(merged, roster.rules[rules[i]]) }
+    invariant is_forced(merged, roster, rules)
+
+    rule = roster.rules[number]
+    if rule.kind != :same_person { continue }
+    for next, step in rule.steps {
+      invariant every i in 0..at { has_merged(merged, roster.rules[rules[i]]) }
+      invariant is_forced(merged, roster, rules)
+      invariant every i in 0..next { are_merged(merged, rule.steps[0], rule.steps[i]) }
+
+      spec before = merged
+      _ = merged.union(rule.steps[0], step)
+      proof merging_is_forced(before, merged, roster, rules, number, step)
+    }
+  }
+
+  merged
+}
+
+// Makes a group of the steps that have the same label.
+fn Puzzle.of_groups(roster: Roster, labels: [Size]) -> Puzzle {
+  proved require labels.size == roster.steps.size
+  claim result.has_reasons_in(roster)
+  claim every a in 0..labels.size, b in 0..labels.size {
+    (result.group_of[a] == result.group_of[b]) == (labels[a] == labels[b])
+  }
+
+  var group_of = List<Size>(), groups = List<Group>(), numbers = Map<Size, Size>()
+  for step, label in labels {
+    invariant group_of.size == step
+    invariant every _, group in numbers { group < groups.size }
+    invariant every a, first in numbers {
+      every b, second in numbers {
+        if first == second { a == b }
+      }
+    }
+
+    invariant every i in 0..step { numbers.get(labels[i]) == group_of[i] }
+    invariant every group in groups { group.links.is_empty() and group.inner_rules.is_empty() }
+    invariant every at in 0..groups.size {
+      any i in 0..step { group_of[i] == at }
+    }
+
+    invariant every at, group in groups, person: Int {
+      group.options.has(person) == may_take_all(roster, group_of, at, person)
+    }
+
+    group = numbers.get_or_insert(label, groups.size)
+    group_of.push(group)
+    if group == groups.size {
+      groups.push(Group { options: roster.options[step] })
+    } else {
+      groups[group].options.retain_all(roster.options[step])
+    }
+  }
+
+  Puzzle { group_of, groups, links: [] }
+}
+
+fn Puzzle.add_rule(edit self, roster: Roster, number: Size) {
+  proved require number < roster.rules.size and @has_reasons_in(roster)
+  claim @has_reasons_in(roster) and @extends(old self) and @records(roster, number)
+
+  rule = roster.rules[number]
   groups = rule.steps.map(step => @group_of[step])
   if rule.kind == :same_person {
     if groups.first() is some(group) { @groups[group].inner_rules.push(number) }
     return
   }
 
+  spec before = self
   for at, second in groups {
-    for first in groups[..at] {
-      @add_link(Link { first, second, by_team: rule.kind == :different_team, rule: number })
+    invariant @has_reasons_in(roster) and @extends(before)
+
+    for next, first in groups[..at] {
+      invariant @has_reasons_in(roster) and @extends(before)
+
+      link = Link { first, second, by_team: rule.kind == :different_team, rule: number }
+      prove @group_of[rule.steps[next]] == first and @group_of[rule.steps[at]] == second
+      @add_link(link, proof_only(roster))
     }
   }
 }
 
 // Two groups need only their strongest link, since different teams mean different people.
-fn Puzzle.add_link(edit self, link: Link) {
+fn Puzzle.add_link(edit self, link: Link, roster: ProofOnly<Roster>) {
+  proved require @has_reasons_in(roster) and link.has_reason_in(roster, @group_of)
+  claim @has_reasons_in(roster) and @extends(old self)
+
   if link.first == link.second {
     @groups[link.first].options.clear()  // Nobody differs from themselves.
     @groups[link.first].inner_rules.push(link.rule)
@@ -82,8 +163,13 @@ fn Puzzle.add_link(edit self, link: Link) {
 }
 
 pub fn Puzzle.groups_linked_by(self, links: BitSet) -> BitSet {
+  claim is_below(result, @groups.size)
+  claim every number, link in @links {
+    if links.has(number) { result.has(link.first) and result.has(link.second) }
+  }
+
   var groups = BitSet.new()
-  for link in links.iter() {
+  for link in links.list() {
     groups.add(@links[link].first)
     groups.add(@links[link].second)
   }
@@ -94,13 +180,197 @@ pub fn Puzzle.groups_linked_by(self, links: BitSet) -> BitSet {
 // Returns the steps and rules behind a dead end. If no link is to blame, `last_group` had nobody
 // from the start.
 pub fn Puzzle.cause(self, last_group: Size, blamed: BitSet) -> Cause {
-  groups = if blamed.is_empty() { BitSet.of([last_group]) } else { @groups_linked_by(blamed) }
-  var rules = BitSet.of(blamed.iter().map(link => @links[link].rule))
-  for group in groups.iter() { rules.add_all(BitSet.of(@groups[group].inner_rules)) }
-  var steps = List<Size>()
-  for step, group in @group_of {
-    if groups.has(group) { steps.push(step) }
+  claim every roster: Roster {
+    if @has_reasons_in(roster) { result.is_within(roster) }
   }
 
-  Cause { steps, rules: rules.list() }
+  claim if blamed.is_empty() and last_group < @groups.size { @shows_group(result, last_group) }
+  claim @shows_links(result, blamed)
+
+  groups = if blamed.is_empty() { BitSet.of([last_group]) } else { @groups_linked_by(blamed) }
+  var rules = @inner_rules_of(groups)
+  rules.add_all(@rules_of(blamed))
+  cause = Cause { steps: @steps_in(groups), rules: rules.list() }
+  prove every group in 0..@groups.size {
+    if groups.has(group) { @shows_group(cause, Size(group)) }
+  }
+
+  cause
+}
+
+fn Puzzle.rules_of(self, links: BitSet) -> BitSet {
+  claim every rule: Size {
+    result.has(rule) == any number, link in @links { links.has(number) and link.rule == rule }
+  }
+
+  BitSet.of(links.list().map(link => @links[link].rule))
+}
+
+fn Puzzle.inner_rules_of(self, groups: BitSet) -> BitSet {
+  claim every rule: Size {
+    result.has(rule) == any at, group in @groups { groups.has(at) and group.inner_rules.has(rule) }
+  }
+
+  var rules = BitSet.new()
+  for at, group in @groups {
+    invariant every rule: Size {
+      rules.has(rule) == any i in 0..at { groups.has(i) and @groups[i].inner_rules.has(rule) }
+    }
+
+    if groups.has(at) { rules.add_all(BitSet.of(group.inner_rules)) }
+  }
+
+  rules
+}
+
+fn Puzzle.steps_in(self, groups: BitSet) -> List<Size> {
+  claim every step: Size {
+    result.has(step) == (step < @group_of.size and groups.has(@group_of[step]))
+  }
+
+  var steps = List<Size>()
+  for at, group in @group_of {
+    invariant every step: Size {
+      steps.has(step) == (step < at and groups.has(@group_of[step]))
+    }
+
+    if groups.has(group) { steps.push(at) }
+  }
+
+  steps
+}
+
+pub spec fn Cause.is_within(self, roster: Roster) -> Bool {
+  (every step in @steps { step < roster.steps.size })
+    and every rule in @rules { rule < roster.rules.size }
+}
+
+// Whether a cause has all of a group's steps and inner rules.
+pub spec fn Puzzle.shows_group(self, cause: Cause, group: Size) -> Bool {
+  group < @groups.size
+    and (every step in 0..@group_of.size {
+      if @group_of[step] == group { cause.steps.has(Size(step)) }
+    })
+    and every rule in @groups[group].inner_rules { cause.rules.has(rule) }
+}
+
+// Whether a cause has the rule and both groups of each of these links.
+pub spec fn Puzzle.shows_links(self, cause: Cause, links: BitSet) -> Bool {
+  every number, link in @links {
+    if links.has(number) {
+      cause.rules.has(link.rule)
+        and @shows_group(cause, link.first)
+        and @shows_group(cause, link.second)
+    }
+  }
+}
+
+pub spec fn Link.joins(self, one: Int, other: Int) -> Bool {
+  (@first == one and @second == other) or (@first == other and @second == one)
+}
+
+// Whether each link is listed by its two groups, and they list nothing else.
+pub spec fn index_links(groups: [Group], links: [Link]) -> Bool {
+  (every number, link in links {
+    link.first != link.second
+      and link.first < groups.size
+      and link.second < groups.size
+      and groups[link.first].links.get(link.second) is some(one)
+      and one == number
+      and groups[link.second].links.get(link.first) is some(other)
+      and other == number
+  })
+    and every at, group in groups {
+      every neighbor, number in group.links {
+        number < links.size and links[number].joins(at, neighbor)
+      }
+    }
+}
+
+// Whether the puzzle asks for nothing that the roster's rules don't, and knows which rule asks for
+// what.
+pub spec fn Puzzle.follows_from(self, roster: Roster) -> Bool {
+  @has_reasons_in(roster) and @is_tied(roster)
+}
+
+// Whether each link comes from its rule, and a group's options from its steps and its inner rules.
+pub spec fn Puzzle.has_reasons_in(self, roster: Roster) -> Bool {
+  @group_of.size == roster.steps.size
+    and (every link in @links { link.has_reason_in(roster, @group_of) })
+    and every at, group in @groups {
+      has_reasons(group.options, group.inner_rules, at, roster, @group_of)
+    }
+}
+
+pub spec fn Link.has_reason_in(self, roster: Roster, group_of: [Size]) -> Bool {
+  @rule < roster.rules.size
+    and roster.rules[@rule].kind == (if @by_team { :different_team } else { :different_person })
+    and relates(roster.rules[@rule], group_of, @first, @second)
+}
+
+pub spec fn has_reasons(
+  options: BitSet,
+  inner_rules: [Size],
+  at: Int,
+  roster: Roster,
+  group_of: [Size],
+) -> Bool {
+  (any group in group_of { group == at })
+    and (every number in inner_rules { number < roster.rules.size })
+    and (every person: Int {
+      if options.has(person) { may_take_all(roster, group_of, at, person) }
+    })
+    and (is_torn(inner_rules, at, roster, group_of) or every person: Int {
+      if may_take_all(roster, group_of, at, person) { options.has(person) }
+    })
+}
+
+// Whether one of a group's inner rules keeps two of its own steps apart.
+pub spec fn is_torn(inner_rules: [Size], at: Int, roster: Roster, group_of: [Size]) -> Bool {
+  any number in inner_rules {
+    number < roster.rules.size
+      and roster.rules[number].kind != :same_person
+      and relates(roster.rules[number], group_of, at, at)
+  }
+}
+
+// Whether a rule names a step of the group `first`, and later a step of `second`.
+pub spec fn relates(rule: NumberedRule, group_of: [Size], first: Int, second: Int) -> Bool {
+  any j in 0..rule.steps.size {
+    any i in 0..j {
+      is_in(group_of, rule.steps[i], first) and is_in(group_of, rule.steps[j], second)
+    }
+  }
+}
+
+pub spec fn is_in(group_of: [Size], step: Int, group: Int) -> Bool {
+  0 <= step < group_of.size and group_of[step] == group
+}
+
+pub spec fn may_take_all(roster: Roster, group_of: [Size], group: Int, person: Int) -> Bool {
+  every step in 0..group_of.size {
+    if group_of[step] == group {
+      step < roster.options.size and roster.options[step].has(person)
+    }
+  }
+}
+
+// Whether a group's inner rules are enough to give all of its steps to one person.
+pub spec fn Puzzle.is_tied(self, roster: Roster) -> Bool {
+  every a in 0..@group_of.size, b in 0..@group_of.size, plan: Plan {
+    if @group_of[a] == @group_of[b] and @keeps_together(roster, plan, @group_of[a]) {
+      plan.at(a) == plan.at(b)
+    }
+  }
+}
+
+// Whether a plan keeps the same-person rules that are inside a group.
+pub spec fn Puzzle.keeps_together(self, roster: Roster, plan: Plan, group: Int) -> Bool {
+  0 <= group < @groups.size and every number in @groups[group].inner_rules {
+    if number < roster.rules.size
+        and roster.rules[number].kind == :same_person
+        and every step in roster.rules[number].steps { is_in(@group_of, step, group) } {
+      plan.gives_to_one(roster.rules[number].steps)
+    }
+  }
 }

@@ -144,6 +144,15 @@ pub fn Roster.largest_team_of(self, person: Size) -> Size {
   @teams_of[person].first() else panic("everyone under a different-team rule has a team")
 }
 
+// A person for each step, or for each group. Claims use it to speak of every way to fill a case.
+pub spec data Plan { people: List<Int> }
+
+pub spec fn Plan.at(self, number: Int) -> Int { @people.get(number) else -1 }
+
+pub spec fn Plan.gives_to_one(self, steps: [Size]) -> Bool {
+  every step in steps { @at(step) == @at(steps[0]) }
+}
+
 // Whether these are the same person, or two who share a team.
 pub spec fn Roster.are_colleagues(self, first: Int, second: Int) -> Bool {
   first == second or any team in @members { team.has(first) and team.has(second) }

@@ -46,6 +46,9 @@ pub fn look_ahead(
   person: Size,
   edit budget: Size,
 ) -> Outcome {
+  proved require puzzle.follows_from(roster)
+  claim if result is :stuck(cause) { cause.is_within(roster) }
+
   var seats = puzzle.groups.map(group => Seat.new(group.options))
   edit asked = seats[puzzle.group_of[step]]
   asked.narrow_to(BitSet.of([person]))

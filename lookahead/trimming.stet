@@ -8,8 +8,13 @@ import ./search
 // Leaves out each rule in turn, and keeps it out if the case is still stuck. It stops when the
 // budget runs out, and the cause is then still true, though it may be longer than it need be.
 pub fn trim(roster: Roster, found: Cause, step: Size, person: Size, edit budget: Size) -> Cause {
+  proved require found.is_within(roster)
+  claim result.is_within(roster)
+
   var cause = copy found
   for rule in found.rules {
+    invariant cause.is_within(roster)
+
     if not cause.rules.has(rule) { continue }
     others = cause.rules.filter(other => other != rule)
 

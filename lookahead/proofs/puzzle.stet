@@ -1,0 +1,112 @@
+// Why steps that are merged into a group need the same person.
+
+part of puzzle
+
+spec fn are_merged(merged: UnionFind, a: Int, b: Int) -> Bool {
+  merged.smallest_in_set(a) == merged.smallest_in_set(b)
+}
+
+spec fn has_merged(merged: UnionFind, rule: NumberedRule) -> Bool {
+  rule.kind != :same_person or every step in rule.steps { are_merged(merged, rule.steps[0], step) }
+}
+
+// Whether a plan keeps the same-person rules whose first step is merged with `step`.
+spec fn keeps_around(
+  merged: UnionFind,
+  roster: Roster,
+  rules: [Size],
+  plan: Plan,
+  step: Int,
+) -> Bool {
+  every number in rules {
+    if number < roster.rules.size
+        and roster.rules[number].kind == :same_person
+        and roster.rules[number].steps.size > 0
+        and are_merged(merged, roster.rules[number].steps[0], step) {
+      plan.gives_to_one(roster.rules[number].steps)
+    }
+  }
+}
+
+// Whether two steps are only merged if the rules around them give them to one person.
+spec fn is_forced(merged: UnionFind, roster: Roster, rules: [Size]) -> Bool {
+  every a in 0..roster.steps.size, b in 0..roster.steps.size, plan: Plan {
+    if are_merged(merged, a, b) and keeps_around(merged, roster, rules, plan, a) {
+      plan.at(a) == plan.at(b)
+    }
+  }
+}
+
+proof fn merging_is_forced(
+  before: UnionFind,
+  after: UnionFind,
+  roster: Roster,
+  rules: [Size],
+  number: Size,
+  step: Size,
+) {
+  require number < roster.rules.size, rules.has(number), roster.rules[number].kind == :same_person
+  require roster.rules[number].steps.has(step), is_forced(before, roster, rules)
+
+  spec first = roster.rules[number].steps[0]
+
+  require every a: Size, b: Size {
+    are_merged(after, a, b)
+      == (are_merged(before, a, b)
+        or (are_merged(before, a, first) and are_merged(before, b, step))
+        or (are_merged(before, a, step) and are_merged(before, b, first)))
+  }
+
+  claim is_forced(after, roster, rules)
+
+  prove every a in 0..roster.steps.size, b in 0..roster.steps.size, plan: Plan {
+    if are_merged(after, a, b) and keeps_around(after, roster, rules, plan, a) {
+      plan.at(a) == plan.at(b)
+    }
+  } by {
+    prove keeps_around(before, roster, rules, plan, a)
+    prove keeps_around(before, roster, rules, plan, b)
+    if not are_merged(before, a, b) {
+      prove are_merged(after, first, a)
+      prove plan.gives_to_one(roster.rules[number].steps)
+      prove plan.at(first) == plan.at(step)
+    }
+  }
+}
+
+// Whether a same-person rule is among the inner rules of its group.
+spec fn Puzzle.records(self, roster: Roster, number: Size) -> Bool {
+  number < roster.rules.size
+    and if roster.rules[number].kind == :same_person
+        and roster.rules[number].steps.first() is some(step) {
+          step < @group_of.size and @groups[@group_of[step]].inner_rules.has(number)
+        }
+}
+
+// Whether the puzzle has the same groups as before, and all of their inner rules.
+spec fn Puzzle.extends(self, before: Puzzle) -> Bool {
+  @group_of == before.group_of
+    and @groups.size == before.groups.size
+    and every at, group in before.groups, number in group.inner_rules {
+      @groups[at].inner_rules.has(number)
+    }
+}
+
+proof fn groups_are_tied(puzzle: Puzzle, roster: Roster, rules: [Size], merged: UnionFind) {
+  require puzzle.group_of.size == roster.steps.size, is_forced(merged, roster, rules)
+  require every number in rules {
+    puzzle.records(roster, number) and has_merged(merged, roster.rules[number])
+  }
+
+  require every a in 0..roster.steps.size, b in 0..roster.steps.size {
+    (puzzle.group_of[a] == puzzle.group_of[b]) == are_merged(merged, a, b)
+  }
+
+  claim puzzle.is_tied(roster)
+
+  prove every a in 0..roster.steps.size, plan: Plan {
+    if puzzle.keeps_together(roster, plan, puzzle.group_of[a]) {
+      keeps_around(merged, roster, rules, plan, a)
+    }
+  }
+}
