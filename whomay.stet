@@ -52,6 +52,11 @@ pub fn Workflow.who_may_take(
   }
 
   claim if fails :unknown_person(earlier, name) { @is_first_unknown(earlier, name, done) }
+  claim if succeeds {
+    budget * result.undecided.size <= search.guesses() <= budget * result.looked_ahead()
+  }
+
+  claim terminates
 
   @check_question(step, none, done)
   roster = Roster.new(self, done)
@@ -63,6 +68,8 @@ pub fn Workflow.who_may_take(
     invariant every other: Text {
       answer.mentions(other) == Int(candidates.has(other) and not _rest.has(other))
     }
+
+    invariant budget * answer.undecided.size <= search.guesses() <= budget * answer.looked_ahead()
 
     match take @judge(step, person, done, roster, puzzle, budget) {
       :allowed(sample) => answer.allowed[person] = sample
@@ -86,6 +93,9 @@ pub fn Workflow.verdict(
   claim succeeds == (@is_open(step, done) and @is_candidate(step, person))
   claim if succeeds { @is_justified(result, step, person, done) }
   claim if fails :unknown_person(earlier, name) { @is_first_unknown(earlier, name, done) }
+  claim search.guesses() <= budget
+  claim if succeeds and result is :undecided { search.guesses() == budget }
+  claim terminates
 
   @check_question(step, person, done)
   roster = Roster.new(self, done)
@@ -120,6 +130,8 @@ fn Workflow.judge(
   proved require @is_candidate(step, person) and not done.has(step)
   proved require roster.describes(self, done) and puzzle.follows_from(roster)
   claim @is_justified(result, step, person, done)
+  claim search.guesses() <= if result is :barred(_) { 0 } else { budget }
+  claim if result is :undecided { search.guesses() == budget }
 
   conflicts = @conflicts(step, person, done)
   if not conflicts.is_empty() { return :barred(conflicts) }
@@ -192,3 +204,6 @@ pub spec fn Answer.mentions(self, person: Str) -> Int {
     + Int(@fatal.has(person))
     + Int(@undecided.has(person))
 }
+
+// How many candidates the lookahead was run for.
+pub spec fn Answer.looked_ahead(self) -> Int { @allowed.size + @fatal.size + @undecided.size }

@@ -46,6 +46,8 @@ pub fn Workflow.new(
     result.steps == old steps and result.teams == old teams and result.rules == old rules
   }
 
+  claim terminates
+
   if first_repeat(teams.map(team => team.name)) is some(name) { fail :duplicate_team(name) }
   qualified = index_steps(steps)
   teams_of = index_teams(teams)

@@ -10,10 +10,12 @@ import ./search
 pub fn trim(roster: Roster, found: Cause, step: Size, person: Size, edit budget: Size) -> Cause {
   proved require found.is_within(roster)
   claim result.is_within(roster)
+  claim search.guesses() <= old budget - budget
 
   var cause = copy found
   for rule in found.rules {
     invariant cause.is_within(roster)
+    invariant search.guesses() <= old budget - budget
 
     if not cause.rules.has(rule) { continue }
     others = cause.rules.filter(other => other != rule)
