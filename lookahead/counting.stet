@@ -11,12 +11,14 @@ type Reach { group: Size, places: List<Size>, people: BitSet }
 // If counting shows that nobody can take the latest choice's group, returns the links to blame.
 // This is only asked after a dead end, so that easy cases don't pay for it.
 fn Search.shortage(self) -> BitSet? {
+  proved require @is_choosing()
+
   for by_team in [true, false] {
     panel = @panel(by_team)
 
     // A group with as many places as the panel has seats can be seated last, whatever happens.
     tight = panel.filter_map(group => @reach(group, by_team, panel.size))
-    if not can_all_be_seated(tight) { return @links_behind(tight) }
+    if tight.size > 1 and is_short_of_places(tight) { return @links_behind(tight) }
   }
 
   none
@@ -24,8 +26,13 @@ fn Search.shortage(self) -> BitSet? {
 
 // Builds a panel around the latest choice's group, from the groups that its dead ends involved.
 fn Search.panel(self, by_team: Bool) -> List<Size> {
+  proved require @is_choosing()
+  claim @is_panel(result, by_team)
+
   var panel: List<Size> = [@latest().group]
   for group in @puzzle.groups_linked_by(@latest().blamed).iter() {
+    invariant @is_panel(panel, by_team)
+
     if @seats[group].holder is not none { continue }
     links = @puzzle.groups[group].links
     differs_from_all = panel.all(member => {
@@ -40,8 +47,21 @@ fn Search.panel(self, by_team: Bool) -> List<Size> {
 
 // Returns none if the group has `plenty` of places or more.
 fn Search.reach(self, group: Size, by_team: Bool, plenty: Size) -> Reach? {
+  claim if result is some(reach) { reach.group == group and @is_reach(reach, by_team) }
+
   var reach = Reach { group, places: [], people: BitSet.new() }, left = copy @seats[group].free
   while left.first_from(0) is some(person) {
+    invariant reach.group == group
+    invariant every other: Int {
+      if @seats[group].free.has(other) { left.has(other) or reach.people.has(other) }
+    }
+
+    invariant every other: Int {
+      if reach.people.has(other) {
+        any place in reach.places { comes_under(@roster, by_team, place, other) }
+      }
+    }
+
     decreases plenty - reach.places.size
 
     if reach.places.size + 1 >= plenty { return none }
@@ -61,20 +81,65 @@ fn Search.reach(self, group: Size, by_team: Bool, plenty: Size) -> Reach? {
   reach
 }
 
-// Whether each group can have a place of its own.
-fn can_all_be_seated(panel: [Reach]) -> Bool {
-  if panel.all(reach => reach.places.size >= panel.size) { return true }
-  var places = Set<Size>(), edges = List<(Int, Int)>()
+// Whether some of the groups have fewer places between them than they need. A matching suggests
+// which groups those are, and only the count is trusted.
+fn is_short_of_places(panel: [Reach]) -> Bool {
+  claim if result {
+    every seating: Plan { not seats_all(seating, panel) }
+  }
+
+  if panel.all(reach => reach.places.size >= panel.size) { return false }
+  crowd = rivals_of_unseated(panel) else return false
+  var seats = List<Size>(), places = Set<Size>()
+  for seat, reach in panel {
+    invariant every j in 0..seats.size {
+      every i in 0..j { seats[i] < seats[j] }
+    }
+
+    invariant every other in seats {
+      other < seat and every place in panel[other].places { places.has(place) }
+    }
+
+    if not crowd.has(seat) { continue }
+    seats.push(seat)
+    places.extend(reach.places)
+  }
+
+  prove every seating: Plan {
+    if seats_all(seating, panel) { seats.size <= places.size }
+  } by {
+    pigeonhole(seats, seat => seating.at(seat), places.keys().map(place => Int(place)))
+  }
+
+  places.size < seats.size
+}
+
+// Seats as many groups as it can. If one is left out, returns its seat, the seats that hold its
+// places, those that hold theirs, and so on.
+fn rivals_of_unseated(panel: [Reach]) -> BitSet? {
+  var numbers = Map<Size, Size>(), edges = List<(Int, Int)>()
   for seat, reach in panel {
     for place in reach.places {
-      places.add(place)
-      edges.push((seat, panel.size + (places.position(place) else panic("it was just added"))))
+      edges.push((seat, panel.size + numbers.get_or_insert(place, numbers.size)))
     }
   }
 
-  network = graph.Network.undirected(panel.size + places.size, edges)
-    else panic("each edge joins a seat to a place")
-  network.maximum_matching()[..panel.size].all(partner => partner is not none)
+  // A panel that's too large for a network is left to the search.
+  network = try graph.Network.undirected(panel.size + numbers.size, edges)
+  partners = network.maximum_matching()
+  var rivals = BitSet.of([try partners[..panel.size].find_where(partner => partner is none)])
+  for _ in panel {
+    var has_grown = false
+    for (seat, place) in edges {
+      if rivals.has(seat) and partners[place] is some(rival) and rivals.add(rival) {
+        has_grown = true
+      }
+    }
+
+    if not has_grown { break }
+  }
+
+  rivals
 }
 
 // Returns the links within a panel, and those that keep its groups from reaching further.
@@ -87,4 +152,47 @@ fn Search.links_behind(self, panel: [Reach]) -> BitSet {
   }
 
   links
+}
+
+// Whether these groups are open, and every two of them are linked.
+spec fn Search.is_panel(self, panel: [Size], by_team: Bool) -> Bool {
+  (every group in panel { group < @seats.size and @seats[group].holder is none })
+    and every j in 0..panel.size {
+      every i in 0..j { are_linked(@puzzle, panel[j], panel[i], by_team) }
+    }
+}
+
+spec fn are_linked(puzzle: Puzzle, group: Size, other: Size, by_team: Bool) -> Bool {
+  group < puzzle.groups.size
+    and puzzle.groups[group].links.get(other) is some(link)
+    and (puzzle.links[link].by_team or not by_team)
+}
+
+// Whether everyone who's free for the group comes under one of its places.
+spec fn Search.is_reach(self, reach: Reach, by_team: Bool) -> Bool {
+  reach.group < @seats.size
+    and (every person: Int {
+      if @seats[reach.group].free.has(person) { reach.people.has(person) }
+    })
+    and every person: Int {
+      if reach.people.has(person) {
+        any place in reach.places { comes_under(@roster, by_team, place, person) }
+      }
+    }
+}
+
+spec fn comes_under(roster: Roster, by_team: Bool, place: Size, person: Int) -> Bool {
+  if by_team {
+    place < roster.members.size and roster.members[place].has(person)
+  } else {
+    place == person
+  }
+}
+
+// Whether a seating gives each group one of its places, and no two groups the same one.
+spec fn seats_all(seating: Plan, panel: [Reach]) -> Bool {
+  every j, reach in panel {
+    (any place in reach.places { place == seating.at(j) })
+      and every i in 0..j { seating.at(i) != seating.at(j) }
+  }
 }

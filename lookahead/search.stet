@@ -11,7 +11,7 @@
 import bitset { BitSet }
 import graph
 import ./puzzle { Cause, Puzzle }
-import ./roster { Roster }
+import ./roster { Plan, Roster }
 
 part counting, proofs/choices
 
