@@ -56,3 +56,34 @@ pub fn a_sample_never_rewrites_the_past(
 
   workflow.who_may_take(step, done, budget)
 }
+
+pub fn nobody_who_could_finish_is_turned_away(
+  workflow: Workflow,
+  step: Str,
+  done: Assignment,
+  budget: Size,
+) -> Answer fails Problem {
+  // If some assignment finishes the case, its person for this step is allowed, or else undecided.
+  claim if succeeds {
+    every sample: Assignment {
+      if workflow.finishes(sample, done) and sample.get(step) is some(person) {
+        result.allowed.has(person) or result.undecided.has(person)
+      }
+    }
+  }
+
+  answer = workflow.who_may_take(step, done, budget)
+  prove every _, dead_end in answer.fatal, sample: Assignment {
+    if workflow.finishes(sample, done) { workflow.gets_past(sample, dead_end, done) }
+  }
+
+  prove every person, conflicts in answer.barred, sample: Assignment {
+    if workflow.finishes(sample, done) { sample.get(step) != person }
+  } by {
+    prove workflow.is_real(conflicts[0], step, person, done)
+    prove workflow.obeys(conflicts[0].rule, sample)
+    prove sample.get(conflicts[0].earlier_step) == conflicts[0].done_by
+  }
+
+  answer
+}

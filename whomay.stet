@@ -4,11 +4,11 @@
 pub module
 
 import ./lookahead/puzzle { Cause, Puzzle }
-import ./lookahead/roster { Roster, number_in }
+import ./lookahead/roster { Plan, Roster, number_in }
 import ./lookahead/search
 import ./lookahead/trimming
 
-part assignment, problem, rules, workflow
+part assignment, problem, proofs/dead_end, rules, workflow
 
 // How many guesses the lookahead may make for one candidate.
 pub const default_budget = 10_000
@@ -93,7 +93,7 @@ pub fn Workflow.verdict(
   claim succeeds == (@is_open(step, done) and @is_candidate(step, person))
   claim if succeeds { @is_justified(result, step, person, done) }
   claim if fails :unknown_person(earlier, name) { @is_first_unknown(earlier, name, done) }
-  claim search.guesses() <= budget
+  claim if succeeds { search.guesses() <= budget }
   claim if succeeds and result is :undecided { search.guesses() == budget }
   claim terminates
 
@@ -127,10 +127,13 @@ fn Workflow.judge(
   puzzle: Puzzle,
   budget: Size,
 ) -> Verdict {
-  proved require @is_candidate(step, person) and not done.has(step)
+  proved require @is_open(step, done) and @is_candidate(step, person)
   proved require roster.describes(self, done) and puzzle.follows_from(roster)
   claim @is_justified(result, step, person, done)
-  claim search.guesses() <= if result is :barred(_) { 0 } else { budget }
+  claim if succeeds {
+    search.guesses() <= if result is :barred(_) { 0 } else { budget }
+  }
+
   claim if result is :undecided { search.guesses() == budget }
 
   conflicts = @conflicts(step, person, done)
@@ -150,13 +153,17 @@ fn Workflow.judge(
     }
     :stuck(found) => {
       cause = trimming.trim(roster, found, step_number, person_number, edit left)
-      :fatal(@dead_end(cause, step, done))
+      dead_end = @dead_end(cause, step, done)
+      proof cause_by_name(self, roster, cause, dead_end, step_number, person_number, done)
+      :fatal(dead_end)
     }
     :out_of_budget => :undecided
   }
 }
 
 fn Workflow.dead_end(self, cause: Cause, step: Str, done: Assignment) -> DeadEnd {
+  claim @is_named_by(cause, result, step, done)
+
   names = cause.steps.map(number => @steps[number].name)
   DeadEnd {
     steps: names.filter(name => name != step and not done.has(name)),
@@ -173,7 +180,7 @@ pub spec fn Workflow.is_open(self, step: Str, done: Assignment) -> Bool {
     and every name, _ in done { @has_step(name) and not @has_unknown_person(name, done) }
 }
 
-// What's promised of a verdict. That a fatal choice can't be recovered from is left to the tests.
+// What's promised of a verdict.
 pub spec fn Workflow.is_justified(
   self,
   verdict: Verdict,
@@ -186,14 +193,49 @@ pub spec fn Workflow.is_justified(
       sample.get(step) == person and @finishes(sample, done) and not @is_barred(step, person, done)
     }
     :barred(conflicts) => not conflicts.is_empty() and @are_all(conflicts, step, person, done)
-    :fatal(_) | :undecided => not @is_barred(step, person, done)
+    :fatal(dead_end) =>
+      @strands(dead_end, step, person, done) and not @is_barred(step, person, done)
+    :undecided => not @is_barred(step, person, done)
   }
+}
+
+// Whether a dead end shows the workflow's own rules and remaining steps, and there's no way to fill
+// those steps under those rules once `person` has taken `step`.
+pub spec fn Workflow.strands(
+  self,
+  dead_end: DeadEnd,
+  step: Str,
+  person: Str,
+  done: Assignment,
+) -> Bool {
+  (every rule in dead_end.rules { @rules.has(rule) })
+    and (every name in dead_end.steps { @has_step(name) and name != step and not done.has(name) })
+    and every sample: Assignment {
+      not (sample.get(step) == person and @gets_past(sample, dead_end, done))
+    }
+}
+
+// Whether `sample` keeps what's been done, gives a dead end's steps to their candidates, and obeys
+// its rules. It may leave out any other step, and break any other rule.
+pub spec fn Workflow.gets_past(
+  self,
+  sample: Assignment,
+  dead_end: DeadEnd,
+  done: Assignment,
+) -> Bool {
+  (every name, done_by in done { sample.get(name) == done_by })
+    and (every step in @steps {
+      if dead_end.steps.has(step.name) {
+        sample.get(step.name) is some(person) and step.candidates.has(person)
+      }
+    })
+    and every rule in dead_end.rules { @obeys(rule, sample) }
 }
 
 pub spec fn Workflow.is_sound(self, answer: Answer, step: Str, done: Assignment) -> Bool {
   (every person, sample in answer.allowed { @is_justified(:allowed(sample), step, person, done) })
     and (every person, why in answer.barred { @is_justified(:barred(why), step, person, done) })
-    and (every person, _ in answer.fatal { not @is_barred(step, person, done) })
+    and (every person, why in answer.fatal { @is_justified(:fatal(why), step, person, done) })
     and every person in answer.undecided { not @is_barred(step, person, done) }
 }
 

@@ -12,13 +12,19 @@ type Reach { group: Size, places: List<Size>, people: BitSet }
 // This is only asked after a dead end, so that easy cases don't pay for it.
 fn Search.shortage(self) -> BitSet? {
   proved require @is_choosing()
+  claim if result is some(links) { @question().refutes(links, @seats) }
 
   for by_team in [true, false] {
     panel = @panel(by_team)
 
     // A group with as many places as the panel has seats can be seated last, whatever happens.
     tight = panel.filter_map(group => @reach(group, by_team, panel.size))
-    if tight.size > 1 and is_short_of_places(tight) { return @links_behind(tight) }
+    prove @is_tight(tight, by_team)
+    if tight.size > 1 and is_short_of_places(tight) {
+      links = @links_behind(tight)
+      proof overfull_panel(self, tight, by_team, links)
+      return links
+    }
   }
 
   none
@@ -108,7 +114,7 @@ fn is_short_of_places(panel: [Reach]) -> Bool {
   prove every seating: Plan {
     if seats_all(seating, panel) { seats.size <= places.size }
   } by {
-    pigeonhole(seats, seat => seating.at(seat), places.keys().map(place => Int(place)))
+    pigeonhole(seats, seat => seating.at(seat), places.keys())
   }
 
   places.size < seats.size
@@ -144,55 +150,30 @@ fn rivals_of_unseated(panel: [Reach]) -> BitSet? {
 
 // Returns the links within a panel, and those that keep its groups from reaching further.
 fn Search.links_behind(self, panel: [Reach]) -> BitSet {
+  proved require @is_choosing() and @is_tight(panel, false)
+    or @is_choosing() and @is_tight(panel, true)
+  claim @holds_in(result, panel)
+
   var links = BitSet.new()
   for at, reach in panel {
+    invariant @holds_in(links, panel[..at])
+
     group = @puzzle.groups[reach.group]
-    for other in panel[..at] { links.add(group.links[other.group]) }
+    spec before = links
+    for next, other in panel[..at] {
+      invariant every number: Int {
+        if before.has(number) { links.has(number) }
+      }
+
+      invariant every i in 0..next {
+        group.links.get(panel[i].group) is some(link) and links.has(link)
+      }
+
+      links.add(group.links[other.group])
+    }
+
     links.add_all(@links_that_rule_out(reach.group, reach.people))
   }
 
   links
-}
-
-// Whether these groups are open, and every two of them are linked.
-spec fn Search.is_panel(self, panel: [Size], by_team: Bool) -> Bool {
-  (every group in panel { group < @seats.size and @seats[group].holder is none })
-    and every j in 0..panel.size {
-      every i in 0..j { are_linked(@puzzle, panel[j], panel[i], by_team) }
-    }
-}
-
-spec fn are_linked(puzzle: Puzzle, group: Size, other: Size, by_team: Bool) -> Bool {
-  group < puzzle.groups.size
-    and puzzle.groups[group].links.get(other) is some(link)
-    and (puzzle.links[link].by_team or not by_team)
-}
-
-// Whether everyone who's free for the group comes under one of its places.
-spec fn Search.is_reach(self, reach: Reach, by_team: Bool) -> Bool {
-  reach.group < @seats.size
-    and (every person: Int {
-      if @seats[reach.group].free.has(person) { reach.people.has(person) }
-    })
-    and every person: Int {
-      if reach.people.has(person) {
-        any place in reach.places { comes_under(@roster, by_team, place, person) }
-      }
-    }
-}
-
-spec fn comes_under(roster: Roster, by_team: Bool, place: Size, person: Int) -> Bool {
-  if by_team {
-    place < roster.members.size and roster.members[place].has(person)
-  } else {
-    place == person
-  }
-}
-
-// Whether a seating gives each group one of its places, and no two groups the same one.
-spec fn seats_all(seating: Plan, panel: [Reach]) -> Bool {
-  every j, reach in panel {
-    (any place in reach.places { place == seating.at(j) })
-      and every i in 0..j { seating.at(i) != seating.at(j) }
-  }
 }

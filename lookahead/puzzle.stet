@@ -240,6 +240,31 @@ fn Puzzle.steps_in(self, groups: BitSet) -> List<Size> {
   steps
 }
 
+// Whether there's no way to fill the cause's steps under its rules, once `person` has `step`.
+pub spec fn Cause.strands(self, roster: Roster, step: Size, person: Size) -> Bool {
+  @is_within(roster) and every plan: Plan {
+    not (plan.at(step) == person and @is_filled_by(plan, roster))
+  }
+}
+
+pub spec fn Cause.is_filled_by(self, plan: Plan, roster: Roster) -> Bool {
+  (every step in @steps {
+    step < roster.steps.size and roster.options[step].has(plan.at(step))
+  })
+    and every rule in @rules {
+      rule < roster.rules.size and @is_kept_by(plan, roster, roster.rules[rule])
+    }
+}
+
+// Whether a plan keeps a rule among the cause's own steps.
+pub spec fn Cause.is_kept_by(self, plan: Plan, roster: Roster, rule: NumberedRule) -> Bool {
+  every j in 0..rule.steps.size, i in 0..j {
+    if @steps.has(rule.steps[i]) and @steps.has(rule.steps[j]) {
+      roster.may_pair(rule.kind, plan.at(rule.steps[i]), plan.at(rule.steps[j]))
+    }
+  }
+}
+
 pub spec fn Cause.is_within(self, roster: Roster) -> Bool {
   (every step in @steps { step < roster.steps.size })
     and every rule in @rules { rule < roster.rules.size }
@@ -267,6 +292,12 @@ pub spec fn Puzzle.shows_links(self, cause: Cause, links: BitSet) -> Bool {
 
 pub spec fn Link.joins(self, one: Int, other: Int) -> Bool {
   (@first == one and @second == other) or (@first == other and @second == one)
+}
+
+pub spec fn Link.touches(self, group: Size) -> Bool { @first == group or @second == group }
+
+pub spec fn Link.other_end(self, group: Size) -> Size {
+  if @first == group { @second } else { @first }
 }
 
 // Whether each link is listed by its two groups, and they list nothing else.

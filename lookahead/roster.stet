@@ -145,9 +145,9 @@ pub fn Roster.largest_team_of(self, person: Size) -> Size {
 }
 
 // A person for each step, or for each group. Claims use it to speak of every way to fill a case.
-pub spec data Plan { people: List<Int> }
+pub spec data Plan { people: List<Size> }
 
-pub spec fn Plan.at(self, number: Int) -> Int { @people.get(number) else -1 }
+pub spec fn Plan.at(self, number: Int) -> Size { @people.get(number) else 0 }
 
 pub spec fn Plan.gives_to_one(self, steps: [Size]) -> Bool {
   every step in steps { @at(step) == @at(steps[0]) }
@@ -156,6 +156,14 @@ pub spec fn Plan.gives_to_one(self, steps: [Size]) -> Bool {
 // Whether these are the same person, or two who share a team.
 pub spec fn Roster.are_colleagues(self, first: Int, second: Int) -> Bool {
   first == second or any team in @members { team.has(first) and team.has(second) }
+}
+
+pub spec fn Roster.may_pair(self, kind: Kind, first: Int, second: Int) -> Bool {
+  match kind {
+    :same_person => first == second
+    :different_person => first != second
+    :different_team => not @are_colleagues(first, second)
+  }
 }
 
 // Whether `other` is a colleague of everyone that `person` is.

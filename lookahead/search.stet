@@ -10,10 +10,10 @@
 
 import bitset { BitSet }
 import graph
-import ./puzzle { Cause, Puzzle }
+import ./puzzle { Cause, Link, Puzzle, filled_group, is_in, kept_link }
 import ./roster { Plan, Roster }
 
-part counting, proofs/choices
+part counting, proofs/blame, proofs/choices, proofs/panels
 
 // `finished` holds each step's person.
 pub type Outcome = finished(List<Size>) | stuck(Cause) | out_of_budget
@@ -21,6 +21,8 @@ pub type Outcome = finished(List<Size>) | stuck(Cause) | out_of_budget
 type Search {
   roster: read Roster,
   puzzle: read Puzzle,
+  step: ProofOnly<Size>,
+  person: ProofOnly<Size>,
   seats: List<Seat>,
   choices: List<Choice> = [],
 }
@@ -49,7 +51,7 @@ pub fn look_ahead(
   edit budget: Size,
 ) -> Outcome {
   proved require puzzle.follows_from(roster)
-  claim if result is :stuck(cause) { cause.is_within(roster) }
+  claim if result is :stuck(cause) { cause.strands(roster, step, person) }
   claim guesses() == old budget - budget
   claim if result is :out_of_budget { budget == 0 }
   claim terminates
@@ -63,7 +65,7 @@ pub fn look_ahead(
     if puzzle.groups[group].links.is_empty() { seat.holder = seat.free.first_from(0) }
   }
 
-  var search = Search { roster, puzzle, seats }
+  var search = Search { roster, puzzle, step: proof_only(step), person: proof_only(person), seats }
   search.run(edit budget)
 }
 
@@ -83,7 +85,7 @@ fn Seat.has_several(self) -> Bool {
 
 fn Search.run(edit self, edit budget: Size) -> Outcome {
   proved require @is_between_choices() and @puzzle.follows_from(@roster)
-  claim if result is :stuck(cause) { cause.is_within(@roster) }
+  claim if result is :stuck(cause) { cause.strands(@roster, @step, @person) }
   claim guesses() == old budget - budget
   claim if result is :out_of_budget { budget == 0 }
 
@@ -160,25 +162,33 @@ fn Search.next_person(self) -> Size? {
 // part in that. If none had, the case can't be finished, and this returns why.
 fn Search.back_up(edit self) -> Cause? {
   proved require @is_choosing() and @puzzle.follows_from(@roster)
-  claim if result is some(cause) { cause.is_within(@roster) }
+  proved require every person: Size { not @is_untried(person) }
+  claim if result is some(cause) { cause.strands(@roster, @step, @person) }
   claim if result is none {
     @is_choosing() and @has_tried_someone() and @choices.size < old @choices.size
   }
 
   spent = @choices.pop() else panic("there's a choice to give up")
   var blamed = @links_that_rule_out(spent.group, spent.failed)
+  spec narrowing = blamed
   blamed.add_all(spent.blamed)
+  proof spent_choice(@question(), @seats, spent, narrowing, blamed)
 
   while not @choices.is_empty() {
     invariant @is_between_choices() and @choices.size < old @choices.size
+    invariant @question().is_dead_end(blamed, @seats, spent.group)
     decreases @choices.size
 
+    spec filled = @seats
     person = @vacate()
+    proof undone_choice(@question(), blamed, filled, @seats, @latest().group, person)
     if @learn_from(person, blamed) { blamed = @shortage() else return none }
     _ = @choices.pop()
   }
 
-  @puzzle.cause(spent.group, blamed)
+  cause = @puzzle.cause(spent.group, blamed)
+  proof last_dead_end(@question(), blamed, @seats, spent.group, cause)
+  cause
 }
 
 // Records that a person led nowhere in the latest choice. Returns false if that choice had no part
@@ -186,10 +196,22 @@ fn Search.back_up(edit self) -> Cause? {
 fn Search.learn_from(edit self, person: Size, blamed: BitSet) -> Bool {
   proved require @is_choosing() and @seats[@latest().group].free.has(person)
   claim @is_choosing() and @choices.size == old @choices.size
+  proved require blamed.is_empty() or @question().dooms(blamed, @seats, @latest().group, person)
   claim if result { @has_tried_someone() }
+  claim result == @question().touches(blamed, @latest().group)
 
   links = @puzzle.groups[@latest().group].links.values().filter(link => blamed.has(link))
+  prove every number in links {
+    @puzzle.links[number].touches(@latest().group) and blamed.has(number)
+  }
+
+  prove every number, link in @puzzle.links {
+    if blamed.has(number) and link.touches(@latest().group) { links.has(Size(number)) }
+  }
+
   if links.is_empty() { return false }
+  spec before = @latest()
+  prove @question().touches(blamed, before.group)
   if links.all(link => @puzzle.links[link].by_team) {
     // Only the person's teams mattered, so anyone who's on all of those would do no better.
     @latest().failed.add_all(@roster.on_all_teams_of(person))
@@ -198,6 +220,21 @@ fn Search.learn_from(edit self, person: Size, blamed: BitSet) -> Bool {
   }
 
   @latest().blamed.add_all(blamed)
+  prove @question().touches(@latest().blamed, before.group)
+  prove every plan: Plan {
+    if @question().survives(plan, @latest().blamed, @seats) {
+      not @latest().failed.has(plan.at(before.group))
+    }
+  } by {
+    prove @question().survives(plan, before.blamed, @seats)
+    prove not before.failed.has(plan.at(before.group))
+    prove @question().survives(plan, blamed, @seats)
+    prove @question().dooms(blamed, @seats, before.group, person)
+    prove any number in links {
+      not @question().stands_in(@puzzle.links[number].by_team, plan.at(before.group), person)
+    }
+  }
+
   true
 }
 
@@ -205,10 +242,46 @@ fn Search.learn_from(edit self, person: Size, blamed: BitSet) -> Bool {
 // It prefers team links, so that whole teams can be passed over, and then earlier choices, so that
 // the search can back up further.
 fn Search.links_that_rule_out(self, group: Size, except: BitSet) -> BitSet {
+  proved require group < @seats.size and @seats[group].holder is none
+  proved require @question().explains(@seats) and @question().lists_holders(@seats, @choices)
+  claim @question().narrows(result, @seats, group, except)
+  claim result.is_empty() or @question().touches(result, group)
+
+  spec question = @question()
   var links = BitSet.new(), people = copy @puzzle.groups[group].options
   people.remove_all(except)
-  for by_team in [true, false] {
-    for choice in @choices {
+  for pass, by_team in [true, false] {
+    invariant links.is_empty() or question.touches(links, group)
+    invariant every person: Int {
+      if question.may_take(group, person) and not except.has(person) and not people.has(person) {
+        question.keeps_out(links, @seats, group, person)
+      }
+    }
+
+    invariant every choice in @choices, person: Int {
+      if people.has(person)
+          and question.link_between(group, choice.group) is some(link)
+          and question.rules_out(@puzzle.links[link], @seats, group, person) {
+        pass <= Int(not @puzzle.links[link].by_team)
+      }
+    }
+
+    for at, choice in @choices {
+      invariant links.is_empty() or question.touches(links, group)
+      invariant every person: Int {
+        if question.may_take(group, person) and not except.has(person) and not people.has(person) {
+          question.keeps_out(links, @seats, group, person)
+        }
+      }
+
+      invariant every i, other in @choices, person: Int {
+        if people.has(person)
+            and question.link_between(group, other.group) is some(link)
+            and question.rules_out(@puzzle.links[link], @seats, group, person) {
+          pass + Int(i < at) <= Int(not @puzzle.links[link].by_team)
+        }
+      }
+
       link = @puzzle.groups[group].links.get(choice.group) else continue
       holder = @seats[choice.group].holder else continue
       if @puzzle.links[link].by_team != by_team { continue }
@@ -238,7 +311,13 @@ fn Search.fill(edit self, person: Size, _is_guess: Bool) {
     invariant identical(restored(@seats, saved), old @seats)
     invariant every (at, _) in saved { at < @seats.size and at != group }
     invariant @seats.size == old @seats.size and open_count(@seats) == open_count(old @seats)
-    invariant @seats[group].holder is none
+    invariant every other: Size { holder_of(@seats, other) == holder_of(old @seats, other) }
+    invariant every other in 0..@seats.size, lost: Int {
+      if (old @seats)[other].free.has(lost) and not @seats[other].free.has(lost) {
+        @puzzle.groups[other].links.get(group) is some(number)
+          and @question().clash(@puzzle.links[number].by_team, person, lost)
+      }
+    }
 
     ruled_out = if @puzzle.links[link].by_team { colleagues } else { alone }
     if @seats[neighbor].holder is none and @seats[neighbor].free.has_any(ruled_out) {
@@ -249,7 +328,29 @@ fn Search.fill(edit self, person: Size, _is_guess: Bool) {
   }
 
   @latest().saved = saved
+  spec narrowed = @seats
   @seats[group].holder = person
+  prove identical(@seats.with_item_at(group, Seat { ..@seats[group], holder: none }), narrowed)
+  prove identical(undone(@seats, @latest()), old @seats)
+  prove identical(@choices[..@choices.size - 1], (old @choices)[..@choices.size - 1])
+  prove every other in 0..@seats.size, lost: Int {
+    if @seats[other].holder is none and @question().has_lost(@seats, Size(other), lost) {
+      any link in @puzzle.links { @question().rules_out(link, @seats, Size(other), lost) }
+    }
+  } by {
+    if (old @seats)[other].free.has(lost) {
+      prove @puzzle.groups[other].links.get(group) is some(number)
+        and @question().rules_out(@puzzle.links[number], @seats, Size(other), lost)
+    } else {
+      prove @question().explains(old @seats)
+      prove any link in @puzzle.links { @question().rules_out(link, old @seats, Size(other), lost) }
+    }
+  }
+
+  prove @question().explains(@seats)
+  prove @question().lists_holders(@seats, @choices)
+  prove @question().can_undo(@latest(), @seats, old @seats)
+  proof unfold @question().reaches(@seats, @choices)
 }
 
 // Undoes `fill`, and returns the person who had the group.
@@ -257,6 +358,10 @@ fn Search.vacate(edit self) -> Size {
   proved require @is_between_choices() and not @choices.is_empty()
   claim @is_choosing() and @choices.size == old @choices.size
   claim @seats[@latest().group].free.has(result)
+  claim holder_of(old @seats, @latest().group) == result
+  claim every other: Size {
+    other == @latest().group or holder_of(old @seats, other) == holder_of(@seats, other)
+  }
 
   group = @latest().group
   person = @holder(group)

@@ -8,13 +8,13 @@ import ./search
 // Leaves out each rule in turn, and keeps it out if the case is still stuck. It stops when the
 // budget runs out, and the cause is then still true, though it may be longer than it need be.
 pub fn trim(roster: Roster, found: Cause, step: Size, person: Size, edit budget: Size) -> Cause {
-  proved require found.is_within(roster)
-  claim result.is_within(roster)
+  proved require found.strands(roster, step, person)
+  claim result.strands(roster, step, person)
   claim search.guesses() <= old budget - budget
 
   var cause = copy found
   for rule in found.rules {
-    invariant cause.is_within(roster)
+    invariant cause.strands(roster, step, person)
     invariant search.guesses() <= old budget - budget
 
     if not cause.rules.has(rule) { continue }

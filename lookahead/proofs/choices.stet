@@ -3,31 +3,55 @@
 part of search
 
 // Whether every choice has a holder.
-spec fn Search.is_between_choices(self) -> Bool { is_reached(@seats, @choices) }
+spec fn Search.is_between_choices(self) -> Bool { @question().reaches(@seats, @choices) }
 
 // Whether the latest choice has no holder, and the others do.
 spec fn Search.is_choosing(self) -> Bool {
   @choices.last() is some(choice)
     and choice.saved.is_empty()
-    and is_open(@seats, choice)
-    and is_reached(@seats, @choices[..@choices.size - 1])
+    and @question().is_open(choice, @seats)
+    and @question().reaches(@seats, @choices[..@choices.size - 1])
 }
 
-// Whether the choices could be undone one by one, from the last.
-spec fn is_reached(seats: [Seat], choices: [Choice]) -> Bool {
+// Whether the seats are in order, and would stay so as the choices were undone one by one.
+spec fn Question.reaches(self, seats: [Seat], choices: [Choice]) -> Bool {
   opaque
-  choice = choices.last() else return true
-  before = undone(seats, choice)
-  choice.group < seats.size
-    and (every (at, _) in choice.saved { at < seats.size })
-    and is_open(before, choice)
-    and seats[choice.group].holder is some(person)
-    and before[choice.group].free.has(person)
-    and is_reached(before, choices[..choices.size - 1])
+
+  claim if result { @explains(seats) and @lists_holders(seats, choices) }
+
+  @explains(seats)
+    and @lists_holders(seats, choices)
+    and if choices.last() is some(choice) {
+      @can_undo(choice, seats, undone(seats, choice))
+        and @reaches(undone(seats, choice), choices[..choices.size - 1])
+    }
 }
 
-spec fn is_open(seats: [Seat], choice: Choice) -> Bool {
-  choice.group < seats.size and seats[choice.group].holder is none
+// Whether each group that has both a holder and a neighbor got its holder from one of the choices.
+spec fn Question.lists_holders(self, seats: [Seat], choices: [Choice]) -> Bool {
+  every link in @puzzle.links {
+    is_listed(link.first, seats, choices) and is_listed(link.second, seats, choices)
+  }
+}
+
+spec fn is_listed(group: Size, seats: [Seat], choices: [Choice]) -> Bool {
+  holder_of(seats, group) is none or any choice in choices { choice.group == group }
+}
+
+spec fn Question.can_undo(self, choice: Choice, seats: [Seat], before: [Seat]) -> Bool {
+  (every (at, _) in choice.saved { at < seats.size })
+    and @is_open(choice, before)
+    and holder_of(seats, choice.group) is some(person)
+    and before[choice.group].free.has(person)
+    and every other: Size {
+      other == choice.group or holder_of(seats, other) == holder_of(before, other)
+    }
+}
+
+spec fn Question.is_open(self, choice: Choice, seats: [Seat]) -> Bool {
+  choice.group < seats.size
+    and seats[choice.group].holder is none
+    and @is_blamed_rightly(choice, seats)
 }
 
 // The seats as they were before a choice had its holder.

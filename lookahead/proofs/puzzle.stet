@@ -110,3 +110,62 @@ proof fn groups_are_tied(puzzle: Puzzle, roster: Roster, rules: [Size], merged: 
     }
   }
 }
+
+// Gives each group the person that a plan gives to its first step.
+pub spec fn Puzzle.by_group(self, plan: Plan) -> Plan {
+  opaque
+
+  claim every group in 0..@groups.size { result.at(group) == plan.at(@first_step(group)) }
+
+  Plan { people: range_list(0, @groups.size).map(group => plan.at(@first_step(group))) }
+}
+
+pub spec fn Puzzle.first_step(self, group: Int) -> Int {
+  @group_of.find_where(other => other == group) else -1
+}
+
+// A plan that fills a cause gives each of its groups to one person, who's among the group's
+// options.
+pub proof fn filled_group(puzzle: Puzzle, roster: Roster, cause: Cause, plan: Plan, group: Size) {
+  require puzzle.follows_from(roster),
+    puzzle.shows_group(cause, group),
+    cause.is_filled_by(plan, roster)
+
+  spec person = puzzle.by_group(plan).at(group)
+  claim every step: Size {
+    if is_in(puzzle.group_of, step, group) { plan.at(step) == person }
+  }
+
+  claim puzzle.groups[group].options.has(person)
+
+  prove is_in(puzzle.group_of, puzzle.first_step(group), group)
+  prove every number in puzzle.groups[group].inner_rules {
+    cause.is_kept_by(plan, roster, roster.rules[number])
+  }
+
+  prove puzzle.keeps_together(roster, plan, group)
+  prove every step in 0..puzzle.group_of.size {
+    if puzzle.group_of[step] == group { plan.at(step) == person }
+  }
+
+  prove may_take_all(roster, puzzle.group_of, group, person)
+  prove not is_torn(puzzle.groups[group].inner_rules, group, roster, puzzle.group_of)
+}
+
+// It keeps each of the cause's links too.
+pub proof fn kept_link(puzzle: Puzzle, roster: Roster, cause: Cause, plan: Plan, link: Link) {
+  require puzzle.follows_from(roster), cause.is_filled_by(plan, roster)
+  require link.has_reason_in(roster, puzzle.group_of), cause.rules.has(link.rule)
+  require puzzle.shows_group(cause, link.first), puzzle.shows_group(cause, link.second)
+
+  spec by_group = puzzle.by_group(plan)
+  claim roster.may_pair(
+    roster.rules[link.rule].kind,
+    by_group.at(link.first),
+    by_group.at(link.second),
+  )
+
+  filled_group(puzzle, roster, cause, plan, link.first)
+  filled_group(puzzle, roster, cause, plan, link.second)
+  prove cause.is_kept_by(plan, roster, roster.rules[link.rule])
+}

@@ -1,0 +1,103 @@
+// Why a panel that's short of places is a dead end.
+
+part of search
+
+// Whether these groups are open, and every two of them are linked.
+spec fn Search.is_panel(self, panel: [Size], by_team: Bool) -> Bool {
+  (every group in panel { group < @seats.size and @seats[group].holder is none })
+    and every j in 0..panel.size {
+      every i in 0..j { are_linked(@puzzle, panel[j], panel[i], by_team) }
+    }
+}
+
+spec fn are_linked(puzzle: Puzzle, group: Size, other: Size, by_team: Bool) -> Bool {
+  group < puzzle.groups.size
+    and puzzle.groups[group].links.get(other) is some(link)
+    and (puzzle.links[link].by_team or not by_team)
+}
+
+// Whether everyone who's free for the group comes under one of its places.
+spec fn Search.is_reach(self, reach: Reach, by_team: Bool) -> Bool {
+  reach.group < @seats.size
+    and (every person: Int {
+      if @seats[reach.group].free.has(person) { reach.people.has(person) }
+    })
+    and every person: Int {
+      if reach.people.has(person) {
+        any place in reach.places { comes_under(@roster, by_team, place, person) }
+      }
+    }
+}
+
+spec fn comes_under(roster: Roster, by_team: Bool, place: Size, person: Int) -> Bool {
+  if by_team {
+    place < roster.members.size and roster.members[place].has(person)
+  } else {
+    place == person
+  }
+}
+
+// Whether a seating gives each group one of its places, and no two groups the same one.
+spec fn seats_all(seating: Plan, panel: [Reach]) -> Bool {
+  every j, reach in panel {
+    (any place in reach.places { place == seating.at(j) })
+      and every i in 0..j { seating.at(i) != seating.at(j) }
+  }
+}
+
+// Whether these are the reaches of a panel's groups.
+spec fn Search.is_tight(self, panel: [Reach], by_team: Bool) -> Bool {
+  every j, reach in panel {
+    @is_reach(reach, by_team)
+      and @seats[reach.group].holder is none
+      and every i in 0..j { are_linked(@puzzle, reach.group, panel[i].group, by_team) }
+  }
+}
+
+// Whether the links keep a panel's groups apart, and keep each within its reach.
+spec fn Search.holds_in(self, links: BitSet, panel: [Reach]) -> Bool {
+  every j, reach in panel {
+    @question().narrows(links, @seats, reach.group, reach.people) and every i in 0..j {
+      @question().link_between(reach.group, panel[i].group) is some(link) and links.has(link)
+    }
+  }
+}
+
+spec fn place_of(roster: Roster, by_team: Bool, reach: Reach, person: Size) -> Size {
+  reach.places.first_where(place => comes_under(roster, by_team, place, person)) else 0
+}
+
+// A plan that survived the links would seat the whole panel.
+proof fn overfull_panel(search: Search, panel: [Reach], by_team: Bool, links: BitSet) {
+  spec question = search.question()
+
+  require panel.size > 1, search.is_tight(panel, by_team), search.holds_in(links, panel)
+  require every seating: Plan { not seats_all(seating, panel) }
+
+  claim question.refutes(links, search.seats)
+
+  prove every plan: Plan { not question.survives(plan, links, search.seats) } by {
+    prove every j in 0..panel.size { panel[j].people.has(plan.at(panel[j].group)) } by {
+      prove question.touches(links, panel[1].group) and question.touches(links, panel[0].group)
+      prove question.touches(links, panel[j].group)
+      nobody_kept_out_survives(question, plan, links, search.seats, panel[j].group)
+    }
+
+    spec seating = Plan {
+      people: panel.map(reach => place_of(search.roster, by_team, reach, plan.at(reach.group))),
+    }
+
+    prove every j in 0..panel.size {
+      any place in panel[j].places {
+        place == seating.at(j)
+          and comes_under(search.roster, by_team, place, plan.at(panel[j].group))
+      }
+    }
+
+    prove every j in 0..panel.size, i in 0..j {
+      not question.clash(by_team, plan.at(panel[i].group), plan.at(panel[j].group))
+    }
+
+    prove seats_all(seating, panel)
+  }
+}
