@@ -8,7 +8,7 @@ import ./lookahead/roster { Plan, Roster, number_in }
 import ./lookahead/search
 import ./lookahead/trimming
 
-part assignment, problem, proofs/dead_end, rules, workflow
+part assignment, problem, proofs/names, rules, workflow
 
 // How many guesses the lookahead may make for one candidate.
 pub const default_budget = 10_000
@@ -128,7 +128,9 @@ fn Workflow.judge(
   budget: Size,
 ) -> Verdict {
   proved require @is_open(step, done) and @is_candidate(step, person)
-  proved require roster.describes(self, done) and puzzle.follows_from(roster)
+  proved require roster.describes(self, done)
+    and puzzle.follows_from(roster)
+    and puzzle.enforces_all(roster)
   claim @is_justified(result, step, person, done)
   claim if succeeds {
     search.guesses() <= if result is :barred(_) { 0 } else { budget }
@@ -145,6 +147,8 @@ fn Workflow.judge(
   match search.look_ahead(roster, puzzle, step_number, person_number, edit left) {
     :finished(people) => {
       sample = roster.named(people)
+      proof sample_by_name(self, roster, people, sample, done)
+      prove sample.get(step) == person and @finishes(sample, done)
       if sample.get(step) != person or not @is_finished_by(sample, done) {
         panic("the lookahead's assignment failed its check")
       }

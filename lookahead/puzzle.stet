@@ -30,7 +30,7 @@ pub type Puzzle {
   claim index_links(@groups, @links)
 
 pub fn Puzzle.with_all_rules(roster: Roster) -> Puzzle {
-  claim result.follows_from(roster)
+  claim result.follows_from(roster) and result.enforces_all(roster)
 
   Puzzle.new(roster, List.filled_by(roster.rules.size, number => Size(number)))
 }
@@ -39,6 +39,7 @@ pub fn Puzzle.with_all_rules(roster: Roster) -> Puzzle {
 pub fn Puzzle.new(roster: Roster, rules: [Size]) -> Puzzle {
   proved require every number in rules { number < roster.rules.size }
   claim result.follows_from(roster)
+  claim every number in rules { result.enforces(roster.rules[number]) }
 
   merged = merge_steps(roster, rules)
   var puzzle = Puzzle.of_groups(roster, merged.labels(roster.steps.size))
@@ -46,6 +47,9 @@ pub fn Puzzle.new(roster: Roster, rules: [Size]) -> Puzzle {
   for at, number in rules {
     invariant puzzle.group_of == group_of and puzzle.has_reasons_in(roster)
     invariant every i in 0..at { puzzle.records(roster, rules[i]) }
+    invariant every i in 0..at {
+      roster.rules[rules[i]].kind == :same_person or puzzle.enforces(roster.rules[rules[i]])
+    }
 
     puzzle.add_rule(roster, number)
   }
@@ -123,6 +127,7 @@ fn Puzzle.of_groups(roster: Roster, labels: [Size]) -> Puzzle {
 fn Puzzle.add_rule(edit self, roster: Roster, number: Size) {
   proved require number < roster.rules.size and @has_reasons_in(roster)
   claim @has_reasons_in(roster) and @extends(old self) and @records(roster, number)
+  claim roster.rules[number].kind == :same_person or @enforces(roster.rules[number])
 
   rule = roster.rules[number]
   groups = rule.steps.map(step => @group_of[step])
@@ -131,14 +136,18 @@ fn Puzzle.add_rule(edit self, roster: Roster, number: Size) {
     return
   }
 
+  by_team = rule.kind == :different_team
   spec before = self
   for at, second in groups {
     invariant @has_reasons_in(roster) and @extends(before)
+    invariant every j in 0..at, i in 0..j { @keeps_apart(groups[i], groups[j], by_team) }
 
     for next, first in groups[..at] {
       invariant @has_reasons_in(roster) and @extends(before)
+      invariant every j in 0..at, i in 0..j { @keeps_apart(groups[i], groups[j], by_team) }
+      invariant every i in 0..next { @keeps_apart(groups[i], second, by_team) }
 
-      link = Link { first, second, by_team: rule.kind == :different_team, rule: number }
+      link = Link { first, second, by_team, rule: number }
       prove @group_of[rule.steps[next]] == first and @group_of[rule.steps[at]] == second
       @add_link(link, proof_only(roster))
     }
@@ -149,6 +158,7 @@ fn Puzzle.add_rule(edit self, roster: Roster, number: Size) {
 fn Puzzle.add_link(edit self, link: Link, roster: ProofOnly<Roster>) {
   proved require @has_reasons_in(roster) and link.has_reason_in(roster, @group_of)
   claim @has_reasons_in(roster) and @extends(old self)
+  claim @keeps_apart(link.first, link.second, link.by_team)
 
   if link.first == link.second {
     @groups[link.first].options.clear()  // Nobody differs from themselves.
@@ -322,6 +332,32 @@ pub spec fn index_links(groups: [Group], links: [Link]) -> Bool {
 // what.
 pub spec fn Puzzle.follows_from(self, roster: Roster) -> Bool {
   @has_reasons_in(roster) and @is_tied(roster)
+}
+
+// Whether the puzzle asks for all that the roster's rules do.
+pub spec fn Puzzle.enforces_all(self, roster: Roster) -> Bool {
+  every rule in roster.rules { @enforces(rule) }
+}
+
+pub spec fn Puzzle.enforces(self, rule: NumberedRule) -> Bool {
+  every j in 0..rule.steps.size, i in 0..j {
+    @group_of.get(rule.steps[i]) is some(first)
+      and @group_of.get(rule.steps[j]) is some(second)
+      and if rule.kind == :same_person {
+        first == second
+      } else {
+        @keeps_apart(first, second, rule.kind == :different_team)
+      }
+  }
+}
+
+pub spec fn Puzzle.keeps_apart(self, first: Size, second: Size, by_team: Bool) -> Bool {
+  first < @groups.size
+    and if first == second {
+      @groups[first].options.is_empty()
+    } else {
+      @groups[first].links.get(second) is some(link) and (@links[link].by_team or not by_team)
+    }
 }
 
 // Whether each link comes from its rule, and a group's options from its steps and its inner rules.

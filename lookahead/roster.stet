@@ -112,8 +112,20 @@ fn numbers_in(people: Set<Text>, names: [Text]) -> BitSet {
 
 // Turns each step's person back into names.
 pub fn Roster.named(self, people: [Size]) -> Assignment {
+  proved require @is_filled_by(people)
+  claim every name, _ in result { @steps.has(name) }
+  claim every step, person in people { result.get(@steps.key_at(step)) == @people.key_at(person) }
+
   var assignment = Assignment()
-  for step, person in people { assignment[@steps.key_at(step)] = @people.key_at(person) }
+  for step, person in people {
+    invariant every name, _ in assignment { @steps.has(name) }
+    invariant every i in 0..step {
+      assignment.get(@steps.key_at(i)) == @people.key_at(people[i])
+    }
+
+    assignment[@steps.key_at(step)] = @people.key_at(person)
+  }
+
   assignment
 }
 
@@ -156,6 +168,15 @@ pub spec fn Plan.gives_to_one(self, steps: [Size]) -> Bool {
 // Whether these are the same person, or two who share a team.
 pub spec fn Roster.are_colleagues(self, first: Int, second: Int) -> Bool {
   first == second or any team in @members { team.has(first) and team.has(second) }
+}
+
+// Whether giving the steps to these people finishes the case.
+pub spec fn Roster.is_filled_by(self, people: [Size]) -> Bool {
+  people.size == @steps.size
+    and (every step, person in people { @options[step].has(person) })
+    and every rule in @rules, j in 0..rule.steps.size, i in 0..j {
+      @may_pair(rule.kind, people[rule.steps[i]], people[rule.steps[j]])
+    }
 }
 
 pub spec fn Roster.may_pair(self, kind: Kind, first: Int, second: Int) -> Bool {

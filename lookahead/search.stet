@@ -50,8 +50,12 @@ pub fn look_ahead(
   person: Size,
   edit budget: Size,
 ) -> Outcome {
-  proved require puzzle.follows_from(roster)
+  proved require puzzle.follows_from(roster) and step < roster.steps.size
   claim if result is :stuck(cause) { cause.strands(roster, step, person) }
+  claim if result is :finished(people) and puzzle.enforces_all(roster) {
+    roster.is_filled_by(people) and people.get(step) == person
+  }
+
   claim guesses() == old budget - budget
   claim if result is :out_of_budget { budget == 0 }
   claim terminates
@@ -86,6 +90,10 @@ fn Seat.has_several(self) -> Bool {
 fn Search.run(edit self, edit budget: Size) -> Outcome {
   proved require @is_between_choices() and @puzzle.follows_from(@roster)
   claim if result is :stuck(cause) { cause.strands(@roster, @step, @person) }
+  claim if result is :finished(people) and @puzzle.enforces_all(@roster) {
+    @roster.is_filled_by(people) and if @step < people.size { people[@step] == @person }
+  }
+
   claim guesses() == old budget - budget
   claim if result is :out_of_budget { budget == 0 }
 
@@ -115,7 +123,9 @@ fn Search.run(edit self, edit budget: Size) -> Outcome {
     @fill(@next_person() else panic("the loop above found someone"), is_guess)
   }
 
-  :finished(@puzzle.group_of.map(group => @holder(group)))
+  people = @puzzle.group_of.map(group => @holder(group))
+  proof full_seats(@question(), @seats, people)
+  :finished(people)
 }
 
 fn Search.latest(self) -> edit Choice { @choices[@choices.size - 1] }
@@ -307,11 +317,23 @@ fn Search.fill(edit self, person: Size, _is_guess: Bool) {
   alone = BitSet.of([person])
   colleagues = @roster.colleagues(person)
   var saved = List<(Size, Seat)>()
-  for neighbor, link in @puzzle.groups[group].links {
+  links = @puzzle.groups[group].links
+  for neighbor, link in links {
     invariant identical(restored(@seats, saved), old @seats)
     invariant every (at, _) in saved { at < @seats.size and at != group }
     invariant @seats.size == old @seats.size and open_count(@seats) == open_count(old @seats)
     invariant every other: Size { holder_of(@seats, other) == holder_of(old @seats, other) }
+    invariant every other in 0..@seats.size, kept: Size {
+      if @seats[other].free.has(kept) {
+        (old @seats)[other].free.has(kept)
+          and if @seats[other].holder is none
+              and not _rest.has(Size(other))
+              and links.get(other) is some(number) {
+                not @question().clash(@puzzle.links[number].by_team, person, kept)
+              }
+      }
+    }
+
     invariant every other in 0..@seats.size, lost: Int {
       if (old @seats)[other].free.has(lost) and not @seats[other].free.has(lost) {
         @puzzle.groups[other].links.get(group) is some(number)
@@ -347,6 +369,19 @@ fn Search.fill(edit self, person: Size, _is_guess: Bool) {
     }
   }
 
+  prove every link in @puzzle.links, other: Size, kept: Size {
+    if could_have(@seats, other, kept) { not @question().rules_out(link, @seats, other, kept) }
+  } by {
+    prove could_have(old @seats, other, kept) and could_have(old @seats, group, person)
+    prove not @question().rules_out(link, old @seats, other, kept)
+    prove not @question().rules_out(link, old @seats, group, person)
+  }
+
+  prove every other: Size, kept: Size {
+    if could_have(@seats, other, kept) { could_have(old @seats, other, kept) }
+  }
+
+  prove @question().allows(@seats)
   prove @question().explains(@seats)
   prove @question().lists_holders(@seats, @choices)
   prove @question().can_undo(@latest(), @seats, old @seats)

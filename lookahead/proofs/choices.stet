@@ -17,14 +17,64 @@ spec fn Search.is_choosing(self) -> Bool {
 spec fn Question.reaches(self, seats: [Seat], choices: [Choice]) -> Bool {
   opaque
 
-  claim if result { @explains(seats) and @lists_holders(seats, choices) }
+  claim if result {
+    @allows(seats) and @explains(seats) and @lists_holders(seats, choices)
+  }
 
-  @explains(seats)
+  @allows(seats)
+    and @explains(seats)
     and @lists_holders(seats, choices)
     and if choices.last() is some(choice) {
       @can_undo(choice, seats, undone(seats, choice))
         and @reaches(undone(seats, choice), choices[..choices.size - 1])
     }
+}
+
+// Whether each group's holder, or else each of its free people, may take it beside the other
+// holders.
+spec fn Question.allows(self, seats: [Seat]) -> Bool {
+  every group: Size, person: Size {
+    if could_have(seats, group, person) {
+      @may_take(group, person)
+        and every link in @puzzle.links { not @rules_out(link, seats, group, person) }
+    }
+  }
+}
+
+spec fn could_have(seats: [Seat], group: Size, person: Size) -> Bool {
+  group < seats.size
+    and if seats[group].holder is some(holder) {
+      holder == person
+    } else {
+      seats[group].free.has(person)
+    }
+}
+
+// Once every group has a holder, they finish the case.
+proof fn full_seats(question: Question, seats: [Seat], people: [Size]) {
+  spec puzzle = question.puzzle
+  spec roster = question.roster
+
+  require puzzle.follows_from(roster), question.allows(seats), people.size == puzzle.group_of.size
+  require every step, group in puzzle.group_of { holder_of(seats, group) == people[step] }
+
+  claim if puzzle.enforces_all(roster) { roster.is_filled_by(people) }
+  claim if question.step < people.size { people[question.step] == question.person }
+
+  prove every step, group in puzzle.group_of {
+    could_have(seats, group, people[step]) and question.may_take(group, people[step])
+  }
+
+  prove every step, person in people { roster.options[step].has(person) }
+  prove every a, first in puzzle.group_of, b, second in puzzle.group_of, by_team: Bool {
+    if puzzle.keeps_apart(first, second, by_team) {
+      not question.clash(by_team, people[a], people[b])
+    }
+  } by {
+    prove first != second
+    spec link = puzzle.links[puzzle.groups[first].links[second]]
+    prove not question.rules_out(link, seats, second, people[b])
+  }
 }
 
 // Whether each group that has both a holder and a neighbor got its holder from one of the choices.

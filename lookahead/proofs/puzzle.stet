@@ -83,10 +83,13 @@ spec fn Puzzle.records(self, roster: Roster, number: Size) -> Bool {
         }
 }
 
-// Whether the puzzle has the same groups as before, and all of their inner rules.
+// Whether the puzzle has the same groups as before, and asks for no less.
 spec fn Puzzle.extends(self, before: Puzzle) -> Bool {
   @group_of == before.group_of
     and @groups.size == before.groups.size
+    and (every first: Size, second: Size, by_team: Bool {
+      if before.keeps_apart(first, second, by_team) { @keeps_apart(first, second, by_team) }
+    })
     and every at, group in before.groups, number in group.inner_rules {
       @groups[at].inner_rules.has(number)
     }

@@ -1,4 +1,4 @@
-// Why a dead end that the lookahead found among numbers is one among names too.
+// Why what the lookahead finds among numbers holds among names too.
 
 part of whomay
 
@@ -69,5 +69,26 @@ proof fn cause_by_name(
     }
 
     prove cause.is_filled_by(plan, roster)
+  }
+}
+
+// People who fill the roster finish the case, once they're named.
+proof fn sample_by_name(
+  workflow: Workflow,
+  roster: Roster,
+  people: [Size],
+  sample: Assignment,
+  done: Assignment,
+) {
+  require roster.describes(workflow, done), roster.is_filled_by(people)
+  require every name, _ in sample { roster.steps.has(name) }
+  require every step, person in people {
+    sample.get(roster.steps.key_at(step)) == roster.people.key_at(person)
+  }
+
+  claim workflow.finishes(sample, done)
+
+  prove every at, rule in workflow.rules { workflow.obeys(rule, sample) } by {
+    prove roster.rules[at].describes(rule, roster.steps)
   }
 }
