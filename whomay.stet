@@ -3,6 +3,9 @@
 
 pub module
 
+must only panic explicitly
+must terminate
+
 import ./lookahead/puzzle { Cause, Puzzle }
 import ./lookahead/roster { Plan, Roster, number_in }
 import ./lookahead/search
@@ -166,6 +169,8 @@ fn Workflow.judge(
 }
 
 fn Workflow.dead_end(self, cause: Cause, step: Str, done: Assignment) -> DeadEnd {
+  proved require (every number in cause.steps { number < @steps.size })
+    and every number in cause.rules { number < @rules.size }
   claim @is_named_by(cause, result, step, done)
 
   names = cause.steps.map(number => @steps[number].name)

@@ -46,6 +46,7 @@ pub fn Workflow.new(
     result.steps == old steps and result.teams == old teams and result.rules == old rules
   }
 
+  claim never panics
   claim terminates
 
   if first_repeat(teams.map(team => team.name)) is some(name) { fail :duplicate_team(name) }

@@ -12,14 +12,12 @@ type Reach { group: Size, places: List<Size>, people: BitSet }
 // This is only asked after a dead end, so that easy cases don't pay for it.
 fn Search.shortage(self) -> BitSet? {
   proved require @is_choosing()
-  claim if result is some(links) { @question().refutes(links, @seats) }
+  claim if result is some(links) {
+    is_below(links, @puzzle.links.size) and @question().refutes(links, @seats)
+  }
 
   for by_team in [true, false] {
-    panel = @panel(by_team)
-
-    // A group with as many places as the panel has seats can be seated last, whatever happens.
-    tight = panel.filter_map(group => @reach(group, by_team, panel.size))
-    prove @is_tight(tight, by_team)
+    tight = @tight_reaches(@panel(by_team), by_team)
     if tight.size > 1 and is_short_of_places(tight) {
       links = @links_behind(tight)
       proof overfull_panel(self, tight, by_team, links)
@@ -51,13 +49,39 @@ fn Search.panel(self, by_team: Bool) -> List<Size> {
   panel
 }
 
+// Leaves out any group with as many places as the panel has seats. It can be seated last, whatever
+// happens.
+fn Search.tight_reaches(self, panel: [Size], by_team: Bool) -> List<Reach> {
+  proved require @is_choosing() and @is_panel(panel, by_team)
+  claim @is_tight(result, by_team)
+
+  proof panel_has_teams(self, panel, by_team)
+  var tight = List<Reach>()
+  for at, group in panel {
+    invariant @is_tight(tight, by_team)
+    invariant every reach in tight {
+      any i in 0..at { reach.group == panel[i] }
+    }
+
+    if @reach(group, by_team, panel.size) is some(reach) { tight.push(reach) }
+  }
+
+  tight
+}
+
 // Returns none if the group has `plenty` of places or more.
 fn Search.reach(self, group: Size, by_team: Bool, plenty: Size) -> Reach? {
+  proved require group < @seats.size
+  proved require if by_team and plenty > 1 { @are_all_on_teams(group) }
   claim if result is some(reach) { reach.group == group and @is_reach(reach, by_team) }
 
   var reach = Reach { group, places: [], people: BitSet.new() }, left = copy @seats[group].free
   while left.first_from(0) is some(person) {
     invariant reach.group == group
+    invariant every other: Int {
+      if left.has(other) { @seats[group].free.has(other) }
+    }
+
     invariant every other: Int {
       if @seats[group].free.has(other) { left.has(other) or reach.people.has(other) }
     }
@@ -150,17 +174,17 @@ fn rivals_of_unseated(panel: [Reach]) -> BitSet? {
 
 // Returns the links within a panel, and those that keep its groups from reaching further.
 fn Search.links_behind(self, panel: [Reach]) -> BitSet {
-  proved require @is_choosing() and @is_tight(panel, false)
-    or @is_choosing() and @is_tight(panel, true)
-  claim @holds_in(result, panel)
+  proved require @is_choosing() and (@is_tight(panel, false) or @is_tight(panel, true))
+  claim is_below(result, @puzzle.links.size) and @holds_in(result, panel)
 
   var links = BitSet.new()
   for at, reach in panel {
-    invariant @holds_in(links, panel[..at])
+    invariant is_below(links, @puzzle.links.size) and @holds_in(links, panel[..at])
 
     group = @puzzle.groups[reach.group]
     spec before = links
     for next, other in panel[..at] {
+      invariant is_below(links, @puzzle.links.size)
       invariant every number: Int {
         if before.has(number) { links.has(number) }
       }

@@ -3,7 +3,7 @@
 
 import bitset { BitSet }
 import graph { UnionFind }
-import ./roster { NumberedRule, Plan, Roster, is_below }
+import ./roster { NumberedRule, Plan, Roster, is_below, is_on_a_team }
 
 part proofs/puzzle
 
@@ -173,6 +173,7 @@ fn Puzzle.add_link(edit self, link: Link, roster: ProofOnly<Roster>) {
 }
 
 pub fn Puzzle.groups_linked_by(self, links: BitSet) -> BitSet {
+  proved require is_below(links, @links.size)
   claim is_below(result, @groups.size)
   claim every number, link in @links {
     if links.has(number) { result.has(link.first) and result.has(link.second) }
@@ -190,6 +191,7 @@ pub fn Puzzle.groups_linked_by(self, links: BitSet) -> BitSet {
 // Returns the steps and rules behind a dead end. If no link is to blame, `last_group` had nobody
 // from the start.
 pub fn Puzzle.cause(self, last_group: Size, blamed: BitSet) -> Cause {
+  proved require is_below(blamed, @links.size)
   claim every roster: Roster {
     if @has_reasons_in(roster) { result.is_within(roster) }
   }
@@ -209,6 +211,7 @@ pub fn Puzzle.cause(self, last_group: Size, blamed: BitSet) -> Cause {
 }
 
 fn Puzzle.rules_of(self, links: BitSet) -> BitSet {
+  proved require is_below(links, @links.size)
   claim every rule: Size {
     result.has(rule) == any number, link in @links { links.has(number) and link.rule == rule }
   }
@@ -331,6 +334,13 @@ pub spec fn index_links(groups: [Group], links: [Link]) -> Bool {
 // Whether the puzzle asks for nothing that the roster's rules don't, and knows which rule asks for
 // what.
 pub spec fn Puzzle.follows_from(self, roster: Roster) -> Bool {
+  opaque
+
+  claim if result {
+    @group_of.size == roster.steps.size
+      and every group in @groups { is_below(group.options, roster.people.size) }
+  }
+
   @has_reasons_in(roster) and @is_tied(roster)
 }
 

@@ -20,8 +20,14 @@ pub type Roster {
   claim every rule in @rules, step in rule.steps { step < @steps.size }
   claim every people in @options { is_below(people, @people.size) }
   claim lists_teams(@teams_of, @members)
+  claim every rule in @rules, step in rule.steps, person: Size {
+    if rule.kind == :different_team and step < @options.size and @options[step].has(person) {
+      is_on_a_team(@members, person)
+    }
+  }
 
 pub fn Roster.new(workflow: Workflow, done: Assignment) -> Roster {
+  proved require workflow.has_teams_for(done)
   claim result.describes(workflow, done)
 
   steps = Set.of(workflow.steps.map(step => step.name))
@@ -29,6 +35,15 @@ pub fn Roster.new(workflow: Workflow, done: Assignment) -> Roster {
   rules = workflow.rules.map(rule => number_rule(rule, steps))
   (people, options) = number_people(workflow.steps, done)
   members = number_teams(workflow.teams, people)
+  prove every at, rule in rules, step in rule.steps, person: Size {
+    if rule.kind == :different_team and options[step].has(person) { is_on_a_team(members, person) }
+  } by {
+    prove workflow.rules[at].steps.has(workflow.steps[step].name)
+    prove fits(workflow.steps[step], people.key_at(person), done)
+    prove workflow.is_on_a_team(people.key_at(person))
+    prove any team in members { team.has(person) and team.has(person) }
+  }
+
   Roster { steps, people, rules, options, members, teams_of: teams_by_person(members, people.size) }
 }
 
@@ -131,6 +146,7 @@ pub fn Roster.named(self, people: [Size]) -> Assignment {
 
 // Returns a person, and everyone who shares a team with them.
 pub fn Roster.colleagues(self, person: Size) -> BitSet {
+  proved require person < @people.size
   claim every other: Int { result.has(other) == @are_colleagues(person, other) }
 
   var colleagues = BitSet.of([person])
@@ -140,6 +156,7 @@ pub fn Roster.colleagues(self, person: Size) -> BitSet {
 
 // Returns those who are on each of a person's teams, and so have all of that person's colleagues.
 pub fn Roster.on_all_teams_of(self, person: Size) -> BitSet {
+  proved require person < @people.size
   claim result.has(person)
   claim every other: Int {
     if result.has(other) { @has_colleagues_of(other, person) }
@@ -151,9 +168,11 @@ pub fn Roster.on_all_teams_of(self, person: Size) -> BitSet {
 }
 
 pub fn Roster.largest_team_of(self, person: Size) -> Size {
+  proved require person < @people.size and is_on_a_team(@members, person)
   claim result < @members.size and @members[result].has(person)
 
-  @teams_of[person].first() else panic("everyone under a different-team rule has a team")
+  prove any team in 0..@members.size { @teams_of[person].has(Size(team)) }
+  @teams_of[person].first() else never
 }
 
 // A person for each step, or for each group. Claims use it to speak of every way to fill a case.
@@ -163,6 +182,10 @@ pub spec fn Plan.at(self, number: Int) -> Size { @people.get(number) else 0 }
 
 pub spec fn Plan.gives_to_one(self, steps: [Size]) -> Bool {
   every step in steps { @at(step) == @at(steps[0]) }
+}
+
+pub spec fn is_on_a_team(members: [BitSet], person: Size) -> Bool {
+  any team in members { team.has(person) }
 }
 
 // Whether these are the same person, or two who share a team.

@@ -10,8 +10,8 @@
 
 import bitset { BitSet }
 import graph
-import ./puzzle { Cause, Link, Puzzle, filled_group, is_in, kept_link }
-import ./roster { Plan, Roster }
+import ./puzzle { Cause, Link, Puzzle, filled_group, is_in, kept_link, options_have_teams }
+import ./roster { Plan, Roster, is_below, is_on_a_team }
 
 part counting, proofs/blame, proofs/choices, proofs/panels
 
@@ -26,7 +26,7 @@ type Search {
   seats: List<Seat>,
   choices: List<Choice> = [],
 }
-  claim @seats.size == @puzzle.groups.size
+  claim @puzzle.follows_from(@roster) and @seats.size == @puzzle.groups.size
   claim every choice in @choices { choice.group < @seats.size }
 
 // The state of one group. `free` is those of its options that no filled neighbor rules out.
@@ -88,7 +88,7 @@ fn Seat.has_several(self) -> Bool {
 }
 
 fn Search.run(edit self, edit budget: Size) -> Outcome {
-  proved require @is_between_choices() and @puzzle.follows_from(@roster)
+  proved require @is_between_choices()
   claim if result is :stuck(cause) { cause.strands(@roster, @step, @person) }
   claim if result is :finished(people) and @puzzle.enforces_all(@roster) {
     @roster.is_filled_by(people) and if @step < people.size { people[@step] == @person }
@@ -120,23 +120,38 @@ fn Search.run(edit self, edit budget: Size) -> Outcome {
       budget -= 1
     }
 
-    @fill(@next_person() else panic("the loop above found someone"), is_guess)
+    @fill(@next_person() else never, is_guess)
   }
 
-  people = @puzzle.group_of.map(group => @holder(group))
+  people = @holders()
   proof full_seats(@question(), @seats, people)
   :finished(people)
 }
 
-fn Search.latest(self) -> edit Choice { @choices[@choices.size - 1] }
+fn Search.latest(self) -> edit Choice {
+  require not @choices.is_empty()
 
-fn Search.holder(self, group: Size) -> Size {
-  @seats[group].holder else panic("the group was filled")
+  @choices[@choices.size - 1]
+}
+
+// Returns each step's person.
+fn Search.holders(self) -> List<Size> {
+  proved require every seat in @seats { seat.holder is not none }
+  claim result.size == @puzzle.group_of.size
+  claim every step, group in @puzzle.group_of { holder_of(@seats, group) == result[step] }
+
+  var people = List<Size>()
+  people.reserve(@puzzle.group_of.size)
+  for group in @puzzle.group_of { people.push(@seats[group].holder else never) }
+  people
 }
 
 // Ties go to the group with the most neighbors.
 fn Search.tightest_open_group(self) -> Size? {
   claim if result is some(group) { group < @seats.size and @seats[group].holder is none }
+  claim if result is none {
+    every seat in @seats { seat.holder is not none }
+  }
 
   var best: Size? = none, best_rank = (0, 0)
   for group, seat in @seats {
@@ -171,14 +186,14 @@ fn Search.next_person(self) -> Size? {
 // Gives up the latest choice, which has nobody left to try, and reopens the last one that had a
 // part in that. If none had, the case can't be finished, and this returns why.
 fn Search.back_up(edit self) -> Cause? {
-  proved require @is_choosing() and @puzzle.follows_from(@roster)
+  proved require @is_choosing()
   proved require every person: Size { not @is_untried(person) }
   claim if result is some(cause) { cause.strands(@roster, @step, @person) }
   claim if result is none {
     @is_choosing() and @has_tried_someone() and @choices.size < old @choices.size
   }
 
-  spent = @choices.pop() else panic("there's a choice to give up")
+  spent = @choices.pop() else never
   var blamed = @links_that_rule_out(spent.group, spent.failed)
   spec narrowing = blamed
   blamed.add_all(spent.blamed)
@@ -186,6 +201,7 @@ fn Search.back_up(edit self) -> Cause? {
 
   while not @choices.is_empty() {
     invariant @is_between_choices() and @choices.size < old @choices.size
+    invariant is_below(blamed, @puzzle.links.size)
     invariant @question().is_dead_end(blamed, @seats, spent.group)
     decreases @choices.size
 
@@ -204,24 +220,18 @@ fn Search.back_up(edit self) -> Cause? {
 // Records that a person led nowhere in the latest choice. Returns false if that choice had no part
 // in it.
 fn Search.learn_from(edit self, person: Size, blamed: BitSet) -> Bool {
-  proved require @is_choosing() and @seats[@latest().group].free.has(person)
+  spec group = (old self).latest_group()
+  proved require @is_choosing() and @seats[group].free.has(person)
+  proved require is_below(blamed, @puzzle.links.size)
+  proved require blamed.is_empty() or @question().dooms(blamed, @seats, group, person)
   claim @is_choosing() and @choices.size == old @choices.size
-  proved require blamed.is_empty() or @question().dooms(blamed, @seats, @latest().group, person)
+  claim result == @question().touches(blamed, group)
   claim if result { @has_tried_someone() }
-  claim result == @question().touches(blamed, @latest().group)
 
   links = @puzzle.groups[@latest().group].links.values().filter(link => blamed.has(link))
-  prove every number in links {
-    @puzzle.links[number].touches(@latest().group) and blamed.has(number)
-  }
-
-  prove every number, link in @puzzle.links {
-    if blamed.has(number) and link.touches(@latest().group) { links.has(Size(number)) }
-  }
-
+  prove @question().lists_touching(links, blamed, group)
   if links.is_empty() { return false }
-  spec before = @latest()
-  prove @question().touches(blamed, before.group)
+  prove could_have(@seats, group, person)
   if links.all(link => @puzzle.links[link].by_team) {
     // Only the person's teams mattered, so anyone who's on all of those would do no better.
     @latest().failed.add_all(@roster.on_all_teams_of(person))
@@ -230,21 +240,15 @@ fn Search.learn_from(edit self, person: Size, blamed: BitSet) -> Bool {
   }
 
   @latest().blamed.add_all(blamed)
-  prove @question().touches(@latest().blamed, before.group)
-  prove every plan: Plan {
-    if @question().survives(plan, @latest().blamed, @seats) {
-      not @latest().failed.has(plan.at(before.group))
-    }
-  } by {
-    prove @question().survives(plan, before.blamed, @seats)
-    prove not before.failed.has(plan.at(before.group))
-    prove @question().survives(plan, blamed, @seats)
-    prove @question().dooms(blamed, @seats, before.group, person)
-    prove any number in links {
-      not @question().stands_in(@puzzle.links[number].by_team, plan.at(before.group), person)
-    }
-  }
-
+  proof learned_choice(
+    @question(),
+    @seats,
+    (old @choices)[@choices.size - 1],
+    @choices[@choices.size - 1],
+    person,
+    blamed,
+    links,
+  )
   true
 }
 
@@ -253,14 +257,18 @@ fn Search.learn_from(edit self, person: Size, blamed: BitSet) -> Bool {
 // the search can back up further.
 fn Search.links_that_rule_out(self, group: Size, except: BitSet) -> BitSet {
   proved require group < @seats.size and @seats[group].holder is none
-  proved require @question().explains(@seats) and @question().lists_holders(@seats, @choices)
+  proved require @question().allows(@seats)
+    and @question().explains(@seats)
+    and @question().lists_holders(@seats, @choices)
   claim @question().narrows(result, @seats, group, except)
   claim result.is_empty() or @question().touches(result, group)
+  claim is_below(result, @puzzle.links.size)
 
   spec question = @question()
   var links = BitSet.new(), people = copy @puzzle.groups[group].options
   people.remove_all(except)
   for pass, by_team in [true, false] {
+    invariant is_below(links, @puzzle.links.size)
     invariant links.is_empty() or question.touches(links, group)
     invariant every person: Int {
       if question.may_take(group, person) and not except.has(person) and not people.has(person) {
@@ -277,6 +285,7 @@ fn Search.links_that_rule_out(self, group: Size, except: BitSet) -> BitSet {
     }
 
     for at, choice in @choices {
+      invariant is_below(links, @puzzle.links.size)
       invariant links.is_empty() or question.touches(links, group)
       invariant every person: Int {
         if question.may_take(group, person) and not except.has(person) and not people.has(person) {
@@ -295,6 +304,7 @@ fn Search.links_that_rule_out(self, group: Size, except: BitSet) -> BitSet {
       link = @puzzle.groups[group].links.get(choice.group) else continue
       holder = @seats[choice.group].holder else continue
       if @puzzle.links[link].by_team != by_team { continue }
+      prove could_have(@seats, choice.group, holder)
       ruled_out = if by_team { @roster.colleagues(holder) } else { BitSet.of([holder]) }
       if people.has_any(ruled_out) {
         people.remove_all(ruled_out)
@@ -323,21 +333,13 @@ fn Search.fill(edit self, person: Size, _is_guess: Bool) {
     invariant every (at, _) in saved { at < @seats.size and at != group }
     invariant @seats.size == old @seats.size and open_count(@seats) == open_count(old @seats)
     invariant every other: Size { holder_of(@seats, other) == holder_of(old @seats, other) }
-    invariant every other in 0..@seats.size, kept: Size {
-      if @seats[other].free.has(kept) {
-        (old @seats)[other].free.has(kept)
-          and if @seats[other].holder is none
-              and not _rest.has(Size(other))
-              and links.get(other) is some(number) {
-                not @question().clash(@puzzle.links[number].by_team, person, kept)
-              }
-      }
-    }
-
-    invariant every other in 0..@seats.size, lost: Int {
-      if (old @seats)[other].free.has(lost) and not @seats[other].free.has(lost) {
-        @puzzle.groups[other].links.get(group) is some(number)
-          and @question().clash(@puzzle.links[number].by_team, person, lost)
+    invariant every other in 0..@seats.size {
+      if links.get(other) is some(number)
+          and not _rest.has(Size(other))
+          and @seats[other].holder is none {
+        @question().is_narrowed(@seats[other], (old @seats)[other], @puzzle.links[number], person)
+      } else {
+        identical(@seats[other], (old @seats)[other])
       }
     }
 
@@ -355,34 +357,7 @@ fn Search.fill(edit self, person: Size, _is_guess: Bool) {
   prove identical(@seats.with_item_at(group, Seat { ..@seats[group], holder: none }), narrowed)
   prove identical(undone(@seats, @latest()), old @seats)
   prove identical(@choices[..@choices.size - 1], (old @choices)[..@choices.size - 1])
-  prove every other in 0..@seats.size, lost: Int {
-    if @seats[other].holder is none and @question().has_lost(@seats, Size(other), lost) {
-      any link in @puzzle.links { @question().rules_out(link, @seats, Size(other), lost) }
-    }
-  } by {
-    if (old @seats)[other].free.has(lost) {
-      prove @puzzle.groups[other].links.get(group) is some(number)
-        and @question().rules_out(@puzzle.links[number], @seats, Size(other), lost)
-    } else {
-      prove @question().explains(old @seats)
-      prove any link in @puzzle.links { @question().rules_out(link, old @seats, Size(other), lost) }
-    }
-  }
-
-  prove every link in @puzzle.links, other: Size, kept: Size {
-    if could_have(@seats, other, kept) { not @question().rules_out(link, @seats, other, kept) }
-  } by {
-    prove could_have(old @seats, other, kept) and could_have(old @seats, group, person)
-    prove not @question().rules_out(link, old @seats, other, kept)
-    prove not @question().rules_out(link, old @seats, group, person)
-  }
-
-  prove every other: Size, kept: Size {
-    if could_have(@seats, other, kept) { could_have(old @seats, other, kept) }
-  }
-
-  prove @question().allows(@seats)
-  prove @question().explains(@seats)
+  proof filled_seat(@question(), old @seats, @seats, group, person)
   prove @question().lists_holders(@seats, @choices)
   prove @question().can_undo(@latest(), @seats, old @seats)
   proof unfold @question().reaches(@seats, @choices)
@@ -399,7 +374,7 @@ fn Search.vacate(edit self) -> Size {
   }
 
   group = @latest().group
-  person = @holder(group)
+  person = @seats[group].holder else never
   @seats[group].holder = none
   var saved = replace(edit @latest().saved, [])
   while saved.pop() is some((neighbor, seat)) {

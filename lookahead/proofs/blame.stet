@@ -133,6 +133,55 @@ proof fn nobody_kept_out_survives(
   claim if question.touches(links, group) { question.may_take(group, plan.at(group)) }
 }
 
+// Whether `listed` has just those of the links that touch a group.
+spec fn Question.lists_touching(self, listed: [Size], links: BitSet, group: Size) -> Bool {
+  (every number in listed {
+    number < @puzzle.links.size and @puzzle.links[number].touches(group) and links.has(number)
+  })
+    and every number, link in @puzzle.links {
+      if links.has(number) and link.touches(group) { listed.has(Size(number)) }
+    }
+}
+
+// The links that doom a person doom anyone who stands in for them across all of those links.
+proof fn learned_choice(
+  question: Question,
+  seats: [Seat],
+  before: Choice,
+  after: Choice,
+  person: Size,
+  blamed: BitSet,
+  touching: [Size],
+) {
+  spec group = before.group
+
+  require question.is_blamed_rightly(before, seats), question.dooms(blamed, seats, group, person)
+  require question.lists_touching(touching, blamed, group), touching.size > 0, after.group == group
+  require every number: Int {
+    after.blamed.has(number) == (before.blamed.has(number) or blamed.has(number))
+  }
+
+  require every number in touching, other: Size {
+    if after.failed.has(other) and not before.failed.has(other) {
+      question.stands_in(question.puzzle.links[number].by_team, other, person)
+    }
+  }
+
+  claim question.is_blamed_rightly(after, seats)
+
+  prove after.blamed.has(touching[0]) and question.touches(after.blamed, group)
+  prove every plan: Plan {
+    if question.survives(plan, after.blamed, seats) { not after.failed.has(plan.at(group)) }
+  } by {
+    prove question.survives(plan, before.blamed, seats)
+    prove not before.failed.has(plan.at(group))
+    prove question.survives(plan, blamed, seats)
+    prove any number in touching {
+      not question.stands_in(question.puzzle.links[number].by_team, plan.at(group), person)
+    }
+  }
+}
+
 // A choice that has nobody left to try is a dead end.
 proof fn spent_choice(
   question: Question,

@@ -50,6 +50,63 @@ spec fn could_have(seats: [Seat], group: Size, person: Size) -> Bool {
     }
 }
 
+// Whether a seat has lost just those whom `holder` rules out across a link.
+spec fn Question.is_narrowed(self, seat: Seat, before: Seat, link: Link, holder: Size) -> Bool {
+  every person: Size {
+    seat.free.has(person) == (before.free.has(person) and not @clash(link.by_team, holder, person))
+  }
+}
+
+// Giving a group to someone who's free for it, and narrowing its neighbors, keeps the seats in
+// order.
+proof fn filled_seat(question: Question, before: [Seat], seats: [Seat], group: Size, person: Size) {
+  spec puzzle = question.puzzle
+
+  require before.size == puzzle.groups.size, seats.size == before.size, group < seats.size
+  require question.allows(before), question.explains(before)
+  require before[group].holder is none,
+    before[group].free.has(person),
+    seats[group].holder == person
+  require every other in 0..seats.size {
+    if other != group {
+      seats[other].holder == before[other].holder
+        and if puzzle.groups[group].links.get(other) is some(number)
+            and seats[other].holder is none {
+              question.is_narrowed(seats[other], before[other], puzzle.links[number], person)
+            } else {
+              identical(seats[other], before[other])
+            }
+    }
+  }
+
+  claim question.allows(seats), question.explains(seats)
+
+  prove every other in 0..seats.size, lost: Int {
+    if seats[other].holder is none and question.has_lost(seats, Size(other), lost) {
+      any link in puzzle.links { question.rules_out(link, seats, Size(other), lost) }
+    }
+  } by {
+    if before[other].free.has(lost) {
+      prove puzzle.groups[group].links.get(other) is some(number)
+        and question.rules_out(puzzle.links[number], seats, Size(other), lost)
+    } else {
+      prove any link in puzzle.links { question.rules_out(link, before, Size(other), lost) }
+    }
+  }
+
+  prove every other: Size, kept: Size {
+    if could_have(seats, other, kept) { could_have(before, other, kept) }
+  }
+
+  prove every link in puzzle.links, other: Size, kept: Size {
+    if could_have(seats, other, kept) { not question.rules_out(link, seats, other, kept) }
+  } by {
+    prove could_have(before, other, kept) and could_have(before, group, person)
+    prove not question.rules_out(link, before, other, kept)
+    prove not question.rules_out(link, before, group, person)
+  }
+}
+
 // Once every group has a holder, they finish the case.
 proof fn full_seats(question: Question, seats: [Seat], people: [Size]) {
   spec puzzle = question.puzzle
@@ -101,6 +158,7 @@ spec fn Question.can_undo(self, choice: Choice, seats: [Seat], before: [Seat]) -
 spec fn Question.is_open(self, choice: Choice, seats: [Seat]) -> Bool {
   choice.group < seats.size
     and seats[choice.group].holder is none
+    and is_below(choice.blamed, @puzzle.links.size)
     and @is_blamed_rightly(choice, seats)
 }
 
@@ -127,6 +185,8 @@ spec fn has_two(people: BitSet) -> Bool {
     any other: Size { one != other and people.has(one) and people.has(other) }
   }
 }
+
+spec fn Search.latest_group(self) -> Size { @choices.last()?.group else 0 }
 
 spec fn Search.has_several_free(self) -> Bool {
   @choices.last() is some(choice) and has_two(@seats[choice.group].free)

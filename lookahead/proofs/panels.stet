@@ -16,6 +16,39 @@ spec fn are_linked(puzzle: Puzzle, group: Size, other: Size, by_team: Bool) -> B
     and (puzzle.links[link].by_team or not by_team)
 }
 
+// Whether everyone who's free for a group is on a team.
+spec fn Search.are_all_on_teams(self, group: Size) -> Bool {
+  group < @seats.size and every person: Size {
+    if @seats[group].free.has(person) {
+      person < @roster.people.size and is_on_a_team(@roster.members, person)
+    }
+  }
+}
+
+proof fn panel_has_teams(search: Search, panel: [Size], by_team: Bool) {
+  require search.question().allows(search.seats), search.is_panel(panel, by_team)
+  claim if by_team and panel.size > 1 {
+    every group in panel { search.are_all_on_teams(group) }
+  }
+
+  if by_team and panel.size > 1 {
+    prove every at, group in panel { search.are_all_on_teams(group) } by {
+      spec later = panel[max(at, 1)]
+      spec earlier = panel[if at == 0 { 0 } else { at - 1 }]
+      prove are_linked(search.puzzle, later, earlier, true)
+      spec link = search.puzzle.links[search.puzzle.groups[later].links[earlier]]
+      options_have_teams(search.puzzle, search.roster, link)
+      prove link.touches(group)
+      prove every person: Size {
+        if search.seats[group].free.has(person) {
+          could_have(search.seats, group, person)
+            and search.puzzle.groups[group].options.has(person)
+        }
+      }
+    }
+  }
+}
+
 // Whether everyone who's free for the group comes under one of its places.
 spec fn Search.is_reach(self, reach: Reach, by_team: Bool) -> Bool {
   reach.group < @seats.size

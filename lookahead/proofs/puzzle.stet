@@ -172,3 +172,13 @@ pub proof fn kept_link(puzzle: Puzzle, roster: Roster, cause: Cause, plan: Plan,
   filled_group(puzzle, roster, cause, plan, link.second)
   prove cause.is_kept_by(plan, roster, roster.rules[link.rule])
 }
+
+// A team link comes from a different-team rule, and everyone under one of those has a team.
+pub proof fn options_have_teams(puzzle: Puzzle, roster: Roster, link: Link) {
+  require puzzle.has_reasons_in(roster), link.has_reason_in(roster, puzzle.group_of), link.by_team
+  claim every group in 0..puzzle.groups.size, person: Size {
+    if link.touches(Size(group)) and puzzle.groups[group].options.has(person) {
+      is_on_a_team(roster.members, person)
+    }
+  }
+}
