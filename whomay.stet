@@ -59,6 +59,7 @@ pub fn Workflow.who_may_take(
     budget * result.undecided.size <= search.guesses() <= budget * result.looked_ahead()
   }
 
+  claim never panics
   claim terminates
 
   @check_question(step, none, done)
@@ -98,6 +99,7 @@ pub fn Workflow.verdict(
   claim if fails :unknown_person(earlier, name) { @is_first_unknown(earlier, name, done) }
   claim if succeeds { search.guesses() <= budget }
   claim if succeeds and result is :undecided { search.guesses() == budget }
+  claim never panics
   claim terminates
 
   @check_question(step, person, done)

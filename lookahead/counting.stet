@@ -8,6 +8,10 @@ part of search
 // person or a team, and no two of the panel's groups can share one.
 type Reach { group: Size, places: List<Size>, people: BitSet }
 
+// Asks a seat to move to another of its places. If it can, each place in `moves` goes to the seat
+// beside it.
+type Request { seat: Size, moves: List<(Size, Size)> }
+
 // If counting shows that nobody can take the latest choice's group, returns the links to blame.
 // This is only asked after a dead end, so that easy cases don't pay for it.
 fn Search.shortage(self) -> BitSet? {
@@ -144,32 +148,46 @@ fn is_short_of_places(panel: [Reach]) -> Bool {
   places.size < seats.size
 }
 
-// Seats as many groups as it can. If one is left out, returns its seat, the seats that hold its
-// places, those that hold theirs, and so on.
+// Seats the groups one by one. If there's no room for one, returns its seat, the seats that hold
+// its places, those that hold theirs, and so on.
 fn rivals_of_unseated(panel: [Reach]) -> BitSet? {
-  var numbers = Map<Size, Size>(), edges = List<(Int, Int)>()
-  for seat, reach in panel {
-    for place in reach.places {
-      edges.push((seat, panel.size + numbers.get_or_insert(place, numbers.size)))
-    }
+  var holders = Map<Size, Size>()
+  for newcomer in 0..panel.size {
+    invariant every _, seat in holders { seat < panel.size }
+
+    if make_room(panel, newcomer, edit holders) is some(rivals) { return rivals }
   }
 
-  // A panel that's too large for a network is left to the search.
-  network = try graph.Network.undirected(panel.size + numbers.size, edges)
-  partners = network.maximum_matching()
-  var rivals = BitSet.of([try partners[..panel.size].find_where(partner => partner is none)])
-  for _ in panel {
-    var has_grown = false
-    for (seat, place) in edges {
-      if rivals.has(seat) and partners[place] is some(rival) and rivals.add(rival) {
-        has_grown = true
+  none
+}
+
+// Finds a place for a newcomer, by moving others along if need be. `holders` has the seat that
+// holds each place. If there's no room, returns the seats that it tried.
+fn make_room(panel: [Reach], newcomer: Size, edit holders: Map<Size, Size>) -> BitSet? {
+  proved require newcomer < panel.size and every _, seat in holders { seat < panel.size }
+  claim every _, seat in holders { seat < panel.size }
+
+  var tried = BitSet.of([newcomer]), queue: List<Request> = [Request { seat: newcomer, moves: [] }]
+  for next in 0..panel.size {
+    invariant every request in queue { request.is_within(panel) }
+
+    request = copy (queue.get(next) else break)
+    for place in panel[request.seat].places {
+      invariant every other in queue { other.is_within(panel) }
+
+      holder = holders.get(place) else {
+        for (wanted, seat) in request.moves { holders[wanted] = seat }
+        holders[place] = request.seat
+        return none
+      }
+
+      if tried.add(holder) {
+        queue.push(Request { seat: holder, moves: request.moves + [(place, request.seat)] })
       }
     }
-
-    if not has_grown { break }
   }
 
-  rivals
+  tried
 }
 
 // Returns the links within a panel, and those that keep its groups from reaching further.

@@ -9,7 +9,6 @@
 // steps.
 
 import bitset { BitSet }
-import graph
 import ./puzzle { Cause, Link, Puzzle, filled_group, is_in, kept_link, options_have_teams }
 import ./roster { Plan, Roster, is_below, is_on_a_team }
 

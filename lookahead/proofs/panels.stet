@@ -96,6 +96,10 @@ spec fn Search.holds_in(self, links: BitSet, panel: [Reach]) -> Bool {
   }
 }
 
+spec fn Request.is_within(self, panel: [Reach]) -> Bool {
+  @seat < panel.size and every (_, seat) in @moves { seat < panel.size }
+}
+
 spec fn place_of(roster: Roster, by_team: Bool, reach: Reach, person: Size) -> Size {
   reach.places.first_where(place => comes_under(roster, by_team, place, person)) else 0
 }
