@@ -180,7 +180,17 @@ pub fn Puzzle.groups_linked_by(self, links: BitSet) -> BitSet {
   }
 
   var groups = BitSet.new()
-  for link in links.list() {
+  for link in links.iter() {
+    invariant every number: Int {
+      if _rest.has(number) { links.has(number) }
+    }
+
+    invariant every number, other in @links {
+      if links.has(number) and not _rest.has(number) {
+        groups.has(other.first) and groups.has(other.second)
+      }
+    }
+
     groups.add(@links[link].first)
     groups.add(@links[link].second)
   }

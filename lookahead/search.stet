@@ -170,13 +170,17 @@ fn Search.next_person(self) -> Size? {
   }
 
   choice = @latest()
-  var from = 0
-  while @seats[choice.group].free.first_from(from) is some(person) {
-    invariant every other in 0..from { not @is_untried(other) }
-    decreases Int.max_value() - from
+  free = @seats[choice.group].free
+  for person in free.iter() {
+    invariant every other: Int {
+      if _rest.has(other) { free.has(other) }
+    }
+
+    invariant every other: Size {
+      if @is_untried(other) { _rest.has(other) }
+    }
 
     if not choice.failed.has(person) { return person }
-    from = person + 1
   }
 
   none
@@ -325,7 +329,7 @@ fn Search.fill(edit self, person: Size, _is_guess: Bool) {
   group = @latest().group
   alone = BitSet.of([person])
   colleagues = @roster.colleagues(person)
-  var saved = List<(Size, Seat)>()
+  var saved = replace(edit @latest().saved, [])
   links = @puzzle.groups[group].links
   for neighbor, link in links {
     invariant identical(restored(@seats, saved), old @seats)
@@ -384,6 +388,7 @@ fn Search.vacate(edit self) -> Size {
     @seats[neighbor] = seat
   }
 
+  @latest().saved = saved  // The next holder reuses its memory.
   person
 }
 
