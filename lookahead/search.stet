@@ -192,9 +192,8 @@ fn Search.back_up(edit self) -> Cause? {
   proved require @is_choosing()
   proved require every person: Size { not @is_untried(person) }
   claim if result is some(cause) { cause.strands(@roster, @step, @person) }
-  claim if result is none {
-    @is_choosing() and @has_tried_someone() and @choices.size < old @choices.size
-  }
+  claim if result is none { @is_choosing() and @has_tried_someone() }
+  claim @choices.size < old @choices.size
 
   spent = @choices.pop() else never
   var blamed = @links_that_rule_out(spent.group, spent.failed)
@@ -203,7 +202,8 @@ fn Search.back_up(edit self) -> Cause? {
   proof spent_choice(@question(), @seats, spent, narrowing, blamed)
 
   while not @choices.is_empty() {
-    invariant @is_between_choices() and @choices.size < old @choices.size
+    invariant @is_between_choices()
+    invariant @choices.size < old @choices.size
     invariant is_below(blamed, @puzzle.links.size)
     invariant @question().is_dead_end(blamed, @seats, spent.group)
     decreases @choices.size
@@ -227,7 +227,8 @@ fn Search.learn_from(edit self, person: Size, blamed: BitSet) -> Bool {
   proved require @is_choosing() and @seats[group].free.has(person)
   proved require is_below(blamed, @puzzle.links.size)
   proved require blamed.is_empty() or @question().dooms(blamed, @seats, group, person)
-  claim @is_choosing() and @choices.size == old @choices.size
+  claim @is_choosing()
+  claim @choices.size == old @choices.size
   claim result == @question().touches(blamed, group)
   claim if result { @has_tried_someone() }
 
@@ -369,7 +370,8 @@ fn Search.fill(edit self, person: Size, _is_guess: Bool) {
 // Undoes `fill`, and returns the person who had the group.
 fn Search.vacate(edit self) -> Size {
   proved require @is_between_choices() and not @choices.is_empty()
-  claim @is_choosing() and @choices.size == old @choices.size
+  claim @is_choosing()
+  claim @choices.size == old @choices.size
   claim @seats[@latest().group].free.has(result)
   claim holder_of(old @seats, @latest().group) == result
   claim every other: Size {
