@@ -39,8 +39,6 @@ fn Search.panel(self, by_team: Bool) -> List<Size> {
 
   var panel: List<Size> = [@latest().group]
   for group in @puzzle.groups_linked_by(@latest().blamed).iter() {
-    invariant @is_panel(panel, by_team)
-
     if @seats[group].holder is not none { continue }
     links = @puzzle.groups[group].links
     differs_from_all = panel.all(member => {
@@ -62,7 +60,6 @@ fn Search.tight_reaches(self, panel: [Size], by_team: Bool) -> List<Reach> {
   proof panel_has_teams(self, panel, by_team)
   var tight = List<Reach>()
   for at, group in panel {
-    invariant @is_tight(tight, by_team)
     invariant every reach in tight {
       any i in 0..at { reach.group == panel[i] }
     }
@@ -81,19 +78,12 @@ fn Search.reach(self, group: Size, by_team: Bool, plenty: Size) -> Reach? {
 
   var reach = Reach { group, places: [], people: BitSet.new() }, left = copy @seats[group].free
   while left.first_from(0) is some(person) {
-    invariant reach.group == group
     invariant every other: Int {
       if left.has(other) { @seats[group].free.has(other) }
     }
 
     invariant every other: Int {
       if @seats[group].free.has(other) { left.has(other) or reach.people.has(other) }
-    }
-
-    invariant every other: Int {
-      if reach.people.has(other) {
-        any place in reach.places { comes_under(@roster, by_team, place, other) }
-      }
     }
 
     decreases plenty - reach.places.size
@@ -153,8 +143,6 @@ fn is_short_of_places(panel: [Reach]) -> Bool {
 fn rivals_of_unseated(panel: [Reach]) -> BitSet? {
   var holders = Map<Size, Size>()
   for newcomer in 0..panel.size {
-    invariant every _, seat in holders { seat < panel.size }
-
     if make_room(panel, newcomer, edit holders) is some(rivals) { return rivals }
   }
 
@@ -173,8 +161,6 @@ fn make_room(panel: [Reach], newcomer: Size, edit holders: Map<Size, Size>) -> B
 
     request = copy (queue.get(next) else break)
     for place in panel[request.seat].places {
-      invariant every other in queue { other.is_within(panel) }
-
       holder = holders.get(place) else {
         for (wanted, seat) in request.moves { holders[wanted] = seat }
         holders[place] = request.seat

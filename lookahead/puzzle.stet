@@ -43,9 +43,7 @@ pub fn Puzzle.new(roster: Roster, rules: [Size]) -> Puzzle {
 
   merged = merge_steps(roster, rules)
   var puzzle = Puzzle.of_groups(roster, merged.labels(roster.steps.size))
-  spec group_of = puzzle.group_of
   for at, number in rules {
-    invariant puzzle.group_of == group_of and puzzle.has_reasons_in(roster)
     invariant every i in 0..at { puzzle.records(roster, rules[i]) }
     invariant every i in 0..at {
       roster.rules[rules[i]].kind == :same_person or puzzle.enforces(roster.rules[rules[i]])
@@ -65,14 +63,10 @@ fn merge_steps(roster: Roster, rules: [Size]) -> UnionFind {
 
   var merged = UnionFind.new()
   for at, number in rules {
-    invariant every i in 0..at { has_merged(merged, roster.rules[rules[i]]) }
-    invariant is_forced(merged, roster, rules)
-
     rule = roster.rules[number]
     if rule.kind != :same_person { continue }
     for next, step in rule.steps {
       invariant every i in 0..at { has_merged(merged, roster.rules[rules[i]]) }
-      invariant is_forced(merged, roster, rules)
       invariant every i in 0..next { are_merged(merged, rule.steps[0], rule.steps[i]) }
 
       spec before = merged
@@ -140,7 +134,6 @@ fn Puzzle.add_rule(edit self, roster: Roster, number: Size) {
   spec before = self
   for at, second in groups {
     invariant @has_reasons_in(roster) and @extends(before)
-    invariant every j in 0..at, i in 0..j { @keeps_apart(groups[i], groups[j], by_team) }
 
     for next, first in groups[..at] {
       invariant @has_reasons_in(roster) and @extends(before)
@@ -181,10 +174,6 @@ pub fn Puzzle.groups_linked_by(self, links: BitSet) -> BitSet {
 
   var groups = BitSet.new()
   for link in links.iter() {
-    invariant every number: Int {
-      if _rest.has(number) { links.has(number) }
-    }
-
     invariant every number, other in @links {
       if links.has(number) and not _rest.has(number) {
         groups.has(other.first) and groups.has(other.second)
@@ -236,10 +225,6 @@ fn Puzzle.inner_rules_of(self, groups: BitSet) -> BitSet {
 
   var rules = BitSet.new()
   for at, group in @groups {
-    invariant every rule: Size {
-      rules.has(rule) == any i in 0..at { groups.has(i) and @groups[i].inner_rules.has(rule) }
-    }
-
     if groups.has(at) { rules.add_all(BitSet.of(group.inner_rules)) }
   }
 
@@ -253,10 +238,6 @@ fn Puzzle.steps_in(self, groups: BitSet) -> List<Size> {
 
   var steps = List<Size>()
   for at, group in @group_of {
-    invariant every step: Size {
-      steps.has(step) == (step < at and groups.has(@group_of[step]))
-    }
-
     if groups.has(group) { steps.push(at) }
   }
 

@@ -41,7 +41,6 @@ pub fn Roster.new(workflow: Workflow, done: Assignment) -> Roster {
     prove workflow.rules[at].steps.has(workflow.steps[step].name)
     prove fits(workflow.steps[step], people.key_at(person), done)
     prove workflow.is_on_a_team(people.key_at(person))
-    prove any team in members { team.has(person) and team.has(person) }
   }
 
   Roster { steps, people, rules, options, members, teams_of: teams_by_person(members, people.size) }
@@ -96,7 +95,6 @@ fn teams_by_person(members: [BitSet], people: Size) -> List<List<Size>> {
 
     listed = team.list()
     for next, person in listed {
-      invariant teams_of.size == people
       invariant every p, teams in teams_of, t: Size {
         teams.has(t)
           == if t == at { listed[..next].has(Size(p)) } else { t < at and members[t].has(p) }
@@ -132,14 +130,7 @@ pub fn Roster.named(self, people: [Size]) -> Assignment {
   claim every step, person in people { result.get(@steps.key_at(step)) == @people.key_at(person) }
 
   var assignment = Assignment()
-  for step, person in people {
-    invariant every name, _ in assignment { @steps.has(name) }
-    invariant every i in 0..step {
-      assignment.get(@steps.key_at(i)) == @people.key_at(people[i])
-    }
-
-    assignment[@steps.key_at(step)] = @people.key_at(person)
-  }
+  for step, person in people { assignment[@steps.key_at(step)] = @people.key_at(person) }
 
   assignment
 }
@@ -171,7 +162,6 @@ pub fn Roster.largest_team_of(self, person: Size) -> Size {
   proved require person < @people.size and is_on_a_team(@members, person)
   claim result < @members.size and @members[result].has(person)
 
-  prove any team in 0..@members.size { @teams_of[person].has(Size(team)) }
   @teams_of[person].first() else never
 }
 

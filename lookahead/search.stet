@@ -98,7 +98,6 @@ fn Search.run(edit self, edit budget: Size) -> Outcome {
 
   while @tightest_open_group() is some(group) {
     invariant @is_between_choices()
-    invariant guesses() == old budget - budget
 
     // Backing up always leads to a guess, and any other pass fills one more group.
     decreases (budget, open_count(@seats))
@@ -106,7 +105,6 @@ fn Search.run(edit self, edit budget: Size) -> Outcome {
     spec seats = @seats
     @choices.push(Choice { group })
     while @next_person() is none {
-      invariant @is_choosing()
       invariant identical(@seats, seats) or @has_tried_someone()
       decreases @choices.size
 
@@ -172,10 +170,6 @@ fn Search.next_person(self) -> Size? {
   choice = @latest()
   free = @seats[choice.group].free
   for person in free.iter() {
-    invariant every other: Int {
-      if _rest.has(other) { free.has(other) }
-    }
-
     invariant every other: Size {
       if @is_untried(other) { _rest.has(other) }
     }
@@ -203,8 +197,6 @@ fn Search.back_up(edit self) -> Cause? {
 
   while not @choices.is_empty() {
     invariant @is_between_choices()
-    invariant @choices.size < old @choices.size
-    invariant is_below(blamed, @puzzle.links.size)
     invariant @question().is_dead_end(blamed, @seats, spent.group)
     decreases @choices.size
 
@@ -384,7 +376,6 @@ fn Search.vacate(edit self) -> Size {
   var saved = replace(edit @latest().saved, [])
   while saved.pop() is some((neighbor, seat)) {
     invariant identical(restored(@seats, saved), undone(old @seats, (old self).latest()))
-    invariant @seats.size == old @seats.size
     decreases saved.size
 
     @seats[neighbor] = seat

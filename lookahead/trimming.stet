@@ -15,7 +15,6 @@ pub fn trim(roster: Roster, found: Cause, step: Size, person: Size, edit budget:
   var cause = copy found
   for rule in found.rules {
     invariant cause.strands(roster, step, person)
-    invariant search.guesses() <= old budget - budget
 
     if not cause.rules.has(rule) { continue }
     others = cause.rules.filter(other => other != rule)

@@ -173,9 +173,6 @@ proof fn learned_choice(
   prove every plan: Plan {
     if question.survives(plan, after.blamed, seats) { not after.failed.has(plan.at(group)) }
   } by {
-    prove question.survives(plan, before.blamed, seats)
-    prove not before.failed.has(plan.at(group))
-    prove question.survives(plan, blamed, seats)
     prove any number in touching {
       not question.stands_in(question.puzzle.links[number].by_team, plan.at(group), person)
     }
@@ -205,17 +202,9 @@ proof fn spent_choice(
 
   if question.touches(blamed, spent.group) {
     prove every plan: Plan { not question.survives(plan, blamed, seats) } by {
-      nobody_kept_out_survives(question, plan, blamed, seats, spent.group)
-      prove question.survives(plan, spent.blamed, seats)
+      // The plan's person can't be one who failed, so they're one whom the group had lost.
       prove not spent.failed.has(plan.at(spent.group))
-      prove question.has_lost(seats, spent.group, plan.at(spent.group))
-      prove question.keeps_out(narrowing, seats, spent.group, plan.at(spent.group))
-    }
-  } else {
-    prove narrowing.is_empty() and spent.blamed.is_empty() and spent.failed.is_empty()
-    prove every person: Int { not question.may_take(spent.group, person) } by {
-      prove not question.keeps_out(narrowing, seats, spent.group, person)
-      prove not seats[spent.group].free.has(person)
+      nobody_kept_out_survives(question, plan, blamed, seats, spent.group)
     }
   }
 }
@@ -235,17 +224,6 @@ proof fn undone_choice(
   }
 
   claim if question.refutes(links, filled) { question.dooms(links, seats, group, person) }
-
-  prove every plan: Plan {
-    if question.survives(plan, links, seats)
-        and (every number, link in question.puzzle.links {
-          if links.has(number) and link.touches(group) {
-            question.stands_in(link.by_team, plan.at(group), person)
-          }
-        }) {
-      question.survives(plan, links, filled)
-    }
-  }
 }
 
 // A dead end that no choice had a part in strands the case.
@@ -287,8 +265,5 @@ proof fn last_dead_end(
     } by {
       kept_link(puzzle, roster, cause, plan, link)
     }
-
-    prove question.survives(by_group, blamed, seats)
-    prove not blamed.is_empty() or question.may_take(group, by_group.at(group))
   }
 }

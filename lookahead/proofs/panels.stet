@@ -35,16 +35,9 @@ proof fn panel_has_teams(search: Search, panel: [Size], by_team: Bool) {
     prove every at, group in panel { search.are_all_on_teams(group) } by {
       spec later = panel[max(at, 1)]
       spec earlier = panel[if at == 0 { 0 } else { at - 1 }]
-      prove are_linked(search.puzzle, later, earlier, true)
       spec link = search.puzzle.links[search.puzzle.groups[later].links[earlier]]
       options_have_teams(search.puzzle, search.roster, link)
       prove link.touches(group)
-      prove every person: Size {
-        if search.seats[group].free.has(person) {
-          could_have(search.seats, group, person)
-            and search.puzzle.groups[group].options.has(person)
-        }
-      }
     }
   }
 }

@@ -65,12 +65,9 @@ proof fn merging_is_forced(
     }
   } by {
     prove keeps_around(before, roster, rules, plan, a)
-    prove keeps_around(before, roster, rules, plan, b)
-    if not are_merged(before, a, b) {
-      prove are_merged(after, first, a)
-      prove plan.gives_to_one(roster.rules[number].steps)
-      prove plan.at(first) == plan.at(step)
-    }
+
+    // If the steps weren't merged before, this rule is what joins their people.
+    prove are_merged(before, a, b) or plan.gives_to_one(roster.rules[number].steps)
   }
 }
 
@@ -152,7 +149,6 @@ pub proof fn filled_group(puzzle: Puzzle, roster: Roster, cause: Cause, plan: Pl
   }
 
   prove may_take_all(roster, puzzle.group_of, group, person)
-  prove not is_torn(puzzle.groups[group].inner_rules, group, roster, puzzle.group_of)
 }
 
 // It keeps each of the cause's links too.
