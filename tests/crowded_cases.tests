@@ -2,6 +2,7 @@
 // They make the lookahead back up past choices, pass over teams and count places.
 import random { Rng }
 import whomay { DeadEnd, Kind, Rule, Step, Team, Workflow }
+import ./helpers { verdict_in }
 import ./model { Case }
 
 fn crowded_case(edit rng: Rng) -> Case {
@@ -58,6 +59,18 @@ fn compare(case: Case, edit counts: Map<Text, Int>) {
   for step in case.open_steps().first_items(2) {
     answer = workflow.who_may_take(step.name, case.done)
     expect answer.undecided.is_empty()
+
+    // A small budget leaves some undecided, and leaves dead ends as the search found them.
+    hurried = workflow.who_may_take(step.name, case.done, budget: 3)
+    for person in step.candidates {
+      expect verdict_in(hurried, person)
+        == workflow.verdict(step.name, person, case.done, budget: 3)
+    }
+
+    for person, untrimmed in hurried.fatal {
+      expect strands(case.after(step.name, person), untrimmed)
+    }
+
     for person, sample in answer.allowed {
       expect case.after(step.name, person).is_finished_by(sample)
       counts.increment("allowed")
@@ -69,11 +82,6 @@ fn compare(case: Case, edit counts: Map<Text, Int>) {
       for rule in dead_end.rules {
         others = dead_end.rules.filter(other => other != rule)
         expect not strands(taken, DeadEnd { ..dead_end, rules: others })
-      }
-
-      // A small budget leaves the dead end as the search found it.
-      if workflow.verdict(step.name, person, case.done, budget: 3) is :fatal(untrimmed) {
-        expect strands(taken, untrimmed)
       }
 
       counts.increment(if dead_end.steps.size >= 6 { "large dead end" } else { "small dead end" })

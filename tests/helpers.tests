@@ -1,5 +1,5 @@
 // Short ways to write a workflow. Lists of names are separated by spaces.
-import whomay { Assignment, Rule, Step, Team }
+import whomay { Answer, Assignment, Rule, Step, Team, Verdict }
 
 pub fn names(text: Str) -> List<Text> { text.words().map(word => "{word}") }
 
@@ -25,4 +25,10 @@ pub fn assignment(pairs: Str) -> Assignment {
     (name, person) = pair.cut('=')
     ("{name}", "{person else panic("a pair has an =")}")
   })
+}
+
+pub fn verdict_in(answer: Answer, person: Str) -> Verdict {
+  if answer.allowed.get(person) is some(sample) { return :allowed(sample) }
+  if answer.barred.get(person) is some(conflicts) { return :barred(conflicts) }
+  if answer.fatal.get(person) is some(dead_end) { :fatal(dead_end) } else { :undecided }
 }

@@ -1,6 +1,7 @@
 // Compares the package with the model, on cases that are small and tight.
 import random { Rng }
-import whomay { Answer, DeadEnd, Kind, Rule, Step, Team, Verdict, Workflow }
+import whomay { DeadEnd, Kind, Rule, Step, Team, Verdict, Workflow }
+import ./helpers { verdict_in }
 import ./model { Case }
 
 fn random_case(edit rng: Rng) -> Case {
@@ -59,12 +60,6 @@ fn compare(case: Case, edit counts: Map<Text, Int>) {
       counts.increment(compare_one(case, workflow, step.name, person, verdict))
     }
   }
-}
-
-fn verdict_in(answer: Answer, person: Str) -> Verdict {
-  if answer.allowed.get(person) is some(sample) { return :allowed(sample) }
-  if answer.barred.get(person) is some(conflicts) { return :barred(conflicts) }
-  if answer.fatal.get(person) is some(dead_end) { :fatal(dead_end) } else { :undecided }
 }
 
 fn compare_one(case: Case, workflow: Workflow, step: Str, person: Str, verdict: Verdict) -> Text {
