@@ -104,27 +104,45 @@ These times are from bench/main.stet, for sorting all of one step's candidates o
 | A tangle of 2,400, where everyone is undecided | 150 | 48 | 1.6 s |
 
 ## What's proved, and what isn't
-**Proved,** for every question:
-- It's refused exactly when it has one of a question's problems above. So it's never answered if
-  someone unknown did a step that a rule names, and never refused merely because a known person is no
-  longer a candidate for a step that they did.
+**Proved,** for every workflow and every question:
+- `Workflow.new` refuses a workflow exactly when it has one of a workflow's problems above. So no
+  workflow has a candidate on no team for a step under a different-team rule.
+- A question is refused exactly when it has one of a question's problems above. So it's never
+  answered if someone unknown did a step that a rule names, and never refused merely because a known
+  person is no longer a candidate for a step that they did.
 - A refusal for an unknown person gives the first such step, and who did it.
+- Each of the three calls ends, and none panics.
 
 **Proved,** for every question that gets an answer, taking each name to be a different person:
+- An allowed person's sample gives them the step, keeps what's been done, gives every other step to
+  one of its candidates, and obeys every rule.
 - A candidate is barred exactly when they'd break a rule against an earlier step, whatever the
   budget. Every conflict that they're shown is real, and none is left out.
+- A fatal choice can't be recovered from, whatever the budget. The steps shown are remaining steps,
+  and the rules shown are the workflow's. Those steps can't all be filled under those rules, even if
+  every other remaining step and every other rule is dropped.
+- Nobody is barred or fatal if the case could be finished after they took the step.
 - Nobody is allowed to take a step that has to be kept apart from one that they did, or under a team
   rule, from one that a teammate did.
 - Each candidate is in exactly one part of the answer, and nobody else is in any.
+- `verdict` makes no more guesses than its budget, and says undecided only once it has made them all.
+  In total, `who_may_take` makes at most a budget's worth for each candidate who isn't barred, and at
+  least that for each who's undecided.
 
-**Checked on every call:** an allowed person's sample gives them the step, keeps what's been done,
-gives every other step to one of its candidates, and obeys every rule. The check is proved to mean
-just that. If a sample ever failed it, the call would panic and not return it.
+**Where the proofs stop:**
+- The budget limits guesses, and not time or memory. The proofs suppose that neither runs out.
+- They take Stet's own `std`, `bitset` and `graph` at their claims, which are proved separately.
+- `stet add` reports 1 call of `panic` and 1 loop that may not end, since it doesn't run the proofs.
+  Those are the check below and the lookahead's main loop. `stet prove deps` rules out both.
+
+**Also checked on every call:** an allowed person's sample. If one ever failed the check, the call
+would panic and not return it.
 
 **Only tested:**
-- That a fatal choice really can't be recovered from, and that the steps and rules shown are enough
-  to strand the case. Small cases are compared with a model that tries every assignment, and larger
-  ones are built around a hidden solution.
-- That the lookahead ends, keeps to its budget, and leaves someone undecided only when that runs out.
-- That `Workflow.new` refuses a workflow exactly when it has one of the problems above.
-- What the other refusals say, and which is given when a question has several problems.
+- That a dead end shows at least one step, in the workflow's order, and that each of its rules is
+  needed if the budget lasts. Cases of up to 20 steps are compared with a model.
+- That the budget goes far enough: that hard cases, such as a panel that's one team short, need few
+  guesses, and that a case which needs no guess is decided with a budget of 0.
+- That `who_may_take` gives each candidate just what `verdict` would with the same budget, and that
+  an answer's parts and conflicts are in order.
+- What the other refusals say, and which is given when there are several problems.

@@ -38,8 +38,8 @@ fn Workflow.check_people_known(self, done: Assignment) fails Problem {
   }
 }
 
-// This check is what the promise about allowed people rests on, so that the lookahead needs no
-// proof.
+// The lookahead's samples are proved to pass this check. It still runs on each of them, so that the
+// promise about allowed people doesn't rest on that long proof alone.
 fn Workflow.is_finished_by(self, sample: Assignment, done: Assignment) -> Bool {
   claim result == @finishes(sample, done)
 

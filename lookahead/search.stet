@@ -7,6 +7,8 @@
 //
 // The choices are kept in a list, and not on the stack, so that a case may have any number of
 // steps.
+//
+// proofs/blame.stet says why the blame is right, and is the place to start reading the proofs.
 
 import bitset { BitSet }
 import ./puzzle { Cause, Link, Puzzle, filled_group, is_in, kept_link, options_have_teams }
@@ -20,6 +22,7 @@ pub type Outcome = finished(List<Size>) | stuck(Cause) | out_of_budget
 type Search {
   roster: read Roster,
   puzzle: read Puzzle,
+  // The step that's asked about, and who would take it.
   step: ProofOnly<Size>,
   person: ProofOnly<Size>,
   seats: List<Seat>,
@@ -79,6 +82,7 @@ fn Seat.narrow_to(edit self, people: BitSet) {
   @free_count = @free.count()
 }
 
+// Proofs know nothing of a count, so this doesn't use `free_count`.
 fn Seat.has_several(self) -> Bool {
   claim result == has_two(@free)
 
@@ -272,6 +276,7 @@ fn Search.links_that_rule_out(self, group: Size, except: BitSet) -> BitSet {
       }
     }
 
+    // Nobody who's left is ruled out by a link of a kind that has had its pass.
     invariant every choice in @choices, person: Int {
       if people.has(person)
           and question.link_between(group, choice.group) is some(link)
