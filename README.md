@@ -125,9 +125,9 @@ These times are from bench/main.stet, for sorting all of one step's candidates o
 - Nobody is allowed to take a step that has to be kept apart from one that they did, or under a team
   rule, from one that a teammate did.
 - Each candidate is in exactly one part of the answer, and nobody else is in any.
-- `verdict` makes no more guesses than its budget, and says undecided only once it has made them all.
-  In total, `who_may_take` makes at most a budget's worth for each candidate who isn't barred, and at
-  least that for each who's undecided.
+- `verdict` makes no more guesses than its budget, and says undecided only once it has made them
+  all. In total, `who_may_take` makes at most a budget's worth for each candidate who isn't barred,
+  and at least that for each who's undecided.
 
 **Where the proofs stop:**
 - The budget limits guesses, and not time or memory. The proofs suppose that neither runs out.
