@@ -75,3 +75,17 @@ test "15 seats can't be shared among 14 teams, whoever takes the other steps" {
   expect Workflow.new(steps, teams_of(people, 14), rules).verdict("clerk0", "person0", Map(), 100)
     == :fatal(DeadEnd { steps: seats, rules: [rules[1]] })
 }
+
+test "a large team that cuts across the departments doesn't hide that a panel is one short" {
+  // A chair from any of the 12 departments would leave only 11 for the 12 seats.
+  people = numbered("person", 240)
+  seats = numbered("seat", 12)
+  steps = [step("open", "person0"), step("chair", "person100 outsider")]
+    + seats.map(name => Step { name, candidates: people })
+  teams = teams_of(people, 12)
+    + [team("board", "outsider"), Team { name: "first aiders", members: people[..30] }]
+  workflow = Workflow.new(steps, teams, [apart("chair {seats.join(" ")}")])
+  expect workflow.verdict("open", "person0", Map()) is :allowed(sample)
+    and sample["chair"] == "outsider"
+  expect workflow.verdict("chair", "person100", Map(), budget: 100) is :fatal(_)
+}
