@@ -1,15 +1,6 @@
 // Cases that would use up any budget if the lookahead tried every combination.
 import whomay { DeadEnd, Rule, Step, Team, Workflow }
-import ./helpers { apart, assignment, different, step, team }
-
-fn numbered(word: Str, count: Size) -> List<Text> { List.filled_by(count, n => "{word}{n}") }
-
-// Shares people out among some teams.
-fn teams_of(people: [Text], count: Size) -> List<Team> {
-  var teams = numbered("team", count).map(name => Team { name, members: [] })
-  for at, person in people { teams[at % count].members.push(person) }
-  teams
-}
+import ./helpers { apart, assignment, different, numbered, step, team, teams_of }
 
 test "choices that have nothing to do with a dead end aren't tried again" {
   var steps: List<Step> = [step("start", "ann")], rules = List<Rule>()

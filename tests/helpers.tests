@@ -7,6 +7,15 @@ pub fn step(name: Str, candidates: Str) -> Step { Step { name, candidates: names
 
 pub fn team(name: Str, members: Str) -> Team { Team { name, members: names(members) } }
 
+pub fn numbered(word: Str, count: Size) -> List<Text> { List.filled_by(count, n => "{word}{n}") }
+
+// Shares people out among some teams.
+pub fn teams_of(people: [Text], count: Size) -> List<Team> {
+  var teams = numbered("team", count).map(name => Team { name, members: [] })
+  for at, person in people { teams[at % count].members.push(person) }
+  teams
+}
+
 pub fn same(steps: Str) -> Rule {
   Rule { name: "same: {steps}", kind: :same_person, steps: names(steps) }
 }
