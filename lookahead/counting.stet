@@ -8,6 +8,14 @@ part of search
 // person or a team, and no two of the panel's groups can share one.
 type Reach { group: Size, places: List<Size>, people: BitSet }
 
+// What a panel's places are. Any one of a person's teams would be sound, but each way of choosing
+// it finds shortages that the other misses.
+table Places    | by_team: Bool {
+  main_teams    | true
+  largest_teams | true
+  people        | false
+}
+
 // Asks a seat to move to another of its places. If it can, each place in `moves` goes to the seat
 // beside it.
 type Request { seat: Size, moves: List<(Size, Size)> }
@@ -20,11 +28,11 @@ fn Search.shortage(self) -> BitSet? {
     is_below(links, @puzzle.links.size) and @question().refutes(links, @seats)
   }
 
-  for by_team in [true, false] {
-    tight = @tight_reaches(@panel(by_team), by_team)
+  for places in Places.all {
+    tight = @tight_reaches(@panel(places.by_team), places)
     if tight.size > 1 and is_short_of_places(tight) {
       links = @links_behind(tight)
-      proof overfull_panel(self, tight, by_team, links)
+      proof overfull_panel(self, tight, places.by_team, links)
       return links
     }
   }
@@ -53,28 +61,28 @@ fn Search.panel(self, by_team: Bool) -> List<Size> {
 
 // Leaves out any group with as many places as the panel has seats. It can be seated last, whatever
 // happens.
-fn Search.tight_reaches(self, panel: [Size], by_team: Bool) -> List<Reach> {
-  proved require @is_choosing() and @is_panel(panel, by_team)
-  claim @is_tight(result, by_team)
+fn Search.tight_reaches(self, panel: [Size], places: Places) -> List<Reach> {
+  proved require @is_choosing() and @is_panel(panel, places.by_team)
+  claim @is_tight(result, places.by_team)
 
-  proof panel_has_teams(self, panel, by_team)
+  proof panel_has_teams(self, panel, places.by_team)
   var tight = List<Reach>()
   for at, group in panel {
     invariant every reach in tight {
       any i in 0..at { reach.group == panel[i] }
     }
 
-    if @reach(group, by_team, panel.size) is some(reach) { tight.push(reach) }
+    if @reach(group, places, panel.size) is some(reach) { tight.push(reach) }
   }
 
   tight
 }
 
 // Returns none if the group has `plenty` of places or more.
-fn Search.reach(self, group: Size, by_team: Bool, plenty: Size) -> Reach? {
+fn Search.reach(self, group: Size, places: Places, plenty: Size) -> Reach? {
   proved require group < @seats.size
-  proved require if by_team and plenty > 1 { @are_all_on_teams(group) }
-  claim if result is some(reach) { reach.group == group and @is_reach(reach, by_team) }
+  proved require if places.by_team and plenty > 1 { @are_all_on_teams(group) }
+  claim if result is some(reach) { reach.group == group and @is_reach(reach, places.by_team) }
 
   var reach = Reach { group, places: [], people: BitSet.new() }, left = copy @seats[group].free
   while left.first_from(0) is some(person) {
@@ -89,9 +97,13 @@ fn Search.reach(self, group: Size, by_team: Bool, plenty: Size) -> Reach? {
     decreases plenty - reach.places.size
 
     if reach.places.size + 1 >= plenty { return none }
-    if by_team {
-      // Any of the person's teams would be sound, and the largest tends to need the fewest places.
-      team = @roster.largest_team_of(person)
+    if places.by_team {
+      team = if places is :main_teams {
+        @roster.main_team_of(person)
+      } else {
+        @roster.largest_team_of(person)
+      }
+
       reach.places.push(team)
       reach.people.add_all(@roster.members[team])
     } else {

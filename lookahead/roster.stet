@@ -2,6 +2,7 @@
 
 import bitset { BitSet }
 import ../whomay { Assignment, Kind, Rule, Step, Team, Workflow, fits }
+import ./ranking { rank_teams }
 
 // Steps and rules are numbered by their positions in the workflow.
 pub data NumberedRule { kind: Kind, steps: List<Size> }
@@ -12,8 +13,9 @@ pub type Roster {
   pub readonly rules: List<NumberedRule>,
   // Who may take each step. For one that's done, that's just whoever did it.
   pub readonly options: List<BitSet>,
+  // Each team's members, with the largest team first.
   pub readonly members: List<BitSet>,
-  // Each person's teams, largest first.
+  // Each person's teams, with the best-ranked first.
   teams_of: List<List<Size>>,
 }
   claim @options.size == @steps.size and @teams_of.size == @people.size
@@ -104,6 +106,8 @@ fn teams_by_person(members: [BitSet], people: Size) -> List<List<Size>> {
     }
   }
 
+  ranks = rank_teams(members, people)
+  for edit teams in teams_of { teams.sort_by(team => -ranks[team]) }
   teams_of
 }
 
@@ -158,11 +162,18 @@ pub fn Roster.on_all_teams_of(self, person: Size) -> BitSet {
   people
 }
 
-pub fn Roster.largest_team_of(self, person: Size) -> Size {
+pub fn Roster.main_team_of(self, person: Size) -> Size {
   proved require person < @people.size and is_on_a_team(@members, person)
   claim result < @members.size and @members[result].has(person)
 
   @teams_of[person].first() else never
+}
+
+pub fn Roster.largest_team_of(self, person: Size) -> Size {
+  proved require person < @people.size and is_on_a_team(@members, person)
+  claim result < @members.size and @members[result].has(person)
+
+  @teams_of[person].min() else never
 }
 
 // A person for each step, or for each group. Claims use it to speak of every way to fill a case.

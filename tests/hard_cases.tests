@@ -80,3 +80,15 @@ test "a large team that cuts across the departments doesn't hide that a panel is
     and sample["chair"] == "outsider"
   expect workflow.verdict("chair", "person100", Map(), budget: 100) is :fatal(_)
 }
+
+test "nor do smaller teams that the rest of the firm is divided into" {
+  // Each site has a few of the panel's candidates, and porters who have no department.
+  people = numbered("person", 330)
+  porters = numbered("porter", 200)
+  seats = numbered("seat", 12)
+  steps = seats.map(name => Step { name, candidates: people })
+    + [Step { name: "deliver", candidates: porters }]
+  sites = teams_of(people + porters, 20).map(site => Team { ..site, name: "site {site.name}" })
+  workflow = Workflow.new(steps, teams_of(people, 11) + sites, [apart(seats.join(" "))])
+  expect workflow.verdict("seat0", "person0", Map(), budget: 100) is :fatal(_)
+}
