@@ -92,3 +92,14 @@ test "nor do smaller teams that the rest of the firm is divided into" {
   workflow = Workflow.new(steps, teams_of(people, 11) + sites, [apart(seats.join(" "))])
   expect workflow.verdict("seat0", "person0", Map(), budget: 100) is :fatal(_)
 }
+
+test "squads within a team don't stop one member from being tried for all of it" {
+  // Two divisions can't take turns around a ring of five. Each of the 200 squads is within one.
+  people = numbered("person", 1_000)
+  ring = numbered("step", 5)
+  steps = ring.map(name => Step { name, candidates: people })
+  rules = List.filled_by(5, n => apart("{ring[n]} {ring[(n + 1) % 5]}"))
+  squads = teams_of(people, 200).map(squad => Team { ..squad, name: "squad {squad.name}" })
+  workflow = Workflow.new(steps, teams_of(people, 2) + squads, rules)
+  expect workflow.verdict("step0", "person0", Map()) == :fatal(DeadEnd { steps: ring[1..], rules })
+}
