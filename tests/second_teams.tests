@@ -59,3 +59,17 @@ test "a panel that's a department short is fatal in a few guesses, whatever othe
     check(seats, [apart(seats.join(" "))], seats.size - 1, extras, edit rng)
   }
 }
+
+test "so is a dead end that only backing up can find" {
+  set_time_limit(120s)
+  extras = [each(Extra.all), each(Extra.all)]
+  var rng = random.new(6)
+  for _ in 0..20 {
+    // Two departments can't take turns around an odd ring. Nor can three, if one has the hub.
+    rim = numbered("step", Size(2 * rng.between(2, 5) + 1))
+    hub = numbered("hub", Size(rng.below(2)))
+    rules =
+      List.filled_by(rim.size, n => apart((hub + [rim[n], rim[(n + 1) % rim.size]]).join(" ")))
+    check(hub + rim, rules, 2 + hub.size, extras, edit rng)
+  }
+}
