@@ -20,20 +20,20 @@ table Places    | by_team: Bool {
 // beside it.
 type Request { seat: Size, moves: List<(Size, Size)> }
 
-// If counting shows that nobody can take the latest choice's group, returns the links to blame.
+// If counting shows that nobody can take the latest choice's group, returns what's to blame.
 // This is only asked after a dead end, so that easy cases don't pay for it.
-fn Search.shortage(self) -> BitSet? {
+fn Search.shortage(self) -> Blame? {
   proved require @is_choosing()
-  claim if result is some(links) {
-    is_below(links, @puzzle.links.size) and @question().refutes(links, @seats)
+  claim if result is some(blame) {
+    is_below(blame.links, @puzzle.links.size) and @question().refutes(blame, @seats)
   }
 
   for places in Places.all {
     tight = @tight_reaches(@panel(places.by_team), places)
     if tight.size > 1 and is_short_of_places(tight) {
-      links = @links_behind(tight)
-      proof overfull_panel(self, tight, places.by_team, links)
-      return links
+      blame = @blame_for(tight)
+      proof overfull_panel(self, tight, places.by_team, blame)
+      return blame
     }
   }
 
@@ -46,7 +46,7 @@ fn Search.panel(self, by_team: Bool) -> List<Size> {
   claim @is_panel(result, by_team)
 
   var panel: List<Size> = [@latest().group]
-  for group in @puzzle.groups_linked_by(@latest().blamed).iter() {
+  for group in @puzzle.groups_linked_by(@latest().blamed.links).iter() {
     if @seats[group].holder is not none { continue }
     links = @puzzle.groups[group].links
     differs_from_all = panel.all(member => {
@@ -188,32 +188,29 @@ fn make_room(panel: [Reach], newcomer: Size, edit holders: Map<Size, Size>) -> B
   tried
 }
 
-// Returns the links within a panel, and those that keep its groups from reaching further.
-fn Search.links_behind(self, panel: [Reach]) -> BitSet {
+// Blames the links within a panel, and whatever keeps its groups from reaching further.
+fn Search.blame_for(self, panel: [Reach]) -> Blame {
   proved require @is_choosing() and (@is_tight(panel, false) or @is_tight(panel, true))
-  claim is_below(result, @puzzle.links.size) and @holds_in(result, panel)
+  claim is_below(result.links, @puzzle.links.size) and @holds_in(result, panel)
 
-  var links = BitSet.new()
+  var blame = Blame {}
   for at, reach in panel {
-    invariant is_below(links, @puzzle.links.size) and @holds_in(links, panel[..at])
+    invariant is_below(blame.links, @puzzle.links.size) and @holds_in(blame, panel[..at])
 
     group = @puzzle.groups[reach.group]
-    spec before = links
+    spec before = blame
     for next, other in panel[..at] {
-      invariant is_below(links, @puzzle.links.size)
-      invariant every number: Int {
-        if before.has(number) { links.has(number) }
-      }
-
+      invariant is_below(blame.links, @puzzle.links.size)
+      invariant is_within(before.links, blame.links) and identical(blame.teams, before.teams)
       invariant every i in 0..next {
-        group.links.get(panel[i].group) is some(link) and links.has(link)
+        group.links.get(panel[i].group) is some(link) and blame.links.has(link)
       }
 
-      links.add(group.links[other.group])
+      blame.links.add(group.links[other.group])
     }
 
-    links.add_all(@links_that_rule_out(reach.group, reach.people))
+    blame.add_all(@what_rules_out(reach.group, reach.people))
   }
 
-  links
+  blame
 }

@@ -16,7 +16,7 @@ pub type Roster {
   // Each team's members, with the largest team first.
   pub readonly members: List<BitSet>,
   // Each person's teams, with the best-ranked first.
-  teams_of: List<List<Size>>,
+  pub readonly teams_of: List<List<Size>>,
 }
   claim @options.size == @steps.size and @teams_of.size == @people.size
   claim every rule in @rules, step in rule.steps { step < @steps.size }
@@ -149,16 +149,23 @@ pub fn Roster.colleagues(self, person: Size) -> BitSet {
   colleagues
 }
 
-// Returns those who are on each of a person's teams, and so have all of that person's colleagues.
-pub fn Roster.on_all_teams_of(self, person: Size) -> BitSet {
+// Returns a person's colleagues who are on each of these teams that the person is on.
+pub fn Roster.on_same_teams(self, person: Size, teams: BitSet) -> BitSet {
   proved require person < @people.size
   claim result.has(person)
   claim every other: Int {
-    if result.has(other) { @has_colleagues_of(other, person) }
+    if result.has(other) { @is_on_teams_of(other, person, teams) }
   }
 
   var people = @colleagues(person)
-  for team in @teams_of[person] { people.retain_all(@members[team]) }
+  for at, team in @teams_of[person] {
+    invariant every earlier in @teams_of[person][..at], other: Int {
+      if teams.has(earlier) and people.has(other) { @members[earlier].has(other) }
+    }
+
+    if teams.has(team) { people.retain_all(@members[team]) }
+  }
+
   people
 }
 
@@ -211,11 +218,15 @@ pub spec fn Roster.may_pair(self, kind: Kind, first: Int, second: Int) -> Bool {
   }
 }
 
-// Whether `other` is a colleague of everyone that `person` is.
-pub spec fn Roster.has_colleagues_of(self, other: Int, person: Int) -> Bool {
-  every third: Int {
-    if @are_colleagues(person, third) { @are_colleagues(other, third) }
+// Whether `other` is on each of these teams that `person` is on.
+pub spec fn Roster.is_on_teams_of(self, other: Int, person: Int, teams: BitSet) -> Bool {
+  every at, team in @members {
+    if teams.has(at) and team.has(person) { team.has(other) }
   }
+}
+
+pub spec fn Roster.share_one_of(self, first: Int, second: Int, teams: BitSet) -> Bool {
+  any at, team in @members { teams.has(at) and team.has(first) and team.has(second) }
 }
 
 // Whether the roster says just what the workflow and the history do.
@@ -254,7 +265,7 @@ pub spec fn is_below(numbers: BitSet, limit: Int) -> Bool {
   }
 }
 
-spec fn lists_teams(teams_of: [List<Size>], members: [BitSet]) -> Bool {
+pub spec fn lists_teams(teams_of: [List<Size>], members: [BitSet]) -> Bool {
   every person, teams in teams_of, team: Size {
     teams.has(team) == (team < members.size and members[team].has(person))
   }

@@ -3,7 +3,8 @@
 //
 // Each dead end comes with a set of links to blame: with those links alone, the choices so far lead
 // nowhere. The search backs up past any choice that none of them touches, and the last such set is
-// what explains a fatal verdict.
+// what explains a fatal verdict. The teams that ruled people out are blamed too, so that one member
+// can be tried for a whole team, whatever other teams they're on.
 //
 // The choices are kept in a list, and not on the stack, so that a case may have any number of
 // steps.
@@ -38,10 +39,20 @@ type Choice {
   group: Size,
   // The people who are known to lead nowhere, given the earlier choices.
   failed: BitSet = BitSet.new(),
-  // The links that are to blame for that.
-  blamed: BitSet = BitSet.new(),
+  // What's to blame for that.
+  blamed: Blame = Blame {},
   // The seat of each neighbor, from before the present holder narrowed it.
   saved: List<(Size, Seat)> = [],
+}
+
+// The links behind a dead end, and the teams by which holders ruled people out across those links.
+type Blame { links: BitSet = BitSet.new(), teams: BitSet = BitSet.new() }
+
+fn Blame.add_all(edit self, other: Blame) {
+  claim @is_union_of(old self, other)
+
+  @links.add_all(other.links)
+  @teams.add_all(other.teams)
 }
 
 // Looks ahead from `person` taking `step`. Each guess among several people costs 1 of the budget.
@@ -194,7 +205,7 @@ fn Search.back_up(edit self) -> Cause? {
   claim @choices.size < old @choices.size
 
   spent = @choices.pop() else never
-  var blamed = @links_that_rule_out(spent.group, spent.failed)
+  var blamed = @what_rules_out(spent.group, spent.failed)
   spec narrowing = blamed
   blamed.add_all(spent.blamed)
   proof spent_choice(@question(), @seats, spent, narrowing, blamed)
@@ -211,30 +222,30 @@ fn Search.back_up(edit self) -> Cause? {
     _ = @choices.pop()
   }
 
-  cause = @puzzle.cause(spent.group, blamed)
+  cause = @puzzle.cause(spent.group, blamed.links)
   proof last_dead_end(@question(), blamed, @seats, spent.group, cause)
   cause
 }
 
 // Records that a person led nowhere in the latest choice. Returns false if that choice had no part
 // in it.
-fn Search.learn_from(edit self, person: Size, blamed: BitSet) -> Bool {
+fn Search.learn_from(edit self, person: Size, blamed: Blame) -> Bool {
   spec group = (old self).latest_group()
   proved require @is_choosing() and @seats[group].free.has(person)
-  proved require is_below(blamed, @puzzle.links.size)
-  proved require blamed.is_empty() or @question().dooms(blamed, @seats, group, person)
+  proved require is_below(blamed.links, @puzzle.links.size)
+  proved require blamed.links.is_empty() or @question().dooms(blamed, @seats, group, person)
   claim @is_choosing()
   claim @choices.size == old @choices.size
-  claim result == @question().touches(blamed, group)
+  claim result == @question().touches(blamed.links, group)
   claim if result { @has_tried_someone() }
 
-  links = @puzzle.groups[@latest().group].links.values().filter(link => blamed.has(link))
-  prove @question().lists_touching(links, blamed, group)
+  links = @puzzle.groups[@latest().group].links.values().filter(link => blamed.links.has(link))
+  prove @question().lists_touching(links, blamed.links, group)
   if links.is_empty() { return false }
   prove could_have(@seats, group, person)
   if links.all(link => @puzzle.links[link].by_team) {
-    // Only the person's teams mattered, so anyone who's on all of those would do no better.
-    @latest().failed.add_all(@roster.on_all_teams_of(person))
+    // Only the person's blamed teams mattered, so anyone who's on those would do no better.
+    @latest().failed.add_all(@roster.on_same_teams(person, blamed.teams))
   } else {
     @latest().failed.add(person)
   }
@@ -252,45 +263,53 @@ fn Search.learn_from(edit self, person: Size, blamed: BitSet) -> Bool {
   true
 }
 
-// Returns links to filled groups that are enough to rule out all of a group's options but `except`.
-// It prefers team links, so that whole teams can be passed over, and then earlier choices, so that
-// the search can back up further.
-fn Search.links_that_rule_out(self, group: Size, except: BitSet) -> BitSet {
+// Whom a holder rules out: those on their main team, those on any of their teams, or themselves.
+table Ground | by_team: Bool {
+  main_team  | true
+  any_team   | true
+  person     | false
+}
+
+// Returns links to filled groups, and teams of their holders, that are enough to rule out all of a
+// group's options but `except`. It prefers the widest grounds, so that whole teams can be passed
+// over, and then earlier choices, so that the search can back up further.
+fn Search.what_rules_out(self, group: Size, except: BitSet) -> Blame {
   proved require group < @seats.size and @seats[group].holder is none
   proved require @question().allows(@seats)
     and @question().explains(@seats)
     and @question().lists_holders(@seats, @choices)
   claim @question().narrows(result, @seats, group, except)
-  claim result.is_empty() or @question().touches(result, group)
-  claim is_below(result, @puzzle.links.size)
+  claim result.links.is_empty() or @question().touches(result.links, group)
+  claim is_below(result.links, @puzzle.links.size)
 
   spec question = @question()
-  var links = BitSet.new(), people = copy @puzzle.groups[group].options
+  var blame = Blame {}, people = copy @puzzle.groups[group].options
   people.remove_all(except)
-  for pass, by_team in [true, false] {
-    invariant is_below(links, @puzzle.links.size)
-    invariant links.is_empty() or question.touches(links, group)
+  for pass, ground in Ground.all {
+    invariant is_below(blame.links, @puzzle.links.size)
+    invariant blame.links.is_empty() or question.touches(blame.links, group)
     invariant every person: Int {
       if question.may_take(group, person) and not except.has(person) and not people.has(person) {
-        question.keeps_out(links, @seats, group, person)
+        question.keeps_out(blame, @seats, group, person)
       }
     }
 
-    // Nobody who's left is ruled out by a link of a kind that has had its pass.
+    // Nobody who's left is ruled out by a link of a kind that has had its last pass.
     invariant every choice in @choices, person: Int {
       if people.has(person)
           and question.link_between(group, choice.group) is some(link)
           and question.rules_out(@puzzle.links[link], @seats, group, person) {
-        pass <= Int(not @puzzle.links[link].by_team)
+        pass <= 1 + Int(not @puzzle.links[link].by_team)
       }
     }
 
+    if people.is_empty() { return blame }
     for at, choice in @choices {
-      invariant is_below(links, @puzzle.links.size)
-      invariant links.is_empty() or question.touches(links, group)
+      invariant is_below(blame.links, @puzzle.links.size)
+      invariant blame.links.is_empty() or question.touches(blame.links, group)
       invariant every person: Int {
         if question.may_take(group, person) and not except.has(person) and not people.has(person) {
-          question.keeps_out(links, @seats, group, person)
+          question.keeps_out(blame, @seats, group, person)
         }
       }
 
@@ -298,23 +317,75 @@ fn Search.links_that_rule_out(self, group: Size, except: BitSet) -> BitSet {
         if people.has(person)
             and question.link_between(group, other.group) is some(link)
             and question.rules_out(@puzzle.links[link], @seats, group, person) {
-          pass + Int(i < at) <= Int(not @puzzle.links[link].by_team)
+          pass + Int(i < at) <= 1 + Int(not @puzzle.links[link].by_team)
         }
       }
 
       link = @puzzle.groups[group].links.get(choice.group) else continue
       holder = @seats[choice.group].holder else continue
-      if @puzzle.links[link].by_team != by_team { continue }
+      if @puzzle.links[link].by_team != ground.by_team { continue }
       prove could_have(@seats, choice.group, holder)
-      ruled_out = if by_team { @roster.colleagues(holder) } else { BitSet.of([holder]) }
-      if people.has_any(ruled_out) {
-        people.remove_all(ruled_out)
-        links.add(link)
+      prove if ground.by_team { is_on_a_team(@roster.members, holder) } by {
+        options_have_teams(@puzzle, @roster, @puzzle.links[link])
       }
+
+      spec before = blame
+      if @rule_out(holder, ground, edit people, edit blame.teams) { blame.links.add(link) }
+      proof more_kept_out(question, before, blame, @seats, group, link, holder)
     }
   }
 
-  links
+  blame
+}
+
+// Takes those whom a holder rules out from `people`, and adds the teams that did it to `teams`.
+// Returns whether there were any.
+fn Search.rule_out(
+  self,
+  holder: Size,
+  ground: Ground,
+  edit people: BitSet,
+  edit teams: BitSet,
+) -> Bool {
+  proved require holder < @roster.people.size
+  proved require if ground.by_team { is_on_a_team(@roster.members, holder) }
+  claim is_within(old teams, teams) and is_within(people, old people)
+  claim every person: Int {
+    if (old people).has(person) and not people.has(person) {
+      result and @question().clash_over(teams, ground.by_team, holder, person)
+    }
+  }
+
+  claim every person: Int {
+    if people.has(person) and ground != :main_team {
+      not @question().clash(ground.by_team, holder, person)
+    }
+  }
+
+  if not ground.by_team { return people.remove(holder) }
+  var has_removed = false
+  for at, team in @roster.teams_of[holder] {
+    invariant is_within(old teams, teams) and is_within(people, old people)
+    invariant every person: Int {
+      if (old people).has(person) and not people.has(person) {
+        has_removed and @roster.share_one_of(holder, person, teams)
+      }
+    }
+
+    invariant every i in 0..at, person: Int {
+      if people.has(person) { not @roster.members[@roster.teams_of[holder][i]].has(person) }
+    }
+
+    if people.has_any(@roster.members[team]) {
+      people.remove_all(@roster.members[team])
+      teams.add(team)
+      has_removed = true
+    }
+
+    if ground is :main_team { break }
+  }
+
+  has_removed
 }
 
 // Gives the latest choice's group to a person. `_is_guess` lets claims count the guesses.

@@ -1,9 +1,9 @@
-// Why the links that are blamed for a dead end are enough to lead to it.
+// Why what's blamed for a dead end is enough to lead to it.
 //
-// A plan gives a person to each group. It *survives* some links if it keeps them, and agrees with
-// the holders at their ends. Across a team link, anyone who has all the holder's colleagues counts
-// as agreeing, which is what lets the search pass over a team. The links *refute* the choices so
-// far if no plan survives them.
+// A plan gives a person to each group. It *survives* a blame if it keeps the blamed links, and
+// agrees with the holders at their ends. Across a team link, anyone who's on all the holder's
+// blamed teams counts as agreeing, which is what lets the search pass over a team. A
+// blame *refutes* the choices so far if no plan survives it.
 
 part of search
 
@@ -24,51 +24,80 @@ spec fn Question.clash(self, by_team: Bool, one: Int, other: Int) -> Bool {
   if by_team { @roster.are_colleagues(one, other) } else { one == other }
 }
 
-// Whether `other` rules out everyone that `holder` does.
-spec fn Question.stands_in(self, by_team: Bool, other: Int, holder: Int) -> Bool {
-  if by_team { @roster.has_colleagues_of(other, holder) } else { other == holder }
+// Whether two people clash, counting only these teams.
+spec fn Question.clash_over(self, teams: BitSet, by_team: Bool, one: Int, other: Int) -> Bool {
+  if by_team { @roster.share_one_of(one, other, teams) } else { one == other }
+}
+
+// Whether `other` rules out everyone that `holder` does, counting only these teams.
+spec fn Question.stands_in(self, teams: BitSet, by_team: Bool, other: Int, holder: Int) -> Bool {
+  if by_team { @roster.is_on_teams_of(other, holder, teams) } else { other == holder }
+}
+
+spec fn is_within(some_numbers: BitSet, all_numbers: BitSet) -> Bool {
+  every number: Int {
+    if some_numbers.has(number) { all_numbers.has(number) }
+  }
+}
+
+spec fn Blame.is_union_of(self, one: Blame, other: Blame) -> Bool {
+  (every number: Int {
+    @links.has(number) == (one.links.has(number) or other.links.has(number))
+  })
+    and every number: Int {
+      @teams.has(number) == (one.teams.has(number) or other.teams.has(number))
+    }
 }
 
 spec fn holder_of(seats: [Seat], group: Size) -> Size? {
   if group < seats.size { seats[group].holder } else { none }
 }
 
-spec fn Question.suits(self, plan: Plan, group: Size, by_team: Bool, seats: [Seat]) -> Bool {
+spec fn Question.suits(
+  self,
+  plan: Plan,
+  group: Size,
+  teams: BitSet,
+  by_team: Bool,
+  seats: [Seat],
+) -> Bool {
   @may_take(group, plan.at(group))
-    and if holder_of(seats, group) is some(holder) { @stands_in(by_team, plan.at(group), holder) }
+    and if holder_of(seats, group) is some(holder) {
+      @stands_in(teams, by_team, plan.at(group), holder)
+    }
 }
 
-spec fn Question.survives(self, plan: Plan, links: BitSet, seats: [Seat]) -> Bool {
+spec fn Question.survives(self, plan: Plan, blame: Blame, seats: [Seat]) -> Bool {
   every number, link in @puzzle.links {
-    if links.has(number) {
+    if blame.links.has(number) {
       not @clash(link.by_team, plan.at(link.first), plan.at(link.second))
-        and @suits(plan, link.first, link.by_team, seats)
-        and @suits(plan, link.second, link.by_team, seats)
+        and @suits(plan, link.first, blame.teams, link.by_team, seats)
+        and @suits(plan, link.second, blame.teams, link.by_team, seats)
     }
   }
 }
 
-spec fn Question.refutes(self, links: BitSet, seats: [Seat]) -> Bool {
-  every plan: Plan { not @survives(plan, links, seats) }
+spec fn Question.refutes(self, blame: Blame, seats: [Seat]) -> Bool {
+  every plan: Plan { not @survives(plan, blame, seats) }
 }
 
-// Whether the links would refute the choices so far, if `person` had `group` too.
-spec fn Question.dooms(self, links: BitSet, seats: [Seat], group: Size, person: Size) -> Bool {
+// Whether a blame would refute the choices so far, if `person` had `group` too.
+spec fn Question.dooms(self, blame: Blame, seats: [Seat], group: Size, person: Size) -> Bool {
   every plan: Plan {
-    if @survives(plan, links, seats) {
+    if @survives(plan, blame, seats) {
       any number, link in @puzzle.links {
-        links.has(number)
+        blame.links.has(number)
           and link.touches(group)
-          and not @stands_in(link.by_team, plan.at(group), person)
+          and not @stands_in(blame.teams, link.by_team, plan.at(group), person)
       }
     }
   }
 }
 
-// Whether the links refute the choices so far, or there are none because `group` never had anyone.
-spec fn Question.is_dead_end(self, links: BitSet, seats: [Seat], group: Size) -> Bool {
-  @refutes(links, seats)
-    or (links.is_empty() and every person: Int { not @may_take(group, person) })
+// Whether a blame refutes the choices so far, or has no links because `group` never had anyone.
+spec fn Question.is_dead_end(self, blame: Blame, seats: [Seat], group: Size) -> Bool {
+  @refutes(blame, seats)
+    or (blame.links.is_empty() and every person: Int { not @may_take(group, person) })
 }
 
 spec fn Question.link_between(self, group: Size, neighbor: Size) -> Size? {
@@ -79,9 +108,10 @@ spec fn Question.touches(self, links: BitSet, group: Size) -> Bool {
   any number, link in @puzzle.links { links.has(number) and link.touches(group) }
 }
 
-// Whether a choice's links are to blame for everyone who has failed in it.
+// Whether a choice's blame accounts for everyone who has failed in it.
 spec fn Question.is_blamed_rightly(self, choice: Choice, seats: [Seat]) -> Bool {
-  (@touches(choice.blamed, choice.group) or (choice.failed.is_empty() and choice.blamed.is_empty()))
+  (@touches(choice.blamed.links, choice.group)
+      or (choice.failed.is_empty() and choice.blamed.links.is_empty()))
     and every plan: Plan {
       if @survives(plan, choice.blamed, seats) { not choice.failed.has(plan.at(choice.group)) }
     }
@@ -107,16 +137,48 @@ spec fn Question.has_lost(self, seats: [Seat], group: Size, person: Int) -> Bool
   group < seats.size and @may_take(group, person) and not seats[group].free.has(person)
 }
 
-// Whether one of these links rules a person out of a group.
-spec fn Question.keeps_out(self, links: BitSet, seats: [Seat], group: Size, person: Int) -> Bool {
-  any number, link in @puzzle.links { links.has(number) and @rules_out(link, seats, group, person) }
+// Whether the holder at a blamed link's other end rules a person out of a group, counting only the
+// blamed teams.
+spec fn Question.keeps_out(self, blame: Blame, seats: [Seat], group: Size, person: Int) -> Bool {
+  any number, link in @puzzle.links {
+    blame.links.has(number)
+      and link.touches(group)
+      and holder_of(seats, link.other_end(group)) is some(holder)
+      and @clash_over(blame.teams, link.by_team, holder, person)
+  }
 }
 
-// Whether these links account for everyone that a group has lost, apart from `except`.
-spec fn Question.narrows(self, links: BitSet, seats: [Seat], group: Size, except: BitSet) -> Bool {
+// Whether a blame accounts for everyone that a group has lost, apart from `except`.
+spec fn Question.narrows(self, blame: Blame, seats: [Seat], group: Size, except: BitSet) -> Bool {
   every person: Int {
     if @has_lost(seats, group, person) and not except.has(person) {
-      @keeps_out(links, seats, group, person)
+      @keeps_out(blame, seats, group, person)
+    }
+  }
+}
+
+// A blame that grows keeps out all that it did, and those whom a new link's holder clashes with.
+proof fn more_kept_out(
+  question: Question,
+  before: Blame,
+  blame: Blame,
+  seats: [Seat],
+  group: Size,
+  number: Size,
+  holder: Size,
+) {
+  require is_within(before.links, blame.links), is_within(before.teams, blame.teams)
+  require number < question.puzzle.links.size
+
+  spec link = question.puzzle.links[number]
+
+  require link.touches(group), holder_of(seats, link.other_end(group)) == holder
+
+  claim every person: Int {
+    if question.keeps_out(before, seats, group, person)
+        or (blame.links.has(number)
+          and question.clash_over(blame.teams, link.by_team, holder, person)) {
+      question.keeps_out(blame, seats, group, person)
     }
   }
 }
@@ -124,13 +186,13 @@ spec fn Question.narrows(self, links: BitSet, seats: [Seat], group: Size, except
 proof fn nobody_kept_out_survives(
   question: Question,
   plan: Plan,
-  links: BitSet,
+  blame: Blame,
   seats: [Seat],
   group: Size,
 ) {
-  require question.survives(plan, links, seats)
-  claim not question.keeps_out(links, seats, group, plan.at(group))
-  claim if question.touches(links, group) { question.may_take(group, plan.at(group)) }
+  require question.survives(plan, blame, seats)
+  claim not question.keeps_out(blame, seats, group, plan.at(group))
+  claim if question.touches(blame.links, group) { question.may_take(group, plan.at(group)) }
 }
 
 // Whether `listed` has just those of the links that touch a group.
@@ -143,38 +205,42 @@ spec fn Question.lists_touching(self, listed: [Size], links: BitSet, group: Size
     }
 }
 
-// The links that doom a person doom anyone who stands in for them across all of those links.
+// A blame that dooms a person dooms anyone who stands in for them across all of its links.
 proof fn learned_choice(
   question: Question,
   seats: [Seat],
   before: Choice,
   after: Choice,
   person: Size,
-  blamed: BitSet,
+  blamed: Blame,
   touching: [Size],
 ) {
   spec group = before.group
 
   require question.is_blamed_rightly(before, seats), question.dooms(blamed, seats, group, person)
-  require question.lists_touching(touching, blamed, group), touching.size > 0, after.group == group
-  require every number: Int {
-    after.blamed.has(number) == (before.blamed.has(number) or blamed.has(number))
-  }
-
+  require question.lists_touching(touching, blamed.links, group),
+    touching.size > 0,
+    after.group == group
+  require after.blamed.is_union_of(before.blamed, blamed)
   require every number in touching, other: Size {
     if after.failed.has(other) and not before.failed.has(other) {
-      question.stands_in(question.puzzle.links[number].by_team, other, person)
+      question.stands_in(blamed.teams, question.puzzle.links[number].by_team, other, person)
     }
   }
 
   claim question.is_blamed_rightly(after, seats)
 
-  prove after.blamed.has(touching[0]) and question.touches(after.blamed, group)
+  prove after.blamed.links.has(touching[0]) and question.touches(after.blamed.links, group)
   prove every plan: Plan {
     if question.survives(plan, after.blamed, seats) { not after.failed.has(plan.at(group)) }
   } by {
     prove any number in touching {
-      not question.stands_in(question.puzzle.links[number].by_team, plan.at(group), person)
+      not question.stands_in(
+        blamed.teams,
+        question.puzzle.links[number].by_team,
+        plan.at(group),
+        person,
+      )
     }
   }
 }
@@ -184,8 +250,8 @@ proof fn spent_choice(
   question: Question,
   seats: [Seat],
   spent: Choice,
-  narrowing: BitSet,
-  blamed: BitSet,
+  narrowing: Blame,
+  blamed: Blame,
 ) {
   require spent.group < seats.size, question.is_blamed_rightly(spent, seats)
   require every person: Size {
@@ -193,14 +259,12 @@ proof fn spent_choice(
   }
 
   require question.narrows(narrowing, seats, spent.group, spent.failed)
-  require narrowing.is_empty() or question.touches(narrowing, spent.group)
-  require every number: Int {
-    blamed.has(number) == (narrowing.has(number) or spent.blamed.has(number))
-  }
+  require narrowing.links.is_empty() or question.touches(narrowing.links, spent.group)
+  require blamed.is_union_of(narrowing, spent.blamed)
 
   claim question.is_dead_end(blamed, seats, spent.group)
 
-  if question.touches(blamed, spent.group) {
+  if question.touches(blamed.links, spent.group) {
     prove every plan: Plan { not question.survives(plan, blamed, seats) } by {
       // The plan's person can't be one who failed, so they're one whom the group had lost.
       prove not spent.failed.has(plan.at(spent.group))
@@ -209,10 +273,10 @@ proof fn spent_choice(
   }
 }
 
-// Links that refute some choices doom the holder of the last, once it's undone.
+// A blame that refutes some choices dooms the holder of the last, once it's undone.
 proof fn undone_choice(
   question: Question,
-  links: BitSet,
+  blame: Blame,
   filled: [Seat],
   seats: [Seat],
   group: Size,
@@ -223,13 +287,13 @@ proof fn undone_choice(
     other == group or holder_of(filled, other) == holder_of(seats, other)
   }
 
-  claim if question.refutes(links, filled) { question.dooms(links, seats, group, person) }
+  claim if question.refutes(blame, filled) { question.dooms(blame, seats, group, person) }
 }
 
 // A dead end that no choice had a part in strands the case.
 proof fn last_dead_end(
   question: Question,
-  blamed: BitSet,
+  blamed: Blame,
   seats: [Seat],
   group: Size,
   cause: Cause,
@@ -242,8 +306,8 @@ proof fn last_dead_end(
     holder_of(seats, link.first) is none and holder_of(seats, link.second) is none
   }
 
-  require puzzle.shows_links(cause, blamed),
-    not blamed.is_empty() or puzzle.shows_group(cause, group)
+  require puzzle.shows_links(cause, blamed.links),
+    not blamed.links.is_empty() or puzzle.shows_group(cause, group)
   require cause.is_within(roster)
 
   claim cause.strands(roster, question.step, question.person)
@@ -259,7 +323,7 @@ proof fn last_dead_end(
     }
 
     prove every number, link in puzzle.links {
-      if blamed.has(number) {
+      if blamed.links.has(number) {
         not question.clash(link.by_team, by_group.at(link.first), by_group.at(link.second))
       }
     } by {

@@ -158,7 +158,7 @@ spec fn Question.can_undo(self, choice: Choice, seats: [Seat], before: [Seat]) -
 spec fn Question.is_open(self, choice: Choice, seats: [Seat]) -> Bool {
   choice.group < seats.size
     and seats[choice.group].holder is none
-    and is_below(choice.blamed, @puzzle.links.size)
+    and is_below(choice.blamed.links, @puzzle.links.size)
     and @is_blamed_rightly(choice, seats)
 }
 

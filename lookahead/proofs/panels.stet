@@ -80,11 +80,11 @@ spec fn Search.is_tight(self, panel: [Reach], by_team: Bool) -> Bool {
   }
 }
 
-// Whether the links keep a panel's groups apart, and keep each within its reach.
-spec fn Search.holds_in(self, links: BitSet, panel: [Reach]) -> Bool {
+// Whether what's blamed keeps a panel's groups apart, and keeps each within its reach.
+spec fn Search.holds_in(self, blame: Blame, panel: [Reach]) -> Bool {
   every j, reach in panel {
-    @question().narrows(links, @seats, reach.group, reach.people) and every i in 0..j {
-      @question().link_between(reach.group, panel[i].group) is some(link) and links.has(link)
+    @question().narrows(blame, @seats, reach.group, reach.people) and every i in 0..j {
+      @question().link_between(reach.group, panel[i].group) is some(link) and blame.links.has(link)
     }
   }
 }
@@ -97,20 +97,21 @@ spec fn place_of(roster: Roster, by_team: Bool, reach: Reach, person: Size) -> S
   reach.places.first_where(place => comes_under(roster, by_team, place, person)) else 0
 }
 
-// A plan that survived the links would seat the whole panel.
-proof fn overfull_panel(search: Search, panel: [Reach], by_team: Bool, links: BitSet) {
+// A plan that survived the blame would seat the whole panel.
+proof fn overfull_panel(search: Search, panel: [Reach], by_team: Bool, blame: Blame) {
   spec question = search.question()
 
-  require panel.size > 1, search.is_tight(panel, by_team), search.holds_in(links, panel)
+  require panel.size > 1, search.is_tight(panel, by_team), search.holds_in(blame, panel)
   require every seating: Plan { not seats_all(seating, panel) }
 
-  claim question.refutes(links, search.seats)
+  claim question.refutes(blame, search.seats)
 
-  prove every plan: Plan { not question.survives(plan, links, search.seats) } by {
+  prove every plan: Plan { not question.survives(plan, blame, search.seats) } by {
     prove every j in 0..panel.size { panel[j].people.has(plan.at(panel[j].group)) } by {
-      prove question.touches(links, panel[1].group) and question.touches(links, panel[0].group)
-      prove question.touches(links, panel[j].group)
-      nobody_kept_out_survives(question, plan, links, search.seats, panel[j].group)
+      prove question.touches(blame.links, panel[1].group)
+        and question.touches(blame.links, panel[0].group)
+      prove question.touches(blame.links, panel[j].group)
+      nobody_kept_out_survives(question, plan, blame, search.seats, panel[j].group)
     }
 
     spec seating = Plan {
