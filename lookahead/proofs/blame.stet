@@ -230,7 +230,6 @@ proof fn learned_choice(
 
   claim question.is_blamed_rightly(after, seats)
 
-  prove after.blamed.links.has(touching[0]) and question.touches(after.blamed.links, group)
   prove every plan: Plan {
     if question.survives(plan, after.blamed, seats) { not after.failed.has(plan.at(group)) }
   } by {
