@@ -1,7 +1,25 @@
 # Notes
 
 ## Open questions about the spec
-None.
+1. **Should two spellings of a name be refused?** With "Ann" a candidate to draft and "ann" to
+   review, Ann is allowed to review her own draft. If Audit lists "ann" beside Bo, and Sales lists
+   "Ann", Bo is allowed to review it under a different-team rule. Refusing names that differ only in
+   case or spacing would catch these, but would also refuse real ids that differ that way.
+2. **Should past work go by the teams that people were on at the time?** It goes by today's. If Ann
+   drafts in Sales and then moves to another team, her old teammates are allowed to review the
+   draft, with no warning. If a drafter and reviewer later join one team, every question about that
+   case is refused as already broken, until the rule is left out. The alternative is for `done` to
+   record teams.
+3. **Should a rule with fewer than two steps be refused?** It's accepted, so a "four eyes" rule that
+   lost a step by mistake lets someone review their own work. Refusing it would make callers who
+   build rules from optional steps filter those out.
+4. **Should a whole question have a limit too?** The budget is for each candidate, and counts only
+   guesses. Sorting 299 people for a panel of 300 seats takes over 2 minutes, though one `verdict`
+   takes about 0.5 s, and a panel of 100 takes 2 s. A shared limit would make one verdict depend on
+   the others.
+5. **Should a conflict hold a copy of its whole rule?** It does, so barring 10,000 candidates under
+   one same-person rule takes 0.5 GB if the rule has 30 finished steps, and 4 GB if it has 100.
+   Giving the rule's position instead would cure that, but would break callers of `conflict.rule`.
 
 ## What must always hold
 1. Everyone called allowed comes with a complete assignment that obeys every rule, gives them this

@@ -89,8 +89,12 @@ can't always be caught.
 Both questions take an optional `budget`, which is 10,000 unless you say otherwise. It's how many
 guesses the lookahead may make for each candidate. A guess is giving a remaining step to one of
 several people who could still take it, so an easy case needs at most one for each step. What's left
-over goes to trimming a fatal verdict's rules, until each of them is needed. The same question always
-gets the same answer.
+over goes to trimming a fatal verdict's rules, until each of them is needed. Trying to leave out a
+rule costs 1 for each of the others, so a dead end that involves more than about 100 rules may keep
+some that it doesn't need. The same question always gets the same answer.
+
+Nothing limits the time that a question takes. If every candidate is undecided, each has used a whole
+budget, which can take minutes when there are thousands. `verdict` pays for just one.
 
 These times are from bench/main.stet, for sorting all of one step's candidates on one core:
 
@@ -142,7 +146,9 @@ would panic and not return it.
 - That a dead end shows at least one step, in the workflow's order, and that each of its rules is
   needed if the budget lasts. Cases of up to 20 steps are compared with a model.
 - That the budget goes far enough: that hard cases, such as a panel that's one team short, need few
-  guesses, and that a case which needs no guess is decided with a budget of 0.
+  guesses, and that a case which needs no guess is decided with a budget of 0. The tests include
+  firms with squads, committees, projects and sites beside their departments. Teams that overlap in
+  other ways can still leave a short panel undecided.
 - That `who_may_take` gives each candidate just what `verdict` would with the same budget, and that
   an answer's parts and conflicts are in order.
 - What the other refusals say, and which is given when there are several problems.
