@@ -107,8 +107,15 @@ fn teams_by_person(members: [BitSet], people: Size) -> List<List<Size>> {
   }
 
   ranks = rank_teams(members, people)
-  for edit teams in teams_of { teams.sort_by(team => -ranks[team]) }
-  teams_of
+  teams_of.map(teams => best_first(teams, ranks))
+}
+
+// It sorts pairs, since an index in a sort's key can only be proved by an assumed claim of std's.
+fn best_first(teams: [Size], ranks: [Int]) -> List<Size> {
+  proved require every team in teams { team < ranks.size and ranks[team] >= -1 }
+  claim every team: Size { result.has(team) == teams.has(team) }
+
+  teams.map(team => (-ranks[team], team)).sorted().map(((_, team)) => team)
 }
 
 pub fn number_in(names: Set<Text>, name: Str) -> Size {
