@@ -1,25 +1,7 @@
 # Notes
 
 ## Open questions about the spec
-1. **Should two spellings of a name be refused?** With "Ann" a candidate to draft and "ann" to
-   review, Ann is allowed to review her own draft. If Audit lists "ann" beside Bo, and Sales lists
-   "Ann", Bo is allowed to review it under a different-team rule. Refusing names that differ only in
-   case or spacing would catch these, but would also refuse real ids that differ that way.
-2. **Should past work go by the teams that people were on at the time?** It goes by today's. If Ann
-   drafts in Sales and then moves to another team, her old teammates are allowed to review the
-   draft, with no warning. If a drafter and reviewer later join one team, every question about that
-   case is refused as already broken, until the rule is left out. The alternative is for `done` to
-   record teams.
-3. **Should a rule with fewer than two steps be refused?** It's accepted, so a "four eyes" rule that
-   lost a step by mistake lets someone review their own work. Refusing it would make callers who
-   build rules from optional steps filter those out.
-4. **Should a whole question have a limit too?** The budget is for each candidate, and counts only
-   guesses. Sorting 299 people for a panel of 300 seats takes over 2 minutes, though one `verdict`
-   takes about 0.5 s, and a panel of 100 takes 2 s. A shared limit would make one verdict depend on
-   the others.
-5. **Should a conflict hold a copy of its whole rule?** It does, so barring 10,000 candidates under
-   one same-person rule takes 0.5 GB if the rule has 30 finished steps, and 4 GB if it has 100.
-   Giving the rule's position instead would cure that, but would break callers of `conflict.rule`.
+None.
 
 ## What must always hold
 1. Everyone called allowed comes with a complete assignment that obeys every rule, gives them this
@@ -36,7 +18,14 @@
 7. A known person's past work is never refused merely because they're no longer a candidate for that
    step.
 8. A step's name that matches no step is refused, and not ignored. So is someone on no team,
-   wherever a different-team rule applies to them.
+   wherever a different-team rule applies to them. For a step that has a record, that means an empty
+   record.
+9. Under a different-team rule, nobody is allowed an open step, or given it in a sample, if they did
+   another of the rule's steps or are on a team in its record.
+10. A history whose steps all have records is never refused as broken because of who's on which team
+    today.
+11. Rules 1 to 5 hold as surely with records as without.
+12. No workflow has a rule that names fewer than two steps.
 
 ## Other rules
 - Steps have no order. The caller says which is next, and every step has to be done once.
@@ -48,5 +37,14 @@
   through a step that's still open, such as a chain of same-person rules, is fatal.
 - If the case can't be finished whoever takes the step, everyone who isn't barred is fatal. That
   includes rules that contradict each other, and a remaining step with no candidates.
-- A rule with one step, or none, is accepted and relates nothing. It still names that one step, so
-  whoever did it has to be known.
+- A rule with fewer than two steps is refused only if the workflow has no other problem, and the
+  first such rule is given.
+- A record gives the teams that a finished step's doer was on at the time. A different-team rule
+  judges that step by them, and every other step by today's teams, even if the same person takes it.
+- A record makes no difference to the other kinds of rule, and doesn't make anyone known. A team
+  that's listed twice in one counts once.
+- A record is refused if it's for no step, for a step that isn't finished, or has a team that the
+  workflow doesn't list, whether or not a rule names its step. The first faulty record is given, after
+  any unknown step in `done` and ahead of any rule that the history breaks.
+- A workflow is made without records, so each candidate for a step under a different-team rule needs
+  a team today, even one whose work on that step has a record.
