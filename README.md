@@ -67,7 +67,7 @@ A rule holds between every two of its steps, so one rule can keep a whole panel 
 be on several teams, and `:different_team` asks for two people with none in common.
 
 The calls fail with a `Problem` if a step is unknown, two steps or two teams share a name, a rule
-names a step twice, or someone under a different-team rule has no team. A question is also refused
+names a step twice or names fewer than two, or someone under a different-team rule has no team. A question is also refused
 if its step is done, if the person isn't a candidate for it, if what's done already breaks a rule, or
 if someone unknown did a step that a rule names. Give a freelancer a team of their own.
 

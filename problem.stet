@@ -11,6 +11,7 @@ pub type Problem =
   | already_done(Text)
   | already_broken(rule: Text, first_step: Text, second_step: Text)
   | unknown_person(step: Text, person: Text)
+  | too_few_steps(rule: Text)
 
 Problem is Shown {
   fn text(self) -> Text {
@@ -28,6 +29,7 @@ Problem is Shown {
       :unknown_person(step, person) => {
         "the step '{step}' was done by '{person}', who isn't a candidate for any step or on any team"
       }
+      :too_few_steps(rule) => "the rule '{rule}' names fewer than two steps"
     }
   }
 }

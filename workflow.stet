@@ -57,6 +57,9 @@ pub fn Workflow.new(
   for rule in rules { ruled_steps.extend(rule.steps) }
 
   for rule in rules { check_rule(rule, qualified, teams_of) }
+
+  // Such a rule would protect nothing. This comes last, since any other problem says more.
+  if rules.first_where(rule => rule.steps.size < 2) is some(rule) { fail :too_few_steps(rule.name) }
   Workflow { steps, teams, rules, qualified, teams_of, candidates, ruled_steps }
 }
 
@@ -137,9 +140,11 @@ pub spec fn is_well_formed(steps: [Step], teams: [Team], rules: [Rule]) -> Bool 
     and every rule in rules { is_in_order(rule, steps, teams) }
 }
 
-// Whether a rule names only real steps, each once, and has the teams that it needs to compare.
+// Whether a rule names two or more real steps, each once, and has the teams that it needs to
+// compare.
 pub spec fn is_in_order(rule: Rule, steps: [Step], teams: [Team]) -> Bool {
-  rule.steps.all_distinct(name => name)
+  rule.steps.size >= 2
+    and rule.steps.all_distinct(name => name)
     and (every name in rule.steps {
       any step in steps { step.name == name }
     })

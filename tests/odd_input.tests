@@ -11,6 +11,7 @@ fn has_repeat(names: [Text]) -> Bool { Set.of(names).size < names.size }
 fn is_bad_workflow(case: Case) -> Bool {
   has_repeat(case.steps.map(step => step.name))
     or has_repeat(case.teams.map(team => team.name))
+    or case.rules.any(rule => rule.steps.size < 2)
     or case.rules.any(
       rule => has_repeat(rule.steps) or rule.steps.any(name => {
         step = case.steps.first_where(step => step.name == name) else return true

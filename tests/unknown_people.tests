@@ -43,8 +43,8 @@ test "a candidate for any step is known, and anyone may have done a step that no
     == Assignment.of_pairs([("draft", "Cy"), ("review", person), ("file", "a courier")])
 }
 
-test "a rule that names just one step still needs a known person there" {
-  workflow = Workflow.new(two_steps(), [], [four_eyes(steps: "draft")])
+test "a rule needs a known person even if it doesn't name the step that's asked about" {
+  workflow = Workflow.new(two_steps() + [step("sign", "Bo")], [], [four_eyes(steps: "draft sign")])
   done = assignment("draft=ann")
   expect workflow.who_may_take("review", done) fails :unknown_person("draft", "ann")
 }

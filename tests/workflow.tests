@@ -1,5 +1,5 @@
-import whomay { Problem, Step, Workflow }
-import ./helpers { apart, different, same, step, team }
+import whomay { Kind, Problem, Rule, Step, Workflow }
+import ./helpers { apart, different, names, same, step, team }
 
 fn two_steps() -> List<Step> { [step("draft", "ann bo"), step("review", "bo cy")] }
 
@@ -23,8 +23,19 @@ test "a slip in a rule's steps is refused, since the rule would then protect not
   )
 }
 
-test "a rule may have one step or none, as a generated one can" {
-  expect Workflow.new(two_steps(), [], [different("draft"), same("")]).rules.size == 2
+test "a rule of any kind needs two steps, and the first that's short of them is given" {
+  short = Rule { name: "outside", kind: each(Kind.all), steps: names(each("review", "")) }
+  rules = [different("draft review"), short, same("")]
+  expect Workflow.new(two_steps(), [team("red", "ann bo cy")], rules) fails :too_few_steps(
+    "outside"
+  )
+}
+
+test "any other problem with a workflow is given before a rule that's short of steps" {
+  expect Workflow.new(two_steps(), [], [apart("reveiw")]) fails :unknown_step("reveiw")
+  expect Workflow.new(two_steps(), [], [apart("review")]) fails :no_team("apart: review", "bo")
+  expect Workflow.new(two_steps(), [], [same(""), same("draft sing")]) fails :unknown_step("sing")
+  expect Workflow.new(two_steps() + two_steps(), [], [same("")]) fails :duplicate_step("draft")
 }
 
 test "a candidate needs a team only where a rule compares teams" {
@@ -48,4 +59,5 @@ test "a problem names what's wrong" {
     == "the rule 'r' was already broken by who did 'a' and 'b'"
   expect "{Problem.unknown_person("a", "cy")}"
     == "the step 'a' was done by 'cy', who isn't a candidate for any step or on any team"
+  expect "{Problem.too_few_steps("r")}" == "the rule 'r' names fewer than two steps"
 }
