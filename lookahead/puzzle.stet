@@ -42,7 +42,7 @@ pub fn Puzzle.new(roster: Roster, rules: [Size]) -> Puzzle {
   claim every number in rules { result.enforces(roster.rules[number]) }
 
   merged = merge_steps(roster, rules)
-  var puzzle = Puzzle.of_groups(roster, merged.labels(roster.steps.size))
+  var puzzle = Puzzle.of_groups(roster, merged.labels(roster.step_count))
   for at, number in rules {
     invariant every i in 0..at { puzzle.records(roster, rules[i]) }
     invariant every i in 0..at {
@@ -80,7 +80,7 @@ fn merge_steps(roster: Roster, rules: [Size]) -> UnionFind {
 
 // Makes a group of the steps that have the same label.
 fn Puzzle.of_groups(roster: Roster, labels: [Size]) -> Puzzle {
-  proved require labels.size == roster.steps.size
+  proved require labels.size == roster.step_count
   claim result.has_reasons_in(roster)
   claim every a in 0..labels.size, b in 0..labels.size {
     (result.group_of[a] == result.group_of[b]) == (labels[a] == labels[b])
@@ -253,7 +253,7 @@ pub spec fn Cause.strands(self, roster: Roster, step: Size, person: Size) -> Boo
 
 pub spec fn Cause.is_filled_by(self, plan: Plan, roster: Roster) -> Bool {
   (every step in @steps {
-    step < roster.steps.size and roster.options[step].has(plan.at(step))
+    step < roster.step_count and roster.options[step].has(plan.at(step))
   })
     and every rule in @rules {
       rule < roster.rules.size and @is_kept_by(plan, roster, roster.rules[rule])
@@ -270,7 +270,7 @@ pub spec fn Cause.is_kept_by(self, plan: Plan, roster: Roster, rule: NumberedRul
 }
 
 pub spec fn Cause.is_within(self, roster: Roster) -> Bool {
-  (every step in @steps { step < roster.steps.size })
+  (every step in @steps { step < roster.step_count })
     and every rule in @rules { rule < roster.rules.size }
 }
 
@@ -328,8 +328,8 @@ pub spec fn Puzzle.follows_from(self, roster: Roster) -> Bool {
   opaque
 
   claim if result {
-    @group_of.size == roster.steps.size
-      and every group in @groups { is_below(group.options, roster.people.size) }
+    @group_of.size == roster.step_count
+      and every group in @groups { is_below(group.options, roster.person_count) }
   }
 
   @has_reasons_in(roster) and @is_tied(roster)
@@ -363,7 +363,7 @@ pub spec fn Puzzle.keeps_apart(self, first: Size, second: Size, by_team: Bool) -
 
 // Whether each link comes from its rule, and a group's options from its steps and its inner rules.
 pub spec fn Puzzle.has_reasons_in(self, roster: Roster) -> Bool {
-  @group_of.size == roster.steps.size
+  @group_of.size == roster.step_count
     and (every link in @links { link.has_reason_in(roster, @group_of) })
     and every at, group in @groups {
       has_reasons(group.options, group.inner_rules, at, roster, @group_of)

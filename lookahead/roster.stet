@@ -10,6 +10,9 @@ pub data NumberedRule { kind: Kind, steps: List<Size> }
 pub type Roster {
   pub readonly steps: Set<Text>,
   pub readonly people: Set<Text>,
+  // The search goes by these counts, and knows nothing of the names.
+  pub readonly step_count: Size,
+  pub readonly person_count: Size,
   pub readonly rules: List<NumberedRule>,
   // Who may take each step. For one that's done, that's just whoever did it.
   pub readonly options: List<BitSet>,
@@ -18,9 +21,10 @@ pub type Roster {
   // Each person's teams, with the best-ranked first.
   pub readonly teams_of: List<List<Size>>,
 }
-  claim @options.size == @steps.size and @teams_of.size == @people.size
-  claim every rule in @rules, step in rule.steps { step < @steps.size }
-  claim every people in @options { is_below(people, @people.size) }
+  claim @step_count == @steps.size and @person_count == @people.size
+  claim @options.size == @step_count and @teams_of.size == @person_count
+  claim every rule in @rules, step in rule.steps { step < @step_count }
+  claim every people in @options { is_below(people, @person_count) }
   claim lists_teams(@teams_of, @members)
   claim every rule in @rules, step in rule.steps, person: Size {
     if rule.kind == :different_team and step < @options.size and @options[step].has(person) {
@@ -45,7 +49,9 @@ pub fn Roster.new(workflow: Workflow, done: Assignment) -> Roster {
     prove workflow.is_on_a_team(people.key_at(person))
   }
 
-  Roster { steps, people, rules, options, members, teams_of: teams_by_person(members, people.size) }
+  (step_count, person_count) = (steps.size, people.size)
+  teams_of = teams_by_person(members, person_count)
+  Roster { steps, people, step_count, person_count, rules, options, members, teams_of }
 }
 
 fn number_rule(rule: Rule, steps: Set<Text>) -> NumberedRule {
@@ -148,7 +154,7 @@ pub fn Roster.named(self, people: [Size]) -> Assignment {
 
 // Returns a person, and everyone who shares a team with them.
 pub fn Roster.colleagues(self, person: Size) -> BitSet {
-  proved require person < @people.size
+  proved require person < @person_count
   claim every other: Int { result.has(other) == @are_colleagues(person, other) }
 
   var colleagues = BitSet.of([person])
@@ -158,7 +164,7 @@ pub fn Roster.colleagues(self, person: Size) -> BitSet {
 
 // Returns a person's colleagues who are on each of these teams that the person is on.
 pub fn Roster.on_same_teams(self, person: Size, teams: BitSet) -> BitSet {
-  proved require person < @people.size
+  proved require person < @person_count
   claim result.has(person)
   claim every other: Int {
     if result.has(other) { @is_on_teams_of(other, person, teams) }
@@ -177,14 +183,14 @@ pub fn Roster.on_same_teams(self, person: Size, teams: BitSet) -> BitSet {
 }
 
 pub fn Roster.main_team_of(self, person: Size) -> Size {
-  proved require person < @people.size and is_on_a_team(@members, person)
+  proved require person < @person_count and is_on_a_team(@members, person)
   claim result < @members.size and @members[result].has(person)
 
   @teams_of[person].first() else never
 }
 
 pub fn Roster.largest_team_of(self, person: Size) -> Size {
-  proved require person < @people.size and is_on_a_team(@members, person)
+  proved require person < @person_count and is_on_a_team(@members, person)
   claim result < @members.size and @members[result].has(person)
 
   @teams_of[person].min() else never
@@ -210,7 +216,7 @@ pub spec fn Roster.are_colleagues(self, first: Int, second: Int) -> Bool {
 
 // Whether giving the steps to these people finishes the case.
 pub spec fn Roster.is_filled_by(self, people: [Size]) -> Bool {
-  people.size == @steps.size
+  people.size == @step_count
     and (every step, person in people { @options[step].has(person) })
     and every rule in @rules, j in 0..rule.steps.size, i in 0..j {
       @may_pair(rule.kind, people[rule.steps[i]], people[rule.steps[j]])

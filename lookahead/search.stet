@@ -63,7 +63,7 @@ pub fn look_ahead(
   person: Size,
   edit budget: Size,
 ) -> Outcome {
-  proved require puzzle.follows_from(roster) and step < roster.steps.size
+  proved require puzzle.follows_from(roster) and step < roster.step_count
   claim if result is :stuck(cause) { cause.strands(roster, step, person) }
   claim if result is :finished(people) and puzzle.enforces_all(roster) {
     roster.is_filled_by(people) and people.get(step) == person
@@ -347,7 +347,7 @@ fn Search.rule_out(
   edit people: BitSet,
   edit teams: BitSet,
 ) -> Bool {
-  proved require holder < @roster.people.size
+  proved require holder < @roster.person_count
   proved require if ground.by_team { is_on_a_team(@roster.members, holder) }
   claim is_within(old teams, teams) and is_within(people, old people)
   claim every person: Int {

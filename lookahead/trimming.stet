@@ -8,7 +8,7 @@ import ./search
 // Leaves out each rule in turn, and keeps it out if the case is still stuck. It stops when the
 // budget runs out, and the cause is then still true, though it may be longer than it need be.
 pub fn trim(roster: Roster, found: Cause, step: Size, person: Size, edit budget: Size) -> Cause {
-  proved require found.strands(roster, step, person) and step < roster.steps.size
+  proved require found.strands(roster, step, person) and step < roster.step_count
   claim result.strands(roster, step, person)
   claim search.guesses() <= old budget - budget
 

@@ -20,7 +20,7 @@ spec fn are_linked(puzzle: Puzzle, group: Size, other: Size, by_team: Bool) -> B
 spec fn Search.are_all_on_teams(self, group: Size) -> Bool {
   group < @seats.size and every person: Size {
     if @seats[group].free.has(person) {
-      person < @roster.people.size and is_on_a_team(@roster.members, person)
+      person < @roster.person_count and is_on_a_team(@roster.members, person)
     }
   }
 }

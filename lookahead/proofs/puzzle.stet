@@ -30,7 +30,7 @@ spec fn keeps_around(
 
 // Whether two steps are only merged if the rules around them give them to one person.
 spec fn is_forced(merged: UnionFind, roster: Roster, rules: [Size]) -> Bool {
-  every a in 0..roster.steps.size, b in 0..roster.steps.size, plan: Plan {
+  every a in 0..roster.step_count, b in 0..roster.step_count, plan: Plan {
     if are_merged(merged, a, b) and keeps_around(merged, roster, rules, plan, a) {
       plan.at(a) == plan.at(b)
     }
@@ -59,7 +59,7 @@ proof fn merging_is_forced(
 
   claim is_forced(after, roster, rules)
 
-  prove every a in 0..roster.steps.size, b in 0..roster.steps.size, plan: Plan {
+  prove every a in 0..roster.step_count, b in 0..roster.step_count, plan: Plan {
     if are_merged(after, a, b) and keeps_around(after, roster, rules, plan, a) {
       plan.at(a) == plan.at(b)
     }
@@ -93,18 +93,18 @@ spec fn Puzzle.extends(self, before: Puzzle) -> Bool {
 }
 
 proof fn groups_are_tied(puzzle: Puzzle, roster: Roster, rules: [Size], merged: UnionFind) {
-  require puzzle.group_of.size == roster.steps.size, is_forced(merged, roster, rules)
+  require puzzle.group_of.size == roster.step_count, is_forced(merged, roster, rules)
   require every number in rules {
     puzzle.records(roster, number) and has_merged(merged, roster.rules[number])
   }
 
-  require every a in 0..roster.steps.size, b in 0..roster.steps.size {
+  require every a in 0..roster.step_count, b in 0..roster.step_count {
     (puzzle.group_of[a] == puzzle.group_of[b]) == are_merged(merged, a, b)
   }
 
   claim puzzle.is_tied(roster)
 
-  prove every a in 0..roster.steps.size, plan: Plan {
+  prove every a in 0..roster.step_count, plan: Plan {
     if puzzle.keeps_together(roster, plan, puzzle.group_of[a]) {
       keeps_around(merged, roster, rules, plan, a)
     }
