@@ -6,21 +6,32 @@ part of whomay
 pub type Assignment = Map<Text, Text>
 
 // Whoever did a step needn't be among its candidates, since they may have left that job since.
-fn Workflow.check_done(self, done: Assignment) fails Problem {
+fn Workflow.check_done(self, done: Assignment, records: Records) fails Problem {
   claim succeeds
-    == (@obeys_rules(done) and @has_teams_for(done) and every name, _ in done { @has_step(name) })
+    == (@accepts(records, done)
+      and @obeys_rules_given(done, records)
+      and @has_teams_given(done, records)
+      and every name, _ in done { @has_step(name) })
   claim never fails :unknown_person(_, _)
 
   for name, _ in done {
     if not @qualified.has(name) { fail :unknown_step(name) }
   }
 
+  @check_records(records, done)
   for rule in @rules {
     for name in rule.steps {
-      if done.get(name) is some(person) { check_has_team(rule, person, @teams_of) }
+      person = done.get(name) else continue
+      has_team = if records.get(name) is some(record) {
+        not record.is_empty()
+      } else {
+        @teams_of.has(person)
+      }
+
+      check_has_team(rule, person, has_team)
     }
 
-    if @first_breach(rule, done) is some((first, second)) {
+    if @first_breach(rule, done, records) is some((first, second)) {
       fail :already_broken(rule.name, first, second)
     }
   }
@@ -40,8 +51,9 @@ fn Workflow.check_people_known(self, done: Assignment) fails Problem {
 
 // The lookahead's samples are proved to pass this check. It still runs on each of them, so that the
 // promise about allowed people doesn't rest on that long proof alone.
-fn Workflow.is_finished_by(self, sample: Assignment, done: Assignment) -> Bool {
-  claim result == @finishes(sample, done)
+fn Workflow.is_finished_by(self, sample: Assignment, done: Assignment, records: Records) -> Bool {
+  proved require @accepts(records, done)
+  claim result == @finishes_given(sample, done, records)
 
   sample.all((name, _) => @qualified.has(name))
     and @steps.all(step => {
@@ -52,18 +64,27 @@ fn Workflow.is_finished_by(self, sample: Assignment, done: Assignment) -> Bool {
         @qualified[step.name].has(person)
       }
     })
-    and @rules.all(rule => @first_breach(rule, sample) is none)
+    and @rules.all(rule => @first_breach(rule, sample, records) is none)
 }
 
 // Returns two steps whose people break the rule. Steps that have nobody yet are left out.
-fn Workflow.first_breach(self, rule: Rule, assignment: Assignment) -> (Text, Text)? {
-  claim (result is none) == @obeys(rule, assignment)
+fn Workflow.first_breach(
+  self,
+  rule: Rule,
+  assignment: Assignment,
+  records: Records,
+) -> (Text, Text)? {
+  proved require every _, record in records { @lists_all_of(record) }
+  claim (result is none) == @obeys_given(rule, assignment, records)
 
   for at, second in rule.steps {
     second_person = assignment.get(second) else continue
+    second_record = records.get(second)
     for first in rule.steps[..at] {
       first_person = assignment.get(first) else continue
-      if not @permits(rule.kind, first_person, second_person) { return (first, second) }
+      if not @permits(rule.kind, first_person, second_person, records.get(first), second_record) {
+        return (first, second)
+      }
     }
   }
 
@@ -72,37 +93,56 @@ fn Workflow.first_breach(self, rule: Rule, assignment: Assignment) -> (Text, Tex
 
 // Whether `sample` gives a person to each step and to nothing else, keeps what's been done, gives
 // the other steps to their candidates, and obeys every rule.
-pub spec fn Workflow.finishes(self, sample: Assignment, done: Assignment) -> Bool {
+pub spec fn Workflow.finishes_given(
+  self,
+  sample: Assignment,
+  done: Assignment,
+  records: Records,
+) -> Bool {
   (every name, _ in sample { @has_step(name) })
     and (every step in @steps {
       sample.get(step.name) is some(person) and fits(step, person, done)
     })
-    and @obeys_rules(sample)
+    and @obeys_rules_given(sample, records)
 }
 
 pub spec fn fits(step: Step, person: Str, done: Assignment) -> Bool {
   if done.get(step.name) is some(done_by) { person == done_by } else { step.candidates.has(person) }
 }
 
-pub spec fn Workflow.obeys_rules(self, assignment: Assignment) -> Bool {
-  every rule in @rules { @obeys(rule, assignment) }
+pub spec fn Workflow.obeys_rules_given(self, assignment: Assignment, records: Records) -> Bool {
+  every rule in @rules { @obeys_given(rule, assignment, records) }
 }
 
-pub spec fn Workflow.obeys(self, rule: Rule, assignment: Assignment) -> Bool {
+pub spec fn Workflow.obeys_given(
+  self,
+  rule: Rule,
+  assignment: Assignment,
+  records: Records,
+) -> Bool {
   every j in 0..rule.steps.size {
     every i in 0..j {
       if assignment.get(rule.steps[i]) is some(first)
           and assignment.get(rule.steps[j]) is some(second) {
-        @may_pair(rule.kind, first, second)
+        @may_pair_given(
+          rule.kind,
+          first,
+          second,
+          records.get(rule.steps[i]),
+          records.get(rule.steps[j]),
+        )
       }
     }
   }
 }
 
-// Whether everyone who did a step under a different-team rule is on a team.
-pub spec fn Workflow.has_teams_for(self, done: Assignment) -> Bool {
+// Whether everyone who did a step under a different-team rule is on a team, by that step's record
+// if it has one.
+pub spec fn Workflow.has_teams_given(self, done: Assignment, records: Records) -> Bool {
   every rule in @rules, name in rule.steps {
-    if rule.kind == :different_team and done.get(name) is some(person) { @is_on_a_team(person) }
+    if rule.kind == :different_team and done.get(name) is some(person) {
+      any team in @teams { team.counts(person, records.get(name)) }
+    }
   }
 }
 

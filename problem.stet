@@ -12,6 +12,8 @@ pub type Problem =
   | already_broken(rule: Text, first_step: Text, second_step: Text)
   | unknown_person(step: Text, person: Text)
   | too_few_steps(rule: Text)
+  | not_finished(step: Text)
+  | unknown_team(step: Text, team: Text)
 
 Problem is Shown {
   fn text(self) -> Text {
@@ -30,6 +32,8 @@ Problem is Shown {
         "the step '{step}' was done by '{person}', who isn't a candidate for any step or on any team"
       }
       :too_few_steps(rule) => "the rule '{rule}' names fewer than two steps"
+      :not_finished(step) => "the step '{step}' has a record, but isn't finished"
+      :unknown_team(step, team) => "the record for '{step}' has '{team}', but no team has that name"
     }
   }
 }

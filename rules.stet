@@ -6,11 +6,19 @@ part of whomay
 pub data Conflict { rule: Rule, earlier_step: Text, done_by: Text }
 
 // Returns every way in which `person` would break a rule by taking `step`, in the rules' order.
-fn Workflow.conflicts(self, step: Str, person: Str, done: Assignment) -> List<Conflict> {
-  claim @are_all(result, step, person, done)
+fn Workflow.conflicts(
+  self,
+  step: Str,
+  person: Str,
+  done: Assignment,
+  records: Records,
+) -> List<Conflict> {
+  claim @are_all_given(result, step, person, done, records)
 
   var found = List<Conflict>()
-  for rule in @rules { found.append(@conflicts_under(rule, step, person, done)) }
+  for rule in @rules {
+    found.append(@conflicts_under(rule, step, person, done, records))
+  }
 
   found
 }
@@ -21,33 +29,48 @@ fn Workflow.conflicts_under(
   step: Str,
   person: Str,
   done: Assignment,
+  records: Records,
 ) -> List<Conflict> {
   claim every conflict in result {
     conflict.rule == rule
       and done.get(conflict.earlier_step) == conflict.done_by
-      and @clashes(rule, step, person, conflict.earlier_step, done)
+      and @clashes_given(rule, step, person, conflict.earlier_step, done, records)
   }
 
   claim every earlier in rule.steps {
-    if @clashes(rule, step, person, earlier, done) { cites(result, rule, earlier) }
+    if @clashes_given(rule, step, person, earlier, done, records) { cites(result, rule, earlier) }
   }
 
   if not rule.steps.has(step) { return [] }
   rule.steps.filter_map(earlier_step => {
     done_by = try done.get(earlier_step)
-    if @permits(rule.kind, person, done_by) { return none }
+    if @permits(rule.kind, person, done_by, none, records.get(earlier_step)) { return none }
     Conflict { rule, earlier_step, done_by }
   })
 }
 
-// Whether two people may take two steps that a rule of this kind relates.
-fn Workflow.permits(self, kind: Kind, first: Str, second: Str) -> Bool {
-  claim result == @may_pair(kind, first, second)
+// Whether two people may take two steps that a rule of this kind relates, given those steps'
+// records.
+fn Workflow.permits(
+  self,
+  kind: Kind,
+  first: Str,
+  second: Str,
+  first_record: read Set<Text>?,
+  second_record: read Set<Text>?,
+) -> Bool {
+  proved require if first_record is some(record) { @lists_all_of(record) }
+  claim result == @may_pair_given(kind, first, second, first_record, second_record)
 
   match kind {
     :same_person => first == second
     :different_person => first != second
-    :different_team => first != second and not @share_a_team(first, second)
+    :different_team => first != second and not match (first_record, second_record) {
+      (none, none) => @share_a_team(first, second)
+      (none, some(record)) => @is_on_one_of(first, record)
+      (some(record), none) => @is_on_one_of(second, record)
+      (some(one), some(other)) => one.has_any(other)
+    }
   }
 }
 
@@ -59,67 +82,95 @@ fn Workflow.share_a_team(self, first: Str, second: Str) -> Bool {
   first_teams.has_any(second_teams)
 }
 
+// Whether a person is on one of a record's teams today.
+fn Workflow.is_on_one_of(self, person: Str, record: Set<Text>) -> Bool {
+  claim result == any team in @teams { record.has(team.name) and team.members.has(person) }
+
+  teams = @teams_of.get(person) else return false
+  teams.any(at => record.has(@teams[at].name))
+}
+
 // The claims are written in terms of these definitions, which read only what the user supplied.
 
 pub spec fn Workflow.are_teammates(self, first: Str, second: Str) -> Bool {
   any team in @teams { team.members.has(first) and team.members.has(second) }
 }
 
-pub spec fn Workflow.may_pair(self, kind: Kind, first: Str, second: Str) -> Bool {
+pub spec fn Workflow.may_pair_given(
+  self,
+  kind: Kind,
+  first: Str,
+  second: Str,
+  first_record: read Set<Text>?,
+  second_record: read Set<Text>?,
+) -> Bool {
   match kind {
     :same_person => first == second
     :different_person => first != second
-    :different_team => first != second and not @are_teammates(first, second)
+    :different_team => first != second and not any team in @teams {
+      team.counts(first, first_record) and team.counts(second, second_record)
+    }
   }
 }
 
 // Whether `person` would break `rule` by taking `step`, because of who did `earlier`.
-pub spec fn Workflow.clashes(
+pub spec fn Workflow.clashes_given(
   self,
   rule: Rule,
   step: Str,
   person: Str,
   earlier: Str,
   done: Assignment,
+  records: Records,
 ) -> Bool {
   rule.steps.has(step)
     and rule.steps.has(earlier)
     and done.get(earlier) is some(done_by)
-    and not @may_pair(rule.kind, person, done_by)
+    and not @may_pair_given(rule.kind, person, done_by, none, records.get(earlier))
 }
 
-pub spec fn Workflow.is_barred(self, step: Str, person: Str, done: Assignment) -> Bool {
+pub spec fn Workflow.is_barred_given(
+  self,
+  step: Str,
+  person: Str,
+  done: Assignment,
+  records: Records,
+) -> Bool {
   any rule in @rules {
-    any earlier in rule.steps { @clashes(rule, step, person, earlier, done) }
+    any earlier in rule.steps { @clashes_given(rule, step, person, earlier, done, records) }
   }
 }
 
 // Whether each of the conflicts is real, and no real one is missing.
-pub spec fn Workflow.are_all(
+pub spec fn Workflow.are_all_given(
   self,
   conflicts: [Conflict],
   step: Str,
   person: Str,
   done: Assignment,
+  records: Records,
 ) -> Bool {
-  (every conflict in conflicts { @is_real(conflict, step, person, done) })
+  (every conflict in conflicts { @is_real_given(conflict, step, person, done, records) })
     and every rule in @rules {
       every earlier in rule.steps {
-        if @clashes(rule, step, person, earlier, done) { cites(conflicts, rule, earlier) }
+        if @clashes_given(rule, step, person, earlier, done, records) {
+          cites(conflicts, rule, earlier)
+        }
       }
     }
 }
 
-pub spec fn Workflow.is_real(
+pub spec fn Workflow.is_real_given(
   self,
   conflict: Conflict,
   step: Str,
   person: Str,
   done: Assignment,
+  records: Records,
 ) -> Bool {
   @rules.has(conflict.rule)
     and done.get(conflict.earlier_step) == conflict.done_by
-    and @clashes(conflict.rule, step, person, conflict.earlier_step, done)
+    and @clashes_given(conflict.rule, step, person, conflict.earlier_step, done, records)
 }
 
 pub spec fn cites(conflicts: [Conflict], rule: Rule, earlier: Str) -> Bool {

@@ -11,7 +11,7 @@ import ./lookahead/roster { Plan, Roster, number_in }
 import ./lookahead/search
 import ./lookahead/trimming
 
-part assignment, problem, proofs/names, rules, workflow
+part assignment, problem, proofs/names, records, rules, without_records, workflow
 
 // How many guesses the lookahead may make for one candidate.
 pub const default_budget = 10_000
@@ -115,7 +115,7 @@ fn Workflow.check_question(self, step: Str, about: Str?, done: Assignment) fails
 
   if not @qualified.has(step) { fail :unknown_step(step) }
   if done.has(step) { fail :already_done(step) }
-  @check_done(done)
+  @check_done(done, Records())
   if about is some(person) and not @qualified[step].has(person) {
     fail :not_a_candidate(step, person)
   }
@@ -143,7 +143,7 @@ fn Workflow.judge(
 
   claim if result is :undecided { search.guesses() == budget }
 
-  conflicts = @conflicts(step, person, done)
+  conflicts = @conflicts(step, person, done, Records())
   if not conflicts.is_empty() { return :barred(conflicts) }
 
   var left = budget
@@ -154,7 +154,7 @@ fn Workflow.judge(
       sample = roster.named(people)
       proof sample_by_name(self, roster, people, sample, done)
       prove sample.get(step) == person and @finishes(sample, done)
-      if sample.get(step) != person or not @is_finished_by(sample, done) {
+      if sample.get(step) != person or not @is_finished_by(sample, done, Records()) {
         panic("the lookahead's assignment failed its check")
       }
 

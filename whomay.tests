@@ -1,5 +1,5 @@
 // Tests of the private checks. The package's own calls are tested in tests/.
-import ./tests/helpers { apart, assignment, different, same, step, team }
+import ./tests/helpers { apart, assignment, different, recorded, same, step, team }
 
 fn review() -> Workflow {
   Workflow.new(
@@ -10,25 +10,25 @@ fn review() -> Workflow {
 }
 
 test "a conflict gives the rule, the earlier step and who did it" {
-  expect review().conflicts("file", "bo", assignment("draft=ann"))
+  expect review().conflicts("file", "bo", assignment("draft=ann"), Map())
     == [Conflict { rule: same("draft file"), earlier_step: "draft", done_by: "ann" }]
-  expect review().conflicts("file", "ann", assignment("draft=ann")).is_empty()
+  expect review().conflicts("file", "ann", assignment("draft=ann"), Map()).is_empty()
 }
 
 test "every conflict is listed" {
-  conflicts = review().conflicts("review", "ann", assignment("file=ann draft=ann"))
+  conflicts = review().conflicts("review", "ann", assignment("file=ann draft=ann"), Map())
   expect conflicts.map(conflict => conflict.earlier_step) == ["draft", "file"]
 }
 
 test "one team in common is enough, and a teammate's teammate is a stranger" {
-  expect review().conflicts("review", "cy", assignment("draft=bo")).size == 1
-  expect review().conflicts("review", "cy", assignment("draft=ann")).is_empty()
+  expect review().conflicts("review", "cy", assignment("draft=bo"), Map()).size == 1
+  expect review().conflicts("review", "cy", assignment("draft=ann"), Map()).is_empty()
 }
 
 test "the check accepts a finished case, even if an earlier step's person is no longer qualified" {
-  expect review().is_finished_by(assignment("draft=ann review=cy file=ann"), Map())
+  expect review().is_finished_by(assignment("draft=ann review=cy file=ann"), Map(), Map())
   expect review()
-    .is_finished_by(assignment("draft=di review=cy file=di"), assignment("draft=di file=di"))
+    .is_finished_by(assignment("draft=di review=cy file=di"), assignment("draft=di file=di"), Map())
 }
 
 test "the check rejects each kind of wrong sample" {
@@ -41,16 +41,57 @@ test "the check rejects each kind of wrong sample" {
     "draft=bo review=di file=bo",            // It was Ann who drafted.
   )
 
-  expect not review().is_finished_by(assignment(wrong), assignment("draft=ann"))
+  expect not review().is_finished_by(assignment(wrong), assignment("draft=ann"), Map())
 }
 
 test "what was done has to name real steps, name people with teams, and obey the rules" {
-  review().check_done(assignment("draft=ann review=cy file=ann"))
-  expect review().check_done(assignment("darft=ann")) fails :unknown_step("darft")
-  expect review().check_done(assignment("draft=Ann")) fails :no_team("apart: draft review", "Ann")
-  expect review().check_done(assignment("review=bo draft=ann")) fails :already_broken(
+  review().check_done(assignment("draft=ann review=cy file=ann"), Map())
+  expect review().check_done(assignment("darft=ann"), Map()) fails :unknown_step("darft")
+  expect review().check_done(assignment("draft=Ann"), Map()) fails :no_team(
+    "apart: draft review",
+    "Ann",
+  )
+  expect review().check_done(assignment("review=bo draft=ann"), Map()) fails :already_broken(
     "apart: draft review",
     "draft",
     "review",
+  )
+}
+
+test "a conflict goes by the earlier step's record, in place of its doer's teams today" {
+  done = assignment("draft=ann")
+  barred = ["ann", "bo", "cy", "di"].filter(person => {
+    not review().conflicts("review", person, done, recorded("draft=green")).is_empty()
+  })
+
+  expect barred == ["ann", "di"]
+}
+
+test "the check judges a sample by the records" {
+  (done, records) = (assignment("draft=ann"), recorded("draft=green"))
+  expect review().is_finished_by(assignment("draft=ann review=bo file=ann"), done, records)
+  expect not review().is_finished_by(assignment("draft=ann review=di file=ann"), done, records)
+}
+
+test "whether a history breaks a rule goes by either step's record, or both" {
+  records = recorded(each("draft=green", "review=green", "draft=red review=blue"))
+  review().check_done(assignment("draft=ann review=bo"), records)
+
+  clashing = recorded(each("draft=green", "review=red", "draft=blue review=green,blue"))
+  expect review().check_done(assignment("draft=ann review=di"), clashing) fails :already_broken(
+    _,
+    "draft",
+    "review",
+  )
+}
+
+test "a record has to be for a finished step, and have only the workflow's teams" {
+  done = assignment("draft=ann")
+  review().check_records(recorded("draft=red,green"), done)
+  expect review().check_records(recorded("darft=red"), done) fails :unknown_step("darft")
+  expect review().check_records(recorded("file=red"), done) fails :not_finished("file")
+  expect review().check_records(recorded("draft=red,Blue"), done) fails :unknown_team(
+    "draft",
+    "Blue",
   )
 }

@@ -21,6 +21,7 @@ pub type Workflow {
   pub readonly rules: List<Rule>,
   qualified: Map<Text, Set<Text>>,
   teams_of: Map<Text, Set<Size>>,
+  team_names: Set<Text>,
   // Everyone who's a candidate for some step.
   candidates: Set<Text>,
   // The steps that some rule names.
@@ -28,6 +29,9 @@ pub type Workflow {
 }
   claim indexes_steps(@qualified, @steps)
   claim indexes_teams(@teams_of, @teams)
+  claim every name: Text {
+    @team_names.has(name) == any team in @teams { team.name == name }
+  }
   claim every person: Text {
     @candidates.has(person) == any step in @steps { step.candidates.has(person) }
   }
@@ -52,6 +56,7 @@ pub fn Workflow.new(
   if first_repeat(teams.map(team => team.name)) is some(name) { fail :duplicate_team(name) }
   qualified = index_steps(steps)
   teams_of = index_teams(teams)
+  team_names = Set.of(teams.map(team => team.name))
   var candidates = Set<Text>(), ruled_steps = Set<Text>()
   for step in steps { candidates.extend(step.candidates) }
   for rule in rules { ruled_steps.extend(rule.steps) }
@@ -60,7 +65,7 @@ pub fn Workflow.new(
 
   // Such a rule would protect nothing. This comes last, since any other problem says more.
   if rules.first_where(rule => rule.steps.size < 2) is some(rule) { fail :too_few_steps(rule.name) }
-  Workflow { steps, teams, rules, qualified, teams_of, candidates, ruled_steps }
+  Workflow { steps, teams, rules, qualified, teams_of, team_names, candidates, ruled_steps }
 }
 
 fn check_rule(rule: Rule, qualified: Map<Text, Set<Text>>, teams_of: Map<Text, Set<Size>>)
@@ -74,14 +79,14 @@ fn check_rule(rule: Rule, qualified: Map<Text, Set<Text>>, teams_of: Map<Text, S
   if first_repeat(rule.steps) is some(step) { fail :repeated_step(rule.name, step) }
   for step in rule.steps {
     candidates = qualified.get(step) else fail :unknown_step(step)
-    for person in candidates { check_has_team(rule, person, teams_of) }
+    for person in candidates { check_has_team(rule, person, teams_of.has(person)) }
   }
 }
 
 // If someone on no team were taken to share none, a misspelled membership would let teammates check
 // each other.
-fn check_has_team(rule: Rule, person: Str, teams_of: Map<Text, Set<Size>>) fails Problem {
-  if rule.kind == :different_team and not teams_of.has(person) { fail :no_team(rule.name, person) }
+fn check_has_team(rule: Rule, person: Str, has_team: Bool) fails Problem {
+  if rule.kind == :different_team and not has_team { fail :no_team(rule.name, person) }
 }
 
 fn first_repeat(names: [Text]) -> Text? {

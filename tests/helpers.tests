@@ -1,5 +1,5 @@
 // Short ways to write a workflow. Lists of names are separated by spaces.
-import whomay { Answer, Assignment, Rule, Step, Team, Verdict }
+import whomay { Answer, Assignment, Records, Rule, Step, Team, Verdict }
 
 pub fn names(text: Str) -> List<Text> { text.words().map(word => "{word}") }
 
@@ -34,6 +34,13 @@ pub fn assignment(pairs: Str) -> Assignment {
     (name, person) = pair.cut('=')
     ("{name}", "{person else panic("a pair has an =")}")
   })
+}
+
+// Reads pairs such as "draft=red,blue review=", where the review's record is empty.
+pub fn recorded(pairs: Str) -> Records {
+  Map.of_pairs(
+    assignment(pairs).map((name, teams) => (name, Set.of(names(teams.replace(",", " ")))))
+  )
 }
 
 pub fn verdict_in(answer: Answer, person: Str) -> Verdict {

@@ -60,4 +60,7 @@ test "a problem names what's wrong" {
   expect "{Problem.unknown_person("a", "cy")}"
     == "the step 'a' was done by 'cy', who isn't a candidate for any step or on any team"
   expect "{Problem.too_few_steps("r")}" == "the rule 'r' names fewer than two steps"
+  expect "{Problem.not_finished("a")}" == "the step 'a' has a record, but isn't finished"
+  expect "{Problem.unknown_team("a", "red")}"
+    == "the record for 'a' has 'red', but no team has that name"
 }
