@@ -38,16 +38,17 @@ pub data Answer {
   undecided: Set<Text> = Set(),
 }
 
-// Sorts a step's candidates, given who has done what so far. Each of them gets the whole budget, so
-// that nobody's verdict depends on how hard the others were to judge.
+// Sorts a step's candidates, given who has done what so far, and from which teams. Each of them
+// gets the whole budget, so that nobody's verdict depends on how hard the others were to judge.
 pub fn Workflow.who_may_take(
   self,
   step: Str,
   done: Assignment,
   budget: Size = default_budget,
+  records: Records = Records(),
 ) -> Answer fails Problem {
-  claim succeeds == @is_open(step, done)
-  claim if succeeds { @is_sound(result, step, done) }
+  claim succeeds == @is_open_given(step, done, records)
+  claim if succeeds { @is_sound_given(result, step, done, records) }
   claim if succeeds {
     every asked in @steps, person: Text {
       if asked.name == step { result.mentions(person) == Int(asked.candidates.has(person)) }
@@ -62,20 +63,20 @@ pub fn Workflow.who_may_take(
   claim never panics
   claim terminates
 
-  @check_question(step, none, done)
-  roster = Roster.new(self, done)
+  @check_question(step, none, done, records)
+  roster = Roster.new(self, done, records)
   puzzle = Puzzle.with_all_rules(roster)
   candidates = @qualified[step]
   var answer = Answer {}
   for person in candidates {
-    invariant @is_sound(answer, step, done)
+    invariant @is_sound_given(answer, step, done, records)
     invariant every other: Text {
       answer.mentions(other) == Int(candidates.has(other) and not _rest.has(other))
     }
 
     invariant budget * answer.undecided.size <= search.guesses() <= budget * answer.looked_ahead()
 
-    match take @judge(step, person, done, roster, puzzle, budget) {
+    match take @judge(step, person, done, records, roster, puzzle, budget) {
       :allowed(sample) => answer.allowed[person] = sample
       :barred(conflicts) => answer.barred[person] = conflicts
       :fatal(dead_end) => answer.fatal[person] = dead_end
@@ -86,36 +87,40 @@ pub fn Workflow.who_may_take(
   answer
 }
 
-// Says whether one of a step's candidates may take it, given who has done what so far.
+// Says whether one of a step's candidates may take it, given who has done what so far, and from
+// which teams.
 pub fn Workflow.verdict(
   self,
   step: Str,
   person: Str,
   done: Assignment,
   budget: Size = default_budget,
+  records: Records = Records(),
 ) -> Verdict fails Problem {
-  claim succeeds == (@is_open(step, done) and @is_candidate(step, person))
-  claim if succeeds { @is_justified(result, step, person, done) }
+  claim succeeds == (@is_open_given(step, done, records) and @is_candidate(step, person))
+  claim if succeeds { @is_justified_given(result, step, person, done, records) }
   claim if fails :unknown_person(earlier, name) { @is_first_unknown(earlier, name, done) }
   claim if succeeds { search.guesses() <= budget }
   claim if succeeds and result is :undecided { search.guesses() == budget }
   claim never panics
   claim terminates
 
-  @check_question(step, person, done)
-  roster = Roster.new(self, done)
-  @judge(step, person, done, roster, Puzzle.with_all_rules(roster), budget)
+  @check_question(step, person, done, records)
+  roster = Roster.new(self, done, records)
+  @judge(step, person, done, records, roster, Puzzle.with_all_rules(roster), budget)
 }
 
 // `about` is none if the question is about all of the step's candidates.
-fn Workflow.check_question(self, step: Str, about: Str?, done: Assignment) fails Problem {
+fn Workflow.check_question(self, step: Str, about: Str?, done: Assignment, records: Records)
+    fails Problem {
   claim succeeds
-    == (@is_open(step, done) and if about is some(person) { @is_candidate(step, person) })
+    == (@is_open_given(step, done, records)
+      and if about is some(person) { @is_candidate(step, person) })
   claim if fails :unknown_person(earlier, name) { @is_first_unknown(earlier, name, done) }
 
   if not @qualified.has(step) { fail :unknown_step(step) }
   if done.has(step) { fail :already_done(step) }
-  @check_done(done, Records())
+  @check_done(done, records)
   if about is some(person) and not @qualified[step].has(person) {
     fail :not_a_candidate(step, person)
   }
@@ -128,22 +133,23 @@ fn Workflow.judge(
   step: Str,
   person: Str,
   done: Assignment,
+  records: Records,
   roster: Roster,
   puzzle: Puzzle,
   budget: Size,
 ) -> Verdict {
-  proved require @is_open(step, done) and @is_candidate(step, person)
-  proved require roster.describes(self, done)
+  proved require @is_open_given(step, done, records) and @is_candidate(step, person)
+  proved require roster.describes(self, done, records)
     and puzzle.follows_from(roster)
     and puzzle.enforces_all(roster)
-  claim @is_justified(result, step, person, done)
+  claim @is_justified_given(result, step, person, done, records)
   claim if succeeds {
     search.guesses() <= if result is :barred(_) { 0 } else { budget }
   }
 
   claim if result is :undecided { search.guesses() == budget }
 
-  conflicts = @conflicts(step, person, done, Records())
+  conflicts = @conflicts(step, person, done, records)
   if not conflicts.is_empty() { return :barred(conflicts) }
 
   var left = budget
@@ -152,9 +158,9 @@ fn Workflow.judge(
   match search.look_ahead(roster, puzzle, step_number, person_number, edit left) {
     :finished(people) => {
       sample = roster.named(people)
-      proof sample_by_name(self, roster, people, sample, done)
-      prove sample.get(step) == person and @finishes(sample, done)
-      if sample.get(step) != person or not @is_finished_by(sample, done, Records()) {
+      proof sample_by_name(self, roster, people, sample, done, records)
+      prove sample.get(step) == person and @finishes_given(sample, done, records)
+      if sample.get(step) != person or not @is_finished_by(sample, done, records) {
         panic("the lookahead's assignment failed its check")
       }
 
@@ -163,7 +169,7 @@ fn Workflow.judge(
     :stuck(found) => {
       cause = trimming.trim(roster, found, step_number, person_number, edit left)
       dead_end = @dead_end(cause, step, done)
-      proof cause_by_name(self, roster, cause, dead_end, step_number, person_number, done)
+      proof cause_by_name(self, roster, cause, dead_end, step_number, person_number, done, records)
       :fatal(dead_end)
     }
     :out_of_budget => :undecided
@@ -171,11 +177,11 @@ fn Workflow.judge(
 }
 
 fn Workflow.dead_end(self, cause: Cause, step: Str, done: Assignment) -> DeadEnd {
-  proved require (every number in cause.steps { number < @steps.size })
-    and every number in cause.rules { number < @rules.size }
+  proved require every number in cause.rules { number < @rules.size }
   claim @is_named_by(cause, result, step, done)
 
-  names = cause.steps.map(number => @steps[number].name)
+  // The numbers past the workflow's steps are copies of finished ones.
+  names = cause.steps.filter(number => number < @steps.size).map(number => @steps[number].name)
   DeadEnd {
     steps: names.filter(name => name != step and not done.has(name)),
     rules: cause.rules.map(number => @rules[number]),
@@ -183,56 +189,63 @@ fn Workflow.dead_end(self, cause: Cause, step: Str, done: Assignment) -> DeadEnd
 }
 
 // Whether `step` is still to be done, in a case that's in order so far.
-pub spec fn Workflow.is_open(self, step: Str, done: Assignment) -> Bool {
+pub spec fn Workflow.is_open_given(self, step: Str, done: Assignment, records: Records) -> Bool {
   @has_step(step)
     and not done.has(step)
-    and @obeys_rules(done)
-    and @has_teams_for(done)
+    and @obeys_rules_given(done, records)
+    and @accepts(records, done)
+    and @has_teams_given(done, records)
     and every name, _ in done { @has_step(name) and not @has_unknown_person(name, done) }
 }
 
 // What's promised of a verdict.
-pub spec fn Workflow.is_justified(
+pub spec fn Workflow.is_justified_given(
   self,
   verdict: Verdict,
   step: Str,
   person: Str,
   done: Assignment,
+  records: Records,
 ) -> Bool {
   match verdict {
     :allowed(sample) => {
-      sample.get(step) == person and @finishes(sample, done) and not @is_barred(step, person, done)
+      sample.get(step) == person
+        and @finishes_given(sample, done, records)
+        and not @is_barred_given(step, person, done, records)
     }
-    :barred(conflicts) => not conflicts.is_empty() and @are_all(conflicts, step, person, done)
-    :fatal(dead_end) =>
-      @strands(dead_end, step, person, done) and not @is_barred(step, person, done)
-    :undecided => not @is_barred(step, person, done)
+    :barred(conflicts) =>
+      not conflicts.is_empty() and @are_all_given(conflicts, step, person, done, records)
+    :fatal(dead_end) => @strands_given(dead_end, step, person, done, records)
+      and not @is_barred_given(step, person, done, records)
+    :undecided => not @is_barred_given(step, person, done, records)
   }
 }
 
 // Whether a dead end shows the workflow's own rules and remaining steps, and there's no way to fill
 // those steps under those rules once `person` has taken `step`.
-pub spec fn Workflow.strands(
+pub spec fn Workflow.strands_given(
   self,
   dead_end: DeadEnd,
   step: Str,
   person: Str,
   done: Assignment,
+  records: Records,
 ) -> Bool {
   (every rule in dead_end.rules { @rules.has(rule) })
     and (every name in dead_end.steps { @has_step(name) and name != step and not done.has(name) })
     and every sample: Assignment {
-      not (sample.get(step) == person and @gets_past(sample, dead_end, done))
+      not (sample.get(step) == person and @gets_past_given(sample, dead_end, done, records))
     }
 }
 
 // Whether `sample` keeps what's been done, gives a dead end's steps to their candidates, and obeys
 // its rules. It may leave out any other step, and break any other rule.
-pub spec fn Workflow.gets_past(
+pub spec fn Workflow.gets_past_given(
   self,
   sample: Assignment,
   dead_end: DeadEnd,
   done: Assignment,
+  records: Records,
 ) -> Bool {
   (every name, done_by in done { sample.get(name) == done_by })
     and (every step in @steps {
@@ -240,14 +253,26 @@ pub spec fn Workflow.gets_past(
         sample.get(step.name) is some(person) and step.candidates.has(person)
       }
     })
-    and every rule in dead_end.rules { @obeys(rule, sample) }
+    and every rule in dead_end.rules { @obeys_given(rule, sample, records) }
 }
 
-pub spec fn Workflow.is_sound(self, answer: Answer, step: Str, done: Assignment) -> Bool {
-  (every person, sample in answer.allowed { @is_justified(:allowed(sample), step, person, done) })
-    and (every person, why in answer.barred { @is_justified(:barred(why), step, person, done) })
-    and (every person, why in answer.fatal { @is_justified(:fatal(why), step, person, done) })
-    and every person in answer.undecided { not @is_barred(step, person, done) }
+pub spec fn Workflow.is_sound_given(
+  self,
+  answer: Answer,
+  step: Str,
+  done: Assignment,
+  records: Records,
+) -> Bool {
+  (every person, sample in answer.allowed {
+    @is_justified_given(:allowed(sample), step, person, done, records)
+  })
+    and (every person, why in answer.barred {
+      @is_justified_given(:barred(why), step, person, done, records)
+    })
+    and (every person, why in answer.fatal {
+      @is_justified_given(:fatal(why), step, person, done, records)
+    })
+    and every person in answer.undecided { not @is_barred_given(step, person, done, records) }
 }
 
 // How many of the answer's four parts have this person.

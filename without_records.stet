@@ -56,3 +56,40 @@ pub spec fn Workflow.obeys(self, rule: Rule, assignment: Assignment) -> Bool {
 pub spec fn Workflow.has_teams_for(self, done: Assignment) -> Bool {
   @has_teams_given(done, Records())
 }
+
+pub spec fn Workflow.is_open(self, step: Str, done: Assignment) -> Bool {
+  @is_open_given(step, done, Records())
+}
+
+pub spec fn Workflow.is_justified(
+  self,
+  verdict: Verdict,
+  step: Str,
+  person: Str,
+  done: Assignment,
+) -> Bool {
+  @is_justified_given(verdict, step, person, done, Records())
+}
+
+pub spec fn Workflow.strands(
+  self,
+  dead_end: DeadEnd,
+  step: Str,
+  person: Str,
+  done: Assignment,
+) -> Bool {
+  @strands_given(dead_end, step, person, done, Records())
+}
+
+pub spec fn Workflow.gets_past(
+  self,
+  sample: Assignment,
+  dead_end: DeadEnd,
+  done: Assignment,
+) -> Bool {
+  @gets_past_given(sample, dead_end, done, Records())
+}
+
+pub spec fn Workflow.is_sound(self, answer: Answer, step: Str, done: Assignment) -> Bool {
+  @is_sound_given(answer, step, done, Records())
+}

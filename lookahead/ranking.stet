@@ -6,7 +6,8 @@ import bitset { BitSet }
 
 // Gives each team a rank, where higher is better. It picks a few teams that have everyone between
 // them, and ranks those by how many people are on no other that it picked. So a large team whose
-// members all have a department comes after the departments.
+// members all have a department comes after the departments. Only the first `people` are counted,
+// so that past selves don't change the ranks.
 pub fn rank_teams(teams: [BitSet], people: Size) -> List<Int> {
   claim result.size == teams.size
   claim every rank in result { rank >= -1 }
@@ -23,7 +24,7 @@ pub fn rank_teams(teams: [BitSet], people: Size) -> List<Int> {
     seen.add_all(team)
   }
 
-  seen.remove_all(seen_twice)
+  seen.retain_all(seen_twice.complement(people))
   List.filled_by(teams.size, at => if picked.has(at) { teams[at].count_shared(seen) } else { -1 })
 }
 
@@ -37,7 +38,7 @@ fn pick_cover(teams: [BitSet], people: Size) -> BitSet {
   for at, team in teams {
     invariant every _, list in waiting, number in list { number < teams.size }
 
-    waiting.get_or_insert(team.count(), []).push(at)
+    waiting.get_or_insert(team.count_shared(left), []).push(at)
   }
 
   for most in reverse 1..=people {

@@ -1,8 +1,10 @@
 // A case with its names replaced by numbers, which is the form that the search works on.
 
 import bitset { BitSet }
-import ../whomay { Assignment, Kind, Rule, Step, Team, Workflow, fits }
+import ../whomay { Assignment, Kind, Records, Rule, Step, Team, Workflow, fits }
 import ./ranking { rank_teams }
+
+part past
 
 // Steps and rules are numbered by their positions in the workflow.
 pub data NumberedRule { kind: Kind, steps: List<Size> }
@@ -10,18 +12,18 @@ pub data NumberedRule { kind: Kind, steps: List<Size> }
 pub type Roster {
   pub readonly steps: Set<Text>,
   pub readonly people: Set<Text>,
-  // The search goes by these counts, and knows nothing of the names.
+  // The search goes by these counts, which take in a copy and a past self for each record.
   pub readonly step_count: Size,
   pub readonly person_count: Size,
   pub readonly rules: List<NumberedRule>,
   // Who may take each step. For one that's done, that's just whoever did it.
   pub readonly options: List<BitSet>,
-  // Each team's members, with the largest team first.
+  // Each team's members, with the team that's largest today first.
   pub readonly members: List<BitSet>,
   // Each person's teams, with the best-ranked first.
   pub readonly teams_of: List<List<Size>>,
 }
-  claim @step_count == @steps.size and @person_count == @people.size
+  claim @step_count >= @steps.size and @person_count >= @people.size
   claim @options.size == @step_count and @teams_of.size == @person_count
   claim every rule in @rules, step in rule.steps { step < @step_count }
   claim every people in @options { is_below(people, @person_count) }
@@ -32,15 +34,16 @@ pub type Roster {
     }
   }
 
-pub fn Roster.new(workflow: Workflow, done: Assignment) -> Roster {
-  proved require workflow.has_teams_for(done)
-  claim result.describes(workflow, done)
+pub fn Roster.new(workflow: Workflow, done: Assignment, records: Records) -> Roster {
+  proved require workflow.accepts(records, done) and workflow.has_teams_given(done, records)
+  claim result.describes(workflow, done, records)
 
   steps = Set.of(workflow.steps.map(step => step.name))
   prove every at, step in workflow.steps { steps.key_at(at) == step.name }
-  rules = workflow.rules.map(rule => number_rule(rule, steps))
-  (people, options) = number_people(workflow.steps, done)
-  members = number_teams(workflow.teams, people)
+  rules = workflow.rules.map(rule => number_rule(rule, steps, records))
+  (people, own_options) = number_people(workflow.steps, done)
+  options = own_options + past_options(people, records)
+  members = number_teams(workflow.teams, people, records) + teams_of_selves(people, done, records)
   prove every at, rule in rules, step in rule.steps, person: Size {
     if rule.kind == :different_team and options[step].has(person) { is_on_a_team(members, person) }
   } by {
@@ -49,16 +52,24 @@ pub fn Roster.new(workflow: Workflow, done: Assignment) -> Roster {
     prove workflow.is_on_a_team(people.key_at(person))
   }
 
-  (step_count, person_count) = (steps.size, people.size)
-  teams_of = teams_by_person(members, person_count)
+  (step_count, person_count) = (steps.size + records.size, people.size + records.size)
+  teams_of = teams_by_person(members, person_count, rank_teams(members, people.size))
   Roster { steps, people, step_count, person_count, rules, options, members, teams_of }
 }
 
-fn number_rule(rule: Rule, steps: Set<Text>) -> NumberedRule {
+fn number_rule(rule: Rule, steps: Set<Text>, records: Records) -> NumberedRule {
   proved require every name in rule.steps { steps.has(name) }
-  claim result.describes(rule, steps)
+  claim result.describes(rule, steps, records)
 
-  NumberedRule { kind: rule.kind, steps: rule.steps.map(name => number_in(steps, name)) }
+  numbers = rule.steps.map(name => {
+    if rule.kind == :different_team and records.position(name) is some(at) {
+      Size(steps.size + at)
+    } else {
+      number_in(steps, name)
+    }
+  })
+
+  NumberedRule { kind: rule.kind, steps: numbers }
 }
 
 // Returns everyone who has a part in the case, and each step's options.
@@ -79,8 +90,8 @@ fn number_people(steps: [Step], done: Assignment) -> (Set<Text>, List<BitSet>) {
   (people, options)
 }
 
-// Returns each team's members, with the largest team first.
-fn number_teams(teams: [Team], people: Set<Text>) -> List<BitSet> {
+// Returns each team's members and past selves, with the team that's largest today first.
+fn number_teams(teams: [Team], people: Set<Text>, records: Records) -> List<BitSet> {
   claim every numbers in result { is_below(numbers, people.size) }
   claim every p in 0..people.size, q in 0..people.size {
     (any numbers in result { numbers.has(p) and numbers.has(q) }) == any team in teams {
@@ -88,13 +99,20 @@ fn number_teams(teams: [Team], people: Set<Text>) -> List<BitSet> {
     }
   }
 
-  var members = teams.map(team => numbers_in(people, team.members))
-  members.sort_by_int(team => -team.count())
+  past = past_members(people, records)
+  var members = teams.map(team => {
+    var numbers = numbers_in(people, team.members)
+    if past.get(team.name) is some(selves) { numbers.add_all(selves) }
+    numbers
+  })
+
+  members.sort_by_int(team => -team.count_in(0, people.size))
   members
 }
 
-fn teams_by_person(members: [BitSet], people: Size) -> List<List<Size>> {
+fn teams_by_person(members: [BitSet], people: Size, ranks: [Int]) -> List<List<Size>> {
   proved require every team in members { is_below(team, people) }
+  proved require ranks.size == members.size and every rank in ranks { rank >= -1 }
   claim result.size == people and lists_teams(result, members)
 
   var teams_of = List.filled(people, List<Size>())
@@ -112,7 +130,6 @@ fn teams_by_person(members: [BitSet], people: Size) -> List<List<Size>> {
     }
   }
 
-  ranks = rank_teams(members, people)
   teams_of.map(teams => best_first(teams, ranks))
 }
 
@@ -140,14 +157,18 @@ fn numbers_in(people: Set<Text>, names: [Text]) -> BitSet {
   BitSet.of(names.filter_map(name => people.position(name).map(number => Size(number))))
 }
 
-// Turns each step's person back into names.
+// Turns each step's person back into names, and leaves out the copies.
 pub fn Roster.named(self, people: [Size]) -> Assignment {
   proved require @is_filled_by(people)
   claim every name, _ in result { @steps.has(name) }
-  claim every step, person in people { result.get(@steps.key_at(step)) == @people.key_at(person) }
+  claim every step, person in people[..@steps.size] {
+    result.get(@steps.key_at(step)) == @people.key_at(person)
+  }
 
   var assignment = Assignment()
-  for step, person in people { assignment[@steps.key_at(step)] = @people.key_at(person) }
+  for step, person in people[..@steps.size] {
+    assignment[@steps.key_at(step)] = @people.key_at(person)
+  }
 
   assignment
 }
@@ -243,20 +264,20 @@ pub spec fn Roster.share_one_of(self, first: Int, second: Int, teams: BitSet) ->
 }
 
 // Whether the roster says just what the workflow and the history do.
-pub spec fn Roster.describes(self, workflow: Workflow, done: Assignment) -> Bool {
+pub spec fn Roster.describes(self, workflow: Workflow, done: Assignment, records: Records) -> Bool {
   @steps.size == workflow.steps.size
     and @rules.size == workflow.rules.size
     and (every at, step in workflow.steps {
       @steps.key_at(at) == step.name and are_options(@options[at], step, done, @people)
     })
-    and (every at, rule in workflow.rules { @rules[at].describes(rule, @steps) })
+    and (every at, rule in workflow.rules { @rules[at].describes(rule, @steps, records) })
     and every p in 0..@people.size, q in 0..@people.size {
       (any team in @members { team.has(p) and team.has(q) })
         == workflow.are_teammates(@people.key_at(p), @people.key_at(q))
     }
 }
 
-pub spec fn NumberedRule.describes(self, rule: Rule, steps: Set<Text>) -> Bool {
+pub spec fn NumberedRule.describes(self, rule: Rule, steps: Set<Text>, records: Records) -> Bool {
   @kind == rule.kind
     and @steps.size == rule.steps.size
     and every at, step in @steps { step < steps.size and steps.key_at(step) == rule.steps[at] }

@@ -37,8 +37,11 @@ proof fn cause_by_name(
   step: Size,
   person: Size,
   done: Assignment,
+  records: Records,
 ) {
-  require roster.describes(workflow, done), step < roster.steps.size, person < roster.people.size
+  require roster.describes(workflow, done, records),
+    step < roster.steps.size,
+    person < roster.people.size
   require roster.options[step].has(person), cause.strands(roster, step, person)
 
   spec step_name = roster.steps.key_at(step)
@@ -65,7 +68,7 @@ proof fn cause_by_name(
 
     prove every number in cause.rules { cause.is_kept_by(plan, roster, roster.rules[number]) } by {
       prove workflow.obeys(workflow.rules[number], sample)
-      prove roster.rules[number].describes(workflow.rules[number], roster.steps)
+      prove roster.rules[number].describes(workflow.rules[number], roster.steps, records)
     }
 
     prove cause.is_filled_by(plan, roster)
@@ -79,8 +82,9 @@ proof fn sample_by_name(
   people: [Size],
   sample: Assignment,
   done: Assignment,
+  records: Records,
 ) {
-  require roster.describes(workflow, done), roster.is_filled_by(people)
+  require roster.describes(workflow, done, records), roster.is_filled_by(people)
   require every name, _ in sample { roster.steps.has(name) }
   require every step, person in people {
     sample.get(roster.steps.key_at(step)) == roster.people.key_at(person)
@@ -89,6 +93,6 @@ proof fn sample_by_name(
   claim workflow.finishes(sample, done)
 
   prove every at, rule in workflow.rules { workflow.obeys(rule, sample) } by {
-    prove roster.rules[at].describes(rule, roster.steps)
+    prove roster.rules[at].describes(rule, roster.steps, records)
   }
 }
