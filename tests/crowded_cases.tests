@@ -2,10 +2,10 @@
 // They make the lookahead back up past choices, pass over teams and count places.
 import random { Rng }
 import whomay { DeadEnd, Kind, Rule, Step, Team, Workflow }
-import ./helpers { verdict_in }
+import ./helpers { random_records, verdict_in }
 import ./model { Case }
 
-fn crowded_case(edit rng: Rng) -> Case {
+fn crowded_case(edit rng: Rng, has_records: Bool = false) -> Case {
   people = List.filled_by(Size(rng.between(8, 14)), n => "p{n}")
   var teams = List.filled_by(Size(rng.between(4, 7)), n => Team { name: "t{n}", members: [] })
   overlap = 0.15 + 0.45 * rng.float()
@@ -19,9 +19,11 @@ fn crowded_case(edit rng: Rng) -> Case {
   names = List.filled_by(Size(rng.between(8, 20)), n => "s{n}")
   steps = names.map(name => Step { name, candidates: rng.sample(people, Size(rng.between(5, 8))) })
   var case = Case { steps, teams, rules: [], done: Map() }
-  for name in rng.sample(names, Size(rng.below(3))) {
+  for name in rng.sample(names, Size(if has_records { rng.between(2, 5) } else { rng.below(3) })) {
     case.done[name] = people[rng.below(people.size)]
   }
+
+  if has_records { case.records = random_records(case.done, teams, edit rng) }
 
   // Leaving out the rules that would strand the case keeps it on the edge, where dead ends are
   // deep.
@@ -40,7 +42,9 @@ fn seems_open(case: Case) -> Bool {
   if not case.obeys(case.done) { return false }
   workflow = Workflow.new(case.steps, case.teams, case.rules)
   step = case.open_steps()[0]
-  step.candidates.any(person => workflow.verdict(step.name, person, case.done) is :allowed(_))
+  step.candidates.any(
+    person => workflow.verdict(step.name, person, case.done, records: case.records) is :allowed(_)
+  )
 }
 
 // Returns a kind of rule and a number of steps. Panels come first, while there's room for them.
@@ -57,14 +61,14 @@ fn rule_shape(edit rng: Rng, number: Int) -> (Kind, Int) {
 fn compare(case: Case, edit counts: Map<Text, Int>) {
   workflow = Workflow.new(case.steps, case.teams, case.rules)
   for step in case.open_steps().first_items(2) {
-    answer = workflow.who_may_take(step.name, case.done)
+    answer = workflow.who_may_take(step.name, case.done, records: case.records)
     expect answer.undecided.is_empty()
 
     // A small budget leaves some undecided, and leaves dead ends as the search found them.
-    hurried = workflow.who_may_take(step.name, case.done, budget: 3)
+    hurried = workflow.who_may_take(step.name, case.done, budget: 3, records: case.records)
     for person in step.candidates {
       expect verdict_in(hurried, person)
-        == workflow.verdict(step.name, person, case.done, budget: 3)
+        == workflow.verdict(step.name, person, case.done, budget: 3, records: case.records)
     }
 
     for person, untrimmed in hurried.fatal {
@@ -108,4 +112,14 @@ test "so do those of 300 fixed cases, which have plenty of large dead ends" {
   var rng = random.new(4), counts = Map<Text, Int>()
   for _ in 0..300 { compare(crowded_case(edit rng), edit counts) }
   expect ["allowed", "small dead end", "large dead end"].all(kind => counts[kind] > 100)
+}
+
+test "so do those of 300 that have records" {
+  set_time_limit(120s)
+  var rng = random.new(9), counts = Map<Text, Int>()
+  for _ in 0..300 {
+    compare(crowded_case(edit rng, has_records: true), edit counts)
+  }
+
+  expect ["allowed", "small dead end", "large dead end"].all(kind => counts[kind] > 50)
 }

@@ -1,6 +1,6 @@
 // Cases that would use up any budget if the lookahead tried every combination.
-import whomay { DeadEnd, Rule, Step, Team, Workflow }
-import ./helpers { apart, assignment, different, numbered, step, team, teams_of }
+import whomay { DeadEnd, Records, Rule, Step, Team, Workflow }
+import ./helpers { apart, assignment, different, numbered, recorded, step, team, teams_of }
 
 test "choices that have nothing to do with a dead end aren't tried again" {
   var steps: List<Step> = [step("start", "ann")], rules = List<Rule>()
@@ -102,4 +102,33 @@ test "squads within a team don't stop one member from being tried for all of it"
   squads = teams_of(people, 200).map(squad => Team { ..squad, name: "squad {squad.name}" })
   workflow = Workflow.new(steps, teams_of(people, 2) + squads, rules)
   expect workflow.verdict("step0", "person0", Map()) == :fatal(DeadEnd { steps: ring[1..], rules })
+}
+
+test "a panel is seen to be one short when a record takes up a department" {
+  // The chair has since joined the board. Many other steps were done as a first aider alone.
+  people = numbered("person", 240)
+  seats = numbered("seat", 12)
+  steps = (["chair"] + seats + numbered("aid", 50)).map(name => Step { name, candidates: people })
+  teams = teams_of(people, 12)
+    + [team("board", "outsider"), Team { name: "aiders", members: people[..30] }]
+  workflow = Workflow.new(steps, teams, [apart("chair {seats.join(" ")}")])
+  var done = assignment("chair=outsider"), records = recorded("chair=team4")
+  for name in numbered("aid", 50) {
+    done[name] = "person0"
+    records[name] = Set.of(["aiders"])
+  }
+
+  expect workflow.verdict("seat0", "person101", done, 100) is :allowed(_)
+  expect workflow.verdict("seat0", "person101", done, 100, records) is :fatal(_)
+}
+
+test "records that have no part in a dead end aren't shown, even with no budget to trim it" {
+  drafts = numbered("draft", 150)
+  steps = drafts.map(name => step(name, "ann")) + [step("review", "bo cy"), step("sign", "cy")]
+  rules = drafts.map(name => apart("{name} review")) + [different("review sign")]
+  workflow = Workflow.new(steps, [team("red", "ann bo"), team("blue", "cy")], rules)
+  done = assignment(drafts.map(name => "{name}=ann").join(" "))
+  records: Records = Map.of(drafts, name => (name, Set.of(["red"])))
+  expect workflow.verdict("review", "cy", done, 0, records)
+    == :fatal(DeadEnd { steps: ["sign"], rules: [different("review sign")] })
 }

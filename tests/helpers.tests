@@ -1,4 +1,5 @@
 // Short ways to write a workflow. Lists of names are separated by spaces.
+import random { Rng }
 import whomay { Answer, Assignment, Records, Rule, Step, Team, Verdict }
 
 pub fn names(text: Str) -> List<Text> { text.words().map(word => "{word}") }
@@ -41,6 +42,19 @@ pub fn recorded(pairs: Str) -> Records {
   Map.of_pairs(
     assignment(pairs).map((name, teams) => (name, Set.of(names(teams.replace(",", " ")))))
   )
+}
+
+// Gives most of the finished steps a record of one or two teams.
+pub fn random_records(done: Assignment, teams: [Team], edit rng: Rng) -> Records {
+  var records = Records()
+  for name in rng.sample(done.keys(), done.size) {
+    size = if rng.chance(0.3) { 2 } else { 1 }
+    if rng.chance(0.8) {
+      records[name] = Set.of(rng.sample(teams, Size(size)).map(team => team.name))
+    }
+  }
+
+  records
 }
 
 pub fn verdict_in(answer: Answer, person: Str) -> Verdict {

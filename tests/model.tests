@@ -1,8 +1,14 @@
 // A slow, plain reading of the spec, which tries every assignment. It calls none of the package's
 // code.
-import whomay { Assignment, Conflict, Problem, Rule, Step, Team }
+import whomay { Assignment, Conflict, Problem, Records, Rule, Step, Team }
 
-pub data Case { steps: List<Step>, teams: List<Team>, rules: List<Rule>, done: Assignment }
+pub data Case {
+  steps: List<Step>,
+  teams: List<Team>,
+  rules: List<Rule>,
+  done: Assignment,
+  records: Records = Map(),
+}
 
 // Whether the steps that have people so far obey the rules.
 pub fn Case.obeys(self, assignment: Assignment) -> Bool {
@@ -10,7 +16,7 @@ pub fn Case.obeys(self, assignment: Assignment) -> Bool {
     for first in rule.steps {
       for second in rule.steps {
         if first == second or not assignment.has(first) or not assignment.has(second) { continue }
-        if @breaks(rule, assignment[first], assignment[second]) { return false }
+        if @breaks(rule, first, assignment[first], second, assignment[second]) { return false }
       }
     }
   }
@@ -18,12 +24,18 @@ pub fn Case.obeys(self, assignment: Assignment) -> Bool {
   true
 }
 
-fn Case.breaks(self, rule: Rule, one: Str, other: Str) -> Bool {
+fn Case.breaks(self, rule: Rule, first: Str, one: Str, second: Str, other: Str) -> Bool {
   match rule.kind {
     :same_person => one != other
     :different_person => one == other
-    :different_team => @teams.any(team => team.members.has(one) and team.members.has(other))
+    :different_team =>
+      one == other or @teams.any(team => @is_on(team, first, one) and @is_on(team, second, other))
   }
+}
+
+// A step that has a record is judged by that, and any other by today's teams.
+fn Case.is_on(self, team: Team, step: Str, person: Str) -> Bool {
+  if @records.has(step) { @records[step].has(team.name) } else { team.members.has(person) }
 }
 
 pub fn Case.after(self, step: Str, person: Str) -> Case {
@@ -61,7 +73,7 @@ fn Case.narrowed(self, take open: List<Step>, step: Str, person: Str) -> List<St
     if not rule.steps.has(step) { continue }
     for edit other in open {
       if rule.steps.has(other.name) {
-        other.candidates.retain(candidate => not @breaks(rule, person, candidate))
+        other.candidates.retain(candidate => not @breaks(rule, step, person, other.name, candidate))
       }
     }
   }
@@ -81,7 +93,7 @@ pub fn Case.conflicts(self, step: Str, person: Str) -> List<Conflict> {
   for rule in @rules {
     for earlier_step in rule.steps {
       done_by = @done.get(earlier_step) else continue
-      if rule.steps.has(step) and @breaks(rule, person, done_by) {
+      if rule.steps.has(step) and @breaks(rule, step, person, earlier_step, done_by) {
         conflicts.push(Conflict { rule, earlier_step, done_by })
       }
     }
@@ -90,19 +102,28 @@ pub fn Case.conflicts(self, step: Str, person: Str) -> List<Conflict> {
   conflicts
 }
 
-// Returns the refusal for a history whose steps all exist. An unknown person comes last.
+// Returns the refusal for a history whose steps all exist. A faulty record comes first, and an
+// unknown person last.
 pub fn Case.history_problem(self) -> Problem? {
+  for step, record in @records {
+    if not @steps.any(other => other.name == step) { return :unknown_step(step) }
+    if not @done.has(step) { return :not_finished(step) }
+    for name in record {
+      if not @teams.any(team => team.name == name) { return :unknown_team(step, name) }
+    }
+  }
+
   for rule in @rules {
     finished = rule.steps.filter(step => @done.has(step))
     for step in finished {
-      if rule.kind == :different_team and not @has_team(@done[step]) {
+      if rule.kind == :different_team and not @teams.any(team => @is_on(team, step, @done[step])) {
         return :no_team(rule.name, @done[step])
       }
     }
 
     for at, second in finished {
       for first in finished[..at] {
-        if @breaks(rule, @done[first], @done[second]) {
+        if @breaks(rule, first, @done[first], second, @done[second]) {
           return :already_broken(rule.name, first, second)
         }
       }

@@ -1,7 +1,7 @@
 // Compares the package with the model, on cases that are small and tight.
 import random { Rng }
 import whomay { DeadEnd, Kind, Rule, Step, Team, Verdict, Workflow }
-import ./helpers { verdict_in }
+import ./helpers { random_records, verdict_in }
 import ./model { Case }
 
 fn random_case(edit rng: Rng) -> Case {
@@ -45,17 +45,26 @@ fn compare(case: Case, edit counts: Map<Text, Int>) {
   workflow = Workflow.new(case.steps, case.teams, case.rules)
   for step in case.open_steps() {
     if not case.obeys(case.done) {
-      expect workflow.who_may_take(step.name, case.done) fails :already_broken(_, _, _)
+      expect workflow.who_may_take(
+        step.name,
+        case.done,
+        records: case.records,
+      ) fails :already_broken(_, _, _)
       for person in step.candidates {
-        expect workflow.verdict(step.name, person, case.done) fails :already_broken(_, _, _)
+        expect workflow.verdict(
+          step.name,
+          person,
+          case.done,
+          records: case.records,
+        ) fails :already_broken(_, _, _)
       }
 
       continue
     }
 
-    answer = workflow.who_may_take(step.name, case.done)
+    answer = workflow.who_may_take(step.name, case.done, records: case.records)
     for person in step.candidates {
-      verdict = workflow.verdict(step.name, person, case.done)
+      verdict = workflow.verdict(step.name, person, case.done, records: case.records)
       expect verdict == verdict_in(answer, person)
       counts.increment(compare_one(case, workflow, step.name, person, verdict))
     }
@@ -69,7 +78,7 @@ fn compare_one(case: Case, workflow: Workflow, step: Str, person: Str, verdict: 
   expect taken.can_finish_by_narrowing() == taken.can_finish()
 
   // A small budget can leave someone undecided, but can't change their verdict.
-  hurried = workflow.verdict(step, person, case.done, budget: 1)
+  hurried = workflow.verdict(step, person, case.done, budget: 1, records: case.records)
   match verdict {
     :allowed(sample) => {
       expect taken.is_finished_by(sample)
@@ -132,25 +141,77 @@ fn with_careless_history(take case: Case, edit rng: Rng) -> Case {
   case
 }
 
+fn compare_or_refuse(case: Case, edit counts: Map<Text, Int>) {
+  problem = case.history_problem() else {
+    compare(case, edit counts)
+    return
+  }
+
+  workflow = Workflow.new(case.steps, case.teams, case.rules)
+  for step in case.open_steps() {
+    counts.increment(if problem is :unknown_person(_, _) { "unknown" } else { "other problem" })
+    expect workflow.who_may_take(step.name, case.done, records: case.records) fails problem
+    for person in step.candidates {
+      expect workflow.verdict(step.name, person, case.done, records: case.records) fails problem
+    }
+  }
+}
+
 test "a careless history gets the model's refusal, or else the model's verdicts" {
   set_time_limit(120s)
   var rng = random.new(3), counts = Map<Text, Int>()
   for _ in 0..2_000 {
-    case = with_careless_history(random_case(edit rng), edit rng)
-    problem = case.history_problem() else {
-      compare(case, edit counts)
-      continue
-    }
-
-    workflow = Workflow.new(case.steps, case.teams, case.rules)
-    for step in case.open_steps() {
-      counts.increment(if problem is :unknown_person(_, _) { "unknown" } else { "other problem" })
-      expect workflow.who_may_take(step.name, case.done) fails problem
-      for person in step.candidates {
-        expect workflow.verdict(step.name, person, case.done) fails problem
-      }
-    }
+    compare_or_refuse(with_careless_history(random_case(edit rng), edit rng), edit counts)
   }
 
   expect ["allowed", "unknown", "other problem"].all(kind => counts[kind] > 500)
+}
+
+// Finishes another of a case's steps, and gives most of the finished ones records. A few of those
+// have a slip.
+fn with_records(take case: Case, edit rng: Rng) -> Case {
+  people = case.teams.flat_map(team => team.members)
+  case.done[case.steps[rng.below(case.steps.size)].name] = people[rng.below(people.size)]
+  case.records = random_records(case.done, case.teams, edit rng)
+  if rng.chance(0.15) {
+    teams = List.filled_by(Size(rng.below(3)), _ => "team {rng.below(case.teams.size + 1)}")
+    case.records["step {rng.below(case.steps.size + 1)}"] = Set.of(teams)
+  }
+
+  case
+}
+
+test "a history with records gets the model's refusal, or else the model's verdicts" (seed: u32) {
+  var rng = random.new(seed), counts = Map<Text, Int>()
+  compare_or_refuse(with_records(random_case(edit rng), edit rng), edit counts)
+}
+
+test "so do 4,000 fixed ones, which have plenty of each kind" {
+  set_time_limit(120s)
+  var rng = random.new(7), counts = Map<Text, Int>()
+  for _ in 0..4_000 {
+    compare_or_refuse(with_records(random_case(edit rng), edit rng), edit counts)
+  }
+
+  expect ["allowed", "barred", "fatal", "other problem"].all(kind => counts[kind] > 1_000)
+}
+
+test "records make no difference where no rule compares teams, even if the budget is small" {
+  set_time_limit(120s)
+  var rng = random.new(8)
+  for _ in 0..1_000 {
+    var case = random_case(edit rng)
+    case.rules.retain(
+      rule => rule.kind != :different_team or not rule.steps.any(step => case.done.has(step))
+    )
+    if not case.obeys(case.done) { continue }
+    records = random_records(case.done, case.teams, edit rng)
+    workflow = Workflow.new(case.steps, case.teams, case.rules)
+    for step in case.open_steps() {
+      for budget in [0, 2, 100] {
+        expect workflow.who_may_take(step.name, case.done, budget, records)
+          == workflow.who_may_take(step.name, case.done, budget)
+      }
+    }
+  }
 }
