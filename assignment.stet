@@ -13,6 +13,7 @@ fn Workflow.check_done(self, done: Assignment, records: Records) fails Problem {
       and @has_teams_given(done, records)
       and every name, _ in done { @has_step(name) })
   claim never fails :unknown_person(_, _)
+  claim if fails :already_broken(_, _, _) { not @obeys_rules_given(done, records) }
 
   for name, _ in done {
     if not @qualified.has(name) { fail :unknown_step(name) }
@@ -22,19 +23,23 @@ fn Workflow.check_done(self, done: Assignment, records: Records) fails Problem {
   for rule in @rules {
     for name in rule.steps {
       person = done.get(name) else continue
-      has_team = if records.get(name) is some(record) {
-        not record.is_empty()
-      } else {
-        @teams_of.has(person)
-      }
-
-      check_has_team(rule, person, has_team)
+      check_has_team(rule, person, @had_a_team(person, records.get(name)))
     }
 
     if @first_breach(rule, done, records) is some((first, second)) {
       fail :already_broken(rule.name, first, second)
     }
   }
+}
+
+// Whether the doer of a step with this record, or none, counts as being on any team.
+fn Workflow.had_a_team(self, person: Str, record: read Set<Text>?) -> Bool {
+  proved require if record is some(names) { @lists_all_of(names) }
+  claim result == any team in @teams { team.counts(person, record) }
+
+  names = record else return @teams_of.has(person)
+  prove names.is_empty() or names.has(names.key_at(0))
+  not names.is_empty()
 }
 
 // A name that matches nobody may be a candidate's, misspelled, who could then check their own work.

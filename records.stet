@@ -9,6 +9,8 @@ pub type Records = Map<Text, Set<Text>>
 // A record with a slip in it would let the doer's old teammates check their work.
 fn Workflow.check_records(self, records: Records, done: Assignment) fails Problem {
   claim succeeds == @accepts(records, done)
+  claim never fails :unknown_person(_, _)
+  claim never fails :already_broken(_, _, _)
 
   for step, record in records {
     if not @qualified.has(step) { fail :unknown_step(step) }

@@ -7,7 +7,7 @@ must only panic explicitly
 must terminate
 
 import ./lookahead/puzzle { Cause, Puzzle }
-import ./lookahead/roster { Plan, Roster, number_in }
+import ./lookahead/roster { Plan, Roster, name_of, number_in, record_of }
 import ./lookahead/search
 import ./lookahead/trimming
 
@@ -56,6 +56,7 @@ pub fn Workflow.who_may_take(
   }
 
   claim if fails :unknown_person(earlier, name) { @is_first_unknown(earlier, name, done) }
+  claim if fails :already_broken(_, _, _) { not @obeys_rules_given(done, records) }
   claim if succeeds {
     budget * result.undecided.size <= search.guesses() <= budget * result.looked_ahead()
   }
@@ -100,6 +101,7 @@ pub fn Workflow.verdict(
   claim succeeds == (@is_open_given(step, done, records) and @is_candidate(step, person))
   claim if succeeds { @is_justified_given(result, step, person, done, records) }
   claim if fails :unknown_person(earlier, name) { @is_first_unknown(earlier, name, done) }
+  claim if fails :already_broken(_, _, _) { not @obeys_rules_given(done, records) }
   claim if succeeds { search.guesses() <= budget }
   claim if succeeds and result is :undecided { search.guesses() == budget }
   claim never panics
@@ -117,6 +119,7 @@ fn Workflow.check_question(self, step: Str, about: Str?, done: Assignment, recor
     == (@is_open_given(step, done, records)
       and if about is some(person) { @is_candidate(step, person) })
   claim if fails :unknown_person(earlier, name) { @is_first_unknown(earlier, name, done) }
+  claim if fails :already_broken(_, _, _) { not @obeys_rules_given(done, records) }
 
   if not @qualified.has(step) { fail :unknown_step(step) }
   if done.has(step) { fail :already_done(step) }
@@ -148,6 +151,7 @@ fn Workflow.judge(
   }
 
   claim if result is :undecided { search.guesses() == budget }
+  claim never panics
 
   conflicts = @conflicts(step, person, done, records)
   if not conflicts.is_empty() { return :barred(conflicts) }

@@ -18,9 +18,23 @@ fn past_options(people: Set<Text>, records: Records) -> List<BitSet> {
 
 // Returns the past selves who are on each team, by the team's name.
 fn past_members(people: Set<Text>, records: Records) -> Map<Text, BitSet> {
+  claim every team: Text, n: Int {
+    has_under(result, team, n) == was_on(team, n, people, records)
+  }
+
   var members = Map<Text, BitSet>()
   for at in 0..records.size {
-    for team in records.value_at(at) {
+    invariant every name: Text, n: Int {
+      has_under(members, name, n) == (n < people.size + at and was_on(name, n, people, records))
+    }
+
+    record = records.value_at(at)
+    for team in record {
+      invariant every name: Text, n: Int {
+        has_under(members, name, n)
+          == (n < people.size + at + Int(not _rest.has(name)) and was_on(name, n, people, records))
+      }
+
       members.get_or_insert(team, BitSet.new()).add(Size(people.size + at))
     }
   }
@@ -31,11 +45,56 @@ fn past_members(people: Set<Text>, records: Records) -> Map<Text, BitSet> {
 // Makes a team of each doer and their past selves, since a different-team rule asks for two people
 // whatever teams they've been on.
 fn teams_of_selves(people: Set<Text>, done: Assignment, records: Records) -> List<BitSet> {
-  var teams = Map<Size, BitSet>()
+  proved require every step, _ in records { done.get(step) is some(doer) and people.has(doer) }
+  spec count = people.size + records.size
+  claim every team in result { is_below(team, count) }
+  claim every p in 0..count, q in 0..count {
+    if any team in result { team.has(p) and team.has(q) } {
+      name_of(p, people, done, records) == name_of(q, people, done, records)
+    }
+  }
+
+  claim every p in people.size..count, q in 0..count {
+    if name_of(p, people, done, records) == name_of(q, people, done, records) {
+      any team in result { team.has(p) and team.has(q) }
+    }
+  }
+
+  var teams = Map<Text, BitSet>()
   for at in 0..records.size {
-    doer = number_in(people, done[records.key_at(at)])
-    teams.get_or_insert(doer, BitSet.of([doer])).add(Size(people.size + at))
+    invariant every n in people.size..people.size + at {
+      teams.has(name_of(n, people, done, records))
+    }
+
+    invariant every name, team in teams, n: Int {
+      team.has(n) == (0 <= n < people.size + at and name_of(n, people, done, records) == name)
+    }
+
+    doer = done[records.key_at(at)]
+    teams.get_or_insert(doer, BitSet.of([number_in(people, doer)])).add(Size(people.size + at))
   }
 
   teams.values()
+}
+
+// The name of the person who has this number, or whose past self has.
+pub spec fn name_of(number: Int, people: Set<Text>, done: Assignment, records: Records) -> Str {
+  if not 0 <= number < people.size + records.size { return "" }
+  if number < people.size { return people.key_at(number) }
+  done.get(records.key_at(number - people.size)) else ""
+}
+
+// The record that a number goes by, which is none unless it's a past self's.
+pub spec fn record_of(number: Int, people: Set<Text>, records: Records) -> read Set<Text>? {
+  if not 0 <= number - people.size < records.size { return none }
+  records.value_at(number - people.size)
+}
+
+// Whether a number is that of a past self who's on the team.
+spec fn was_on(team: Str, number: Int, people: Set<Text>, records: Records) -> Bool {
+  record_of(number, people, records) is some(record) and record.has(team)
+}
+
+spec fn has_under(members: Map<Text, BitSet>, team: Str, number: Int) -> Bool {
+  members.get(team) is some(numbers) and numbers.has(number)
 }

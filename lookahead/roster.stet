@@ -25,8 +25,11 @@ pub type Roster {
 }
   claim @step_count >= @steps.size and @person_count >= @people.size
   claim @options.size == @step_count and @teams_of.size == @person_count
-  claim every rule in @rules, step in rule.steps { step < @step_count }
+  claim every rule in @rules, step in rule.steps {
+    step < if rule.kind == :different_team { @step_count } else { @steps.size }
+  }
   claim every people in @options { is_below(people, @person_count) }
+  claim every step in 0..@steps.size { is_below(@options[step], @people.size) }
   claim lists_teams(@teams_of, @members)
   claim every rule in @rules, step in rule.steps, person: Size {
     if rule.kind == :different_team and step < @options.size and @options[step].has(person) {
@@ -47,9 +50,12 @@ pub fn Roster.new(workflow: Workflow, done: Assignment, records: Records) -> Ros
   prove every at, rule in rules, step in rule.steps, person: Size {
     if rule.kind == :different_team and options[step].has(person) { is_on_a_team(members, person) }
   } by {
-    prove workflow.rules[at].steps.has(workflow.steps[step].name)
-    prove fits(workflow.steps[step], people.key_at(person), done)
-    prove workflow.is_on_a_team(people.key_at(person))
+    if step < steps.size {
+      prove workflow.rules[at].steps.has(workflow.steps[step].name)
+      prove not records.has(workflow.steps[step].name)
+      prove fits(workflow.steps[step], people.key_at(person), done)
+      prove workflow.is_on_a_team(people.key_at(person))
+    }
   }
 
   (step_count, person_count) = (steps.size + records.size, people.size + records.size)
@@ -92,10 +98,10 @@ fn number_people(steps: [Step], done: Assignment) -> (Set<Text>, List<BitSet>) {
 
 // Returns each team's members and past selves, with the team that's largest today first.
 fn number_teams(teams: [Team], people: Set<Text>, records: Records) -> List<BitSet> {
-  claim every numbers in result { is_below(numbers, people.size) }
-  claim every p in 0..people.size, q in 0..people.size {
+  claim every numbers in result { is_below(numbers, people.size + records.size) }
+  claim every p: Int, q: Int {
     (any numbers in result { numbers.has(p) and numbers.has(q) }) == any team in teams {
-      team.members.has(people.key_at(p)) and team.members.has(people.key_at(q))
+      has_member(team, p, people, records) and has_member(team, q, people, records)
     }
   }
 
@@ -161,8 +167,8 @@ fn numbers_in(people: Set<Text>, names: [Text]) -> BitSet {
 pub fn Roster.named(self, people: [Size]) -> Assignment {
   proved require @is_filled_by(people)
   claim every name, _ in result { @steps.has(name) }
-  claim every step, person in people[..@steps.size] {
-    result.get(@steps.key_at(step)) == @people.key_at(person)
+  claim every step in 0..@steps.size {
+    result.get(@steps.key_at(step)) == @people.key_at(people[step])
   }
 
   var assignment = Assignment()
@@ -271,16 +277,36 @@ pub spec fn Roster.describes(self, workflow: Workflow, done: Assignment, records
       @steps.key_at(at) == step.name and are_options(@options[at], step, done, @people)
     })
     and (every at, rule in workflow.rules { @rules[at].describes(rule, @steps, records) })
-    and every p in 0..@people.size, q in 0..@people.size {
-      (any team in @members { team.has(p) and team.has(q) })
-        == workflow.are_teammates(@people.key_at(p), @people.key_at(q))
+    and @step_count == @steps.size + records.size
+    and @person_count == @people.size + records.size
+    and (every at in 0..records.size, n: Int {
+      @options[@steps.size + at].has(n) == (n == @people.size + at)
+    })
+    and every p in 0..@person_count, q in 0..@person_count {
+      @are_colleagues(p, q) != workflow.may_pair_given(
+        :different_team,
+        name_of(p, @people, done, records),
+        name_of(q, @people, done, records),
+        record_of(p, @people, records),
+        record_of(q, @people, records),
+      )
     }
 }
 
 pub spec fn NumberedRule.describes(self, rule: Rule, steps: Set<Text>, records: Records) -> Bool {
-  @kind == rule.kind
-    and @steps.size == rule.steps.size
-    and every at, step in @steps { step < steps.size and steps.key_at(step) == rule.steps[at] }
+  @kind == rule.kind and @steps.size == rule.steps.size and every at, step in @steps {
+    if @kind == :different_team and records.has(rule.steps[at]) {
+      0 <= step - steps.size < records.size and records.key_at(step - steps.size) == rule.steps[at]
+    } else {
+      step < steps.size and steps.key_at(step) == rule.steps[at]
+    }
+  }
+}
+
+// Whether a number is that of one of a team's members, or of a past self who's on it.
+spec fn has_member(team: Team, number: Int, people: Set<Text>, records: Records) -> Bool {
+  (0 <= number < people.size and team.members.has(people.key_at(number)))
+    or was_on(team.name, number, people, records)
 }
 
 // Whether `options` has the numbers of just those who could have the step in a finished case.
