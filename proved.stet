@@ -81,7 +81,6 @@ pub fn moving_teams_opens_no_door(
     prove workflow.obeys_given(rule, sample, records)
     prove sample.get(earlier) == done.get(earlier) and sample.has(open) and not records.has(open)
     prove i != j
-    cases i < j
   }
 
   answer

@@ -64,8 +64,6 @@ proof fn merging_is_forced(
       plan.at(a) == plan.at(b)
     }
   } by {
-    prove keeps_around(before, roster, rules, plan, a)
-
     // If the steps weren't merged before, this rule is what joins their people.
     prove are_merged(before, a, b) or plan.gives_to_one(roster.rules[number].steps)
   }
