@@ -44,7 +44,7 @@ None.
 - A record makes no difference to the other kinds of rule, and doesn't make anyone known. A team
   that's listed twice in one counts once.
 - A record is refused if it's for no step, for a step that isn't finished, or has a team that the
-  workflow doesn't list, whether or not a rule names its step. The first faulty record is given, after
-  any unknown step in `done` and ahead of any rule that the history breaks.
+  workflow doesn't list, whether or not a rule names its step. The first faulty record is given,
+  after any unknown step in `done` and ahead of any rule that the history breaks.
 - A workflow is made without records, so each candidate for a step under a different-team rule needs
   a team today, even one whose work on that step has a record.

@@ -60,27 +60,70 @@ demo/main.stet takes a longer case from start to finish.
 | `fatal` | It breaks no rule now, but the case could never be finished. | Remaining steps that couldn't all be filled, and the rules involved. |
 | `undecided` | The budget ran out. They aren't barred, but may be fatal. | Nothing. |
 
-An answer is only good for the `done` that it was given. If two steps can be claimed at the same
-time, ask for the verdict and record the step under one lock or transaction.
+An answer is only good for the `done`, and any `records`, that it was given. If two steps can be
+claimed at the same time, ask for the verdict and save the step under one lock or transaction.
 
 A rule holds between every two of its steps, so one rule can keep a whole panel apart. A person may
 be on several teams, and `:different_team` asks for two people with none in common.
 
 The calls fail with a `Problem` if a step is unknown, two steps or two teams share a name, a rule
-names a step twice or names fewer than two, or someone under a different-team rule has no team. A question is also refused
-if its step is done, if the person isn't a candidate for it, if what's done already breaks a rule, or
-if someone unknown did a step that a rule names. Give a freelancer a team of their own.
+names a step twice or names fewer than two, or someone under a different-team rule has no team. A
+question is also refused if its step is done, if the person isn't a candidate for it, if what's done
+already breaks a rule, if someone unknown did a step that a rule names, or if a record is faulty.
+Give a freelancer a team of their own.
+
+## Teams at the time
+People move while a case is open. So both questions take optional `records`, which give, for any
+finished step, the names of the teams that its doer was on when they did it. A different-team rule
+judges that step by those teams, in place of the doer's teams today.
+
+```stet
+import you/whomay { Assignment, Records, Rule, Step, Team, Workflow }
+
+fn main() {
+  everyone: List<Text> = ["Ann", "Bo", "Cy"]
+  workflow = Workflow.new(
+    [Step { name: "draft", candidates: everyone }, Step { name: "review", candidates: everyone }],
+    [Team { name: "Sales", members: ["Bo"] }, Team { name: "Audit", members: ["Ann", "Cy"] }],
+    [Rule { name: "outside review", kind: :different_team, steps: ["draft", "review"] }],
+  )
+
+  // Ann drafted in Sales, and has since moved to Audit.
+  var done = Assignment(), records = Records()
+  done["draft"] = "Ann"
+  records["draft"] = Set.of(["Sales"])
+
+  answer = workflow.who_may_take("review", done, records: records)
+  Console.print("Allowed: {answer.allowed.keys().join(", ")}")
+  Console.print("Barred: {answer.barred.keys().join(", ")}")
+}
+```
+```text
+Allowed: Cy
+Barred: Ann, Bo
+```
+
+Every step without a record goes by today's teams, even if the same person takes it. The rule still
+asks for two different people, and the other two kinds of rule ignore records.
+
+**Only the doer's teams are recorded,** and not who else was on them. So the doer's new teammates
+may check the work, as Cy may here, and so may someone who has since left the recorded team.
+
+A record is refused if it's for a name that's no step (`unknown_step`), is for a step that isn't
+finished (`not_finished`), or has a team that the workflow doesn't list (`unknown_team`). Keep a
+team that has closed in the list, with no members. An empty record means that the doer was on no
+team, which is refused (`no_team`) if a different-team rule names the step.
 
 ## Names in the history
 A person is known if they're a candidate for any step, or a member of any team. Names are compared
-exactly, so "Ann" and "ann" are two people. If a rule names a finished step, and whoever did it isn't
-known, both questions fail with `unknown_person(step, person)`. That gives the first such step in the
-workflow's order, and only if the question has no other problem. A step that no rule names may have
-been done by anyone.
+exactly, so "Ann" and "ann" are two people. If a rule names a finished step, and whoever did it
+isn't known, both questions fail with `unknown_person(step, person)`. That gives the first such step
+in the workflow's order, and only if the question has no other problem. A step that no rule names
+may have been done by anyone.
 
-Someone who has left stays known by being kept on a team, such as "Former staff". A different-team
-rule goes by the teams as they're listed now, so where one applies to their work, keep them on their
-old team instead.
+Someone who has left stays known by being kept on a team, such as "Former staff". A record doesn't
+make them known, but give one for each step of theirs that a different-team rule names. Without it,
+the rule takes "Former staff" for their team, and their old teammates may check the work.
 
 A slip that happens to spell another known name, or one within the lists of candidates or members,
 can't always be caught.
@@ -93,8 +136,12 @@ over goes to trimming a fatal verdict's rules, until each of them is needed. Try
 rule costs 1 for each of the others, so a dead end that involves more than about 100 rules may keep
 some that it doesn't need. The same question always gets the same answer.
 
-Nothing limits the time that a question takes. If every candidate is undecided, each has used a whole
-budget, which can take minutes when there are thousands. `verdict` pays for just one.
+Nothing limits the time that a question takes. If every candidate is undecided, each has used a
+whole budget, which can take minutes when there are thousands. `verdict` pays for just one.
+
+Nothing limits its memory either. Each conflict holds a copy of its whole rule, so barring 10,000
+candidates under one same-person rule takes 0.5 GB if the rule has 30 finished steps, and over 4 GB
+if it has 100.
 
 These times are from bench/main.stet, for sorting all of one step's candidates on one core:
 
@@ -107,17 +154,24 @@ These times are from bench/main.stet, for sorting all of one step's candidates o
 | A tangle of 270 team rules, where everyone is fatal | 60 | 200 | 3.3 s |
 | A tangle of 2,400, where everyone is undecided | 150 | 48 | 1.6 s |
 
+They're without records. Each record gives the lookahead one more step to fill, though never by a
+guess, so a long case takes about five times as long if nearly every step has one.
+
 ## What's proved, and what isn't
-**Proved,** for every workflow and every question:
+**Proved,** for every workflow and every question, with records or without:
 - `Workflow.new` refuses a workflow exactly when it has one of a workflow's problems above. So no
-  workflow has a candidate on no team for a step under a different-team rule.
+  workflow has a candidate on no team for a step under a different-team rule, or a rule with fewer
+  than two steps.
 - A question is refused exactly when it has one of a question's problems above. So it's never
   answered if someone unknown did a step that a rule names, and never refused merely because a known
   person is no longer a candidate for a step that they did.
+- A history whose steps all have records is refused as broken only if `done` and the records alone
+  show a breach, so never because of who's on which team today.
 - A refusal for an unknown person gives the first such step, and who did it.
 - Each of the three calls ends, and none panics.
 
-**Proved,** for every question that gets an answer, taking each name to be a different person:
+**Proved,** for every question that gets an answer, with records or without, taking each name to be
+a different person and each record to be true:
 - An allowed person's sample gives them the step, keeps what's been done, gives every other step to
   one of its candidates, and obeys every rule.
 - A candidate is barred exactly when they'd break a rule against an earlier step, whatever the
@@ -127,7 +181,9 @@ These times are from bench/main.stet, for sorting all of one step's candidates o
   every other remaining step and every other rule is dropped.
 - Nobody is barred or fatal if the case could be finished after they took the step.
 - Nobody is allowed to take a step that has to be kept apart from one that they did, or under a team
-  rule, from one that a teammate did.
+  rule, from one that a teammate did and that has no record.
+- Under a team rule, nobody is allowed an open step, or given it in a sample, if they did another of
+  the rule's steps or are on a team in its record.
 - Each candidate is in exactly one part of the answer, and nobody else is in any.
 - `verdict` makes no more guesses than its budget, and says undecided only once it has made them
   all. In total, `who_may_take` makes at most a budget's worth for each candidate who isn't barred,
@@ -151,4 +207,5 @@ would panic and not return it.
   other ways can still leave a short panel undecided.
 - That `who_may_take` gives each candidate just what `verdict` would with the same budget, and that
   an answer's parts and conflicts are in order.
+- That records leave an answer exactly as it was, if no team rule names a finished step.
 - What the other refusals say, and which is given when there are several problems.
