@@ -4,6 +4,8 @@
 None.
 
 ## What must always hold
+In all of these, a rule isn't broken by a step whose person has a waiver from it for that step.
+
 1. Everyone called allowed comes with a complete assignment that obeys every rule, gives them this
    step, keeps what's been done, and gives each remaining step to someone who's qualified.
 2. A candidate is barred exactly when taking the step would break a rule against an earlier step,
@@ -21,18 +23,22 @@ None.
    wherever a different-team rule applies to them. For a step that has a record, that means an empty
    record.
 9. Under a different-team rule, nobody is allowed an open step, or given it in a sample, if they did
-   another of the rule's steps or are on a team in its record.
+   another of the rule's steps or are on a team in its record, unless one of the two is waived.
 10. A history whose steps all have records is never refused as broken because of who's on which team
     today.
-11. Rules 1 to 5 hold as surely with records as without.
+11. Rules 1 to 5 hold as surely with records or waivers as without.
 12. No workflow has a rule that names fewer than two steps.
+13. A waiver excuses only its own person, on its own step, from waivable rules of that name. In
+    every sample and every accepted history, all else obeys every rule.
+14. Waivers that are said to be enough are enough, and would be accepted. Nobody is told that none
+    would help if some would.
 
 ## Other rules
 - Steps have no order. The caller says which is next, and every step has to be done once.
 - A person may be listed twice as a candidate or as a team's member, and counts once.
 - Two rules may have the same name. Two steps, or two teams, may not.
-- A history that already breaks a rule is refused with the rule and the two steps. There's no way to
-  waive one past breach, other than leaving that rule out.
+- A history that already breaks a rule is refused with the rule and the two steps, unless one of
+  those is waived for whoever did it. Asking which waivers it would take is refused too.
 - Only a rule that names both this step and an earlier one bars a candidate. A clash that runs
   through a step that's still open, such as a chain of same-person rules, is fatal.
 - If the case can't be finished whoever takes the step, everyone who isn't barred is fatal. That
@@ -48,3 +54,13 @@ None.
   after any unknown step in `done` and ahead of any rule that the history breaks.
 - A workflow is made without records, so each candidate for a step under a different-team rule needs
   a team today, even one whose work on that step has a record.
+- A waiver covers each waivable rule of its name that names its step. It doesn't reserve the step,
+  make anyone a candidate or known, or excuse being on no team. A repeated one counts once.
+- A conflict that's waived isn't shown. Conflicts and dead ends show the workflow's rules whole.
+- A waiver is refused if it covers no rule, or else if its person isn't known. The first faulty
+  waiver is given, after any faulty record and ahead of any rule that the history breaks.
+- The waivers that would free a case are the fewest that will do, and are only for open steps, the
+  one asked about included. They're in the order of the steps, and then of the first rule that each
+  covers. If the budget can't show that fewer won't do, the answer is undecided.
+- If no waiver would help, the answer has all of the candidate's conflicts with rules that aren't
+  waivable, or else a dead end that involves no waivable rule.
