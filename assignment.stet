@@ -6,27 +6,29 @@ part of whomay
 pub type Assignment = Map<Text, Text>
 
 // Whoever did a step needn't be among its candidates, since they may have left that job since.
-fn Workflow.check_done(self, done: Assignment, records: Records) fails Problem {
+fn Workflow.check_done(self, done: Assignment, records: Records, waivers: [Waiver]) fails Problem {
   claim succeeds
     == (@accepts(records, done)
-      and @obeys_rules_given(done, records)
+      and @accepts_waivers(waivers)
+      and @obeys_rules_under(done, records, waivers)
       and @has_teams_given(done, records)
       and every name, _ in done { @has_step(name) })
   claim never fails :unknown_person(_, _)
-  claim if fails :already_broken(_, _, _) { not @obeys_rules_given(done, records) }
+  claim if fails :already_broken(_, _, _) { not @obeys_rules_under(done, records, waivers) }
 
   for name, _ in done {
     if not @qualified.has(name) { fail :unknown_step(name) }
   }
 
   @check_records(records, done)
+  @check_waivers(waivers)
   for rule in @rules {
     for name in rule.steps {
       person = done.get(name) else continue
       check_has_team(rule, person, @had_a_team(person, records.get(name)))
     }
 
-    if @first_breach(rule, done, records) is some((first, second)) {
+    if @first_breach(rule, done, records, waivers) is some((first, second)) {
       fail :already_broken(rule.name, first, second)
     }
   }
@@ -49,16 +51,25 @@ fn Workflow.check_people_known(self, done: Assignment) fails Problem {
 
   for step in @steps {
     person = done.get(step.name) else continue
-    is_known = @candidates.has(person) or @teams_of.has(person)
-    if @ruled_steps.has(step.name) and not is_known { fail :unknown_person(step.name, person) }
+    if @ruled_steps.has(step.name) and not @is_known(person) {
+      fail :unknown_person(step.name, person)
+    }
   }
 }
 
+fn Workflow.is_known(self, person: Str) -> Bool { @candidates.has(person) or @teams_of.has(person) }
+
 // The lookahead's samples are proved to pass this check. It still runs on each of them, so that the
 // promise about allowed people doesn't rest on that long proof alone.
-fn Workflow.is_finished_by(self, sample: Assignment, done: Assignment, records: Records) -> Bool {
+fn Workflow.is_finished_by(
+  self,
+  sample: Assignment,
+  done: Assignment,
+  records: Records,
+  waivers: [Waiver],
+) -> Bool {
   proved require @accepts(records, done)
-  claim result == @finishes_given(sample, done, records)
+  claim result == @finishes_under(sample, done, records, waivers)
 
   sample.all((name, _) => @qualified.has(name))
     and @steps.all(step => {
@@ -69,7 +80,7 @@ fn Workflow.is_finished_by(self, sample: Assignment, done: Assignment, records: 
         @qualified[step.name].has(person)
       }
     })
-    and @rules.all(rule => @first_breach(rule, sample, records) is none)
+    and @rules.all(rule => @first_breach(rule, sample, records, waivers) is none)
 }
 
 // Returns two steps whose people break the rule. Steps that have nobody yet are left out.
@@ -78,16 +89,19 @@ fn Workflow.first_breach(
   rule: Rule,
   assignment: Assignment,
   records: Records,
+  waivers: [Waiver],
 ) -> (Text, Text)? {
   proved require every _, record in records { @lists_all_of(record) }
-  claim (result is none) == @obeys_given(rule, assignment, records)
+  claim (result is none) == @obeys_under(rule, assignment, records, waivers)
 
   for at, second in rule.steps {
     second_person = assignment.get(second) else continue
     second_record = records.get(second)
     for first in rule.steps[..at] {
       first_person = assignment.get(first) else continue
-      if not @permits(rule.kind, first_person, second_person, records.get(first), second_record) {
+      if not @permits(rule.kind, first_person, second_person, records.get(first), second_record)
+          and not rule.lets_off(first, first_person, waivers)
+          and not rule.lets_off(second, second_person, waivers) {
         return (first, second)
       }
     }
@@ -98,37 +112,46 @@ fn Workflow.first_breach(
 
 // Whether `sample` gives a person to each step and to nothing else, keeps what's been done, gives
 // the other steps to their candidates, and obeys every rule.
-pub spec fn Workflow.finishes_given(
+pub spec fn Workflow.finishes_under(
   self,
   sample: Assignment,
   done: Assignment,
   records: Records,
+  waivers: [Waiver],
 ) -> Bool {
   (every name, _ in sample { @has_step(name) })
     and (every step in @steps {
       sample.get(step.name) is some(person) and fits(step, person, done)
     })
-    and @obeys_rules_given(sample, records)
+    and @obeys_rules_under(sample, records, waivers)
 }
 
 pub spec fn fits(step: Step, person: Str, done: Assignment) -> Bool {
   if done.get(step.name) is some(done_by) { person == done_by } else { step.candidates.has(person) }
 }
 
-pub spec fn Workflow.obeys_rules_given(self, assignment: Assignment, records: Records) -> Bool {
-  every rule in @rules { @obeys_given(rule, assignment, records) }
+pub spec fn Workflow.obeys_rules_under(
+  self,
+  assignment: Assignment,
+  records: Records,
+  waivers: [Waiver],
+) -> Bool {
+  every rule in @rules { @obeys_under(rule, assignment, records, waivers) }
 }
 
-pub spec fn Workflow.obeys_given(
+pub spec fn Workflow.obeys_under(
   self,
   rule: Rule,
   assignment: Assignment,
   records: Records,
+  waivers: [Waiver],
 ) -> Bool {
   every j in 0..rule.steps.size {
     every i in 0..j {
       if assignment.get(rule.steps[i]) is some(first)
-          and assignment.get(rule.steps[j]) is some(second) {
+          and assignment.get(rule.steps[j]) is some(second)
+          and not rule.is_waived_for(rule.steps[i], first, waivers)
+          and not rule.is_waived_for(rule.steps[j], second, waivers) {
         @may_pair_given(
           rule.kind,
           first,

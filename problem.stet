@@ -14,6 +14,8 @@ pub type Problem =
   | too_few_steps(rule: Text)
   | not_finished(step: Text)
   | unknown_team(step: Text, team: Text)
+  | covers_no_rule(Waiver)
+  | for_unknown_person(Waiver)
 
 Problem is Shown {
   fn text(self) -> Text {
@@ -34,6 +36,12 @@ Problem is Shown {
       :too_few_steps(rule) => "the rule '{rule}' names fewer than two steps"
       :not_finished(step) => "the step '{step}' has a record, but isn't finished"
       :unknown_team(step, team) => "the record for '{step}' has '{team}', but no team has that name"
+      :covers_no_rule(waiver) => {
+        "the waiver for '{waiver.person}' covers nothing, since no waivable rule '{waiver.rule}' names the step '{waiver.step}'"
+      }
+      :for_unknown_person(waiver) => {
+        "the waiver of '{waiver.rule}' on '{waiver.step}' is for '{waiver.person}', who isn't a candidate for any step or on any team"
+      }
     }
   }
 }

@@ -12,39 +12,44 @@ fn Workflow.conflicts(
   person: Str,
   done: Assignment,
   records: Records,
+  waivers: [Waiver],
 ) -> List<Conflict> {
-  claim @are_all_given(result, step, person, done, records)
+  claim @are_all_under(result, step, person, done, records, waivers)
 
   var found = List<Conflict>()
   for rule in @rules {
-    found.append(@conflicts_under(rule, step, person, done, records))
+    found.append(@conflicts_with(rule, step, person, done, records, waivers))
   }
 
   found
 }
 
-fn Workflow.conflicts_under(
+fn Workflow.conflicts_with(
   self,
   rule: Rule,
   step: Str,
   person: Str,
   done: Assignment,
   records: Records,
+  waivers: [Waiver],
 ) -> List<Conflict> {
   claim every conflict in result {
     conflict.rule == rule
       and done.get(conflict.earlier_step) == conflict.done_by
-      and @clashes_given(rule, step, person, conflict.earlier_step, done, records)
+      and @clashes_under(rule, step, person, conflict.earlier_step, done, records, waivers)
   }
 
   claim every earlier in rule.steps {
-    if @clashes_given(rule, step, person, earlier, done, records) { cites(result, rule, earlier) }
+    if @clashes_under(rule, step, person, earlier, done, records, waivers) {
+      cites(result, rule, earlier)
+    }
   }
 
-  if not rule.steps.has(step) { return [] }
+  if not rule.steps.has(step) or rule.lets_off(step, person, waivers) { return [] }
   rule.steps.filter_map(earlier_step => {
     done_by = try done.get(earlier_step)
     if @permits(rule.kind, person, done_by, none, records.get(earlier_step)) { return none }
+    if rule.lets_off(earlier_step, done_by, waivers) { return none }
     Conflict { rule, earlier_step, done_by }
   })
 }
@@ -114,7 +119,7 @@ pub spec fn Workflow.may_pair_given(
 }
 
 // Whether `person` would break `rule` by taking `step`, because of who did `earlier`.
-pub spec fn Workflow.clashes_given(
+pub spec fn Workflow.clashes_under(
   self,
   rule: Rule,
   step: Str,
@@ -122,55 +127,65 @@ pub spec fn Workflow.clashes_given(
   earlier: Str,
   done: Assignment,
   records: Records,
+  waivers: [Waiver],
 ) -> Bool {
   rule.steps.has(step)
     and rule.steps.has(earlier)
     and done.get(earlier) is some(done_by)
     and not @may_pair_given(rule.kind, person, done_by, none, records.get(earlier))
+    and not rule.is_waived_for(step, person, waivers)
+    and not rule.is_waived_for(earlier, done_by, waivers)
 }
 
-pub spec fn Workflow.is_barred_given(
+pub spec fn Workflow.is_barred_under(
   self,
   step: Str,
   person: Str,
   done: Assignment,
   records: Records,
+  waivers: [Waiver],
 ) -> Bool {
   any rule in @rules {
-    any earlier in rule.steps { @clashes_given(rule, step, person, earlier, done, records) }
+    any earlier in rule.steps {
+      @clashes_under(rule, step, person, earlier, done, records, waivers)
+    }
   }
 }
 
 // Whether each of the conflicts is real, and no real one is missing.
-pub spec fn Workflow.are_all_given(
+pub spec fn Workflow.are_all_under(
   self,
   conflicts: [Conflict],
   step: Str,
   person: Str,
   done: Assignment,
   records: Records,
+  waivers: [Waiver],
 ) -> Bool {
-  (every conflict in conflicts { @is_real_given(conflict, step, person, done, records) })
+  (every conflict in conflicts {
+    @is_real_under(conflict, step, person, done, records, waivers)
+  })
     and every rule in @rules {
       every earlier in rule.steps {
-        if @clashes_given(rule, step, person, earlier, done, records) {
+        if @clashes_under(rule, step, person, earlier, done, records, waivers) {
           cites(conflicts, rule, earlier)
         }
       }
     }
 }
 
-pub spec fn Workflow.is_real_given(
+pub spec fn Workflow.is_real_under(
   self,
   conflict: Conflict,
   step: Str,
   person: Str,
   done: Assignment,
   records: Records,
+  waivers: [Waiver],
 ) -> Bool {
   @rules.has(conflict.rule)
     and done.get(conflict.earlier_step) == conflict.done_by
-    and @clashes_given(conflict.rule, step, person, conflict.earlier_step, done, records)
+    and @clashes_under(conflict.rule, step, person, conflict.earlier_step, done, records, waivers)
 }
 
 pub spec fn cites(conflicts: [Conflict], rule: Rule, earlier: Str) -> Bool {

@@ -11,7 +11,15 @@ import ./lookahead/roster { Plan, Roster, name_of, number_in, record_of }
 import ./lookahead/search
 import ./lookahead/trimming
 
-part assignment, problem, proofs/names, records, rules, without_records, workflow
+part assignment
+part problem
+part proofs/names
+part records
+part rules
+part waivers
+part without_records
+part without_waivers
+part workflow
 
 // How many guesses the lookahead may make for one candidate.
 pub const default_budget = 10_000
@@ -123,7 +131,7 @@ fn Workflow.check_question(self, step: Str, about: Str?, done: Assignment, recor
 
   if not @qualified.has(step) { fail :unknown_step(step) }
   if done.has(step) { fail :already_done(step) }
-  @check_done(done, records)
+  @check_done(done, records, [])
   if about is some(person) and not @qualified[step].has(person) {
     fail :not_a_candidate(step, person)
   }
@@ -153,7 +161,7 @@ fn Workflow.judge(
   claim if result is :undecided { search.guesses() == budget }
   claim never panics
 
-  conflicts = @conflicts(step, person, done, records)
+  conflicts = @conflicts(step, person, done, records, [])
   if not conflicts.is_empty() { return :barred(conflicts) }
 
   var left = budget
@@ -164,7 +172,7 @@ fn Workflow.judge(
       sample = roster.named(people)
       proof sample_by_name(self, roster, people, sample, done, records)
       prove sample.get(step) == person and @finishes_given(sample, done, records)
-      if sample.get(step) != person or not @is_finished_by(sample, done, records) {
+      if sample.get(step) != person or not @is_finished_by(sample, done, records, []) {
         panic("the lookahead's assignment failed its check")
       }
 

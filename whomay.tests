@@ -1,5 +1,7 @@
 // Tests of the private checks. The package's own calls are tested in tests/.
-import ./tests/helpers { apart, assignment, different, recorded, same, step, team }
+import ./tests/helpers {
+  apart, assignment, different, recorded, same, step, team, waivable, waived,
+}
 
 fn review() -> Workflow {
   Workflow.new(
@@ -10,25 +12,29 @@ fn review() -> Workflow {
 }
 
 test "a conflict gives the rule, the earlier step and who did it" {
-  expect review().conflicts("file", "bo", assignment("draft=ann"), Map())
+  expect review().conflicts("file", "bo", assignment("draft=ann"), Map(), [])
     == [Conflict { rule: same("draft file"), earlier_step: "draft", done_by: "ann" }]
-  expect review().conflicts("file", "ann", assignment("draft=ann"), Map()).is_empty()
+  expect review().conflicts("file", "ann", assignment("draft=ann"), Map(), []).is_empty()
 }
 
 test "every conflict is listed" {
-  conflicts = review().conflicts("review", "ann", assignment("file=ann draft=ann"), Map())
+  conflicts = review().conflicts("review", "ann", assignment("file=ann draft=ann"), Map(), [])
   expect conflicts.map(conflict => conflict.earlier_step) == ["draft", "file"]
 }
 
 test "one team in common is enough, and a teammate's teammate is a stranger" {
-  expect review().conflicts("review", "cy", assignment("draft=bo"), Map()).size == 1
-  expect review().conflicts("review", "cy", assignment("draft=ann"), Map()).is_empty()
+  expect review().conflicts("review", "cy", assignment("draft=bo"), Map(), []).size == 1
+  expect review().conflicts("review", "cy", assignment("draft=ann"), Map(), []).is_empty()
 }
 
 test "the check accepts a finished case, even if an earlier step's person is no longer qualified" {
-  expect review().is_finished_by(assignment("draft=ann review=cy file=ann"), Map(), Map())
-  expect review()
-    .is_finished_by(assignment("draft=di review=cy file=di"), assignment("draft=di file=di"), Map())
+  expect review().is_finished_by(assignment("draft=ann review=cy file=ann"), Map(), Map(), [])
+  expect review().is_finished_by(
+    assignment("draft=di review=cy file=di"),
+    assignment("draft=di file=di"),
+    Map(),
+    [],
+  )
 }
 
 test "the check rejects each kind of wrong sample" {
@@ -41,17 +47,17 @@ test "the check rejects each kind of wrong sample" {
     "draft=bo review=di file=bo",            // It was Ann who drafted.
   )
 
-  expect not review().is_finished_by(assignment(wrong), assignment("draft=ann"), Map())
+  expect not review().is_finished_by(assignment(wrong), assignment("draft=ann"), Map(), [])
 }
 
 test "what was done has to name real steps, name people with teams, and obey the rules" {
-  review().check_done(assignment("draft=ann review=cy file=ann"), Map())
-  expect review().check_done(assignment("darft=ann"), Map()) fails :unknown_step("darft")
-  expect review().check_done(assignment("draft=Ann"), Map()) fails :no_team(
+  review().check_done(assignment("draft=ann review=cy file=ann"), Map(), [])
+  expect review().check_done(assignment("darft=ann"), Map(), []) fails :unknown_step("darft")
+  expect review().check_done(assignment("draft=Ann"), Map(), []) fails :no_team(
     "apart: draft review",
     "Ann",
   )
-  expect review().check_done(assignment("review=bo draft=ann"), Map()) fails :already_broken(
+  expect review().check_done(assignment("review=bo draft=ann"), Map(), []) fails :already_broken(
     "apart: draft review",
     "draft",
     "review",
@@ -61,7 +67,7 @@ test "what was done has to name real steps, name people with teams, and obey the
 test "a conflict goes by the earlier step's record, in place of its doer's teams today" {
   done = assignment("draft=ann")
   barred = ["ann", "bo", "cy", "di"].filter(person => {
-    not review().conflicts("review", person, done, recorded("draft=green")).is_empty()
+    not review().conflicts("review", person, done, recorded("draft=green"), []).is_empty()
   })
 
   expect barred == ["ann", "di"]
@@ -69,16 +75,16 @@ test "a conflict goes by the earlier step's record, in place of its doer's teams
 
 test "the check judges a sample by the records" {
   (done, records) = (assignment("draft=ann"), recorded("draft=green"))
-  expect review().is_finished_by(assignment("draft=ann review=bo file=ann"), done, records)
-  expect not review().is_finished_by(assignment("draft=ann review=di file=ann"), done, records)
+  expect review().is_finished_by(assignment("draft=ann review=bo file=ann"), done, records, [])
+  expect not review().is_finished_by(assignment("draft=ann review=di file=ann"), done, records, [])
 }
 
 test "whether a history breaks a rule goes by either step's record, or both" {
   records = recorded(each("draft=green", "review=green", "draft=red review=blue"))
-  review().check_done(assignment("draft=ann review=bo"), records)
+  review().check_done(assignment("draft=ann review=bo"), records, [])
 
   clashing = recorded(each("draft=green", "review=red", "draft=blue review=green,blue"))
-  expect review().check_done(assignment("draft=ann review=di"), clashing) fails :already_broken(
+  expect review().check_done(assignment("draft=ann review=di"), clashing, []) fails :already_broken(
     _,
     "draft",
     "review",
@@ -94,4 +100,38 @@ test "a record has to be for a finished step, and have only the workflow's teams
     "draft",
     "Blue",
   )
+}
+
+fn lenient_review() -> Workflow {
+  Workflow.new(review().steps, review().teams, [
+    waivable("outside", apart("draft review")),
+    waivable("owner", same("draft file")),
+  ])
+}
+
+test "a conflict is left out if either of its steps is waived for whoever has it" {
+  (waivers, count) = each(
+    ("outside:review=bo", 0),
+    ("outside:draft=ann", 0),
+    ("outside:review=ann outside:draft=bo owner:draft=ann", 1),
+  )
+
+  done = assignment("draft=ann")
+  expect lenient_review().conflicts("review", "bo", done, Map(), waived(waivers)).size == count
+}
+
+test "a history or a sample may break a rule only where it's waived" {
+  (workflow, sample) = (lenient_review(), assignment("draft=ann review=bo file=bo"))
+  (one, both) = (waived("outside:review=bo"), waived("outside:review=bo owner:draft=ann"))
+  workflow.check_done(sample, Map(), both)
+  expect workflow.is_finished_by(sample, Map(), Map(), both)
+  expect workflow.check_done(sample, Map(), one) fails :already_broken("owner", "draft", "file")
+  expect not workflow.is_finished_by(sample, Map(), Map(), one)
+}
+
+test "a waiver has to cover a rule, and then be for someone who's known" {
+  lenient_review().check_waivers(waived("owner:file=di"))
+  (idle, stranger) = (waived("owner:review=zed")[0], waived("owner:file=zed")[0])
+  expect lenient_review().check_waivers([idle, stranger]) fails Problem.covers_no_rule(idle)
+  expect lenient_review().check_waivers([stranger, idle]) fails Problem.for_unknown_person(stranger)
 }

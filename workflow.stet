@@ -11,8 +11,8 @@ pub data Team { name: Text, members: List<Text> }
 // `different_team` asks for two people who have no team in common.
 pub type Kind = same_person | different_person | different_team
 
-// A rule holds between every two of its steps. Its name is only for showing to people.
-pub data Rule { name: Text, kind: Kind, steps: List<Text> }
+// A rule holds between every two of its steps. Its name is for showing to people, and for waivers.
+pub data Rule { name: Text, kind: Kind, steps: List<Text>, is_waivable: Bool = false }
 
 // One kind of case. It doesn't record who has done what, so it can serve any number of cases.
 pub type Workflow {

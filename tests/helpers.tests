@@ -1,6 +1,6 @@
 // Short ways to write a workflow. Lists of names are separated by spaces.
 import random { Rng }
-import whomay { Answer, Assignment, Records, Rule, Step, Team, Verdict }
+import whomay { Answer, Assignment, Records, Rule, Step, Team, Verdict, Waiver }
 
 pub fn names(text: Str) -> List<Text> { text.words().map(word => "{word}") }
 
@@ -27,6 +27,17 @@ pub fn different(steps: Str) -> Rule {
 
 pub fn apart(steps: Str) -> Rule {
   Rule { name: "apart: {steps}", kind: :different_team, steps: names(steps) }
+}
+
+pub fn waivable(name: Str, rule: Rule) -> Rule { Rule { ..rule, name, is_waivable: true } }
+
+// Reads waivers such as "duties:pay=cy", which give a rule, a step and a person.
+pub fn waived(text: Str) -> List<Waiver> {
+  names(text).map(word => {
+    [rule, step, person] =
+      names(word.replace(":", " ").replace("=", " ")) else panic("a waiver has three parts")
+    Waiver { rule, step, person }
+  })
 }
 
 // Reads pairs such as "draft=ann review=bo".

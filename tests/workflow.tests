@@ -1,4 +1,4 @@
-import whomay { Kind, Problem, Rule, Step, Workflow }
+import whomay { Kind, Problem, Rule, Step, Waiver, Workflow }
 import ./helpers { apart, different, names, same, step, team }
 
 fn two_steps() -> List<Step> { [step("draft", "ann bo"), step("review", "bo cy")] }
@@ -63,4 +63,10 @@ test "a problem names what's wrong" {
   expect "{Problem.not_finished("a")}" == "the step 'a' has a record, but isn't finished"
   expect "{Problem.unknown_team("a", "red")}"
     == "the record for 'a' has 'red', but no team has that name"
+
+  waiver = Waiver { rule: "r", step: "a", person: "cy" }
+  expect "{Problem.covers_no_rule(waiver)}"
+    == "the waiver for 'cy' covers nothing, since no waivable rule 'r' names the step 'a'"
+  expect "{Problem.for_unknown_person(waiver)}"
+    == "the waiver of 'r' on 'a' is for 'cy', who isn't a candidate for any step or on any team"
 }
