@@ -22,13 +22,22 @@ fn Waiver.covers(self, rule: Rule) -> Bool {
 }
 
 // Whether one of a rule's steps is free of it when `person` has that step.
-fn Rule.lets_off(self, step: Str, person: Str, waivers: [Waiver]) -> Bool {
+internal fn Rule.lets_off(self, step: Str, person: Str, waivers: [Waiver]) -> Bool {
   claim result == @is_waived_for(step, person, waivers)
 
   @is_waivable
     and waivers.any(
       waiver => waiver.step == step and waiver.person == person and waiver.rule == @name
     )
+}
+
+// Returns those for whom one of a rule's steps is free of it.
+internal fn Rule.people_let_off(self, step: Str, waivers: [Waiver]) -> List<Text> {
+  claim every person: Text { result.has(person) == @is_waived_for(step, person, waivers) }
+
+  waivers
+    .filter(waiver => @is_waivable and waiver.step == step and waiver.rule == @name)
+    .map(waiver => waiver.person)
 }
 
 // The claims are written in terms of these definitions.

@@ -1,17 +1,18 @@
 // A case with its names replaced by numbers, which is the form that the search works on.
 
 import bitset { BitSet }
-import ../whomay { Assignment, Kind, Records, Rule, Step, Team, Workflow, fits }
+import ../whomay { Assignment, Kind, Records, Rule, Step, Team, Waiver, Workflow, fits }
 import ./ranking { rank_teams }
 
-part past
+part excuses, past
 
 // Steps and rules are numbered by their positions in the workflow.
 pub data NumberedRule { kind: Kind, steps: List<Size> }
 
+// The parts that are frozen are shared with each narrowed copy.
 pub type Roster {
-  pub readonly steps: Set<Text>,
-  pub readonly people: Set<Text>,
+  pub readonly steps: Frozen<Set<Text>>,
+  pub readonly people: Frozen<Set<Text>>,
   // The search goes by these counts, which take in a copy and a past self for each record.
   pub readonly step_count: Size,
   pub readonly person_count: Size,
@@ -19,9 +20,9 @@ pub type Roster {
   // Who may take each step. For one that's done, that's just whoever did it.
   pub readonly options: List<BitSet>,
   // Each team's members, with the team that's largest today first.
-  pub readonly members: List<BitSet>,
+  pub readonly members: Frozen<List<BitSet>>,
   // Each person's teams, with the best-ranked first.
-  pub readonly teams_of: List<List<Size>>,
+  pub readonly teams_of: Frozen<List<List<Size>>>,
 }
   claim @step_count >= @steps.size and @person_count >= @people.size
   claim @options.size == @step_count and @teams_of.size == @person_count
@@ -60,7 +61,16 @@ pub fn Roster.new(workflow: Workflow, done: Assignment, records: Records) -> Ros
 
   (step_count, person_count) = (steps.size + records.size, people.size + records.size)
   teams_of = teams_by_person(members, person_count, rank_teams(members, people.size))
-  Roster { steps, people, step_count, person_count, rules, options, members, teams_of }
+  Roster {
+    steps: Frozen.of(steps),
+    people: Frozen.of(people),
+    step_count,
+    person_count,
+    rules,
+    options,
+    members: Frozen.of(members),
+    teams_of: Frozen.of(teams_of),
+  }
 }
 
 fn number_rule(rule: Rule, steps: Set<Text>, records: Records) -> NumberedRule {
