@@ -7,8 +7,9 @@ must only panic explicitly
 must terminate
 
 import ./lookahead/puzzle { Cause, Puzzle }
-import ./lookahead/roster { Plan, Roster, name_of, number_in, record_of }
+import ./lookahead/roster { Excuse, Plan, Roster, name_of, number_in, record_of }
 import ./lookahead/search
+import ./lookahead/splitting
 import ./lookahead/trimming
 
 part assignment
@@ -46,17 +47,19 @@ pub data Answer {
   undecided: Set<Text> = Set(),
 }
 
-// Sorts a step's candidates, given who has done what so far, and from which teams. Each of them
-// gets the whole budget, so that nobody's verdict depends on how hard the others were to judge.
+// Sorts a step's candidates, given who has done what so far, from which teams, and what's been
+// waived. Each of them gets the whole budget, so that nobody's verdict depends on how hard the
+// others were to judge.
 pub fn Workflow.who_may_take(
   self,
   step: Str,
   done: Assignment,
   budget: Size = default_budget,
   records: Records = Records(),
+  waivers: [Waiver] = [],
 ) -> Answer fails Problem {
-  claim succeeds == @is_open_given(step, done, records)
-  claim if succeeds { @is_sound_given(result, step, done, records) }
+  claim succeeds == @is_open_under(step, done, records, waivers)
+  claim if succeeds { @is_sound_under(result, step, done, records, waivers) }
   claim if succeeds {
     every asked in @steps, person: Text {
       if asked.name == step { result.mentions(person) == Int(asked.candidates.has(person)) }
@@ -64,28 +67,31 @@ pub fn Workflow.who_may_take(
   }
 
   claim if fails :unknown_person(earlier, name) { @is_first_unknown(earlier, name, done) }
-  claim if fails :already_broken(_, _, _) { not @obeys_rules_given(done, records) }
+  claim if fails :already_broken(_, _, _) { not @obeys_rules_under(done, records, waivers) }
   claim if succeeds {
-    budget * result.undecided.size <= search.guesses() <= budget * result.looked_ahead()
+    budget * result.undecided.size <= splitting.guesses() <= budget * result.looked_ahead()
   }
 
   claim never panics
   claim terminates
 
-  @check_question(step, none, done, records)
+  @check_question(step, none, done, records, waivers)
   roster = Roster.new(self, done, records)
+  excuses = roster.excuses(self, done, waivers)
   puzzle = Puzzle.with_all_rules(roster)
   candidates = @qualified[step]
   var answer = Answer {}
   for person in candidates {
-    invariant @is_sound_given(answer, step, done, records)
+    invariant @is_sound_under(answer, step, done, records, waivers)
     invariant every other: Text {
       answer.mentions(other) == Int(candidates.has(other) and not _rest.has(other))
     }
 
-    invariant budget * answer.undecided.size <= search.guesses() <= budget * answer.looked_ahead()
+    invariant budget * answer.undecided.size
+      <= splitting.guesses()
+      <= budget * answer.looked_ahead()
 
-    match take @judge(step, person, done, records, roster, puzzle, budget) {
+    match take @judge(step, person, done, records, waivers, roster, excuses, puzzle, budget) {
       :allowed(sample) => answer.allowed[person] = sample
       :barred(conflicts) => answer.barred[person] = conflicts
       :fatal(dead_end) => answer.fatal[person] = dead_end
@@ -96,8 +102,8 @@ pub fn Workflow.who_may_take(
   answer
 }
 
-// Says whether one of a step's candidates may take it, given who has done what so far, and from
-// which teams.
+// Says whether one of a step's candidates may take it, given who has done what so far, from which
+// teams, and what's been waived.
 pub fn Workflow.verdict(
   self,
   step: Str,
@@ -105,33 +111,45 @@ pub fn Workflow.verdict(
   done: Assignment,
   budget: Size = default_budget,
   records: Records = Records(),
+  waivers: [Waiver] = [],
 ) -> Verdict fails Problem {
-  claim succeeds == (@is_open_given(step, done, records) and @is_candidate(step, person))
-  claim if succeeds { @is_justified_given(result, step, person, done, records) }
+  claim succeeds == (@is_open_under(step, done, records, waivers) and @is_candidate(step, person))
+  claim if succeeds {
+    @is_justified_under(result, step, person, done, records, waivers)
+  }
+
   claim if fails :unknown_person(earlier, name) { @is_first_unknown(earlier, name, done) }
-  claim if fails :already_broken(_, _, _) { not @obeys_rules_given(done, records) }
-  claim if succeeds { search.guesses() <= budget }
-  claim if succeeds and result is :undecided { search.guesses() == budget }
+  claim if fails :already_broken(_, _, _) { not @obeys_rules_under(done, records, waivers) }
+  claim if succeeds { splitting.guesses() <= budget }
+  claim if succeeds and result is :undecided { splitting.guesses() == budget }
   claim never panics
   claim terminates
 
-  @check_question(step, person, done, records)
+  @check_question(step, person, done, records, waivers)
   roster = Roster.new(self, done, records)
-  @judge(step, person, done, records, roster, Puzzle.with_all_rules(roster), budget)
+  excuses = roster.excuses(self, done, waivers)
+  puzzle = Puzzle.with_all_rules(roster)
+  @judge(step, person, done, records, waivers, roster, excuses, puzzle, budget)
 }
 
 // `about` is none if the question is about all of the step's candidates.
-fn Workflow.check_question(self, step: Str, about: Str?, done: Assignment, records: Records)
-    fails Problem {
+fn Workflow.check_question(
+  self,
+  step: Str,
+  about: Str?,
+  done: Assignment,
+  records: Records,
+  waivers: [Waiver],
+) fails Problem {
   claim succeeds
-    == (@is_open_given(step, done, records)
+    == (@is_open_under(step, done, records, waivers)
       and if about is some(person) { @is_candidate(step, person) })
   claim if fails :unknown_person(earlier, name) { @is_first_unknown(earlier, name, done) }
-  claim if fails :already_broken(_, _, _) { not @obeys_rules_given(done, records) }
+  claim if fails :already_broken(_, _, _) { not @obeys_rules_under(done, records, waivers) }
 
   if not @qualified.has(step) { fail :unknown_step(step) }
   if done.has(step) { fail :already_done(step) }
-  @check_done(done, records, [])
+  @check_done(done, records, waivers)
   if about is some(person) and not @qualified[step].has(person) {
     fail :not_a_candidate(step, person)
   }
@@ -145,41 +163,56 @@ fn Workflow.judge(
   person: Str,
   done: Assignment,
   records: Records,
+  waivers: [Waiver],
   roster: Roster,
+  excuses: [Excuse],
   puzzle: Puzzle,
   budget: Size,
 ) -> Verdict {
-  proved require @is_open_given(step, done, records) and @is_candidate(step, person)
+  proved require @is_open_under(step, done, records, waivers) and @is_candidate(step, person)
   proved require roster.describes(self, done, records)
     and puzzle.follows_from(roster)
     and puzzle.enforces_all(roster)
-  claim @is_justified_given(result, step, person, done, records)
+  claim @is_justified_under(result, step, person, done, records, waivers)
   claim if succeeds {
-    search.guesses() <= if result is :barred(_) { 0 } else { budget }
+    splitting.guesses() <= if result is :barred(_) { 0 } else { budget }
   }
 
-  claim if result is :undecided { search.guesses() == budget }
+  claim if result is :undecided { splitting.guesses() == budget }
   claim never panics
 
-  conflicts = @conflicts(step, person, done, records, [])
+  conflicts = @conflicts(step, person, done, records, waivers)
   if not conflicts.is_empty() { return :barred(conflicts) }
 
   var left = budget
   step_number = number_in(roster.steps, step)
   person_number = number_in(roster.people, person)
-  match search.look_ahead(roster, puzzle, step_number, person_number, edit left) {
+  outcome = if excuses.is_empty() {
+    search.look_ahead(roster, puzzle, step_number, person_number, edit left)
+  } else {
+    splitting.look_ahead(
+      roster,
+      excuses,
+      roster.rule_numbers(),
+      step_number,
+      person_number,
+      edit left,
+    )
+  }
+
+  match outcome {
     :finished(people) => {
       sample = roster.named(people)
       proof sample_by_name(self, roster, people, sample, done, records)
-      prove sample.get(step) == person and @finishes_given(sample, done, records)
-      if sample.get(step) != person or not @is_finished_by(sample, done, records, []) {
+      prove sample.get(step) == person and @finishes_under(sample, done, records, waivers)
+      if sample.get(step) != person or not @is_finished_by(sample, done, records, waivers) {
         panic("the lookahead's assignment failed its check")
       }
 
       :allowed(sample)
     }
     :stuck(found) => {
-      cause = trimming.trim(roster, found, step_number, person_number, edit left)
+      cause = trimming.trim(roster, excuses, found, step_number, person_number, edit left)
       dead_end = @dead_end(cause, step, done)
       proof cause_by_name(self, roster, cause, dead_end, step_number, person_number, done, records)
       :fatal(dead_end)
@@ -201,63 +234,74 @@ fn Workflow.dead_end(self, cause: Cause, step: Str, done: Assignment) -> DeadEnd
 }
 
 // Whether `step` is still to be done, in a case that's in order so far.
-pub spec fn Workflow.is_open_given(self, step: Str, done: Assignment, records: Records) -> Bool {
+pub spec fn Workflow.is_open_under(
+  self,
+  step: Str,
+  done: Assignment,
+  records: Records,
+  waivers: [Waiver],
+) -> Bool {
   @has_step(step)
     and not done.has(step)
-    and @obeys_rules_given(done, records)
+    and @obeys_rules_under(done, records, waivers)
     and @accepts(records, done)
+    and @accepts_waivers(waivers)
     and @has_teams_given(done, records)
     and every name, _ in done { @has_step(name) and not @has_unknown_person(name, done) }
 }
 
 // What's promised of a verdict.
-pub spec fn Workflow.is_justified_given(
+pub spec fn Workflow.is_justified_under(
   self,
   verdict: Verdict,
   step: Str,
   person: Str,
   done: Assignment,
   records: Records,
+  waivers: [Waiver],
 ) -> Bool {
   match verdict {
     :allowed(sample) => {
       sample.get(step) == person
-        and @finishes_given(sample, done, records)
-        and not @is_barred_given(step, person, done, records)
+        and @finishes_under(sample, done, records, waivers)
+        and not @is_barred_under(step, person, done, records, waivers)
     }
     :barred(conflicts) =>
-      not conflicts.is_empty() and @are_all_given(conflicts, step, person, done, records)
-    :fatal(dead_end) => @strands_given(dead_end, step, person, done, records)
-      and not @is_barred_given(step, person, done, records)
-    :undecided => not @is_barred_given(step, person, done, records)
+      not conflicts.is_empty() and @are_all_under(conflicts, step, person, done, records, waivers)
+    :fatal(dead_end) => @strands_under(dead_end, step, person, done, records, waivers)
+      and not @is_barred_under(step, person, done, records, waivers)
+    :undecided => not @is_barred_under(step, person, done, records, waivers)
   }
 }
 
 // Whether a dead end shows the workflow's own rules and remaining steps, and there's no way to fill
 // those steps under those rules once `person` has taken `step`.
-pub spec fn Workflow.strands_given(
+pub spec fn Workflow.strands_under(
   self,
   dead_end: DeadEnd,
   step: Str,
   person: Str,
   done: Assignment,
   records: Records,
+  waivers: [Waiver],
 ) -> Bool {
   (every rule in dead_end.rules { @rules.has(rule) })
     and (every name in dead_end.steps { @has_step(name) and name != step and not done.has(name) })
     and every sample: Assignment {
-      not (sample.get(step) == person and @gets_past_given(sample, dead_end, done, records))
+      not (sample.get(step) == person
+        and @gets_past_under(sample, dead_end, done, records, waivers))
     }
 }
 
 // Whether `sample` keeps what's been done, gives a dead end's steps to their candidates, and obeys
 // its rules. It may leave out any other step, and break any other rule.
-pub spec fn Workflow.gets_past_given(
+pub spec fn Workflow.gets_past_under(
   self,
   sample: Assignment,
   dead_end: DeadEnd,
   done: Assignment,
   records: Records,
+  waivers: [Waiver],
 ) -> Bool {
   (every name, done_by in done { sample.get(name) == done_by })
     and (every step in @steps {
@@ -265,26 +309,29 @@ pub spec fn Workflow.gets_past_given(
         sample.get(step.name) is some(person) and step.candidates.has(person)
       }
     })
-    and every rule in dead_end.rules { @obeys_given(rule, sample, records) }
+    and every rule in dead_end.rules { @obeys_under(rule, sample, records, waivers) }
 }
 
-pub spec fn Workflow.is_sound_given(
+pub spec fn Workflow.is_sound_under(
   self,
   answer: Answer,
   step: Str,
   done: Assignment,
   records: Records,
+  waivers: [Waiver],
 ) -> Bool {
   (every person, sample in answer.allowed {
-    @is_justified_given(:allowed(sample), step, person, done, records)
+    @is_justified_under(:allowed(sample), step, person, done, records, waivers)
   })
     and (every person, why in answer.barred {
-      @is_justified_given(:barred(why), step, person, done, records)
+      @is_justified_under(:barred(why), step, person, done, records, waivers)
     })
     and (every person, why in answer.fatal {
-      @is_justified_given(:fatal(why), step, person, done, records)
+      @is_justified_under(:fatal(why), step, person, done, records, waivers)
     })
-    and every person in answer.undecided { not @is_barred_given(step, person, done, records) }
+    and every person in answer.undecided {
+      not @is_barred_under(step, person, done, records, waivers)
+    }
 }
 
 // How many of the answer's four parts have this person.

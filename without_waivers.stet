@@ -67,3 +67,49 @@ pub spec fn Workflow.obeys_given(
 ) -> Bool {
   @obeys_under(rule, assignment, records, [])
 }
+
+pub spec fn Workflow.is_open_given(self, step: Str, done: Assignment, records: Records) -> Bool {
+  @is_open_under(step, done, records, [])
+}
+
+pub spec fn Workflow.is_justified_given(
+  self,
+  verdict: Verdict,
+  step: Str,
+  person: Str,
+  done: Assignment,
+  records: Records,
+) -> Bool {
+  @is_justified_under(verdict, step, person, done, records, [])
+}
+
+pub spec fn Workflow.strands_given(
+  self,
+  dead_end: DeadEnd,
+  step: Str,
+  person: Str,
+  done: Assignment,
+  records: Records,
+) -> Bool {
+  @strands_under(dead_end, step, person, done, records, [])
+}
+
+pub spec fn Workflow.gets_past_given(
+  self,
+  sample: Assignment,
+  dead_end: DeadEnd,
+  done: Assignment,
+  records: Records,
+) -> Bool {
+  @gets_past_under(sample, dead_end, done, records, [])
+}
+
+pub spec fn Workflow.is_sound_given(
+  self,
+  answer: Answer,
+  step: Str,
+  done: Assignment,
+  records: Records,
+) -> Bool {
+  @is_sound_under(answer, step, done, records, [])
+}

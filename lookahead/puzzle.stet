@@ -32,7 +32,7 @@ pub type Puzzle {
 pub fn Puzzle.with_all_rules(roster: Roster) -> Puzzle {
   claim result.follows_from(roster) and result.enforces_all(roster)
 
-  Puzzle.new(roster, List.filled_by(roster.rules.size, number => Size(number)))
+  Puzzle.new(roster, roster.rule_numbers())
 }
 
 // Applies only the rules that have these numbers.

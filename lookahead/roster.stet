@@ -173,6 +173,12 @@ fn numbers_in(people: Set<Text>, names: [Text]) -> BitSet {
   BitSet.of(names.filter_map(name => people.position(name).map(number => Size(number))))
 }
 
+pub fn Roster.rule_numbers(self) -> List<Size> {
+  claim every number: Size { result.has(number) == (number < @rules.size) }
+
+  List.filled_by(@rules.size, number => Size(number))
+}
+
 // Turns each step's person back into names, and leaves out the copies.
 pub fn Roster.named(self, people: [Size]) -> Assignment {
   proved require @is_filled_by(people)

@@ -5,8 +5,7 @@ import ../whomay { Workflow }
 fn outcome(workflow: Workflow, waivers: Str, take budget: Size = 0) -> Text {
   roster = Roster.new(workflow, Map(), Map())
   excuses = roster.excuses(workflow, Map(), waived(waivers))
-  rules = List.filled_by(roster.rules.size, number => Size(number))
-  match look_ahead(roster, excuses, rules, 0, 0, edit budget) {
+  match look_ahead(roster, excuses, roster.rule_numbers(), 0, 0, edit budget) {
     :finished(people) => roster.named(people).values().join(" ")
     :stuck(cause) => "{cause.steps} {cause.rules}"
     :out_of_budget => "undecided"

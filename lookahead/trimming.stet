@@ -1,16 +1,23 @@
 // Shortens the explanation of a fatal choice. The search blames every rule that it ran into, and
 // some of those may not be needed.
 
-import ./puzzle { Cause, Puzzle }
-import ./roster { Roster }
-import ./search
+import ./puzzle { Cause }
+import ./roster { Excuse, Roster }
+import ./splitting
 
 // Leaves out each rule in turn, and keeps it out if the case is still stuck. It stops when the
 // budget runs out, and the cause is then still true, though it may be longer than it need be.
-pub fn trim(roster: Roster, found: Cause, step: Size, person: Size, edit budget: Size) -> Cause {
+pub fn trim(
+  roster: Roster,
+  excuses: [Excuse],
+  found: Cause,
+  step: Size,
+  person: Size,
+  edit budget: Size,
+) -> Cause {
   proved require found.strands(roster, step, person) and step < roster.step_count
   claim result.strands(roster, step, person)
-  claim search.guesses() <= old budget - budget
+  claim splitting.guesses() <= old budget - budget
 
   var cause = copy found
   for rule in found.rules {
@@ -21,7 +28,7 @@ pub fn trim(roster: Roster, found: Cause, step: Size, person: Size, edit budget:
 
     // Setting up a search takes time even if it makes no guesses.
     budget = Size.of(budget - others.size) else break
-    match take search.look_ahead(roster, Puzzle.new(roster, others), step, person, edit budget) {
+    match take splitting.look_ahead(roster, excuses, others, step, person, edit budget) {
       :stuck(shorter) => cause = shorter
       :finished(_) => {}
       :out_of_budget => break
