@@ -2,7 +2,7 @@
 // They make the lookahead back up past choices, pass over teams and count places.
 import random { Rng }
 import whomay { DeadEnd, Kind, Rule, Step, Team, Workflow }
-import ./helpers { random_records, verdict_in }
+import ./helpers { random_records, random_waivers, verdict_in }
 import ./model { Case }
 
 fn crowded_case(edit rng: Rng, has_records: Bool = false) -> Case {
@@ -61,14 +61,27 @@ fn rule_shape(edit rng: Rng, number: Int) -> (Kind, Int) {
 fn compare(case: Case, edit counts: Map<Text, Int>) {
   workflow = Workflow.new(case.steps, case.teams, case.rules)
   for step in case.open_steps().first_items(2) {
-    answer = workflow.who_may_take(step.name, case.done, records: case.records)
+    answer =
+      workflow.who_may_take(step.name, case.done, records: case.records, waivers: case.waivers)
     expect answer.undecided.is_empty()
 
     // A small budget leaves some undecided, and leaves dead ends as the search found them.
-    hurried = workflow.who_may_take(step.name, case.done, budget: 3, records: case.records)
+    hurried = workflow.who_may_take(
+      step.name,
+      case.done,
+      budget: 3,
+      records: case.records,
+      waivers: case.waivers,
+    )
     for person in step.candidates {
-      expect verdict_in(hurried, person)
-        == workflow.verdict(step.name, person, case.done, budget: 3, records: case.records)
+      expect verdict_in(hurried, person) == workflow.verdict(
+        step.name,
+        person,
+        case.done,
+        budget: 3,
+        records: case.records,
+        waivers: case.waivers,
+      )
     }
 
     for person, untrimmed in hurried.fatal {
@@ -119,6 +132,24 @@ test "so do those of 300 that have records" {
   var rng = random.new(9), counts = Map<Text, Int>()
   for _ in 0..300 {
     compare(crowded_case(edit rng, has_records: true), edit counts)
+  }
+
+  expect ["allowed", "small dead end", "large dead end"].all(kind => counts[kind] > 50)
+}
+
+test "so do those of 300 that have more rules, and waivers to make up for them" {
+  set_time_limit(120s)
+  var rng = random.new(11), counts = Map<Text, Int>()
+  for _ in 0..300 {
+    var case = crowded_case(edit rng, has_records: rng.chance(0.3))
+    open = case.open_steps().map(step => step.name)
+    for n in 0..4 {
+      case.rules.push(Rule { name: "more{n}", kind: :different_team, steps: rng.sample(open, 2) })
+    }
+
+    for edit rule in case.rules { rule.is_waivable = true }
+    case.waivers = random_waivers(case, rng.between(5, 20), edit rng)
+    compare(case, edit counts)
   }
 
   expect ["allowed", "small dead end", "large dead end"].all(kind => counts[kind] > 50)

@@ -1,6 +1,9 @@
 // Cases that would use up any budget if the lookahead tried every combination.
 import whomay { DeadEnd, Records, Rule, Step, Team, Workflow }
-import ./helpers { apart, assignment, different, numbered, recorded, step, team, teams_of }
+import ./helpers {
+  apart, assignment, different, numbered, recorded, step, team, teams_of, waivable, waived,
+}
+import ./purchase { panel }
 
 test "choices that have nothing to do with a dead end aren't tried again" {
   var steps: List<Step> = [step("start", "ann")], rules = List<Rule>()
@@ -131,4 +134,51 @@ test "records that have no part in a dead end aren't shown, even with no budget 
   records: Records = Map.of(drafts, name => (name, Set.of(["red"])))
   expect workflow.verdict("review", "cy", done, 0, records)
     == :fatal(DeadEnd { steps: ["sign"], rules: [different("review sign")] })
+}
+
+test "waivers that have nothing to do with a dead end aren't tried both ways" {
+  var steps: List<Step> = [step("start", "ann")], rules = List<Rule>(), waivers = ""
+  for n in 0..40 {
+    steps.append([step("write{n}", "ann bo"), step("check{n}", "ann bo")])
+    rules.push(waivable("pair", different("write{n} check{n}")))
+    waivers.add(" pair:write{n}=ann pair:check{n}=bo")
+  }
+
+  steps.append(["w", "x", "y", "z"].map(name => step(name, "ann bo cy")))
+  rules.push(different("w x y z"))
+  expect Workflow.new(steps, [], rules)
+      .verdict("start", "ann", Map(), 100, waivers: waived(waivers))
+    == :fatal(DeadEnd { steps: ["w", "x", "y", "z"], rules: [different("w x y z")] })
+}
+
+test "forty waivers that are each a wrong turn are given up one by one, in either order" {
+  checks = numbered("check", 40)
+  steps = [step("start", "ann")] + checks.map(name => step(name, "ann bo"))
+  rules =
+    checks.flat_map(name => [waivable("w", different("start {name}")), different("start {name}")])
+  workflow = Workflow.new(steps, [], if each(true, false) { rules } else { rules.reversed() })
+  waivers = waived(checks.map(name => "w:{name}=ann").join(" "))
+  expect workflow.verdict("start", "ann", Map(), 0, waivers: waivers) is :allowed(_)
+}
+
+test "a panel with many waivers, each for a whole team, is still seen to be one short" {
+  waivers = List.filled_by(9 * 200, n => "panel:seat{12 + n % 9}=person{10 * (n / 9)}").join(" ")
+  expect panel(20).verdict("seat1", "person0", Map(), 20, waivers: waived(waivers)) is :fatal(_)
+}
+
+test "a panel is one short if both of its waivers are for one person, who can't sit twice" {
+  plain = panel()
+  once = Rule { name: "once", kind: :different_person, steps: plain.rules[0].steps }
+  workflow = Workflow.new(plain.steps, plain.teams, plain.rules + [once])
+  waivers = waived("panel:seat11=person7 panel:seat12=person7")
+  expect workflow.verdict("seat1", "person0", Map(), 100, waivers: waivers) is :fatal(_)
+}
+
+test "a waiver that covers many rules splits the case once" {
+  people = numbered("person", 19)
+  seats = numbered("seat", 21)
+  rules = in_pairs(waivable("panel", different(seats.join(" "))))
+  workflow = Workflow.new(seats.map(name => Step { name, candidates: people }), [], rules)
+  waivers = waived("panel:seat20=person7")
+  expect workflow.verdict("seat0", "person0", Map(), 100, waivers: waivers) is :fatal(_)
 }

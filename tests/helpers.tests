@@ -1,6 +1,7 @@
 // Short ways to write a workflow. Lists of names are separated by spaces.
 import random { Rng }
 import whomay { Answer, Assignment, Records, Rule, Step, Team, Verdict, Waiver }
+import ./model { Case }
 
 pub fn names(text: Str) -> List<Text> { text.words().map(word => "{word}") }
 
@@ -66,6 +67,27 @@ pub fn random_records(done: Assignment, teams: [Team], edit rng: Rng) -> Records
   }
 
   records
+}
+
+// Draws waivers of the waivable rules. Most are for someone who has the step, or could have.
+pub fn random_waivers(case: Case, count: Int, edit rng: Rng) -> List<Waiver> {
+  rules = case.rules.filter(rule => rule.is_waivable)
+  everyone = case.teams.flat_map(team => team.members)
+  var waivers = List<Waiver>()
+  for _ in 0..count {
+    rule = rng.choice(rules) else break
+    name = rule.steps[rng.below(rule.steps.size)]
+    likely = if case.done.get(name) is some(doer) {
+      [doer]
+    } else {
+      case.steps.filter(step => step.name == name)[0].candidates
+    }
+
+    person = rng.choice(if rng.chance(0.9) { likely } else { everyone }) else continue
+    waivers.push(Waiver { rule: rule.name, step: name, person })
+  }
+
+  waivers
 }
 
 pub fn verdict_in(answer: Answer, person: Str) -> Verdict {

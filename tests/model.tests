@@ -1,6 +1,6 @@
 // A slow, plain reading of the spec, which tries every assignment. It calls none of the package's
 // code.
-import whomay { Assignment, Conflict, Problem, Records, Rule, Step, Team }
+import whomay { Assignment, Conflict, Problem, Records, Rule, Step, Team, Waiver }
 
 pub data Case {
   steps: List<Step>,
@@ -8,6 +8,7 @@ pub data Case {
   rules: List<Rule>,
   done: Assignment,
   records: Records = Map(),
+  waivers: List<Waiver> = [],
 }
 
 // Whether the steps that have people so far obey the rules.
@@ -25,12 +26,21 @@ pub fn Case.obeys(self, assignment: Assignment) -> Bool {
 }
 
 fn Case.breaks(self, rule: Rule, first: Str, one: Str, second: Str, other: Str) -> Bool {
+  if @is_waived(rule, first, one) or @is_waived(rule, second, other) { return false }
   match rule.kind {
     :same_person => one != other
     :different_person => one == other
     :different_team =>
       one == other or @teams.any(team => @is_on(team, first, one) and @is_on(team, second, other))
   }
+}
+
+fn Case.is_waived(self, rule: Rule, step: Str, person: Str) -> Bool {
+  @waivers.any(waiver => waiver.step == step and waiver.person == person and covers(waiver, rule))
+}
+
+pub fn covers(waiver: Waiver, rule: Rule) -> Bool {
+  rule.is_waivable and rule.name == waiver.rule and rule.steps.has(waiver.step)
 }
 
 // A step that has a record is judged by that, and any other by today's teams.
@@ -102,8 +112,8 @@ pub fn Case.conflicts(self, step: Str, person: Str) -> List<Conflict> {
   conflicts
 }
 
-// Returns the refusal for a history whose steps all exist. A faulty record comes first, and an
-// unknown person last.
+// Returns the refusal for a history whose steps all exist. A faulty record comes first, then a
+// faulty waiver, and an unknown person last.
 pub fn Case.history_problem(self) -> Problem? {
   for step, record in @records {
     if not @steps.any(other => other.name == step) { return :unknown_step(step) }
@@ -111,6 +121,11 @@ pub fn Case.history_problem(self) -> Problem? {
     for name in record {
       if not @teams.any(team => team.name == name) { return :unknown_team(step, name) }
     }
+  }
+
+  for waiver in @waivers {
+    if not @rules.any(rule => covers(waiver, rule)) { return :covers_no_rule(waiver) }
+    if not @knows(waiver.person) { return :for_unknown_person(waiver) }
   }
 
   for rule in @rules {
@@ -136,13 +151,16 @@ pub fn Case.history_problem(self) -> Problem? {
 pub fn Case.unknown_person(self) -> Problem? {
   for step in @steps {
     person = @done.get(step.name) else continue
-    is_known = @has_team(person) or @steps.any(other => other.candidates.has(person))
-    if not is_known and @rules.any(rule => rule.steps.has(step.name)) {
+    if not @knows(person) and @rules.any(rule => rule.steps.has(step.name)) {
       return :unknown_person(step.name, person)
     }
   }
 
   none
+}
+
+fn Case.knows(self, person: Str) -> Bool {
+  @has_team(person) or @steps.any(step => step.candidates.has(person))
 }
 
 pub fn Case.has_team(self, person: Str) -> Bool { @teams.any(team => team.members.has(person)) }

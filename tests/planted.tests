@@ -2,6 +2,7 @@
 // who has a part in that may be turned away. They're tight enough to make the search back up often.
 import random { Rng }
 import whomay { Assignment, Kind, Rule, Step, Team, Workflow }
+import ./helpers { random_waivers }
 import ./model { Case }
 
 fn planted_case(edit rng: Rng) -> (Case, Assignment) {
@@ -61,4 +62,23 @@ test "a case is never stranded, whichever allowed person takes whichever step" (
   }
 
   expect case.is_finished_by(done)
+}
+
+test "waivers that aren't needed turn nobody away, and leave nobody undecided" {
+  set_time_limit(120s)
+  var rng = random.new(12)
+  for _ in 0..100 {
+    (planted, hidden) = planted_case(edit rng)
+    var case = Case {
+      ..planted,
+      rules: planted.rules.map(rule => Rule { ..rule, is_waivable: true }),
+    }
+
+    case.waivers = random_waivers(case, 60, edit rng)
+    workflow = Workflow.new(case.steps, case.teams, case.rules)
+    for step, person in hidden {
+      expect workflow.verdict(step, person, Map(), waivers: case.waivers) is :allowed(sample)
+        and case.after(step, person).is_finished_by(sample)
+    }
+  }
 }

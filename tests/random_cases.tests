@@ -1,7 +1,7 @@
 // Compares the package with the model, on cases that are small and tight.
 import random { Rng }
-import whomay { DeadEnd, Kind, Rule, Step, Team, Verdict, Workflow }
-import ./helpers { random_records, verdict_in }
+import whomay { DeadEnd, Kind, Rule, Step, Team, Verdict, Waiver, Workflow }
+import ./helpers { random_records, random_waivers, verdict_in }
 import ./model { Case }
 
 fn random_case(edit rng: Rng) -> Case {
@@ -49,6 +49,7 @@ fn compare(case: Case, edit counts: Map<Text, Int>) {
         step.name,
         case.done,
         records: case.records,
+        waivers: case.waivers,
       ) fails :already_broken(_, _, _)
       for person in step.candidates {
         expect workflow.verdict(
@@ -56,15 +57,18 @@ fn compare(case: Case, edit counts: Map<Text, Int>) {
           person,
           case.done,
           records: case.records,
+          waivers: case.waivers,
         ) fails :already_broken(_, _, _)
       }
 
       continue
     }
 
-    answer = workflow.who_may_take(step.name, case.done, records: case.records)
+    answer =
+      workflow.who_may_take(step.name, case.done, records: case.records, waivers: case.waivers)
     for person in step.candidates {
-      verdict = workflow.verdict(step.name, person, case.done, records: case.records)
+      verdict =
+        workflow.verdict(step.name, person, case.done, records: case.records, waivers: case.waivers)
       expect verdict == verdict_in(answer, person)
       counts.increment(compare_one(case, workflow, step.name, person, verdict))
     }
@@ -78,7 +82,14 @@ fn compare_one(case: Case, workflow: Workflow, step: Str, person: Str, verdict: 
   expect taken.can_finish_by_narrowing() == taken.can_finish()
 
   // A small budget can leave someone undecided, but can't change their verdict.
-  hurried = workflow.verdict(step, person, case.done, budget: 1, records: case.records)
+  hurried = workflow.verdict(
+    step,
+    person,
+    case.done,
+    budget: 1,
+    records: case.records,
+    waivers: case.waivers,
+  )
   match verdict {
     :allowed(sample) => {
       expect taken.is_finished_by(sample)
@@ -150,9 +161,20 @@ fn compare_or_refuse(case: Case, edit counts: Map<Text, Int>) {
   workflow = Workflow.new(case.steps, case.teams, case.rules)
   for step in case.open_steps() {
     counts.increment(if problem is :unknown_person(_, _) { "unknown" } else { "other problem" })
-    expect workflow.who_may_take(step.name, case.done, records: case.records) fails problem
+    expect workflow.who_may_take(
+      step.name,
+      case.done,
+      records: case.records,
+      waivers: case.waivers,
+    ) fails problem
     for person in step.candidates {
-      expect workflow.verdict(step.name, person, case.done, records: case.records) fails problem
+      expect workflow.verdict(
+        step.name,
+        person,
+        case.done,
+        records: case.records,
+        waivers: case.waivers,
+      ) fails problem
     }
   }
 }
@@ -214,4 +236,38 @@ test "records make no difference where no rule compares teams, even if the budge
       }
     }
   }
+}
+
+// Makes most rules waivable, gives some of them the same name, and waives them here and there.
+fn with_waivers(take case: Case, edit rng: Rng) -> Case {
+  if rng.chance(0.3) { case = with_records(case, edit rng) }
+  var rules = List<Rule>()
+  for rule in case.rules {
+    name = if rng.chance(0.3) { "rule" } else { rule.name }
+    rules.push_unique(Rule { ..rule, name, is_waivable: rng.chance(0.7) })
+  }
+
+  case.rules = rules
+  case.waivers = random_waivers(case, rng.below(9), edit rng)
+  if rng.chance(0.1) {
+    slip = Waiver { rule: "rule", step: "step {rng.below(4)}", person: "person {rng.below(8)}" }
+    case.waivers.insert(rng.below(case.waivers.size + 1), slip)
+  }
+
+  case
+}
+
+test "a case with waivers gets the model's refusal, or else the model's verdicts" (seed: u32) {
+  var rng = random.new(seed), counts = Map<Text, Int>()
+  compare_or_refuse(with_waivers(random_case(edit rng), edit rng), edit counts)
+}
+
+test "so do 4,000 fixed cases with waivers, which have plenty of each kind" {
+  set_time_limit(120s)
+  var rng = random.new(10), counts = Map<Text, Int>()
+  for _ in 0..4_000 {
+    compare_or_refuse(with_waivers(random_case(edit rng), edit rng), edit counts)
+  }
+
+  expect ["allowed", "barred", "fatal", "other problem"].all(kind => counts[kind] > 1_000)
 }
