@@ -9,7 +9,7 @@ must terminate
 import ./lookahead/puzzle { Cause, Puzzle }
 import ./lookahead/roster { Excuse, Plan, Roster, name_of, number_in, record_of }
 import ./lookahead/search
-import ./lookahead/splitting
+import ./lookahead/splitting { Question }
 import ./lookahead/trimming
 
 part assignment
@@ -187,17 +187,11 @@ fn Workflow.judge(
   var left = budget
   step_number = number_in(roster.steps, step)
   person_number = number_in(roster.people, person)
+  question = Question { roster, excuses, step: step_number, person: person_number }
   outcome = if excuses.is_empty() {
     search.look_ahead(roster, puzzle, step_number, person_number, edit left)
   } else {
-    splitting.look_ahead(
-      roster,
-      excuses,
-      roster.rule_numbers(),
-      step_number,
-      person_number,
-      edit left,
-    )
+    question.look_ahead(roster.rule_numbers(), edit left)
   }
 
   match outcome {
@@ -212,7 +206,7 @@ fn Workflow.judge(
       :allowed(sample)
     }
     :stuck(found) => {
-      cause = trimming.trim(roster, excuses, found, step_number, person_number, edit left)
+      cause = trimming.trim(question, found, edit left)
       dead_end = @dead_end(cause, step, done)
       proof cause_by_name(self, roster, cause, dead_end, step_number, person_number, done, records)
       :fatal(dead_end)

@@ -1,7 +1,7 @@
 // Puts waivers in a form that the search needn't know about.
 //
-// A rule simply leaves out a step whose options are all excused from it. splitting.stet narrows the
-// options until each excuse is for all of its step's, or for none.
+// A rule simply leaves out a step that might go to someone who's excused from it. That's exact once
+// splitting.stet has narrowed the options, until each excuse is for all of its step's or for none.
 
 part of roster
 
@@ -35,12 +35,12 @@ pub fn Roster.excuses(
   excuses
 }
 
-// Returns the case with fewer options, and with each step left out of any rule that excuses all of
+// Returns the case with fewer options, and with each step left out of any rule that excuses any of
 // those that it still has.
 pub fn Roster.narrowed(self, take options: List<BitSet>, excuses: [Excuse]) -> Roster {
   var rules = copy @rules
   for excuse in excuses {
-    if excuse.people.has_all(options[excuse.step]) {
+    if excuse.people.has_any(options[excuse.step]) {
       rules[excuse.rule].steps.retain(step => step != excuse.step)
     }
   }

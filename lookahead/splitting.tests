@@ -1,11 +1,12 @@
-import ../tests/helpers { different, same, step, waivable, waived }
+import ../tests/helpers { apart, different, same, step, team, waivable, waived }
 import ../whomay { Workflow }
 
 // Looks ahead from Ann taking the first step. Returns the people, or the cause's steps and rules.
 fn outcome(workflow: Workflow, waivers: Str, take budget: Size = 0) -> Text {
   roster = Roster.new(workflow, Map(), Map())
   excuses = roster.excuses(workflow, Map(), waived(waivers))
-  match look_ahead(roster, excuses, roster.rule_numbers(), 0, 0, edit budget) {
+  question = Question { roster, excuses, step: 0, person: 0 }
+  match question.look_ahead(roster.rule_numbers(), edit budget) {
     :finished(people) => roster.named(people).values().join(" ")
     :stuck(cause) => "{cause.steps} {cause.rules}"
     :out_of_budget => "undecided"
@@ -41,13 +42,13 @@ test "a step that leaves a same-person rule doesn't free the others from each ot
 }
 
 test "going back to a waiver that was given up costs a guess" {
-  // Bo can't have both a and b, and it's b that needs him.
+  // Ann is tried on a first, but it's b that needs her.
   workflow = Workflow.new(
-    [step("start", "ann"), step("a", "bo cy"), step("b", "bo ann")],
-    [],
-    [waivable("w", different("start a b")), different("a b")],
+    [step("start", "ann"), step("a", "ann cy"), step("b", "ann bo")],
+    [team("red", "ann bo"), team("blue", "bo cy")],
+    [waivable("w", different("start a b")), apart("a b")],
   )
 
-  expect outcome(workflow, "w:a=bo w:b=bo", 0) == "undecided"
-  expect outcome(workflow, "w:a=bo w:b=bo", 1) == "ann cy bo"
+  expect outcome(workflow, "w:a=ann w:b=ann", 0) == "undecided"
+  expect outcome(workflow, "w:a=ann w:b=ann", 1) == "ann cy ann"
 }

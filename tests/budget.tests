@@ -1,5 +1,5 @@
 import whomay { Rule, Step, Workflow, default_budget }
-import ./helpers { different, step }
+import ./helpers { different, step, waivable, waived }
 
 // Each step has to differ from the next, and the last from the first.
 fn ring(size: Size, candidates: Str) -> (List<Step>, List<Rule>) {
@@ -33,4 +33,24 @@ test "a candidate stays undecided until the budget is enough to show that they'r
   for budget in [9, 10, 50, default_budget] {
     expect workflow.verdict("start", "ann", Map(), budget) is :fatal(_)
   }
+}
+
+test "a waiver that isn't needed costs no guess, and leaves the sample as it was" {
+  (steps, rules) = ring(50, "ann bo cy di")
+  workflow = Workflow.new(steps, [], rules.map(rule => waivable("ring", rule)))
+  waivers = waived(steps[1..].map(step => "ring:{step.name}=di").join(" "))
+  expect workflow.verdict("step0", "ann", Map(), budget: 49, waivers: waivers)
+    == workflow.verdict("step0", "ann", Map())
+}
+
+test "a waiver frees a case that's too hard to judge without it" {
+  // The start and the hubs take four of six people. Two can't share a ring of five.
+  (rim, rim_rules) = ring(5, "ann bo cy di ed flo")
+  hubs = ["a", "b", "c"].map(name => step(name, "bo cy di ed flo"))
+  rules = rim_rules.map(rule => waivable("ring", rule))
+    + rim.map(spoke => different("start a b c {spoke.name}"))
+  workflow = Workflow.new(rim + hubs + [step("start", "ann")], [], rules)
+  expect workflow.verdict("start", "ann", Map(), budget: 50) is :undecided
+  expect workflow.verdict("start", "ann", Map(), 50, waivers: waived("ring:step0=flo"))
+    is :allowed(_)
 }

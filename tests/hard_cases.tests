@@ -1,7 +1,7 @@
 // Cases that would use up any budget if the lookahead tried every combination.
 import whomay { DeadEnd, Records, Rule, Step, Team, Workflow }
 import ./helpers {
-  apart, assignment, different, numbered, recorded, step, team, teams_of, waivable, waived,
+  apart, assignment, different, numbered, recorded, same, step, team, teams_of, waivable, waived,
 }
 import ./purchase { panel }
 
@@ -136,7 +136,7 @@ test "records that have no part in a dead end aren't shown, even with no budget 
     == :fatal(DeadEnd { steps: ["sign"], rules: [different("review sign")] })
 }
 
-test "waivers that have nothing to do with a dead end aren't tried both ways" {
+test "waivers that have nothing to do with a dead end aren't tried" {
   var steps: List<Step> = [step("start", "ann")], rules = List<Rule>(), waivers = ""
   for n in 0..40 {
     steps.append([step("write{n}", "ann bo"), step("check{n}", "ann bo")])
@@ -181,4 +181,33 @@ test "a waiver that covers many rules splits the case once" {
   workflow = Workflow.new(seats.map(name => Step { name, candidates: people }), [], rules)
   waivers = waived("panel:seat20=person7")
   expect workflow.verdict("seat0", "person0", Map(), 100, waivers: waivers) is :fatal(_)
+}
+
+test "waivers of another rule on a panel's seats don't hide that it's one short" {
+  // The seats have to differ from the clerk too, which is waived for someone on each.
+  people = numbered("person", 150)
+  seats = numbered("seat", 15)
+  steps = [step("clerk", "person0"), step("chair", "person100 outsider")]
+    + seats.map(name => Step { name, candidates: people })
+  rules = [
+    apart("chair {seats.join(" ")}"),
+    waivable("w", different("clerk chair {seats.join(" ")}")),
+  ]
+  workflow = Workflow.new(steps, teams_of(people, 15) + [team("board", "outsider")], rules)
+  waivers = waived(List.filled_by(15, n => "w:seat{n}=person{n}").join(" "))
+  expect workflow.verdict("chair", "person100", Map(), 500, waivers: waivers) is :fatal(_)
+
+  // Nor does it take long to see that the chair's own waiver is what makes it short.
+  more = waived("w:chair=person100") + waivers
+  expect workflow.verdict("clerk", "person0", Map(), 500, waivers: more) is :allowed(_)
+}
+
+test "nor do waivers that another rule on its seats can't do without" {
+  plain = panel(15, 14)
+  strict = Rule { ..plain.rules[0], name: "strict", is_waivable: false }
+  rules = if each(true, false) { [strict, plain.rules[0]] } else { [plain.rules[0], strict] }
+  waivers = List.filled_by(12, n => "panel:seat{15 - n}=person{n + 1}").join(" ")
+  expect Workflow.new(plain.steps, plain.teams, rules)
+      .verdict("seat1", "person0", Map(), 1_000, waivers: waived(waivers))
+    is :fatal(_)
 }

@@ -1,7 +1,7 @@
 // Cases that are too large for the model. Each is built around a hidden way to finish it, so nobody
 // who has a part in that may be turned away. They're tight enough to make the search back up often.
 import random { Rng }
-import whomay { Assignment, Kind, Rule, Step, Team, Workflow }
+import whomay { Assignment, Kind, Rule, Step, Team, Waiver, Workflow }
 import ./helpers { random_waivers }
 import ./model { Case }
 
@@ -49,6 +49,31 @@ test "nobody is turned away who could have finished the case" {
   }
 }
 
+test "nor is anyone who could have finished it with the help of a few of its many waivers" {
+  set_time_limit(120s)
+  var rng = random.new(12)
+  for _ in 0..100 {
+    (planted, hidden) = planted_case(edit rng)
+    var case = Case {
+      ..planted,
+      rules: planted.rules.map(rule => Rule { ..rule, is_waivable: true }),
+    }
+
+    case.waivers = random_waivers(case, 60, edit rng)
+    for n in 0..3 {
+      steps = rng.sample(hidden.keys(), 2)
+      case.rules.push(Rule { name: "more {n}", kind: :different_team, steps, is_waivable: true })
+      case.waivers.push(Waiver { rule: "more {n}", step: steps[0], person: hidden[steps[0]] })
+    }
+
+    workflow = Workflow.new(case.steps, case.teams, case.rules)
+    for step, person in hidden {
+      expect workflow.verdict(step, person, Map(), waivers: case.waivers) is :allowed(sample)
+        and case.after(step, person).is_finished_by(sample)
+    }
+  }
+}
+
 test "a case is never stranded, whichever allowed person takes whichever step" (seed: u32) {
   set_time_limit(120s)
   var rng = random.new(seed)
@@ -62,23 +87,4 @@ test "a case is never stranded, whichever allowed person takes whichever step" (
   }
 
   expect case.is_finished_by(done)
-}
-
-test "waivers that aren't needed turn nobody away, and leave nobody undecided" {
-  set_time_limit(120s)
-  var rng = random.new(12)
-  for _ in 0..100 {
-    (planted, hidden) = planted_case(edit rng)
-    var case = Case {
-      ..planted,
-      rules: planted.rules.map(rule => Rule { ..rule, is_waivable: true }),
-    }
-
-    case.waivers = random_waivers(case, 60, edit rng)
-    workflow = Workflow.new(case.steps, case.teams, case.rules)
-    for step, person in hidden {
-      expect workflow.verdict(step, person, Map(), waivers: case.waivers) is :allowed(sample)
-        and case.after(step, person).is_finished_by(sample)
-    }
-  }
 }

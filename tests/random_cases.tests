@@ -93,7 +93,13 @@ fn compare_one(case: Case, workflow: Workflow, step: Str, person: Str, verdict: 
   match verdict {
     :allowed(sample) => {
       expect taken.is_finished_by(sample)
-      expect hurried == verdict or hurried is :undecided
+      if hurried is :allowed(other) and not case.waivers.is_empty() {
+        // It may have turned to the waivers sooner.
+        expect taken.is_finished_by(other)
+      } else {
+        expect hurried == verdict or hurried is :undecided
+      }
+
       "allowed"
     }
     :barred(conflicts) => {
