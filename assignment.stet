@@ -61,6 +61,24 @@ fn Workflow.is_known(self, person: Str) -> Bool { @candidates.has(person) or @te
 
 // The lookahead's samples are proved to pass this check. It still runs on each of them, so that the
 // promise about allowed people doesn't rest on that long proof alone.
+fn Workflow.check_sample(
+  self,
+  sample: Assignment,
+  step: Str,
+  person: Str,
+  done: Assignment,
+  records: Records,
+  waivers: [Waiver],
+) {
+  proved require @accepts(records, done)
+  proved require sample.get(step) == person and @finishes_under(sample, done, records, waivers)
+  claim never panics
+
+  if sample.get(step) != person or not @is_finished_by(sample, done, records, waivers) {
+    panic("the lookahead's assignment failed its check")
+  }
+}
+
 fn Workflow.is_finished_by(
   self,
   sample: Assignment,

@@ -6,6 +6,7 @@ pub module
 must only panic explicitly
 must terminate
 
+import ./lookahead/lifting { Lift }
 import ./lookahead/puzzle { Cause, Puzzle }
 import ./lookahead/roster { Excuse, Plan, Roster, name_of, number_in, record_of }
 import ./lookahead/search
@@ -16,6 +17,7 @@ part assignment
 part problem
 part proofs/names
 part records
+part remedy
 part rules
 part waivers
 part without_records
@@ -199,10 +201,7 @@ fn Workflow.judge(
       sample = roster.named(people)
       proof sample_by_name(self, roster, people, sample, done, records)
       prove sample.get(step) == person and @finishes_under(sample, done, records, waivers)
-      if sample.get(step) != person or not @is_finished_by(sample, done, records, waivers) {
-        panic("the lookahead's assignment failed its check")
-      }
-
+      @check_sample(sample, step, person, done, records, waivers)
       :allowed(sample)
     }
     :stuck(found) => {

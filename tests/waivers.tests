@@ -23,6 +23,8 @@ fn expect_refusal(done: Str, granted: Str, problem: Problem, teams: Str = "") {
     .who_may_take("approve", history, records: records, waivers: waivers) fails problem
   expect purchase()
     .verdict("approve", "Cy", history, records: records, waivers: waivers) fails problem
+  expect purchase()
+    .waivers_needed("approve", "Cy", history, records: records, waivers: waivers) fails problem
 }
 
 fn by(rule: Rule, earlier_step: Str = "request", done_by: Str = "Ann") -> Conflict {
