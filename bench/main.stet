@@ -1,5 +1,5 @@
 // Times one question about each of several large or awkward workflows, and prints how its
-// candidates were sorted.
+// candidates were sorted. Then it times asking which waivers would free the first who's fatal.
 import random
 import whomay { Kind, Rule, Step, Team, Workflow }
 
@@ -28,10 +28,18 @@ fn build(shape: Shape) -> Workflow {
   for at, person in people { teams[at % shape.teams].members.push(person) }
 
   var rules = List<Rule>()
-  if shape.panel is some(kind) { rules.push(Rule { name: "panel", kind, steps: names }) }
+  if shape.panel is some(kind) {
+    rules.push(Rule { name: "panel", kind, steps: names, is_waivable: true })
+  }
+
   for (kind, count) in shape.pairs {
     for _ in 0..count {
-      rules.push(Rule { name: "pair", kind, steps: rng.sample(names, 2) })
+      rules.push(Rule {
+        name: "pair {rules.size}",
+        kind,
+        steps: rng.sample(names, 2),
+        is_waivable: true,
+      })
     }
   }
 
@@ -40,6 +48,17 @@ fn build(shape: Shape) -> Workflow {
 
 fn mixed(count: Size) -> List<(Kind, Size)> {
   [(:same_person, count / 10), (:different_person, count / 2), (:different_team, count / 2)]
+}
+
+fn time_remedy(workflow: Workflow, person: Str) {
+  start = Clock.monotonic()
+  found = match workflow.waivers_needed("step 0", person, Map()) {
+    :these_would(waivers, _) => "{waivers.size.with_noun("waiver", "waivers")} would free {person}"
+    :none_would(_) => "no waiver would free {person}"
+    :undecided => "it's undecided which waivers would free {person}"
+  }
+
+  Console.print("  {found}, in {(Clock.monotonic() - start).ms()} ms")
 }
 
 fn main() {
@@ -90,5 +109,7 @@ fn main() {
     Console.print(
       "  {answer.allowed.size} allowed, {answer.fatal.size} fatal, {answer.undecided.size} undecided"
     )
+
+    if answer.fatal.keys().first() is some(person) { time_remedy(workflow, person) }
   }
 }

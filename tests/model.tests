@@ -12,17 +12,21 @@ pub data Case {
 }
 
 // Whether the steps that have people so far obey the rules.
-pub fn Case.obeys(self, assignment: Assignment) -> Bool {
+pub fn Case.obeys(self, assignment: Assignment) -> Bool { @breach(assignment) is none }
+
+fn Case.breach(self, assignment: Assignment) -> (Rule, Text, Text)? {
   for rule in @rules {
     for first in rule.steps {
       for second in rule.steps {
         if first == second or not assignment.has(first) or not assignment.has(second) { continue }
-        if @breaks(rule, first, assignment[first], second, assignment[second]) { return false }
+        if @breaks(rule, first, assignment[first], second, assignment[second]) {
+          return (rule, first, second)
+        }
       }
     }
   }
 
-  true
+  none
 }
 
 fn Case.breaks(self, rule: Rule, first: Str, one: Str, second: Str, other: Str) -> Bool {
@@ -60,6 +64,19 @@ pub fn Case.can_finish(self) -> Bool {
   if not @obeys(@done) { return false }
   step = @steps.first_where(step => not @done.has(step.name)) else return true
   step.candidates.any(person => @after(step.name, person).can_finish())
+}
+
+// Whether the case could be finished with up to `spare` further waivers for the steps in `open`.
+pub fn Case.can_finish_with(self, spare: Int, open: [Text]) -> Bool {
+  if @breach(@done) is some((rule, first, second)) {
+    return spare > 0 and rule.is_waivable and [first, second].any(step => {
+      waivers = @waivers + [Waiver { rule: rule.name, step, person: @done[step] }]
+      open.has(step) and Case { ..self, waivers }.can_finish_with(spare - 1, open)
+    })
+  }
+
+  step = @steps.first_where(step => not @done.has(step.name)) else return true
+  step.candidates.any(person => @after(step.name, person).can_finish_with(spare, open))
 }
 
 // Gives the same answer as `can_finish`, quickly enough for larger cases. It fills the step with

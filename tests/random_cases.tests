@@ -1,8 +1,8 @@
 // Compares the package with the model, on cases that are small and tight.
 import random { Rng }
-import whomay { DeadEnd, Kind, Rule, Step, Team, Verdict, Waiver, Workflow }
+import whomay { DeadEnd, Kind, Remedy, Rule, Step, Team, Verdict, Waiver, Workflow }
 import ./helpers { random_records, random_waivers, verdict_in }
-import ./model { Case }
+import ./model { Case, covers }
 
 fn random_case(edit rng: Rng) -> Case {
   people = List.filled_by(Size(rng.between(2, 6)), n => "person {n}")
@@ -276,4 +276,83 @@ test "so do 4,000 fixed cases with waivers, which have plenty of each kind" {
   }
 
   expect ["allowed", "barred", "fatal", "other problem"].all(kind => counts[kind] > 1_000)
+}
+
+// Checks the third question for every candidate for one open step, and counts each kind of answer.
+fn compare_remedies(case: Case, edit counts: Map<Text, Int>) {
+  step = case.open_steps().first() else return
+  for person in step.candidates {
+    if case.history_problem() is some(problem) {
+      expect ask_remedy(case, step.name, person, 10_000) fails problem
+      continue
+    }
+
+    remedy = ask_remedy(case, step.name, person, 10_000)
+    expect remedy is not :undecided
+    counts.increment(check_remedy(case, step.name, person, remedy))
+
+    // A small budget can leave it undecided, but can't make it wrong.
+    _ = check_remedy(case, step.name, person, ask_remedy(case, step.name, person, 12))
+  }
+}
+
+fn ask_remedy(case: Case, step: Str, person: Str, budget: Size) -> Remedy {
+  Workflow.new(case.steps, case.teams, case.rules)
+    .waivers_needed(step, person, case.done, budget, case.records, case.waivers)
+}
+
+fn check_remedy(case: Case, step: Str, person: Str, remedy: Remedy) -> Text {
+  taken = case.after(step, person)
+  firm_conflicts = case.conflicts(step, person).filter(conflict => not conflict.rule.is_waivable)
+  match remedy {
+    :these_would(further, sample) => {
+      freed = Case { ..taken, waivers: case.waivers + further }
+      expect freed.is_finished_by(sample) and freed.history_problem() is none
+
+      open = case.open_steps().map(other => other.name)
+      expect further.all(waiver => open.has(waiver.step) and sample[waiver.step] == waiver.person)
+      expect further.is_empty() or not taken.can_finish_with(further.size - 1, open)
+      expect further
+        .map(
+          waiver => (
+            open.find(waiver.step) else -1,
+            case.rules.find_where(rule => covers(waiver, rule)) else -1,
+          )
+        )
+        .is_sorted()
+      "{min(further.size, 3)} would"
+    }
+    :none_would(:barred(conflicts)) => {
+      expect not conflicts.is_empty() and conflicts == firm_conflicts
+      "barred"
+    }
+    :none_would(:fatal(dead_end)) => {
+      expect firm_conflicts.is_empty() and not dead_end.rules.any(rule => rule.is_waivable)
+      check_dead_end(taken, dead_end)
+      "fatal"
+    }
+    :undecided => {
+      expect firm_conflicts.is_empty()
+      "undecided"
+    }
+  }
+}
+
+test "the waivers that would free a case are as few as the model's" (seed: u32) {
+  var rng = random.new(seed), counts = Map<Text, Int>()
+  compare_remedies(with_waivers(random_case(edit rng), edit rng), edit counts)
+}
+
+test "so are those of 4,000 fixed cases, which have plenty of each kind of answer" {
+  set_time_limit(120s)
+  var rng = random.new(13), counts = Map<Text, Int>()
+  for _ in 0..4_000 {
+    var case = with_waivers(random_case(edit rng), edit rng)
+    if rng.chance(0.5) { case.waivers.truncate(1) }
+    compare_remedies(case, edit counts)
+  }
+
+  expect ["0 would", "1 would", "2 would", "3 would", "barred", "fatal"].all(
+    kind => counts[kind] > 100
+  )
 }
