@@ -8,8 +8,7 @@ must terminate
 
 import ./lookahead/lifting { Lift }
 import ./lookahead/puzzle { Cause, Puzzle }
-import ./lookahead/roster { Excuse, Plan, Roster, name_of, number_in, record_of }
-import ./lookahead/search
+import ./lookahead/roster { Excuse, Plan, Roster, is_excused, name_of, number_in, record_of }
 import ./lookahead/splitting { Question }
 import ./lookahead/trimming
 
@@ -175,6 +174,9 @@ fn Workflow.judge(
   proved require roster.describes(self, done, records)
     and puzzle.follows_from(roster)
     and puzzle.enforces_all(roster)
+  proved require roster.has_distinct_steps()
+    and roster.admits(excuses)
+    and roster.lists_waivers(excuses, self, done, waivers)
   claim @is_justified_under(result, step, person, done, records, waivers)
   claim if succeeds {
     splitting.guesses() <= if result is :barred(_) { 0 } else { budget }
@@ -191,7 +193,7 @@ fn Workflow.judge(
   person_number = number_in(roster.people, person)
   question = Question { roster, excuses, step: step_number, person: person_number }
   outcome = if excuses.is_empty() {
-    search.look_ahead(roster, puzzle, step_number, person_number, edit left)
+    question.search_whole(puzzle, edit left)
   } else {
     question.look_ahead(roster.rule_numbers(), edit left)
   }
@@ -199,7 +201,7 @@ fn Workflow.judge(
   match outcome {
     :finished(people) => {
       sample = roster.named(people)
-      proof sample_by_name(self, roster, people, sample, done, records)
+      proof sample_by_name(self, question, people, sample, done, records, waivers)
       prove sample.get(step) == person and @finishes_under(sample, done, records, waivers)
       @check_sample(sample, step, person, done, records, waivers)
       :allowed(sample)
@@ -207,7 +209,7 @@ fn Workflow.judge(
     :stuck(found) => {
       cause = trimming.trim(question, found, edit left)
       dead_end = @dead_end(cause, step, done)
-      proof cause_by_name(self, roster, cause, dead_end, step_number, person_number, done, records)
+      proof cause_by_name(self, question, cause, dead_end, done, records, waivers)
       :fatal(dead_end)
     }
     :out_of_budget => :undecided

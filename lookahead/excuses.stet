@@ -15,19 +15,37 @@ pub fn Roster.excuses(
   done: Assignment,
   waivers: [Waiver],
 ) -> List<Excuse> {
+  proved require @has_distinct_steps() and @rules.size == workflow.rules.size
+  proved require every number, rule in workflow.rules {
+    @rules[number].steps.size == rule.steps.size
+  }
+
+  claim @admits(result) and @lists_waivers(result, workflow, done, waivers)
+
   var excuses = List<Excuse>()
   for number, rule in workflow.rules {
+    invariant @admits(excuses) and every excuse in excuses { excuse.rule < number }
+    invariant every earlier in 0..number, at in 0..@rules[earlier].steps.size {
+      @lists_waivers_at(excuses, earlier, at, workflow, done, waivers)
+    }
+
     if not rule.is_waivable { continue }
     for at, name in rule.steps {
-      step = @rules[number].steps[at]
-      var people = copy @options[step]
-      if done.get(name) is some(doer) {
-        // The one option may be a past self.
-        if not rule.lets_off(name, doer, waivers) { continue }
-      } else {
-        people.retain_all(numbers_in(@people, rule.people_let_off(name, waivers)))
+      invariant @admits(excuses) and every excuse in excuses {
+        excuse.rule < number
+          or (excuse.rule == number and @rules[number].steps[..at].has(excuse.step))
       }
 
+      invariant every earlier in 0..number, i in 0..@rules[earlier].steps.size {
+        @lists_waivers_at(excuses, earlier, i, workflow, done, waivers)
+      }
+
+      invariant every i in 0..at {
+        @lists_waivers_at(excuses, number, i, workflow, done, waivers)
+      }
+
+      step = @rules[number].steps[at]
+      people = @excused_from(rule, name, step, done, waivers)
       if not people.is_empty() { excuses.push(Excuse { rule: number, step, people }) }
     }
   }
@@ -35,15 +53,148 @@ pub fn Roster.excuses(
   excuses
 }
 
+// Returns those of a step's options for whom the rule is waived.
+fn Roster.excused_from(
+  self,
+  rule: Rule,
+  name: Str,
+  step: Size,
+  done: Assignment,
+  waivers: [Waiver],
+) -> BitSet {
+  proved require step < @step_count
+  claim every n: Int {
+    result.has(n) == (@options[step].has(n) and @is_let_off(n, rule, name, done, waivers))
+  }
+
+  // A finished step's one option may be a past self, who has no name in the roster.
+  if done.get(name) is some(doer) {
+    return if rule.lets_off(name, doer, waivers) { @options[step] } else { BitSet.new() }
+  }
+
+  var people = numbers_in(@people, rule.people_let_off(name, waivers))
+  people.retain_all(@options[step])
+  people
+}
+
 // Returns the case with fewer options, and with each step left out of any rule that excuses any of
 // those that it still has.
 pub fn Roster.narrowed(self, take options: List<BitSet>, excuses: [Excuse]) -> Roster {
+  proved require @admits(excuses) and @has_distinct_steps() and @offers_all(options)
+  claim identical(result.options, old options) and result.is_narrowed_from(self, excuses)
+
   var rules = copy @rules
-  for excuse in excuses {
+  for at, excuse in excuses {
+    invariant leave_out(rules, @rules, excuses[..at], options)
+
     if excuse.people.has_any(options[excuse.step]) {
       rules[excuse.rule].steps.retain(step => step != excuse.step)
     }
   }
 
   Roster { ..self, options, rules }
+}
+
+pub spec fn is_excused(excuses: [Excuse], rule: Int, step: Int, person: Int) -> Bool {
+  any excuse in excuses {
+    excuse.rule == rule and excuse.step == step and excuse.people.has(person)
+  }
+}
+
+pub spec fn Roster.admits(self, excuses: [Excuse]) -> Bool {
+  every excuse in excuses { excuse.rule < @rules.size and excuse.step < @step_count }
+}
+
+pub spec fn Roster.has_distinct_steps(self) -> Bool {
+  every rule in @rules { rule.steps.all_distinct(step => step) }
+}
+
+// Whether the excuses say just what the waivers do.
+pub spec fn Roster.lists_waivers(
+  self,
+  excuses: [Excuse],
+  workflow: Workflow,
+  done: Assignment,
+  waivers: [Waiver],
+) -> Bool {
+  every number, rule in @rules, at in 0..rule.steps.size {
+    @lists_waivers_at(excuses, number, at, workflow, done, waivers)
+  }
+}
+
+pub spec fn Roster.lists_waivers_at(
+  self,
+  excuses: [Excuse],
+  number: Int,
+  at: Int,
+  workflow: Workflow,
+  done: Assignment,
+  waivers: [Waiver],
+) -> Bool {
+  workflow.rules.get(number) is some(rule)
+    and rule.steps.get(at) is some(name)
+    and @rules.get(number) is some(numbered)
+    and numbered.steps.get(at) is some(step)
+    and every n: Int {
+      is_excused(excuses, number, step, n)
+        == (@options[step].has(n) and @is_let_off(n, rule, name, done, waivers))
+    }
+}
+
+// Whether a rule is waived for the person who has this number, if they have the step of this name.
+pub spec fn Roster.is_let_off(
+  self,
+  n: Int,
+  rule: Rule,
+  name: Str,
+  done: Assignment,
+  waivers: [Waiver],
+) -> Bool {
+  if done.get(name) is some(doer) {
+    rule.is_waived_for(name, doer, waivers)
+  } else {
+    0 <= n < @people.size and rule.is_waived_for(name, @people.key_at(n), waivers)
+  }
+}
+
+// Whether each step has no options here that it doesn't have in the roster.
+pub spec fn Roster.offers_all(self, options: [BitSet]) -> Bool {
+  options.size == @step_count and every step, people in options, n: Int {
+    if people.has(n) { @options[step].has(n) }
+  }
+}
+
+pub spec fn Roster.is_narrowed_from(self, whole: Roster, excuses: [Excuse]) -> Bool {
+  @step_count == whole.step_count
+    and identical(@members, whole.members)
+    and whole.offers_all(@options)
+    and leave_out(@rules, whole.rules, excuses, @options)
+}
+
+// Whether the rules are the whole ones, less the steps that might go to someone who's excused.
+pub spec fn leave_out(
+  rules: [NumberedRule],
+  whole: [NumberedRule],
+  excuses: [Excuse],
+  options: [BitSet],
+) -> Bool {
+  rules.size == whole.size and every number, rule in rules {
+    rule.kind == whole[number].kind and rule.steps.all_distinct(step => step) and every step: Size {
+      rule.steps.has(step)
+        == (whole[number].steps.has(step) and not might_be_excused(excuses, number, step, options))
+    }
+  }
+}
+
+pub spec fn might_be_excused(excuses: [Excuse], rule: Int, step: Size, options: [BitSet]) -> Bool {
+  any excuse in excuses {
+    excuse.rule == rule
+      and excuse.step == step
+      and step < options.size
+      and have_one_in_common(excuse.people, options[step])
+  }
+}
+
+pub spec fn have_one_in_common(one: BitSet, other: BitSet) -> Bool {
+  any n: Int { one.has(n) and other.has(n) }
 }

@@ -21,6 +21,26 @@ pub data Link { first: Size, second: Size, by_team: Bool, rule: Size }
 // Some steps, and rules under which they can't all be filled. Both are in the workflow's order.
 pub data Cause { steps: List<Size>, rules: List<Size> }
 
+pub fn Cause.joined(self, other: Cause) -> Cause {
+  claim every step: Size {
+    result.steps.has(step) == (@steps.has(step) or other.steps.has(step))
+  }
+
+  claim every rule: Size {
+    result.rules.has(rule) == (@rules.has(rule) or other.rules.has(rule))
+  }
+
+  Cause { steps: union_of(@steps, other.steps), rules: union_of(@rules, other.rules) }
+}
+
+fn union_of(one: [Size], other: [Size]) -> List<Size> {
+  claim every n: Size { result.has(n) == (one.has(n) or other.has(n)) }
+
+  var numbers = BitSet.of(one)
+  numbers.add_all(BitSet.of(other))
+  numbers.list()
+}
+
 pub type Puzzle {
   pub readonly group_of: List<Size>,
   pub readonly groups: List<Group>,
@@ -40,11 +60,18 @@ pub fn Puzzle.new(roster: Roster, rules: [Size]) -> Puzzle {
   proved require every number in rules { number < roster.rules.size }
   claim result.follows_from(roster)
   claim every number in rules { result.enforces(roster.rules[number]) }
+  claim every number: Size {
+    if result.mentions(number) { rules.has(number) }
+  }
 
   merged = merge_steps(roster, rules)
   var puzzle = Puzzle.of_groups(roster, merged.labels(roster.step_count))
   for at, number in rules {
     invariant every i in 0..at { puzzle.records(roster, rules[i]) }
+    invariant every other: Size {
+      if puzzle.mentions(other) { rules.has(other) }
+    }
+
     invariant every i in 0..at {
       roster.rules[rules[i]].kind == :same_person or puzzle.enforces(roster.rules[rules[i]])
     }
@@ -81,7 +108,7 @@ fn merge_steps(roster: Roster, rules: [Size]) -> UnionFind {
 // Makes a group of the steps that have the same label.
 fn Puzzle.of_groups(roster: Roster, labels: [Size]) -> Puzzle {
   proved require labels.size == roster.step_count
-  claim result.has_reasons_in(roster)
+  claim result.has_reasons_in(roster) and every number: Size { not result.mentions(number) }
   claim every a in 0..labels.size, b in 0..labels.size {
     (result.group_of[a] == result.group_of[b]) == (labels[a] == labels[b])
   }
@@ -122,6 +149,7 @@ fn Puzzle.add_rule(edit self, roster: Roster, number: Size) {
   proved require number < roster.rules.size and @has_reasons_in(roster)
   claim @has_reasons_in(roster) and @extends(old self) and @records(roster, number)
   claim roster.rules[number].kind == :same_person or @enforces(roster.rules[number])
+  claim @adds_only(number, old self)
 
   rule = roster.rules[number]
   groups = rule.steps.map(step => @group_of[step])
@@ -133,10 +161,10 @@ fn Puzzle.add_rule(edit self, roster: Roster, number: Size) {
   by_team = rule.kind == :different_team
   spec before = self
   for at, second in groups {
-    invariant @has_reasons_in(roster) and @extends(before)
+    invariant @has_reasons_in(roster) and @extends(before) and @adds_only(number, before)
 
     for next, first in groups[..at] {
-      invariant @has_reasons_in(roster) and @extends(before)
+      invariant @has_reasons_in(roster) and @extends(before) and @adds_only(number, before)
       invariant every j in 0..at, i in 0..j { @keeps_apart(groups[i], groups[j], by_team) }
       invariant every i in 0..next { @keeps_apart(groups[i], second, by_team) }
 
@@ -152,6 +180,7 @@ fn Puzzle.add_link(edit self, link: Link, roster: ProofOnly<Roster>) {
   proved require @has_reasons_in(roster) and link.has_reason_in(roster, @group_of)
   claim @has_reasons_in(roster) and @extends(old self)
   claim @keeps_apart(link.first, link.second, link.by_team)
+  claim @adds_only(link.rule, old self)
 
   if link.first == link.second {
     @groups[link.first].options.clear()  // Nobody differs from themselves.
@@ -197,6 +226,7 @@ pub fn Puzzle.cause(self, last_group: Size, blamed: BitSet) -> Cause {
 
   claim if blamed.is_empty() and last_group < @groups.size { @shows_group(result, last_group) }
   claim @shows_links(result, blamed)
+  claim every rule in result.rules { @mentions(rule) }
 
   groups = if blamed.is_empty() { BitSet.of([last_group]) } else { @groups_linked_by(blamed) }
   var rules = @inner_rules_of(groups)
@@ -272,6 +302,17 @@ pub spec fn Cause.is_kept_by(self, plan: Plan, roster: Roster, rule: NumberedRul
 pub spec fn Cause.is_within(self, roster: Roster) -> Bool {
   (every step in @steps { step < roster.step_count })
     and every rule in @rules { rule < roster.rules.size }
+}
+
+pub spec fn Cause.has_only(self, rules: [Size]) -> Bool {
+  every rule in @rules { rules.has(rule) }
+}
+
+// Whether a link or a group comes from the rule that has this number.
+pub spec fn Puzzle.mentions(self, rule: Size) -> Bool {
+  opaque
+
+  (any link in @links { link.rule == rule }) or any group in @groups { group.inner_rules.has(rule) }
 }
 
 // Whether a cause has all of a group's steps and inner rules.

@@ -40,7 +40,7 @@ pub type Roster {
 
 pub fn Roster.new(workflow: Workflow, done: Assignment, records: Records) -> Roster {
   proved require workflow.accepts(records, done) and workflow.has_teams_given(done, records)
-  claim result.describes(workflow, done, records)
+  claim result.describes(workflow, done, records) and result.has_distinct_steps()
 
   steps = Set.of(workflow.steps.map(step => step.name))
   prove every at, step in workflow.steps { steps.key_at(at) == step.name }
@@ -181,7 +181,7 @@ pub fn Roster.rule_numbers(self) -> List<Size> {
 
 // Turns each step's person back into names, and leaves out the copies.
 pub fn Roster.named(self, people: [Size]) -> Assignment {
-  proved require @is_filled_by(people)
+  proved require @offers(people)
   claim every name, _ in result { @steps.has(name) }
   claim every step in 0..@steps.size {
     result.get(@steps.key_at(step)) == @people.key_at(people[step])
@@ -257,13 +257,16 @@ pub spec fn Roster.are_colleagues(self, first: Int, second: Int) -> Bool {
   first == second or any team in @members { team.has(first) and team.has(second) }
 }
 
+// Whether each step goes to one of its options.
+pub spec fn Roster.offers(self, people: [Size]) -> Bool {
+  people.size == @step_count and every step, person in people { @options[step].has(person) }
+}
+
 // Whether giving the steps to these people finishes the case.
 pub spec fn Roster.is_filled_by(self, people: [Size]) -> Bool {
-  people.size == @step_count
-    and (every step, person in people { @options[step].has(person) })
-    and every rule in @rules, j in 0..rule.steps.size, i in 0..j {
-      @may_pair(rule.kind, people[rule.steps[i]], people[rule.steps[j]])
-    }
+  @offers(people) and every rule in @rules, j in 0..rule.steps.size, i in 0..j {
+    @may_pair(rule.kind, people[rule.steps[i]], people[rule.steps[j]])
+  }
 }
 
 pub spec fn Roster.may_pair(self, kind: Kind, first: Int, second: Int) -> Bool {

@@ -65,6 +65,10 @@ pub fn look_ahead(
 ) -> Outcome {
   proved require puzzle.follows_from(roster) and step < roster.step_count
   claim if result is :stuck(cause) { cause.strands(roster, step, person) }
+  claim if result is :stuck(cause) {
+    every rule in cause.rules { puzzle.mentions(rule) }
+  }
+
   claim if result is :finished(people) and puzzle.enforces_all(roster) {
     roster.is_filled_by(people) and people.get(step) == person
   }
@@ -104,6 +108,10 @@ fn Seat.has_several(self) -> Bool {
 fn Search.run(edit self, edit budget: Size) -> Outcome {
   proved require @is_between_choices()
   claim if result is :stuck(cause) { cause.strands(@roster, @step, @person) }
+  claim if result is :stuck(cause) {
+    every rule in cause.rules { @puzzle.mentions(rule) }
+  }
+
   claim if result is :finished(people) and @puzzle.enforces_all(@roster) {
     @roster.is_filled_by(people) and if @step < people.size { people[@step] == @person }
   }
@@ -201,6 +209,10 @@ fn Search.back_up(edit self) -> Cause? {
   proved require @is_choosing()
   proved require every person: Size { not @is_untried(person) }
   claim if result is some(cause) { cause.strands(@roster, @step, @person) }
+  claim if result is some(cause) {
+    every rule in cause.rules { @puzzle.mentions(rule) }
+  }
+
   claim if result is none { @is_choosing() and @has_tried_someone() }
   claim @choices.size < old @choices.size
 

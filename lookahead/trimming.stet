@@ -7,14 +7,13 @@ import ./splitting { Question }
 // Leaves out each rule in turn, and keeps it out if the case is still stuck. It stops when the
 // budget runs out, and the cause is then still true, though it may be longer than it need be.
 pub fn trim(question: Question, found: Cause, edit budget: Size) -> Cause {
-  proved require found.strands(question.roster, question.step, question.person)
-    and question.step < question.roster.step_count
-  claim result.strands(question.roster, question.step, question.person)
+  proved require question.is_in_order() and question.is_stranded_by(found)
+  claim question.is_stranded_by(result) and result.has_only(found.rules)
   claim splitting.guesses() <= old budget - budget
 
   var cause = copy found
   for rule in found.rules {
-    invariant cause.strands(question.roster, question.step, question.person)
+    invariant question.is_stranded_by(cause) and cause.has_only(found.rules)
 
     if not cause.rules.has(rule) { continue }
     others = cause.rules.filter(other => other != rule)

@@ -53,37 +53,70 @@ spec fn stands_for(
     }
 }
 
-// A sample that got past the dead end would, once numbered, fill its cause.
-proof fn cause_by_name(
+// Gives each step to whoever has it in `sample`, by number.
+spec fn plan_of(roster: Roster, sample: Assignment) -> Plan {
+  opaque
+
+  claim every step in 0..roster.step_count { result.at(step) == number_of(roster, sample, step) }
+
+  Plan { people: range_list(0, roster.step_count).map(step => number_of(roster, sample, step)) }
+}
+
+// Two of a rule's steps obey it among names just when they do among numbers, waivers aside.
+proof fn pair_by_name(
   workflow: Workflow,
   roster: Roster,
-  cause: Cause,
-  dead_end: DeadEnd,
-  step: Size,
-  person: Size,
+  kind: Kind,
+  p: Size,
+  q: Size,
+  first: Str,
+  second: Str,
+  sample: Assignment,
   done: Assignment,
   records: Records,
 ) {
-  require roster.describes(workflow, done, records), workflow.accepts(records, done)
-  require step < roster.steps.size, person < roster.people.size
-  require roster.options[step].has(person), cause.strands(roster, step, person)
+  require roster.describes(workflow, done, records)
+  require stands_for(roster, p, kind, first, sample, done, records)
+  require stands_for(roster, q, kind, second, sample, done, records)
+  claim roster.may_pair(kind, p, q) == workflow.may_pair_given(
+    kind,
+    sample[first],
+    sample[second],
+    records.get(first),
+    records.get(second),
+  )
+}
 
-  spec step_name = roster.steps.key_at(step)
-  spec person_name = roster.people.key_at(person)
+// A sample that got past the dead end would, once numbered, get past its cause.
+proof fn cause_by_name(
+  workflow: Workflow,
+  question: Question,
+  cause: Cause,
+  dead_end: DeadEnd,
+  done: Assignment,
+  records: Records,
+  waivers: [Waiver],
+) {
+  spec roster = question.roster
+
+  require roster.describes(workflow, done, records), workflow.accepts(records, done)
+  require roster.lists_waivers(question.excuses, workflow, done, waivers)
+  require question.step < roster.steps.size, question.person < roster.people.size
+  require roster.options[question.step].has(question.person), question.is_stranded_by(cause)
+
+  spec step_name = roster.steps.key_at(question.step)
+  spec person_name = roster.people.key_at(question.person)
 
   require workflow.is_named_by(cause, dead_end, step_name, done)
 
-  claim workflow.strands_given(dead_end, step_name, person_name, done, records)
+  claim workflow.strands_under(dead_end, step_name, person_name, done, records, waivers)
 
   prove every sample: Assignment {
     not (sample.get(step_name) == person_name
-      and workflow.gets_past_given(sample, dead_end, done, records))
+      and workflow.gets_past_under(sample, dead_end, done, records, waivers))
   } by {
-    spec plan = Plan {
-      people: range_list(0, roster.step_count).map(number => number_of(roster, sample, number)),
-    }
-
-    prove plan.at(step) == person
+    spec plan = plan_of(roster, sample)
+    prove plan.at(question.step) == question.person
     prove every number in cause.steps {
       if number < roster.steps.size {
         sample.get(workflow.steps[number].name) is some(name)
@@ -98,44 +131,125 @@ proof fn cause_by_name(
         }
     }
 
-    prove every number in cause.rules { cause.is_kept_by(plan, roster, roster.rules[number]) } by {
-      spec rule = workflow.rules[number]
-      prove workflow.obeys_given(rule, sample, records)
-      prove roster.rules[number].describes(rule, roster.steps, records)
-      prove every at, other in roster.rules[number].steps {
-        if cause.steps.has(other) {
-          stands_for(roster, plan.at(other), rule.kind, rule.steps[at], sample, done, records)
-        }
+    prove every number in cause.rules, i, a in roster.rules[number].steps, j, b in roster.rules[number].steps {
+      if cause.steps.has(a) and cause.steps.has(b) {
+        question.keeps(number, a, b, plan.at(a), plan.at(b))
       }
+    } by {
+      prove workflow.obeys_under(workflow.rules[number], sample, records, waivers)
+      seat_by_name(workflow, question, number, i, plan.at(a), sample, done, records, waivers)
+      seat_by_name(workflow, question, number, j, plan.at(b), sample, done, records, waivers)
+      spec rule = workflow.rules[number]
+      pair_by_name(
+        workflow,
+        roster,
+        rule.kind,
+        plan.at(a),
+        plan.at(b),
+        rule.steps[i],
+        rule.steps[j],
+        sample,
+        done,
+        records,
+      )
     }
 
-    prove cause.is_filled_by(plan, roster)
+    prove question.gets_past(plan, cause)
   }
 }
 
-// People who fill the roster finish the case, once they're named.
+// Whoever has one of a rule's steps is the same among names as among numbers, and so is their
+// waiver.
+proof fn seat_by_name(
+  workflow: Workflow,
+  question: Question,
+  number: Int,
+  at: Int,
+  person: Size,
+  sample: Assignment,
+  done: Assignment,
+  records: Records,
+  waivers: [Waiver],
+) {
+  spec roster = question.roster
+
+  require roster.describes(workflow, done, records), workflow.accepts(records, done)
+  require roster.lists_waivers(question.excuses, workflow, done, waivers)
+  require 0 <= number < roster.rules.size, 0 <= at < roster.rules[number].steps.size
+  require every name, doer in done {
+    if records.has(name) { sample.get(name) == doer }
+  }
+
+  spec rule = workflow.rules[number]
+  spec step = roster.rules[number].steps[at]
+
+  require roster.options[step].has(person)
+  require if step < roster.steps.size {
+    sample.get(roster.steps.key_at(step)) == roster.people.key_at(person)
+  }
+
+  claim stands_for(roster, person, rule.kind, rule.steps[at], sample, done, records)
+  claim is_excused(question.excuses, number, step, person)
+    == rule.is_waived_for(rule.steps[at], sample[rule.steps[at]], waivers)
+
+  prove roster.rules[number].describes(rule, roster.steps, records)
+  prove roster.lists_waivers_at(question.excuses, number, at, workflow, done, waivers)
+}
+
+// People who answer the question finish the case, once they're named.
 proof fn sample_by_name(
   workflow: Workflow,
-  roster: Roster,
+  question: Question,
   people: [Size],
   sample: Assignment,
   done: Assignment,
   records: Records,
+  waivers: [Waiver],
 ) {
+  spec roster = question.roster
+
   require roster.describes(workflow, done, records), workflow.accepts(records, done)
-  require roster.is_filled_by(people)
+  require roster.lists_waivers(question.excuses, workflow, done, waivers)
+  require question.is_in_order(), question.is_answered_by(people)
   require every name, _ in sample { roster.steps.has(name) }
   require every step in 0..roster.steps.size {
     sample.get(roster.steps.key_at(step)) == roster.people.key_at(people[step])
   }
 
-  claim workflow.finishes_given(sample, done, records)
+  claim workflow.finishes_under(sample, done, records, waivers)
 
   prove every name, _ in records { sample.get(name) == done.get(name) }
-  prove every at, rule in workflow.rules { workflow.obeys_given(rule, sample, records) } by {
-    prove roster.rules[at].describes(rule, roster.steps, records)
-    prove every i, step in roster.rules[at].steps {
-      stands_for(roster, people[step], rule.kind, rule.steps[i], sample, done, records)
+  prove every number, rule in workflow.rules {
+    workflow.obeys_under(rule, sample, records, waivers)
+  } by {
+    spec steps = roster.rules[number].steps
+    prove every j in 0..rule.steps.size, i in 0..j {
+      rule.is_waived_for(rule.steps[i], sample[rule.steps[i]], waivers)
+        or rule.is_waived_for(rule.steps[j], sample[rule.steps[j]], waivers)
+        or workflow.may_pair_given(
+          rule.kind,
+          sample[rule.steps[i]],
+          sample[rule.steps[j]],
+          records.get(rule.steps[i]),
+          records.get(rule.steps[j]),
+        )
+    } by {
+      seat_by_name(workflow, question, number, i, people[steps[i]], sample, done, records, waivers)
+      seat_by_name(workflow, question, number, j, people[steps[j]], sample, done, records, waivers)
+      pair_by_name(
+        workflow,
+        roster,
+        rule.kind,
+        people[steps[i]],
+        people[steps[j]],
+        rule.steps[i],
+        rule.steps[j],
+        sample,
+        done,
+        records,
+      )
+      prove steps[i] != steps[j]
+        and question.keeps(number, steps[i], steps[j], people[steps[i]], people[steps[j]])
     }
   }
 }

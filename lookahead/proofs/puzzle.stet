@@ -90,6 +90,12 @@ spec fn Puzzle.extends(self, before: Puzzle) -> Bool {
     }
 }
 
+spec fn Puzzle.adds_only(self, number: Size, before: Puzzle) -> Bool {
+  every other: Size {
+    if @mentions(other) { other == number or before.mentions(other) }
+  }
+}
+
 proof fn groups_are_tied(puzzle: Puzzle, roster: Roster, rules: [Size], merged: UnionFind) {
   require puzzle.group_of.size == roster.step_count, is_forced(merged, roster, rules)
   require every number in rules {
