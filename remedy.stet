@@ -23,6 +23,18 @@ pub fn Workflow.waivers_needed(
   records: Records = Records(),
   waivers: [Waiver] = [],
 ) -> Remedy fails Problem {
+  claim succeeds == (@is_open_under(step, done, records, waivers) and @is_candidate(step, person))
+  claim if succeeds {
+    @is_right_remedy(result, step, person, done, records, waivers)
+  }
+
+  claim if fails :unknown_person(earlier, name) { @is_first_unknown(earlier, name, done) }
+  claim if fails :already_broken(_, _, _) { not @obeys_rules_under(done, records, waivers) }
+  claim if succeeds { splitting.guesses() <= budget }
+  claim if succeeds and result is :undecided { splitting.guesses() == budget }
+  claim never panics
+  claim terminates
+
   @check_question(step, person, done, records, waivers)
   conflicts = @conflicts(step, person, done, records, waivers)
     .filter(conflict => not conflict.rule.is_waivable)
@@ -38,37 +50,152 @@ pub fn Workflow.waivers_needed(
   }
 
   lifts = @lifts(roster, done)
-  firm = roster.rule_numbers().filter(number => not @rules[number].is_waivable)
+  firm = @firm_rules()
   var left = budget
   match lifting.look_ahead(question, lifts, firm, edit left) {
     :freed(chosen, people) => {
       sample = roster.named(people)
       further = chosen.map(at => @waiver_for(lifts[at], sample))
+      spec solution = Solution { chosen, people }
+      proof solution_by_name(
+        self, question, lifts, solution, further, sample, done, records, waivers,
+      )
+      proof no_fewer_by_name(self, question, lifts, solution, done, records, waivers)
       @check_sample(sample, step, person, done, records, waivers + further)
       :these_would(further, sample)
     }
-    :stuck(found) =>
-      :none_would(:fatal(@dead_end(trimming.trim(question, found, edit left), step, done)))
+    :stuck(found) => {
+      cause = trimming.trim(question, found, edit left)
+      dead_end = @dead_end(cause, step, done)
+      proof cause_by_name(self, question, cause, dead_end, done, records, waivers)
+      :none_would(:fatal(dead_end))
+    }
     :out_of_budget => :undecided
   }
+}
+
+// Returns the numbers of the rules that aren't waivable.
+fn Workflow.firm_rules(self) -> List<Size> {
+  claim every number in result { number < @rules.size and not @rules[number].is_waivable }
+
+  var firm = List<Size>()
+  for number, rule in @rules {
+    if not rule.is_waivable { firm.push(number) }
+  }
+
+  firm
 }
 
 // Returns a lift for each open step and each name of a waivable rule on it, in the order of the
 // steps and then of the rules.
 fn Workflow.lifts(self, roster: Roster, done: Assignment) -> List<Lift> {
+  proved require roster.steps.size == @steps.size
+    and every at, step in @steps { roster.steps.key_at(at) == step.name }
+  claim @lists_lifts(result, done)
+
   var by_name = Map<(Text, Text), Lift>()
   for number, rule in @rules {
-    for name in rule.steps {
+    invariant @has_lifts_up_to(by_name, number, 0, done)
+
+    for at, name in rule.steps {
+      invariant @has_lifts_up_to(by_name, number, at, done)
+
       if not rule.is_waivable or done.has(name) { continue }
       step = number_in(roster.steps, name)
       by_name.get_or_insert((rule.name, name), Lift { step, rules: [] }).rules.push(number)
     }
   }
 
-  by_name.values().sorted_by(lift => lift.step)
+  lifts = by_name.values().sorted_by(lift => lift.step)
+  prove every _, lift in by_name { lifts.has(lift) }
+  prove every number, rule in @rules, step in rule.steps {
+    if rule.is_waivable and not done.has(step) {
+      any lift in lifts { @is_lift_for(lift, rule.name, step) }
+    }
+  } by {
+    prove by_name.get((rule.name, step)) is some(lift) and lift.rules.has(Size(number))
+    prove @is_lift_for(by_name[(rule.name, step)], rule.name, step)
+  }
+
+  lifts
 }
 
 fn Workflow.waiver_for(self, lift: Lift, sample: Assignment) -> Waiver {
+  proved require @is_lift(lift) and sample.has(@steps[lift.step].name)
+  claim @is_lift_for(lift, result.rule, result.step)
+  claim sample.get(result.step) == result.person
+
   step = @steps[lift.step].name
   Waiver { rule: @rules[lift.rules[0]].name, step, person: sample[step] }
+}
+
+// What's promised of the answer.
+pub spec fn Workflow.is_right_remedy(
+  self,
+  remedy: Remedy,
+  step: Str,
+  person: Str,
+  done: Assignment,
+  records: Records,
+  waivers: [Waiver],
+) -> Bool {
+  match remedy {
+    :these_would(further, sample) => {
+      @frees(further, sample, step, person, done, records, waivers)
+        and @accepts_waivers(further)
+        and (every waiver in further { sample.get(waiver.step) == waiver.person })
+        and every others: List<Waiver>, other: Assignment {
+          if @frees(others, other, step, person, done, records, waivers) {
+            further.size <= others.size
+          }
+        }
+    }
+    :none_would(:barred(conflicts)) => {
+      not conflicts.is_empty()
+        and (every conflict in conflicts {
+          not conflict.rule.is_waivable
+            and @is_real_under(conflict, step, person, done, records, waivers)
+        })
+        and @cites_firm_conflicts(conflicts, step, person, done, records)
+    }
+    :none_would(:fatal(dead_end)) => {
+      @strands_under(dead_end, step, person, done, records, waivers)
+        and (every rule in dead_end.rules { not rule.is_waivable })
+        and @cites_firm_conflicts([], step, person, done, records)
+    }
+    :undecided => @cites_firm_conflicts([], step, person, done, records)
+  }
+}
+
+// Whether `further` is only for open steps, and `sample` gives `person` the step and finishes the
+// case under those and `waivers`.
+pub spec fn Workflow.frees(
+  self,
+  further: [Waiver],
+  sample: Assignment,
+  step: Str,
+  person: Str,
+  done: Assignment,
+  records: Records,
+  waivers: [Waiver],
+) -> Bool {
+  (every waiver in further { not done.has(waiver.step) })
+    and sample.get(step) == person
+    and @finishes_under(sample, done, records, waivers + further)
+}
+
+// Whether none of a candidate's conflicts with rules that aren't waivable is missing.
+pub spec fn Workflow.cites_firm_conflicts(
+  self,
+  conflicts: [Conflict],
+  step: Str,
+  person: Str,
+  done: Assignment,
+  records: Records,
+) -> Bool {
+  every rule in @rules, earlier in rule.steps {
+    if not rule.is_waivable and @clashes_given(rule, step, person, earlier, done, records) {
+      cites(conflicts, rule, earlier)
+    }
+  }
 }

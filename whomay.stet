@@ -6,7 +6,7 @@ pub module
 must only panic explicitly
 must terminate
 
-import ./lookahead/lifting { Lift }
+import ./lookahead/lifting { Lift, Solution, is_lifted }
 import ./lookahead/puzzle { Cause, Puzzle }
 import ./lookahead/roster { Excuse, Plan, Roster, is_excused, name_of, number_in, record_of }
 import ./lookahead/splitting { Question }
@@ -15,6 +15,7 @@ import ./lookahead/trimming
 part assignment
 part problem
 part proofs/names
+part proofs/remedies
 part records
 part remedy
 part rules

@@ -6,9 +6,11 @@
 
 import bitset { BitSet }
 import ./puzzle { Cause }
-import ./roster { Excuse }
+import ./roster { Excuse, Plan, Roster, is_below, is_excused }
 import ./search { Outcome }
-import ./splitting { Question, spend }
+import ./splitting { Question, guesses, spend }
+
+part proofs/lifts
 
 // Frees a step from these rules, whoever takes it.
 pub data Lift { step: Size, rules: List<Size> }
@@ -21,7 +23,21 @@ type Branch { chosen: List<Size> = [], refused: BitSet = BitSet.new() }
 
 // `firm` has the numbers of the rules that can't be lifted. A dead end involves only those.
 pub fn look_ahead(question: Question, lifts: [Lift], firm: [Size], edit budget: Size) -> Relief {
-  cause = match take question.look_ahead(question.roster.rule_numbers(), edit budget) {
+  proved require question.is_in_order() and are_in_order(lifts, question)
+  proved require every number in firm { number < question.roster.rules.size }
+  claim if result is :freed(chosen, people) {
+    Solution { chosen, people }.is_smallest(question, lifts)
+  }
+
+  claim if result is :stuck(cause) { question.is_stranded_by(cause) and cause.has_only(firm) }
+  claim budget <= old budget
+  claim guesses() == old budget - budget
+  claim if result is :out_of_budget { budget == 0 }
+
+  rules = question.roster.rule_numbers()
+  outcome = question.look_ahead(rules, edit budget)
+  proof lifted_outcome(question, lifts, [], question.excuses, rules, outcome)
+  cause = match take outcome {
     :finished(people) => return :freed([], people)
     :stuck(cause) => cause
     :out_of_budget => return :out_of_budget
@@ -37,9 +53,32 @@ pub fn look_ahead(question: Question, lifts: [Lift], firm: [Size], edit budget: 
 
 // Each round tries the sets that are one larger than the last round's.
 fn fewest(question: Question, lifts: [Lift], first: Cause, edit budget: Size) -> Relief {
+  proved require question.is_in_order() and are_in_order(lifts, question)
+  proved require calls_for_more(first, [], question, lifts)
+  claim if result is :freed(chosen, people) {
+    Solution { chosen, people }.is_smallest(question, lifts)
+  }
+
+  claim result is not :stuck(_)
+  claim budget <= old budget
+  claim guesses() == old budget - budget
+  claim if result is :out_of_budget { budget == 0 }
+  claim never panics
+  claim terminates
+
   var needs: List<BitSet> = [need_behind(question, lifts, [], first, edit budget)]
   var limit = 0, branches = List<Branch>()
   while budget > 0 {
+    invariant every need in needs {
+      is_needed(need, question, lifts) and is_below(need, lifts.size)
+    }
+
+    invariant every branch in branches, at in branch.chosen { at < lifts.size }
+    invariant is_open(limit, branches, question, lifts)
+    invariant guesses() == old budget - budget
+    invariant 0 <= limit <= old budget - budget
+    decreases (budget, branches.size)
+
     branch = branches.pop() else {
       spend(edit budget)
       limit += 1
@@ -48,7 +87,22 @@ fn fewest(question: Question, lifts: [Lift], first: Cause, edit budget: Size) ->
     }
 
     unmet = branch.unmet(needs)
-    if branch.chosen.size + count_apart(unmet) > limit { continue }
+    fewest_more = count_apart(unmet)
+    prove every solution: Solution {
+      if solution.solves(question, lifts) and branch.covers(solution) {
+        (every need in unmet { solution.meets(need) })
+          and branch.chosen.size + fewest_more <= solution.chosen.size
+      }
+    } by {
+      spec rest = Solution {
+        ..solution,
+        chosen: solution.chosen.filter(lift => not branch.chosen.has(lift)),
+      }
+
+      prove every need in unmet { solution.meets(need) and rest.meets(need) }
+    }
+
+    if branch.chosen.size + fewest_more > limit { continue }
     spend(edit budget)
     if unmet.first() is some(need) {
       branches.append(branch.ways_to_meet(need))
@@ -75,6 +129,15 @@ fn fewest(question: Question, lifts: [Lift], first: Cause, edit budget: Size) ->
 
 // Returns the lifts that could still meet each need that isn't met yet, with the fewest first.
 fn Branch.unmet(self, needs: [BitSet]) -> List<BitSet> {
+  claim every left in result, lift in @chosen { not left.has(lift) }
+  claim every left in result {
+    any need in needs {
+      every lift: Int {
+        left.has(lift) == (need.has(lift) and not @refused.has(lift))
+      }
+    }
+  }
+
   var unmet = needs.filter(need => not @chosen.any(lift => need.has(lift)))
   for edit need in unmet { need.remove_all(@refused) }
   unmet.sort_by_int(need => need.count())
@@ -83,10 +146,30 @@ fn Branch.unmet(self, needs: [BitSet]) -> List<BitSet> {
 
 // Counts some needs that have no lift in common, so that each takes one of its own.
 fn count_apart(needs: [BitSet]) -> Size {
+  claim every solution: Solution {
+    if every need in needs { solution.meets(need) } { result <= solution.chosen.size }
+  }
+
   var taken = BitSet.new(), count = 0
   for need in needs {
+    invariant every solution: Solution {
+      if every other in needs { solution.meets(other) } {
+        count <= solution.chosen.count(lift => taken.has(lift))
+      }
+    }
+
     if need.has_any(taken) { continue }
+    spec before = taken
     taken.add_all(need)
+    prove every solution: Solution {
+      if solution.meets(need) {
+        solution.chosen.count(lift => before.has(lift))
+          < solution.chosen.count(lift => taken.has(lift))
+      }
+    } by {
+      count_falls(solution.chosen, lift => taken.has(lift), lift => before.has(lift))
+    }
+
     count += 1
   }
 
@@ -97,11 +180,45 @@ fn count_apart(needs: [BitSet]) -> Size {
 // The last is tried first, so a rule is waived on its later steps if the earlier would do no
 // better.
 fn Branch.ways_to_meet(self, need: BitSet) -> List<Branch> {
+  proved require every lift in @chosen { not need.has(lift) }
+  claim every way in result, lift in way.chosen { @chosen.has(lift) or need.has(lift) }
+  claim every solution: Solution {
+    if @covers(solution) and solution.meets(need) {
+      any way in result { way.covers(solution) }
+    }
+  }
+
   var ways = List<Branch>(), refused = copy @refused
   refused.add_all(need)
-  for lift in need.list() {
+  listed = need.list()
+  for next, lift in listed {
+    invariant every way in ways, other in way.chosen { @chosen.has(other) or need.has(other) }
+    invariant every other: Size {
+      if refused.has(other) { @refused.has(other) or listed[next..].has(other) }
+    }
+
+    invariant every solution: Solution {
+      if @covers(solution) and solution.meets(need) {
+        (any way in ways { way.covers(solution) })
+          or any other in listed[next..] { solution.chosen.has(other) }
+      }
+    }
+
     refused.remove(lift)
-    ways.push(Branch { chosen: @chosen + [lift], refused })
+    way = Branch { chosen: @chosen + [lift], refused }
+    prove every solution: Solution {
+      if @covers(solution) and solution.chosen.has(lift) and not solution.meets(refused) {
+        way.covers(solution)
+      }
+    } by {
+      count_falls(
+        solution.chosen,
+        other => not @chosen.has(other),
+        other => not way.chosen.has(other),
+      )
+    }
+
+    ways.push(way)
   }
 
   ways
@@ -117,8 +234,17 @@ fn need_behind(
   cause: Cause,
   edit budget: Size,
 ) -> BitSet {
+  proved require question.is_in_order() and are_in_order(lifts, question)
+  proved require calls_for_more(cause, chosen, question, lifts)
+  claim is_needed(result, question, lifts) and is_below(result, lifts.size)
+  claim budget <= old budget
+  claim guesses() == old budget - budget
+
   var need = touching(lifts, chosen, cause)
   for lift in need.list() {
+    invariant is_needed(need, question, lifts) and is_below(need, lifts.size)
+    invariant guesses() == old budget - budget
+
     if budget == 0 { break }
     if not need.has(lift) { continue }
     spend(edit budget)
@@ -134,9 +260,17 @@ fn need_behind(
 
 // Returns the lifts that weren't granted, and that would free a cause's step from one of its rules.
 fn touching(lifts: [Lift], granted: [Size], cause: Cause) -> BitSet {
+  claim every at: Size {
+    result.has(at) == (touches(lifts, at, cause) and not granted.has(at))
+  }
+
   (steps, rules) = (BitSet.of(cause.steps), BitSet.of(cause.rules))
   var need = BitSet.new()
   for at, lift in lifts {
+    invariant every other: Size {
+      need.has(other) == (other < at and touches(lifts, other, cause))
+    }
+
     if steps.has(lift.step) and lift.rules.any(rule => rules.has(rule)) { need.add(at) }
   }
 
@@ -151,13 +285,70 @@ fn with_lifts(
   rules: [Size],
   edit budget: Size,
 ) -> Outcome {
-  var excuses = copy question.excuses
-  for at in granted {
-    step = lifts[at].step
-    for rule in lifts[at].rules {
-      excuses.push(Excuse { rule, step, people: question.roster.options[step] })
-    }
+  proved require question.is_in_order() and are_in_order(lifts, question)
+  proved require every at in granted { at < lifts.size }
+  proved require every number in rules { number < question.roster.rules.size }
+  claim if result is :stuck(cause) { calls_for_more(cause, granted, question, lifts) }
+  claim if result is :finished(people) and question.has_every_rule(rules) {
+    Solution { chosen: granted, people }.solves(question, lifts)
   }
 
-  Question { ..question, excuses }.look_ahead(rules, edit budget)
+  claim budget <= old budget
+  claim guesses() == old budget - budget
+  claim if result is :out_of_budget { budget == 0 }
+
+  var excuses = copy question.excuses
+  for next, at in granted {
+    invariant grant(excuses, granted[..next], question, lifts)
+
+    excuses.append(lifts[at].excuses(question.roster))
+  }
+
+  outcome = Question { ..question, excuses }.look_ahead(rules, edit budget)
+  proof lifted_outcome(question, lifts, granted, excuses, rules, outcome)
+  outcome
+}
+
+fn Lift.excuses(self, roster: Roster) -> List<Excuse> {
+  proved require @step < roster.step_count and every number in @rules { number < roster.rules.size }
+  claim roster.admits(result)
+  claim every rule: Size, step: Size, n: Int {
+    is_excused(result, rule, step, n)
+      == (step == @step and @rules.has(rule) and roster.options[step].has(n))
+  }
+
+  @rules.map(rule => Excuse { rule, step: @step, people: roster.options[@step] })
+}
+
+// Some lifts, by their positions, and a person for each step.
+pub spec data Solution { chosen: List<Size>, people: List<Size> }
+
+// Whether the people finish the case, given the lifts.
+pub spec fn Solution.solves(self, question: Question, lifts: [Lift]) -> Bool {
+  question.roster.offers(@people)
+    and @people.get(question.step) == question.person
+    and every number, rule in question.roster.rules, a in rule.steps, b in rule.steps {
+      question.keeps(number, a, b, @people[a], @people[b])
+        or is_lifted(lifts, @chosen, number, a)
+        or is_lifted(lifts, @chosen, number, b)
+    }
+}
+
+pub spec fn Solution.is_smallest(self, question: Question, lifts: [Lift]) -> Bool {
+  @solves(question, lifts) and (every at in @chosen { at < lifts.size }) and every other: Solution {
+    if other.solves(question, lifts) { @chosen.size <= other.chosen.size }
+  }
+}
+
+pub spec fn is_lifted(lifts: [Lift], chosen: [Size], rule: Int, step: Size) -> Bool {
+  any at in chosen {
+    at < lifts.size and lifts[at].step == step and any number in lifts[at].rules { number == rule }
+  }
+}
+
+pub spec fn are_in_order(lifts: [Lift], question: Question) -> Bool {
+  every lift in lifts {
+    lift.step < question.roster.step_count
+      and every number in lift.rules { number < question.roster.rules.size }
+  }
 }

@@ -175,6 +175,7 @@ fn numbers_in(people: Set<Text>, names: [Text]) -> BitSet {
 
 pub fn Roster.rule_numbers(self) -> List<Size> {
   claim every number: Size { result.has(number) == (number < @rules.size) }
+  claim every number in result { number < @rules.size }
 
   List.filled_by(@rules.size, number => Size(number))
 }

@@ -73,6 +73,7 @@ pub fn look_ahead(
     roster.is_filled_by(people) and people.get(step) == person
   }
 
+  claim budget <= old budget
   claim guesses() == old budget - budget
   claim if result is :out_of_budget { budget == 0 }
   claim terminates
@@ -116,6 +117,7 @@ fn Search.run(edit self, edit budget: Size) -> Outcome {
     @roster.is_filled_by(people) and if @step < people.size { people[@step] == @person }
   }
 
+  claim budget <= old budget
   claim guesses() == old budget - budget
   claim if result is :out_of_budget { budget == 0 }
 

@@ -31,8 +31,11 @@ type Attempt = finished(List<Size>) | stuck(lesson: Lesson, blamed: BitSet) | ou
 pub fn Question.look_ahead(self, rules: [Size], edit budget: Size) -> Outcome {
   proved require @is_in_order() and every number in rules { number < @roster.rules.size }
   claim @is_right(result, rules)
+  claim budget <= old budget
   claim guesses() == old budget - budget
   claim if result is :out_of_budget { budget == 0 }
+  claim never panics
+  claim terminates
 
   var tried = List<Excuse>(), spare = List<Excuse>()
   for at, excuse in @excuses {
@@ -76,6 +79,7 @@ pub fn Question.search_whole(self, puzzle: Puzzle, edit budget: Size) -> Outcome
   }
 
   claim if result is :finished(people) and puzzle.enforces_all(@roster) { @is_answered_by(people) }
+  claim budget <= old budget
   claim guesses() == old budget - budget
   claim if result is :out_of_budget { budget == 0 }
 
@@ -96,8 +100,11 @@ fn could_change(excuse: Excuse, outcome: Outcome) -> Bool {
 fn Question.try_splits(self, rules: [Size], edit budget: Size) -> Outcome {
   proved require @is_in_order() and every number in rules { number < @roster.rules.size }
   claim @is_right(result, rules)
+  claim budget <= old budget
   claim guesses() == old budget - budget
   claim if result is :out_of_budget { budget == 0 }
+  claim never panics
+  claim terminates
 
   if @excuses.is_empty() {
     return @search_whole(Puzzle.new(@roster, rules), edit budget)
@@ -148,6 +155,7 @@ fn Question.widen(
   proved require @is_in_order() and @is_justified(given_up, all_rules)
   proved require @is_true(found) and @is_current(found, all_rules, given_up)
   claim @is_true(result) and @is_current(result, all_rules, given_up)
+  claim budget <= old budget
   claim guesses() == old budget - budget
 
   for step in blamed.list() {
@@ -187,6 +195,7 @@ fn Question.attempt(
     @is_answered_by(people)
   }
 
+  claim budget <= old budget
   claim guesses() == old budget - budget
   claim if result is :out_of_budget { budget == 0 }
 

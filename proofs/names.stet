@@ -10,7 +10,9 @@ spec fn Workflow.is_named_by(
   step: Str,
   done: Assignment,
 ) -> Bool {
-  (every rule in dead_end.rules { @rules.has(rule) })
+  (every rule in dead_end.rules {
+    any number in cause.rules { number < @rules.size and @rules[number] == rule }
+  })
     and (every name in dead_end.steps { @has_step(name) and name != step and not done.has(name) })
     and (every number in cause.rules {
       number < @rules.size and dead_end.rules.has(@rules[number])
@@ -57,6 +59,7 @@ spec fn stands_for(
 spec fn plan_of(roster: Roster, sample: Assignment) -> Plan {
   opaque
 
+  claim result.people.size == roster.step_count
   claim every step in 0..roster.step_count { result.at(step) == number_of(roster, sample, step) }
 
   Plan { people: range_list(0, roster.step_count).map(step => number_of(roster, sample, step)) }
@@ -99,8 +102,7 @@ proof fn cause_by_name(
 ) {
   spec roster = question.roster
 
-  require roster.describes(workflow, done, records), workflow.accepts(records, done)
-  require roster.lists_waivers(question.excuses, workflow, done, waivers)
+  require workflow.is_put_by(question, done, records, waivers)
   require question.step < roster.steps.size, question.person < roster.people.size
   require roster.options[question.step].has(question.person), question.is_stranded_by(cause)
 
@@ -173,8 +175,7 @@ proof fn seat_by_name(
 ) {
   spec roster = question.roster
 
-  require roster.describes(workflow, done, records), workflow.accepts(records, done)
-  require roster.lists_waivers(question.excuses, workflow, done, waivers)
+  require workflow.is_put_by(question, done, records, waivers)
   require 0 <= number < roster.rules.size, 0 <= at < roster.rules[number].steps.size
   require every name, doer in done {
     if records.has(name) { sample.get(name) == doer }
@@ -196,6 +197,89 @@ proof fn seat_by_name(
   prove roster.lists_waivers_at(question.excuses, number, at, workflow, done, waivers)
 }
 
+// Whether a question has the case's own roster and excuses.
+spec fn Workflow.is_put_by(
+  self,
+  question: Question,
+  done: Assignment,
+  records: Records,
+  waivers: [Waiver],
+) -> Bool {
+  question.roster.describes(self, done, records)
+    and @accepts(records, done)
+    and question.roster.lists_waivers(question.excuses, self, done, waivers)
+    and question.is_in_order()
+}
+
+spec fn are_named(people: [Size], sample: Assignment, roster: Roster) -> Bool {
+  roster.offers(people) and every step in 0..roster.steps.size {
+    sample.get(roster.steps.key_at(step)) == roster.people.key_at(people[step])
+  }
+}
+
+// Whether the people on a rule's steps at these two positions obey it.
+spec fn Workflow.allows_pair(
+  self,
+  rule: Rule,
+  i: Int,
+  j: Int,
+  sample: Assignment,
+  records: Records,
+  waivers: [Waiver],
+) -> Bool {
+  rule.steps.get(i) is some(a)
+    and rule.steps.get(j) is some(b)
+    and sample.get(a) is some(first)
+    and sample.get(b) is some(second)
+    and (rule.is_waived_for(a, first, waivers)
+      or rule.is_waived_for(b, second, waivers)
+      or @may_pair_given(rule.kind, first, second, records.get(a), records.get(b)))
+}
+
+// Once every step has one of its options, any two obey a rule by name just when they do by number.
+proof fn pairs_by_name(
+  workflow: Workflow,
+  question: Question,
+  people: [Size],
+  sample: Assignment,
+  done: Assignment,
+  records: Records,
+  waivers: [Waiver],
+) {
+  spec roster = question.roster
+
+  require workflow.is_put_by(question, done, records, waivers), are_named(people, sample, roster)
+
+  claim every step in workflow.steps {
+    sample.get(step.name) is some(name) and fits(step, name, done)
+  }
+
+  claim every rule in workflow.rules, name in rule.steps { sample.has(name) }
+  claim every number, numbered in roster.rules, i, a in numbered.steps, j, b in numbered.steps {
+    i == j
+      or question.keeps(number, a, b, people[a], people[b])
+        == workflow.allows_pair(workflow.rules[number], i, j, sample, records, waivers)
+  } by {
+    spec rule = workflow.rules[number]
+    prove every name, _ in records { sample.get(name) == done.get(name) }
+    seat_by_name(workflow, question, number, i, people[a], sample, done, records, waivers)
+    seat_by_name(workflow, question, number, j, people[b], sample, done, records, waivers)
+    pair_by_name(
+      workflow,
+      roster,
+      rule.kind,
+      people[a],
+      people[b],
+      rule.steps[i],
+      rule.steps[j],
+      sample,
+      done,
+      records,
+    )
+    prove i == j or a != b
+  }
+}
+
 // People who answer the question finish the case, once they're named.
 proof fn sample_by_name(
   workflow: Workflow,
@@ -208,48 +292,18 @@ proof fn sample_by_name(
 ) {
   spec roster = question.roster
 
-  require roster.describes(workflow, done, records), workflow.accepts(records, done)
-  require roster.lists_waivers(question.excuses, workflow, done, waivers)
-  require question.is_in_order(), question.is_answered_by(people)
+  require workflow.is_put_by(question, done, records, waivers)
+  require question.is_answered_by(people), are_named(people, sample, roster)
   require every name, _ in sample { roster.steps.has(name) }
-  require every step in 0..roster.steps.size {
-    sample.get(roster.steps.key_at(step)) == roster.people.key_at(people[step])
-  }
 
   claim workflow.finishes_under(sample, done, records, waivers)
 
-  prove every name, _ in records { sample.get(name) == done.get(name) }
+  pairs_by_name(workflow, question, people, sample, done, records, waivers)
   prove every number, rule in workflow.rules {
     workflow.obeys_under(rule, sample, records, waivers)
   } by {
-    spec steps = roster.rules[number].steps
-    prove every j in 0..rule.steps.size, i in 0..j {
-      rule.is_waived_for(rule.steps[i], sample[rule.steps[i]], waivers)
-        or rule.is_waived_for(rule.steps[j], sample[rule.steps[j]], waivers)
-        or workflow.may_pair_given(
-          rule.kind,
-          sample[rule.steps[i]],
-          sample[rule.steps[j]],
-          records.get(rule.steps[i]),
-          records.get(rule.steps[j]),
-        )
-    } by {
-      seat_by_name(workflow, question, number, i, people[steps[i]], sample, done, records, waivers)
-      seat_by_name(workflow, question, number, j, people[steps[j]], sample, done, records, waivers)
-      pair_by_name(
-        workflow,
-        roster,
-        rule.kind,
-        people[steps[i]],
-        people[steps[j]],
-        rule.steps[i],
-        rule.steps[j],
-        sample,
-        done,
-        records,
-      )
-      prove steps[i] != steps[j]
-        and question.keeps(number, steps[i], steps[j], people[steps[i]], people[steps[j]])
+    prove every j in 0..roster.rules[number].steps.size, i in 0..j {
+      workflow.allows_pair(rule, i, j, sample, records, waivers)
     }
   }
 }

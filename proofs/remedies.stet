@@ -1,0 +1,196 @@
+// Why the fewest lifts are the fewest waivers.
+
+part of whomay
+
+// Whether a lift is for this step, and has just the waivable rules of this name that name it.
+spec fn Workflow.is_lift_for(self, lift: Lift, rule: Str, step: Str) -> Bool {
+  lift.step < @steps.size
+    and @steps[lift.step].name == step
+    and not lift.rules.is_empty()
+    and every number: Size { lift.rules.has(number) == @could_waive(number, rule, step) }
+}
+
+spec fn Workflow.could_waive(self, number: Int, name: Str, step: Str) -> Bool {
+  @rules.get(number) is some(rule)
+    and rule.is_waivable
+    and rule.name == name
+    and rule.steps.has(step)
+}
+
+spec fn Workflow.is_lift(self, lift: Lift) -> Bool {
+  @steps.get(lift.step) is some(step)
+    and lift.rules.first() is some(number)
+    and @rules.get(number) is some(rule)
+    and @is_lift_for(lift, rule.name, step.name)
+}
+
+// Whether there's a lift for each waiver that an open step could have, and there are no others.
+spec fn Workflow.lists_lifts(self, lifts: [Lift], done: Assignment) -> Bool {
+  (every lift in lifts { @is_lift(lift) and not done.has(@steps[lift.step].name) })
+    and every rule in @rules, step in rule.steps {
+      if rule.is_waivable and not done.has(step) {
+        any lift in lifts { @is_lift_for(lift, rule.name, step) }
+      }
+    }
+}
+
+// Whether the lifts so far are those of the rules before `number`, and of that one's first `at`
+// steps.
+spec fn Workflow.has_lifts_up_to(
+  self,
+  lifts: Map<(Text, Text), Lift>,
+  number: Int,
+  at: Int,
+  done: Assignment,
+) -> Bool {
+  (every key, lift in lifts {
+    lift.step < @steps.size and @steps[lift.step].name == key.1 and not lift.rules.is_empty()
+  })
+    and every key: (Text, Text), other: Size {
+      (lifts.get(key) is some(lift) and lift.rules.has(other))
+        == (@could_waive(other, key.0, key.1)
+          and not done.has(key.1)
+          and (other < number
+            or (other == number
+              and any i, step in @rules[other].steps { i < at and step == key.1 })))
+    }
+}
+
+// A solution finishes the case once its lifts are waivers for its people.
+proof fn solution_by_name(
+  workflow: Workflow,
+  question: Question,
+  lifts: [Lift],
+  solution: Solution,
+  further: [Waiver],
+  sample: Assignment,
+  done: Assignment,
+  records: Records,
+  waivers: [Waiver],
+) {
+  spec roster = question.roster
+  spec people = solution.people
+
+  require workflow.is_put_by(question, done, records, waivers), workflow.lists_lifts(lifts, done)
+  require solution.solves(question, lifts), are_named(people, sample, roster)
+  require every name, _ in sample { roster.steps.has(name) }
+  require further.size == solution.chosen.size
+  require every i, at in solution.chosen {
+    at < lifts.size
+      and workflow.is_lift_for(lifts[at], further[i].rule, further[i].step)
+      and not done.has(further[i].step)
+      and sample.get(further[i].step) == further[i].person
+  }
+
+  claim workflow.finishes_under(sample, done, records, waivers + further)
+  claim workflow.accepts_waivers(further)
+
+  pairs_by_name(workflow, question, people, sample, done, records, waivers)
+  prove every number, rule in workflow.rules {
+    workflow.obeys_under(rule, sample, records, waivers + further)
+  } by {
+    spec steps = roster.rules[number].steps
+    prove roster.rules[number].describes(rule, roster.steps, records)
+    prove every i, name in rule.steps {
+      if is_lifted(lifts, solution.chosen, number, steps[i])
+          or rule.is_waived_for(name, sample[name], waivers) {
+        rule.is_waived_for(name, sample[name], waivers + further)
+      }
+    }
+
+    prove every j in 0..steps.size, i in 0..j {
+      workflow.allows_pair(rule, i, j, sample, records, waivers + further)
+    } by {
+      prove workflow.allows_pair(rule, i, j, sample, records, waivers)
+        or is_lifted(lifts, solution.chosen, number, steps[i])
+        or is_lifted(lifts, solution.chosen, number, steps[j])
+    }
+  }
+
+  prove every waiver in further { workflow.knows(waiver.person) }
+  prove every i, at in solution.chosen {
+    workflow.could_waive(lifts[at].rules[0], further[i].rule, further[i].step)
+  }
+}
+
+// The position of a waiver's lift. One that covers no rule gets a position that has none.
+spec fn Workflow.lift_of(self, waiver: Waiver, lifts: [Lift]) -> Size {
+  opaque
+
+  claim if any lift in lifts { @is_lift_for(lift, waiver.rule, waiver.step) } {
+    lifts.size > 1 << 56
+      or (result < lifts.size and @is_lift_for(lifts[result], waiver.rule, waiver.step))
+  }
+
+  Size.of(lifts.find_where(lift => @is_lift_for(lift, waiver.rule, waiver.step)) else lifts.size)
+    else 0
+}
+
+// Any waivers that would free the case give a solution with as many lifts.
+proof fn no_fewer_by_name(
+  workflow: Workflow,
+  question: Question,
+  lifts: [Lift],
+  best: Solution,
+  done: Assignment,
+  records: Records,
+  waivers: [Waiver],
+) {
+  spec roster = question.roster
+
+  require workflow.is_put_by(question, done, records, waivers), workflow.lists_lifts(lifts, done)
+  require best.is_smallest(question, lifts), lifts.size <= 1 << 56
+  require question.step < roster.steps.size, question.person < roster.people.size
+
+  spec step_name = roster.steps.key_at(question.step)
+  spec person_name = roster.people.key_at(question.person)
+
+  claim every further: List<Waiver>, sample: Assignment {
+    if workflow.frees(further, sample, step_name, person_name, done, records, waivers) {
+      best.chosen.size <= further.size
+    }
+  } by {
+    spec people = plan_of(roster, sample).people
+    spec solution = Solution {
+      chosen: further.map(waiver => workflow.lift_of(waiver, lifts)),
+      people,
+    }
+
+    prove every step in 0..roster.step_count { people[step] == number_of(roster, sample, step) }
+    prove every number, step in workflow.steps {
+      sample.get(step.name) is some(name) and fits(step, name, done)
+    }
+
+    prove roster.offers(people) and are_named(people, sample, roster)
+    pairs_by_name(workflow, question, people, sample, done, records, waivers)
+    prove every number, numbered in roster.rules, i, a in numbered.steps, j, b in numbered.steps {
+      question.keeps(number, a, b, people[a], people[b])
+        or is_lifted(lifts, solution.chosen, number, a)
+        or is_lifted(lifts, solution.chosen, number, b)
+    } by {
+      spec rule = workflow.rules[number]
+      prove numbered.describes(rule, roster.steps, records)
+      prove every at, name in rule.steps, k, waiver in further {
+        if rule.is_waivable and waiver.rule == rule.name and waiver.step == name {
+          is_lifted(lifts, solution.chosen, number, numbered.steps[at])
+        }
+      } by {
+        prove not done.has(name) and not records.has(name)
+        prove any other in lifts { workflow.is_lift_for(other, waiver.rule, waiver.step) }
+        prove solution.chosen[k] < lifts.size
+          and workflow.is_lift_for(lifts[solution.chosen[k]], rule.name, name)
+        prove lifts[solution.chosen[k]].step == numbered.steps[at]
+          and lifts[solution.chosen[k]].rules.has(Size(number))
+      }
+
+      prove workflow.obeys_under(rule, sample, records, waivers + further)
+      prove i == j or workflow.allows_pair(rule, i, j, sample, records, waivers + further)
+      prove i == j
+        or workflow.allows_pair(rule, i, j, sample, records, waivers)
+        or rule.is_waived_for(rule.steps[i], sample[rule.steps[i]], further)
+        or rule.is_waived_for(rule.steps[j], sample[rule.steps[j]], further)
+    }
+
+    prove solution.solves(question, lifts)
+  }
+}
