@@ -1,6 +1,11 @@
 // The harm that the rules are there to prevent, said without the definitions that the other claims
 // use. This file is only here for its proofs.
-import ./whomay { Answer, Assignment, Problem, Records, Workflow }
+import ./whomay { Answer, Assignment, Problem, Records, Remedy, Rule, Verdict, Waiver, Workflow }
+
+// Whether someone signed off this very exception, from a rule that allows any.
+spec fn is_signed_off(rule: Rule, step: Str, person: Str, waivers: [Waiver]) -> Bool {
+  rule.is_waivable and waivers.has(Waiver { rule: rule.name, step, person })
+}
 
 pub fn nobody_checks_their_own_work(
   workflow: Workflow,
@@ -8,12 +13,15 @@ pub fn nobody_checks_their_own_work(
   done: Assignment,
   budget: Size,
   records: Records,
+  waivers: [Waiver],
 ) -> Answer fails Problem {
-  // Nobody is allowed who did a step that this one has to be kept apart from.
+  // Nobody is allowed who did a step that this one has to be kept apart from, unless it's waived.
   claim if succeeds {
     every rule in workflow.rules, earlier in rule.steps {
       if rule.kind != :same_person and rule.steps.has(step) and done.get(earlier) is some(author) {
         not result.allowed.has(author)
+          or is_signed_off(rule, step, author, waivers)
+          or is_signed_off(rule, earlier, author, waivers)
       }
     }
   }
@@ -25,8 +33,11 @@ pub fn nobody_checks_their_own_work(
           and rule.steps.has(step)
           and done.get(earlier) is some(author)
           and not records.has(earlier)
-          and team.members.has(author) {
-        every member in team.members { not result.allowed.has(member) }
+          and team.members.has(author)
+          and not is_signed_off(rule, earlier, author, waivers) {
+        every member in team.members {
+          not result.allowed.has(member) or is_signed_off(rule, step, member, waivers)
+        }
       }
     }
   }
@@ -41,7 +52,18 @@ pub fn nobody_checks_their_own_work(
     }
   }
 
-  workflow.who_may_take(step, done, budget, records)
+  answer = workflow.who_may_take(step, done, budget, records, waivers)
+  prove every person, _ in answer.allowed, rule in workflow.rules, earlier in rule.steps {
+    if rule.steps.has(step) and done.get(earlier) is some(author) {
+      workflow.may_pair_given(rule.kind, person, author, none, records.get(earlier))
+        or is_signed_off(rule, earlier, author, waivers)
+        or is_signed_off(rule, step, person, waivers)
+    }
+  } by {
+    prove not workflow.clashes_under(rule, step, person, earlier, done, records, waivers)
+  }
+
+  answer
 }
 
 pub fn moving_teams_opens_no_door(
@@ -50,6 +72,7 @@ pub fn moving_teams_opens_no_door(
   done: Assignment,
   budget: Size,
   records: Records,
+  waivers: [Waiver],
 ) -> Answer fails Problem {
   // An allowed person has the step in their sample, so what follows holds of them too.
   claim if succeeds {
@@ -57,28 +80,34 @@ pub fn moving_teams_opens_no_door(
   }
 
   // Under a team rule, no sample gives an open step to whoever did another of the rule's steps, or
-  // to anyone who's on a team in that step's record.
+  // to anyone who's on a team in that step's record, unless one of the two is waived.
   claim if succeeds {
     every _, sample in result.allowed, rule in workflow.rules, earlier in rule.steps, open in rule.steps {
       if rule.kind == :different_team and done.get(earlier) is some(author) and not done.has(open) {
-        sample.get(open) is some(person) and person != author and every team in workflow.teams {
-          if records.get(earlier) is some(record) and record.has(team.name) {
-            not team.members.has(person)
-          }
-        }
+        sample.get(open) is some(person)
+          and if not is_signed_off(rule, earlier, author, waivers)
+              and not is_signed_off(rule, open, person, waivers) {
+                person != author and every team in workflow.teams {
+                  if records.get(earlier) is some(record) and record.has(team.name) {
+                    not team.members.has(person)
+                  }
+                }
+              }
       }
     }
   }
 
-  answer = workflow.who_may_take(step, done, budget, records)
+  answer = workflow.who_may_take(step, done, budget, records, waivers)
   prove every _, sample in answer.allowed, rule in workflow.rules, i, earlier in rule.steps, j, open in rule.steps {
     if done.get(earlier) is some(author) and not done.has(open) {
       sample.get(open) is some(person)
-        and workflow.may_pair_given(rule.kind, author, person, records.get(earlier), none)
+        and (workflow.may_pair_given(rule.kind, author, person, records.get(earlier), none)
+          or is_signed_off(rule, earlier, author, waivers)
+          or is_signed_off(rule, open, person, waivers))
     }
   } by {
-    prove workflow.finishes_given(sample, done, records)
-    prove workflow.obeys_given(rule, sample, records)
+    prove workflow.finishes_under(sample, done, records, waivers)
+    prove workflow.obeys_under(rule, sample, records, waivers)
     prove sample.get(earlier) == done.get(earlier) and sample.has(open) and not records.has(open)
     prove i != j
   }
@@ -92,6 +121,7 @@ pub fn moving_teams_breaks_no_recorded_history(
   done: Assignment,
   budget: Size,
   records: Records,
+  waivers: [Waiver],
 ) -> Answer fails Problem {
   // If every finished step has a record, a breach can be seen without knowing anyone's team today.
   claim if fails :already_broken(_, _, _) and every name, _ in done { records.has(name) } {
@@ -112,7 +142,7 @@ pub fn moving_teams_breaks_no_recorded_history(
     }
   }
 
-  workflow.who_may_take(step, done, budget, records)
+  workflow.who_may_take(step, done, budget, records, waivers)
 }
 
 pub fn a_sample_never_rewrites_the_past(
@@ -121,6 +151,7 @@ pub fn a_sample_never_rewrites_the_past(
   done: Assignment,
   budget: Size,
   records: Records,
+  waivers: [Waiver],
 ) -> Answer fails Problem {
   claim if succeeds {
     every _, sample in result.allowed {
@@ -128,7 +159,7 @@ pub fn a_sample_never_rewrites_the_past(
     }
   }
 
-  workflow.who_may_take(step, done, budget, records)
+  workflow.who_may_take(step, done, budget, records, waivers)
 }
 
 pub fn nobody_who_could_finish_is_turned_away(
@@ -137,32 +168,172 @@ pub fn nobody_who_could_finish_is_turned_away(
   done: Assignment,
   budget: Size,
   records: Records,
+  waivers: [Waiver],
 ) -> Answer fails Problem {
   // If some assignment finishes the case, its person for this step is allowed, or else undecided.
   claim if succeeds {
     every sample: Assignment {
-      if workflow.finishes_given(sample, done, records) and sample.get(step) is some(person) {
+      if workflow.finishes_under(sample, done, records, waivers)
+          and sample.get(step) is some(person) {
         result.allowed.has(person) or result.undecided.has(person)
       }
     }
   }
 
-  answer = workflow.who_may_take(step, done, budget, records)
+  answer = workflow.who_may_take(step, done, budget, records, waivers)
   prove every _, dead_end in answer.fatal, sample: Assignment {
-    if workflow.finishes_given(sample, done, records) {
-      workflow.gets_past_given(sample, dead_end, done, records)
+    if workflow.finishes_under(sample, done, records, waivers) {
+      workflow.gets_past_under(sample, dead_end, done, records, waivers)
     }
   }
 
   prove every person, conflicts in answer.barred, sample: Assignment {
-    if workflow.finishes_given(sample, done, records) { sample.get(step) != person }
+    if workflow.finishes_under(sample, done, records, waivers) { sample.get(step) != person }
   } by {
-    prove workflow.is_real_given(conflicts[0], step, person, done, records)
-    prove workflow.obeys_given(conflicts[0].rule, sample, records)
+    prove workflow.is_real_under(conflicts[0], step, person, done, records, waivers)
+    prove workflow.obeys_under(conflicts[0].rule, sample, records, waivers)
     prove sample.get(conflicts[0].earlier_step) == conflicts[0].done_by
   }
 
   answer
+}
+
+// Whether every two steps that a rule names are in order, unless one has its own waiver from it.
+spec fn breaks_nothing_else(
+  workflow: Workflow,
+  assignment: Assignment,
+  records: Records,
+  waivers: [Waiver],
+) -> Bool {
+  every rule in workflow.rules, first in rule.steps, second in rule.steps {
+    if first != second
+        and assignment.get(first) is some(one)
+        and assignment.get(second) is some(other) {
+      is_signed_off(rule, first, one, waivers)
+        or is_signed_off(rule, second, other, waivers)
+        or workflow.may_pair_given(rule.kind, one, other, records.get(first), records.get(second))
+    }
+  }
+}
+
+proof fn obeying_breaks_nothing(workflow: Workflow, records: Records, waivers: [Waiver]) {
+  claim every assignment: Assignment {
+    if workflow.obeys_rules_under(assignment, records, waivers) {
+      breaks_nothing_else(workflow, assignment, records, waivers)
+    }
+  }
+}
+
+pub fn a_waiver_excuses_nobody_else(
+  workflow: Workflow,
+  step: Str,
+  done: Assignment,
+  budget: Size,
+  records: Records,
+  waivers: [Waiver],
+) -> Answer fails Problem {
+  claim if succeeds { breaks_nothing_else(workflow, done, records, waivers) }
+  claim if succeeds {
+    every _, sample in result.allowed { breaks_nothing_else(workflow, sample, records, waivers) }
+  }
+
+  proof obeying_breaks_nothing(workflow, records, waivers)
+  workflow.who_may_take(step, done, budget, records, waivers)
+}
+
+// Asks which waivers it would take, grants them, and asks about the person again.
+pub fn granting_what_is_needed_is_enough(
+  workflow: Workflow,
+  step: Str,
+  person: Str,
+  done: Assignment,
+  budget: Size,
+  records: Records,
+  waivers: [Waiver],
+) -> Verdict? fails Problem {
+  // The second question isn't refused, and doesn't turn the person away.
+  claim succeeds
+  claim if succeeds and result is some(verdict) { verdict is :allowed(_) or verdict is :undecided }
+
+  remedy = workflow.waivers_needed(step, person, done, budget, records, waivers) catch _ {
+    return none
+  }
+
+  :these_would(further, sample) = remedy else return none
+  granted = waivers + further
+  prove workflow.obeys_rules_under(done, records, granted)
+  verdict = workflow.verdict(step, person, done, budget, records, granted)
+  proof finishing_is_not_turned_away(
+    workflow, verdict, sample, step, person, done, records, granted,
+  )
+  verdict
+}
+
+proof fn finishing_is_not_turned_away(
+  workflow: Workflow,
+  verdict: Verdict,
+  sample: Assignment,
+  step: Str,
+  person: Str,
+  done: Assignment,
+  records: Records,
+  waivers: [Waiver],
+) {
+  require workflow.is_justified_under(verdict, step, person, done, records, waivers)
+  require workflow.is_open_under(step, done, records, waivers)
+  require workflow.finishes_under(sample, done, records, waivers), sample.get(step) == person
+  claim verdict is :allowed(_) or verdict is :undecided
+
+  if verdict is :fatal(dead_end) {
+    prove workflow.gets_past_under(sample, dead_end, done, records, waivers)
+  }
+
+  if verdict is :barred(conflicts) {
+    prove workflow.is_real_under(conflicts[0], step, person, done, records, waivers)
+    prove workflow.obeys_under(conflicts[0].rule, sample, records, waivers)
+    prove sample.get(conflicts[0].earlier_step) == conflicts[0].done_by
+  }
+}
+
+pub fn nobody_is_told_to_give_up_in_vain(
+  workflow: Workflow,
+  step: Str,
+  person: Str,
+  done: Assignment,
+  budget: Size,
+  records: Records,
+  waivers: [Waiver],
+) -> Remedy fails Problem {
+  // If none would help, then no waivers at all would, not even for steps that are finished.
+  claim if succeeds and result is :none_would(_) {
+    every others: List<Waiver>, sample: Assignment {
+      not (workflow.finishes_under(sample, done, records, others) and sample.get(step) == person)
+    }
+  }
+
+  remedy = workflow.waivers_needed(step, person, done, budget, records, waivers)
+  if remedy is :none_would(:fatal(dead_end)) {
+    prove every others: List<Waiver>, sample: Assignment {
+      if workflow.finishes_under(sample, done, records, others) {
+        workflow.gets_past_under(sample, dead_end, done, records, waivers)
+      }
+    } by {
+      prove every rule in dead_end.rules { workflow.obeys_under(rule, sample, records, others) }
+      prove every rule in dead_end.rules { workflow.obeys_under(rule, sample, records, waivers) }
+    }
+  }
+
+  if remedy is :none_would(:barred(conflicts)) {
+    prove every others: List<Waiver>, sample: Assignment {
+      if workflow.finishes_under(sample, done, records, others) { sample.get(step) != person }
+    } by {
+      prove workflow.is_real_under(conflicts[0], step, person, done, records, others)
+      prove workflow.obeys_under(conflicts[0].rule, sample, records, others)
+      prove sample.get(conflicts[0].earlier_step) == conflicts[0].done_by
+    }
+  }
+
+  remedy
 }
 
 // A caller who gives no records can still put the promises in the terms that take none.
@@ -172,4 +343,17 @@ pub fn records_are_optional(workflow: Workflow, step: Str, done: Assignment) -> 
   claim if succeeds { workflow.is_sound(result, step, done) }
 
   workflow.who_may_take(step, done)
+}
+
+// So can one who gives no waivers.
+pub fn waivers_are_optional(
+  workflow: Workflow,
+  step: Str,
+  done: Assignment,
+  records: Records,
+) -> Answer fails Problem {
+  claim succeeds == workflow.is_open_given(step, done, records)
+  claim if succeeds { workflow.is_sound_given(result, step, done, records) }
+
+  workflow.who_may_take(step, done, records: records)
 }

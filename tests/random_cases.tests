@@ -308,6 +308,9 @@ fn check_remedy(case: Case, step: Str, person: Str, remedy: Remedy) -> Text {
     :these_would(further, sample) => {
       freed = Case { ..taken, waivers: case.waivers + further }
       expect freed.is_finished_by(sample) and freed.history_problem() is none
+      expect Workflow.new(case.steps, case.teams, case.rules)
+          .verdict(step, person, case.done, records: case.records, waivers: freed.waivers)
+        is :allowed(_)
 
       open = case.open_steps().map(other => other.name)
       expect further.all(waiver => open.has(waiver.step) and sample[waiver.step] == waiver.person)
