@@ -203,7 +203,6 @@ fn Workflow.judge(
     :finished(people) => {
       sample = roster.named(people)
       proof sample_by_name(self, question, people, sample, done, records, waivers)
-      prove sample.get(step) == person and @finishes_under(sample, done, records, waivers)
       @check_sample(sample, step, person, done, records, waivers)
       :allowed(sample)
     }

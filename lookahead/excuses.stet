@@ -24,11 +24,6 @@ pub fn Roster.excuses(
 
   var excuses = List<Excuse>()
   for number, rule in workflow.rules {
-    invariant @admits(excuses) and every excuse in excuses { excuse.rule < number }
-    invariant every earlier in 0..number, at in 0..@rules[earlier].steps.size {
-      @lists_waivers_at(excuses, earlier, at, workflow, done, waivers)
-    }
-
     if not rule.is_waivable { continue }
     for at, name in rule.steps {
       invariant @admits(excuses) and every excuse in excuses {

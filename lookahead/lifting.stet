@@ -75,7 +75,6 @@ fn fewest(question: Question, lifts: [Lift], first: Cause, edit budget: Size) ->
 
     invariant every branch in branches, at in branch.chosen { at < lifts.size }
     invariant is_open(limit, branches, question, lifts)
-    invariant guesses() == old budget - budget
     invariant 0 <= limit <= old budget - budget
     decreases (budget, branches.size)
 
@@ -159,16 +158,7 @@ fn count_apart(needs: [BitSet]) -> Size {
     }
 
     if need.has_any(taken) { continue }
-    spec before = taken
     taken.add_all(need)
-    prove every solution: Solution {
-      if solution.meets(need) {
-        solution.chosen.count(lift => before.has(lift))
-          < solution.chosen.count(lift => taken.has(lift))
-      }
-    } by {
-      count_falls(solution.chosen, lift => taken.has(lift), lift => before.has(lift))
-    }
 
     count += 1
   }
@@ -192,7 +182,6 @@ fn Branch.ways_to_meet(self, need: BitSet) -> List<Branch> {
   refused.add_all(need)
   listed = need.list()
   for next, lift in listed {
-    invariant every way in ways, other in way.chosen { @chosen.has(other) or need.has(other) }
     invariant every other: Size {
       if refused.has(other) { @refused.has(other) or listed[next..].has(other) }
     }
@@ -243,7 +232,6 @@ fn need_behind(
   var need = touching(lifts, chosen, cause)
   for lift in need.list() {
     invariant is_needed(need, question, lifts) and is_below(need, lifts.size)
-    invariant guesses() == old budget - budget
 
     if budget == 0 { break }
     if not need.has(lift) { continue }

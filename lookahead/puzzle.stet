@@ -68,9 +68,6 @@ pub fn Puzzle.new(roster: Roster, rules: [Size]) -> Puzzle {
   var puzzle = Puzzle.of_groups(roster, merged.labels(roster.step_count))
   for at, number in rules {
     invariant every i in 0..at { puzzle.records(roster, rules[i]) }
-    invariant every other: Size {
-      if puzzle.mentions(other) { rules.has(other) }
-    }
 
     invariant every i in 0..at {
       roster.rules[rules[i]].kind == :same_person or puzzle.enforces(roster.rules[rules[i]])

@@ -159,9 +159,6 @@ fn Question.widen(
   claim guesses() == old budget - budget
 
   for step in blamed.list() {
-    invariant @is_true(found) and @is_current(found, all_rules, given_up)
-    invariant guesses() == old budget - budget
-
     if found.used.count() <= 1 { break }
     if not blamed.remove(step) { continue }
     match take @attempt(found.cause.rules, blamed, given_up, all_rules, edit budget) {
@@ -204,7 +201,6 @@ fn Question.attempt(
   puzzle = Puzzle.new(case, rules)
   match take search.look_ahead(case, puzzle, @step, @person, edit budget) {
     :finished(people) => {
-      prove if @has_every_rule(rules) { puzzle.enforces_all(case) }
       prove every excuse in @excuses {
         if @has_every_rule(rules) { rules.has(excuse.rule) }
       }
@@ -242,12 +238,6 @@ fn Question.split(
   var options = copy @roster.options, splits = List<Size>()
   options[@step].retain_all(BitSet.of([@person]))
   for at, excuse in @excuses {
-    invariant @roster.offers_all(options) and @explains(options, splits, given_up)
-    invariant every earlier in splits { earlier < at }
-    invariant every earlier in @excuses[..at] {
-      if rules.has(earlier.rule) and steps.has(earlier.step) { is_settled(earlier, options) }
-    }
-
     if not rules.has(excuse.rule) or not steps.has(excuse.step) { continue }
     edit people = options[excuse.step]
     if excuse.people.has_all(people) or not excuse.people.has_any(people) { continue }
@@ -282,14 +272,8 @@ fn Question.learn(
   }
 
   var lesson = Lesson { cause, used: BitSet.new() }
-  for next, at in splits {
+  for at in splits {
     invariant @is_current(lesson, all_rules, given_up)
-    invariant every plan: Plan {
-      if @survives(plan, lesson) {
-        @gets_past(plan, cause)
-          and every other in splits[..next] { @uses(plan, other) != given_up.has(other) }
-      }
-    }
 
     if given_up.get(at) is some(earlier) {
       spec before = lesson

@@ -63,12 +63,6 @@ proof fn lifted_outcome(
       not (solution.solves(question, lifts)
         and every at in solution.chosen { granted.has(at) or not touches(lifts, at, cause) })
     } by {
-      prove every number in cause.rules, step in cause.steps {
-        if is_lifted(lifts, solution.chosen, number, step) {
-          is_lifted(lifts, granted, number, step)
-        }
-      }
-
       prove lifted.gets_past(Plan { people: solution.people }, cause)
     }
   }

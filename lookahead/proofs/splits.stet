@@ -85,7 +85,6 @@ proof fn filled_split(question: Question, case: Roster, people: [Size]) {
   prove every number, rule in question.roster.rules, a in rule.steps, b in rule.steps {
     question.keeps(number, a, b, people[a], people[b])
   } by {
-    prove case.options[a].has(people[a]) and case.options[b].has(people[b])
     prove case.rules[number].steps.has(a) or is_excused(question.excuses, number, a, people[a])
     prove case.rules[number].steps.has(b) or is_excused(question.excuses, number, b, people[b])
   }
@@ -101,22 +100,6 @@ proof fn stuck_split(question: Question, case: Roster, cause: Cause) {
       any step in cause.steps { not case.options[step].has(plan.at(step)) }
     }
   }
-
-  prove every plan: Plan {
-    if question.gets_past(plan, cause)
-        and every step in cause.steps { case.options[step].has(plan.at(step)) } {
-      cause.is_filled_by(plan, case)
-    }
-  } by {
-    prove every number in cause.rules, step in case.rules[number].steps {
-      question.roster.rules[number].steps.has(step)
-        and if cause.steps.has(step) {
-          not is_excused(question.excuses, number, step, plan.at(step))
-        }
-    }
-
-    prove every number in cause.rules { cause.is_kept_by(plan, case, case.rules[number]) }
-  }
 }
 
 proof fn searched_whole(question: Question, outcome: Outcome) {
@@ -131,9 +114,6 @@ proof fn searched_whole(question: Question, outcome: Outcome) {
       and people.get(question.step) == question.person {
     question.is_answered_by(people)
   }
-
-  if outcome is :stuck(cause) { stuck_split(question, roster, cause) }
-  if outcome is :finished(people) { filled_split(question, roster, people) }
 }
 
 // Whether `tried` and `spare` have just the question's excuses, and all of `seen` that could
@@ -160,10 +140,4 @@ proof fn nothing_spare_matters(
   require every excuse in spare { not could_change(excuse, outcome) }
 
   claim question.is_right(outcome, rules)
-
-  if outcome is :stuck(cause) {
-    prove every plan: Plan {
-      if question.gets_past(plan, cause) { fewer.gets_past(plan, cause) }
-    }
-  }
 }
