@@ -64,3 +64,4 @@ In all of these, a rule isn't broken by a step whose person has a waiver from it
   covers. If the budget can't show that fewer won't do, the answer is undecided.
 - If no waiver would help, the answer has all of the candidate's conflicts with rules that aren't
   waivable, or else a dead end that involves no waivable rule.
+- A sample may use a waiver that the case could have done without.

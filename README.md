@@ -52,6 +52,7 @@ demo/main.stet takes a longer case from start to finish.
 | `Workflow.new(steps, teams, rules)` | Describes one kind of case. Make it once, and use it for every case. |
 | `workflow.who_may_take(step, done)` | Sorts the step's candidates into the four parts below. `done` maps each finished step to who did it. |
 | `workflow.verdict(step, person, done)` | Judges one candidate in the same way, as when they press the button. |
+| `workflow.waivers_needed(step, person, done)` | Says which waivers would let one candidate take the step, and the case be finished. |
 
 | Verdict | It means | It comes with |
 |-|-|-|
@@ -60,8 +61,9 @@ demo/main.stet takes a longer case from start to finish.
 | `fatal` | It breaks no rule now, but the case could never be finished. | Remaining steps that couldn't all be filled, and the rules involved. |
 | `undecided` | The budget ran out. They aren't barred, but may be fatal. | Nothing. |
 
-An answer is only good for the `done`, and any `records`, that it was given. If two steps can be
-claimed at the same time, ask for the verdict and save the step under one lock or transaction.
+An answer is only good for the `done`, and any `records` and `waivers`, that it was given. If two
+steps can be claimed at the same time, ask for the verdict and save the step under one lock or
+transaction.
 
 A rule holds between every two of its steps, so one rule can keep a whole panel apart. A person may
 be on several teams, and `:different_team` asks for two people with none in common.
@@ -69,11 +71,11 @@ be on several teams, and `:different_team` asks for two people with none in comm
 The calls fail with a `Problem` if a step is unknown, two steps or two teams share a name, a rule
 names a step twice or names fewer than two, or someone under a different-team rule has no team. A
 question is also refused if its step is done, if the person isn't a candidate for it, if what's done
-already breaks a rule, if someone unknown did a step that a rule names, or if a record is faulty.
-Give a freelancer a team of their own.
+already breaks a rule, if someone unknown did a step that a rule names, or if a record or a waiver
+is faulty. Give a freelancer a team of their own.
 
 ## Teams at the time
-People move while a case is open. So both questions take optional `records`, which give, for any
+People move while a case is open. So each question takes optional `records`, which give, for any
 finished step, the names of the teams that its doer was on when they did it. A different-team rule
 judges that step by those teams, in place of the doer's teams today.
 
@@ -114,10 +116,79 @@ finished (`not_finished`), or has a team that the workflow doesn't list (`unknow
 team that has closed in the list, with no members. An empty record means that the doer was on no
 team, which is refused (`no_team`) if a different-team rule names the step.
 
+## Waivers
+When someone's away, a case can be stranded whoever takes the next step. If a rule is marked
+`is_waivable`, an office can sign off an exception to it for one person on one step. Each question
+takes the case's `waivers`, and `waivers_needed` says which further ones it would take.
+
+```stet
+import you/whomay { Assignment, Rule, Step, Workflow }
+
+fn main() {
+  // Bo is away, which leaves only Cy to approve and to pay.
+  steps: List<Text> = ["request", "approve", "pay"]
+  workflow = Workflow.new(
+    [
+      Step { name: "request", candidates: ["Ann", "Cy"] },
+      Step { name: "approve", candidates: ["Cy"] },
+      Step { name: "pay", candidates: ["Cy"] },
+    ],
+    [],
+    [Rule { name: "duties", kind: :different_person, steps, is_waivable: true }],
+  )
+
+  var done = Assignment()
+  done["request"] = "Ann"
+  Console.print("Fatal: {workflow.who_may_take("approve", done).fatal.keys().join(", ")}")
+
+  match workflow.waivers_needed("approve", "Cy", done) {
+    :these_would(waivers, _) => {
+      for waiver in waivers {
+        Console.print("Waive {waiver.rule} for {waiver.person} on {waiver.step}")
+      }
+
+      // Once they're signed off, keep them with the case, and pass them with every question.
+      answer = workflow.who_may_take("approve", done, waivers: waivers)
+      Console.print("Allowed: {answer.allowed.keys().join(", ")}")
+    }
+    :none_would(_) => Console.print("No waiver would help")
+    :undecided => Console.print("That needs a larger budget")
+  }
+}
+```
+```text
+Fatal: Cy
+Waive duties for Cy on pay
+Allowed: Cy
+```
+
+A `Waiver { rule, step, person }` covers each waivable rule of that name that names the step. When
+that person has that step, finished or not, such a rule doesn't relate it to any other step. The
+rule still holds between its other steps, and for anyone else who takes the step. So a history that
+has broken a waivable rule is accepted once either step is waived for whoever did it.
+
+**A waiver frees its step from all of the rule's other steps,** and not just from the one that was
+in the way. With the waiver above, Cy could pay even if Cy had made the request. To allow less,
+split the rule into several with different names.
+
+**Who may grant a waiver is for you to check.** The package takes any that it's given to be signed
+off, and asking grants nothing.
+
+A waiver doesn't reserve its step, make anyone a candidate or known, or excuse being on no team.
+It's refused if it covers no rule (`covers_no_rule`), or else if its person isn't known
+(`for_unknown_person`). `waivers_needed` refuses just what `verdict` does, including a history with
+a breach that isn't waived yet.
+
+| Answer | It comes with |
+|-|-|
+| `these_would` | The fewest further waivers for open steps that will do, which may be none, and a sample. Each is for whoever has its step in the sample. |
+| `none_would` | All of the candidate's conflicts with rules that aren't waivable (`barred`), or else a dead end that involves no waivable rule (`fatal`). |
+| `undecided` | Nothing. The budget ran out, perhaps while showing that fewer waivers won't do. |
+
 ## Names in the history
 A person is known if they're a candidate for any step, or a member of any team. Names are compared
 exactly, so "Ann" and "ann" are two people. If a rule names a finished step, and whoever did it
-isn't known, both questions fail with `unknown_person(step, person)`. That gives the first such step
+isn't known, each question fails with `unknown_person(step, person)`. That gives the first such step
 in the workflow's order, and only if the question has no other problem. A step that no rule names
 may have been done by anyone.
 
@@ -129,12 +200,21 @@ A slip that happens to spell another known name, or one within the lists of cand
 can't always be caught.
 
 ## The budget
-Both questions take an optional `budget`, which is 10,000 unless you say otherwise. It's how many
+Each question takes an optional `budget`, which is 10,000 unless you say otherwise. It's how many
 guesses the lookahead may make for each candidate. A guess is giving a remaining step to one of
 several people who could still take it, so an easy case needs at most one for each step. What's left
 over goes to trimming a fatal verdict's rules, until each of them is needed. Trying to leave out a
 rule costs 1 for each of the others, so a dead end that involves more than about 100 rules may keep
 some that it doesn't need. The same question always gets the same answer.
+
+A waiver for one of a later step's several candidates is only tried once the case is stuck without
+it, or has used about half of the budget. The lookahead then starts again, so an easy case may need
+its guesses more than once, and a hard one has less to spend. Going back on a choice of which
+waivers to use is a guess too.
+
+`waivers_needed` has one budget for the whole question, and each waiver that it tries costs a guess.
+The usual budget is enough for dozens of troubles that have nothing to do with each other, or for a
+panel of 12 that's up to five teams short. It isn't for a panel of 20 that's four short.
 
 Nothing limits the time that a question takes. If every candidate is undecided, each has used a
 whole budget, which can take minutes when there are thousands. `verdict` pays for just one.
@@ -155,10 +235,12 @@ These times are from bench/main.stet, for sorting all of one step's candidates o
 | A tangle of 2,400, where everyone is undecided | 150 | 48 | 1.6 s |
 
 They're without records. Each record gives the lookahead one more step to fill, though never by a
-guess, so a long case takes about five times as long if nearly every step has one.
+guess, so a long case takes about five times as long if nearly every step has one. They're also
+without waivers. A case that needs some takes two or three times as long, or more if it needs them
+in many separate places.
 
 ## What's proved, and what isn't
-**Proved,** for every workflow and every question, with records or without:
+**Proved,** for every workflow and every question, with records and waivers or without:
 - `Workflow.new` refuses a workflow exactly when it has one of a workflow's problems above. So no
   workflow has a candidate on no team for a step under a different-team rule, or a rule with fewer
   than two steps.
@@ -168,10 +250,12 @@ guess, so a long case takes about five times as long if nearly every step has on
 - A history whose steps all have records is refused as broken only if `done` and the records alone
   show a breach, so never because of who's on which team today.
 - A refusal for an unknown person gives the first such step, and who did it.
-- Each of the three calls ends, and none panics.
+- Each of the four calls ends, and none panics.
 
-**Proved,** for every question that gets an answer, with records or without, taking each name to be
-a different person and each record to be true:
+**Proved,** for every question that gets an answer, with records and waivers or without, taking each
+name to be a different person and each record to be true. A rule is obeyed where it's waived.
+- A waiver excuses only its own person, on its own step, from waivable rules of that name. In every
+  sample and every accepted history, all else obeys every rule.
 - An allowed person's sample gives them the step, keeps what's been done, gives every other step to
   one of its candidates, and obeys every rule.
 - A candidate is barred exactly when they'd break a rule against an earlier step, whatever the
@@ -181,22 +265,29 @@ a different person and each record to be true:
   every other remaining step and every other rule is dropped.
 - Nobody is barred or fatal if the case could be finished after they took the step.
 - Nobody is allowed to take a step that has to be kept apart from one that they did, or under a team
-  rule, from one that a teammate did and that has no record.
+  rule, from one that a teammate did and that has no record, unless one of the two steps is waived.
 - Under a team rule, nobody is allowed an open step, or given it in a sample, if they did another of
-  the rule's steps or are on a team in its record.
+  the rule's steps or are on a team in its record, unless one of the two is waived.
 - Each candidate is in exactly one part of the answer, and nobody else is in any.
-- `verdict` makes no more guesses than its budget, and says undecided only once it has made them
-  all. In total, `who_may_take` makes at most a budget's worth for each candidate who isn't barred,
-  and at least that for each who's undecided.
+- Waivers that are said to be enough are enough: the sample gives the candidate the step, and
+  finishes the case under them and the ones given. They're for open steps and the sample's people,
+  and no fewer such waivers would do. Once they're granted, `verdict` accepts them, and says allowed
+  or undecided.
+- Nobody is told that no waiver would help if some would. They're shown all of their conflicts with
+  rules that aren't waivable, or if there are none, a real dead end that has no waivable rule.
+- `verdict` and `waivers_needed` make no more guesses than their budget, and say undecided only once
+  they've made them all. In total, `who_may_take` makes at most a budget's worth for each candidate
+  who isn't barred, and at least that for each who's undecided.
 
 **Where the proofs stop:**
 - The budget limits guesses, and not time or memory. The proofs suppose that neither runs out.
 - They take Stet's own `std`, `bitset` and `graph` at their claims, which are proved separately.
-- `stet add` reports 1 call of `panic` and 1 loop that may not end, since it doesn't run the proofs.
-  Those are the check below and the lookahead's main loop. `stet prove deps` rules out both.
+- `stet add` reports 1 call of `panic`, 1 unproved guard and 4 loops that may not end, since it
+  doesn't run the proofs. Those are the check below, a counter and the lookahead's main loops.
+  `stet prove deps` rules them all out.
 
-**Also checked on every call:** an allowed person's sample. If one ever failed the check, the call
-would panic and not return it.
+**Also checked on every call:** each sample. If one ever failed the check, the call would panic and
+not return it.
 
 **Only tested:**
 - That a dead end shows at least one step, in the workflow's order, and that each of its rules is
@@ -205,7 +296,10 @@ would panic and not return it.
   guesses, and that a case which needs no guess is decided with a budget of 0. The tests include
   firms with squads, committees, projects and sites beside their departments. Teams that overlap in
   other ways can still leave a short panel undecided.
+- That it goes far enough with waivers too: that ones which aren't needed cost an easy case nothing,
+  that many on one panel don't hide that it's short, and that granting the waivers that were offered
+  gets the candidate allowed. A tight case with hundreds of waivers can still be undecided.
 - That `who_may_take` gives each candidate just what `verdict` would with the same budget, and that
-  an answer's parts and conflicts are in order.
+  an answer's parts, conflicts and waivers are in order.
 - That records leave an answer exactly as it was, if no team rule names a finished step.
 - What the other refusals say, and which is given when there are several problems.

@@ -85,6 +85,11 @@ test "a panel that's two teams short needs two waivers" {
   expect needed(ask(panel(), "seat1", "person{each(0, 7, 1_999)}", "")).size == 2
 }
 
+test "the usual budget is enough for a panel that's five teams short" {
+  set_time_limit(120s)
+  expect needed(ask(panel(12, 7), "seat1", "person0", "")).size == 5
+}
+
 test "it's undecided until the budget can show that one waiver fewer won't do" {
   expect panel().waivers_needed("seat1", "person0", Map(), budget: each(0, 100)) is :undecided
 }
