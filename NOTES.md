@@ -1,10 +1,14 @@
 # Notes
 
 ## Open questions about the spec
-None.
+- Should someone who's away still be named for a step that they've already done? The ticket says
+  that their names shouldn't turn up in a sample, but rule 1 says that a sample keeps what's been
+  done. Rule 1 is kept. So their finished steps still have their name, in a sample and in a
+  conflict's `done_by`, just as if they'd been struck from the candidates. No open step has it.
 
 ## What must always hold
 In all of these, a rule isn't broken by a step whose person has a waiver from it for that step.
+Someone who's away isn't a candidate, or qualified, for any open step.
 
 1. Everyone called allowed comes with a complete assignment that obeys every rule, gives them this
    step, keeps what's been done, and gives each remaining step to someone who's qualified.
@@ -26,12 +30,15 @@ In all of these, a rule isn't broken by a step whose person has a waiver from it
    another of the rule's steps or are on a team in its record, unless one of the two is waived.
 10. A history whose steps all have records is never refused as broken because of who's on which team
     today.
-11. Rules 1 to 5 hold as surely with records or waivers as without.
+11. Rules 1 to 5 hold as surely with records, waivers or people away as without.
 12. No workflow has a rule that names fewer than two steps.
 13. A waiver excuses only its own person, on its own step, from waivable rules of that name. In
     every sample and every accepted history, all else obeys every rule.
 14. Waivers that are said to be enough are enough, and would be accepted. Nobody is told that none
     would help if some would.
+15. Nobody who's away is offered a step, or counted on to take one.
+16. Nobody is called fatal if the people who are left could finish the case.
+17. A name in the list of who's away that matches nobody is refused, and never ignored.
 
 ## Other rules
 - Steps have no order. The caller says which is next, and every step has to be done once.
@@ -65,3 +72,11 @@ In all of these, a rule isn't broken by a step whose person has a waiver from it
 - If no waiver would help, the answer has all of the candidate's conflicts with rules that aren't
   waivable, or else a dead end that involves no waivable rule.
 - A sample may use a waiver that the case could have done without.
+- The list of who's away is for one question alone, and a repeated name counts once. If all of the
+  step's candidates are away, the answer's four parts are empty.
+- Someone who's away is still known and on their teams, and the steps that they did still count.
+- A waiver for someone who's away is accepted, and still covers a step that they did, but doesn't
+  bring them back. None is offered for them.
+- A dead end holds for the people who are left, and doesn't say who's away.
+- The first name in the list that isn't known is refused, only if the question has no other problem.
+  Asking about a candidate who's away is refused last of all.
