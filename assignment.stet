@@ -69,12 +69,14 @@ fn Workflow.check_sample(
   done: Assignment,
   records: Records,
   waivers: [Waiver],
+  away: Set<Text>,
 ) {
   proved require @accepts(records, done)
-  proved require sample.get(step) == person and @finishes_under(sample, done, records, waivers)
+  proved require sample.get(step) == person
+    and @finishes_without(sample, done, records, waivers, away)
   claim never panics
 
-  if sample.get(step) != person or not @is_finished_by(sample, done, records, waivers) {
+  if sample.get(step) != person or not @is_finished_by(sample, done, records, waivers, away) {
     panic("the lookahead's assignment failed its check")
   }
 }
@@ -85,9 +87,10 @@ fn Workflow.is_finished_by(
   done: Assignment,
   records: Records,
   waivers: [Waiver],
+  away: Set<Text>,
 ) -> Bool {
   proved require @accepts(records, done)
-  claim result == @finishes_under(sample, done, records, waivers)
+  claim result == @finishes_without(sample, done, records, waivers, away)
 
   sample.all((name, _) => @qualified.has(name))
     and @steps.all(step => {
@@ -95,7 +98,7 @@ fn Workflow.is_finished_by(
       if done.get(step.name) is some(done_by) {
         person == done_by
       } else {
-        @qualified[step.name].has(person)
+        @qualified[step.name].has(person) and not away.has(person)
       }
     })
     and @rules.all(rule => @first_breach(rule, sample, records, waivers) is none)
@@ -129,23 +132,28 @@ fn Workflow.first_breach(
 }
 
 // Whether `sample` gives a person to each step and to nothing else, keeps what's been done, gives
-// the other steps to their candidates, and obeys every rule.
-pub spec fn Workflow.finishes_under(
+// the other steps to candidates who aren't away, and obeys every rule.
+pub spec fn Workflow.finishes_without(
   self,
   sample: Assignment,
   done: Assignment,
   records: Records,
   waivers: [Waiver],
+  away: Set<Text>,
 ) -> Bool {
   (every name, _ in sample { @has_step(name) })
     and (every step in @steps {
-      sample.get(step.name) is some(person) and fits(step, person, done)
+      sample.get(step.name) is some(person) and fits_without(step, person, done, away)
     })
     and @obeys_rules_under(sample, records, waivers)
 }
 
-pub spec fn fits(step: Step, person: Str, done: Assignment) -> Bool {
-  if done.get(step.name) is some(done_by) { person == done_by } else { step.candidates.has(person) }
+pub spec fn fits_without(step: Step, person: Str, done: Assignment, away: Set<Text>) -> Bool {
+  if done.get(step.name) is some(done_by) {
+    person == done_by
+  } else {
+    step.candidates.has(person) and not away.has(person)
+  }
 }
 
 pub spec fn Workflow.obeys_rules_under(

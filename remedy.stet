@@ -25,7 +25,7 @@ pub fn Workflow.waivers_needed(
 ) -> Remedy fails Problem {
   claim succeeds == (@is_open_under(step, done, records, waivers) and @is_candidate(step, person))
   claim if succeeds {
-    @is_right_remedy(result, step, person, done, records, waivers)
+    @is_right_remedy_without(result, step, person, done, records, waivers, Set())
   }
 
   claim if fails :unknown_person(earlier, name) { @is_first_unknown(earlier, name, done) }
@@ -40,7 +40,8 @@ pub fn Workflow.waivers_needed(
     .filter(conflict => not conflict.rule.is_waivable)
   if not conflicts.is_empty() { return :none_would(:barred(conflicts)) }
 
-  roster = Roster.new(self, done, records)
+  absent = Set<Text>()
+  roster = Roster.new(self, done, records, absent)
   excuses = roster.excuses(self, done, waivers)
   question = Question {
     roster,
@@ -58,16 +59,16 @@ pub fn Workflow.waivers_needed(
       further = chosen.map(at => @waiver_for(lifts[at], sample))
       spec solution = Solution { chosen, people }
       proof solution_by_name(
-        self, question, lifts, solution, further, sample, done, records, waivers,
+        self, question, lifts, solution, further, sample, done, records, waivers, absent,
       )
-      proof no_fewer_by_name(self, question, lifts, solution, done, records, waivers)
-      @check_sample(sample, step, person, done, records, waivers + further)
+      proof no_fewer_by_name(self, question, lifts, solution, done, records, waivers, absent)
+      @check_sample(sample, step, person, done, records, waivers + further, absent)
       :these_would(further, sample)
     }
     :stuck(found) => {
       cause = trimming.trim(question, found, edit left)
       dead_end = @dead_end(cause, step, done)
-      proof cause_by_name(self, question, cause, dead_end, done, records, waivers)
+      proof cause_by_name(self, question, cause, dead_end, done, records, waivers, absent)
       :none_would(:fatal(dead_end))
     }
     :out_of_budget => :undecided
@@ -130,7 +131,7 @@ fn Workflow.waiver_for(self, lift: Lift, sample: Assignment) -> Waiver {
 }
 
 // What's promised of the answer.
-pub spec fn Workflow.is_right_remedy(
+pub spec fn Workflow.is_right_remedy_without(
   self,
   remedy: Remedy,
   step: Str,
@@ -138,14 +139,15 @@ pub spec fn Workflow.is_right_remedy(
   done: Assignment,
   records: Records,
   waivers: [Waiver],
+  away: Set<Text>,
 ) -> Bool {
   match remedy {
     :these_would(further, sample) => {
-      @frees(further, sample, step, person, done, records, waivers)
+      @frees_without(further, sample, step, person, done, records, waivers, away)
         and @accepts_waivers(further)
         and (every waiver in further { sample.get(waiver.step) == waiver.person })
         and every others: List<Waiver>, other: Assignment {
-          if @frees(others, other, step, person, done, records, waivers) {
+          if @frees_without(others, other, step, person, done, records, waivers, away) {
             further.size <= others.size
           }
         }
@@ -159,7 +161,7 @@ pub spec fn Workflow.is_right_remedy(
         and @cites_firm_conflicts(conflicts, step, person, done, records)
     }
     :none_would(:fatal(dead_end)) => {
-      @strands_under(dead_end, step, person, done, records, waivers)
+      @strands_without(dead_end, step, person, done, records, waivers, away)
         and (every rule in dead_end.rules { not rule.is_waivable })
         and @cites_firm_conflicts([], step, person, done, records)
     }
@@ -169,7 +171,7 @@ pub spec fn Workflow.is_right_remedy(
 
 // Whether `further` is only for open steps, and `sample` gives `person` the step and finishes the
 // case under those and `waivers`.
-pub spec fn Workflow.frees(
+pub spec fn Workflow.frees_without(
   self,
   further: [Waiver],
   sample: Assignment,
@@ -178,10 +180,11 @@ pub spec fn Workflow.frees(
   done: Assignment,
   records: Records,
   waivers: [Waiver],
+  away: Set<Text>,
 ) -> Bool {
   (every waiver in further { not done.has(waiver.step) })
     and sample.get(step) == person
-    and @finishes_under(sample, done, records, waivers + further)
+    and @finishes_without(sample, done, records, waivers + further, away)
 }
 
 // Whether none of a candidate's conflicts with rules that aren't waivable is missing.

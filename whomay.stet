@@ -20,6 +20,7 @@ part records
 part remedy
 part rules
 part waivers
+part with_nobody_away
 part without_records
 part without_waivers
 part workflow
@@ -61,7 +62,10 @@ pub fn Workflow.who_may_take(
   waivers: [Waiver] = [],
 ) -> Answer fails Problem {
   claim succeeds == @is_open_under(step, done, records, waivers)
-  claim if succeeds { @is_sound_under(result, step, done, records, waivers) }
+  claim if succeeds {
+    @is_sound_without(result, step, done, records, waivers, Set())
+  }
+
   claim if succeeds {
     every asked in @steps, person: Text {
       if asked.name == step { result.mentions(person) == Int(asked.candidates.has(person)) }
@@ -78,13 +82,14 @@ pub fn Workflow.who_may_take(
   claim terminates
 
   @check_question(step, none, done, records, waivers)
-  roster = Roster.new(self, done, records)
+  absent = Set<Text>()
+  roster = Roster.new(self, done, records, absent)
   excuses = roster.excuses(self, done, waivers)
   puzzle = Puzzle.with_all_rules(roster)
   candidates = @qualified[step]
   var answer = Answer {}
   for person in candidates {
-    invariant @is_sound_under(answer, step, done, records, waivers)
+    invariant @is_sound_without(answer, step, done, records, waivers, absent)
     invariant every other: Text {
       answer.mentions(other) == Int(candidates.has(other) and not _rest.has(other))
     }
@@ -93,7 +98,9 @@ pub fn Workflow.who_may_take(
       <= splitting.guesses()
       <= budget * answer.looked_ahead()
 
-    match take @judge(step, person, done, records, waivers, roster, excuses, puzzle, budget) {
+    match take @judge(
+      step, person, done, records, waivers, absent, roster, excuses, puzzle, budget,
+    ) {
       :allowed(sample) => answer.allowed[person] = sample
       :barred(conflicts) => answer.barred[person] = conflicts
       :fatal(dead_end) => answer.fatal[person] = dead_end
@@ -117,7 +124,7 @@ pub fn Workflow.verdict(
 ) -> Verdict fails Problem {
   claim succeeds == (@is_open_under(step, done, records, waivers) and @is_candidate(step, person))
   claim if succeeds {
-    @is_justified_under(result, step, person, done, records, waivers)
+    @is_justified_without(result, step, person, done, records, waivers, Set())
   }
 
   claim if fails :unknown_person(earlier, name) { @is_first_unknown(earlier, name, done) }
@@ -128,10 +135,11 @@ pub fn Workflow.verdict(
   claim terminates
 
   @check_question(step, person, done, records, waivers)
-  roster = Roster.new(self, done, records)
+  absent = Set<Text>()
+  roster = Roster.new(self, done, records, absent)
   excuses = roster.excuses(self, done, waivers)
   puzzle = Puzzle.with_all_rules(roster)
-  @judge(step, person, done, records, waivers, roster, excuses, puzzle, budget)
+  @judge(step, person, done, records, waivers, absent, roster, excuses, puzzle, budget)
 }
 
 // `about` is none if the question is about all of the step's candidates.
@@ -166,19 +174,21 @@ fn Workflow.judge(
   done: Assignment,
   records: Records,
   waivers: [Waiver],
+  away: Set<Text>,
   roster: Roster,
   excuses: [Excuse],
   puzzle: Puzzle,
   budget: Size,
 ) -> Verdict {
   proved require @is_open_under(step, done, records, waivers) and @is_candidate(step, person)
-  proved require roster.describes(self, done, records)
+  proved require not away.has(person)
+  proved require roster.describes(self, done, records, away)
     and puzzle.follows_from(roster)
     and puzzle.enforces_all(roster)
   proved require roster.has_distinct_steps()
     and roster.admits(excuses)
     and roster.lists_waivers(excuses, self, done, waivers)
-  claim @is_justified_under(result, step, person, done, records, waivers)
+  claim @is_justified_without(result, step, person, done, records, waivers, away)
   claim if succeeds {
     splitting.guesses() <= if result is :barred(_) { 0 } else { budget }
   }
@@ -202,14 +212,14 @@ fn Workflow.judge(
   match outcome {
     :finished(people) => {
       sample = roster.named(people)
-      proof sample_by_name(self, question, people, sample, done, records, waivers)
-      @check_sample(sample, step, person, done, records, waivers)
+      proof sample_by_name(self, question, people, sample, done, records, waivers, away)
+      @check_sample(sample, step, person, done, records, waivers, away)
       :allowed(sample)
     }
     :stuck(found) => {
       cause = trimming.trim(question, found, edit left)
       dead_end = @dead_end(cause, step, done)
-      proof cause_by_name(self, question, cause, dead_end, done, records, waivers)
+      proof cause_by_name(self, question, cause, dead_end, done, records, waivers, away)
       :fatal(dead_end)
     }
     :out_of_budget => :undecided
@@ -246,7 +256,7 @@ pub spec fn Workflow.is_open_under(
 }
 
 // What's promised of a verdict.
-pub spec fn Workflow.is_justified_under(
+pub spec fn Workflow.is_justified_without(
   self,
   verdict: Verdict,
   step: Str,
@@ -254,24 +264,25 @@ pub spec fn Workflow.is_justified_under(
   done: Assignment,
   records: Records,
   waivers: [Waiver],
+  away: Set<Text>,
 ) -> Bool {
   match verdict {
     :allowed(sample) => {
       sample.get(step) == person
-        and @finishes_under(sample, done, records, waivers)
+        and @finishes_without(sample, done, records, waivers, away)
         and not @is_barred_under(step, person, done, records, waivers)
     }
     :barred(conflicts) =>
       not conflicts.is_empty() and @are_all_under(conflicts, step, person, done, records, waivers)
-    :fatal(dead_end) => @strands_under(dead_end, step, person, done, records, waivers)
+    :fatal(dead_end) => @strands_without(dead_end, step, person, done, records, waivers, away)
       and not @is_barred_under(step, person, done, records, waivers)
     :undecided => not @is_barred_under(step, person, done, records, waivers)
   }
 }
 
 // Whether a dead end shows the workflow's own rules and remaining steps, and there's no way to fill
-// those steps under those rules once `person` has taken `step`.
-pub spec fn Workflow.strands_under(
+// those steps under those rules, without those who are away, once `person` has taken `step`.
+pub spec fn Workflow.strands_without(
   self,
   dead_end: DeadEnd,
   step: Str,
@@ -279,50 +290,55 @@ pub spec fn Workflow.strands_under(
   done: Assignment,
   records: Records,
   waivers: [Waiver],
+  away: Set<Text>,
 ) -> Bool {
   (every rule in dead_end.rules { @rules.has(rule) })
     and (every name in dead_end.steps { @has_step(name) and name != step and not done.has(name) })
     and every sample: Assignment {
       not (sample.get(step) == person
-        and @gets_past_under(sample, dead_end, done, records, waivers))
+        and @gets_past_without(sample, dead_end, done, records, waivers, away))
     }
 }
 
-// Whether `sample` keeps what's been done, gives a dead end's steps to their candidates, and obeys
-// its rules. It may leave out any other step, and break any other rule.
-pub spec fn Workflow.gets_past_under(
+// Whether `sample` keeps what's been done, gives a dead end's steps to candidates who aren't away,
+// and obeys its rules. It may leave out any other step, and break any other rule.
+pub spec fn Workflow.gets_past_without(
   self,
   sample: Assignment,
   dead_end: DeadEnd,
   done: Assignment,
   records: Records,
   waivers: [Waiver],
+  away: Set<Text>,
 ) -> Bool {
   (every name, done_by in done { sample.get(name) == done_by })
     and (every step in @steps {
       if dead_end.steps.has(step.name) {
-        sample.get(step.name) is some(person) and step.candidates.has(person)
+        sample.get(step.name) is some(person)
+          and step.candidates.has(person)
+          and not away.has(person)
       }
     })
     and every rule in dead_end.rules { @obeys_under(rule, sample, records, waivers) }
 }
 
-pub spec fn Workflow.is_sound_under(
+pub spec fn Workflow.is_sound_without(
   self,
   answer: Answer,
   step: Str,
   done: Assignment,
   records: Records,
   waivers: [Waiver],
+  away: Set<Text>,
 ) -> Bool {
   (every person, sample in answer.allowed {
-    @is_justified_under(:allowed(sample), step, person, done, records, waivers)
+    @is_justified_without(:allowed(sample), step, person, done, records, waivers, away)
   })
     and (every person, why in answer.barred {
-      @is_justified_under(:barred(why), step, person, done, records, waivers)
+      @is_justified_without(:barred(why), step, person, done, records, waivers, away)
     })
     and (every person, why in answer.fatal {
-      @is_justified_under(:fatal(why), step, person, done, records, waivers)
+      @is_justified_without(:fatal(why), step, person, done, records, waivers, away)
     })
     and every person in answer.undecided {
       not @is_barred_under(step, person, done, records, waivers)

@@ -1,6 +1,6 @@
 // Tests of the private checks. The package's own calls are tested in tests/.
 import ./tests/helpers {
-  apart, assignment, different, recorded, same, step, team, waivable, waived,
+  apart, assignment, different, names, recorded, same, step, team, waivable, waived,
 }
 
 fn review() -> Workflow {
@@ -28,12 +28,14 @@ test "one team in common is enough, and a teammate's teammate is a stranger" {
 }
 
 test "the check accepts a finished case, even if an earlier step's person is no longer qualified" {
-  expect review().is_finished_by(assignment("draft=ann review=cy file=ann"), Map(), Map(), [])
+  expect review()
+    .is_finished_by(assignment("draft=ann review=cy file=ann"), Map(), Map(), [], Set())
   expect review().is_finished_by(
     assignment("draft=di review=cy file=di"),
     assignment("draft=di file=di"),
     Map(),
     [],
+    Set(),
   )
 }
 
@@ -47,7 +49,7 @@ test "the check rejects each kind of wrong sample" {
     "draft=bo review=di file=bo",            // It was Ann who drafted.
   )
 
-  expect not review().is_finished_by(assignment(wrong), assignment("draft=ann"), Map(), [])
+  expect not review().is_finished_by(assignment(wrong), assignment("draft=ann"), Map(), [], Set())
 }
 
 test "what was done has to name real steps, name people with teams, and obey the rules" {
@@ -75,8 +77,10 @@ test "a conflict goes by the earlier step's record, in place of its doer's teams
 
 test "the check judges a sample by the records" {
   (done, records) = (assignment("draft=ann"), recorded("draft=green"))
-  expect review().is_finished_by(assignment("draft=ann review=bo file=ann"), done, records, [])
-  expect not review().is_finished_by(assignment("draft=ann review=di file=ann"), done, records, [])
+  expect review()
+    .is_finished_by(assignment("draft=ann review=bo file=ann"), done, records, [], Set())
+  expect not review()
+    .is_finished_by(assignment("draft=ann review=di file=ann"), done, records, [], Set())
 }
 
 test "whether a history breaks a rule goes by either step's record, or both" {
@@ -124,9 +128,9 @@ test "a history or a sample may break a rule only where it's waived" {
   (workflow, sample) = (lenient_review(), assignment("draft=ann review=bo file=bo"))
   (one, both) = (waived("outside:review=bo"), waived("outside:review=bo owner:draft=ann"))
   workflow.check_done(sample, Map(), both)
-  expect workflow.is_finished_by(sample, Map(), Map(), both)
+  expect workflow.is_finished_by(sample, Map(), Map(), both, Set())
   expect workflow.check_done(sample, Map(), one) fails :already_broken("owner", "draft", "file")
-  expect not workflow.is_finished_by(sample, Map(), Map(), one)
+  expect not workflow.is_finished_by(sample, Map(), Map(), one, Set())
 }
 
 test "a waiver has to cover a rule, and then be for someone who's known" {
@@ -134,4 +138,16 @@ test "a waiver has to cover a rule, and then be for someone who's known" {
   (idle, stranger) = (waived("owner:review=zed")[0], waived("owner:file=zed")[0])
   expect lenient_review().check_waivers([idle, stranger]) fails Problem.covers_no_rule(idle)
   expect lenient_review().check_waivers([stranger, idle]) fails Problem.for_unknown_person(stranger)
+}
+
+test "the check rejects a sample that gives an open step to someone who's away" {
+  (sample, done) = (assignment("draft=ann review=cy file=ann"), assignment("draft=ann file=ann"))
+  expect not review().is_finished_by(sample, done, Map(), [], Set.of(names("cy")))
+  expect review().is_finished_by(sample, done, Map(), [], Set.of(names("ann bo")))
+}
+
+test "someone who's away keeps the steps that they did, and is no option for the others" {
+  roster = Roster.new(review(), assignment("draft=ann"), Map(), Set.of(names("ann cy")))
+  options = roster.options.map(people => people.list().map(n => "{roster.people.key_at(n)}"))
+  expect options == [names("ann"), names("bo di"), names("bo")]
 }

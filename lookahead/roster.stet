@@ -1,7 +1,7 @@
 // A case with its names replaced by numbers, which is the form that the search works on.
 
 import bitset { BitSet }
-import ../whomay { Assignment, Kind, Records, Rule, Step, Team, Waiver, Workflow, fits }
+import ../whomay { Assignment, Kind, Records, Rule, Step, Team, Waiver, Workflow, fits_without }
 import ./ranking { rank_teams }
 
 part excuses, past
@@ -17,7 +17,7 @@ pub type Roster {
   pub readonly step_count: Size,
   pub readonly person_count: Size,
   pub readonly rules: List<NumberedRule>,
-  // Who may take each step. For one that's done, that's just whoever did it.
+  // Who may take each step. For one that's done, that's just whoever did it, away or not.
   pub readonly options: List<BitSet>,
   // Each team's members, with the team that's largest today first.
   pub readonly members: Frozen<List<BitSet>>,
@@ -38,14 +38,19 @@ pub type Roster {
     }
   }
 
-pub fn Roster.new(workflow: Workflow, done: Assignment, records: Records) -> Roster {
+pub fn Roster.new(
+  workflow: Workflow,
+  done: Assignment,
+  records: Records,
+  away: Set<Text>,
+) -> Roster {
   proved require workflow.accepts(records, done) and workflow.has_teams_given(done, records)
-  claim result.describes(workflow, done, records) and result.has_distinct_steps()
+  claim result.describes(workflow, done, records, away) and result.has_distinct_steps()
 
   steps = Set.of(workflow.steps.map(step => step.name))
   prove every at, step in workflow.steps { steps.key_at(at) == step.name }
   rules = workflow.rules.map(rule => number_rule(rule, steps, records))
-  (people, own_options) = number_people(workflow.steps, done)
+  (people, own_options) = number_people(workflow.steps, done, away)
   options = own_options + past_options(people, records)
   members = number_teams(workflow.teams, people, records) + teams_of_selves(people, done, records)
   prove every at, rule in rules, step in rule.steps, person: Size {
@@ -54,7 +59,7 @@ pub fn Roster.new(workflow: Workflow, done: Assignment, records: Records) -> Ros
     if step < steps.size {
       prove workflow.rules[at].steps.has(workflow.steps[step].name)
       prove not records.has(workflow.steps[step].name)
-      prove fits(workflow.steps[step], people.key_at(person), done)
+      prove fits_without(workflow.steps[step], people.key_at(person), done, away)
       prove workflow.is_on_a_team(people.key_at(person))
     }
   }
@@ -89,16 +94,23 @@ fn number_rule(rule: Rule, steps: Set<Text>, records: Records) -> NumberedRule {
 }
 
 // Returns everyone who has a part in the case, and each step's options.
-fn number_people(steps: [Step], done: Assignment) -> (Set<Text>, List<BitSet>) {
+fn number_people(steps: [Step], done: Assignment, away: Set<Text>) -> (Set<Text>, List<BitSet>) {
   claim result.1.size == steps.size
-  claim every at, step in steps { are_options(result.1[at], step, done, result.0) }
+  claim every at, step in steps { are_options(result.1[at], step, done, result.0, away) }
 
   var people = Set<Text>(), options = List<BitSet>()
   for at, step in steps {
     invariant options.size == at
-    invariant every i in 0..at { are_options(options[i], steps[i], done, people) }
+    invariant every i in 0..at { are_options(options[i], steps[i], done, people, away) }
 
-    names = if done.get(step.name) is some(person) { [person] } else { step.candidates }
+    names = if done.get(step.name) is some(person) {
+      [person]
+    } else if away.is_empty() {
+      step.candidates  // This saves copying every name.
+    } else {
+      step.candidates.filter(person => not away.has(person))
+    }
+
     people.extend(names)
     options.push(numbers_in(people, names))
   }
@@ -289,12 +301,18 @@ pub spec fn Roster.share_one_of(self, first: Int, second: Int, teams: BitSet) ->
   any at, team in @members { teams.has(at) and team.has(first) and team.has(second) }
 }
 
-// Whether the roster says just what the workflow and the history do.
-pub spec fn Roster.describes(self, workflow: Workflow, done: Assignment, records: Records) -> Bool {
+// Whether the roster says just what the workflow, the history and the list of who's away do.
+pub spec fn Roster.describes(
+  self,
+  workflow: Workflow,
+  done: Assignment,
+  records: Records,
+  away: Set<Text>,
+) -> Bool {
   @steps.size == workflow.steps.size
     and @rules.size == workflow.rules.size
     and (every at, step in workflow.steps {
-      @steps.key_at(at) == step.name and are_options(@options[at], step, done, @people)
+      @steps.key_at(at) == step.name and are_options(@options[at], step, done, @people, away)
     })
     and (every at, rule in workflow.rules { @rules[at].describes(rule, @steps, records) })
     and @step_count == @steps.size + records.size
@@ -330,12 +348,18 @@ spec fn has_member(team: Team, number: Int, people: Set<Text>, records: Records)
 }
 
 // Whether `options` has the numbers of just those who could have the step in a finished case.
-pub spec fn are_options(options: BitSet, step: Step, done: Assignment, people: Set<Text>) -> Bool {
+pub spec fn are_options(
+  options: BitSet,
+  step: Step,
+  done: Assignment,
+  people: Set<Text>,
+  away: Set<Text>,
+) -> Bool {
   (every name: Text {
-    if fits(step, name, done) { people.has(name) }
+    if fits_without(step, name, done, away) { people.has(name) }
   })
     and every n: Int {
-      options.has(n) == (0 <= n < people.size and fits(step, people.key_at(n), done))
+      options.has(n) == (0 <= n < people.size and fits_without(step, people.key_at(n), done, away))
     }
 }
 

@@ -3,7 +3,7 @@ import ../whomay { Workflow }
 
 // Looks ahead from Ann taking the first step. Returns the people, or the cause's steps and rules.
 fn outcome(workflow: Workflow, waivers: Str, take budget: Size = 0) -> Text {
-  roster = Roster.new(workflow, Map(), Map())
+  roster = Roster.new(workflow, Map(), Map(), Set())
   excuses = roster.excuses(workflow, Map(), waived(waivers))
   question = Question { roster, excuses, step: 0, person: 0 }
   match question.look_ahead(roster.rule_numbers(), edit budget) {

@@ -77,8 +77,9 @@ proof fn pair_by_name(
   sample: Assignment,
   done: Assignment,
   records: Records,
+  away: Set<Text>,
 ) {
-  require roster.describes(workflow, done, records)
+  require roster.describes(workflow, done, records, away)
   require stands_for(roster, p, kind, first, sample, done, records)
   require stands_for(roster, q, kind, second, sample, done, records)
   claim roster.may_pair(kind, p, q) == workflow.may_pair_given(
@@ -99,10 +100,11 @@ proof fn cause_by_name(
   done: Assignment,
   records: Records,
   waivers: [Waiver],
+  away: Set<Text>,
 ) {
   spec roster = question.roster
 
-  require workflow.is_put_by(question, done, records, waivers)
+  require workflow.is_put_by(question, done, records, waivers, away)
   require question.step < roster.steps.size, question.person < roster.people.size
   require roster.options[question.step].has(question.person), question.is_stranded_by(cause)
 
@@ -111,18 +113,18 @@ proof fn cause_by_name(
 
   require workflow.is_named_by(cause, dead_end, step_name, done)
 
-  claim workflow.strands_under(dead_end, step_name, person_name, done, records, waivers)
+  claim workflow.strands_without(dead_end, step_name, person_name, done, records, waivers, away)
 
   prove every sample: Assignment {
     not (sample.get(step_name) == person_name
-      and workflow.gets_past_under(sample, dead_end, done, records, waivers))
+      and workflow.gets_past_without(sample, dead_end, done, records, waivers, away))
   } by {
     spec plan = plan_of(roster, sample)
     prove plan.at(question.step) == question.person
     prove every number in cause.steps {
       if number < roster.steps.size {
         sample.get(workflow.steps[number].name) is some(name)
-          and fits(workflow.steps[number], name, done)
+          and fits_without(workflow.steps[number], name, done, away)
       }
     }
 
@@ -139,8 +141,8 @@ proof fn cause_by_name(
       }
     } by {
       prove workflow.obeys_under(workflow.rules[number], sample, records, waivers)
-      seat_by_name(workflow, question, number, i, plan.at(a), sample, done, records, waivers)
-      seat_by_name(workflow, question, number, j, plan.at(b), sample, done, records, waivers)
+      seat_by_name(workflow, question, number, i, plan.at(a), sample, done, records, waivers, away)
+      seat_by_name(workflow, question, number, j, plan.at(b), sample, done, records, waivers, away)
       spec rule = workflow.rules[number]
       pair_by_name(
         workflow,
@@ -153,6 +155,7 @@ proof fn cause_by_name(
         sample,
         done,
         records,
+        away,
       )
     }
 
@@ -172,10 +175,11 @@ proof fn seat_by_name(
   done: Assignment,
   records: Records,
   waivers: [Waiver],
+  away: Set<Text>,
 ) {
   spec roster = question.roster
 
-  require workflow.is_put_by(question, done, records, waivers)
+  require workflow.is_put_by(question, done, records, waivers, away)
   require 0 <= number < roster.rules.size, 0 <= at < roster.rules[number].steps.size
   require every name, doer in done {
     if records.has(name) { sample.get(name) == doer }
@@ -204,8 +208,9 @@ spec fn Workflow.is_put_by(
   done: Assignment,
   records: Records,
   waivers: [Waiver],
+  away: Set<Text>,
 ) -> Bool {
-  question.roster.describes(self, done, records)
+  question.roster.describes(self, done, records, away)
     and @accepts(records, done)
     and question.roster.lists_waivers(question.excuses, self, done, waivers)
     and question.is_in_order()
@@ -245,13 +250,15 @@ proof fn pairs_by_name(
   done: Assignment,
   records: Records,
   waivers: [Waiver],
+  away: Set<Text>,
 ) {
   spec roster = question.roster
 
-  require workflow.is_put_by(question, done, records, waivers), are_named(people, sample, roster)
+  require workflow.is_put_by(question, done, records, waivers, away),
+    are_named(people, sample, roster)
 
   claim every step in workflow.steps {
-    sample.get(step.name) is some(name) and fits(step, name, done)
+    sample.get(step.name) is some(name) and fits_without(step, name, done, away)
   }
 
   claim every rule in workflow.rules, name in rule.steps { sample.has(name) }
@@ -262,8 +269,8 @@ proof fn pairs_by_name(
   } by {
     spec rule = workflow.rules[number]
     prove every name, _ in records { sample.get(name) == done.get(name) }
-    seat_by_name(workflow, question, number, i, people[a], sample, done, records, waivers)
-    seat_by_name(workflow, question, number, j, people[b], sample, done, records, waivers)
+    seat_by_name(workflow, question, number, i, people[a], sample, done, records, waivers, away)
+    seat_by_name(workflow, question, number, j, people[b], sample, done, records, waivers, away)
     pair_by_name(
       workflow,
       roster,
@@ -275,6 +282,7 @@ proof fn pairs_by_name(
       sample,
       done,
       records,
+      away,
     )
     prove i == j or a != b
   }
@@ -289,16 +297,17 @@ proof fn sample_by_name(
   done: Assignment,
   records: Records,
   waivers: [Waiver],
+  away: Set<Text>,
 ) {
   spec roster = question.roster
 
-  require workflow.is_put_by(question, done, records, waivers)
+  require workflow.is_put_by(question, done, records, waivers, away)
   require question.is_answered_by(people), are_named(people, sample, roster)
   require every name, _ in sample { roster.steps.has(name) }
 
-  claim workflow.finishes_under(sample, done, records, waivers)
+  claim workflow.finishes_without(sample, done, records, waivers, away)
 
-  pairs_by_name(workflow, question, people, sample, done, records, waivers)
+  pairs_by_name(workflow, question, people, sample, done, records, waivers, away)
   prove every number, rule in workflow.rules {
     workflow.obeys_under(rule, sample, records, waivers)
   } by {

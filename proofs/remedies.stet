@@ -67,11 +67,13 @@ proof fn solution_by_name(
   done: Assignment,
   records: Records,
   waivers: [Waiver],
+  away: Set<Text>,
 ) {
   spec roster = question.roster
   spec people = solution.people
 
-  require workflow.is_put_by(question, done, records, waivers), workflow.lists_lifts(lifts, done)
+  require workflow.is_put_by(question, done, records, waivers, away),
+    workflow.lists_lifts(lifts, done)
   require solution.solves(question, lifts), are_named(people, sample, roster)
   require every name, _ in sample { roster.steps.has(name) }
   require further.size == solution.chosen.size
@@ -82,10 +84,10 @@ proof fn solution_by_name(
       and sample.get(further[i].step) == further[i].person
   }
 
-  claim workflow.finishes_under(sample, done, records, waivers + further)
+  claim workflow.finishes_without(sample, done, records, waivers + further, away)
   claim workflow.accepts_waivers(further)
 
-  pairs_by_name(workflow, question, people, sample, done, records, waivers)
+  pairs_by_name(workflow, question, people, sample, done, records, waivers, away)
   prove every number, rule in workflow.rules {
     workflow.obeys_under(rule, sample, records, waivers + further)
   } by {
@@ -135,10 +137,12 @@ proof fn no_fewer_by_name(
   done: Assignment,
   records: Records,
   waivers: [Waiver],
+  away: Set<Text>,
 ) {
   spec roster = question.roster
 
-  require workflow.is_put_by(question, done, records, waivers), workflow.lists_lifts(lifts, done)
+  require workflow.is_put_by(question, done, records, waivers, away),
+    workflow.lists_lifts(lifts, done)
   require best.is_smallest(question, lifts), lifts.size <= 1 << 56
   require question.step < roster.steps.size, question.person < roster.people.size
 
@@ -146,7 +150,9 @@ proof fn no_fewer_by_name(
   spec person_name = roster.people.key_at(question.person)
 
   claim every further: List<Waiver>, sample: Assignment {
-    if workflow.frees(further, sample, step_name, person_name, done, records, waivers) {
+    if workflow.frees_without(
+      further, sample, step_name, person_name, done, records, waivers, away,
+    ) {
       best.chosen.size <= further.size
     }
   } by {
@@ -158,11 +164,11 @@ proof fn no_fewer_by_name(
 
     prove every step in 0..roster.step_count { people[step] == number_of(roster, sample, step) }
     prove every number, step in workflow.steps {
-      sample.get(step.name) is some(name) and fits(step, name, done)
+      sample.get(step.name) is some(name) and fits_without(step, name, done, away)
     }
 
     prove roster.offers(people) and are_named(people, sample, roster)
-    pairs_by_name(workflow, question, people, sample, done, records, waivers)
+    pairs_by_name(workflow, question, people, sample, done, records, waivers, away)
     prove every number, numbered in roster.rules, i, a in numbered.steps, j, b in numbered.steps {
       question.keeps(number, a, b, people[a], people[b])
         or is_lifted(lifts, solution.chosen, number, a)
