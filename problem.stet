@@ -16,6 +16,8 @@ pub type Problem =
   | unknown_team(step: Text, team: Text)
   | covers_no_rule(Waiver)
   | for_unknown_person(Waiver)
+  | unknown_away(person: Text)
+  | is_away(person: Text)
 
 Problem is Shown {
   fn text(self) -> Text {
@@ -42,6 +44,10 @@ Problem is Shown {
       :for_unknown_person(waiver) => {
         "the waiver of '{waiver.rule}' on '{waiver.step}' is for '{waiver.person}', who isn't a candidate for any step or on any team"
       }
+      :unknown_away(person) => {
+        "'{person}' is listed as away, but isn't a candidate for any step or on any team"
+      }
+      :is_away(person) => "'{person}' is away"
     }
   }
 }

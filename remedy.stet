@@ -13,7 +13,8 @@ pub type Remedy =
 pub type Obstacle = barred(List<Conflict>) | fatal(DeadEnd)
 
 // Says what further waivers, for open steps, would let one of a step's candidates take it and the
-// case be finished. It grants nothing. One budget covers the whole question.
+// case be finished by those who aren't away. It grants nothing. One budget covers the whole
+// question.
 pub fn Workflow.waivers_needed(
   self,
   step: Str,
@@ -22,10 +23,11 @@ pub fn Workflow.waivers_needed(
   budget: Size = default_budget,
   records: Records = Records(),
   waivers: [Waiver] = [],
+  away: [Text] = [],
 ) -> Remedy fails Problem {
   claim succeeds == (@is_open_under(step, done, records, waivers) and @is_candidate(step, person))
   claim if succeeds {
-    @is_right_remedy_without(result, step, person, done, records, waivers, Set())
+    @is_right_remedy_without(result, step, person, done, records, waivers, Set.of(away))
   }
 
   claim if fails :unknown_person(earlier, name) { @is_first_unknown(earlier, name, done) }
@@ -36,11 +38,12 @@ pub fn Workflow.waivers_needed(
   claim terminates
 
   @check_question(step, person, done, records, waivers)
+  @check_away(away, person)
   conflicts = @conflicts(step, person, done, records, waivers)
     .filter(conflict => not conflict.rule.is_waivable)
   if not conflicts.is_empty() { return :none_would(:barred(conflicts)) }
 
-  absent = Set<Text>()
+  absent = Set.of(away)
   roster = Roster.new(self, done, records, absent)
   excuses = roster.excuses(self, done, waivers)
   question = Question {

@@ -13,6 +13,7 @@ import ./lookahead/splitting { Question }
 import ./lookahead/trimming
 
 part assignment
+part away
 part problem
 part proofs/names
 part proofs/remedies
@@ -50,9 +51,9 @@ pub data Answer {
   undecided: Set<Text> = Set(),
 }
 
-// Sorts a step's candidates, given who has done what so far, from which teams, and what's been
-// waived. Each of them gets the whole budget, so that nobody's verdict depends on how hard the
-// others were to judge.
+// Sorts a step's candidates, given who has done what so far, from which teams, what's been
+// waived and who's away. Each of those who are left gets the whole budget, so that nobody's verdict
+// depends on how hard the others were to judge.
 pub fn Workflow.who_may_take(
   self,
   step: Str,
@@ -60,10 +61,11 @@ pub fn Workflow.who_may_take(
   budget: Size = default_budget,
   records: Records = Records(),
   waivers: [Waiver] = [],
+  away: [Text] = [],
 ) -> Answer fails Problem {
   claim succeeds == @is_open_under(step, done, records, waivers)
   claim if succeeds {
-    @is_sound_without(result, step, done, records, waivers, Set())
+    @is_sound_without(result, step, done, records, waivers, Set.of(away))
   }
 
   claim if succeeds {
@@ -82,7 +84,8 @@ pub fn Workflow.who_may_take(
   claim terminates
 
   @check_question(step, none, done, records, waivers)
-  absent = Set<Text>()
+  @check_away(away, none)
+  absent = Set.of(away)
   roster = Roster.new(self, done, records, absent)
   excuses = roster.excuses(self, done, waivers)
   puzzle = Puzzle.with_all_rules(roster)
@@ -98,6 +101,7 @@ pub fn Workflow.who_may_take(
       <= splitting.guesses()
       <= budget * answer.looked_ahead()
 
+    if absent.has(person) { continue }
     match take @judge(
       step, person, done, records, waivers, absent, roster, excuses, puzzle, budget,
     ) {
@@ -112,7 +116,7 @@ pub fn Workflow.who_may_take(
 }
 
 // Says whether one of a step's candidates may take it, given who has done what so far, from which
-// teams, and what's been waived.
+// teams, what's been waived and who's away.
 pub fn Workflow.verdict(
   self,
   step: Str,
@@ -121,10 +125,11 @@ pub fn Workflow.verdict(
   budget: Size = default_budget,
   records: Records = Records(),
   waivers: [Waiver] = [],
+  away: [Text] = [],
 ) -> Verdict fails Problem {
   claim succeeds == (@is_open_under(step, done, records, waivers) and @is_candidate(step, person))
   claim if succeeds {
-    @is_justified_without(result, step, person, done, records, waivers, Set())
+    @is_justified_without(result, step, person, done, records, waivers, Set.of(away))
   }
 
   claim if fails :unknown_person(earlier, name) { @is_first_unknown(earlier, name, done) }
@@ -135,7 +140,8 @@ pub fn Workflow.verdict(
   claim terminates
 
   @check_question(step, person, done, records, waivers)
-  absent = Set<Text>()
+  @check_away(away, person)
+  absent = Set.of(away)
   roster = Roster.new(self, done, records, absent)
   excuses = roster.excuses(self, done, waivers)
   puzzle = Puzzle.with_all_rules(roster)

@@ -61,6 +61,9 @@ test "a problem names what's wrong" {
     == "the step 'a' was done by 'cy', who isn't a candidate for any step or on any team"
   expect "{Problem.too_few_steps("r")}" == "the rule 'r' names fewer than two steps"
   expect "{Problem.not_finished("a")}" == "the step 'a' has a record, but isn't finished"
+  expect "{Problem.is_away("cy")}" == "'cy' is away"
+  expect "{Problem.unknown_away("cy")}"
+    == "'cy' is listed as away, but isn't a candidate for any step or on any team"
   expect "{Problem.unknown_team("a", "red")}"
     == "the record for 'a' has 'red', but no team has that name"
 
