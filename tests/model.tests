@@ -9,6 +9,7 @@ pub data Case {
   done: Assignment,
   records: Records = Map(),
   waivers: List<Waiver> = [],
+  away: List<Text> = [],
 }
 
 // Whether the steps that have people so far obey the rules.
@@ -58,12 +59,19 @@ pub fn Case.after(self, step: Str, person: Str) -> Case {
   next
 }
 
-pub fn Case.open_steps(self) -> List<Step> { @steps.filter(step => not @done.has(step.name)) }
+pub fn Case.open_steps(self) -> List<Step> {
+  @steps.filter(step => not @done.has(step.name)).map(step => @struck(step))
+}
+
+// Strikes those who are away from a step's candidates.
+pub fn Case.struck(self, step: Step) -> Step {
+  Step { ..step, candidates: step.candidates.filter(person => not @away.has(person)) }
+}
 
 pub fn Case.can_finish(self) -> Bool {
   if not @obeys(@done) { return false }
   step = @steps.first_where(step => not @done.has(step.name)) else return true
-  step.candidates.any(person => @after(step.name, person).can_finish())
+  @struck(step).candidates.any(person => @after(step.name, person).can_finish())
 }
 
 // Whether the case could be finished with up to `spare` further waivers for the steps in `open`.
@@ -76,7 +84,7 @@ pub fn Case.can_finish_with(self, spare: Int, open: [Text]) -> Bool {
   }
 
   step = @steps.first_where(step => not @done.has(step.name)) else return true
-  step.candidates.any(person => @after(step.name, person).can_finish_with(spare, open))
+  @struck(step).candidates.any(person => @after(step.name, person).can_finish_with(spare, open))
 }
 
 // Gives the same answer as `can_finish`, quickly enough for larger cases. It fills the step with
@@ -130,7 +138,7 @@ pub fn Case.conflicts(self, step: Str, person: Str) -> List<Conflict> {
 }
 
 // Returns the refusal for a history whose steps all exist. A faulty record comes first, then a
-// faulty waiver, and an unknown person last.
+// faulty waiver. An unknown person comes last, in the history and then among those who are away.
 pub fn Case.history_problem(self) -> Problem? {
   for step, record in @records {
     if not @steps.any(other => other.name == step) { return :unknown_step(step) }
@@ -162,7 +170,8 @@ pub fn Case.history_problem(self) -> Problem? {
     }
   }
 
-  @unknown_person()
+  if @unknown_person() is some(problem) { return problem }
+  :unknown_away(try @away.first_where(person => not @knows(person)))
 }
 
 pub fn Case.unknown_person(self) -> Problem? {

@@ -50,6 +50,7 @@ fn compare(case: Case, edit counts: Map<Text, Int>) {
         case.done,
         records: case.records,
         waivers: case.waivers,
+        away: case.away,
       ) fails :already_broken(_, _, _)
       for person in step.candidates {
         expect workflow.verdict(
@@ -58,17 +59,29 @@ fn compare(case: Case, edit counts: Map<Text, Int>) {
           case.done,
           records: case.records,
           waivers: case.waivers,
+          away: case.away,
         ) fails :already_broken(_, _, _)
       }
 
       continue
     }
 
-    answer =
-      workflow.who_may_take(step.name, case.done, records: case.records, waivers: case.waivers)
+    answer = workflow.who_may_take(
+      step.name,
+      case.done,
+      records: case.records,
+      waivers: case.waivers,
+      away: case.away,
+    )
     for person in step.candidates {
-      verdict =
-        workflow.verdict(step.name, person, case.done, records: case.records, waivers: case.waivers)
+      verdict = workflow.verdict(
+        step.name,
+        person,
+        case.done,
+        records: case.records,
+        waivers: case.waivers,
+        away: case.away,
+      )
       expect verdict == verdict_in(answer, person)
       counts.increment(compare_one(case, workflow, step.name, person, verdict))
     }
@@ -89,6 +102,7 @@ fn compare_one(case: Case, workflow: Workflow, step: Str, person: Str, verdict: 
     budget: 1,
     records: case.records,
     waivers: case.waivers,
+    away: case.away,
   )
   match verdict {
     :allowed(sample) => {
@@ -172,6 +186,7 @@ fn compare_or_refuse(case: Case, edit counts: Map<Text, Int>) {
       case.done,
       records: case.records,
       waivers: case.waivers,
+      away: case.away,
     ) fails problem
     for person in step.candidates {
       expect workflow.verdict(
@@ -180,6 +195,7 @@ fn compare_or_refuse(case: Case, edit counts: Map<Text, Int>) {
         case.done,
         records: case.records,
         waivers: case.waivers,
+        away: case.away,
       ) fails problem
     }
   }
@@ -298,7 +314,7 @@ fn compare_remedies(case: Case, edit counts: Map<Text, Int>) {
 
 fn ask_remedy(case: Case, step: Str, person: Str, budget: Size) -> Remedy {
   Workflow.new(case.steps, case.teams, case.rules)
-    .waivers_needed(step, person, case.done, budget, case.records, case.waivers)
+    .waivers_needed(step, person, case.done, budget, case.records, case.waivers, case.away)
 }
 
 fn check_remedy(case: Case, step: Str, person: Str, remedy: Remedy) -> Text {
@@ -308,9 +324,14 @@ fn check_remedy(case: Case, step: Str, person: Str, remedy: Remedy) -> Text {
     :these_would(further, sample) => {
       freed = Case { ..taken, waivers: case.waivers + further }
       expect freed.is_finished_by(sample) and freed.history_problem() is none
-      expect Workflow.new(case.steps, case.teams, case.rules)
-          .verdict(step, person, case.done, records: case.records, waivers: freed.waivers)
-        is :allowed(_)
+      expect Workflow.new(case.steps, case.teams, case.rules).verdict(
+        step,
+        person,
+        case.done,
+        records: case.records,
+        waivers: freed.waivers,
+        away: case.away,
+      ) is :allowed(_)
 
       open = case.open_steps().map(other => other.name)
       expect further.all(waiver => open.has(waiver.step) and sample[waiver.step] == waiver.person)
@@ -358,4 +379,58 @@ test "so are those of 4,000 fixed cases, which have plenty of each kind of answe
   expect ["0 would", "1 would", "2 would", "3 would", "barred", "fatal"].all(
     kind => counts[kind] > 100
   )
+}
+
+// Sends a few people away, who may have done a step or have a waiver. A few of the names are slips.
+fn with_absences(take case: Case, edit rng: Rng) -> Case {
+  if rng.chance(0.7) { case = with_waivers(case, edit rng) }
+  people = case.teams.flat_map(team => team.members)
+  case.away = List.filled_by(Size(rng.between(1, 3)), _ => {
+    person = people[rng.below(people.size)]
+    if rng.chance(0.03) { person.upper_ascii() } else { person }
+  })
+
+  case
+}
+
+test "a case with people away gets the model's refusal, or else its answers" (seed: u32) {
+  var rng = random.new(seed), counts = Map<Text, Int>()
+  case = with_absences(random_case(edit rng), edit rng)
+  compare_or_refuse(case, edit counts)
+  compare_remedies(case, edit counts)
+}
+
+test "so do 4,000 fixed cases with people away, which have plenty of each kind" {
+  set_time_limit(120s)
+  var rng = random.new(14), verdicts = Map<Text, Int>(), remedies = Map<Text, Int>()
+  for _ in 0..4_000 {
+    case = with_absences(random_case(edit rng), edit rng)
+    compare_or_refuse(case, edit verdicts)
+    compare_remedies(case, edit remedies)
+  }
+
+  expect ["allowed", "barred", "fatal", "other problem"].all(kind => verdicts[kind] > 500)
+  expect ["0 would", "1 would", "2 would", "barred", "fatal"].all(kind => remedies[kind] > 50)
+}
+
+test "being away is just like being struck from the candidates, even if the budget is small" {
+  set_time_limit(120s)
+  var rng = random.new(15)
+  for _ in 0..1_000 {
+    case = with_absences(random_case(edit rng), edit rng)
+    if case.history_problem() is not none { continue }
+    Case { done, records, waivers, away, .. } = case
+    whole = Workflow.new(case.steps, case.teams, case.rules)
+    struck = Workflow.new(case.steps.map(step => case.struck(step)), case.teams, case.rules)
+    for step in case.open_steps() {
+      for budget in [0, 2, 100] {
+        expect whole.who_may_take(step.name, done, budget, records, waivers, away)
+          == struck.who_may_take(step.name, done, budget, records, waivers)
+        for person in step.candidates {
+          expect whole.waivers_needed(step.name, person, done, budget, records, waivers, away)
+            == struck.waivers_needed(step.name, person, done, budget, records, waivers)
+        }
+      }
+    }
+  }
 }
