@@ -14,6 +14,8 @@ data Shape {
   pairs: List<(Kind, Size)> = [],
   // A rule over all the steps.
   panel: Kind? = none,
+  // How many of the people are away.
+  away: Size = 0,
 }
 
 fn numbered(word: Str, count: Size) -> List<Text> { List.filled_by(count, n => "{word} {n}") }
@@ -50,9 +52,9 @@ fn mixed(count: Size) -> List<(Kind, Size)> {
   [(:same_person, count / 10), (:different_person, count / 2), (:different_team, count / 2)]
 }
 
-fn time_remedy(workflow: Workflow, person: Str) {
+fn time_remedy(workflow: Workflow, person: Str, away: [Text]) {
   start = Clock.monotonic()
-  found = match workflow.waivers_needed("step 0", person, Map()) {
+  found = match workflow.waivers_needed("step 0", person, Map(), away: away) {
     :these_would(waivers, _) => "{waivers.size.with_noun("waiver", "waivers")} would free {person}"
     :none_would(_) => "no waiver would free {person}"
     :undecided => "it's undecided which waivers would free {person}"
@@ -65,6 +67,15 @@ fn main() {
   shapes = [
     Shape { title: "an office", steps: 20, people: 200, teams: 10, share: 0.5, pairs: mixed(30) },
     Shape { title: "a firm", steps: 100, people: 10_000, teams: 50, share: 0.8, pairs: mixed(200) },
+    Shape {
+      title: "a firm in summer",
+      steps: 100,
+      people: 10_000,
+      teams: 50,
+      share: 0.8,
+      pairs: mixed(200),
+      away: 5_000,
+    },
     Shape { title: "a long case", steps: 5_000, people: 20, teams: 10, pairs: mixed(5_000) },
     Shape {
       title: "a full panel",
@@ -102,14 +113,15 @@ fn main() {
 
   for shape in shapes {
     workflow = build(shape)
+    away = numbered("person", shape.away)
     start = Clock.monotonic()
-    answer = workflow.who_may_take("step 0", Map())
+    answer = workflow.who_may_take("step 0", Map(), away: away)
     took = Clock.monotonic() - start
     Console.print("{shape.title}: {shape.steps} steps and {shape.people} people, in {took.ms()} ms")
     Console.print(
       "  {answer.allowed.size} allowed, {answer.fatal.size} fatal, {answer.undecided.size} undecided"
     )
 
-    if answer.fatal.keys().first() is some(person) { time_remedy(workflow, person) }
+    if answer.fatal.keys().first() is some(person) { time_remedy(workflow, person, away) }
   }
 }
