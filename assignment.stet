@@ -69,11 +69,11 @@ fn Workflow.check_sample(
   done: Assignment,
   records: Records,
   waivers: [Waiver],
-  away: Set<Text>,
+  away: Absences,
 ) {
   proved require @accepts(records, done)
   proved require sample.get(step) == person
-    and @finishes_without(sample, done, records, waivers, away)
+    and @finishes_without(sample, done, records, waivers, away.listed)
   claim never panics
 
   if sample.get(step) != person or not @is_finished_by(sample, done, records, waivers, away) {
@@ -87,10 +87,10 @@ fn Workflow.is_finished_by(
   done: Assignment,
   records: Records,
   waivers: [Waiver],
-  away: Set<Text>,
+  away: Absences,
 ) -> Bool {
   proved require @accepts(records, done)
-  claim result == @finishes_without(sample, done, records, waivers, away)
+  claim result == @finishes_without(sample, done, records, waivers, away.listed)
 
   sample.all((name, _) => @qualified.has(name))
     and @steps.all(step => {
@@ -139,7 +139,7 @@ pub spec fn Workflow.finishes_without(
   done: Assignment,
   records: Records,
   waivers: [Waiver],
-  away: Set<Text>,
+  away: [Text],
 ) -> Bool {
   (every name, _ in sample { @has_step(name) })
     and (every step in @steps {
@@ -148,7 +148,7 @@ pub spec fn Workflow.finishes_without(
     and @obeys_rules_under(sample, records, waivers)
 }
 
-pub spec fn fits_without(step: Step, person: Str, done: Assignment, away: Set<Text>) -> Bool {
+pub spec fn fits_without(step: Step, person: Str, done: Assignment, away: [Text]) -> Bool {
   if done.get(step.name) is some(done_by) {
     person == done_by
   } else {

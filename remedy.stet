@@ -27,7 +27,7 @@ pub fn Workflow.waivers_needed(
 ) -> Remedy fails Problem {
   claim succeeds == (@is_open_under(step, done, records, waivers) and @is_candidate(step, person))
   claim if succeeds {
-    @is_right_remedy_without(result, step, person, done, records, waivers, Set.of(away))
+    @is_right_remedy_without(result, step, person, done, records, waivers, away)
   }
 
   claim if fails :unknown_person(earlier, name) { @is_first_unknown(earlier, name, done) }
@@ -43,7 +43,7 @@ pub fn Workflow.waivers_needed(
     .filter(conflict => not conflict.rule.is_waivable)
   if not conflicts.is_empty() { return :none_would(:barred(conflicts)) }
 
-  absent = Set.of(away)
+  absent = Absences.new(away)
   roster = Roster.new(self, done, records, absent)
   excuses = roster.excuses(self, done, waivers)
   question = Question {
@@ -62,16 +62,16 @@ pub fn Workflow.waivers_needed(
       further = chosen.map(at => @waiver_for(lifts[at], sample))
       spec solution = Solution { chosen, people }
       proof solution_by_name(
-        self, question, lifts, solution, further, sample, done, records, waivers, absent,
+        self, question, lifts, solution, further, sample, done, records, waivers, away,
       )
-      proof no_fewer_by_name(self, question, lifts, solution, done, records, waivers, absent)
+      proof no_fewer_by_name(self, question, lifts, solution, done, records, waivers, away)
       @check_sample(sample, step, person, done, records, waivers + further, absent)
       :these_would(further, sample)
     }
     :stuck(found) => {
       cause = trimming.trim(question, found, edit left)
       dead_end = @dead_end(cause, step, done)
-      proof cause_by_name(self, question, cause, dead_end, done, records, waivers, absent)
+      proof cause_by_name(self, question, cause, dead_end, done, records, waivers, away)
       :none_would(:fatal(dead_end))
     }
     :out_of_budget => :undecided
@@ -142,7 +142,7 @@ pub spec fn Workflow.is_right_remedy_without(
   done: Assignment,
   records: Records,
   waivers: [Waiver],
-  away: Set<Text>,
+  away: [Text],
 ) -> Bool {
   match remedy {
     :these_would(further, sample) => {
@@ -183,7 +183,7 @@ pub spec fn Workflow.frees_without(
   done: Assignment,
   records: Records,
   waivers: [Waiver],
-  away: Set<Text>,
+  away: [Text],
 ) -> Bool {
   (every waiver in further { not done.has(waiver.step) })
     and sample.get(step) == person

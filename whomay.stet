@@ -65,7 +65,7 @@ pub fn Workflow.who_may_take(
 ) -> Answer fails Problem {
   claim succeeds == @is_open_under(step, done, records, waivers)
   claim if succeeds {
-    @is_sound_without(result, step, done, records, waivers, Set.of(away))
+    @is_sound_without(result, step, done, records, waivers, away)
   }
 
   claim if succeeds {
@@ -85,14 +85,14 @@ pub fn Workflow.who_may_take(
 
   @check_question(step, none, done, records, waivers)
   @check_away(away, none)
-  absent = Set.of(away)
+  absent = Absences.new(away)
   roster = Roster.new(self, done, records, absent)
   excuses = roster.excuses(self, done, waivers)
   puzzle = Puzzle.with_all_rules(roster)
   candidates = @qualified[step]
   var answer = Answer {}
   for person in candidates {
-    invariant @is_sound_without(answer, step, done, records, waivers, absent)
+    invariant @is_sound_without(answer, step, done, records, waivers, away)
     invariant every other: Text {
       answer.mentions(other) == Int(candidates.has(other) and not _rest.has(other))
     }
@@ -129,7 +129,7 @@ pub fn Workflow.verdict(
 ) -> Verdict fails Problem {
   claim succeeds == (@is_open_under(step, done, records, waivers) and @is_candidate(step, person))
   claim if succeeds {
-    @is_justified_without(result, step, person, done, records, waivers, Set.of(away))
+    @is_justified_without(result, step, person, done, records, waivers, away)
   }
 
   claim if fails :unknown_person(earlier, name) { @is_first_unknown(earlier, name, done) }
@@ -141,7 +141,7 @@ pub fn Workflow.verdict(
 
   @check_question(step, person, done, records, waivers)
   @check_away(away, person)
-  absent = Set.of(away)
+  absent = Absences.new(away)
   roster = Roster.new(self, done, records, absent)
   excuses = roster.excuses(self, done, waivers)
   puzzle = Puzzle.with_all_rules(roster)
@@ -180,7 +180,7 @@ fn Workflow.judge(
   done: Assignment,
   records: Records,
   waivers: [Waiver],
-  away: Set<Text>,
+  away: Absences,
   roster: Roster,
   excuses: [Excuse],
   puzzle: Puzzle,
@@ -188,13 +188,13 @@ fn Workflow.judge(
 ) -> Verdict {
   proved require @is_open_under(step, done, records, waivers) and @is_candidate(step, person)
   proved require not away.has(person)
-  proved require roster.describes(self, done, records, away)
+  proved require roster.describes(self, done, records, away.listed)
     and puzzle.follows_from(roster)
     and puzzle.enforces_all(roster)
   proved require roster.has_distinct_steps()
     and roster.admits(excuses)
     and roster.lists_waivers(excuses, self, done, waivers)
-  claim @is_justified_without(result, step, person, done, records, waivers, away)
+  claim @is_justified_without(result, step, person, done, records, waivers, away.listed)
   claim if succeeds {
     splitting.guesses() <= if result is :barred(_) { 0 } else { budget }
   }
@@ -218,14 +218,14 @@ fn Workflow.judge(
   match outcome {
     :finished(people) => {
       sample = roster.named(people)
-      proof sample_by_name(self, question, people, sample, done, records, waivers, away)
+      proof sample_by_name(self, question, people, sample, done, records, waivers, away.listed)
       @check_sample(sample, step, person, done, records, waivers, away)
       :allowed(sample)
     }
     :stuck(found) => {
       cause = trimming.trim(question, found, edit left)
       dead_end = @dead_end(cause, step, done)
-      proof cause_by_name(self, question, cause, dead_end, done, records, waivers, away)
+      proof cause_by_name(self, question, cause, dead_end, done, records, waivers, away.listed)
       :fatal(dead_end)
     }
     :out_of_budget => :undecided
@@ -270,7 +270,7 @@ pub spec fn Workflow.is_justified_without(
   done: Assignment,
   records: Records,
   waivers: [Waiver],
-  away: Set<Text>,
+  away: [Text],
 ) -> Bool {
   match verdict {
     :allowed(sample) => {
@@ -296,7 +296,7 @@ pub spec fn Workflow.strands_without(
   done: Assignment,
   records: Records,
   waivers: [Waiver],
-  away: Set<Text>,
+  away: [Text],
 ) -> Bool {
   (every rule in dead_end.rules { @rules.has(rule) })
     and (every name in dead_end.steps { @has_step(name) and name != step and not done.has(name) })
@@ -315,7 +315,7 @@ pub spec fn Workflow.gets_past_without(
   done: Assignment,
   records: Records,
   waivers: [Waiver],
-  away: Set<Text>,
+  away: [Text],
 ) -> Bool {
   (every name, done_by in done { sample.get(name) == done_by })
     and (every step in @steps {
@@ -335,7 +335,7 @@ pub spec fn Workflow.is_sound_without(
   done: Assignment,
   records: Records,
   waivers: [Waiver],
-  away: Set<Text>,
+  away: [Text],
 ) -> Bool {
   (every person, sample in answer.allowed {
     @is_justified_without(:allowed(sample), step, person, done, records, waivers, away)

@@ -11,6 +11,8 @@ fn review() -> Workflow {
   )
 }
 
+fn nobody() -> Absences { Absences.new([]) }
+
 test "a conflict gives the rule, the earlier step and who did it" {
   expect review().conflicts("file", "bo", assignment("draft=ann"), Map(), [])
     == [Conflict { rule: same("draft file"), earlier_step: "draft", done_by: "ann" }]
@@ -29,13 +31,13 @@ test "one team in common is enough, and a teammate's teammate is a stranger" {
 
 test "the check accepts a finished case, even if an earlier step's person is no longer qualified" {
   expect review()
-    .is_finished_by(assignment("draft=ann review=cy file=ann"), Map(), Map(), [], Set())
+    .is_finished_by(assignment("draft=ann review=cy file=ann"), Map(), Map(), [], nobody())
   expect review().is_finished_by(
     assignment("draft=di review=cy file=di"),
     assignment("draft=di file=di"),
     Map(),
     [],
-    Set(),
+    nobody(),
   )
 }
 
@@ -49,7 +51,8 @@ test "the check rejects each kind of wrong sample" {
     "draft=bo review=di file=bo",            // It was Ann who drafted.
   )
 
-  expect not review().is_finished_by(assignment(wrong), assignment("draft=ann"), Map(), [], Set())
+  expect not review()
+    .is_finished_by(assignment(wrong), assignment("draft=ann"), Map(), [], nobody())
 }
 
 test "what was done has to name real steps, name people with teams, and obey the rules" {
@@ -78,9 +81,9 @@ test "a conflict goes by the earlier step's record, in place of its doer's teams
 test "the check judges a sample by the records" {
   (done, records) = (assignment("draft=ann"), recorded("draft=green"))
   expect review()
-    .is_finished_by(assignment("draft=ann review=bo file=ann"), done, records, [], Set())
+    .is_finished_by(assignment("draft=ann review=bo file=ann"), done, records, [], nobody())
   expect not review()
-    .is_finished_by(assignment("draft=ann review=di file=ann"), done, records, [], Set())
+    .is_finished_by(assignment("draft=ann review=di file=ann"), done, records, [], nobody())
 }
 
 test "whether a history breaks a rule goes by either step's record, or both" {
@@ -128,9 +131,9 @@ test "a history or a sample may break a rule only where it's waived" {
   (workflow, sample) = (lenient_review(), assignment("draft=ann review=bo file=bo"))
   (one, both) = (waived("outside:review=bo"), waived("outside:review=bo owner:draft=ann"))
   workflow.check_done(sample, Map(), both)
-  expect workflow.is_finished_by(sample, Map(), Map(), both, Set())
+  expect workflow.is_finished_by(sample, Map(), Map(), both, nobody())
   expect workflow.check_done(sample, Map(), one) fails :already_broken("owner", "draft", "file")
-  expect not workflow.is_finished_by(sample, Map(), Map(), one, Set())
+  expect not workflow.is_finished_by(sample, Map(), Map(), one, nobody())
 }
 
 test "a waiver has to cover a rule, and then be for someone who's known" {
@@ -142,12 +145,12 @@ test "a waiver has to cover a rule, and then be for someone who's known" {
 
 test "the check rejects a sample that gives an open step to someone who's away" {
   (sample, done) = (assignment("draft=ann review=cy file=ann"), assignment("draft=ann file=ann"))
-  expect not review().is_finished_by(sample, done, Map(), [], Set.of(names("cy")))
-  expect review().is_finished_by(sample, done, Map(), [], Set.of(names("ann bo")))
+  expect not review().is_finished_by(sample, done, Map(), [], Absences.new(names("cy")))
+  expect review().is_finished_by(sample, done, Map(), [], Absences.new(names("ann bo")))
 }
 
 test "someone who's away keeps the steps that they did, and is no option for the others" {
-  roster = Roster.new(review(), assignment("draft=ann"), Map(), Set.of(names("ann cy")))
+  roster = Roster.new(review(), assignment("draft=ann"), Map(), Absences.new(names("ann cy")))
   options = roster.options.map(people => people.list().map(n => "{roster.people.key_at(n)}"))
   expect options == [names("ann"), names("bo di"), names("bo")]
 }

@@ -3,7 +3,7 @@
 part of whomay
 
 pub spec fn fits(step: Step, person: Str, done: Assignment) -> Bool {
-  fits_without(step, person, done, Set())
+  fits_without(step, person, done, [])
 }
 
 pub spec fn Workflow.finishes_under(
@@ -13,7 +13,7 @@ pub spec fn Workflow.finishes_under(
   records: Records,
   waivers: [Waiver],
 ) -> Bool {
-  @finishes_without(sample, done, records, waivers, Set())
+  @finishes_without(sample, done, records, waivers, [])
 }
 
 pub spec fn Workflow.is_justified_under(
@@ -25,7 +25,7 @@ pub spec fn Workflow.is_justified_under(
   records: Records,
   waivers: [Waiver],
 ) -> Bool {
-  @is_justified_without(verdict, step, person, done, records, waivers, Set())
+  @is_justified_without(verdict, step, person, done, records, waivers, [])
 }
 
 pub spec fn Workflow.strands_under(
@@ -37,7 +37,7 @@ pub spec fn Workflow.strands_under(
   records: Records,
   waivers: [Waiver],
 ) -> Bool {
-  @strands_without(dead_end, step, person, done, records, waivers, Set())
+  @strands_without(dead_end, step, person, done, records, waivers, [])
 }
 
 pub spec fn Workflow.gets_past_under(
@@ -48,7 +48,7 @@ pub spec fn Workflow.gets_past_under(
   records: Records,
   waivers: [Waiver],
 ) -> Bool {
-  @gets_past_without(sample, dead_end, done, records, waivers, Set())
+  @gets_past_without(sample, dead_end, done, records, waivers, [])
 }
 
 pub spec fn Workflow.is_sound_under(
@@ -59,7 +59,7 @@ pub spec fn Workflow.is_sound_under(
   records: Records,
   waivers: [Waiver],
 ) -> Bool {
-  @is_sound_without(answer, step, done, records, waivers, Set())
+  @is_sound_without(answer, step, done, records, waivers, [])
 }
 
 pub spec fn Workflow.is_right_remedy(
@@ -71,7 +71,7 @@ pub spec fn Workflow.is_right_remedy(
   records: Records,
   waivers: [Waiver],
 ) -> Bool {
-  @is_right_remedy_without(remedy, step, person, done, records, waivers, Set())
+  @is_right_remedy_without(remedy, step, person, done, records, waivers, [])
 }
 
 pub spec fn Workflow.frees(
@@ -84,5 +84,5 @@ pub spec fn Workflow.frees(
   records: Records,
   waivers: [Waiver],
 ) -> Bool {
-  @frees_without(further, sample, step, person, done, records, waivers, Set())
+  @frees_without(further, sample, step, person, done, records, waivers, [])
 }

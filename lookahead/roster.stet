@@ -1,7 +1,9 @@
 // A case with its names replaced by numbers, which is the form that the search works on.
 
 import bitset { BitSet }
-import ../whomay { Assignment, Kind, Records, Rule, Step, Team, Waiver, Workflow, fits_without }
+import ../whomay {
+  Absences, Assignment, Kind, Records, Rule, Step, Team, Waiver, Workflow, fits_without,
+}
 import ./ranking { rank_teams }
 
 part excuses, past
@@ -42,10 +44,10 @@ pub fn Roster.new(
   workflow: Workflow,
   done: Assignment,
   records: Records,
-  away: Set<Text>,
+  away: Absences,
 ) -> Roster {
   proved require workflow.accepts(records, done) and workflow.has_teams_given(done, records)
-  claim result.describes(workflow, done, records, away) and result.has_distinct_steps()
+  claim result.describes(workflow, done, records, away.listed) and result.has_distinct_steps()
 
   steps = Set.of(workflow.steps.map(step => step.name))
   prove every at, step in workflow.steps { steps.key_at(at) == step.name }
@@ -59,7 +61,7 @@ pub fn Roster.new(
     if step < steps.size {
       prove workflow.rules[at].steps.has(workflow.steps[step].name)
       prove not records.has(workflow.steps[step].name)
-      prove fits_without(workflow.steps[step], people.key_at(person), done, away)
+      prove fits_without(workflow.steps[step], people.key_at(person), done, away.listed)
       prove workflow.is_on_a_team(people.key_at(person))
     }
   }
@@ -94,18 +96,18 @@ fn number_rule(rule: Rule, steps: Set<Text>, records: Records) -> NumberedRule {
 }
 
 // Returns everyone who has a part in the case, and each step's options.
-fn number_people(steps: [Step], done: Assignment, away: Set<Text>) -> (Set<Text>, List<BitSet>) {
+fn number_people(steps: [Step], done: Assignment, away: Absences) -> (Set<Text>, List<BitSet>) {
   claim result.1.size == steps.size
-  claim every at, step in steps { are_options(result.1[at], step, done, result.0, away) }
+  claim every at, step in steps { are_options(result.1[at], step, done, result.0, away.listed) }
 
   var people = Set<Text>(), options = List<BitSet>()
   for at, step in steps {
     invariant options.size == at
-    invariant every i in 0..at { are_options(options[i], steps[i], done, people, away) }
+    invariant every i in 0..at { are_options(options[i], steps[i], done, people, away.listed) }
 
     names = if done.get(step.name) is some(person) {
       [person]
-    } else if away.is_empty() {
+    } else if away.listed.is_empty() {
       step.candidates  // This saves copying every name.
     } else {
       step.candidates.filter(person => not away.has(person))
@@ -307,7 +309,7 @@ pub spec fn Roster.describes(
   workflow: Workflow,
   done: Assignment,
   records: Records,
-  away: Set<Text>,
+  away: [Text],
 ) -> Bool {
   @steps.size == workflow.steps.size
     and @rules.size == workflow.rules.size
@@ -353,7 +355,7 @@ pub spec fn are_options(
   step: Step,
   done: Assignment,
   people: Set<Text>,
-  away: Set<Text>,
+  away: [Text],
 ) -> Bool {
   (every name: Text {
     if fits_without(step, name, done, away) { people.has(name) }

@@ -1,9 +1,9 @@
 import ../tests/helpers { apart, different, same, step, team, waivable, waived }
-import ../whomay { Workflow }
+import ../whomay { Absences, Workflow }
 
 // Looks ahead from Ann taking the first step. Returns the people, or the cause's steps and rules.
 fn outcome(workflow: Workflow, waivers: Str, take budget: Size = 0) -> Text {
-  roster = Roster.new(workflow, Map(), Map(), Set())
+  roster = Roster.new(workflow, Map(), Map(), Absences.new([]))
   excuses = roster.excuses(workflow, Map(), waived(waivers))
   question = Question { roster, excuses, step: 0, person: 0 }
   match question.look_ahead(roster.rule_numbers(), edit budget) {

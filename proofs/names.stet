@@ -77,7 +77,7 @@ proof fn pair_by_name(
   sample: Assignment,
   done: Assignment,
   records: Records,
-  away: Set<Text>,
+  away: [Text],
 ) {
   require roster.describes(workflow, done, records, away)
   require stands_for(roster, p, kind, first, sample, done, records)
@@ -100,7 +100,7 @@ proof fn cause_by_name(
   done: Assignment,
   records: Records,
   waivers: [Waiver],
-  away: Set<Text>,
+  away: [Text],
 ) {
   spec roster = question.roster
 
@@ -175,7 +175,7 @@ proof fn seat_by_name(
   done: Assignment,
   records: Records,
   waivers: [Waiver],
-  away: Set<Text>,
+  away: [Text],
 ) {
   spec roster = question.roster
 
@@ -208,7 +208,7 @@ spec fn Workflow.is_put_by(
   done: Assignment,
   records: Records,
   waivers: [Waiver],
-  away: Set<Text>,
+  away: [Text],
 ) -> Bool {
   question.roster.describes(self, done, records, away)
     and @accepts(records, done)
@@ -250,7 +250,7 @@ proof fn pairs_by_name(
   done: Assignment,
   records: Records,
   waivers: [Waiver],
-  away: Set<Text>,
+  away: [Text],
 ) {
   spec roster = question.roster
 
@@ -297,7 +297,7 @@ proof fn sample_by_name(
   done: Assignment,
   records: Records,
   waivers: [Waiver],
-  away: Set<Text>,
+  away: [Text],
 ) {
   spec roster = question.roster
 

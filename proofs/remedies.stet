@@ -67,7 +67,7 @@ proof fn solution_by_name(
   done: Assignment,
   records: Records,
   waivers: [Waiver],
-  away: Set<Text>,
+  away: [Text],
 ) {
   spec roster = question.roster
   spec people = solution.people
@@ -137,7 +137,7 @@ proof fn no_fewer_by_name(
   done: Assignment,
   records: Records,
   waivers: [Waiver],
-  away: Set<Text>,
+  away: [Text],
 ) {
   spec roster = question.roster
 
