@@ -25,13 +25,17 @@ pub fn Workflow.waivers_needed(
   waivers: [Waiver] = [],
   away: [Text] = [],
 ) -> Remedy fails Problem {
-  claim succeeds == (@is_open_under(step, done, records, waivers) and @is_candidate(step, person))
+  spec is_open = @is_open_under(step, done, records, waivers) and @is_candidate(step, person)
+
+  claim succeeds == (is_open and @knows_all(away) and not away.has(person))
   claim if succeeds {
     @is_right_remedy_without(result, step, person, done, records, waivers, away)
   }
 
   claim if fails :unknown_person(earlier, name) { @is_first_unknown(earlier, name, done) }
   claim if fails :already_broken(_, _, _) { not @obeys_rules_under(done, records, waivers) }
+  claim if fails :unknown_away(name) { is_open and @is_first_unknown_away(name, away) }
+  claim if fails :is_away(name) { is_open and @knows_all(away) and name == person }
   claim if succeeds { splitting.guesses() <= budget }
   claim if succeeds and result is :undecided { splitting.guesses() == budget }
   claim never panics

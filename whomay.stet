@@ -63,19 +63,24 @@ pub fn Workflow.who_may_take(
   waivers: [Waiver] = [],
   away: [Text] = [],
 ) -> Answer fails Problem {
-  claim succeeds == @is_open_under(step, done, records, waivers)
+  spec is_open = @is_open_under(step, done, records, waivers)
+
+  claim succeeds == (is_open and @knows_all(away))
   claim if succeeds {
     @is_sound_without(result, step, done, records, waivers, away)
   }
 
   claim if succeeds {
     every asked in @steps, person: Text {
-      if asked.name == step { result.mentions(person) == Int(asked.candidates.has(person)) }
+      if asked.name == step {
+        result.mentions(person) == Int(asked.candidates.has(person) and not away.has(person))
+      }
     }
   }
 
   claim if fails :unknown_person(earlier, name) { @is_first_unknown(earlier, name, done) }
   claim if fails :already_broken(_, _, _) { not @obeys_rules_under(done, records, waivers) }
+  claim if fails :unknown_away(name) { is_open and @is_first_unknown_away(name, away) }
   claim if succeeds {
     budget * result.undecided.size <= splitting.guesses() <= budget * result.looked_ahead()
   }
@@ -94,7 +99,8 @@ pub fn Workflow.who_may_take(
   for person in candidates {
     invariant @is_sound_without(answer, step, done, records, waivers, away)
     invariant every other: Text {
-      answer.mentions(other) == Int(candidates.has(other) and not _rest.has(other))
+      answer.mentions(other)
+        == Int(candidates.has(other) and not absent.has(other) and not _rest.has(other))
     }
 
     invariant budget * answer.undecided.size
@@ -127,13 +133,17 @@ pub fn Workflow.verdict(
   waivers: [Waiver] = [],
   away: [Text] = [],
 ) -> Verdict fails Problem {
-  claim succeeds == (@is_open_under(step, done, records, waivers) and @is_candidate(step, person))
+  spec is_open = @is_open_under(step, done, records, waivers) and @is_candidate(step, person)
+
+  claim succeeds == (is_open and @knows_all(away) and not away.has(person))
   claim if succeeds {
     @is_justified_without(result, step, person, done, records, waivers, away)
   }
 
   claim if fails :unknown_person(earlier, name) { @is_first_unknown(earlier, name, done) }
   claim if fails :already_broken(_, _, _) { not @obeys_rules_under(done, records, waivers) }
+  claim if fails :unknown_away(name) { is_open and @is_first_unknown_away(name, away) }
+  claim if fails :is_away(name) { is_open and @knows_all(away) and name == person }
   claim if succeeds { splitting.guesses() <= budget }
   claim if succeeds and result is :undecided { splitting.guesses() == budget }
   claim never panics
@@ -162,6 +172,8 @@ fn Workflow.check_question(
       and if about is some(person) { @is_candidate(step, person) })
   claim if fails :unknown_person(earlier, name) { @is_first_unknown(earlier, name, done) }
   claim if fails :already_broken(_, _, _) { not @obeys_rules_under(done, records, waivers) }
+  claim never fails :unknown_away(_)
+  claim never fails :is_away(_)
 
   if not @qualified.has(step) { fail :unknown_step(step) }
   if done.has(step) { fail :already_done(step) }
