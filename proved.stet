@@ -14,6 +14,7 @@ pub fn nobody_checks_their_own_work(
   budget: Size,
   records: Records,
   waivers: [Waiver],
+  away: [Text],
 ) -> Answer fails Problem {
   // Nobody is allowed who did a step that this one has to be kept apart from, unless it's waived.
   claim if succeeds {
@@ -52,7 +53,7 @@ pub fn nobody_checks_their_own_work(
     }
   }
 
-  answer = workflow.who_may_take(step, done, budget, records, waivers)
+  answer = workflow.who_may_take(step, done, budget, records, waivers, away)
   prove every person, _ in answer.allowed, rule in workflow.rules, earlier in rule.steps {
     if rule.steps.has(step) and done.get(earlier) is some(author) {
       workflow.may_pair_given(rule.kind, person, author, none, records.get(earlier))
@@ -73,6 +74,7 @@ pub fn moving_teams_opens_no_door(
   budget: Size,
   records: Records,
   waivers: [Waiver],
+  away: [Text],
 ) -> Answer fails Problem {
   // An allowed person has the step in their sample, so what follows holds of them too.
   claim if succeeds {
@@ -97,7 +99,7 @@ pub fn moving_teams_opens_no_door(
     }
   }
 
-  answer = workflow.who_may_take(step, done, budget, records, waivers)
+  answer = workflow.who_may_take(step, done, budget, records, waivers, away)
   prove every _, sample in answer.allowed, rule in workflow.rules, i, earlier in rule.steps, j, open in rule.steps {
     if done.get(earlier) is some(author) and not done.has(open) {
       sample.get(open) is some(person)
@@ -106,7 +108,7 @@ pub fn moving_teams_opens_no_door(
           or is_signed_off(rule, open, person, waivers))
     }
   } by {
-    prove workflow.finishes_under(sample, done, records, waivers)
+    prove workflow.finishes_without(sample, done, records, waivers, away)
     prove workflow.obeys_under(rule, sample, records, waivers)
     prove sample.get(earlier) == done.get(earlier) and sample.has(open) and not records.has(open)
     prove i != j
@@ -122,6 +124,7 @@ pub fn moving_teams_breaks_no_recorded_history(
   budget: Size,
   records: Records,
   waivers: [Waiver],
+  away: [Text],
 ) -> Answer fails Problem {
   // If every finished step has a record, a breach can be seen without knowing anyone's team today.
   claim if fails :already_broken(_, _, _) and every name, _ in done { records.has(name) } {
@@ -142,7 +145,7 @@ pub fn moving_teams_breaks_no_recorded_history(
     }
   }
 
-  workflow.who_may_take(step, done, budget, records, waivers)
+  workflow.who_may_take(step, done, budget, records, waivers, away)
 }
 
 pub fn a_sample_never_rewrites_the_past(
@@ -152,6 +155,7 @@ pub fn a_sample_never_rewrites_the_past(
   budget: Size,
   records: Records,
   waivers: [Waiver],
+  away: [Text],
 ) -> Answer fails Problem {
   claim if succeeds {
     every _, sample in result.allowed {
@@ -159,7 +163,7 @@ pub fn a_sample_never_rewrites_the_past(
     }
   }
 
-  workflow.who_may_take(step, done, budget, records, waivers)
+  workflow.who_may_take(step, done, budget, records, waivers, away)
 }
 
 pub fn nobody_who_could_finish_is_turned_away(
@@ -169,26 +173,30 @@ pub fn nobody_who_could_finish_is_turned_away(
   budget: Size,
   records: Records,
   waivers: [Waiver],
+  away: [Text],
 ) -> Answer fails Problem {
-  // If some assignment finishes the case, its person for this step is allowed, or else undecided.
+  // If those who are left could finish the case, their person for this step is allowed, or else
+  // undecided.
   claim if succeeds {
     every sample: Assignment {
-      if workflow.finishes_under(sample, done, records, waivers)
+      if workflow.finishes_without(sample, done, records, waivers, away)
           and sample.get(step) is some(person) {
         result.allowed.has(person) or result.undecided.has(person)
       }
     }
   }
 
-  answer = workflow.who_may_take(step, done, budget, records, waivers)
+  answer = workflow.who_may_take(step, done, budget, records, waivers, away)
   prove every _, dead_end in answer.fatal, sample: Assignment {
-    if workflow.finishes_under(sample, done, records, waivers) {
-      workflow.gets_past_under(sample, dead_end, done, records, waivers)
+    if workflow.finishes_without(sample, done, records, waivers, away) {
+      workflow.gets_past_without(sample, dead_end, done, records, waivers, away)
     }
   }
 
   prove every person, conflicts in answer.barred, sample: Assignment {
-    if workflow.finishes_under(sample, done, records, waivers) { sample.get(step) != person }
+    if workflow.finishes_without(sample, done, records, waivers, away) {
+      sample.get(step) != person
+    }
   } by {
     prove workflow.is_real_under(conflicts[0], step, person, done, records, waivers)
     prove workflow.obeys_under(conflicts[0].rule, sample, records, waivers)
@@ -231,6 +239,7 @@ pub fn a_waiver_excuses_nobody_else(
   budget: Size,
   records: Records,
   waivers: [Waiver],
+  away: [Text],
 ) -> Answer fails Problem {
   claim if succeeds { breaks_nothing_else(workflow, done, records, waivers) }
   claim if succeeds {
@@ -238,7 +247,7 @@ pub fn a_waiver_excuses_nobody_else(
   }
 
   proof obeying_breaks_nothing(workflow, records, waivers)
-  workflow.who_may_take(step, done, budget, records, waivers)
+  workflow.who_may_take(step, done, budget, records, waivers, away)
 }
 
 // Asks which waivers it would take, grants them, and asks about the person again.
@@ -250,21 +259,22 @@ pub fn granting_what_is_needed_is_enough(
   budget: Size,
   records: Records,
   waivers: [Waiver],
+  away: [Text],
 ) -> Verdict? fails Problem {
   // The second question isn't refused, and doesn't turn the person away.
   claim succeeds
   claim if succeeds and result is some(verdict) { verdict is :allowed(_) or verdict is :undecided }
 
-  remedy = workflow.waivers_needed(step, person, done, budget, records, waivers) catch _ {
+  remedy = workflow.waivers_needed(step, person, done, budget, records, waivers, away) catch _ {
     return none
   }
 
   :these_would(further, sample) = remedy else return none
   granted = waivers + further
   prove workflow.obeys_rules_under(done, records, granted)
-  verdict = workflow.verdict(step, person, done, budget, records, granted)
+  verdict = workflow.verdict(step, person, done, budget, records, granted, away)
   proof finishing_is_not_turned_away(
-    workflow, verdict, sample, step, person, done, records, granted,
+    workflow, verdict, sample, step, person, done, records, granted, away,
   )
   verdict
 }
@@ -278,14 +288,16 @@ proof fn finishing_is_not_turned_away(
   done: Assignment,
   records: Records,
   waivers: [Waiver],
+  away: [Text],
 ) {
-  require workflow.is_justified_under(verdict, step, person, done, records, waivers)
+  require workflow.is_justified_without(verdict, step, person, done, records, waivers, away)
   require workflow.is_open_under(step, done, records, waivers)
-  require workflow.finishes_under(sample, done, records, waivers), sample.get(step) == person
+  require workflow.finishes_without(sample, done, records, waivers, away),
+    sample.get(step) == person
   claim verdict is :allowed(_) or verdict is :undecided
 
   if verdict is :fatal(dead_end) {
-    prove workflow.gets_past_under(sample, dead_end, done, records, waivers)
+    prove workflow.gets_past_without(sample, dead_end, done, records, waivers, away)
   }
 
   if verdict is :barred(conflicts) {
@@ -303,19 +315,21 @@ pub fn nobody_is_told_to_give_up_in_vain(
   budget: Size,
   records: Records,
   waivers: [Waiver],
+  away: [Text],
 ) -> Remedy fails Problem {
   // If none would help, then no waivers at all would, not even for steps that are finished.
   claim if succeeds and result is :none_would(_) {
     every others: List<Waiver>, sample: Assignment {
-      not (workflow.finishes_under(sample, done, records, others) and sample.get(step) == person)
+      not (workflow.finishes_without(sample, done, records, others, away)
+        and sample.get(step) == person)
     }
   }
 
-  remedy = workflow.waivers_needed(step, person, done, budget, records, waivers)
+  remedy = workflow.waivers_needed(step, person, done, budget, records, waivers, away)
   if remedy is :none_would(:fatal(dead_end)) {
     prove every others: List<Waiver>, sample: Assignment {
-      if workflow.finishes_under(sample, done, records, others) {
-        workflow.gets_past_under(sample, dead_end, done, records, waivers)
+      if workflow.finishes_without(sample, done, records, others, away) {
+        workflow.gets_past_without(sample, dead_end, done, records, waivers, away)
       }
     } by {
       prove every rule in dead_end.rules { workflow.obeys_under(rule, sample, records, others) }
@@ -325,7 +339,9 @@ pub fn nobody_is_told_to_give_up_in_vain(
 
   if remedy is :none_would(:barred(conflicts)) {
     prove every others: List<Waiver>, sample: Assignment {
-      if workflow.finishes_under(sample, done, records, others) { sample.get(step) != person }
+      if workflow.finishes_without(sample, done, records, others, away) {
+        sample.get(step) != person
+      }
     } by {
       prove workflow.is_real_under(conflicts[0], step, person, done, records, others)
       prove workflow.obeys_under(conflicts[0].rule, sample, records, others)
@@ -334,6 +350,81 @@ pub fn nobody_is_told_to_give_up_in_vain(
   }
 
   remedy
+}
+
+// Whether each step that's still open goes to someone who's here.
+spec fn relies_on_none_of(away: [Text], sample: Assignment, done: Assignment) -> Bool {
+  every step, person in sample { done.has(step) or not away.has(person) }
+}
+
+// Whether each name is a candidate's or a team member's.
+spec fn all_match_someone(names: [Text], workflow: Workflow) -> Bool {
+  every name in names {
+    (any step in workflow.steps { step.candidates.has(name) })
+      or any team in workflow.teams { team.members.has(name) }
+  }
+}
+
+pub fn nobody_who_is_away_is_counted_on(
+  workflow: Workflow,
+  step: Str,
+  done: Assignment,
+  budget: Size,
+  records: Records,
+  waivers: [Waiver],
+  away: [Text],
+) -> Answer fails Problem {
+  claim if succeeds {
+    every person in away {
+      not (result.allowed.has(person)
+        or result.barred.has(person)
+        or result.fatal.has(person)
+        or result.undecided.has(person))
+    }
+  }
+
+  claim if succeeds {
+    every _, sample in result.allowed { relies_on_none_of(away, sample, done) }
+  }
+
+  claim if succeeds { all_match_someone(away, workflow) }
+
+  workflow.who_may_take(step, done, budget, records, waivers, away)
+}
+
+pub fn nobody_who_is_away_gets_a_verdict(
+  workflow: Workflow,
+  step: Str,
+  person: Str,
+  done: Assignment,
+  budget: Size,
+  records: Records,
+  waivers: [Waiver],
+  away: [Text],
+) -> Verdict fails Problem {
+  claim if succeeds { not away.has(person) and all_match_someone(away, workflow) }
+  claim if succeeds and result is :allowed(sample) { relies_on_none_of(away, sample, done) }
+
+  workflow.verdict(step, person, done, budget, records, waivers, away)
+}
+
+pub fn nobody_who_is_away_is_offered_a_waiver(
+  workflow: Workflow,
+  step: Str,
+  person: Str,
+  done: Assignment,
+  budget: Size,
+  records: Records,
+  waivers: [Waiver],
+  away: [Text],
+) -> Remedy fails Problem {
+  claim if succeeds { not away.has(person) and all_match_someone(away, workflow) }
+  claim if succeeds and result is :these_would(further, sample) {
+    relies_on_none_of(away, sample, done)
+      and every waiver in further { not away.has(waiver.person) }
+  }
+
+  workflow.waivers_needed(step, person, done, budget, records, waivers, away)
 }
 
 // A caller who gives no records can still put the promises in the terms that take none.
@@ -356,4 +447,20 @@ pub fn waivers_are_optional(
   claim if succeeds { workflow.is_sound_given(result, step, done, records) }
 
   workflow.who_may_take(step, done, records: records)
+}
+
+// And so can one who gives no list of who's away.
+pub fn the_list_of_who_is_away_is_optional(
+  workflow: Workflow,
+  step: Str,
+  done: Assignment,
+  records: Records,
+  waivers: [Waiver],
+) -> Answer fails Problem {
+  claim succeeds == workflow.is_open_under(step, done, records, waivers)
+  claim if succeeds {
+    workflow.is_sound_under(result, step, done, records, waivers)
+  }
+
+  workflow.who_may_take(step, done, records: records, waivers: waivers)
 }
