@@ -61,9 +61,9 @@ demo/main.stet takes a longer case from start to finish.
 | `fatal` | It breaks no rule now, but the case could never be finished. | Remaining steps that couldn't all be filled, and the rules involved. |
 | `undecided` | The budget ran out. They aren't barred, but may be fatal. | Nothing. |
 
-An answer is only good for the `done`, and any `records` and `waivers`, that it was given. If two
-steps can be claimed at the same time, ask for the verdict and save the step under one lock or
-transaction.
+An answer is only good for the `done`, and any `records`, `waivers` and `away`, that it was given.
+If two steps can be claimed at the same time, ask for the verdict and save the step under one lock
+or transaction.
 
 A rule holds between every two of its steps, so one rule can keep a whole panel apart. A person may
 be on several teams, and `:different_team` asks for two people with none in common.
@@ -71,8 +71,9 @@ be on several teams, and `:different_team` asks for two people with none in comm
 The calls fail with a `Problem` if a step is unknown, two steps or two teams share a name, a rule
 names a step twice or names fewer than two, or someone under a different-team rule has no team. A
 question is also refused if its step is done, if the person isn't a candidate for it, if what's done
-already breaks a rule, if someone unknown did a step that a rule names, or if a record or a waiver
-is faulty. Give a freelancer a team of their own.
+already breaks a rule, if someone unknown did a step that a rule names, if a record or a waiver is
+faulty, if someone unknown is listed as away, or if the person is away. Give a freelancer a team of
+their own.
 
 ## Teams at the time
 People move while a case is open. So each question takes optional `records`, which give, for any
@@ -116,6 +117,50 @@ finished (`not_finished`), or has a team that the workflow doesn't list (`unknow
 team that has closed in the list, with no members. An empty record means that the doer was on no
 team, which is refused (`no_team`) if a different-team rule names the step.
 
+## People who are away
+People go on leave, or step back from one case. Each question takes an optional list, `away`, and
+answers as if those people had been struck from every step's candidates. The list is for that
+question alone, so pass it with each.
+
+```stet
+import you/whomay { Assignment, Rule, Step, Workflow }
+
+fn main() {
+  workflow = Workflow.new(
+    [
+      Step { name: "approve", candidates: ["Bo", "Cy", "Di"] },
+      Step { name: "pay", candidates: ["Cy", "Di"] },
+    ],
+    [],
+    [Rule { name: "four eyes", kind: :different_person, steps: ["approve", "pay"] }],
+  )
+
+  answer = workflow.who_may_take("approve", Assignment(), away: ["Di"])
+  for person, sample in answer.allowed {
+    Console.print("{person} may, and then {sample["pay"]} can pay")
+  }
+
+  for person, dead_end in answer.fatal {
+    Console.print("{person} would leave nobody to {dead_end.steps.join(" and ")}")
+  }
+}
+```
+```text
+Bo may, and then Cy can pay
+Cy would leave nobody to pay
+```
+
+Someone who's away is in no part of the answer, so all four are empty if all of the step's
+candidates are. No sample gives them an open step, and no waiver is offered for them. One that they
+already have is accepted, but doesn't bring them back. A dead end holds for the people who are left,
+and doesn't say who's away.
+
+**What they've already done still counts,** and still has their name, in a sample and in a conflict.
+
+The first name in the list that isn't known is refused (`unknown_away`). Otherwise, so is asking
+about a candidate who's away (`is_away`). Each is given only if the question has no other problem. A
+repeated name counts once.
+
 ## Waivers
 When someone's away, a case can be stranded whoever takes the next step. If a rule is marked
 `is_waivable`, an office can sign off an exception to it for one person on one step. Each question
@@ -125,7 +170,7 @@ takes the case's `waivers`, and `waivers_needed` says which further ones it woul
 import you/whomay { Assignment, Rule, Step, Workflow }
 
 fn main() {
-  // Bo is away, which leaves only Cy to approve and to pay.
+  // There's only Cy to approve and to pay.
   steps: List<Text> = ["request", "approve", "pay"]
   workflow = Workflow.new(
     [
@@ -229,6 +274,7 @@ These times are from bench/main.stet, for sorting all of one step's candidates o
 |-|-:|-:|-:|
 | An office, with 33 rules | 20 | 200 | 1 ms |
 | A firm, with 220 rules | 100 | 10,000 | 0.4 s |
+| The same firm, with half of its people away | 100 | 10,000 | 0.2 s |
 | A long case, with 5,500 rules | 5,000 | 20 | 0.5 s |
 | A panel that's one team short | 12 | 2,000 | 0.06 s |
 | A tangle of 270 team rules, where everyone is fatal | 60 | 200 | 3.3 s |
@@ -240,7 +286,7 @@ without waivers. A case that needs some takes two or three times as long, or mor
 in many separate places.
 
 ## What's proved, and what isn't
-**Proved,** for every workflow and every question, with records and waivers or without:
+**Proved,** for every workflow and every question, with records, waivers and people away or without:
 - `Workflow.new` refuses a workflow exactly when it has one of a workflow's problems above. So no
   workflow has a candidate on no team for a step under a different-team rule, or a rule with fewer
   than two steps.
@@ -250,10 +296,17 @@ in many separate places.
 - A history whose steps all have records is refused as broken only if `done` and the records alone
   show a breach, so never because of who's on which team today.
 - A refusal for an unknown person gives the first such step, and who did it.
+- No question is answered if a name in `away` matches nobody, or if it's about someone who's away.
+  Those two refusals are given only if there's no other problem, and in that order. They give the
+  first such name, or the person.
 - Each of the four calls ends, and none panics.
 
-**Proved,** for every question that gets an answer, with records and waivers or without, taking each
-name to be a different person and each record to be true. A rule is obeyed where it's waived.
+**Proved,** for every question that gets an answer, with records, waivers and people away or
+without, taking each name to be a different person and each record to be true. A rule is obeyed
+where it's waived. Someone who's away doesn't count as a candidate, so a case can be finished, or a
+step filled, only if the people who are left can do it.
+- Nobody who's away is in any part of an answer, has an open step in a sample, or is offered a
+  waiver.
 - A waiver excuses only its own person, on its own step, from waivable rules of that name. In every
   sample and every accepted history, all else obeys every rule.
 - An allowed person's sample gives them the step, keeps what's been done, gives every other step to
@@ -302,4 +355,6 @@ not return it.
 - That `who_may_take` gives each candidate just what `verdict` would with the same budget, and that
   an answer's parts, conflicts and waivers are in order.
 - That records leave an answer exactly as it was, if no team rule names a finished step.
-- What the other refusals say, and which is given when there are several problems.
+- That a list of who's away gives the very answer that striking them from the candidates would, down
+  to the samples, the dead ends and who's undecided.
+- What the other refusals say, and which of them is given when there are several problems.
