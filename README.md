@@ -286,46 +286,47 @@ without waivers. A case that needs some takes two or three times as long, or mor
 in many separate places.
 
 ## What's proved, and what isn't
-**Proved,** for every workflow and every question, with records, waivers and people away or without:
-- `Workflow.new` refuses a workflow exactly when it has one of a workflow's problems above. So no
-  workflow has a candidate on no team for a step under a different-team rule, or a rule with fewer
-  than two steps.
-- A question is refused exactly when it has one of a question's problems above. So it's never
-  answered if someone unknown did a step that a rule names, and never refused merely because a known
-  person is no longer a candidate for a step that they did.
-- A history whose steps all have records is refused as broken only if `done` and the records alone
-  show a breach, so never because of who's on which team today.
-- A refusal for an unknown person gives the first such step, and who did it.
-- No question is answered if a name in `away` matches nobody, or if it's about someone who's away.
-  Those two refusals are given only if there's no other problem, and in that order. They give the
-  first such name, or the person.
+All that's proved holds for every workflow and every question, with or without records, waivers and
+people who are away.
+
+**Proved of the calls:**
+- `Workflow.new` refuses a workflow exactly when it has one of the problems listed under "The
+  calls". So every rule has two steps or more, and every candidate for a step under a different-team
+  rule has a team.
+- A question is refused exactly when it has one of the problems listed there. So it's never answered
+  if someone unknown did a step that a rule names, if a name in `away` matches nobody, or if it's
+  about someone who's away. It's never refused merely because a known person is no longer a
+  candidate for a step that they did.
+- If every finished step has a record, the history is never refused as broken because of who's on
+  which team today.
+- `unknown_person` gives the first step that a rule names and someone unknown did, and who that was.
+- `unknown_away` gives the first unknown name in `away`, and `is_away` gives the person. Neither is
+  given if there's another problem, and `unknown_away` comes first.
 - Each of the four calls ends, and none panics.
 
-**Proved,** for every question that gets an answer, with records, waivers and people away or
-without, taking each name to be a different person and each record to be true. A rule is obeyed
-where it's waived. Someone who's away doesn't count as a candidate, so a case can be finished, or a
-step filled, only if the people who are left can do it.
-- Nobody who's away is in any part of an answer, has an open step in a sample, or is offered a
-  waiver.
-- A waiver excuses only its own person, on its own step, from waivable rules of that name. In every
-  sample and every accepted history, all else obeys every rule.
+**Proved of the answers.** Here, someone who's away doesn't count as a candidate, and a rule doesn't
+apply where it's waived.
+- Each candidate is in exactly one part of the answer, and nobody else is in any.
 - An allowed person's sample gives them the step, keeps what's been done, gives every other step to
   one of its candidates, and obeys every rule.
 - A candidate is barred exactly when they'd break a rule against an earlier step, whatever the
   budget. Every conflict that they're shown is real, and none is left out.
-- A fatal choice can't be recovered from, whatever the budget. The steps shown are remaining steps,
-  and the rules shown are the workflow's. Those steps can't all be filled under those rules, even if
-  every other remaining step and every other rule is dropped.
-- Nobody is barred or fatal if the case could be finished after they took the step.
-- Nobody is allowed to take a step that has to be kept apart from one that they did, or under a team
-  rule, from one that a teammate did and that has no record, unless one of the two steps is waived.
-- Under a team rule, nobody is allowed an open step, or given it in a sample, if they did another of
-  the rule's steps or are on a team in its record, unless one of the two is waived.
-- Each candidate is in exactly one part of the answer, and nobody else is in any.
-- Waivers that are said to be enough are enough: the sample gives the candidate the step, and
-  finishes the case under them and the ones given. They're for open steps and the sample's people,
-  and no fewer such waivers would do. Once they're granted, `verdict` accepts them, and says allowed
-  or undecided.
+- Nobody is barred or fatal if the case could be finished after they took the step, whatever the
+  budget.
+- A dead end shows only remaining steps and the workflow's own rules. Those steps can't all be
+  filled under those rules, even if every other remaining step and every other rule is dropped.
+- Nobody is allowed a step that has to be kept apart from one that they did.
+- Under a different-team rule, nobody is allowed an open step, or given it in a sample, if they did
+  another of the rule's steps, or are now on a team that it was done from. That goes by the finished
+  step's record, or by its doer's teams today if it has none.
+- Nobody who's away is in any part of an answer, has an open step in a sample, or is offered a
+  waiver.
+- In a sample or an accepted history, a rule is set aside between two steps only if it's waivable,
+  and one of the two has a waiver from it for the very person who has that step.
+- Waivers that are said to be enough are enough: with them and the ones given, the sample gives the
+  candidate the step and finishes the case. Each is for an open step, and for whoever has it in the
+  sample. No fewer waivers for open steps would do.
+- Once those waivers are granted, `verdict` accepts them, and says allowed or undecided.
 - Nobody is told that no waiver would help if some would. They're shown all of their conflicts with
   rules that aren't waivable, or if there are none, a real dead end that has no waivable rule.
 - `verdict` and `waivers_needed` make no more guesses than their budget, and say undecided only once
@@ -333,6 +334,11 @@ step filled, only if the people who are left can do it.
   who isn't barred, and at least that for each who's undecided.
 
 **Where the proofs stop:**
+- They take each name to be a different person, each record to be true, and each waiver to be signed
+  off.
+- They don't say that the budget is ever enough. Anyone who isn't barred may be left undecided.
+- They don't say that a dead end is short. It may list steps that aren't at fault, such as all the
+  open steps of a same-person rule when just one of them is in the way.
 - The budget limits guesses, and not time or memory. The proofs suppose that neither runs out.
 - They take Stet's own `std`, `bitset` and `graph` at their claims, which are proved separately.
 - `stet add` reports 1 call of `panic`, 1 unproved guard and 4 loops that may not end, since it
@@ -347,14 +353,16 @@ not return it.
   needed if the budget lasts. Cases of up to 20 steps are compared with a model.
 - That the budget goes far enough: that hard cases, such as a panel that's one team short, need few
   guesses, and that a case which needs no guess is decided with a budget of 0. The tests include
-  firms with squads, committees, projects and sites beside their departments. Teams that overlap in
-  other ways can still leave a short panel undecided.
+  firms with squads, committees, projects and sites beside their departments. A short panel can
+  still be undecided if teams overlap in other ways, or if other rules tie its seats to other steps.
 - That it goes far enough with waivers too: that ones which aren't needed cost an easy case nothing,
   that many on one panel don't hide that it's short, and that granting the waivers that were offered
-  gets the candidate allowed. A tight case with hundreds of waivers can still be undecided.
+  gets the candidate allowed. A tight case with a dozen waivers can still be undecided, even after
+  that.
 - That `who_may_take` gives each candidate just what `verdict` would with the same budget, and that
   an answer's parts, conflicts and waivers are in order.
 - That records leave an answer exactly as it was, if no team rule names a finished step.
 - That a list of who's away gives the very answer that striking them from the candidates would, down
   to the samples, the dead ends and who's undecided.
-- What the other refusals say, and which of them is given when there are several problems.
+- That each problem gets its own kind of refusal, which one is given when there are several, and
+  what the refusals not named above say.
