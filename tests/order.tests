@@ -1,6 +1,10 @@
 // The order in which a caller loads the history makes no difference to an answer.
-import whomay { DeadEnd, Workflow }
-import ./helpers { apart, assignment, recorded, step, team }
+import random { Rng }
+import whomay { DeadEnd, Rule, Step, Workflow }
+import ./helpers {
+  apart, assignment, numbered, random_records, random_waivers, recorded, step, team, teams_of,
+}
+import ./model { Case }
 
 test "a dead end shows the same rule whichever record was filled in first" {
   steps = [step("draft", "Ann"), step("price", "Bo"), step("file", "Di"), step("review", "Cy")]
@@ -14,4 +18,60 @@ test "a dead end shows the same rule whichever record was filled in first" {
   expect workflow.verdict("file", "Di", done, records: records) == :fatal(dead_end)
   expect workflow.waivers_needed("file", "Di", done, records: records)
     == :none_would(:fatal(dead_end))
+}
+
+// Half of the steps are done, and most of those have records that keep people from the others.
+fn recorded_case(edit rng: Rng) -> Case {
+  people = numbered("person", Size(rng.between(3, 6)))
+  teams = teams_of(people, Size(rng.between(2, 3)))
+  names = numbered("step", 8)
+  steps = names.map(name => Step { name, candidates: rng.sample(people, Size(rng.between(1, 3))) })
+  done = Map.of(rng.sample(names, 4), name => (name, people[rng.below(people.size)]))
+  var case = Case { steps, teams, rules: [], done, records: random_records(done, teams, edit rng) }
+  for name in numbered("rule", 6) {
+    case.rules.push(Rule {
+      name,
+      kind: if rng.chance(0.8) { :different_team } else { :different_person },
+      steps: rng.sample(names, Size(rng.between(2, 3))),
+      is_waivable: rng.chance(0.7),
+    })
+
+    if not case.obeys(done) { _ = case.rules.pop() }
+  }
+
+  case.waivers = random_waivers(case, rng.below(3), edit rng)
+  case
+}
+
+// Loads the finished steps, the records and each record's teams in other orders.
+fn reloaded(case: Case, edit rng: Rng) -> Case {
+  done = Map.of(rng.sample(case.done.keys(), case.done.size), name => (name, case.done[name]))
+  records = Map.of(rng.sample(case.records.keys(), case.records.size), name => {
+    (name, Set.of(rng.sample(case.records[name].keys(), case.records[name].size)))
+  })
+
+  Case { ..case, done, records }
+}
+
+fn expect_same_answers(one: Case, other: Case, budget: Size) {
+  workflow = Workflow.new(one.steps, one.teams, one.rules)
+  for Step { name, candidates } in one.open_steps() {
+    expect workflow.who_may_take(name, one.done, budget, one.records, one.waivers)
+      == workflow.who_may_take(name, other.done, budget, other.records, one.waivers)
+    for person in candidates {
+      expect workflow.verdict(name, person, one.done, budget, one.records, one.waivers)
+        == workflow.verdict(name, person, other.done, budget, other.records, one.waivers)
+      expect workflow.waivers_needed(name, person, one.done, budget, one.records, one.waivers)
+        == workflow.waivers_needed(name, person, other.done, budget, other.records, one.waivers)
+    }
+  }
+}
+
+test "equal histories get equal answers to all three questions, whatever the budget" {
+  set_time_limit(120s)
+  var rng = random.new(16)
+  for _ in 0..1_000 {
+    case = recorded_case(edit rng)
+    for budget in [0, 12, 10_000] { expect_same_answers(case, reloaded(case, edit rng), budget) }
+  }
 }
