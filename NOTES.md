@@ -1,10 +1,7 @@
 # Notes
 
 ## Open questions about the spec
-- Should someone who's away still be named for a step that they've already done? The ticket says
-  that their names shouldn't turn up in a sample, but rule 1 says that a sample keeps what's been
-  done. Rule 1 is kept. So their finished steps still have their name, in a sample and in a
-  conflict's `done_by`, just as if they'd been struck from the candidates. No open step has it.
+None.
 
 ## What must always hold
 In all of these, a rule isn't broken by a step whose person has a waiver from it for that step.
@@ -39,6 +36,8 @@ Someone who's away isn't a candidate, or qualified, for any open step.
 15. Nobody who's away is offered a step, or counted on to take one.
 16. Nobody is called fatal if the people who are left could finish the case.
 17. A name in the list of who's away that matches nobody is refused, and never ignored.
+18. The same question gets the same answer, whatever the order of its finished steps, its records
+    and the teams within one. Only which of several problems a refusal names may go by that order.
 
 ## Other rules
 - Steps have no order. The caller says which is next, and every step has to be done once.
@@ -74,7 +73,8 @@ Someone who's away isn't a candidate, or qualified, for any open step.
 - A sample may use a waiver that the case could have done without.
 - The list of who's away is for one question alone, and a repeated name counts once. If all of the
   step's candidates are away, the answer's four parts are empty.
-- Someone who's away is still known and on their teams, and the steps that they did still count.
+- Someone who's away is still known and on their teams, and the steps that they did still count and
+  keep their name, in a sample and in a conflict.
 - A waiver for someone who's away is accepted, and still covers a step that they did, but doesn't
   bring them back. None is offered for them.
 - A dead end holds for the people who are left, and doesn't say who's away.

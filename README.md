@@ -250,7 +250,10 @@ guesses the lookahead may make for each candidate. A guess is giving a remaining
 several people who could still take it, so an easy case needs at most one for each step. What's left
 over goes to trimming a fatal verdict's rules, until each of them is needed. Trying to leave out a
 rule costs 1 for each of the others, so a dead end that involves more than about 100 rules may keep
-some that it doesn't need. The same question always gets the same answer.
+some that it doesn't need.
+
+The same question always gets the same answer, whatever order `done`, `records` and each record's
+teams were filled in. If it has several problems, that order may decide which one the refusal names.
 
 A waiver for one of a later step's several candidates is only tried once the case is stuck without
 it, or has used about half of the budget. The lookahead then starts again, so an easy case may need
@@ -361,6 +364,7 @@ not return it.
   that.
 - That `who_may_take` gives each candidate just what `verdict` would with the same budget, and that
   an answer's parts, conflicts and waivers are in order.
+- That the order of the finished steps, the records and their teams makes no difference to an answer.
 - That records leave an answer exactly as it was, if no team rule names a finished step.
 - That a list of who's away gives the very answer that striking them from the candidates would, down
   to the samples, the dead ends and who's undecided.

@@ -4,9 +4,22 @@
 // only option is a *past self*: an extra person who's on the record's teams. The step itself stays
 // with its doer, so the other kinds of rule, and the doer's other steps, go by today.
 //
-// Copies are numbered after the steps, and past selves after the people, in the records' order.
+// Copies are numbered after the steps, and past selves after the people, in the workflow's order.
 
 part of roster
+
+// The numbers break the search's ties, so they mustn't depend on how the caller loaded the records.
+fn in_step_order(records: Records, steps: Set<Text>) -> Records {
+  proved require every step, _ in records { steps.has(step) }
+  claim are_same_records(result, records)
+
+  var ordered = Records()
+  for step in steps {
+    if records.get(step) is some(record) { ordered[step] = record }
+  }
+
+  ordered
+}
 
 // Returns the options of each record's copy.
 fn past_options(people: Set<Text>, records: Records) -> List<BitSet> {
@@ -75,6 +88,10 @@ fn teams_of_selves(people: Set<Text>, done: Assignment, records: Records) -> Lis
   }
 
   teams.values()
+}
+
+pub spec fn are_same_records(one: Records, other: Records) -> Bool {
+  every step: Text { identical(one.get(step), other.get(step)) }
 }
 
 // The name of the person who has this number, or whose past self has.

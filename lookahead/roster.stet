@@ -15,6 +15,8 @@ pub data NumberedRule { kind: Kind, steps: List<Size> }
 pub type Roster {
   pub readonly steps: Frozen<Set<Text>>,
   pub readonly people: Frozen<Set<Text>>,
+  // The records, in the order that their copies and past selves are numbered in.
+  pub readonly records: ProofOnly<Records>,
   // The search goes by these counts, which take in a copy and a past self for each record.
   pub readonly step_count: Size,
   pub readonly person_count: Size,
@@ -40,17 +42,13 @@ pub type Roster {
     }
   }
 
-pub fn Roster.new(
-  workflow: Workflow,
-  done: Assignment,
-  records: Records,
-  away: Absences,
-) -> Roster {
-  proved require workflow.accepts(records, done) and workflow.has_teams_given(done, records)
-  claim result.describes(workflow, done, records, away.listed) and result.has_distinct_steps()
+pub fn Roster.new(workflow: Workflow, done: Assignment, given: Records, away: Absences) -> Roster {
+  proved require workflow.accepts(given, done) and workflow.has_teams_given(done, given)
+  claim result.describes(workflow, done, given, away.listed) and result.has_distinct_steps()
 
   steps = Set.of(workflow.steps.map(step => step.name))
   prove every at, step in workflow.steps { steps.key_at(at) == step.name }
+  records = in_step_order(given, steps)
   rules = workflow.rules.map(rule => number_rule(rule, steps, records))
   (people, own_options) = number_people(workflow.steps, done, away)
   options = own_options + past_options(people, records)
@@ -71,6 +69,7 @@ pub fn Roster.new(
   Roster {
     steps: Frozen.of(steps),
     people: Frozen.of(people),
+    records: proof_only(records),
     step_count,
     person_count,
     rules,
@@ -316,19 +315,20 @@ pub spec fn Roster.describes(
     and (every at, step in workflow.steps {
       @steps.key_at(at) == step.name and are_options(@options[at], step, done, @people, away)
     })
-    and (every at, rule in workflow.rules { @rules[at].describes(rule, @steps, records) })
-    and @step_count == @steps.size + records.size
-    and @person_count == @people.size + records.size
-    and (every at in 0..records.size, n: Int {
+    and are_same_records(@records, records)
+    and (every at, rule in workflow.rules { @rules[at].describes(rule, @steps, @records) })
+    and @step_count == @steps.size + @records.size
+    and @person_count == @people.size + @records.size
+    and (every at in 0..@records.size, n: Int {
       @options[@steps.size + at].has(n) == (n == @people.size + at)
     })
     and every p in 0..@person_count, q in 0..@person_count {
       @are_colleagues(p, q) != workflow.may_pair_given(
         :different_team,
-        name_of(p, @people, done, records),
-        name_of(q, @people, done, records),
-        record_of(p, @people, records),
-        record_of(q, @people, records),
+        name_of(p, @people, done, @records),
+        name_of(q, @people, done, @records),
+        record_of(p, @people, @records),
+        record_of(q, @people, @records),
       )
     }
 }

@@ -47,9 +47,9 @@ spec fn stands_for(
   records: Records,
 ) -> Bool {
   number < roster.person_count
-    and sample.get(step) == name_of(number, roster.people, done, records)
+    and sample.get(step) == name_of(number, roster.people, done, roster.records)
     and if kind == :different_team {
-      identical(record_of(number, roster.people, records), records.get(step))
+      identical(record_of(number, roster.people, roster.records), records.get(step))
     } else {
       number < roster.people.size
     }
@@ -197,7 +197,7 @@ proof fn seat_by_name(
   claim is_excused(question.excuses, number, step, person)
     == rule.is_waived_for(rule.steps[at], sample[rule.steps[at]], waivers)
 
-  prove roster.rules[number].describes(rule, roster.steps, records)
+  prove roster.rules[number].describes(rule, roster.steps, roster.records)
   prove roster.lists_waivers_at(question.excuses, number, at, workflow, done, waivers)
 }
 

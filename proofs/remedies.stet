@@ -92,7 +92,7 @@ proof fn solution_by_name(
     workflow.obeys_under(rule, sample, records, waivers + further)
   } by {
     spec steps = roster.rules[number].steps
-    prove roster.rules[number].describes(rule, roster.steps, records)
+    prove roster.rules[number].describes(rule, roster.steps, roster.records)
     prove every i, name in rule.steps {
       if is_lifted(lifts, solution.chosen, number, steps[i])
           or rule.is_waived_for(name, sample[name], waivers) {
@@ -175,7 +175,7 @@ proof fn no_fewer_by_name(
         or is_lifted(lifts, solution.chosen, number, b)
     } by {
       spec rule = workflow.rules[number]
-      prove numbered.describes(rule, roster.steps, records)
+      prove numbered.describes(rule, roster.steps, roster.records)
       prove every at, name in rule.steps, k, waiver in further {
         if rule.is_waivable and waiver.rule == rule.name and waiver.step == name {
           is_lifted(lifts, solution.chosen, number, numbered.steps[at])
