@@ -271,7 +271,7 @@ Nothing limits its memory either. Each conflict holds a copy of its whole rule, 
 candidates under one same-person rule takes 0.5 GB if the rule has 30 finished steps, and over 4 GB
 if it has 100.
 
-These times are from bench/main.stet, for sorting all of one step's candidates on one core:
+These times are from the programs in bench/, for sorting all of one step's candidates on one core:
 
 | Case | Steps | People | Time |
 |-|-:|-:|-:|
@@ -280,6 +280,8 @@ These times are from bench/main.stet, for sorting all of one step's candidates o
 | The same firm, with half of its people away | 100 | 10,000 | 0.2 s |
 | A long case, with 5,500 rules | 5,000 | 20 | 0.5 s |
 | A panel that's one team short | 12 | 2,000 | 0.06 s |
+| A panel of 300 that's one person short | 300 | 299 | 1.1 s |
+| A panel of 50 that's one team short | 50 | 9,800 | 3.0 s |
 | A tangle of 270 team rules, where everyone is fatal | 60 | 200 | 3.3 s |
 | A tangle of 2,400, where everyone is undecided | 150 | 48 | 1.6 s |
 
@@ -362,6 +364,7 @@ not return it.
   that many on one panel don't hide that it's short, and that granting the waivers that were offered
   gets the candidate allowed. A tight case with a dozen waivers can still be undecided, even after
   that.
+- That a large panel which is short takes little longer than one that has room.
 - That `who_may_take` gives each candidate just what `verdict` would with the same budget, and that
   an answer's parts, conflicts and waivers are in order.
 - That the order of the finished steps, the records and their teams makes no difference to an answer.

@@ -16,25 +16,22 @@ table Places    | by_team: Bool {
   people        | false
 }
 
+// A panel that can't be seated in its reaches.
+type Shortage { panel: List<Reach>, places: Places }
+
 // Asks a seat to move to another of its places. If it can, each place in `moves` goes to the seat
 // beside it.
 type Request { seat: Size, moves: List<(Size, Size)> }
 
-// If counting shows that nobody can take the latest choice's group, returns what's to blame.
-// This is only asked after a dead end, so that easy cases don't pay for it.
-fn Search.shortage(self) -> Blame? {
+// If counting shows that nobody can take the latest choice's group, returns the panel that's
+// short. This is only asked after a dead end, so that easy cases don't pay for it.
+fn Search.shortage(self) -> Shortage? {
   proved require @is_choosing()
-  claim if result is some(blame) {
-    is_below(blame.links, @puzzle.links.size) and @question().refutes(blame, @seats)
-  }
+  claim if result is some(shortage) { @is_short(shortage.panel, shortage.places.by_team) }
 
   for places in Places.all {
     tight = @tight_reaches(@panel(places.by_team), places)
-    if tight.size > 1 and is_short_of_places(tight) {
-      blame = @blame_for(tight)
-      proof overfull_panel(self, tight, places.by_team, blame)
-      return blame
-    }
+    if tight.size > 1 and is_short_of_places(tight) { return Shortage { panel: tight, places } }
   }
 
   none
@@ -43,60 +40,69 @@ fn Search.shortage(self) -> Blame? {
 // Builds a panel around the latest choice's group, from the groups that its dead ends involved.
 fn Search.panel(self, by_team: Bool) -> List<Size> {
   proved require @is_choosing()
-  claim @is_panel(result, by_team)
+  claim are_a_panel(@puzzle, @seats, result, by_team)
 
   var panel: List<Size> = [@latest().group]
   for group in @puzzle.groups_linked_by(@latest().blamed.links).iter() {
     if @seats[group].holder is not none { continue }
-    links = @puzzle.groups[group].links
-    differs_from_all = panel.all(member => {
-      links.get(member) is some(link) and (@puzzle.links[link].by_team or not by_team)
-    })
-
-    if differs_from_all { panel.push(group) }
+    if @differs_from_all(group, panel, by_team) { panel.push(group) }
   }
 
   panel
 }
 
+fn Search.differs_from_all(self, group: Size, panel: [Size], by_team: Bool) -> Bool {
+  proved require group < @seats.size
+  claim result == every member in panel { are_linked(@puzzle, group, member, by_team) }
+
+  links = @puzzle.groups[group].links
+  panel.all(member => {
+    links.get(member) is some(link) and (@puzzle.links[link].by_team or not by_team)
+  })
+}
+
 // Leaves out any group with as many places as the panel has seats. It can be seated last, whatever
 // happens.
 fn Search.tight_reaches(self, panel: [Size], places: Places) -> List<Reach> {
-  proved require @is_choosing() and @is_panel(panel, places.by_team)
+  proved require @is_choosing() and are_a_panel(@puzzle, @seats, panel, places.by_team)
   claim @is_tight(result, places.by_team)
 
-  proof panel_has_teams(self, panel, places.by_team)
+  proof panel_has_teams(@question(), @seats, panel, places.by_team)
   var tight = List<Reach>()
   for at, group in panel {
     invariant every reach in tight {
       any i in 0..at { reach.group == panel[i] }
     }
 
-    if @reach(group, places, panel.size) is some(reach) { tight.push(reach) }
+    var reach = Reach { group, places: [], people: BitSet.new() }
+    if @widen(edit reach, @seats[group].free, places, panel.size) { tight.push(reach) }
   }
 
   tight
 }
 
-// Returns none if the group has `plenty` of places or more.
-fn Search.reach(self, group: Size, places: Places, plenty: Size) -> Reach? {
-  proved require group < @seats.size
-  proved require if places.by_team and plenty > 1 { @are_all_on_teams(group) }
-  claim if result is some(reach) { reach.group == group and @is_reach(reach, places.by_team) }
+// Adds places to a reach until these people all come under one. Returns false if that would take
+// `plenty` of places or more.
+fn Search.widen(self, edit reach: Reach, people: BitSet, places: Places, plenty: Size) -> Bool {
+  proved require reach.has_places(@roster, places.by_team)
+  proved require if places.by_team and plenty > 1 { are_all_on_teams(@roster, people) }
+  claim reach.has_places(@roster, places.by_team) and reach.group == old reach.group
+  claim is_within(old reach.people, reach.people)
+  claim if result { is_within(people, reach.people) }
+  claim reach.places.size < plenty or reach.places.size == old reach.places.size
 
-  var reach = Reach { group, places: [], people: BitSet.new() }, left = copy @seats[group].free
+  var left = copy people
+  left.remove_all(reach.people)
   while left.first_from(0) is some(person) {
+    invariant is_within(left, people) and is_within(old reach.people, reach.people)
+    invariant reach.has_places(@roster, places.by_team)
     invariant every other: Int {
-      if left.has(other) { @seats[group].free.has(other) }
-    }
-
-    invariant every other: Int {
-      if @seats[group].free.has(other) { left.has(other) or reach.people.has(other) }
+      if people.has(other) { left.has(other) or reach.people.has(other) }
     }
 
     decreases plenty - reach.places.size
 
-    if reach.places.size + 1 >= plenty { return none }
+    if reach.places.size + 1 >= plenty { return false }
     if places.by_team {
       team = if places is :main_teams {
         @roster.main_team_of(person)
@@ -114,7 +120,7 @@ fn Search.reach(self, group: Size, places: Places, plenty: Size) -> Reach? {
     left.remove_all(reach.people)
   }
 
-  reach
+  true
 }
 
 // Whether some of the groups have fewer places between them than they need. A matching suggests
@@ -189,10 +195,11 @@ fn make_room(panel: [Reach], newcomer: Size, edit holders: Map<Size, Size>) -> B
 }
 
 // Blames the links within a panel, and whatever keeps its groups from reaching further.
-fn Search.blame_for(self, panel: [Reach]) -> Blame {
-  proved require @is_choosing() and (@is_tight(panel, false) or @is_tight(panel, true))
-  claim is_below(result.links, @puzzle.links.size) and @holds_in(result, panel)
+fn Search.blame_for(self, shortage: Shortage) -> Blame {
+  proved require @is_between_choices() and @is_short(shortage.panel, shortage.places.by_team)
+  claim is_below(result.links, @puzzle.links.size) and @question().refutes(result, @seats)
 
+  panel = shortage.panel
   var blame = Blame {}
   for at, reach in panel {
     invariant is_below(blame.links, @puzzle.links.size) and @holds_in(blame, panel[..at])
@@ -212,5 +219,6 @@ fn Search.blame_for(self, panel: [Reach]) -> Blame {
     blame.add_all(@what_rules_out(reach.group, reach.people))
   }
 
+  proof overfull_panel(self, panel, shortage.places.by_team, blame)
   blame
 }

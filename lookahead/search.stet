@@ -15,7 +15,7 @@ import bitset { BitSet }
 import ./puzzle { Cause, Link, Puzzle, filled_group, is_in, kept_link, options_have_teams }
 import ./roster { Plan, Roster, is_below, is_on_a_team }
 
-part counting, proofs/blame, proofs/choices, proofs/panels
+part counting, retreat, proofs/blame, proofs/choices, proofs/panels
 
 // `finished` holds each step's person.
 pub type Outcome = finished(List<Size>) | stuck(Cause) | out_of_budget
@@ -232,8 +232,14 @@ fn Search.back_up(edit self) -> Cause? {
     spec filled = @seats
     person = @vacate()
     proof undone_choice(@question(), blamed, filled, @seats, @latest().group, person)
-    if @learn_from(person, blamed) { blamed = @shortage() else return none }
+    if not @learn_from(person, blamed) {
+      _ = @choices.pop()
+      continue
+    }
+
+    shortage = @shortage() else return none
     _ = @choices.pop()
+    blamed = @retreat(shortage)
   }
 
   cause = @puzzle.cause(spent.group, blamed.links)
@@ -416,7 +422,10 @@ fn Search.fill(edit self, person: Size, _is_guess: Bool) {
   links = @puzzle.groups[group].links
   for neighbor, link in links {
     invariant identical(restored(@seats, saved), old @seats)
-    invariant every (at, _) in saved { at < @seats.size and at != group }
+    invariant every (at, seat) in saved {
+      at < @seats.size and at != group and identical(seat, (old @seats)[at])
+    }
+
     invariant @seats.size == old @seats.size and open_count(@seats) == open_count(old @seats)
     invariant every other: Size { holder_of(@seats, other) == holder_of(old @seats, other) }
     invariant every other in 0..@seats.size {
@@ -454,6 +463,7 @@ fn Search.vacate(edit self) -> Size {
   proved require @is_between_choices() and not @choices.is_empty()
   claim @is_choosing()
   claim @choices.size == old @choices.size
+  claim identical(@seats, undone(old @seats, (old self).latest()))
   claim @seats[@latest().group].free.has(result)
   claim holder_of(old @seats, @latest().group) == result
   claim every other: Size {

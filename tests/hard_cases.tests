@@ -211,3 +211,23 @@ test "nor do waivers that another rule on its seats can't do without" {
       .verdict("seat1", "person0", Map(), 1_000, waivers: waived(waivers))
     is :fatal(_)
 }
+
+test "a large panel's dead end has only the seats that are short, though the others came first" {
+  (essays, sums) = (numbered("essay", 12), numbered("sum", 30))
+  steps = [step("open", "clerk")]
+    + essays.map(name => Step { name, candidates: numbered("reader", 12) })
+    + sums.map(name => Step { name, candidates: numbered("marker", 29) })
+  rule = different((essays + sums).join(" "))
+  expect Workflow.new(steps, [], [rule]).verdict("open", "clerk", Map(), budget: 50)
+    == :fatal(DeadEnd { steps: sums, rules: [rule] })
+}
+
+test "backing out of a large panel stops at the choice that left it short" {
+  seats = numbered("seat", 30)
+  steps = [step("open", "clerk"), step("chair", "person7 guest")]
+    + seats.map(name => Step { name, candidates: numbered("person", 30) })
+  rules = seats.map(seat => different("chair {seat}")) + [different(seats.join(" "))]
+  expect Workflow.new(steps, [], rules).verdict("open", "clerk", Map(), budget: 60)
+      is :allowed(sample)
+    and sample["chair"] == "guest"
+}

@@ -146,7 +146,9 @@ spec fn is_listed(group: Size, seats: [Seat], choices: [Choice]) -> Bool {
 }
 
 spec fn Question.can_undo(self, choice: Choice, seats: [Seat], before: [Seat]) -> Bool {
-  (every (at, _) in choice.saved { at < seats.size })
+  (every (at, seat) in choice.saved {
+    at < seats.size and at != choice.group and identical(before.get(at), some(seat))
+  })
     and @is_open(choice, before)
     and holder_of(seats, choice.group) is some(person)
     and before[choice.group].free.has(person)
@@ -170,6 +172,9 @@ spec fn undone(seats: [Seat], choice: Choice) -> [Seat] {
 
 spec fn restored(seats: [Seat], saved: [(Size, Seat)]) -> [Seat] {
   claim result.size == seats.size
+  claim every at, seat in result {
+    identical(seat, seats[at]) or any (group, _) in saved { group == at }
+  }
 
   (at, seat) = saved.last() else return seats
   restored(

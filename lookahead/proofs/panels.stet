@@ -3,10 +3,10 @@
 part of search
 
 // Whether these groups are open, and every two of them are linked.
-spec fn Search.is_panel(self, panel: [Size], by_team: Bool) -> Bool {
-  (every group in panel { group < @seats.size and @seats[group].holder is none })
+spec fn are_a_panel(puzzle: Puzzle, seats: [Seat], panel: [Size], by_team: Bool) -> Bool {
+  (every group in panel { group < seats.size and seats[group].holder is none })
     and every j in 0..panel.size {
-      every i in 0..j { are_linked(@puzzle, panel[j], panel[i], by_team) }
+      every i in 0..j { are_linked(puzzle, panel[j], panel[i], by_team) }
     }
 }
 
@@ -16,27 +16,30 @@ spec fn are_linked(puzzle: Puzzle, group: Size, other: Size, by_team: Bool) -> B
     and (puzzle.links[link].by_team or not by_team)
 }
 
-// Whether everyone who's free for a group is on a team.
-spec fn Search.are_all_on_teams(self, group: Size) -> Bool {
-  group < @seats.size and every person: Size {
-    if @seats[group].free.has(person) {
-      person < @roster.person_count and is_on_a_team(@roster.members, person)
+spec fn are_all_on_teams(roster: Roster, people: BitSet) -> Bool {
+  every person: Size {
+    if people.has(person) {
+      person < roster.person_count and is_on_a_team(roster.members, person)
     }
   }
 }
 
-proof fn panel_has_teams(search: Search, panel: [Size], by_team: Bool) {
-  require search.question().allows(search.seats), search.is_panel(panel, by_team)
+proof fn panel_has_teams(question: Question, seats: [Seat], panel: [Size], by_team: Bool) {
+  spec puzzle = question.puzzle
+
+  require puzzle.follows_from(question.roster), seats.size == puzzle.groups.size
+  require question.allows(seats), are_a_panel(puzzle, seats, panel, by_team)
+
   claim if by_team and panel.size > 1 {
-    every group in panel { search.are_all_on_teams(group) }
+    every group in panel { are_all_on_teams(question.roster, seats[group].free) }
   }
 
   if by_team and panel.size > 1 {
-    prove every at, group in panel { search.are_all_on_teams(group) } by {
+    prove every at, group in panel { are_all_on_teams(question.roster, seats[group].free) } by {
       spec later = panel[max(at, 1)]
       spec earlier = panel[if at == 0 { 0 } else { at - 1 }]
-      spec link = search.puzzle.links[search.puzzle.groups[later].links[earlier]]
-      options_have_teams(search.puzzle, search.roster, link)
+      spec link = puzzle.links[puzzle.groups[later].links[earlier]]
+      options_have_teams(puzzle, question.roster, link)
       prove link.touches(group)
     }
   }
@@ -45,14 +48,16 @@ proof fn panel_has_teams(search: Search, panel: [Size], by_team: Bool) {
 // Whether everyone who's free for the group comes under one of its places.
 spec fn Search.is_reach(self, reach: Reach, by_team: Bool) -> Bool {
   reach.group < @seats.size
-    and (every person: Int {
-      if @seats[reach.group].free.has(person) { reach.people.has(person) }
-    })
-    and every person: Int {
-      if reach.people.has(person) {
-        any place in reach.places { comes_under(@roster, by_team, place, person) }
-      }
+    and is_within(@seats[reach.group].free, reach.people)
+    and reach.has_places(@roster, by_team)
+}
+
+spec fn Reach.has_places(self, roster: Roster, by_team: Bool) -> Bool {
+  every person: Int {
+    if @people.has(person) {
+      any place in @places { comes_under(roster, by_team, place, person) }
     }
+  }
 }
 
 spec fn comes_under(roster: Roster, by_team: Bool, place: Size, person: Int) -> Bool {
@@ -78,6 +83,13 @@ spec fn Search.is_tight(self, panel: [Reach], by_team: Bool) -> Bool {
       and @seats[reach.group].holder is none
       and every i in 0..j { are_linked(@puzzle, reach.group, panel[i].group, by_team) }
   }
+}
+
+// Whether these are the reaches of a panel that can't be seated in them.
+spec fn Search.is_short(self, panel: [Reach], by_team: Bool) -> Bool {
+  panel.size > 1
+    and @is_tight(panel, by_team)
+    and every seating: Plan { not seats_all(seating, panel) }
 }
 
 // Whether what's blamed keeps a panel's groups apart, and keeps each within its reach.
@@ -130,5 +142,27 @@ proof fn overfull_panel(search: Search, panel: [Reach], by_team: Bool, blame: Bl
     }
 
     prove seats_all(seating, panel)
+  }
+}
+
+// Whether a crowd is a panel that has fewer places than groups.
+spec fn Question.is_crowded(self, crowd: Crowd, seats: [Seat], by_team: Bool) -> Bool {
+  are_a_panel(@puzzle, seats, crowd.groups, by_team)
+    and crowd.groups.size > max(1, crowd.reach.places.size)
+    and crowd.reach.has_places(@roster, by_team)
+    and every group in crowd.groups { is_within(seats[group].free, crowd.reach.people) }
+}
+
+proof fn crowd_is_short(search: Search, crowd: Crowd, panel: [Reach], by_team: Bool) {
+  require search.question().is_crowded(crowd, search.seats, by_team)
+  require panel.size == crowd.groups.size
+  require every at, reach in panel {
+    identical(reach, Reach { ..crowd.reach, group: crowd.groups[at] })
+  }
+
+  claim search.is_short(panel, by_team)
+
+  prove every seating: Plan { not seats_all(seating, panel) } by {
+    pigeonhole(range_list(0, panel.size), seat => seating.at(seat), crowd.reach.places)
   }
 }

@@ -1,4 +1,5 @@
-// Someone is waiting at a screen for these answers, so this times the built package.
+// Times two large panels, with everyone there and with one team away. Someone is waiting at a
+// screen for these answers, so it fails if one takes 10 seconds.
 import whomay { Kind, Rule, Step, Team, Workflow }
 
 fn numbered(word: Str, count: Size) -> List<Text> { List.filled_by(count, n => "{word} {n + 1}") }
