@@ -1,6 +1,6 @@
 // Parts of a case that have nothing to do with each other shouldn't multiply each other's cost.
 import whomay { Step, Waiver, Workflow }
-import ./helpers { different, numbered, step, waivable }
+import ./helpers { apart, different, numbered, step, teams_of, waivable }
 import ./model { Case }
 
 // Asks with the usual budget, and expects the waivers to get the person allowed.
@@ -38,4 +38,32 @@ test "dozens of purchases that share nothing take two waivers each" {
   waivers = offered(case, "start", "Ann")
   expect waivers.size == 2 * count
   expect case.rules.all(rule => waivers.count(waiver => waiver.rule == rule.name) == 2)
+}
+
+// Adds pairs of steps that need no waiver.
+fn with_easy_pairs(take case: Case, count: Int) -> Case {
+  for n in 0..count {
+    case.steps.append([step("a{n}", "X Y Z"), step("b{n}", "X Y Z")])
+    case.rules.push(different("a{n} b{n}"))
+  }
+
+  case
+}
+
+// Twelve seats for different teams of five.
+fn short_panel(team_count: Size) -> Case {
+  (people, seats) = (numbered("person", 5 * team_count), numbered("seat", 12))
+  Case {
+    steps: seats.map(name => Step { name, candidates: people }),
+    teams: teams_of(people, team_count),
+    rules: [waivable("panel", apart(seats.join(" ")))],
+    done: Map(),
+  }
+}
+
+test "a short panel gets its waivers beside easy steps that have nothing to do with it" {
+  set_time_limit(120s)
+  (team_count, pair_count) = each((7, 3), (7, 50), (8, 14))
+  case = with_easy_pairs(short_panel(Size(team_count)), pair_count)
+  expect offered(case, "seat0", "person0").size == 12 - team_count
 }
