@@ -1,5 +1,6 @@
 // Parts of a case that have nothing to do with each other shouldn't multiply each other's cost.
-import whomay { Step, Waiver, Workflow }
+import random { Rng }
+import whomay { Kind, Rule, Step, Waiver, Workflow }
 import ./helpers { apart, different, numbered, step, teams_of, waivable }
 import ./model { Case }
 
@@ -66,4 +67,52 @@ test "a short panel gets its waivers beside easy steps that have nothing to do w
   (team_count, pair_count) = each((7, 3), (7, 50), (8, 14))
   case = with_easy_pairs(short_panel(Size(team_count)), pair_count)
   expect offered(case, "seat0", "person0").size == 12 - team_count
+}
+
+// Draws a few steps, with people and teams of their own. A rule may also name the start.
+fn random_trouble(name: Str, edit rng: Rng) -> Case {
+  people = numbered("{name}.person", Size(rng.between(1, 4)))
+  names = numbered("{name}.step", Size(rng.between(2, 5)))
+  var case = just_a_start()
+  case.teams = teams_of(people, Size(rng.between(1, 3)))
+  for edit team in case.teams { team.name = "{name}.{team.name}" }
+  for step in names {
+    case.steps.push(Step { name: step, candidates: rng.sample(people, Size(rng.between(1, 3))) })
+  }
+
+  for rule in numbered("{name}.rule", Size(rng.between(1, 3))) {
+    kind = Kind.all[rng.below(3)]
+    steps = rng.sample(
+      names + if kind != :different_team { ["start"] } else { [] },
+      Size(rng.between(2, 4)),
+    )
+    case.rules.push(Rule { name: rule, kind, steps, is_waivable: true })
+  }
+
+  case
+}
+
+fn fewest_by_model(case: Case) -> Int {
+  var count = 0
+  while not case.can_finish_with(count, case.steps.map(step => step.name)) { count += 1 }
+  count
+}
+
+test "dozens of drawn troubles among easy steps take just the waivers that they'd take alone" {
+  set_time_limit(120s)
+  var rng = random.new(17)
+  for _ in 0..12 {
+    var whole = with_easy_pairs(just_a_start(), rng.below(300)), count = 0
+    for name in numbered("trouble", Size(rng.between(24, 48))) {
+      trouble = random_trouble(name, edit rng)
+      whole.steps.append(trouble.steps[1..])
+      whole.teams.append(trouble.teams)
+      whole.rules.append(trouble.rules)
+      count += fewest_by_model(trouble)
+    }
+
+    rng.shuffle(edit whole.steps)
+    rng.shuffle(edit whole.rules)
+    expect count >= 20 and offered(whole, "start", "Ann").size == count
+  }
 }
