@@ -68,6 +68,8 @@ Someone who's away isn't a candidate, or qualified, for any open step.
 - The waivers that would free a case are the fewest that will do, and are only for open steps, the
   one asked about included. They're in the order of the steps, and then of the first rule that each
   covers. If the budget can't show that fewer won't do, the answer is undecided.
+- Troubles that have nothing to do with each other, and easy steps beside them, add to what it costs
+  to find the waivers. They don't multiply it.
 - If no waiver would help, the answer has all of the candidate's conflicts with rules that aren't
   waivable, or else a dead end that involves no waivable rule.
 - A sample may use a waiver that the case could have done without.

@@ -261,8 +261,21 @@ its guesses more than once, and a hard one has less to spend. Going back on a ch
 waivers to use is a guess too.
 
 `waivers_needed` has one budget for the whole question, and each waiver that it tries costs a guess.
-The usual budget is enough for dozens of troubles that have nothing to do with each other, or for a
-panel of 12 that's up to five teams short. It isn't for a panel of 20 that's four short.
+It frees each trouble by itself, so the costs of separate ones only add up. Rules are in the same
+trouble if they share a later step that several people could take, or if one waiver covers both.
+
+| One trouble | Waivers | Guesses, about | How many fit in the usual budget |
+|-|-:|-:|-:|
+| Three steps for one person | 2 | 15 | 500 |
+| Five steps for three people or teams | 2 | 50 | 200 |
+| Six steps for three | 3 | 140 | 70 |
+| Eight steps for four | 4 | 600 | 16 |
+| A panel of 12 that's five teams short | 5 | 8,200 | 1 |
+| A panel of 20 that's four short | 4 | over 10,000 | 0 |
+
+An easy step that's in no trouble costs about three guesses more, so that panel of 12 still gets its
+waivers beside 500 of them. One that's in a trouble may cost a guess for every set of waivers that's
+tried.
 
 Nothing limits the time that a question takes. If every candidate is undecided, each has used a
 whole budget, which can take minutes when there are thousands. `verdict` pays for just one.

@@ -5,12 +5,13 @@
 // far, and the smallest first, so the first that finishes the case is as small as any.
 
 import bitset { BitSet }
+import graph { UnionFind }
 import ./puzzle { Cause }
 import ./roster { Excuse, Plan, Roster, is_below, is_excused }
 import ./search { Outcome }
 import ./splitting { Question, guesses, spend }
 
-part proofs/lifts
+part parts, proofs/lifts, proofs/parts
 
 // Frees a step from these rules, whoever takes it.
 pub data Lift { step: Size, rules: List<Size> }
@@ -45,29 +46,39 @@ pub fn look_ahead(question: Question, lifts: [Lift], firm: [Size], edit budget: 
 
   if cause.rules.all(rule => firm.has(rule)) { return :stuck(cause) }
   match take question.look_ahead(firm, edit budget) {
-    :finished(_) => fewest(question, lifts, cause, edit budget)
+    :finished(_) => {
+      fixes = fix_parts(question, lifts, cause, edit budget) else return :out_of_budget
+      combine(question, proof_only(lifts), fixes)
+    }
     :stuck(firm_cause) => :stuck(firm_cause)
     :out_of_budget => :out_of_budget
   }
 }
 
-// Each round tries the sets that are one larger than the last round's.
-fn fewest(question: Question, lifts: [Lift], first: Cause, edit budget: Size) -> Relief {
+// Returns the positions of the lifts and each step's person, or none if the budget runs out. Each
+// round tries the sets that are one larger than the last round's.
+fn fewest(
+  question: Question,
+  lifts: [Lift],
+  take needs: List<BitSet>,
+  edit budget: Size,
+) -> (List<Size>, List<Size>)? {
   proved require question.is_in_order() and are_in_order(lifts, question)
-  proved require calls_for_more(first, [], question, lifts)
-  claim if result is :freed(chosen, people) {
+  proved require every need in needs {
+    is_needed(need, question, lifts) and is_below(need, lifts.size)
+  }
+
+  claim if result is some((chosen, people)) {
     Solution { chosen, people }.is_smallest(question, lifts)
   }
 
-  claim result is not :stuck(_)
   claim budget <= old budget
   claim guesses() == old budget - budget
-  claim if result is :out_of_budget { budget == 0 }
+  claim if result is none { budget == 0 }
   claim never panics
   claim terminates
 
-  var needs: List<BitSet> = [need_behind(question, lifts, [], first, edit budget)]
-  var limit = 0, branches = List<Branch>()
+  var limit = 0, branches: List<Branch> = [Branch {}]
   while budget > 0 {
     invariant every need in needs {
       is_needed(need, question, lifts) and is_below(need, lifts.size)
@@ -115,7 +126,7 @@ fn fewest(question: Question, lifts: [Lift], first: Cause, edit budget: Size) ->
       question.roster.rule_numbers(),
       edit budget,
     ) {
-      :finished(people) => return :freed(branch.chosen.sorted(), people)
+      :finished(people) => return (branch.chosen, people)
       :stuck(cause) => needs.push(need_behind(question, lifts, branch.chosen, cause, edit budget))
       :out_of_budget => break
     }
@@ -123,7 +134,7 @@ fn fewest(question: Question, lifts: [Lift], first: Cause, edit budget: Size) ->
     branches.push(branch)
   }
 
-  :out_of_budget
+  none
 }
 
 // Returns the lifts that could still meet each need that isn't met yet, with the fewest first.
@@ -336,7 +347,7 @@ pub spec fn is_lifted(lifts: [Lift], chosen: [Size], rule: Int, step: Size) -> B
 
 pub spec fn are_in_order(lifts: [Lift], question: Question) -> Bool {
   every lift in lifts {
-    lift.step < question.roster.step_count
+    lift.step < question.roster.steps.size
       and every number in lift.rules { number < question.roster.rules.size }
   }
 }

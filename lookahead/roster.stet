@@ -35,6 +35,9 @@ pub type Roster {
   }
   claim every people in @options { is_below(people, @person_count) }
   claim every step in 0..@steps.size { is_below(@options[step], @people.size) }
+  claim every step in @steps.size..@step_count, n: Int {
+    if @options[step].has(n) { n - @people.size == step - @steps.size }
+  }
   claim lists_teams(@teams_of, @members)
   claim every rule in @rules, step in rule.steps, person: Size {
     if rule.kind == :different_team and step < @options.size and @options[step].has(person) {
@@ -193,6 +196,17 @@ pub fn Roster.rule_numbers(self) -> List<Size> {
   List.filled_by(@rules.size, number => Size(number))
 }
 
+// Returns the case with each of its other rules left in its place, but naming no steps.
+pub fn Roster.with_only(self, kept: BitSet) -> Roster {
+  claim result.has_only(kept, self)
+
+  rules = List.filled_by(@rules.size, number => {
+    if kept.has(number) { @rules[number] } else { NumberedRule { ..@rules[number], steps: [] } }
+  })
+
+  Roster { ..self, rules }
+}
+
 // Turns each step's person back into names, and leaves out the copies.
 pub fn Roster.named(self, people: [Size]) -> Assignment {
   proved require @offers(people)
@@ -269,6 +283,18 @@ pub spec fn is_on_a_team(members: [BitSet], person: Size) -> Bool {
 // Whether these are the same person, or two who share a team.
 pub spec fn Roster.are_colleagues(self, first: Int, second: Int) -> Bool {
   first == second or any team in @members { team.has(first) and team.has(second) }
+}
+
+// Whether this is the whole case, but for the steps of the rules that aren't kept.
+pub spec fn Roster.has_only(self, kept: BitSet, whole: Roster) -> Bool {
+  @step_count == whole.step_count
+    and @steps.size == whole.steps.size
+    and identical(@options, whole.options)
+    and identical(@members, whole.members)
+    and @rules.size == whole.rules.size
+    and every number, rule in @rules {
+      if kept.has(number) { identical(rule, whole.rules[number]) } else { rule.steps.is_empty() }
+    }
 }
 
 // Whether each step goes to one of its options.

@@ -1,0 +1,257 @@
+// Divides a case's rules into *parts*, each of which can be freed with no thought for the others.
+//
+// Two rules are in the same part if they share a step that could go to several people, or if one
+// lift covers both. The fewest lifts for the case are then the fewest for each part. Searching for
+// them all at once would multiply the parts' costs, where this only adds them up.
+
+part of lifting
+
+// The fewest lifts that free these rules, and people who obey them given those lifts.
+type Fix { rules: BitSet, chosen: List<Size>, people: List<Size> }
+
+// Returns fixes that have each rule once between them, or none if the budget runs out.
+//
+// Setting up a search takes time for the whole case, so parts are tried in batches, and only one
+// that's in a dead end is taken alone. The first batch is the whole case, which ran into `first`.
+fn fix_parts(question: Question, lifts: [Lift], first: Cause, edit budget: Size) -> List<Fix>? {
+  proved require question.is_in_order() and are_in_order(lifts, question)
+  proved require question.is_stranded_by(first)
+  claim if result is some(fixes) { fix_all(fixes, question, lifts) }
+  claim budget <= old budget
+  claim guesses() == old budget - budget
+  claim if result is none { budget == 0 }
+  claim never panics
+  claim terminates
+
+  part_of = label_parts(question, lifts)
+  var left = Set.of(part_of).keys(), fixes = List<Fix>()
+  var width = left.size, outcome = Outcome.stuck(first)
+  var asked = BitSet.new().complement(part_of.size)
+  usual_width = left.size.isqrt()
+  while not left.is_empty() {
+    invariant left.all_distinct(part => part) and (width > 0 or left.is_empty())
+    invariant every fix in fixes { fix.is_right(question, lifts) }
+    invariant have_no_rule_twice(fixes)
+    invariant every number, part in part_of { has_rule(fixes, number) != left.has(part) }
+    invariant is_outcome_for(outcome, asked, question, lifts)
+    invariant are_rules_in(asked, left[..min(width, left.size)], part_of)
+    invariant budget <= old budget and guesses() == old budget - budget
+    invariant if outcome is :out_of_budget { budget == 0 }
+    decreases left.size
+
+    batch = left.first_items(width)
+    match take outcome {
+      :finished(people) => {
+        fixes.push(Fix { rules: asked, chosen: [], people })
+        left.remove_range(0, batch.size)
+        width = usual_width
+      }
+      :stuck(cause) => {
+        // Any part would be right. One that's in the dead end is likely to need a lift.
+        at = batch.find_where(part => cause.rules.any(rule => part_of[rule] == part)) else 0
+        fixes.push(try fix_part(question, lifts, rules_in([left[at]], part_of), cause, edit budget))
+        _ = left.remove(at)
+        width = width.isqrt()
+      }
+      :out_of_budget => return none
+    }
+
+    asked = rules_in(left.first_items(width), part_of)
+    outcome = with_only(question, proof_only(lifts), asked, edit budget)
+  }
+
+  fixes
+}
+
+// Looks ahead under just these rules, with no lifts.
+fn with_only(
+  question: Question,
+  lifts: ProofOnly<[Lift]>,
+  rules: BitSet,
+  edit budget: Size,
+) -> Outcome {
+  proved require question.is_in_order()
+  claim is_outcome_for(result, rules, question, lifts)
+  claim budget <= old budget
+  claim guesses() == old budget - budget
+  claim if result is :out_of_budget { budget == 0 }
+
+  case = question.roster.with_only(rules)
+  alone = Question { ..question, roster: case }
+  proof part_of_whole(question, alone, lifts, rules)
+  alone.look_ahead(case.rule_numbers(), edit budget)
+}
+
+// Finds the fewest lifts for some rules. A dead end that involves no others saves a search.
+fn fix_part(
+  question: Question,
+  lifts: [Lift],
+  take rules: BitSet,
+  cause: Cause,
+  edit budget: Size,
+) -> Fix? {
+  proved require question.is_in_order() and are_in_order(lifts, question)
+  proved require question.is_stranded_by(cause) and is_apart(rules, question, lifts)
+  claim if result is some(found) {
+    found.is_right(question, lifts) and identical(found.rules, old rules)
+  }
+
+  claim budget <= old budget
+  claim guesses() == old budget - budget
+  claim if result is none { budget == 0 }
+
+  case = question.roster.with_only(rules)
+  alone = Question { ..question, roster: case }
+  proof part_of_whole(question, alone, lifts, rules)
+  var needs = List<BitSet>()
+  if cause.rules.all(rule => rules.has(rule)) {
+    proof lifted_outcome(alone, lifts, [], alone.excuses, cause.rules, :stuck(cause))
+    needs.push(need_behind(alone, lifts, [], cause, edit budget))
+  }
+
+  (chosen, people) = try fewest(alone, lifts, needs, edit budget)
+  Fix { rules, chosen, people }
+}
+
+// Takes each step's person from the fix that has its rules.
+fn combine(question: Question, lifts: ProofOnly<[Lift]>, fixes: [Fix]) -> Relief {
+  proved require question.is_in_order() and question.roster.rules.size > 0
+  proved require fix_all(fixes, question, lifts)
+  claim result is :freed(chosen, people)
+    and Solution { chosen, people }.is_smallest(question, lifts)
+
+  prove has_rule(fixes, 0)
+  var chosen = List<Size>(), people = copy fixes[0].people
+  for at, fix in fixes {
+    invariant question.roster.offers(people) and people.get(question.step) == question.person
+    invariant every earlier in fixes[..at] { earlier.is_kept_in(chosen, people, question) }
+    invariant every lift in chosen { lift < lifts.size }
+    invariant every other: Solution {
+      if other.solves(question, lifts) {
+        chosen.size <= other.chosen.count(lift => is_lift_in(fixes[..at], lift, lifts))
+      }
+    }
+
+    chosen.extend(fix.chosen)
+    spec before = people
+    fix.put_people(question.roster, edit people)
+    proof one_more_fix(question, lifts, fixes, at)
+    proof earlier_fixes_hold(question, lifts, fixes, at, before, people)
+  }
+
+  sorted = chosen.sorted()
+  proof fixes_solve(question, lifts, fixes, Solution { chosen: sorted, people })
+  :freed(sorted, people)
+}
+
+// Gives the steps of the fix's rules to its people.
+fn Fix.put_people(self, roster: Roster, edit people: List<Size>) {
+  proved require roster.offers(people)
+    and roster.offers(@people)
+    and is_below(@rules, roster.rules.size)
+  claim people.size == old people.size
+  claim every step, person in people {
+    person == if @names(roster, Size(step)) { @people[step] } else { (old people)[step] }
+  }
+
+  steps = @rules.list().flat_map(number => roster.rules[number].steps)
+  prove every step: Size { steps.has(step) == @names(roster, step) }
+  for at, step in steps {
+    invariant every other, person in people {
+      person == if steps[..at].has(Size(other)) { @people[other] } else { (old people)[other] }
+    }
+
+    people[step] = @people[step]
+  }
+}
+
+// Gives each rule a number, which is the same for the rules of one part.
+fn label_parts(question: Question, lifts: [Lift]) -> List<Size> {
+  proved require question.is_in_order() and are_in_order(lifts, question)
+  claim result.size == question.roster.rules.size
+  claim every a in 0..result.size, b in 0..result.size {
+    if are_tied(a, b, question, lifts) { result[a] == result[b] }
+  }
+
+  claim never panics
+
+  knots = knots_of(question, lifts)
+  var tied = UnionFind.new()
+  for number, steps in knots {
+    for next, step in steps {
+      invariant every earlier in knots[..number], other in earlier {
+        tied.smallest_in_set(other) == tied.smallest_in_set(earlier[0])
+      }
+
+      invariant every other in steps[..next] {
+        tied.smallest_in_set(other) == tied.smallest_in_set(steps[0])
+      }
+
+      _ = tied.union(steps[0], step)
+    }
+  }
+
+  // A rule that has no knots is a part by itself.
+  labels = tied.labels(question.roster.step_count)
+  List.filled_by(knots.size, number => {
+    if knots[number].first() is some(step) { labels[step] } else { Size(labels.size + number) }
+  })
+}
+
+// Returns, for each rule, the steps through which it may be tied to others.
+fn knots_of(question: Question, lifts: [Lift]) -> List<List<Size>> {
+  proved require question.is_in_order() and are_in_order(lifts, question)
+  claim result.size == question.roster.rules.size
+  claim every steps in result, step in steps { step < question.roster.steps.size }
+  claim every a in 0..result.size, b in 0..result.size {
+    if a != b and are_tied(a, b, question, lifts) {
+      any step in result[a] { result[b].has(step) }
+    }
+  }
+
+  rules = question.roster.rules
+  var knots = rules.map(rule => rule.steps.filter(step => is_a_choice(question, step)))
+  for at, lift in lifts {
+    if lift.rules.size == 1 { continue }
+    for next, number in lift.rules {
+      invariant knots.size == rules.size
+      invariant every steps in knots, step in steps { step < question.roster.steps.size }
+      invariant every other, rule in rules, step in rule.steps {
+        if has_a_choice(question, step) { knots[other].has(step) }
+      }
+
+      invariant every earlier in lifts[..at], other in earlier.rules {
+        earlier.rules.size == 1 or knots[other].has(earlier.step)
+      }
+
+      invariant every other in lift.rules[..next] { knots[other].has(lift.step) }
+
+      knots[number].push(lift.step)
+    }
+  }
+
+  knots
+}
+
+// Whether a step could go to several people.
+fn is_a_choice(question: Question, step: Size) -> Bool {
+  proved require step < question.roster.step_count
+  claim result == has_a_choice(question, step)
+  claim if result { step < question.roster.steps.size }
+
+  options = question.roster.options[step]
+  first = options.first_from(0) else return false
+  step != question.step and options.first_from(first + 1) is not none
+}
+
+fn rules_in(parts: [Size], part_of: [Size]) -> BitSet {
+  claim are_rules_in(result, parts, part_of)
+
+  wanted = BitSet.of(parts)
+  var rules = BitSet.new()
+  for number, part in part_of {
+    if wanted.has(part) { rules.add(number) }
+  }
+
+  rules
+}
