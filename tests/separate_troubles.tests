@@ -116,3 +116,10 @@ test "dozens of drawn troubles among easy steps take just the waivers that they'
     expect count >= 20 and offered(whole, "start", "Ann").size == count
   }
 }
+
+test "granting the waivers for many troubles gets the person allowed, among many easy steps" {
+  set_time_limit(120s)
+  (count, step_count, clerk_count, pair_count) = each((12, 5, 4, 500), (24, 6, 4, 200))
+  case = with_easy_pairs(purchases(Size(count), Size(step_count), Size(clerk_count)), pair_count)
+  expect offered(case, "start", "Ann").size == count * (step_count - clerk_count)
+}
