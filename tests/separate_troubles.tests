@@ -123,3 +123,18 @@ test "granting the waivers for many troubles gets the person allowed, among many
   case = with_easy_pairs(purchases(Size(count), Size(step_count), Size(clerk_count)), pair_count)
   expect offered(case, "start", "Ann").size == count * (step_count - clerk_count)
 }
+
+test "a case that has the waivers it needs is allowed with three guesses for each step" {
+  set_time_limit(120s)
+  var rng = random.new(18)
+  for _ in 0..30 {
+    (count, clerk_count) = (rng.between(1, 24), rng.between(2, 5))
+    troubles = purchases(Size(count), Size(clerk_count + rng.between(1, 2)), Size(clerk_count))
+    case = with_easy_pairs(troubles, rng.below(100))
+    waivers = offered(troubles, "start", "Ann")
+    budget = Size(3 * case.steps.size + rng.below(1_000))
+    expect Workflow.new(case.steps, [], case.rules)
+        .verdict("start", "Ann", Map(), budget, waivers: waivers)
+      is :allowed(_)
+  }
+}
