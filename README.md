@@ -257,8 +257,9 @@ teams were filled in. If it has several problems, that order may decide which on
 
 A waiver for one of a later step's several candidates is only tried once the case is stuck without
 it, or has used about half of the budget. The lookahead then starts again, so an easy case may need
-its guesses more than once, and a hard one has less to spend. Going back on a choice of which
-waivers to use is a guess too.
+its guesses more than once, and a hard one has less to spend. Once that leaves fewer than two
+guesses for each step, it tries all of the waivers together. Going back on a choice of which waivers
+to use is a guess too.
 
 `waivers_needed` has one budget for the whole question, and each waiver that it tries costs a guess.
 It frees each trouble by itself, so the costs of separate ones only add up. Rules are in the same

@@ -58,6 +58,7 @@ pub fn Question.look_ahead(self, rules: [Size], edit budget: Size) -> Outcome {
     // If the case is too hard without the spare excuses, this leaves something to try them with. An
     // easy case still gets a guess for each step.
     held = if spare.is_empty() { 0 } else { min(budget / 2, max(budget - @roster.step_count, 0)) }
+    before = budget
     budget -= held
     outcome = Question { ..self, excuses: tried }.try_splits(rules, edit budget)
     budget += held
@@ -66,8 +67,11 @@ pub fn Question.look_ahead(self, rules: [Size], edit budget: Size) -> Outcome {
       return outcome
     }
 
-    tried.append(spare.filter(excuse => could_change(excuse, outcome)))
-    spare.retain(excuse => not could_change(excuse, outcome))
+    // Starting again for each trouble's excuses could use up the budget, so the last start that it
+    // can afford has them all.
+    is_last = budget < before and budget / 2 < @roster.step_count
+    tried.append(spare.filter(excuse => is_last or could_change(excuse, outcome)))
+    spare.retain(excuse => not (is_last or could_change(excuse, outcome)))
   }
 }
 
