@@ -1,0 +1,52 @@
+// Of the fewest waivers, those are offered that give nobody two steps of a different-team rule.
+import whomay { Rule, Step, Workflow }
+import ./helpers {
+  apart, assignment, different, numbered, recorded, step, team, teams_of, waivable, waived,
+}
+
+const outside = waivable("outside", apart("draft review"))
+
+fn office(reviewers: Str, more_steps: List<Step> = [], more_rules: List<Rule> = []) -> Workflow {
+  Workflow.new(
+    [step("draft", "Ann"), step("file", "Di"), step("review", reviewers)] + more_steps,
+    [team("Sales", "Ann Bo")],
+    [outside] + more_rules,
+  )
+}
+
+test "a teammate is offered the waiver, and not the author" {
+  workflow = office(each("Ann Bo", "Bo Ann"))
+  (done, records) = (assignment("draft=Ann"), recorded(each("", "draft=Sales")))
+  waivers = waived("outside:review=Bo")
+  expect workflow.waivers_needed("file", "Di", done, records: records)
+    == :these_would(waivers, assignment("draft=Ann file=Di review=Bo"))
+  expect workflow.verdict("file", "Di", done, records: records, waivers: waivers) is :allowed(_)
+}
+
+test "the author is, if the teammate is away or would take two waivers" {
+  reviewers = each("Ann Bo", "Bo Ann")
+  waivers = waived("outside:review=Ann")
+  expect office(reviewers).waivers_needed("file", "Di", assignment("draft=Ann"), away: ["Bo"])
+    == :these_would(waivers, assignment("draft=Ann file=Di review=Ann"))
+
+  priced = office(reviewers, [step("price", "Bo")], [waivable("fresh", different("price review"))])
+  expect priced.waivers_needed("file", "Di", assignment("draft=Ann price=Bo"))
+    == :these_would(waivers, assignment("draft=Ann file=Di review=Ann price=Bo"))
+}
+
+test "a panel that's five teams short seats twelve different people, whatever steps are beside it" {
+  set_time_limit(120s)
+  (people, seats) = (numbered("person", 35), numbered("seat", 12))
+  var steps = seats.map(name => Step { name, candidates: people })
+  var rules: List<Rule> = [waivable("panel", apart(seats.join(" ")))]
+  for n in 0..each(0, 3, 50) {
+    steps.append([step("a{n}", "X Y Z"), step("b{n}", "X Y Z")])
+    rules.push(different("a{n} b{n}"))
+  }
+
+  workflow = Workflow.new(steps, teams_of(people, 7), rules)
+  expect workflow.waivers_needed("seat0", "person0", Map()) is :these_would(waivers, sample)
+    and waivers.size == 5
+    and seats.all(seat => seats.count(other => sample[other] == sample[seat]) == 1)
+    and workflow.verdict("seat0", "person0", Map(), waivers: waivers) is :allowed(_)
+}
