@@ -32,6 +32,12 @@ pub fn Workflow.waivers_needed(
     @is_right_remedy_without(result, step, person, done, records, waivers, away)
   }
 
+  // Nobody doubles up if as few waivers would avoid it, unless the budget ran out.
+  claim if succeeds and result is :these_would(further, sample) and splitting.guesses() < budget {
+    not @doubles_up(sample, done)
+      or @must_double_up(further.size, step, person, done, records, waivers, away)
+  }
+
   claim if fails :unknown_person(earlier, name) { @is_first_unknown(earlier, name, done) }
   claim if fails :already_broken(_, _, _) { not @obeys_rules_under(done, records, waivers) }
   claim if fails :unknown_away(name) { is_open and @is_first_unknown_away(name, away) }
@@ -192,6 +198,36 @@ pub spec fn Workflow.frees_without(
   (every waiver in further { not done.has(waiver.step) })
     and sample.get(step) == person
     and @finishes_without(sample, done, records, waivers + further, away)
+}
+
+// Whether someone has an open step, and another step of the same different-team rule.
+pub spec fn Workflow.doubles_up(self, sample: Assignment, done: Assignment) -> Bool {
+  any rule in @rules, open in rule.steps, other in rule.steps {
+    rule.kind == :different_team
+      and open != other
+      and not done.has(open)
+      and sample.get(open) is some(person)
+      and sample.get(other) == person
+  }
+}
+
+// Whether someone doubles up in every way to free the case with this many further waivers.
+pub spec fn Workflow.must_double_up(
+  self,
+  count: Int,
+  step: Str,
+  person: Str,
+  done: Assignment,
+  records: Records,
+  waivers: [Waiver],
+  away: [Text],
+) -> Bool {
+  every further: List<Waiver>, sample: Assignment {
+    if further.size <= count
+        and @frees_without(further, sample, step, person, done, records, waivers, away) {
+      @doubles_up(sample, done)
+    }
+  }
 }
 
 // Whether none of a candidate's conflicts with rules that aren't waivable is missing.

@@ -75,16 +75,25 @@ pub fn Case.can_finish(self) -> Bool {
 }
 
 // Whether the case could be finished with up to `spare` further waivers for the steps in `open`.
-pub fn Case.can_finish_with(self, spare: Int, open: [Text]) -> Bool {
+pub fn Case.can_finish_with(self, spare: Int, open: [Text], may_double_up: Bool = true) -> Bool {
+  if not may_double_up and @doubles_up(@done, open) { return false }
   if @breach(@done) is some((rule, first, second)) {
     return spare > 0 and rule.is_waivable and [first, second].any(step => {
       waivers = @waivers + [Waiver { rule: rule.name, step, person: @done[step] }]
-      open.has(step) and Case { ..self, waivers }.can_finish_with(spare - 1, open)
+      open.has(step) and Case { ..self, waivers }.can_finish_with(spare - 1, open, may_double_up)
     })
   }
 
   step = @steps.first_where(step => not @done.has(step.name)) else return true
-  @struck(step).candidates.any(person => @after(step.name, person).can_finish_with(spare, open))
+  @struck(step).candidates.any(person => @after(step.name, person).can_finish_with(spare, open, may_double_up))
+}
+
+// Whether someone has one of the steps in `open`, and another of the same different-team rule.
+pub fn Case.doubles_up(self, assignment: Assignment, open: [Text]) -> Bool {
+  @rules.any(rule => rule.kind == :different_team and rule.steps.any(step => {
+    person = assignment.get(step) else return false
+    open.has(step) and rule.steps.any(other => other != step and assignment.get(other) == person)
+  }))
 }
 
 // Gives the same answer as `can_finish`, quickly enough for larger cases. It fills the step with

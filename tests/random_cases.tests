@@ -306,6 +306,13 @@ fn compare_remedies(case: Case, edit counts: Map<Text, Int>) {
     remedy = ask_remedy(case, step.name, person, 10_000)
     expect remedy is not :undecided
     counts.increment(check_remedy(case, step.name, person, remedy))
+    if remedy is :these_would(further, sample) {
+      open = case.open_steps().map(other => other.name)
+      doubles_up = case.doubles_up(sample, open)
+      expect doubles_up
+        != case.after(step.name, person).can_finish_with(further.size, open, may_double_up: false)
+      if doubles_up { counts.increment("doubling up") }
+    }
 
     // A small budget can leave it undecided, but can't make it wrong.
     _ = check_remedy(case, step.name, person, ask_remedy(case, step.name, person, 12))
@@ -379,6 +386,29 @@ test "so are those of 4,000 fixed cases, which have plenty of each kind of answe
   expect ["0 would", "1 would", "2 would", "3 would", "barred", "fatal"].all(
     kind => counts[kind] > 100
   )
+}
+
+// Makes most rules waivable ones about teams, so that many waivers could go to either of two
+// people.
+fn with_team_rules(take case: Case, edit rng: Rng) -> Case {
+  for edit rule in case.rules {
+    if rng.chance(0.7) { rule.kind = :different_team }
+    rule.is_waivable = rng.chance(0.9)
+  }
+
+  if rng.chance(0.3) { case = with_records(case, edit rng) }
+  case.waivers = random_waivers(case, rng.below(4), edit rng)
+  case
+}
+
+test "the waivers have someone double up only if the model can't avoid that with as few" {
+  set_time_limit(120s)
+  var rng = random.new(19), counts = Map<Text, Int>()
+  for _ in 0..2_000 {
+    compare_remedies(with_team_rules(random_case(edit rng), edit rng), edit counts)
+  }
+
+  expect ["0 would", "1 would", "2 would", "3 would", "doubling up"].all(kind => counts[kind] > 100)
 }
 
 // Sends a few people away, who may have done a step or have a waiver. A few of the names are slips.
