@@ -38,6 +38,8 @@ Someone who's away isn't a candidate, or qualified, for any open step.
 17. A name in the list of who's away that matches nobody is refused, and never ignored.
 18. The same question gets the same answer, whatever the order of its finished steps, its records
     and the teams within one. Only which of several problems a refusal names may go by that order.
+19. Waivers that are offered are the fewest. They and their sample don't have anyone double up, where
+    the budget can show that as few would avoid it.
 
 ## Other rules
 - Steps have no order. The caller says which is next, and every step has to be done once.
@@ -68,11 +70,14 @@ Someone who's away isn't a candidate, or qualified, for any open step.
 - The waivers that would free a case are the fewest that will do, and are only for open steps, the
   one asked about included. They're in the order of the steps, and then of the first rule that each
   covers. If the budget can't show that fewer won't do, the answer is undecided.
+- The number of waivers is settled before doubling up is, so the latter never makes an answer
+  undecided. Each separate trouble avoids doubling up if it can, even if another can't.
 - Troubles that have nothing to do with each other, and easy steps beside them, add to what it costs
   to find the waivers. They don't multiply it.
 - If no waiver would help, the answer has all of the candidate's conflicts with rules that aren't
   waivable, or else a dead end that involves no waivable rule.
-- A sample may use a waiver that the case could have done without.
+- A sample may use a waiver that the case could have done without. Only the sample of
+  `waivers_needed` avoids doubling up.
 - The list of who's away is for one question alone, and a repeated name counts once. If all of the
   step's candidates are away, the answer's four parts are empty.
 - Someone who's away is still known and on their teams, and the steps that they did still count and

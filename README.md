@@ -230,6 +230,18 @@ a breach that isn't waived yet.
 | `none_would` | All of the candidate's conflicts with rules that aren't waivable (`barred`), or else a dead end that involves no waivable rule (`fatal`). |
 | `undecided` | Nothing. The budget ran out, perhaps while showing that fewer waivers won't do. |
 
+### Which of the fewest
+Someone *doubles up* if they have an open step, the one asked about included, and another step of
+the same different-team rule. If the fewest waivers can finish the case with no doubling up, those
+are the ones offered, with such a sample. So if Ann drafted, and only she or her teammate Bo can
+review, the waiver is for Bo. A panel of 12 that's five teams short seats 12 different people.
+
+**Fewer waivers still come first.** If Bo is away, or would take two waivers, the one offered is for
+Ann to review her own draft. It may also be for her if the budget shows which number is the fewest,
+but runs out before it settles doubling up. The answer doesn't say when that's happened, so read a
+waiver before you sign it. The samples of the other two questions may still double up wherever a
+waiver lets them. To rule it out altogether, add a different-person rule that isn't waivable.
+
 ## Names in the history
 A person is known if they're a candidate for any step, or a member of any team. Names are compared
 exactly, so "Ann" and "ann" are two people. If a rule names a finished step, and whoever did it
@@ -345,6 +357,8 @@ apply where it's waived.
 - Waivers that are said to be enough are enough: with them and the ones given, the sample gives the
   candidate the step and finishes the case. Each is for an open step, and for whoever has it in the
   sample. No fewer waivers for open steps would do.
+- Unless the whole budget was spent, their sample has someone double up only if every way to finish
+  the case with that few waivers does.
 - Once those waivers are granted, `verdict` accepts them, and says allowed or undecided.
 - Nobody is told that no waiver would help if some would. They're shown all of their conflicts with
   rules that aren't waivable, or if there are none, a real dead end that has no waivable rule.
@@ -379,6 +393,7 @@ not return it.
   gets the candidate allowed. A tight case with a dozen waivers can still be undecided, even after
   that.
 - That a large panel which is short takes little longer than one that has room.
+- That a budget which shows the fewest waivers, but can't settle doubling up, still offers them.
 - That `who_may_take` gives each candidate just what `verdict` would with the same budget, and that
   an answer's parts, conflicts and waivers are in order.
 - That the order of the finished steps, the records and their teams makes no difference to an answer.

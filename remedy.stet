@@ -3,7 +3,8 @@
 part of whomay
 
 pub type Remedy =
-  // No fewer waivers would do. The sample finishes the case under these and the ones given.
+  // No fewer waivers would do. The sample finishes the case under these and the ones given. It has
+  // nobody double up, if the budget could find as few that avoid it.
   | these_would(waivers: List<Waiver>, sample: Assignment)
   | none_would(Obstacle)
   // The budget ran out, so the truth is either of the others.
@@ -65,8 +66,10 @@ pub fn Workflow.waivers_needed(
 
   lifts = @lifts(roster, done)
   firm = @firm_rules()
+  twins = @rules.map(rule => rule.twin(roster, done))
+  proof twins_are_in_order(self, question, twins, done, records, waivers, away)
   var left = budget
-  match lifting.look_ahead(question, lifts, firm, edit left) {
+  match lifting.look_ahead(question, lifts, firm, twins, edit left) {
     :freed(chosen, people) => {
       sample = roster.named(people)
       further = chosen.map(at => @waiver_for(lifts[at], sample))
@@ -74,7 +77,8 @@ pub fn Workflow.waivers_needed(
       proof solution_by_name(
         self, question, lifts, solution, further, sample, done, records, waivers, away,
       )
-      proof no_fewer_by_name(self, question, lifts, solution, done, records, waivers, away)
+      proof no_fewer_by_name(self, question, lifts, twins, solution, done, records, waivers, away)
+      proof doubling_by_name(self, question, twins, people, sample, done, records, waivers, away)
       @check_sample(sample, step, person, done, records, waivers + further, absent)
       :these_would(further, sample)
     }
@@ -132,6 +136,28 @@ fn Workflow.lifts(self, roster: Roster, done: Assignment) -> List<Lift> {
   }
 
   lifts
+}
+
+// Returns the steps that have to go to different people if nobody's to double up under this rule.
+// It has just one finished step for each doer, since what's been done isn't doubling up.
+fn Rule.twin(self, roster: Roster, done: Assignment) -> List<Size> {
+  proved require @steps.all_distinct(name => name)
+    and every name in @steps { roster.steps.has(name) }
+  claim @has_twin(result, roster, done)
+
+  if @kind != :different_team { return [] }
+  var steps = List<Size>(), doers = Set<Text>()
+  for at, name in @steps {
+    invariant lists_once(steps, @steps[..at], roster, done)
+    invariant every doer: Text {
+      doers.has(doer) == any step in steps { done.get(roster.steps.key_at(step)) == doer }
+    }
+
+    if done.get(name) is some(doer) and not doers.add(doer) { continue }
+    steps.push(number_in(roster.steps, name))
+  }
+
+  steps
 }
 
 fn Workflow.waiver_for(self, lift: Lift, sample: Assignment) -> Waiver {

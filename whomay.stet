@@ -15,6 +15,7 @@ import ./lookahead/trimming
 part assignment
 part away
 part problem
+part proofs/doubling
 part proofs/names
 part proofs/remedies
 part records

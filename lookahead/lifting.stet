@@ -11,7 +11,7 @@ import ./roster { Excuse, Plan, Roster, is_below, is_excused }
 import ./search { Outcome }
 import ./splitting { Question, guesses, spend }
 
-part parts, proofs/lifts, proofs/parts
+part doubling, parts, proofs/lifts, proofs/parts, proofs/twins
 
 // Frees a step from these rules, whoever takes it.
 pub data Lift { step: Size, rules: List<Size> }
@@ -22,12 +22,28 @@ pub type Relief = freed(chosen: List<Size>, people: List<Size>) | stuck(Cause) |
 // Stands for the sets of lifts that have all of `chosen`, and none of `refused`.
 type Branch { chosen: List<Size> = [], refused: BitSet = BitSet.new() }
 
-// `firm` has the numbers of the rules that can't be lifted. A dead end involves only those.
-pub fn look_ahead(question: Question, lifts: [Lift], firm: [Size], edit budget: Size) -> Relief {
+// How far the search for the fewest lifts has got. No set that's smaller than `limit` will do, and
+// those of that size that might are in `branches`.
+type Hunt { needs: List<BitSet> = [], limit: Size = 0, branches: List<Branch> = [Branch {}] }
+
+// `firm` has the numbers of the rules that can't be lifted. A dead end involves only those. `twins`
+// has, for each rule, the steps on which nobody should double up.
+pub fn look_ahead(
+  question: Question,
+  lifts: [Lift],
+  firm: [Size],
+  twins: [List<Size>],
+  edit budget: Size,
+) -> Relief {
   proved require question.is_in_order() and are_in_order(lifts, question)
   proved require every number in firm { number < question.roster.rules.size }
+  proved require are_twins(twins, question)
   claim if result is :freed(chosen, people) {
     Solution { chosen, people }.is_smallest(question, lifts)
+  }
+
+  claim if result is :freed(chosen, people) and budget > 0 and doubles_up(people, twins) {
+    must_double_up(chosen.size, twins, question, lifts)
   }
 
   claim if result is :stuck(cause) { question.is_stranded_by(cause) and cause.has_only(firm) }
@@ -36,67 +52,75 @@ pub fn look_ahead(question: Question, lifts: [Lift], firm: [Size], edit budget: 
   claim if result is :out_of_budget { budget == 0 }
 
   rules = question.roster.rule_numbers()
-  outcome = question.look_ahead(rules, edit budget)
-  proof lifted_outcome(question, lifts, [], question.excuses, rules, outcome)
-  cause = match take outcome {
-    :finished(people) => return :freed([], people)
-    :stuck(cause) => cause
+  var fixes: List<Fix> = match take question.look_ahead(rules, edit budget) {
+    :finished(people) => [Fix { rules: BitSet.of(rules), chosen: [], people }]
+    :stuck(cause) if cause.rules.all(rule => firm.has(rule)) => return :stuck(cause)
+    :stuck(cause) => match take question.look_ahead(firm, edit budget) {
+      :finished(_) => fix_parts(question, lifts, cause, edit budget) else return :out_of_budget
+      :stuck(firm_cause) => return :stuck(firm_cause)
+      :out_of_budget => return :out_of_budget
+    }
     :out_of_budget => return :out_of_budget
   }
 
-  if cause.rules.all(rule => firm.has(rule)) { return :stuck(cause) }
-  match take question.look_ahead(firm, edit budget) {
-    :finished(_) => {
-      fixes = fix_parts(question, lifts, cause, edit budget) else return :out_of_budget
-      combine(question, proof_only(lifts), fixes)
-    }
-    :stuck(firm_cause) => :stuck(firm_cause)
-    :out_of_budget => :out_of_budget
-  }
+  prove fix_all(fixes, question, lifts) and not fixes.is_empty()
+  spread_out(question, lifts, twins, edit fixes, edit budget)
+  combine(question, proof_only(lifts), proof_only(twins), fixes)
 }
 
 // Returns the positions of the lifts and each step's person, or none if the budget runs out. Each
 // round tries the sets that are one larger than the last round's.
-fn fewest(
+fn Hunt.fewest(
+  edit self,
   question: Question,
   lifts: [Lift],
-  take needs: List<BitSet>,
   edit budget: Size,
 ) -> (List<Size>, List<Size>)? {
   proved require question.is_in_order() and are_in_order(lifts, question)
-  proved require every need in needs {
-    is_needed(need, question, lifts) and is_below(need, lifts.size)
-  }
-
-  claim if result is some((chosen, people)) {
-    Solution { chosen, people }.is_smallest(question, lifts)
-  }
-
+  proved require @is_open(question, lifts) and @limit == 0
+  claim @is_open(question, lifts)
+  claim if result is some((chosen, people)) { @has_found(chosen, people, question, lifts) }
   claim budget <= old budget
   claim guesses() == old budget - budget
   claim if result is none { budget == 0 }
   claim never panics
   claim terminates
 
-  var limit = 0, branches: List<Branch> = [Branch {}]
-  while budget > 0 {
-    invariant every need in needs {
-      is_needed(need, question, lifts) and is_below(need, lifts.size)
-    }
+  loop {
+    invariant @is_open(question, lifts) and @limit <= old budget - budget
+    invariant guesses() == old budget - budget
+    decreases budget
 
-    invariant every branch in branches, at in branch.chosen { at < lifts.size }
-    invariant is_open(limit, branches, question, lifts)
-    invariant 0 <= limit <= old budget - budget
-    decreases (budget, branches.size)
+    if @finish_round(question, lifts, edit budget) is some(found) { return found }
+    if budget == 0 { return none }
+    spend(edit budget)
+    @limit += 1
+    @branches.push(Branch {})
+  }
+}
 
-    branch = branches.pop() else {
-      spend(edit budget)
-      limit += 1
-      branches.push(Branch {})
-      continue
-    }
+// Tries the sets that are left in this round. One that finishes the case is left to be tried again.
+fn Hunt.finish_round(
+  edit self,
+  question: Question,
+  lifts: [Lift],
+  edit budget: Size,
+) -> (List<Size>, List<Size>)? {
+  proved require question.is_in_order() and are_in_order(lifts, question)
+  proved require @is_open(question, lifts)
+  claim @is_open(question, lifts) and @limit == old @limit
+  claim if result is some((chosen, people)) { @has_found(chosen, people, question, lifts) }
+  claim if result is none { budget == 0 or @branches.is_empty() }
+  claim budget <= old budget
+  claim guesses() == old budget - budget
+  claim never panics
+  claim terminates
 
-    unmet = branch.unmet(needs)
+  while budget > 0 and @branches.pop() is some(branch) {
+    invariant @is_open(question, lifts) and @limit == old @limit
+    decreases (budget, @branches.size)
+
+    unmet = branch.unmet(@needs)
     fewest_more = count_apart(unmet)
     prove every solution: Solution {
       if solution.solves(question, lifts) and branch.covers(solution) {
@@ -112,26 +136,20 @@ fn fewest(
       prove every need in unmet { solution.meets(need) and rest.meets(need) }
     }
 
-    if branch.chosen.size + fewest_more > limit { continue }
+    if branch.chosen.size + fewest_more > @limit { continue }
     spend(edit budget)
     if unmet.first() is some(need) {
-      branches.append(branch.ways_to_meet(need))
+      @branches.append(branch.ways_to_meet(need))
       continue
     }
 
-    match take with_lifts(
-      question,
-      lifts,
-      branch.chosen,
-      question.roster.rule_numbers(),
-      edit budget,
-    ) {
+    @branches.push(branch)
+    rules = question.roster.rule_numbers()
+    match take with_lifts(question, lifts, branch.chosen, rules, edit budget) {
       :finished(people) => return (branch.chosen, people)
-      :stuck(cause) => needs.push(need_behind(question, lifts, branch.chosen, cause, edit budget))
+      :stuck(cause) => @needs.push(need_behind(question, lifts, branch.chosen, cause, edit budget))
       :out_of_budget => break
     }
-
-    branches.push(branch)
   }
 
   none

@@ -6,8 +6,9 @@
 
 part of lifting
 
-// The fewest lifts that free these rules, and people who obey them given those lifts.
-type Fix { rules: BitSet, chosen: List<Size>, people: List<Size> }
+// The fewest lifts that free these rules, and people who obey them given those lifts. The hunt
+// is kept, in case they turn out to have someone double up.
+type Fix { rules: BitSet, chosen: List<Size>, people: List<Size>, hunt: Hunt = Hunt {} }
 
 // Returns fixes that have each rule once between them, or none if the budget runs out.
 //
@@ -103,24 +104,33 @@ fn fix_part(
   case = question.roster.with_only(rules)
   alone = Question { ..question, roster: case }
   proof part_of_whole(question, alone, lifts, rules)
-  var needs = List<BitSet>()
+  var hunt = Hunt {}
   if cause.rules.all(rule => rules.has(rule)) {
     proof lifted_outcome(alone, lifts, [], alone.excuses, cause.rules, :stuck(cause))
-    needs.push(need_behind(alone, lifts, [], cause, edit budget))
+    hunt.needs.push(need_behind(alone, lifts, [], cause, edit budget))
   }
 
-  (chosen, people) = try fewest(alone, lifts, needs, edit budget)
-  Fix { rules, chosen, people }
+  (chosen, people) = try hunt.fewest(alone, lifts, edit budget)
+  Fix { rules, chosen, people, hunt }
 }
 
 // Takes each step's person from the fix that has its rules.
-fn combine(question: Question, lifts: ProofOnly<[Lift]>, fixes: [Fix]) -> Relief {
-  proved require question.is_in_order() and question.roster.rules.size > 0
+fn combine(
+  question: Question,
+  lifts: ProofOnly<[Lift]>,
+  twins: ProofOnly<[List<Size>]>,
+  fixes: [Fix],
+) -> Relief {
+  proved require question.is_in_order() and are_twins(twins, question) and not fixes.is_empty()
   proved require fix_all(fixes, question, lifts)
   claim result is :freed(chosen, people)
     and Solution { chosen, people }.is_smallest(question, lifts)
+  claim if result is :freed(chosen, people)
+      and doubles_up(people, twins)
+      and every fix in fixes { fix.is_spread_if_possible(twins, question, lifts) } {
+    must_double_up(chosen.size, twins, question, lifts)
+  }
 
-  prove has_rule(fixes, 0)
   var chosen = List<Size>(), people = copy fixes[0].people
   for at, fix in fixes {
     invariant question.roster.offers(people) and people.get(question.step) == question.person
@@ -132,15 +142,24 @@ fn combine(question: Question, lifts: ProofOnly<[Lift]>, fixes: [Fix]) -> Relief
       }
     }
 
+    invariant every earlier in fixes[..at], other: Solution {
+      if other.solves(question, lifts)
+          and not doubles_up(other.people, twins)
+          and earlier.cannot_spread(twins, question, lifts) {
+        chosen.size < other.chosen.count(lift => is_lift_in(fixes[..at], lift, lifts))
+      }
+    }
+
     chosen.extend(fix.chosen)
     spec before = people
     fix.put_people(question.roster, edit people)
-    proof one_more_fix(question, lifts, fixes, at)
+    proof one_more_fix(question, lifts, twins, fixes, at)
     proof earlier_fixes_hold(question, lifts, fixes, at, before, people)
   }
 
   sorted = chosen.sorted()
   proof fixes_solve(question, lifts, fixes, Solution { chosen: sorted, people })
+  proof fixes_are_spread(question, lifts, twins, fixes, people)
   :freed(sorted, people)
 }
 

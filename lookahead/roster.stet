@@ -207,6 +207,15 @@ pub fn Roster.with_only(self, kept: BitSet) -> Roster {
   Roster { ..self, rules }
 }
 
+// Returns the case with a further different-person rule for each of these lists of steps.
+pub fn Roster.with_different_people(self, lists: [List<Size>]) -> Roster {
+  proved require every steps in lists, step in steps { step < @steps.size }
+  claim result.adds_different_people(lists, self)
+
+  more = lists.map(steps => NumberedRule { kind: :different_person, steps })
+  Roster { ..self, rules: @rules + more }
+}
+
 // Turns each step's person back into names, and leaves out the copies.
 pub fn Roster.named(self, people: [Size]) -> Assignment {
   proved require @offers(people)
@@ -287,14 +296,30 @@ pub spec fn Roster.are_colleagues(self, first: Int, second: Int) -> Bool {
 
 // Whether this is the whole case, but for the steps of the rules that aren't kept.
 pub spec fn Roster.has_only(self, kept: BitSet, whole: Roster) -> Bool {
-  @step_count == whole.step_count
-    and @steps.size == whole.steps.size
-    and identical(@options, whole.options)
-    and identical(@members, whole.members)
+  @differs_only_in_rules(whole)
     and @rules.size == whole.rules.size
     and every number, rule in @rules {
       if kept.has(number) { identical(rule, whole.rules[number]) } else { rule.steps.is_empty() }
     }
+}
+
+pub spec fn Roster.adds_different_people(self, lists: [List<Size>], before: Roster) -> Bool {
+  @differs_only_in_rules(before)
+    and @rules.size == before.rules.size + lists.size
+    and every number, rule in @rules {
+      if number < before.rules.size {
+        identical(rule, before.rules[number])
+      } else {
+        rule.kind == :different_person and rule.steps == lists[number - before.rules.size]
+      }
+    }
+}
+
+pub spec fn Roster.differs_only_in_rules(self, other: Roster) -> Bool {
+  @step_count == other.step_count
+    and @steps.size == other.steps.size
+    and identical(@options, other.options)
+    and identical(@members, other.members)
 }
 
 // Whether each step goes to one of its options.

@@ -128,11 +128,12 @@ spec fn Workflow.lift_of(self, waiver: Waiver, lifts: [Lift]) -> Size {
     else 0
 }
 
-// Any waivers that would free the case give a solution with as many lifts.
+// Any waivers that would free the case give a solution with as many lifts, and the same people.
 proof fn no_fewer_by_name(
   workflow: Workflow,
   question: Question,
   lifts: [Lift],
+  twins: [List<Size>],
   best: Solution,
   done: Assignment,
   records: Records,
@@ -144,6 +145,7 @@ proof fn no_fewer_by_name(
   require workflow.is_put_by(question, done, records, waivers, away),
     workflow.lists_lifts(lifts, done)
   require best.is_smallest(question, lifts), lifts.size <= 1 << 56
+  require workflow.has_twins(twins, roster, done)
   require question.step < roster.steps.size, question.person < roster.people.size
 
   spec step_name = roster.steps.key_at(question.step)
@@ -154,6 +156,9 @@ proof fn no_fewer_by_name(
       further, sample, step_name, person_name, done, records, waivers, away,
     ) {
       best.chosen.size <= further.size
+        and if lifting.must_double_up(further.size, twins, question, lifts) {
+          workflow.doubles_up(sample, done)
+        }
     }
   } by {
     spec people = plan_of(roster, sample).people
@@ -198,5 +203,6 @@ proof fn no_fewer_by_name(
     }
 
     prove solution.solves(question, lifts)
+    doubling_by_name(workflow, question, twins, people, sample, done, records, waivers, away)
   }
 }

@@ -50,3 +50,48 @@ test "a panel that's five teams short seats twelve different people, whatever st
     and seats.all(seat => seats.count(other => sample[other] == sample[seat]) == 1)
     and workflow.verdict("seat0", "person0", Map(), waivers: waivers) is :allowed(_)
 }
+
+// Returns each answer in turn that Di gets for the file, as the budget grows.
+fn as_the_budget_grows(workflow: Workflow) -> List<Text> {
+  var answers = List.filled_by(200, budget => {
+    match workflow.waivers_needed("file", "Di", assignment("draft=Ann"), Size(budget)) {
+      :these_would(waivers, _) => waivers.map(waiver => waiver.person).join(" ")
+      :none_would(_) => "none would"
+      :undecided => "undecided"
+    }
+  })
+
+  answers.dedup()
+  answers
+}
+
+test "a budget that shows the fewest but can't settle doubling up still offers that many" {
+  expect as_the_budget_grows(office("Ann Bo")) == ["undecided", "Ann", "Bo"]
+}
+
+test "the easier of two troubles is settled first" {
+  seats = ["a", "b", "c"].map(name => step(name, "Ann Bo Cy"))
+  panel = waivable("panel", apart("a b c"))
+  workflow = Workflow.new(
+    seats + office("Ann Bo").steps,
+    [team("Sales", "Ann Bo Cy")],
+    if each(true, false) { [panel, outside] } else { [outside, panel] },
+  )
+
+  expect as_the_budget_grows(workflow) == ["undecided", "Ann Ann Ann", "Ann Ann Bo", "Bo Cy Bo"]
+}
+
+test "a waiver that's been granted isn't used for doubling up if the case can do without" {
+  waivers = waived("outside:review=Ann outside:review=Bo")
+  expect office(each("Ann Bo", "Bo Ann"))
+      .waivers_needed("file", "Di", assignment("draft=Ann"), waivers: waivers)
+    == :these_would([], assignment("draft=Ann file=Di review=Bo"))
+}
+
+test "two steps that one person has already done don't stand in the way" {
+  rule = waivable("outside", apart("draft price review"))
+  workflow = Workflow.new(office("Ann Bo").steps + [step("price", "Ann")], office("").teams, [rule])
+  (done, granted) = (assignment("draft=Ann price=Ann"), waived("outside:price=Ann"))
+  expect workflow.waivers_needed("file", "Di", done, waivers: granted) is :these_would(waivers, _)
+    and waivers == waived("outside:review=Bo")
+}

@@ -85,15 +85,18 @@ pub fn Case.can_finish_with(self, spare: Int, open: [Text], may_double_up: Bool 
   }
 
   step = @steps.first_where(step => not @done.has(step.name)) else return true
-  @struck(step).candidates.any(person => @after(step.name, person).can_finish_with(spare, open, may_double_up))
+  @struck(step).candidates
+    .any(person => @after(step.name, person).can_finish_with(spare, open, may_double_up))
 }
 
 // Whether someone has one of the steps in `open`, and another of the same different-team rule.
 pub fn Case.doubles_up(self, assignment: Assignment, open: [Text]) -> Bool {
-  @rules.any(rule => rule.kind == :different_team and rule.steps.any(step => {
-    person = assignment.get(step) else return false
-    open.has(step) and rule.steps.any(other => other != step and assignment.get(other) == person)
-  }))
+  @rules.any(
+    rule => rule.kind == :different_team and rule.steps.any(step => {
+      person = assignment.get(step) else return false
+      open.has(step) and rule.steps.any(other => other != step and assignment.get(other) == person)
+    })
+  )
 }
 
 // Gives the same answer as `can_finish`, quickly enough for larger cases. It fills the step with

@@ -75,13 +75,36 @@ spec fn Branch.covers(self, solution: Solution) -> Bool {
     and @chosen.size + solution.chosen.count(lift => not @chosen.has(lift)) <= solution.chosen.size
 }
 
-// Whether no solution is smaller than the limit, and each of that size is in a branch that's left.
-spec fn is_open(limit: Int, branches: [Branch], question: Question, lifts: [Lift]) -> Bool {
-  every solution: Solution {
-    if solution.solves(question, lifts) and solution.chosen.size <= limit {
-      solution.chosen.size == limit and any branch in branches { branch.covers(solution) }
-    }
+// Whether the hunt has ruled out no solution, and none is smaller than its limit.
+spec fn Hunt.is_open(self, question: Question, lifts: [Lift]) -> Bool {
+  @is_within(lifts) and every solution: Solution {
+    if solution.solves(question, lifts) { @allows(solution) }
   }
+}
+
+spec fn Hunt.is_within(self, lifts: [Lift]) -> Bool {
+  (every need in @needs { is_below(need, lifts.size) })
+    and every branch in @branches, at in branch.chosen { at < lifts.size }
+}
+
+// Whether a solution meets every need, and is either over the limit or in a branch that's left.
+spec fn Hunt.allows(self, solution: Solution) -> Bool {
+  (every need in @needs { solution.meets(need) })
+    and if solution.chosen.size <= @limit {
+      solution.chosen.size == @limit and any branch in @branches { branch.covers(solution) }
+    }
+}
+
+spec fn Hunt.has_found(
+  self,
+  chosen: [Size],
+  people: [Size],
+  question: Question,
+  lifts: [Lift],
+) -> Bool {
+  Solution { chosen, people }.solves(question, lifts)
+    and chosen.size == @limit
+    and every at in chosen { at < lifts.size }
 }
 
 // A count falls if the test gets stricter, and some item no longer passes.

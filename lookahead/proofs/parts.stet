@@ -2,7 +2,7 @@
 
 part of lifting
 
-spec fn has_a_choice(question: Question, step: Size) -> Bool {
+pub spec fn has_a_choice(question: Question, step: Size) -> Bool {
   step != question.step and question.roster.options.get(step) is some(options) and any one: Size {
     any other: Size { one != other and options.has(one) and options.has(other) }
   }
@@ -87,8 +87,10 @@ spec fn Fix.is_right(self, question: Question, lifts: [Lift]) -> Bool {
   is_apart(@rules, question, lifts)
     and (every at in @chosen { at < lifts.size })
     and Solution { chosen: @chosen, people: @people }.obeys(@rules, question, lifts)
+    and @chosen.size == @hunt.limit
+    and @hunt.is_within(lifts)
     and every other: Solution {
-      if other.obeys(@rules, question, lifts) { @chosen.size <= other.chosen.size }
+      if other.obeys(@rules, question, lifts) { @hunt.allows(other) }
     }
 }
 
@@ -131,8 +133,15 @@ spec fn is_lift_in(fixes: [Fix], at: Size, lifts: [Lift]) -> Bool {
   any fix in fixes { fix.has_lift(at, lifts) }
 }
 
-// Any solution spends as many lifts on a fix's rules as the fix does, and those are for no other.
-proof fn one_more_fix(question: Question, lifts: [Lift], fixes: [Fix], at: Int) {
+// Any solution spends as many lifts on a fix's rules as the fix does, or more if it avoids doubling
+// up where the fix couldn't. Those lifts are for no other fix.
+proof fn one_more_fix(
+  question: Question,
+  lifts: [Lift],
+  twins: [List<Size>],
+  fixes: [Fix],
+  at: Int,
+) {
   require fix_all(fixes, question, lifts), 0 <= at < fixes.size
 
   spec fix = fixes[at]
@@ -141,7 +150,9 @@ proof fn one_more_fix(question: Question, lifts: [Lift], fixes: [Fix], at: Int) 
 
   claim every other: Solution {
     if other.solves(question, lifts) {
-      other.chosen.count(lift => is_lift_in(before, lift, lifts)) + fix.chosen.size
+      other.chosen.count(lift => is_lift_in(before, lift, lifts))
+          + fix.chosen.size
+          + Int(not doubles_up(other.people, twins) and fix.cannot_spread(twins, question, lifts))
         <= other.chosen.count(lift => is_lift_in(after, lift, lifts))
     }
   } by {
