@@ -277,10 +277,10 @@ to use is a guess too.
 It frees each trouble by itself, so the costs of separate ones only add up. Rules are in the same
 trouble if they share a later step that several people could take, or if one waiver covers both.
 
-| One trouble | Waivers | Guesses, about | How many fit in the usual budget |
+| One trouble | Waivers | Guesses | How many fit in the usual budget |
 |-|-:|-:|-:|
-| Three steps for one person | 2 | 15 | 500 |
-| Five steps for three people or teams | 2 | 50 | 200 |
+| Three steps for one person or team | 2 | 20 | 500 |
+| Five steps for three | 2 | 50 | 200 |
 | Six steps for three | 3 | 140 | 70 |
 | Eight steps for four | 4 | 600 | 16 |
 | A panel of 12 that's five teams short | 5 | 8,200 | 1 |
@@ -288,7 +288,8 @@ trouble if they share a later step that several people could take, or if one wai
 
 An easy step that's in no trouble costs about three guesses more, so that panel of 12 still gets its
 waivers beside 500 of them. One that's in a trouble may cost a guess for every set of waivers that's
-tried.
+tried. Doubling up is settled with what's left. That takes about two guesses for each of a trouble's
+steps if the same steps can be waived for other people, and can take far more if they can't.
 
 Nothing limits the time that a question takes. If every candidate is undecided, each has used a
 whole budget, which can take minutes when there are thousands. `verdict` pays for just one.
@@ -305,8 +306,8 @@ These times are from the programs in bench/, for sorting all of one step's candi
 | A firm, with 220 rules | 100 | 10,000 | 0.4 s |
 | The same firm, with half of its people away | 100 | 10,000 | 0.2 s |
 | A long case, with 5,500 rules | 5,000 | 20 | 0.5 s |
-| A panel that's one team short | 12 | 2,000 | 0.06 s |
-| A panel of 300 that's one person short | 300 | 299 | 1.1 s |
+| A panel that's one team short | 12 | 2,000 | 0.02 s |
+| A panel of 300 that's one person short | 300 | 299 | 1.2 s |
 | A panel of 50 that's one team short | 50 | 9,800 | 3.0 s |
 | A tangle of 270 team rules, where everyone is fatal | 60 | 200 | 3.3 s |
 | A tangle of 2,400, where everyone is undecided | 150 | 48 | 1.6 s |
@@ -369,12 +370,13 @@ apply where it's waived.
 **Where the proofs stop:**
 - They take each name to be a different person, each record to be true, and each waiver to be signed
   off.
-- They don't say that the budget is ever enough. Anyone who isn't barred may be left undecided.
+- They don't say that the budget is ever enough. Anyone who isn't barred may be left undecided,
+  and doubling up may be left unsettled.
 - They don't say that a dead end is short. It may list steps that aren't at fault, such as all the
   open steps of a same-person rule when just one of them is in the way.
 - The budget limits guesses, and not time or memory. The proofs suppose that neither runs out.
 - They take Stet's own `std`, `bitset` and `graph` at their claims, which are proved separately.
-- `stet add` reports 1 call of `panic`, 1 unproved guard and 4 loops that may not end, since it
+- `stet add` reports 1 call of `panic`, 1 unproved guard and 8 loops that may not end, since it
   doesn't run the proofs. Those are the check below, a counter and the lookahead's main loops.
   `stet prove deps` rules them all out.
 
@@ -394,6 +396,8 @@ not return it.
   that.
 - That a large panel which is short takes little longer than one that has room.
 - That a budget which shows the fewest waivers, but can't settle doubling up, still offers them.
+- That separate troubles only add to what `waivers_needed` costs, and that it goes as far as "The
+  budget" says. Drawn cases of up to 7 steps always have their doubling up settled.
 - That `who_may_take` gives each candidate just what `verdict` would with the same budget, and that
   an answer's parts, conflicts and waivers are in order.
 - That the order of the finished steps, the records and their teams makes no difference to an answer.

@@ -64,7 +64,7 @@ fn short_panel(team_count: Size) -> Case {
 
 test "a short panel gets its waivers beside easy steps that have nothing to do with it" {
   set_time_limit(120s)
-  (team_count, pair_count) = each((7, 3), (7, 50), (8, 14))
+  (team_count, pair_count) = each((7, 3), (7, 50), (7, 250), (8, 14))
   case = with_easy_pairs(short_panel(Size(team_count)), pair_count)
   expect offered(case, "seat0", "person0").size == 12 - team_count
 }
@@ -136,5 +136,28 @@ test "a case that has the waivers it needs is allowed with three guesses for eac
     expect Workflow.new(case.steps, [], case.rules)
         .verdict("start", "Ann", Map(), budget, waivers: waivers)
       is :allowed(_)
+  }
+}
+
+// Has a team of five in place of each clerk.
+fn team_trouble(seat_count: Size, team_count: Size) -> Workflow {
+  (people, seats) = (numbered("person", 5 * team_count), numbered("seat", seat_count))
+  Workflow.new(
+    just_a_start().steps + seats.map(name => Step { name, candidates: people }),
+    teams_of(people, team_count),
+    [waivable("panel", apart(seats.join(" ")))],
+  )
+}
+
+test "a trouble costs no more than README.md says" {
+  set_time_limit(120s)
+  (steps, places, guesses) = each((3, 1, 20), (5, 3, 50), (6, 3, 140), (8, 4, 600), (12, 7, 8_200))
+  people = purchases(1, Size(steps), Size(places))
+  for workflow in [
+    Workflow.new(people.steps, [], people.rules),
+    team_trouble(Size(steps), Size(places)),
+  ] {
+    expect workflow.waivers_needed("start", "Ann", Map(), Size(guesses)) is :these_would(waivers, _)
+      and waivers.size == steps - places
   }
 }
