@@ -71,7 +71,8 @@ Someone who's away isn't a candidate, or qualified, for any open step.
   one asked about included. They're in the order of the steps, and then of the first rule that each
   covers. If the budget can't show that fewer won't do, the answer is undecided.
 - The number of waivers is settled before doubling up is, so the latter never makes an answer
-  undecided. Each separate trouble avoids doubling up if it can, even if another can't.
+  undecided. Each separate trouble that needs waivers avoids doubling up if it can, even if another
+  can't.
 - Troubles that have nothing to do with each other, and easy steps beside them, add to what it costs
   to find the waivers. They don't multiply it.
 - If no waiver would help, the answer has all of the candidate's conflicts with rules that aren't

@@ -95,10 +95,6 @@ fn Search.widen(self, edit reach: Reach, people: BitSet, places: Places, plenty:
   left.remove_all(reach.people)
   while left.first_from(0) is some(person) {
     invariant is_within(left, people) and is_within(old reach.people, reach.people)
-    invariant reach.has_places(@roster, places.by_team)
-    invariant every other: Int {
-      if people.has(other) { left.has(other) or reach.people.has(other) }
-    }
 
     decreases plenty - reach.places.size
 

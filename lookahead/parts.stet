@@ -32,12 +32,12 @@ fn fix_parts(question: Question, lifts: [Lift], first: Cause, edit budget: Size)
   while not left.is_empty() {
     invariant left.all_distinct(part => part) and (width > 0 or left.is_empty())
     invariant every fix in fixes { fix.is_right(question, lifts) }
+
+    // Each rule is either in just one fix, or in a part that's left.
     invariant have_no_rule_twice(fixes)
     invariant every number, part in part_of { has_rule(fixes, number) != left.has(part) }
     invariant is_outcome_for(outcome, asked, question, lifts)
     invariant are_rules_in(asked, left[..min(width, left.size)], part_of)
-    invariant budget <= old budget and guesses() == old budget - budget
-    invariant if outcome is :out_of_budget { budget == 0 }
     decreases left.size
 
     batch = left.first_items(width)

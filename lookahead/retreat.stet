@@ -19,7 +19,7 @@ fn Search.retreat(edit self, shortage: Shortage) -> Blame {
   places = shortage.places
   var crowd = @crowd_of(shortage) else return @blame_for(shortage)
   while @before_latest_choice(crowd, places) is some(earlier) {
-    invariant @is_between_choices() and @choices.size <= old @choices.size
+    // The crowd is short under the choices that are left.
     invariant @question().is_crowded(crowd, @seats, places.by_team)
     decreases @choices.size
 
@@ -43,10 +43,7 @@ fn Search.crowd_of(self, shortage: Shortage) -> Crowd? {
   groups = shortage.panel.map(reach => reach.group)
   proof panel_has_teams(@question(), @seats, groups, by_team)
   var reach = Reach { group: groups[0], places: [], people: BitSet.new() }
-  for at, group in groups {
-    invariant reach.has_places(@roster, by_team) and reach.places.size < groups.size
-    invariant every i in 0..at { is_within(@seats[groups[i]].free, reach.people) }
-
+  for group in groups {
     if not @widen(edit reach, @seats[group].free, shortage.places, groups.size) { return none }
   }
 
@@ -64,7 +61,6 @@ fn Search.before_latest_choice(self, crowd: Crowd, places: Places) -> Crowd? {
 
   choice = try @choices.last()
   spec before = undone(@seats, choice)
-  proof unfold @question().reaches(@seats, @choices)
   proof panel_has_teams(@question(), before, crowd.groups, places.by_team)
   freed = choice.frees_for(BitSet.of(crowd.groups))
   var earlier = copy crowd

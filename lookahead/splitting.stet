@@ -52,7 +52,6 @@ pub fn Question.look_ahead(self, rules: [Size], edit budget: Size) -> Outcome {
 
   loop {
     invariant @is_shared_out(@excuses, tried, spare)
-    invariant guesses() == old budget - budget
     decreases spare.size
 
     // If the case is too hard without the spare excuses, this leaves something to try them with. An

@@ -40,7 +40,6 @@ proof fn panel_has_teams(question: Question, seats: [Seat], panel: [Size], by_te
       spec earlier = panel[if at == 0 { 0 } else { at - 1 }]
       spec link = puzzle.links[puzzle.groups[later].links[earlier]]
       options_have_teams(puzzle, question.roster, link)
-      prove link.touches(group)
     }
   }
 }

@@ -162,10 +162,6 @@ proof fn one_more_fix(
     }
 
     prove share.obeys(fix.rules, question, lifts)
-    prove every lift: Size {
-      is_lift_in(after, lift, lifts)
-        == (is_lift_in(before, lift, lifts) or fix.has_lift(lift, lifts))
-    }
 
     prove every i in 0..at, lift: Size {
       not (fixes[i].has_lift(lift, lifts) and fix.has_lift(lift, lifts))

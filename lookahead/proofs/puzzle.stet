@@ -142,7 +142,6 @@ pub proof fn filled_group(puzzle: Puzzle, roster: Roster, cause: Cause, plan: Pl
 
   claim puzzle.groups[group].options.has(person)
 
-  prove is_in(puzzle.group_of, puzzle.first_step(group), group)
   prove every number in puzzle.groups[group].inner_rules {
     cause.is_kept_by(plan, roster, roster.rules[number])
   }
