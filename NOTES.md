@@ -38,8 +38,8 @@ Someone who's away isn't a candidate, or qualified, for any open step.
 17. A name in the list of who's away that matches nobody is refused, and never ignored.
 18. The same question gets the same answer, whatever the order of its finished steps, its records
     and the teams within one. Only which of several problems a refusal names may go by that order.
-19. Waivers that are offered are the fewest. They and their sample don't have anyone double up, where
-    the budget can show that as few would avoid it.
+19. Waivers that are offered are the fewest. They and their sample don't have anyone double up,
+    where the budget can show that as few would avoid it.
 
 ## Other rules
 - Steps have no order. The caller says which is next, and every step has to be done once.

@@ -394,13 +394,15 @@ not return it.
   that many on one panel don't hide that it's short, and that granting the waivers that were offered
   gets the candidate allowed. A tight case with a dozen waivers can still be undecided, even after
   that.
-- That a large panel which is short takes little longer than one that has room.
+- That a large panel which is short takes at most 12 times as long as one that has room, and that
+  the two largest in the table take under 10 seconds.
 - That a budget which shows the fewest waivers, but can't settle doubling up, still offers them.
 - That separate troubles only add to what `waivers_needed` costs, and that it goes as far as "The
   budget" says. Drawn cases of up to 7 steps always have their doubling up settled.
 - That `who_may_take` gives each candidate just what `verdict` would with the same budget, and that
   an answer's parts, conflicts and waivers are in order.
-- That the order of the finished steps, the records and their teams makes no difference to an answer.
+- That the order of the finished steps, the records and their teams makes no difference to an
+  answer.
 - That records leave an answer exactly as it was, if no team rule names a finished step.
 - That a list of who's away gives the very answer that striking them from the candidates would, down
   to the samples, the dead ends and who's undecided.
