@@ -1,8 +1,8 @@
 // People who are away for one question.
-import whomay { Answer, Conflict, DeadEnd, Problem, Remedy, Step, Team, Workflow }
+import whomay { Answer, Conflict, DeadEnd, Problem, Step, Team, Workflow }
+import ./asking { Asker, given }
 import ./helpers {
-  apart, assignment, different, names, numbered, recorded, same, step, team, verdict_in, waivable,
-  waived,
+  apart, assignment, different, names, numbered, recorded, same, step, team, waivable, waived,
 }
 import ./purchase { duties, outside }
 
@@ -14,27 +14,9 @@ fn office(payers: Str = "Cy Di") -> Workflow {
   )
 }
 
-// Asks who may approve, and expects the same of each who's left when they're asked about alone.
-fn ask(workflow: Workflow, absent: Str, granted: Str = "", done: Str = "request=Ann") -> Answer {
-  (history, waivers, away) = (assignment(done), waived(granted), names(absent))
-  answer = workflow.who_may_take("approve", history, waivers: waivers, away: away)
-  for person in workflow.steps[1].candidates.filter(person => not away.has(person)) {
-    expect workflow.verdict("approve", person, history, waivers: waivers, away: away)
-      == verdict_in(answer, person)
-  }
-
-  answer
-}
-
-fn remedy_for_cy(workflow: Workflow, absent: Str) -> Remedy {
-  workflow.waivers_needed("approve", "Cy", assignment("request=Ann"), away: names(absent))
-}
-
-// Expects both of the questions about one person to be refused.
-fn expect_refusal(asked: Str, person: Str, absent: Str, problem: Problem) {
-  (done, away) = (assignment("request=Ann"), names(absent))
-  expect office().verdict(asked, person, done, away: away) fails problem
-  expect office().waivers_needed(asked, person, done, away: away) fails problem
+// Ann has made the request.
+fn on_leave(workflow: Workflow, away: Str, waivers: Str = "") -> Asker {
+  given(workflow, "request=Ann", waivers: waivers, away: away)
 }
 
 fn with_everyone() -> Answer {
@@ -53,60 +35,62 @@ fn without_di() -> Answer {
 
 test "no list, an empty one, or one with no candidate in it changes nothing" {
   expect office().who_may_take("approve", assignment("request=Ann")) == with_everyone()
-  expect ask(office(), each("", "Ed")) == with_everyone()
+  expect on_leave(office(), each("", "Ed")).ask("approve") == with_everyone()
 }
 
 test "a candidate is fatal if the case needs someone who's away, for that question alone" {
   workflow = office()
-  expect ask(workflow, each("Di", "Di Di")) == without_di()
+  expect on_leave(workflow, each("Di", "Di Di")).ask("approve") == without_di()
   expect workflow.who_may_take("approve", assignment("request=Ann")) == with_everyone()
 }
 
 test "someone who's away isn't even barred, so all four parts may be empty" {
-  expect ask(office(), "Bo") == Answer { allowed: with_everyone().allowed }
-  expect ask(office(), "Bo Cy Di") == Answer {}
+  expect on_leave(office(), "Bo").ask("approve") == Answer { allowed: with_everyone().allowed }
+  expect on_leave(office(), "Bo Cy Di").ask("approve") == Answer {}
 }
 
 test "a waiver can make up for someone who's away, but can't bring them back" {
-  :these_would([waiver], sample) = remedy_for_cy(office(), "Di") else panic("one would do")
+  :these_would([waiver], sample) =
+    on_leave(office(), "Di").ask_remedy("approve", "Cy") else panic("one would do")
   expect waived("duties:approve=Cy duties:pay=Cy").has(waiver)
   expect sample == assignment("request=Ann approve=Cy pay=Cy")
 
-  expect ask(office(), "Di", "duties:pay=Cy").allowed["Cy"] == sample
-  expect ask(office(), "Di", "duties:pay=Di") == without_di()
+  expect on_leave(office(), "Di", "duties:pay=Cy").ask("approve").allowed["Cy"] == sample
+  expect on_leave(office(), "Di", "duties:pay=Di").ask("approve") == without_di()
 }
 
 test "a step whose candidates are all away is a dead end with no rule, which no waiver helps" {
   (workflow, dead_end) = (office(payers: "Di"), DeadEnd { steps: ["pay"], rules: [] })
-  expect ask(workflow, "Di").fatal["Cy"] == dead_end
-  expect remedy_for_cy(workflow, "Di") == :none_would(:fatal(dead_end))
+  expect on_leave(workflow, "Di").ask("approve").fatal["Cy"] == dead_end
+  expect on_leave(workflow, "Di").ask_remedy("approve", "Cy") == :none_would(:fatal(dead_end))
 }
 
 test "the first unknown name in the list is refused, whoever is asked about" {
   (absent, first) = each(("di", "di"), ("Di bo cy", "bo"))
   problem = Problem.unknown_away(first)
-  expect ask(office(), absent) fails problem
-  expect_refusal("approve", each("Cy", "Di"), absent, problem)
+  expect on_leave(office(), absent).ask("approve") fails problem
+  on_leave(office(), absent).expect_refusal("approve", each("Cy", "Di"), problem)
 }
 
 test "asking about a candidate who's away is refused, even if they'd be barred" {
   person = each("Di", "Bo")
-  expect_refusal("approve", person, person, :is_away(person))
+  on_leave(office(), person).expect_refusal("approve", person, :is_away(person))
 }
 
 test "any other problem comes ahead of the list's" {
-  expect_refusal("approve", "Ed", each("Ed", "di"), :not_a_candidate("approve", "Ed"))
-  expect_refusal("request", "Bo", each("Bo", "di"), :already_done("request"))
+  on_leave(office(), each("Ed", "di"))
+    .expect_refusal("approve", "Ed", :not_a_candidate("approve", "Ed"))
+  on_leave(office(), each("Bo", "di")).expect_refusal("request", "Bo", :already_done("request"))
 
   away = names("di")
   expect office()
     .who_may_take("request", assignment("request=Ann"), away: away) fails :already_done("request")
-  expect ask(office(), "di", done: "pay=Zed") fails :unknown_person("pay", "Zed")
-  expect ask(office(), "di", "duties:pay=di") fails :for_unknown_person(_)
+  expect given(office(), "pay=Zed", away: "di").ask("approve") fails :unknown_person("pay", "Zed")
+  expect on_leave(office(), "di", "duties:pay=di").ask("approve") fails :for_unknown_person(_)
 }
 
 test "what someone did before they went away still counts, and still has their name" {
-  expect ask(office(), "Ann") == with_everyone()
+  expect on_leave(office(), "Ann").ask("approve") == with_everyone()
 
   records = recorded("request=Finance")
   answer =
@@ -121,9 +105,9 @@ test "someone who's away and on no team is still known, in the history and in a 
     [different("request approve"), waivable("owner", same("request pay"))],
   )
 
-  expect ask(workflow, "Ann", each("", "owner:pay=Ann")).fatal["Bo"]
+  expect on_leave(workflow, "Ann", each("", "owner:pay=Ann")).ask("approve").fatal["Bo"]
     == DeadEnd { steps: ["pay"], rules: [workflow.rules[1]] }
-  expect ask(workflow, "Ann", "owner:request=Ann").allowed["Bo"]
+  expect on_leave(workflow, "Ann", "owner:request=Ann").ask("approve").allowed["Bo"]
     == assignment("request=Ann approve=Bo pay=Bo")
 }
 

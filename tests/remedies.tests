@@ -1,27 +1,8 @@
 // Which further waivers it would take to free a case.
 import whomay { Conflict, DeadEnd, Remedy, Rule, Step, Waiver, Workflow }
-import ./helpers { assignment, different, numbered, recorded, same, step, waivable, waived }
+import ./asking { given }
+import ./helpers { different, numbered, same, step, waivable, waived }
 import ./purchase { duties, outside, owner, panel, purchase }
-
-// Asks the third question. If some waivers would do, expects them to get the person allowed.
-fn ask(
-  workflow: Workflow,
-  asked: Str,
-  person: Str,
-  done: Str = "request=Ann",
-  granted: Str = "",
-  teams: Str = "",
-) -> Remedy {
-  (history, records, waivers) = (assignment(done), recorded(teams), waived(granted))
-  remedy = workflow.waivers_needed(asked, person, history, records: records, waivers: waivers)
-  if remedy is :these_would(further, sample) {
-    expect sample[asked] == person and further.all(waiver => sample[waiver.step] == waiver.person)
-    expect workflow.verdict(asked, person, history, records: records, waivers: waivers + further)
-      is :allowed(_)
-  }
-
-  remedy
-}
 
 fn needed(remedy: Remedy) -> List<Waiver> {
   :these_would(waivers, _) = remedy else panic("some waivers would do")
@@ -30,35 +11,40 @@ fn needed(remedy: Remedy) -> List<Waiver> {
 
 test "a barred candidate is told the waiver that they need, and none once they have it" {
   workflow = purchase(receivers: "Bo Cy")
-  expect needed(ask(workflow, "receive", "Bo")) == waived("owner:receive=Bo")
-  expect ask(workflow, "receive", "Bo", granted: "owner:receive=Bo") is :these_would([], sample)
+  expect needed(given(workflow, "request=Ann").ask_remedy("receive", "Bo"))
+    == waived("owner:receive=Bo")
+  expect given(workflow, "request=Ann", waivers: "owner:receive=Bo").ask_remedy("receive", "Bo")
+      is :these_would([], sample)
     and sample["close"] == "Ann"
 }
 
 test "waivers come in the order of the steps, and leave out those that are given" {
   workflow = purchase(payers: "Cy", receivers: "Bo Cy")
-  :these_would([first, second], sample) = ask(workflow, "approve", "Cy") else panic("two would do")
+  :these_would([first, second], sample) =
+    given(workflow, "request=Ann").ask_remedy("approve", "Cy") else panic("two would do")
   expect waived("duties:approve=Cy duties:pay=Cy").has(first)
   expect [second] == waived("owner:receive={sample["receive"]}")
 
-  expect ask(workflow, "approve", "Cy", granted: "duties:pay=Cy") is :these_would(further, other)
+  expect given(workflow, "request=Ann", waivers: "duties:pay=Cy").ask_remedy("approve", "Cy")
+      is :these_would(further, other)
     and further == waived("owner:receive={other["receive"]}")
 }
 
 test "none would help against a rule that isn't waivable, and only that rule is shown" {
-  expect ask(purchase(payers: "Cy", receivers: "Bo Cy"), "approve", each("Ann", "Bo"))
+  expect given(purchase(payers: "Cy", receivers: "Bo Cy"), "request=Ann")
+      .ask_remedy("approve", each("Ann", "Bo"))
     == :none_would(:barred([Conflict { rule: outside, earlier_step: "request", done_by: "Ann" }]))
-  expect ask(purchase(approvers: "Bo"), "pay", "Ann")
+  expect given(purchase(approvers: "Bo"), "request=Ann").ask_remedy("pay", "Ann")
     == :none_would(:fatal(DeadEnd { steps: ["approve"], rules: [outside] }))
-  expect ask(purchase(payers: ""), "receive", "Bo")
+  expect given(purchase(payers: ""), "request=Ann").ask_remedy("receive", "Bo")
     == :none_would(:fatal(DeadEnd { steps: ["pay"], rules: [] }))
 }
 
 test "waivers for one step come in the order of the rules, and go by a record" {
   workflow = purchase(approvers: "Ann Cy", rules: [duties, waivable("outside", outside), owner])
-  expect needed(ask(workflow, "approve", "Cy", teams: "request=Finance"))
-    == waived("outside:approve=Cy")
-  expect needed(ask(workflow, "approve", "Ann", teams: "request=Finance"))
+  moved = given(workflow, "request=Ann", records: "request=Finance")
+  expect needed(moved.ask_remedy("approve", "Cy")) == waived("outside:approve=Cy")
+  expect needed(moved.ask_remedy("approve", "Ann"))
     == waived("duties:approve=Ann outside:approve=Ann")
 }
 
@@ -66,8 +52,9 @@ test "one waiver does for every waivable rule of its name, and for no other" {
   second = Rule { ..different("approve pay"), name: "duties" }
   done = "request=Ann approve=Cy"
   lenient = purchase(rules: [duties, outside, owner, waivable("duties", second)])
-  expect needed(ask(lenient, "pay", "Cy", done)) == waived("duties:pay=Cy")
-  expect ask(purchase(rules: [duties, outside, owner, second]), "pay", "Cy", done, "duties:pay=Cy")
+  expect needed(given(lenient, done).ask_remedy("pay", "Cy")) == waived("duties:pay=Cy")
+  expect given(purchase(rules: [duties, outside, owner, second]), done, waivers: "duties:pay=Cy")
+      .ask_remedy("pay", "Cy")
     == :none_would(:barred([Conflict { rule: second, earlier_step: "approve", done_by: "Cy" }]))
 }
 
@@ -77,17 +64,17 @@ test "a finished step is never offered a waiver, though one would do for two" {
     [],
     [waivable("w", same("a b c"))],
   )
-  expect needed(ask(workflow, "b", "bo", "a=ann")) == waived("w:b=bo w:c=bo")
-  expect needed(ask(workflow, "b", "bo", "")) == waived("w:a=ann")
+  expect needed(given(workflow, "a=ann").ask_remedy("b", "bo")) == waived("w:b=bo w:c=bo")
+  expect needed(given(workflow, "").ask_remedy("b", "bo")) == waived("w:a=ann")
 }
 
 test "a panel that's two teams short needs two waivers" {
-  expect needed(ask(panel(), "seat1", "person{each(0, 7, 1_999)}", "")).size == 2
+  expect needed(given(panel(), "").ask_remedy("seat1", "person{each(0, 7, 1_999)}")).size == 2
 }
 
 test "the usual budget is enough for a panel that's five teams short" {
   set_time_limit(120s)
-  expect needed(ask(panel(12, 7), "seat1", "person0", "")).size == 5
+  expect needed(given(panel(12, 7), "").ask_remedy("seat1", "person0")).size == 5
 }
 
 test "it's undecided until the budget can show that one waiver fewer won't do" {
@@ -102,7 +89,7 @@ test "sixty troubles that have nothing to do with each other take one waiver eac
     rules.push(waivable("pair", different("write{n} check{n}")))
   }
 
-  expect needed(ask(Workflow.new(steps, [], rules), "start", "ann", "")).size == 60
+  expect needed(given(Workflow.new(steps, [], rules), "").ask_remedy("start", "ann")).size == 60
 }
 
 test "so does each of thirty steps that an absent owner can't take, among thirty that they can" {
@@ -110,5 +97,5 @@ test "so does each of thirty steps that an absent owner can't take, among thirty
   steps = [step("start", "ann")]
     + List.filled_by(60, n => step(names[n], if n % 2 == 0 { "ann bo" } else { "bo cy" }))
   workflow = Workflow.new(steps, [], [waivable("owner", same("start {names.join(" ")}"))])
-  expect needed(ask(workflow, "step0", "ann", "start=ann")).size == 30
+  expect needed(given(workflow, "start=ann").ask_remedy("step0", "ann")).size == 30
 }
