@@ -1,10 +1,14 @@
-// Puts a case's questions to the package.
-import whomay { Answer, Problem, Remedy, Verdict, Workflow, default_budget }
+// Puts a case's questions to the package, and checks what's true of every answer.
+import whomay { Answer, DeadEnd, Problem, Remedy, Verdict, Workflow, default_budget }
 import ./helpers { assignment, names, recorded, verdict_in, waived }
 import ./model { Case }
 
 // A case and its workflow, so that a test needn't pass each of the case's facts.
 pub data Asker { workflow: Workflow, case: Case }
+
+pub fn Asker.new(take case: Case) -> Asker {
+  Asker { workflow: Workflow.new(case.steps, case.teams, case.rules), case }
+}
 
 pub fn Asker.who_may_take(self, step: Str, budget: Size = default_budget) -> Answer {
   @workflow.who_may_take(step, @case.done, budget, @case.records, @case.waivers, @case.away)
@@ -48,6 +52,15 @@ pub fn Asker.expect_refusal(self, step: Str, person: Str, problem: Problem) {
   expect @waivers_needed(step, person) fails problem
   if problem is :not_a_candidate(_, _) or problem is :is_away(_) { return }
   expect @who_may_take(step) fails problem
+}
+
+// Expects a dead end to show some open steps and some rules, in the workflow's order. Returns the
+// case with no others, which the model shouldn't be able to finish.
+pub fn shown_by(dead_end: DeadEnd, taken: Case) -> Case {
+  steps = taken.open_steps().filter(step => dead_end.steps.has(step.name))
+  expect not steps.is_empty() and dead_end.steps == steps.map(step => step.name)
+  expect dead_end.rules == taken.rules.filter(rule => dead_end.rules.has(rule))
+  Case { ..taken, steps, rules: dead_end.rules }
 }
 
 // Reads a case's facts as helpers.tests writes them.

@@ -1,8 +1,9 @@
 // Cases of up to 20 steps, in which many people are on several teams and panels are short of room.
 // They make the lookahead back up past choices, pass over teams and count places.
 import random { Rng }
-import whomay { DeadEnd, Kind, Rule, Step, Team, Workflow }
-import ./helpers { random_records, random_waivers, verdict_in }
+import whomay { DeadEnd, Kind, Rule, Step, Team }
+import ./asking { Asker, shown_by }
+import ./helpers { random_records, random_waivers }
 import ./model { Case }
 
 fn crowded_case(edit rng: Rng, has_records: Bool = false) -> Case {
@@ -40,11 +41,8 @@ fn crowded_case(edit rng: Rng, has_records: Bool = false) -> Case {
 // This only shapes the case, so it can ask the package, which is far quicker than the model.
 fn seems_open(case: Case) -> Bool {
   if not case.obeys(case.done) { return false }
-  workflow = Workflow.new(case.steps, case.teams, case.rules)
-  step = case.open_steps()[0]
-  step.candidates.any(
-    person => workflow.verdict(step.name, person, case.done, records: case.records) is :allowed(_)
-  )
+  (asker, step) = (Asker.new(case), case.open_steps()[0])
+  step.candidates.any(person => asker.verdict(step.name, person) is :allowed(_))
 }
 
 // Returns a kind of rule and a number of steps. Panels come first, while there's room for them.
@@ -59,31 +57,13 @@ fn rule_shape(edit rng: Rng, number: Int) -> (Kind, Int) {
 
 // Checks the verdicts for two of the open steps, and counts those of each kind.
 fn compare(case: Case, edit counts: Map<Text, Int>) {
-  workflow = Workflow.new(case.steps, case.teams, case.rules)
+  asker = Asker.new(case)
   for step in case.open_steps().first_items(2) {
-    answer =
-      workflow.who_may_take(step.name, case.done, records: case.records, waivers: case.waivers)
+    answer = asker.who_may_take(step.name)
     expect answer.undecided.is_empty()
 
     // A small budget leaves some undecided, and leaves dead ends as the search found them.
-    hurried = workflow.who_may_take(
-      step.name,
-      case.done,
-      budget: 3,
-      records: case.records,
-      waivers: case.waivers,
-    )
-    for person in step.candidates {
-      expect verdict_in(hurried, person) == workflow.verdict(
-        step.name,
-        person,
-        case.done,
-        budget: 3,
-        records: case.records,
-        waivers: case.waivers,
-      )
-    }
-
+    hurried = asker.ask(step.name, budget: 3)
     for person, untrimmed in hurried.fatal {
       expect strands(case.after(step.name, person), untrimmed)
     }
@@ -108,10 +88,7 @@ fn compare(case: Case, edit counts: Map<Text, Int>) {
 
 // Whether the steps and rules that are shown strand the case with no help from the others.
 fn strands(taken: Case, dead_end: DeadEnd) -> Bool {
-  steps = taken.open_steps().filter(step => dead_end.steps.has(step.name))
-  expect not steps.is_empty() and dead_end.steps == steps.map(step => step.name)
-  expect dead_end.rules == taken.rules.filter(rule => dead_end.rules.has(rule))
-  not Case { ..taken, steps, rules: dead_end.rules }.can_finish_by_narrowing()
+  not shown_by(dead_end, taken).can_finish_by_narrowing()
 }
 
 test "a crowded case's samples finish it, and its dead ends strand it" (seed: u32) {

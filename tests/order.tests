@@ -1,6 +1,7 @@
 // The order in which a caller loads the history makes no difference to an answer.
 import random { Rng }
 import whomay { DeadEnd, Rule, Step, Workflow }
+import ./asking { Asker }
 import ./helpers {
   apart, assignment, numbered, random_records, random_waivers, recorded, step, team, teams_of,
 }
@@ -53,16 +54,12 @@ fn reloaded(case: Case, edit rng: Rng) -> Case {
   Case { ..case, done, records }
 }
 
-fn expect_same_answers(one: Case, other: Case, budget: Size) {
-  workflow = Workflow.new(one.steps, one.teams, one.rules)
-  for Step { name, candidates } in one.open_steps() {
-    expect workflow.who_may_take(name, one.done, budget, one.records, one.waivers)
-      == workflow.who_may_take(name, other.done, budget, other.records, one.waivers)
+fn expect_same_answers(one: Asker, other: Asker, budget: Size) {
+  for Step { name, candidates } in one.case.open_steps() {
+    expect one.who_may_take(name, budget) == other.who_may_take(name, budget)
     for person in candidates {
-      expect workflow.verdict(name, person, one.done, budget, one.records, one.waivers)
-        == workflow.verdict(name, person, other.done, budget, other.records, one.waivers)
-      expect workflow.waivers_needed(name, person, one.done, budget, one.records, one.waivers)
-        == workflow.waivers_needed(name, person, other.done, budget, other.records, one.waivers)
+      expect one.verdict(name, person, budget) == other.verdict(name, person, budget)
+      expect one.waivers_needed(name, person, budget) == other.waivers_needed(name, person, budget)
     }
   }
 }
@@ -72,6 +69,8 @@ test "equal histories get equal answers to all three questions, whatever the bud
   var rng = random.new(16)
   for _ in 0..1_000 {
     case = recorded_case(edit rng)
-    for budget in [0, 12, 10_000] { expect_same_answers(case, reloaded(case, edit rng), budget) }
+    for budget in [0, 12, 10_000] {
+      expect_same_answers(Asker.new(case), Asker.new(reloaded(case, edit rng)), budget)
+    }
   }
 }

@@ -1,6 +1,7 @@
 // Compares the package with the model, on cases that are small and tight.
 import random { Rng }
-import whomay { DeadEnd, Kind, Remedy, Rule, Step, Team, Verdict, Waiver, Workflow }
+import whomay { Kind, Remedy, Rule, Step, Team, Verdict, Waiver, Workflow }
+import ./asking { Asker, shown_by }
 import ./helpers { random_records, random_waivers, verdict_in }
 import ./model { Case, covers }
 
@@ -42,68 +43,33 @@ fn random_rule(edit rng: Rng, number: Int, steps: [Text]) -> Rule {
 
 // Checks the verdict on every candidate for every open step, and counts the verdicts of each kind.
 fn compare(case: Case, edit counts: Map<Text, Int>) {
-  workflow = Workflow.new(case.steps, case.teams, case.rules)
+  asker = Asker.new(case)
   for step in case.open_steps() {
     if not case.obeys(case.done) {
-      expect workflow.who_may_take(
-        step.name,
-        case.done,
-        records: case.records,
-        waivers: case.waivers,
-        away: case.away,
-      ) fails :already_broken(_, _, _)
+      expect asker.who_may_take(step.name) fails :already_broken(_, _, _)
       for person in step.candidates {
-        expect workflow.verdict(
-          step.name,
-          person,
-          case.done,
-          records: case.records,
-          waivers: case.waivers,
-          away: case.away,
-        ) fails :already_broken(_, _, _)
+        expect asker.verdict(step.name, person) fails :already_broken(_, _, _)
       }
 
       continue
     }
 
-    answer = workflow.who_may_take(
-      step.name,
-      case.done,
-      records: case.records,
-      waivers: case.waivers,
-      away: case.away,
-    )
+    answer = asker.ask(step.name)
     for person in step.candidates {
-      verdict = workflow.verdict(
-        step.name,
-        person,
-        case.done,
-        records: case.records,
-        waivers: case.waivers,
-        away: case.away,
-      )
-      expect verdict == verdict_in(answer, person)
-      counts.increment(compare_one(case, workflow, step.name, person, verdict))
+      counts.increment(compare_one(asker, step.name, person, verdict_in(answer, person)))
     }
   }
 }
 
-fn compare_one(case: Case, workflow: Workflow, step: Str, person: Str, verdict: Verdict) -> Text {
+fn compare_one(asker: Asker, step: Str, person: Str, verdict: Verdict) -> Text {
+  case = asker.case
   taken = case.after(step, person)
 
   // Larger cases are checked by the quicker model alone.
   expect taken.can_finish_by_narrowing() == taken.can_finish()
 
   // A small budget can leave someone undecided, but can't change their verdict.
-  hurried = workflow.verdict(
-    step,
-    person,
-    case.done,
-    budget: 1,
-    records: case.records,
-    waivers: case.waivers,
-    away: case.away,
-  )
+  hurried = asker.verdict(step, person, budget: 1)
   match verdict {
     :allowed(sample) => {
       expect taken.is_finished_by(sample)
@@ -123,13 +89,13 @@ fn compare_one(case: Case, workflow: Workflow, step: Str, person: Str, verdict: 
     }
     :fatal(dead_end) => {
       expect taken.obeys(taken.done) and not taken.can_finish()
-      check_dead_end(taken, dead_end)
+      expect not shown_by(dead_end, taken).can_finish()
       for rule in dead_end.rules {
         expect Case { ..taken, rules: dead_end.rules.filter(other => other != rule) }.can_finish()
       }
 
       if hurried is :fatal(found) {
-        check_dead_end(taken, found)
+        expect not shown_by(found, taken).can_finish()
       } else {
         expect hurried is :undecided
       }
@@ -138,14 +104,6 @@ fn compare_one(case: Case, workflow: Workflow, step: Str, person: Str, verdict: 
     }
     :undecided => panic("the default budget is plenty for so small a case")
   }
-}
-
-// The steps and rules that are shown have to strand the case with no help from the others.
-fn check_dead_end(taken: Case, dead_end: DeadEnd) {
-  steps = taken.open_steps().filter(step => dead_end.steps.has(step.name))
-  expect not steps.is_empty() and dead_end.steps == steps.map(step => step.name)
-  expect dead_end.rules == taken.rules.filter(rule => dead_end.rules.has(rule))
-  expect not Case { ..taken, steps, rules: dead_end.rules }.can_finish()
 }
 
 test "verdicts agree with the model" (seed: u32) {
@@ -178,26 +136,11 @@ fn compare_or_refuse(case: Case, edit counts: Map<Text, Int>) {
     return
   }
 
-  workflow = Workflow.new(case.steps, case.teams, case.rules)
+  asker = Asker.new(case)
   for step in case.open_steps() {
     counts.increment(if problem is :unknown_person(_, _) { "unknown" } else { "other problem" })
-    expect workflow.who_may_take(
-      step.name,
-      case.done,
-      records: case.records,
-      waivers: case.waivers,
-      away: case.away,
-    ) fails problem
-    for person in step.candidates {
-      expect workflow.verdict(
-        step.name,
-        person,
-        case.done,
-        records: case.records,
-        waivers: case.waivers,
-        away: case.away,
-      ) fails problem
-    }
+    expect asker.who_may_take(step.name) fails problem
+    for person in step.candidates { expect asker.verdict(step.name, person) fails problem }
   }
 }
 
@@ -297,13 +240,14 @@ test "so do 4,000 fixed cases with waivers, which have plenty of each kind" {
 // Checks the third question for every candidate for one open step, and counts each kind of answer.
 fn compare_remedies(case: Case, edit counts: Map<Text, Int>) {
   step = case.open_steps().first() else return
+  asker = Asker.new(case)
   for person in step.candidates {
     if case.history_problem() is some(problem) {
-      expect ask_remedy(case, step.name, person, 10_000) fails problem
+      expect asker.waivers_needed(step.name, person) fails problem
       continue
     }
 
-    remedy = ask_remedy(case, step.name, person, 10_000)
+    remedy = asker.ask_remedy(step.name, person)
     expect remedy is not :undecided
     counts.increment(check_remedy(case, step.name, person, remedy))
     if remedy is :these_would(further, sample) {
@@ -315,13 +259,8 @@ fn compare_remedies(case: Case, edit counts: Map<Text, Int>) {
     }
 
     // A small budget can leave it undecided, but can't make it wrong.
-    _ = check_remedy(case, step.name, person, ask_remedy(case, step.name, person, 12))
+    _ = check_remedy(case, step.name, person, asker.ask_remedy(step.name, person, budget: 12))
   }
-}
-
-fn ask_remedy(case: Case, step: Str, person: Str, budget: Size) -> Remedy {
-  Workflow.new(case.steps, case.teams, case.rules)
-    .waivers_needed(step, person, case.done, budget, case.records, case.waivers, case.away)
 }
 
 fn check_remedy(case: Case, step: Str, person: Str, remedy: Remedy) -> Text {
@@ -331,17 +270,9 @@ fn check_remedy(case: Case, step: Str, person: Str, remedy: Remedy) -> Text {
     :these_would(further, sample) => {
       freed = Case { ..taken, waivers: case.waivers + further }
       expect freed.is_finished_by(sample) and freed.history_problem() is none
-      expect Workflow.new(case.steps, case.teams, case.rules).verdict(
-        step,
-        person,
-        case.done,
-        records: case.records,
-        waivers: freed.waivers,
-        away: case.away,
-      ) is :allowed(_)
 
       open = case.open_steps().map(other => other.name)
-      expect further.all(waiver => open.has(waiver.step) and sample[waiver.step] == waiver.person)
+      expect further.all(waiver => open.has(waiver.step))
       expect further.is_empty() or not taken.can_finish_with(further.size - 1, open)
       expect further
         .map(
@@ -359,7 +290,7 @@ fn check_remedy(case: Case, step: Str, person: Str, remedy: Remedy) -> Text {
     }
     :none_would(:fatal(dead_end)) => {
       expect firm_conflicts.is_empty() and not dead_end.rules.any(rule => rule.is_waivable)
-      check_dead_end(taken, dead_end)
+      expect not shown_by(dead_end, taken).can_finish()
       "fatal"
     }
     :undecided => {
@@ -449,16 +380,14 @@ test "being away is just like being struck from the candidates, even if the budg
   for _ in 0..1_000 {
     case = with_absences(random_case(edit rng), edit rng)
     if case.history_problem() is not none { continue }
-    Case { done, records, waivers, away, .. } = case
-    whole = Workflow.new(case.steps, case.teams, case.rules)
-    struck = Workflow.new(case.steps.map(step => case.struck(step)), case.teams, case.rules)
+    whole = Asker.new(case)
+    struck = Asker.new(Case { ..case, steps: case.steps.map(step => case.struck(step)), away: [] })
     for step in case.open_steps() {
       for budget in [0, 2, 100] {
-        expect whole.who_may_take(step.name, done, budget, records, waivers, away)
-          == struck.who_may_take(step.name, done, budget, records, waivers)
+        expect whole.who_may_take(step.name, budget) == struck.who_may_take(step.name, budget)
         for person in step.candidates {
-          expect whole.waivers_needed(step.name, person, done, budget, records, waivers, away)
-            == struck.waivers_needed(step.name, person, done, budget, records, waivers)
+          expect whole.waivers_needed(step.name, person, budget)
+            == struck.waivers_needed(step.name, person, budget)
         }
       }
     }
