@@ -1,8 +1,8 @@
 // Of the fewest waivers, those are offered that give nobody two steps of a different-team rule.
 import whomay { Rule, Step, Workflow }
-import ./helpers {
-  apart, assignment, different, numbered, recorded, step, team, teams_of, waivable, waived,
-}
+import ./asking { Asker }
+import ./helpers { apart, assignment, different, numbered, recorded, step, team, waivable, waived }
+import ./panels { panel, with_easy_pairs }
 
 const outside = waivable("outside", apart("draft review"))
 
@@ -36,19 +36,10 @@ test "the author is, if the teammate is away or would take two waivers" {
 
 test "a panel that's five teams short seats twelve different people, whatever steps are beside it" {
   set_time_limit(120s)
-  (people, seats) = (numbered("person", 35), numbered("seat", 12))
-  var steps = seats.map(name => Step { name, candidates: people })
-  var rules: List<Rule> = [waivable("panel", apart(seats.join(" ")))]
-  for n in 0..each(0, 3, 50) {
-    steps.append([step("a{n}", "X Y Z"), step("b{n}", "X Y Z")])
-    rules.push(different("a{n} b{n}"))
-  }
-
-  workflow = Workflow.new(steps, teams_of(people, 7), rules)
-  expect workflow.waivers_needed("seat0", "person0", Map()) is :these_would(waivers, sample)
+  (case, seats) = (with_easy_pairs(panel(12, 7), each(0, 3, 50)), numbered("seat", 12))
+  expect Asker.new(case).ask_remedy("seat0", "person0") is :these_would(waivers, sample)
     and waivers.size == 5
     and seats.all(seat => seats.count(other => sample[other] == sample[seat]) == 1)
-    and workflow.verdict("seat0", "person0", Map(), waivers: waivers) is :allowed(_)
 }
 
 // Returns each answer in turn that Di gets for the file, as the budget grows.
@@ -71,11 +62,11 @@ test "a budget that shows the fewest but can't settle doubling up still offers t
 
 test "the easier of two troubles is settled first" {
   seats = ["a", "b", "c"].map(name => step(name, "Ann Bo Cy"))
-  panel = waivable("panel", apart("a b c"))
+  trio = waivable("panel", apart("a b c"))
   workflow = Workflow.new(
     seats + office("Ann Bo").steps,
     [team("Sales", "Ann Bo Cy")],
-    if each(true, false) { [panel, outside] } else { [outside, panel] },
+    if each(true, false) { [trio, outside] } else { [outside, trio] },
   )
 
   expect as_the_budget_grows(workflow) == ["undecided", "Ann Ann Ann", "Ann Ann Bo", "Bo Cy Bo"]

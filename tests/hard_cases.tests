@@ -1,9 +1,9 @@
 // Cases that would use up any budget if the lookahead tried every combination.
 import whomay { DeadEnd, Records, Rule, Step, Team, Workflow }
 import ./helpers {
-  apart, assignment, different, numbered, recorded, same, step, team, teams_of, waivable, waived,
+  apart, assignment, different, numbered, recorded, step, team, teams_of, waivable, waived,
 }
-import ./purchase { panel }
+import ./panels { large_panel }
 
 test "choices that have nothing to do with a dead end aren't tried again" {
   var steps: List<Step> = [step("start", "ann")], rules = List<Rule>()
@@ -163,11 +163,12 @@ test "forty waivers that are each a wrong turn are given up one by one, in eithe
 
 test "a panel with many waivers, each for a whole team, is still seen to be one short" {
   waivers = List.filled_by(9 * 200, n => "panel:seat{12 + n % 9}=person{10 * (n / 9)}").join(" ")
-  expect panel(20).verdict("seat1", "person0", Map(), 20, waivers: waived(waivers)) is :fatal(_)
+  expect large_panel(20).verdict("seat1", "person0", Map(), 20, waivers: waived(waivers))
+    is :fatal(_)
 }
 
 test "a panel is one short if both of its waivers are for one person, who can't sit twice" {
-  plain = panel()
+  plain = large_panel()
   once = Rule { name: "once", kind: :different_person, steps: plain.rules[0].steps }
   workflow = Workflow.new(plain.steps, plain.teams, plain.rules + [once])
   waivers = waived("panel:seat11=person7 panel:seat12=person7")
@@ -203,7 +204,7 @@ test "waivers of another rule on a panel's seats don't hide that it's one short"
 }
 
 test "nor do waivers that another rule on its seats can't do without" {
-  plain = panel(15, 14)
+  plain = large_panel(15, 14)
   strict = Rule { ..plain.rules[0], name: "strict", is_waivable: false }
   rules = if each(true, false) { [strict, plain.rules[0]] } else { [plain.rules[0], strict] }
   waivers = List.filled_by(12, n => "panel:seat{15 - n}=person{n + 1}").join(" ")

@@ -2,7 +2,8 @@
 import whomay { Conflict, DeadEnd, Remedy, Rule, Step, Waiver, Workflow }
 import ./asking { given }
 import ./helpers { different, numbered, same, step, waivable, waived }
-import ./purchase { duties, outside, owner, panel, purchase }
+import ./panels { large_panel }
+import ./purchase { duties, outside, owner, purchase }
 
 fn needed(remedy: Remedy) -> List<Waiver> {
   :these_would(waivers, _) = remedy else panic("some waivers would do")
@@ -69,16 +70,16 @@ test "a finished step is never offered a waiver, though one would do for two" {
 }
 
 test "a panel that's two teams short needs two waivers" {
-  expect needed(given(panel(), "").ask_remedy("seat1", "person{each(0, 7, 1_999)}")).size == 2
+  expect needed(given(large_panel(), "").ask_remedy("seat1", "person{each(0, 7, 1_999)}")).size == 2
 }
 
 test "the usual budget is enough for a panel that's five teams short" {
   set_time_limit(120s)
-  expect needed(given(panel(12, 7), "").ask_remedy("seat1", "person0")).size == 5
+  expect needed(given(large_panel(12, 7), "").ask_remedy("seat1", "person0")).size == 5
 }
 
 test "it's undecided until the budget can show that one waiver fewer won't do" {
-  expect panel().waivers_needed("seat1", "person0", Map(), budget: each(0, 100)) is :undecided
+  expect large_panel().waivers_needed("seat1", "person0", Map(), budget: each(0, 100)) is :undecided
 }
 
 test "sixty troubles that have nothing to do with each other take one waiver each" {

@@ -1,18 +1,17 @@
-// Parts of a case that have nothing to do with each other shouldn't multiply each other's cost.
+// Troubles that have nothing to do with each other shouldn't multiply each other's cost.
 import random { Rng }
 import whomay { Kind, Rule, Step, Waiver, Workflow }
-import ./helpers { apart, different, numbered, step, teams_of, waivable }
+import ./asking { Asker }
+import ./helpers { different, numbered, step, teams_of, waivable }
 import ./model { Case }
+import ./panels { panel, with_easy_pairs }
 
 // Asks with the usual budget, and expects the waivers to get the person allowed.
 fn offered(case: Case, asked: Str, person: Str) -> List<Waiver> {
-  workflow = Workflow.new(case.steps, case.teams, case.rules)
-  remedy = workflow.waivers_needed(asked, person, case.done)
-  expect remedy is :these_would(waivers, sample)
-    and Case { ..case.after(asked, person), waivers }.is_finished_by(sample)
-  :these_would(further, _) = remedy else panic("some waivers would do")
-  expect workflow.verdict(asked, person, case.done, waivers: further) is :allowed(_)
-  further
+  :these_would(waivers, sample) =
+    Asker.new(case).ask_remedy(asked, person) else panic("some waivers would do")
+  expect Case { ..case.after(asked, person), waivers }.is_finished_by(sample)
+  waivers
 }
 
 fn just_a_start() -> Case {
@@ -41,31 +40,10 @@ test "dozens of purchases that share nothing take two waivers each" {
   expect case.rules.all(rule => waivers.count(waiver => waiver.rule == rule.name) == 2)
 }
 
-// Adds pairs of steps that need no waiver.
-fn with_easy_pairs(take case: Case, count: Int) -> Case {
-  for n in 0..count {
-    case.steps.append([step("a{n}", "X Y Z"), step("b{n}", "X Y Z")])
-    case.rules.push(different("a{n} b{n}"))
-  }
-
-  case
-}
-
-// Twelve seats for different teams of five.
-fn short_panel(team_count: Size) -> Case {
-  (people, seats) = (numbered("person", 5 * team_count), numbered("seat", 12))
-  Case {
-    steps: seats.map(name => Step { name, candidates: people }),
-    teams: teams_of(people, team_count),
-    rules: [waivable("panel", apart(seats.join(" ")))],
-    done: Map(),
-  }
-}
-
 test "a short panel gets its waivers beside easy steps that have nothing to do with it" {
   set_time_limit(120s)
   (team_count, pair_count) = each((7, 3), (7, 50), (7, 250), (8, 14))
-  case = with_easy_pairs(short_panel(Size(team_count)), pair_count)
+  case = with_easy_pairs(panel(12, Size(team_count)), pair_count)
   expect offered(case, "seat0", "person0").size == 12 - team_count
 }
 
@@ -139,25 +117,13 @@ test "a case that has the waivers it needs is allowed with three guesses for eac
   }
 }
 
-// Has a team of five in place of each clerk.
-fn team_trouble(seat_count: Size, team_count: Size) -> Workflow {
-  (people, seats) = (numbered("person", 5 * team_count), numbered("seat", seat_count))
-  Workflow.new(
-    just_a_start().steps + seats.map(name => Step { name, candidates: people }),
-    teams_of(people, team_count),
-    [waivable("panel", apart(seats.join(" ")))],
-  )
-}
-
 test "a trouble costs no more than README.md says" {
   set_time_limit(120s)
   (steps, places, guesses) = each((3, 1, 20), (5, 3, 50), (6, 3, 140), (8, 4, 600), (12, 7, 8_200))
-  people = purchases(1, Size(steps), Size(places))
-  for workflow in [
-    Workflow.new(people.steps, [], people.rules),
-    team_trouble(Size(steps), Size(places)),
-  ] {
-    expect workflow.waivers_needed("start", "Ann", Map(), Size(guesses)) is :these_would(waivers, _)
+  of_people = purchases(1, Size(steps), Size(places))
+  of_teams = panel(Size(steps), Size(places))
+  for case in [of_people, Case { ..of_teams, steps: just_a_start().steps + of_teams.steps }] {
+    expect Asker.new(case).waivers_needed("start", "Ann", Size(guesses)) is :these_would(waivers, _)
       and waivers.size == steps - places
   }
 }

@@ -2,7 +2,8 @@
 import whomay { Conflict, DeadEnd, Rule }
 import ./asking { given }
 import ./helpers { different, waivable, waived }
-import ./purchase { duties, outside, owner, panel, purchase }
+import ./panels { large_panel }
+import ./purchase { duties, outside, owner, purchase }
 
 fn by(rule: Rule, earlier_step: Str = "request", done_by: Str = "Ann") -> Conflict {
   Conflict { rule, earlier_step, done_by }
@@ -104,7 +105,7 @@ test "a waiver makes nobody a candidate or known, and doesn't excuse being on no
 
 test "a panel that's two teams short needs both of its waivers" {
   set_time_limit(120s)
-  (workflow, one) = (panel(), "panel:seat11=person7")
+  (workflow, one) = (large_panel(), "panel:seat11=person7")
   expect workflow.who_may_take("seat1", Map(), waivers: waived(one)).fatal.size == 2_000
 
   both = waived("{one} panel:seat12=person{each(8, 17)}")
