@@ -1,6 +1,6 @@
 // Of the fewest waivers, those are offered that give nobody two steps of a different-team rule.
-import whomay { Rule, Step, Workflow }
-import ./asking { Asker }
+import whomay { DeadEnd, Rule, Step, Waiver, Workflow }
+import ./asking { Asker, given }
 import ./helpers { apart, assignment, different, numbered, recorded, step, team, waivable, waived }
 import ./panels { panel, with_easy_pairs }
 
@@ -85,4 +85,39 @@ test "two steps that one person has already done don't stand in the way" {
   (done, granted) = (assignment("draft=Ann price=Ann"), waived("outside:price=Ann"))
   expect workflow.waivers_needed("file", "Di", done, waivers: granted) is :these_would(waivers, _)
     and waivers == waived("outside:review=Bo")
+}
+
+test "one trouble avoids doubling up though another can't, whichever rule comes first" {
+  steps = [
+    step("draft", "Ann"),
+    step("price", "Cy"),
+    step("file", "Ed"),
+    step("review", "Ann"),
+    step("audit", "Cy Di"),
+  ]
+  rules = [
+    waivable("outside draft", apart("draft review")),
+    waivable("outside price", apart("price audit")),
+  ]
+  teams = [team("Sales", "Ann Bo"), team("Finance", "Cy Di")]
+  workflow = Workflow.new(steps, teams, if each(true, false) { rules } else { rules.reversed() })
+  expect given(workflow, "draft=Ann price=Cy").ask_remedy("file", "Ed") is :these_would(waivers, _)
+    and waivers == [
+      Waiver { rule: "outside draft", step: "review", person: "Ann" },
+      Waiver { rule: "outside price", step: "audit", person: "Di" },
+    ]
+}
+
+test "as reviewers go away, the waiver is for nobody, an old teammate, the author, and then no use" {
+  teams = [team("Sales", "Bo"), team("Audit", "Ann Cy")]
+  steps = [step("draft", "Ann"), step("file", "Di"), step("review", "Ann Bo Cy")]
+  workflow = Workflow.new(steps, teams, [outside])
+  remedies = ["", "Cy", "Bo Cy", "Ann Bo Cy"].map(away => {
+    given(workflow, "draft=Ann", "draft=Sales", away: away).ask_remedy("file", "Di")
+  })
+
+  expect remedies[0] == :these_would([], assignment("draft=Ann file=Di review=Cy"))
+  expect remedies[1] is :these_would(waivers, _) and waivers == waived("outside:review=Bo")
+  expect remedies[2] is :these_would(waivers, _) and waivers == waived("outside:review=Ann")
+  expect remedies[3] == :none_would(:fatal(DeadEnd { steps: ["review"], rules: [] }))
 }

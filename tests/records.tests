@@ -90,6 +90,20 @@ test "a team that has closed stays known by being listed with no members" {
   expect answer.barred.keys() == ["Ann"] and answer.allowed.keys() == ["Bo", "Cy", "Di"]
 }
 
+test "a team that's renamed has to be renamed in its records too" {
+  steps = [step("draft", "Ann"), step("review", "Bo Cy")]
+  teams = [team("Commercial", "Ann Bo"), team("Audit", "Cy")]
+  renamed = Workflow.new(steps, teams, [outside])
+  answer = given(renamed, "draft=Ann", "draft=Commercial").ask("review")
+  expect answer.barred.keys() == ["Bo"] and answer.allowed.keys() == ["Cy"]
+  given(renamed, "draft=Ann", "draft=Sales")
+    .expect_refusal("review", "Bo", :unknown_team("draft", "Sales"))
+
+  // If the old name is kept, Ann's teammate may check her work.
+  kept = Workflow.new(steps, teams + [team("Sales", "")], [outside])
+  expect given(kept, "draft=Ann", "draft=Sales").ask("review").allowed.keys() == ["Bo", "Cy"]
+}
+
 test "an empty record is refused only where a rule compares teams" {
   given(office(), "draft=Ann", "draft=").expect_refusal("review", "Di", :no_team("outside", "Ann"))
 

@@ -1,7 +1,7 @@
 // Which further waivers it would take to free a case.
 import whomay { Conflict, DeadEnd, Remedy, Rule, Step, Waiver, Workflow }
 import ./asking { given }
-import ./helpers { different, numbered, same, step, waivable, waived }
+import ./helpers { assignment, different, numbered, same, step, waivable, waived }
 import ./panels { large_panel }
 import ./purchase { duties, outside, owner, purchase }
 
@@ -57,6 +57,30 @@ test "one waiver does for every waivable rule of its name, and for no other" {
   expect given(purchase(rules: [duties, outside, owner, second]), done, waivers: "duties:pay=Cy")
       .ask_remedy("pay", "Cy")
     == :none_would(:barred([Conflict { rule: second, earlier_step: "approve", done_by: "Cy" }]))
+}
+
+test "two rules on one step take one waiver if they share a name, and otherwise two" {
+  second = each("fresh eyes", "second look")
+  workflow = Workflow.new(
+    [step("draft", "Ann"), step("price", "Ann"), step("file", "Di"), step("review", "Ann")],
+    [],
+    [
+      waivable("fresh eyes", different("draft review")),
+      waivable(second, different("price review")),
+    ],
+  )
+
+  rules: List<Text> = if second == "fresh eyes" { [second] } else { ["fresh eyes", second] }
+  expect needed(given(workflow, "draft=Ann price=Ann").ask_remedy("file", "Di"))
+    == rules.map(rule => Waiver { rule, step: "review", person: "Ann" })
+}
+
+test "a step that was done by someone who's no candidate for it can call for a waiver" {
+  steps = [step("request", "Bo"), step("approve", "Cy"), step("pay", "Di")]
+  asker = given(Workflow.new(steps, [], [duties]), "approve=Bo")
+  expect asker.ask("pay").fatal["Di"] == DeadEnd { steps: ["request"], rules: [duties] }
+  expect asker.ask_remedy("pay", "Di")
+    == :these_would(waived("duties:request=Bo"), assignment("request=Bo approve=Bo pay=Di"))
 }
 
 test "a finished step is never offered a waiver, though one would do for two" {

@@ -1,4 +1,5 @@
 import whomay { Answer, Conflict, DeadEnd, Workflow }
+import ./asking { given }
 import ./helpers { apart, assignment, different, same, step, team }
 
 // Only Cy can approve, and the approver can't be the reviewer.
@@ -93,4 +94,16 @@ test "a dead end shows only the rules that it needs, unless the budget runs out 
     == :fatal(DeadEnd { steps: ["sign"], rules: [same("draft sign")] })
   expect workflow.verdict("draft", "ann", Map(), budget: 0)
     == :fatal(DeadEnd { steps: ["sign", "file"], rules })
+}
+
+test "a workflow may be empty, and then every step is unknown" {
+  expect Workflow.new([], [], []).who_may_take("draft", Map()) fails :unknown_step("draft")
+}
+
+test "a case that has no rules needs no budget, and no waiver" {
+  asker = given(Workflow.new([step("draft", "Ann Bo"), step("review", "Cy Di")], [], []), "")
+  person = each("Ann", "Bo")
+  sample = assignment("draft={person} review=Cy")
+  expect asker.ask("draft", budget: 0).allowed[person] == sample
+  expect asker.ask_remedy("draft", person, budget: 0) == :these_would([], sample)
 }

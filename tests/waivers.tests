@@ -1,7 +1,7 @@
 // Rules that are waived for one person on one step.
-import whomay { Conflict, DeadEnd, Rule }
+import whomay { Conflict, DeadEnd, Rule, Workflow }
 import ./asking { given }
-import ./helpers { different, waivable, waived }
+import ./helpers { assignment, different, step, waivable, waived }
 import ./panels { large_panel }
 import ./purchase { duties, outside, owner, purchase }
 
@@ -33,6 +33,18 @@ test "the lookahead goes by a waiver, unless its person can't take the step" {
 
   answer = given(workflow, "request=Ann", waivers: "duties:approve=Ann").ask("approve")
   expect answer.barred["Ann"] == [by(outside)] and answer.fatal["Cy"] == stranded
+}
+
+test "a waiver frees its step from all of the rule's others, so two let one person take three" {
+  steps = [step("request", "Ann Cy"), step("approve", "Cy"), step("pay", "Cy")]
+  workflow = Workflow.new(steps, [], [duties])
+  both = given(workflow, "", waivers: "duties:approve=Cy duties:pay=Cy").ask("request")
+  expect both.allowed.keys() == ["Ann", "Cy"]
+  expect both.allowed["Cy"] == assignment("request=Cy approve=Cy pay=Cy")
+
+  one = given(workflow, "", waivers: "duties:pay=Cy").ask("request")
+  expect one.allowed.keys() == ["Ann"]
+  expect one.fatal["Cy"] == DeadEnd { steps: ["approve"], rules: [duties] }
 }
 
 test "a past breach is accepted once either of its steps is waived for whoever did it" {
