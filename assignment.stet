@@ -8,13 +8,13 @@ pub type Assignment = Map<Text, Text>
 // Whoever did a step needn't be among its candidates, since they may have left that job since.
 fn Workflow.check_done(self, done: Assignment, records: Records, waivers: [Waiver]) fails Problem {
   claim succeeds
-    == (@accepts(records, done)
+    == (@accepts_records(records, done)
       and @accepts_waivers(waivers)
-      and @obeys_rules_under(done, records, waivers)
-      and @has_teams_given(done, records)
+      and @obeys_rules(done, records, waivers)
+      and @has_teams_for(done, records)
       and every name, _ in done { @has_step(name) })
   claim never fails :unknown_person(_, _)
-  claim if fails :already_broken(_, _, _) { not @obeys_rules_under(done, records, waivers) }
+  claim if fails :already_broken(_, _, _) { not @obeys_rules(done, records, waivers) }
 
   for name, _ in done {
     if not @qualified.has(name) { fail :unknown_step(name) }
@@ -71,9 +71,9 @@ fn Workflow.check_sample(
   waivers: [Waiver],
   away: Absences,
 ) {
-  proved require @accepts(records, done)
+  proved require @accepts_records(records, done)
   proved require sample.get(step) == person
-    and @finishes_without(sample, done, records, waivers, away.listed)
+    and @finishes(sample, done, records, waivers, away.listed)
   claim never panics
 
   if sample.get(step) != person or not @is_finished_by(sample, done, records, waivers, away) {
@@ -89,8 +89,8 @@ fn Workflow.is_finished_by(
   waivers: [Waiver],
   away: Absences,
 ) -> Bool {
-  proved require @accepts(records, done)
-  claim result == @finishes_without(sample, done, records, waivers, away.listed)
+  proved require @accepts_records(records, done)
+  claim result == @finishes(sample, done, records, waivers, away.listed)
 
   sample.all((name, _) => @qualified.has(name))
     and @steps.all(step => {
@@ -113,7 +113,7 @@ fn Workflow.first_breach(
   waivers: [Waiver],
 ) -> (Text, Text)? {
   proved require every _, record in records { @lists_all_of(record) }
-  claim (result is none) == @obeys_under(rule, assignment, records, waivers)
+  claim (result is none) == @obeys(rule, assignment, records, waivers)
 
   for at, second in rule.steps {
     second_person = assignment.get(second) else continue
@@ -133,7 +133,7 @@ fn Workflow.first_breach(
 
 // Whether `sample` gives a person to each step and to nothing else, keeps what's been done, gives
 // the other steps to candidates who aren't away, and obeys every rule.
-pub spec fn Workflow.finishes_without(
+pub spec fn Workflow.finishes(
   self,
   sample: Assignment,
   done: Assignment,
@@ -143,12 +143,12 @@ pub spec fn Workflow.finishes_without(
 ) -> Bool {
   (every name, _ in sample { @has_step(name) })
     and (every step in @steps {
-      sample.get(step.name) is some(person) and fits_without(step, person, done, away)
+      sample.get(step.name) is some(person) and fits(step, person, done, away)
     })
-    and @obeys_rules_under(sample, records, waivers)
+    and @obeys_rules(sample, records, waivers)
 }
 
-pub spec fn fits_without(step: Step, person: Str, done: Assignment, away: [Text]) -> Bool {
+pub spec fn fits(step: Step, person: Str, done: Assignment, away: [Text]) -> Bool {
   if done.get(step.name) is some(done_by) {
     person == done_by
   } else {
@@ -156,16 +156,16 @@ pub spec fn fits_without(step: Step, person: Str, done: Assignment, away: [Text]
   }
 }
 
-pub spec fn Workflow.obeys_rules_under(
+pub spec fn Workflow.obeys_rules(
   self,
   assignment: Assignment,
   records: Records,
   waivers: [Waiver],
 ) -> Bool {
-  every rule in @rules { @obeys_under(rule, assignment, records, waivers) }
+  every rule in @rules { @obeys(rule, assignment, records, waivers) }
 }
 
-pub spec fn Workflow.obeys_under(
+pub spec fn Workflow.obeys(
   self,
   rule: Rule,
   assignment: Assignment,
@@ -178,13 +178,7 @@ pub spec fn Workflow.obeys_under(
           and assignment.get(rule.steps[j]) is some(second)
           and not rule.is_waived_for(rule.steps[i], first, waivers)
           and not rule.is_waived_for(rule.steps[j], second, waivers) {
-        @may_pair_given(
-          rule.kind,
-          first,
-          second,
-          records.get(rule.steps[i]),
-          records.get(rule.steps[j]),
-        )
+        @may_pair(rule.kind, first, second, records.get(rule.steps[i]), records.get(rule.steps[j]))
       }
     }
   }
@@ -192,7 +186,7 @@ pub spec fn Workflow.obeys_under(
 
 // Whether everyone who did a step under a different-team rule is on a team, by that step's record
 // if it has one.
-pub spec fn Workflow.has_teams_given(self, done: Assignment, records: Records) -> Bool {
+pub spec fn Workflow.has_teams_for(self, done: Assignment, records: Records) -> Bool {
   every rule in @rules, name in rule.steps {
     if rule.kind == :different_team and done.get(name) is some(person) {
       any team in @teams { team.counts(person, records.get(name)) }

@@ -56,12 +56,12 @@ pub fn nobody_checks_their_own_work(
   answer = workflow.who_may_take(step, done, budget, records, waivers, away)
   prove every person, _ in answer.allowed, rule in workflow.rules, earlier in rule.steps {
     if rule.steps.has(step) and done.get(earlier) is some(author) {
-      workflow.may_pair_given(rule.kind, person, author, none, records.get(earlier))
+      workflow.may_pair(rule.kind, person, author, none, records.get(earlier))
         or is_signed_off(rule, earlier, author, waivers)
         or is_signed_off(rule, step, person, waivers)
     }
   } by {
-    prove not workflow.clashes_under(rule, step, person, earlier, done, records, waivers)
+    prove not workflow.clashes(rule, step, person, earlier, done, records, waivers)
   }
 
   answer
@@ -103,13 +103,13 @@ pub fn moving_teams_opens_no_door(
   prove every _, sample in answer.allowed, rule in workflow.rules, i, earlier in rule.steps, j, open in rule.steps {
     if done.get(earlier) is some(author) and not done.has(open) {
       sample.get(open) is some(person)
-        and (workflow.may_pair_given(rule.kind, author, person, records.get(earlier), none)
+        and (workflow.may_pair(rule.kind, author, person, records.get(earlier), none)
           or is_signed_off(rule, earlier, author, waivers)
           or is_signed_off(rule, open, person, waivers))
     }
   } by {
-    prove workflow.finishes_without(sample, done, records, waivers, away)
-    prove workflow.obeys_under(rule, sample, records, waivers)
+    prove workflow.finishes(sample, done, records, waivers, away)
+    prove workflow.obeys(rule, sample, records, waivers)
     prove sample.get(earlier) == done.get(earlier) and sample.has(open) and not records.has(open)
     prove i != j
   }
@@ -179,7 +179,7 @@ pub fn nobody_who_could_finish_is_turned_away(
   // undecided.
   claim if succeeds {
     every sample: Assignment {
-      if workflow.finishes_without(sample, done, records, waivers, away)
+      if workflow.finishes(sample, done, records, waivers, away)
           and sample.get(step) is some(person) {
         result.allowed.has(person) or result.undecided.has(person)
       }
@@ -188,18 +188,16 @@ pub fn nobody_who_could_finish_is_turned_away(
 
   answer = workflow.who_may_take(step, done, budget, records, waivers, away)
   prove every _, dead_end in answer.fatal, sample: Assignment {
-    if workflow.finishes_without(sample, done, records, waivers, away) {
-      workflow.gets_past_without(sample, dead_end, done, records, waivers, away)
+    if workflow.finishes(sample, done, records, waivers, away) {
+      workflow.gets_past(sample, dead_end, done, records, waivers, away)
     }
   }
 
   prove every person, conflicts in answer.barred, sample: Assignment {
-    if workflow.finishes_without(sample, done, records, waivers, away) {
-      sample.get(step) != person
-    }
+    if workflow.finishes(sample, done, records, waivers, away) { sample.get(step) != person }
   } by {
-    prove workflow.is_real_under(conflicts[0], step, person, done, records, waivers)
-    prove workflow.obeys_under(conflicts[0].rule, sample, records, waivers)
+    prove workflow.is_real_conflict(conflicts[0], step, person, done, records, waivers)
+    prove workflow.obeys(conflicts[0].rule, sample, records, waivers)
     prove sample.get(conflicts[0].earlier_step) == conflicts[0].done_by
   }
 
@@ -219,14 +217,14 @@ spec fn breaks_nothing_else(
         and assignment.get(second) is some(other) {
       is_signed_off(rule, first, one, waivers)
         or is_signed_off(rule, second, other, waivers)
-        or workflow.may_pair_given(rule.kind, one, other, records.get(first), records.get(second))
+        or workflow.may_pair(rule.kind, one, other, records.get(first), records.get(second))
     }
   }
 }
 
 proof fn obeying_breaks_nothing(workflow: Workflow, records: Records, waivers: [Waiver]) {
   claim every assignment: Assignment {
-    if workflow.obeys_rules_under(assignment, records, waivers) {
+    if workflow.obeys_rules(assignment, records, waivers) {
       breaks_nothing_else(workflow, assignment, records, waivers)
     }
   }
@@ -271,7 +269,7 @@ pub fn granting_what_is_needed_is_enough(
 
   :these_would(further, sample) = remedy else return none
   granted = waivers + further
-  prove workflow.obeys_rules_under(done, records, granted)
+  prove workflow.obeys_rules(done, records, granted)
   verdict = workflow.verdict(step, person, done, budget, records, granted, away)
   proof finishing_is_not_turned_away(
     workflow, verdict, sample, step, person, done, records, granted, away,
@@ -290,19 +288,18 @@ proof fn finishing_is_not_turned_away(
   waivers: [Waiver],
   away: [Text],
 ) {
-  require workflow.is_justified_without(verdict, step, person, done, records, waivers, away)
-  require workflow.is_open_under(step, done, records, waivers)
-  require workflow.finishes_without(sample, done, records, waivers, away),
-    sample.get(step) == person
+  require workflow.is_justified(verdict, step, person, done, records, waivers, away)
+  require workflow.is_open(step, done, records, waivers)
+  require workflow.finishes(sample, done, records, waivers, away), sample.get(step) == person
   claim verdict is :allowed(_) or verdict is :undecided
 
   if verdict is :fatal(dead_end) {
-    prove workflow.gets_past_without(sample, dead_end, done, records, waivers, away)
+    prove workflow.gets_past(sample, dead_end, done, records, waivers, away)
   }
 
   if verdict is :barred(conflicts) {
-    prove workflow.is_real_under(conflicts[0], step, person, done, records, waivers)
-    prove workflow.obeys_under(conflicts[0].rule, sample, records, waivers)
+    prove workflow.is_real_conflict(conflicts[0], step, person, done, records, waivers)
+    prove workflow.obeys(conflicts[0].rule, sample, records, waivers)
     prove sample.get(conflicts[0].earlier_step) == conflicts[0].done_by
   }
 }
@@ -320,31 +317,28 @@ pub fn nobody_is_told_to_give_up_in_vain(
   // If none would help, then no waivers at all would, not even for steps that are finished.
   claim if succeeds and result is :none_would(_) {
     every others: List<Waiver>, sample: Assignment {
-      not (workflow.finishes_without(sample, done, records, others, away)
-        and sample.get(step) == person)
+      not (workflow.finishes(sample, done, records, others, away) and sample.get(step) == person)
     }
   }
 
   remedy = workflow.waivers_needed(step, person, done, budget, records, waivers, away)
   if remedy is :none_would(:fatal(dead_end)) {
     prove every others: List<Waiver>, sample: Assignment {
-      if workflow.finishes_without(sample, done, records, others, away) {
-        workflow.gets_past_without(sample, dead_end, done, records, waivers, away)
+      if workflow.finishes(sample, done, records, others, away) {
+        workflow.gets_past(sample, dead_end, done, records, waivers, away)
       }
     } by {
-      prove every rule in dead_end.rules { workflow.obeys_under(rule, sample, records, others) }
-      prove every rule in dead_end.rules { workflow.obeys_under(rule, sample, records, waivers) }
+      prove every rule in dead_end.rules { workflow.obeys(rule, sample, records, others) }
+      prove every rule in dead_end.rules { workflow.obeys(rule, sample, records, waivers) }
     }
   }
 
   if remedy is :none_would(:barred(conflicts)) {
     prove every others: List<Waiver>, sample: Assignment {
-      if workflow.finishes_without(sample, done, records, others, away) {
-        sample.get(step) != person
-      }
+      if workflow.finishes(sample, done, records, others, away) { sample.get(step) != person }
     } by {
-      prove workflow.is_real_under(conflicts[0], step, person, done, records, others)
-      prove workflow.obeys_under(conflicts[0].rule, sample, records, others)
+      prove workflow.is_real_conflict(conflicts[0], step, person, done, records, others)
+      prove workflow.obeys(conflicts[0].rule, sample, records, others)
       prove sample.get(conflicts[0].earlier_step) == conflicts[0].done_by
     }
   }
@@ -425,42 +419,4 @@ pub fn nobody_who_is_away_is_offered_a_waiver(
   }
 
   workflow.waivers_needed(step, person, done, budget, records, waivers, away)
-}
-
-// A caller who gives no records can still put the promises in the terms that take none.
-pub fn records_are_optional(workflow: Workflow, step: Str, done: Assignment) -> Answer
-    fails Problem {
-  claim succeeds == workflow.is_open(step, done)
-  claim if succeeds { workflow.is_sound(result, step, done) }
-
-  workflow.who_may_take(step, done)
-}
-
-// So can one who gives no waivers.
-pub fn waivers_are_optional(
-  workflow: Workflow,
-  step: Str,
-  done: Assignment,
-  records: Records,
-) -> Answer fails Problem {
-  claim succeeds == workflow.is_open_given(step, done, records)
-  claim if succeeds { workflow.is_sound_given(result, step, done, records) }
-
-  workflow.who_may_take(step, done, records: records)
-}
-
-// And so can one who gives no list of who's away.
-pub fn the_list_of_who_is_away_is_optional(
-  workflow: Workflow,
-  step: Str,
-  done: Assignment,
-  records: Records,
-  waivers: [Waiver],
-) -> Answer fails Problem {
-  claim succeeds == workflow.is_open_under(step, done, records, waivers)
-  claim if succeeds {
-    workflow.is_sound_under(result, step, done, records, waivers)
-  }
-
-  workflow.who_may_take(step, done, records: records, waivers: waivers)
 }

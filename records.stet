@@ -8,7 +8,7 @@ pub type Records = Map<Text, Set<Text>>
 
 // A record with a slip in it would let the doer's old teammates check their work.
 fn Workflow.check_records(self, records: Records, done: Assignment) fails Problem {
-  claim succeeds == @accepts(records, done)
+  claim succeeds == @accepts_records(records, done)
   claim never fails :unknown_person(_, _)
   claim never fails :already_broken(_, _, _)
 
@@ -22,7 +22,7 @@ fn Workflow.check_records(self, records: Records, done: Assignment) fails Proble
 }
 
 // Whether each record is for a finished step, and has only teams that the workflow lists.
-pub spec fn Workflow.accepts(self, records: Records, done: Assignment) -> Bool {
+pub spec fn Workflow.accepts_records(self, records: Records, done: Assignment) -> Bool {
   every step, record in records { @has_step(step) and done.has(step) and @lists_all_of(record) }
 }
 

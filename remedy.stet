@@ -26,11 +26,11 @@ pub fn Workflow.waivers_needed(
   waivers: [Waiver] = [],
   away: [Text] = [],
 ) -> Remedy fails Problem {
-  spec is_open = @is_open_under(step, done, records, waivers) and @is_candidate(step, person)
+  spec is_open = @is_open(step, done, records, waivers) and @is_candidate(step, person)
 
   claim succeeds == (is_open and @knows_all(away) and not away.has(person))
   claim if succeeds {
-    @is_right_remedy_without(result, step, person, done, records, waivers, away)
+    @is_right_remedy(result, step, person, done, records, waivers, away)
   }
 
   // Nobody doubles up if as few waivers would avoid it, unless the budget ran out.
@@ -40,7 +40,7 @@ pub fn Workflow.waivers_needed(
   }
 
   claim if fails :unknown_person(earlier, name) { @is_first_unknown(earlier, name, done) }
-  claim if fails :already_broken(_, _, _) { not @obeys_rules_under(done, records, waivers) }
+  claim if fails :already_broken(_, _, _) { not @obeys_rules(done, records, waivers) }
   claim if fails :unknown_away(name) { is_open and @is_first_unknown_away(name, away) }
   claim if fails :is_away(name) { is_open and @knows_all(away) and name == person }
   claim if succeeds { splitting.guesses() <= budget }
@@ -170,7 +170,7 @@ fn Workflow.waiver_for(self, lift: Lift, sample: Assignment) -> Waiver {
 }
 
 // What's promised of the answer.
-pub spec fn Workflow.is_right_remedy_without(
+pub spec fn Workflow.is_right_remedy(
   self,
   remedy: Remedy,
   step: Str,
@@ -182,11 +182,11 @@ pub spec fn Workflow.is_right_remedy_without(
 ) -> Bool {
   match remedy {
     :these_would(further, sample) => {
-      @frees_without(further, sample, step, person, done, records, waivers, away)
+      @frees(further, sample, step, person, done, records, waivers, away)
         and @accepts_waivers(further)
         and (every waiver in further { sample.get(waiver.step) == waiver.person })
         and every others: List<Waiver>, other: Assignment {
-          if @frees_without(others, other, step, person, done, records, waivers, away) {
+          if @frees(others, other, step, person, done, records, waivers, away) {
             further.size <= others.size
           }
         }
@@ -195,12 +195,12 @@ pub spec fn Workflow.is_right_remedy_without(
       not conflicts.is_empty()
         and (every conflict in conflicts {
           not conflict.rule.is_waivable
-            and @is_real_under(conflict, step, person, done, records, waivers)
+            and @is_real_conflict(conflict, step, person, done, records, waivers)
         })
         and @cites_firm_conflicts(conflicts, step, person, done, records)
     }
     :none_would(:fatal(dead_end)) => {
-      @strands_without(dead_end, step, person, done, records, waivers, away)
+      @strands(dead_end, step, person, done, records, waivers, away)
         and (every rule in dead_end.rules { not rule.is_waivable })
         and @cites_firm_conflicts([], step, person, done, records)
     }
@@ -210,7 +210,7 @@ pub spec fn Workflow.is_right_remedy_without(
 
 // Whether `further` is only for open steps, and `sample` gives `person` the step and finishes the
 // case under those and `waivers`.
-pub spec fn Workflow.frees_without(
+pub spec fn Workflow.frees(
   self,
   further: [Waiver],
   sample: Assignment,
@@ -223,7 +223,7 @@ pub spec fn Workflow.frees_without(
 ) -> Bool {
   (every waiver in further { not done.has(waiver.step) })
     and sample.get(step) == person
-    and @finishes_without(sample, done, records, waivers + further, away)
+    and @finishes(sample, done, records, waivers + further, away)
 }
 
 // Whether someone has an open step, and another step of the same different-team rule.
@@ -250,7 +250,7 @@ pub spec fn Workflow.must_double_up(
 ) -> Bool {
   every further: List<Waiver>, sample: Assignment {
     if further.size <= count
-        and @frees_without(further, sample, step, person, done, records, waivers, away) {
+        and @frees(further, sample, step, person, done, records, waivers, away) {
       @doubles_up(sample, done)
     }
   }
@@ -266,7 +266,7 @@ pub spec fn Workflow.cites_firm_conflicts(
   records: Records,
 ) -> Bool {
   every rule in @rules, earlier in rule.steps {
-    if not rule.is_waivable and @clashes_given(rule, step, person, earlier, done, records) {
+    if not rule.is_waivable and @clashes(rule, step, person, earlier, done, records, []) {
       cites(conflicts, rule, earlier)
     }
   }

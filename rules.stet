@@ -14,7 +14,7 @@ fn Workflow.conflicts(
   records: Records,
   waivers: [Waiver],
 ) -> List<Conflict> {
-  claim @are_all_under(result, step, person, done, records, waivers)
+  claim @are_all_conflicts(result, step, person, done, records, waivers)
 
   var found = List<Conflict>()
   for rule in @rules {
@@ -36,11 +36,11 @@ fn Workflow.conflicts_with(
   claim every conflict in result {
     conflict.rule == rule
       and done.get(conflict.earlier_step) == conflict.done_by
-      and @clashes_under(rule, step, person, conflict.earlier_step, done, records, waivers)
+      and @clashes(rule, step, person, conflict.earlier_step, done, records, waivers)
   }
 
   claim every earlier in rule.steps {
-    if @clashes_under(rule, step, person, earlier, done, records, waivers) {
+    if @clashes(rule, step, person, earlier, done, records, waivers) {
       cites(result, rule, earlier)
     }
   }
@@ -65,7 +65,7 @@ fn Workflow.permits(
   second_record: read Set<Text>?,
 ) -> Bool {
   proved require if first_record is some(record) { @lists_all_of(record) }
-  claim result == @may_pair_given(kind, first, second, first_record, second_record)
+  claim result == @may_pair(kind, first, second, first_record, second_record)
 
   match kind {
     :same_person => first == second
@@ -101,7 +101,7 @@ pub spec fn Workflow.are_teammates(self, first: Str, second: Str) -> Bool {
   any team in @teams { team.members.has(first) and team.members.has(second) }
 }
 
-pub spec fn Workflow.may_pair_given(
+pub spec fn Workflow.may_pair(
   self,
   kind: Kind,
   first: Str,
@@ -119,7 +119,7 @@ pub spec fn Workflow.may_pair_given(
 }
 
 // Whether `person` would break `rule` by taking `step`, because of who did `earlier`.
-pub spec fn Workflow.clashes_under(
+pub spec fn Workflow.clashes(
   self,
   rule: Rule,
   step: Str,
@@ -132,12 +132,12 @@ pub spec fn Workflow.clashes_under(
   rule.steps.has(step)
     and rule.steps.has(earlier)
     and done.get(earlier) is some(done_by)
-    and not @may_pair_given(rule.kind, person, done_by, none, records.get(earlier))
+    and not @may_pair(rule.kind, person, done_by, none, records.get(earlier))
     and not rule.is_waived_for(step, person, waivers)
     and not rule.is_waived_for(earlier, done_by, waivers)
 }
 
-pub spec fn Workflow.is_barred_under(
+pub spec fn Workflow.is_barred(
   self,
   step: Str,
   person: Str,
@@ -147,13 +147,13 @@ pub spec fn Workflow.is_barred_under(
 ) -> Bool {
   any rule in @rules {
     any earlier in rule.steps {
-      @clashes_under(rule, step, person, earlier, done, records, waivers)
+      @clashes(rule, step, person, earlier, done, records, waivers)
     }
   }
 }
 
 // Whether each of the conflicts is real, and no real one is missing.
-pub spec fn Workflow.are_all_under(
+pub spec fn Workflow.are_all_conflicts(
   self,
   conflicts: [Conflict],
   step: Str,
@@ -163,18 +163,18 @@ pub spec fn Workflow.are_all_under(
   waivers: [Waiver],
 ) -> Bool {
   (every conflict in conflicts {
-    @is_real_under(conflict, step, person, done, records, waivers)
+    @is_real_conflict(conflict, step, person, done, records, waivers)
   })
     and every rule in @rules {
       every earlier in rule.steps {
-        if @clashes_under(rule, step, person, earlier, done, records, waivers) {
+        if @clashes(rule, step, person, earlier, done, records, waivers) {
           cites(conflicts, rule, earlier)
         }
       }
     }
 }
 
-pub spec fn Workflow.is_real_under(
+pub spec fn Workflow.is_real_conflict(
   self,
   conflict: Conflict,
   step: Str,
@@ -185,7 +185,7 @@ pub spec fn Workflow.is_real_under(
 ) -> Bool {
   @rules.has(conflict.rule)
     and done.get(conflict.earlier_step) == conflict.done_by
-    and @clashes_under(conflict.rule, step, person, conflict.earlier_step, done, records, waivers)
+    and @clashes(conflict.rule, step, person, conflict.earlier_step, done, records, waivers)
 }
 
 pub spec fn cites(conflicts: [Conflict], rule: Rule, earlier: Str) -> Bool {

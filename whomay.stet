@@ -22,9 +22,6 @@ part records
 part remedy
 part rules
 part waivers
-part with_nobody_away
-part without_records
-part without_waivers
 part workflow
 
 // How many guesses the lookahead may make for one candidate.
@@ -64,12 +61,10 @@ pub fn Workflow.who_may_take(
   waivers: [Waiver] = [],
   away: [Text] = [],
 ) -> Answer fails Problem {
-  spec is_open = @is_open_under(step, done, records, waivers)
+  spec is_open = @is_open(step, done, records, waivers)
 
   claim succeeds == (is_open and @knows_all(away))
-  claim if succeeds {
-    @is_sound_without(result, step, done, records, waivers, away)
-  }
+  claim if succeeds { @is_sound(result, step, done, records, waivers, away) }
 
   claim if succeeds {
     every asked in @steps, person: Text {
@@ -80,7 +75,7 @@ pub fn Workflow.who_may_take(
   }
 
   claim if fails :unknown_person(earlier, name) { @is_first_unknown(earlier, name, done) }
-  claim if fails :already_broken(_, _, _) { not @obeys_rules_under(done, records, waivers) }
+  claim if fails :already_broken(_, _, _) { not @obeys_rules(done, records, waivers) }
   claim if fails :unknown_away(name) { is_open and @is_first_unknown_away(name, away) }
   claim if succeeds {
     budget * result.undecided.size <= splitting.guesses() <= budget * result.looked_ahead()
@@ -98,7 +93,7 @@ pub fn Workflow.who_may_take(
   candidates = @qualified[step]
   var answer = Answer {}
   for person in candidates {
-    invariant @is_sound_without(answer, step, done, records, waivers, away)
+    invariant @is_sound(answer, step, done, records, waivers, away)
     invariant every other: Text {
       answer.mentions(other)
         == Int(candidates.has(other) and not absent.has(other) and not _rest.has(other))
@@ -134,15 +129,15 @@ pub fn Workflow.verdict(
   waivers: [Waiver] = [],
   away: [Text] = [],
 ) -> Verdict fails Problem {
-  spec is_open = @is_open_under(step, done, records, waivers) and @is_candidate(step, person)
+  spec is_open = @is_open(step, done, records, waivers) and @is_candidate(step, person)
 
   claim succeeds == (is_open and @knows_all(away) and not away.has(person))
   claim if succeeds {
-    @is_justified_without(result, step, person, done, records, waivers, away)
+    @is_justified(result, step, person, done, records, waivers, away)
   }
 
   claim if fails :unknown_person(earlier, name) { @is_first_unknown(earlier, name, done) }
-  claim if fails :already_broken(_, _, _) { not @obeys_rules_under(done, records, waivers) }
+  claim if fails :already_broken(_, _, _) { not @obeys_rules(done, records, waivers) }
   claim if fails :unknown_away(name) { is_open and @is_first_unknown_away(name, away) }
   claim if fails :is_away(name) { is_open and @knows_all(away) and name == person }
   claim if succeeds { splitting.guesses() <= budget }
@@ -169,10 +164,10 @@ fn Workflow.check_question(
   waivers: [Waiver],
 ) fails Problem {
   claim succeeds
-    == (@is_open_under(step, done, records, waivers)
+    == (@is_open(step, done, records, waivers)
       and if about is some(person) { @is_candidate(step, person) })
   claim if fails :unknown_person(earlier, name) { @is_first_unknown(earlier, name, done) }
-  claim if fails :already_broken(_, _, _) { not @obeys_rules_under(done, records, waivers) }
+  claim if fails :already_broken(_, _, _) { not @obeys_rules(done, records, waivers) }
   claim never fails :unknown_away(_)
   claim never fails :is_away(_)
 
@@ -199,7 +194,7 @@ fn Workflow.judge(
   puzzle: Puzzle,
   budget: Size,
 ) -> Verdict {
-  proved require @is_open_under(step, done, records, waivers) and @is_candidate(step, person)
+  proved require @is_open(step, done, records, waivers) and @is_candidate(step, person)
   proved require not away.has(person)
   proved require roster.describes(self, done, records, away.listed)
     and puzzle.follows_from(roster)
@@ -207,7 +202,7 @@ fn Workflow.judge(
   proved require roster.has_distinct_steps()
     and roster.admits(excuses)
     and roster.lists_waivers(excuses, self, done, waivers)
-  claim @is_justified_without(result, step, person, done, records, waivers, away.listed)
+  claim @is_justified(result, step, person, done, records, waivers, away.listed)
   claim if succeeds {
     splitting.guesses() <= if result is :barred(_) { 0 } else { budget }
   }
@@ -258,7 +253,7 @@ fn Workflow.dead_end(self, cause: Cause, step: Str, done: Assignment) -> DeadEnd
 }
 
 // Whether `step` is still to be done, in a case that's in order so far.
-pub spec fn Workflow.is_open_under(
+pub spec fn Workflow.is_open(
   self,
   step: Str,
   done: Assignment,
@@ -267,15 +262,15 @@ pub spec fn Workflow.is_open_under(
 ) -> Bool {
   @has_step(step)
     and not done.has(step)
-    and @obeys_rules_under(done, records, waivers)
-    and @accepts(records, done)
+    and @obeys_rules(done, records, waivers)
+    and @accepts_records(records, done)
     and @accepts_waivers(waivers)
-    and @has_teams_given(done, records)
+    and @has_teams_for(done, records)
     and every name, _ in done { @has_step(name) and not @has_unknown_person(name, done) }
 }
 
 // What's promised of a verdict.
-pub spec fn Workflow.is_justified_without(
+pub spec fn Workflow.is_justified(
   self,
   verdict: Verdict,
   step: Str,
@@ -288,20 +283,20 @@ pub spec fn Workflow.is_justified_without(
   match verdict {
     :allowed(sample) => {
       sample.get(step) == person
-        and @finishes_without(sample, done, records, waivers, away)
-        and not @is_barred_under(step, person, done, records, waivers)
+        and @finishes(sample, done, records, waivers, away)
+        and not @is_barred(step, person, done, records, waivers)
     }
-    :barred(conflicts) =>
-      not conflicts.is_empty() and @are_all_under(conflicts, step, person, done, records, waivers)
-    :fatal(dead_end) => @strands_without(dead_end, step, person, done, records, waivers, away)
-      and not @is_barred_under(step, person, done, records, waivers)
-    :undecided => not @is_barred_under(step, person, done, records, waivers)
+    :barred(conflicts) => not conflicts.is_empty()
+      and @are_all_conflicts(conflicts, step, person, done, records, waivers)
+    :fatal(dead_end) => @strands(dead_end, step, person, done, records, waivers, away)
+      and not @is_barred(step, person, done, records, waivers)
+    :undecided => not @is_barred(step, person, done, records, waivers)
   }
 }
 
 // Whether a dead end shows the workflow's own rules and remaining steps, and there's no way to fill
 // those steps under those rules, without those who are away, once `person` has taken `step`.
-pub spec fn Workflow.strands_without(
+pub spec fn Workflow.strands(
   self,
   dead_end: DeadEnd,
   step: Str,
@@ -315,13 +310,13 @@ pub spec fn Workflow.strands_without(
     and (every name in dead_end.steps { @has_step(name) and name != step and not done.has(name) })
     and every sample: Assignment {
       not (sample.get(step) == person
-        and @gets_past_without(sample, dead_end, done, records, waivers, away))
+        and @gets_past(sample, dead_end, done, records, waivers, away))
     }
 }
 
 // Whether `sample` keeps what's been done, gives a dead end's steps to candidates who aren't away,
 // and obeys its rules. It may leave out any other step, and break any other rule.
-pub spec fn Workflow.gets_past_without(
+pub spec fn Workflow.gets_past(
   self,
   sample: Assignment,
   dead_end: DeadEnd,
@@ -338,10 +333,10 @@ pub spec fn Workflow.gets_past_without(
           and not away.has(person)
       }
     })
-    and every rule in dead_end.rules { @obeys_under(rule, sample, records, waivers) }
+    and every rule in dead_end.rules { @obeys(rule, sample, records, waivers) }
 }
 
-pub spec fn Workflow.is_sound_without(
+pub spec fn Workflow.is_sound(
   self,
   answer: Answer,
   step: Str,
@@ -351,17 +346,15 @@ pub spec fn Workflow.is_sound_without(
   away: [Text],
 ) -> Bool {
   (every person, sample in answer.allowed {
-    @is_justified_without(:allowed(sample), step, person, done, records, waivers, away)
+    @is_justified(:allowed(sample), step, person, done, records, waivers, away)
   })
     and (every person, why in answer.barred {
-      @is_justified_without(:barred(why), step, person, done, records, waivers, away)
+      @is_justified(:barred(why), step, person, done, records, waivers, away)
     })
     and (every person, why in answer.fatal {
-      @is_justified_without(:fatal(why), step, person, done, records, waivers, away)
+      @is_justified(:fatal(why), step, person, done, records, waivers, away)
     })
-    and every person in answer.undecided {
-      not @is_barred_under(step, person, done, records, waivers)
-    }
+    and every person in answer.undecided { not @is_barred(step, person, done, records, waivers) }
 }
 
 // How many of the answer's four parts have this person.

@@ -1,9 +1,7 @@
 // A case with its names replaced by numbers, which is the form that the search works on.
 
 import bitset { BitSet }
-import ../whomay {
-  Absences, Assignment, Kind, Records, Rule, Step, Team, Waiver, Workflow, fits_without,
-}
+import ../whomay { Absences, Assignment, Kind, Records, Rule, Step, Team, Waiver, Workflow, fits }
 import ./ranking { rank_teams }
 
 part excuses, past
@@ -46,7 +44,7 @@ pub type Roster {
   }
 
 pub fn Roster.new(workflow: Workflow, done: Assignment, given: Records, away: Absences) -> Roster {
-  proved require workflow.accepts(given, done) and workflow.has_teams_given(done, given)
+  proved require workflow.accepts_records(given, done) and workflow.has_teams_for(done, given)
   claim result.describes(workflow, done, given, away.listed) and result.has_distinct_steps()
 
   steps = Set.of(workflow.steps.map(step => step.name))
@@ -62,7 +60,7 @@ pub fn Roster.new(workflow: Workflow, done: Assignment, given: Records, away: Ab
     if step < steps.size {
       prove workflow.rules[at].steps.has(workflow.steps[step].name)
       prove not records.has(workflow.steps[step].name)
-      prove fits_without(workflow.steps[step], people.key_at(person), done, away.listed)
+      prove fits(workflow.steps[step], people.key_at(person), done, away.listed)
       prove workflow.is_on_a_team(people.key_at(person))
     }
   }
@@ -374,7 +372,7 @@ pub spec fn Roster.describes(
       @options[@steps.size + at].has(n) == (n == @people.size + at)
     })
     and every p in 0..@person_count, q in 0..@person_count {
-      @are_colleagues(p, q) != workflow.may_pair_given(
+      @are_colleagues(p, q) != workflow.may_pair(
         :different_team,
         name_of(p, @people, done, @records),
         name_of(q, @people, done, @records),
@@ -409,10 +407,10 @@ pub spec fn are_options(
   away: [Text],
 ) -> Bool {
   (every name: Text {
-    if fits_without(step, name, done, away) { people.has(name) }
+    if fits(step, name, done, away) { people.has(name) }
   })
     and every n: Int {
-      options.has(n) == (0 <= n < people.size and fits_without(step, people.key_at(n), done, away))
+      options.has(n) == (0 <= n < people.size and fits(step, people.key_at(n), done, away))
     }
 }
 

@@ -82,7 +82,7 @@ proof fn pair_by_name(
   require roster.describes(workflow, done, records, away)
   require stands_for(roster, p, kind, first, sample, done, records)
   require stands_for(roster, q, kind, second, sample, done, records)
-  claim roster.may_pair(kind, p, q) == workflow.may_pair_given(
+  claim roster.may_pair(kind, p, q) == workflow.may_pair(
     kind,
     sample[first],
     sample[second],
@@ -113,18 +113,18 @@ proof fn cause_by_name(
 
   require workflow.is_named_by(cause, dead_end, step_name, done)
 
-  claim workflow.strands_without(dead_end, step_name, person_name, done, records, waivers, away)
+  claim workflow.strands(dead_end, step_name, person_name, done, records, waivers, away)
 
   prove every sample: Assignment {
     not (sample.get(step_name) == person_name
-      and workflow.gets_past_without(sample, dead_end, done, records, waivers, away))
+      and workflow.gets_past(sample, dead_end, done, records, waivers, away))
   } by {
     spec plan = plan_of(roster, sample)
     prove plan.at(question.step) == question.person
     prove every number in cause.steps {
       if number < roster.steps.size {
         sample.get(workflow.steps[number].name) is some(name)
-          and fits_without(workflow.steps[number], name, done, away)
+          and fits(workflow.steps[number], name, done, away)
       }
     }
 
@@ -140,7 +140,7 @@ proof fn cause_by_name(
         question.keeps(number, a, b, plan.at(a), plan.at(b))
       }
     } by {
-      prove workflow.obeys_under(workflow.rules[number], sample, records, waivers)
+      prove workflow.obeys(workflow.rules[number], sample, records, waivers)
       seat_by_name(workflow, question, number, i, plan.at(a), sample, done, records, waivers, away)
       seat_by_name(workflow, question, number, j, plan.at(b), sample, done, records, waivers, away)
       spec rule = workflow.rules[number]
@@ -211,7 +211,7 @@ spec fn Workflow.is_put_by(
   away: [Text],
 ) -> Bool {
   question.roster.describes(self, done, records, away)
-    and @accepts(records, done)
+    and @accepts_records(records, done)
     and question.roster.lists_waivers(question.excuses, self, done, waivers)
     and question.is_in_order()
 }
@@ -238,7 +238,7 @@ spec fn Workflow.allows_pair(
     and sample.get(b) is some(second)
     and (rule.is_waived_for(a, first, waivers)
       or rule.is_waived_for(b, second, waivers)
-      or @may_pair_given(rule.kind, first, second, records.get(a), records.get(b)))
+      or @may_pair(rule.kind, first, second, records.get(a), records.get(b)))
 }
 
 // Once every step has one of its options, any two obey a rule by name just when they do by number.
@@ -258,7 +258,7 @@ proof fn pairs_by_name(
     are_named(people, sample, roster)
 
   claim every step in workflow.steps {
-    sample.get(step.name) is some(name) and fits_without(step, name, done, away)
+    sample.get(step.name) is some(name) and fits(step, name, done, away)
   }
 
   claim every rule in workflow.rules, name in rule.steps { sample.has(name) }
@@ -305,12 +305,10 @@ proof fn sample_by_name(
   require question.is_answered_by(people), are_named(people, sample, roster)
   require every name, _ in sample { roster.steps.has(name) }
 
-  claim workflow.finishes_without(sample, done, records, waivers, away)
+  claim workflow.finishes(sample, done, records, waivers, away)
 
   pairs_by_name(workflow, question, people, sample, done, records, waivers, away)
-  prove every number, rule in workflow.rules {
-    workflow.obeys_under(rule, sample, records, waivers)
-  } by {
+  prove every number, rule in workflow.rules { workflow.obeys(rule, sample, records, waivers) } by {
     prove every j in 0..roster.rules[number].steps.size, i in 0..j {
       workflow.allows_pair(rule, i, j, sample, records, waivers)
     }

@@ -84,12 +84,12 @@ proof fn solution_by_name(
       and sample.get(further[i].step) == further[i].person
   }
 
-  claim workflow.finishes_without(sample, done, records, waivers + further, away)
+  claim workflow.finishes(sample, done, records, waivers + further, away)
   claim workflow.accepts_waivers(further)
 
   pairs_by_name(workflow, question, people, sample, done, records, waivers, away)
   prove every number, rule in workflow.rules {
-    workflow.obeys_under(rule, sample, records, waivers + further)
+    workflow.obeys(rule, sample, records, waivers + further)
   } by {
     spec steps = roster.rules[number].steps
     prove roster.rules[number].describes(rule, roster.steps, roster.records)
@@ -152,9 +152,7 @@ proof fn no_fewer_by_name(
   spec person_name = roster.people.key_at(question.person)
 
   claim every further: List<Waiver>, sample: Assignment {
-    if workflow.frees_without(
-      further, sample, step_name, person_name, done, records, waivers, away,
-    ) {
+    if workflow.frees(further, sample, step_name, person_name, done, records, waivers, away) {
       best.chosen.size <= further.size
         and if lifting.must_double_up(further.size, twins, question, lifts) {
           workflow.doubles_up(sample, done)
@@ -169,7 +167,7 @@ proof fn no_fewer_by_name(
 
     prove every step in 0..roster.step_count { people[step] == number_of(roster, sample, step) }
     prove every number, step in workflow.steps {
-      sample.get(step.name) is some(name) and fits_without(step, name, done, away)
+      sample.get(step.name) is some(name) and fits(step, name, done, away)
     }
 
     prove roster.offers(people) and are_named(people, sample, roster)
@@ -194,7 +192,7 @@ proof fn no_fewer_by_name(
           and lifts[solution.chosen[k]].rules.has(Size(number))
       }
 
-      prove workflow.obeys_under(rule, sample, records, waivers + further)
+      prove workflow.obeys(rule, sample, records, waivers + further)
       prove i == j or workflow.allows_pair(rule, i, j, sample, records, waivers + further)
       prove i == j
         or workflow.allows_pair(rule, i, j, sample, records, waivers)
