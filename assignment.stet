@@ -6,29 +6,31 @@ part of whomay
 pub type Assignment = Map<Text, Text>
 
 // Whoever did a step needn't be among its candidates, since they may have left that job since.
-fn Workflow.check_done(self, done: Assignment, records: Records, waivers: [Waiver]) fails Problem {
+fn Workflow.check_done(self, facts: Facts) fails Problem {
   claim succeeds
-    == (@accepts_records(records, done)
-      and @accepts_waivers(waivers)
-      and @obeys_rules(done, records, waivers)
-      and @has_teams_for(done, records)
-      and every name, _ in done { @has_step(name) })
+    == (@accepts_records(facts)
+      and @accepts_waivers(facts.waivers)
+      and @obeys_rules(facts.done, facts)
+      and @has_teams_for(facts)
+      and every name, _ in facts.done { @has_step(name) })
   claim never fails :unknown_person(_, _)
-  claim if fails :already_broken(_, _, _) { not @obeys_rules(done, records, waivers) }
+  claim never fails :unknown_away(_)
+  claim never fails :is_away(_)
+  claim if fails :already_broken(_, _, _) { not @obeys_rules(facts.done, facts) }
 
-  for name, _ in done {
+  for name, _ in facts.done {
     if not @qualified.has(name) { fail :unknown_step(name) }
   }
 
-  @check_records(records, done)
-  @check_waivers(waivers)
+  @check_records(facts)
+  @check_waivers(facts.waivers)
   for rule in @rules {
     for name in rule.steps {
-      person = done.get(name) else continue
-      check_has_team(rule, person, @had_a_team(person, records.get(name)))
+      person = facts.done.get(name) else continue
+      check_has_team(rule, person, @had_a_team(person, facts.records.get(name)))
     }
 
-    if @first_breach(rule, done, records, waivers) is some((first, second)) {
+    if @first_breach(rule, facts.done, facts) is some((first, second)) {
       fail :already_broken(rule.name, first, second)
     }
   }
@@ -66,63 +68,53 @@ fn Workflow.check_sample(
   sample: Assignment,
   step: Str,
   person: Str,
-  done: Assignment,
-  records: Records,
-  waivers: [Waiver],
+  facts: Facts,
   away: Absences,
 ) {
-  proved require @accepts_records(records, done)
-  proved require sample.get(step) == person
-    and @finishes(sample, done, records, waivers, away.listed)
+  proved require @accepts_records(facts) and identical(away.listed, facts.away)
+  proved require sample.get(step) == person and @finishes(sample, facts)
   claim never panics
 
-  if sample.get(step) != person or not @is_finished_by(sample, done, records, waivers, away) {
+  if sample.get(step) != person or not @is_finished_by(sample, facts, away) {
     panic("the lookahead's assignment failed its check")
   }
 }
 
-fn Workflow.is_finished_by(
-  self,
-  sample: Assignment,
-  done: Assignment,
-  records: Records,
-  waivers: [Waiver],
-  away: Absences,
-) -> Bool {
-  proved require @accepts_records(records, done)
-  claim result == @finishes(sample, done, records, waivers, away.listed)
+fn Workflow.is_finished_by(self, sample: Assignment, facts: Facts, away: Absences) -> Bool {
+  proved require @accepts_records(facts) and identical(away.listed, facts.away)
+  claim result == @finishes(sample, facts)
 
   sample.all((name, _) => @qualified.has(name))
     and @steps.all(step => {
       person = sample.get(step.name) else return false
-      if done.get(step.name) is some(done_by) {
+      if facts.done.get(step.name) is some(done_by) {
         person == done_by
       } else {
         @qualified[step.name].has(person) and not away.has(person)
       }
     })
-    and @rules.all(rule => @first_breach(rule, sample, records, waivers) is none)
+    and @rules.all(rule => @first_breach(rule, sample, facts) is none)
 }
 
 // Returns two steps whose people break the rule. Steps that have nobody yet are left out.
-fn Workflow.first_breach(
-  self,
-  rule: Rule,
-  assignment: Assignment,
-  records: Records,
-  waivers: [Waiver],
-) -> (Text, Text)? {
-  proved require every _, record in records { @lists_all_of(record) }
-  claim (result is none) == @obeys(rule, assignment, records, waivers)
+fn Workflow.first_breach(self, rule: Rule, assignment: Assignment, facts: Facts) -> (Text, Text)? {
+  proved require every _, record in facts.records { @lists_all_of(record) }
+  claim (result is none) == @obeys(rule, assignment, facts)
 
   for at, second in rule.steps {
     second_person = assignment.get(second) else continue
-    second_record = records.get(second)
+    second_record = facts.records.get(second)
     for first in rule.steps[..at] {
       first_person = assignment.get(first) else continue
-      if not @permits(rule.kind, first_person, second_person, records.get(first), second_record)
-          and not rule.lets_off(first, first_person, waivers)
-          and not rule.lets_off(second, second_person, waivers) {
+      if not @permits(
+        rule.kind,
+        first_person,
+        second_person,
+        facts.records.get(first),
+        second_record,
+      )
+          and not rule.lets_off(first, first_person, facts.waivers)
+          and not rule.lets_off(second, second_person, facts.waivers) {
         return (first, second)
       }
     }
@@ -133,52 +125,40 @@ fn Workflow.first_breach(
 
 // Whether `sample` gives a person to each step and to nothing else, keeps what's been done, gives
 // the other steps to candidates who aren't away, and obeys every rule.
-pub spec fn Workflow.finishes(
-  self,
-  sample: Assignment,
-  done: Assignment,
-  records: Records,
-  waivers: [Waiver],
-  away: [Text],
-) -> Bool {
+pub spec fn Workflow.finishes(self, sample: Assignment, facts: Facts) -> Bool {
   (every name, _ in sample { @has_step(name) })
     and (every step in @steps {
-      sample.get(step.name) is some(person) and fits(step, person, done, away)
+      sample.get(step.name) is some(person) and fits(step, person, facts)
     })
-    and @obeys_rules(sample, records, waivers)
+    and @obeys_rules(sample, facts)
 }
 
-pub spec fn fits(step: Step, person: Str, done: Assignment, away: [Text]) -> Bool {
-  if done.get(step.name) is some(done_by) {
+pub spec fn fits(step: Step, person: Str, facts: Facts) -> Bool {
+  if facts.done.get(step.name) is some(done_by) {
     person == done_by
   } else {
-    step.candidates.has(person) and not away.has(person)
+    step.candidates.has(person) and not facts.away.has(person)
   }
 }
 
-pub spec fn Workflow.obeys_rules(
-  self,
-  assignment: Assignment,
-  records: Records,
-  waivers: [Waiver],
-) -> Bool {
-  every rule in @rules { @obeys(rule, assignment, records, waivers) }
+pub spec fn Workflow.obeys_rules(self, assignment: Assignment, facts: Facts) -> Bool {
+  every rule in @rules { @obeys(rule, assignment, facts) }
 }
 
-pub spec fn Workflow.obeys(
-  self,
-  rule: Rule,
-  assignment: Assignment,
-  records: Records,
-  waivers: [Waiver],
-) -> Bool {
+pub spec fn Workflow.obeys(self, rule: Rule, assignment: Assignment, facts: Facts) -> Bool {
   every j in 0..rule.steps.size {
     every i in 0..j {
       if assignment.get(rule.steps[i]) is some(first)
           and assignment.get(rule.steps[j]) is some(second)
-          and not rule.is_waived_for(rule.steps[i], first, waivers)
-          and not rule.is_waived_for(rule.steps[j], second, waivers) {
-        @may_pair(rule.kind, first, second, records.get(rule.steps[i]), records.get(rule.steps[j]))
+          and not rule.is_waived_for(rule.steps[i], first, facts.waivers)
+          and not rule.is_waived_for(rule.steps[j], second, facts.waivers) {
+        @may_pair(
+          rule.kind,
+          first,
+          second,
+          facts.records.get(rule.steps[i]),
+          facts.records.get(rule.steps[j]),
+        )
       }
     }
   }
@@ -186,10 +166,10 @@ pub spec fn Workflow.obeys(
 
 // Whether everyone who did a step under a different-team rule is on a team, by that step's record
 // if it has one.
-pub spec fn Workflow.has_teams_for(self, done: Assignment, records: Records) -> Bool {
+pub spec fn Workflow.has_teams_for(self, facts: Facts) -> Bool {
   every rule in @rules, name in rule.steps {
-    if rule.kind == :different_team and done.get(name) is some(person) {
-      any team in @teams { team.counts(person, records.get(name)) }
+    if rule.kind == :different_team and facts.done.get(name) is some(person) {
+      any team in @teams { team.counts(person, facts.records.get(name)) }
     }
   }
 }

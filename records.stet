@@ -7,14 +7,14 @@ part of whomay
 pub type Records = Map<Text, Set<Text>>
 
 // A record with a slip in it would let the doer's old teammates check their work.
-fn Workflow.check_records(self, records: Records, done: Assignment) fails Problem {
-  claim succeeds == @accepts_records(records, done)
+fn Workflow.check_records(self, facts: Facts) fails Problem {
+  claim succeeds == @accepts_records(facts)
   claim never fails :unknown_person(_, _)
   claim never fails :already_broken(_, _, _)
 
-  for step, record in records {
+  for step, record in facts.records {
     if not @qualified.has(step) { fail :unknown_step(step) }
-    if not done.has(step) { fail :not_finished(step) }
+    if not facts.done.has(step) { fail :not_finished(step) }
     for team in record {
       if not @team_names.has(team) { fail :unknown_team(step, team) }
     }
@@ -22,8 +22,10 @@ fn Workflow.check_records(self, records: Records, done: Assignment) fails Proble
 }
 
 // Whether each record is for a finished step, and has only teams that the workflow lists.
-pub spec fn Workflow.accepts_records(self, records: Records, done: Assignment) -> Bool {
-  every step, record in records { @has_step(step) and done.has(step) and @lists_all_of(record) }
+pub spec fn Workflow.accepts_records(self, facts: Facts) -> Bool {
+  every step, record in facts.records {
+    @has_step(step) and facts.done.has(step) and @lists_all_of(record)
+  }
 }
 
 pub spec fn Workflow.lists_all_of(self, record: Set<Text>) -> Bool {

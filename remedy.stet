@@ -26,37 +26,30 @@ pub fn Workflow.waivers_needed(
   waivers: [Waiver] = [],
   away: [Text] = [],
 ) -> Remedy fails Problem {
-  spec is_open = @is_open(step, done, records, waivers) and @is_candidate(step, person)
+  spec given = Facts { done, records, waivers, away }
 
-  claim succeeds == (is_open and @knows_all(away) and not away.has(person))
-  claim if succeeds {
-    @is_right_remedy(result, step, person, done, records, waivers, away)
-  }
+  claim succeeds == @can_answer(step, person, given)
+  claim if fails Problem(problem) { @is_right_refusal(problem, step, person, given) }
+  claim if succeeds { @is_right_remedy(result, step, person, given) }
 
   // Nobody doubles up if as few waivers would avoid it, unless the budget ran out.
   claim if succeeds and result is :these_would(further, sample) and splitting.guesses() < budget {
-    not @doubles_up(sample, done)
-      or @must_double_up(further.size, step, person, done, records, waivers, away)
+    not @doubles_up(sample, done) or @must_double_up(further.size, step, person, given)
   }
 
-  claim if fails :unknown_person(earlier, name) { @is_first_unknown(earlier, name, done) }
-  claim if fails :already_broken(_, _, _) { not @obeys_rules(done, records, waivers) }
-  claim if fails :unknown_away(name) { is_open and @is_first_unknown_away(name, away) }
-  claim if fails :is_away(name) { is_open and @knows_all(away) and name == person }
   claim if succeeds { splitting.guesses() <= budget }
   claim if succeeds and result is :undecided { splitting.guesses() == budget }
   claim never panics
   claim terminates
 
-  @check_question(step, person, done, records, waivers)
-  @check_away(away, person)
-  conflicts = @conflicts(step, person, done, records, waivers)
-    .filter(conflict => not conflict.rule.is_waivable)
+  facts = Facts { done, records, waivers, away }
+  @check_question(step, person, facts)
+  conflicts = @conflicts(step, person, facts).filter(conflict => not conflict.rule.is_waivable)
   if not conflicts.is_empty() { return :none_would(:barred(conflicts)) }
 
   absent = Absences.new(away)
-  roster = Roster.new(self, done, records, absent)
-  excuses = roster.excuses(self, done, waivers)
+  roster = Roster.new(self, facts, absent)
+  excuses = roster.excuses(self, facts)
   question = Question {
     roster,
     excuses,
@@ -67,25 +60,25 @@ pub fn Workflow.waivers_needed(
   lifts = @lifts(roster, done)
   firm = @firm_rules()
   twins = @rules.map(rule => rule.twin(roster, done))
-  proof twins_are_in_order(self, question, twins, done, records, waivers, away)
+  proof twins_are_in_order(self, question, twins, facts)
   var left = budget
   match lifting.look_ahead(question, lifts, firm, twins, edit left) {
     :freed(chosen, people) => {
       sample = roster.named(people)
       further = chosen.map(at => @waiver_for(lifts[at], sample))
+      all_waivers = waivers + further
+      granted = Facts { ..facts, waivers: all_waivers }
       spec solution = Solution { chosen, people }
-      proof solution_by_name(
-        self, question, lifts, solution, further, sample, done, records, waivers, away,
-      )
-      proof no_fewer_by_name(self, question, lifts, twins, solution, done, records, waivers, away)
-      proof doubling_by_name(self, question, twins, people, sample, done, records, waivers, away)
-      @check_sample(sample, step, person, done, records, waivers + further, absent)
+      proof solution_by_name(self, question, lifts, solution, further, sample, facts, granted)
+      proof no_fewer_by_name(self, question, lifts, twins, solution, facts)
+      proof doubling_by_name(self, question, twins, people, sample, facts)
+      @check_sample(sample, step, person, granted, absent)
       :these_would(further, sample)
     }
     :stuck(found) => {
       cause = trimming.trim(question, found, edit left)
       dead_end = @dead_end(cause, step, done)
-      proof cause_by_name(self, question, cause, dead_end, done, records, waivers, away)
+      proof cause_by_name(self, question, cause, dead_end, facts)
       :none_would(:fatal(dead_end))
     }
     :out_of_budget => :undecided
@@ -175,55 +168,50 @@ pub spec fn Workflow.is_right_remedy(
   remedy: Remedy,
   step: Str,
   person: Str,
-  done: Assignment,
-  records: Records,
-  waivers: [Waiver],
-  away: [Text],
+  facts: Facts,
 ) -> Bool {
   match remedy {
     :these_would(further, sample) => {
-      @frees(further, sample, step, person, done, records, waivers, away)
+      @frees(further, sample, step, person, facts)
         and @accepts_waivers(further)
         and (every waiver in further { sample.get(waiver.step) == waiver.person })
         and every others: List<Waiver>, other: Assignment {
-          if @frees(others, other, step, person, done, records, waivers, away) {
-            further.size <= others.size
-          }
+          if @frees(others, other, step, person, facts) { further.size <= others.size }
         }
     }
     :none_would(:barred(conflicts)) => {
       not conflicts.is_empty()
         and (every conflict in conflicts {
-          not conflict.rule.is_waivable
-            and @is_real_conflict(conflict, step, person, done, records, waivers)
+          not conflict.rule.is_waivable and @is_real_conflict(conflict, step, person, facts)
         })
-        and @cites_firm_conflicts(conflicts, step, person, done, records)
+        and @cites_firm_conflicts(conflicts, step, person, facts)
     }
     :none_would(:fatal(dead_end)) => {
-      @strands(dead_end, step, person, done, records, waivers, away)
+      @strands(dead_end, step, person, facts)
         and (every rule in dead_end.rules { not rule.is_waivable })
-        and @cites_firm_conflicts([], step, person, done, records)
+        and @cites_firm_conflicts([], step, person, facts)
     }
-    :undecided => @cites_firm_conflicts([], step, person, done, records)
+    :undecided => @cites_firm_conflicts([], step, person, facts)
   }
 }
 
 // Whether `further` is only for open steps, and `sample` gives `person` the step and finishes the
-// case under those and `waivers`.
+// case once they are granted too.
 pub spec fn Workflow.frees(
   self,
   further: [Waiver],
   sample: Assignment,
   step: Str,
   person: Str,
-  done: Assignment,
-  records: Records,
-  waivers: [Waiver],
-  away: [Text],
+  facts: Facts,
 ) -> Bool {
-  (every waiver in further { not done.has(waiver.step) })
+  granted = facts.waivers + further
+
+  // A proof's lists have no limit, but no caller could pass more waivers than a list can hold.
+  granted.size <= Size.max_items()
+    and (every waiver in further { not facts.done.has(waiver.step) })
     and sample.get(step) == person
-    and @finishes(sample, done, records, waivers + further, away)
+    and @finishes(sample, Facts { ..facts, waivers: granted })
 }
 
 // Whether someone has an open step, and another step of the same different-team rule.
@@ -243,15 +231,11 @@ pub spec fn Workflow.must_double_up(
   count: Int,
   step: Str,
   person: Str,
-  done: Assignment,
-  records: Records,
-  waivers: [Waiver],
-  away: [Text],
+  facts: Facts,
 ) -> Bool {
   every further: List<Waiver>, sample: Assignment {
-    if further.size <= count
-        and @frees(further, sample, step, person, done, records, waivers, away) {
-      @doubles_up(sample, done)
+    if further.size <= count and @frees(further, sample, step, person, facts) {
+      @doubles_up(sample, facts.done)
     }
   }
 }
@@ -262,11 +246,10 @@ pub spec fn Workflow.cites_firm_conflicts(
   conflicts: [Conflict],
   step: Str,
   person: Str,
-  done: Assignment,
-  records: Records,
+  facts: Facts,
 ) -> Bool {
   every rule in @rules, earlier in rule.steps {
-    if not rule.is_waivable and @clashes(rule, step, person, earlier, done, records, []) {
+    if not rule.is_waivable and @clashes(rule, step, person, earlier, facts) {
       cites(conflicts, rule, earlier)
     }
   }

@@ -6,20 +6,11 @@ part of whomay
 pub data Conflict { rule: Rule, earlier_step: Text, done_by: Text }
 
 // Returns every way in which `person` would break a rule by taking `step`, in the rules' order.
-fn Workflow.conflicts(
-  self,
-  step: Str,
-  person: Str,
-  done: Assignment,
-  records: Records,
-  waivers: [Waiver],
-) -> List<Conflict> {
-  claim @are_all_conflicts(result, step, person, done, records, waivers)
+fn Workflow.conflicts(self, step: Str, person: Str, facts: Facts) -> List<Conflict> {
+  claim @are_all_conflicts(result, step, person, facts)
 
   var found = List<Conflict>()
-  for rule in @rules {
-    found.append(@conflicts_with(rule, step, person, done, records, waivers))
-  }
+  for rule in @rules { found.append(@conflicts_with(rule, step, person, facts)) }
 
   found
 }
@@ -29,27 +20,23 @@ fn Workflow.conflicts_with(
   rule: Rule,
   step: Str,
   person: Str,
-  done: Assignment,
-  records: Records,
-  waivers: [Waiver],
+  facts: Facts,
 ) -> List<Conflict> {
   claim every conflict in result {
     conflict.rule == rule
-      and done.get(conflict.earlier_step) == conflict.done_by
-      and @clashes(rule, step, person, conflict.earlier_step, done, records, waivers)
+      and facts.done.get(conflict.earlier_step) == conflict.done_by
+      and @clashes(rule, step, person, conflict.earlier_step, facts)
   }
 
   claim every earlier in rule.steps {
-    if @clashes(rule, step, person, earlier, done, records, waivers) {
-      cites(result, rule, earlier)
-    }
+    if @clashes(rule, step, person, earlier, facts) { cites(result, rule, earlier) }
   }
 
-  if not rule.steps.has(step) or rule.lets_off(step, person, waivers) { return [] }
+  if not rule.steps.has(step) or rule.lets_off(step, person, facts.waivers) { return [] }
   rule.steps.filter_map(earlier_step => {
-    done_by = try done.get(earlier_step)
-    if @permits(rule.kind, person, done_by, none, records.get(earlier_step)) { return none }
-    if rule.lets_off(earlier_step, done_by, waivers) { return none }
+    done_by = try facts.done.get(earlier_step)
+    if @permits(rule.kind, person, done_by, none, facts.records.get(earlier_step)) { return none }
+    if rule.lets_off(earlier_step, done_by, facts.waivers) { return none }
     Conflict { rule, earlier_step, done_by }
   })
 }
@@ -125,30 +112,19 @@ pub spec fn Workflow.clashes(
   step: Str,
   person: Str,
   earlier: Str,
-  done: Assignment,
-  records: Records,
-  waivers: [Waiver],
+  facts: Facts,
 ) -> Bool {
   rule.steps.has(step)
     and rule.steps.has(earlier)
-    and done.get(earlier) is some(done_by)
-    and not @may_pair(rule.kind, person, done_by, none, records.get(earlier))
-    and not rule.is_waived_for(step, person, waivers)
-    and not rule.is_waived_for(earlier, done_by, waivers)
+    and facts.done.get(earlier) is some(done_by)
+    and not @may_pair(rule.kind, person, done_by, none, facts.records.get(earlier))
+    and not rule.is_waived_for(step, person, facts.waivers)
+    and not rule.is_waived_for(earlier, done_by, facts.waivers)
 }
 
-pub spec fn Workflow.is_barred(
-  self,
-  step: Str,
-  person: Str,
-  done: Assignment,
-  records: Records,
-  waivers: [Waiver],
-) -> Bool {
+pub spec fn Workflow.is_barred(self, step: Str, person: Str, facts: Facts) -> Bool {
   any rule in @rules {
-    any earlier in rule.steps {
-      @clashes(rule, step, person, earlier, done, records, waivers)
-    }
+    any earlier in rule.steps { @clashes(rule, step, person, earlier, facts) }
   }
 }
 
@@ -158,18 +134,12 @@ pub spec fn Workflow.are_all_conflicts(
   conflicts: [Conflict],
   step: Str,
   person: Str,
-  done: Assignment,
-  records: Records,
-  waivers: [Waiver],
+  facts: Facts,
 ) -> Bool {
-  (every conflict in conflicts {
-    @is_real_conflict(conflict, step, person, done, records, waivers)
-  })
+  (every conflict in conflicts { @is_real_conflict(conflict, step, person, facts) })
     and every rule in @rules {
       every earlier in rule.steps {
-        if @clashes(rule, step, person, earlier, done, records, waivers) {
-          cites(conflicts, rule, earlier)
-        }
+        if @clashes(rule, step, person, earlier, facts) { cites(conflicts, rule, earlier) }
       }
     }
 }
@@ -179,13 +149,11 @@ pub spec fn Workflow.is_real_conflict(
   conflict: Conflict,
   step: Str,
   person: Str,
-  done: Assignment,
-  records: Records,
-  waivers: [Waiver],
+  facts: Facts,
 ) -> Bool {
   @rules.has(conflict.rule)
-    and done.get(conflict.earlier_step) == conflict.done_by
-    and @clashes(conflict.rule, step, person, conflict.earlier_step, done, records, waivers)
+    and facts.done.get(conflict.earlier_step) == conflict.done_by
+    and @clashes(conflict.rule, step, person, conflict.earlier_step, facts)
 }
 
 pub spec fn cites(conflicts: [Conflict], rule: Rule, earlier: Str) -> Bool {

@@ -14,6 +14,7 @@ import ./lookahead/trimming
 
 part assignment
 part away
+part facts
 part problem
 part proofs/doubling
 part proofs/names
@@ -61,11 +62,11 @@ pub fn Workflow.who_may_take(
   waivers: [Waiver] = [],
   away: [Text] = [],
 ) -> Answer fails Problem {
-  spec is_open = @is_open(step, done, records, waivers)
+  spec given = Facts { done, records, waivers, away }
 
-  claim succeeds == (is_open and @knows_all(away))
-  claim if succeeds { @is_sound(result, step, done, records, waivers, away) }
-
+  claim succeeds == @can_answer(step, none, given)
+  claim if fails Problem(problem) { @is_right_refusal(problem, step, none, given) }
+  claim if succeeds { @is_sound(result, step, given) }
   claim if succeeds {
     every asked in @steps, person: Text {
       if asked.name == step {
@@ -74,9 +75,6 @@ pub fn Workflow.who_may_take(
     }
   }
 
-  claim if fails :unknown_person(earlier, name) { @is_first_unknown(earlier, name, done) }
-  claim if fails :already_broken(_, _, _) { not @obeys_rules(done, records, waivers) }
-  claim if fails :unknown_away(name) { is_open and @is_first_unknown_away(name, away) }
   claim if succeeds {
     budget * result.undecided.size <= splitting.guesses() <= budget * result.looked_ahead()
   }
@@ -84,16 +82,16 @@ pub fn Workflow.who_may_take(
   claim never panics
   claim terminates
 
-  @check_question(step, none, done, records, waivers)
-  @check_away(away, none)
+  facts = Facts { done, records, waivers, away }
+  @check_question(step, none, facts)
   absent = Absences.new(away)
-  roster = Roster.new(self, done, records, absent)
-  excuses = roster.excuses(self, done, waivers)
+  roster = Roster.new(self, facts, absent)
+  excuses = roster.excuses(self, facts)
   puzzle = Puzzle.with_all_rules(roster)
   candidates = @qualified[step]
   var answer = Answer {}
   for person in candidates {
-    invariant @is_sound(answer, step, done, records, waivers, away)
+    invariant @is_sound(answer, step, facts)
     invariant every other: Text {
       answer.mentions(other)
         == Int(candidates.has(other) and not absent.has(other) and not _rest.has(other))
@@ -104,9 +102,7 @@ pub fn Workflow.who_may_take(
       <= budget * answer.looked_ahead()
 
     if absent.has(person) { continue }
-    match take @judge(
-      step, person, done, records, waivers, absent, roster, excuses, puzzle, budget,
-    ) {
+    match take @judge(step, person, facts, absent, roster, excuses, puzzle, budget) {
       :allowed(sample) => answer.allowed[person] = sample
       :barred(conflicts) => answer.barred[person] = conflicts
       :fatal(dead_end) => answer.fatal[person] = dead_end
@@ -129,80 +125,45 @@ pub fn Workflow.verdict(
   waivers: [Waiver] = [],
   away: [Text] = [],
 ) -> Verdict fails Problem {
-  spec is_open = @is_open(step, done, records, waivers) and @is_candidate(step, person)
+  spec given = Facts { done, records, waivers, away }
 
-  claim succeeds == (is_open and @knows_all(away) and not away.has(person))
-  claim if succeeds {
-    @is_justified(result, step, person, done, records, waivers, away)
-  }
-
-  claim if fails :unknown_person(earlier, name) { @is_first_unknown(earlier, name, done) }
-  claim if fails :already_broken(_, _, _) { not @obeys_rules(done, records, waivers) }
-  claim if fails :unknown_away(name) { is_open and @is_first_unknown_away(name, away) }
-  claim if fails :is_away(name) { is_open and @knows_all(away) and name == person }
+  claim succeeds == @can_answer(step, person, given)
+  claim if fails Problem(problem) { @is_right_refusal(problem, step, person, given) }
+  claim if succeeds { @is_justified(result, step, person, given) }
   claim if succeeds { splitting.guesses() <= budget }
   claim if succeeds and result is :undecided { splitting.guesses() == budget }
   claim never panics
   claim terminates
 
-  @check_question(step, person, done, records, waivers)
-  @check_away(away, person)
+  facts = Facts { done, records, waivers, away }
+  @check_question(step, person, facts)
   absent = Absences.new(away)
-  roster = Roster.new(self, done, records, absent)
-  excuses = roster.excuses(self, done, waivers)
+  roster = Roster.new(self, facts, absent)
+  excuses = roster.excuses(self, facts)
   puzzle = Puzzle.with_all_rules(roster)
-  @judge(step, person, done, records, waivers, absent, roster, excuses, puzzle, budget)
-}
-
-// `about` is none if the question is about all of the step's candidates.
-fn Workflow.check_question(
-  self,
-  step: Str,
-  about: Str?,
-  done: Assignment,
-  records: Records,
-  waivers: [Waiver],
-) fails Problem {
-  claim succeeds
-    == (@is_open(step, done, records, waivers)
-      and if about is some(person) { @is_candidate(step, person) })
-  claim if fails :unknown_person(earlier, name) { @is_first_unknown(earlier, name, done) }
-  claim if fails :already_broken(_, _, _) { not @obeys_rules(done, records, waivers) }
-  claim never fails :unknown_away(_)
-  claim never fails :is_away(_)
-
-  if not @qualified.has(step) { fail :unknown_step(step) }
-  if done.has(step) { fail :already_done(step) }
-  @check_done(done, records, waivers)
-  if about is some(person) and not @qualified[step].has(person) {
-    fail :not_a_candidate(step, person)
-  }
-
-  @check_people_known(done)
+  @judge(step, person, facts, absent, roster, excuses, puzzle, budget)
 }
 
 fn Workflow.judge(
   self,
   step: Str,
   person: Str,
-  done: Assignment,
-  records: Records,
-  waivers: [Waiver],
+  facts: Facts,
   away: Absences,
   roster: Roster,
   excuses: [Excuse],
   puzzle: Puzzle,
   budget: Size,
 ) -> Verdict {
-  proved require @is_open(step, done, records, waivers) and @is_candidate(step, person)
-  proved require not away.has(person)
-  proved require roster.describes(self, done, records, away.listed)
+  proved require @is_open(step, facts) and @is_candidate(step, person)
+  proved require identical(away.listed, facts.away) and not away.has(person)
+  proved require roster.describes(self, facts)
     and puzzle.follows_from(roster)
     and puzzle.enforces_all(roster)
   proved require roster.has_distinct_steps()
     and roster.admits(excuses)
-    and roster.lists_waivers(excuses, self, done, waivers)
-  claim @is_justified(result, step, person, done, records, waivers, away.listed)
+    and roster.lists_waivers(excuses, self, facts)
+  claim @is_justified(result, step, person, facts)
   claim if succeeds {
     splitting.guesses() <= if result is :barred(_) { 0 } else { budget }
   }
@@ -210,7 +171,7 @@ fn Workflow.judge(
   claim if result is :undecided { splitting.guesses() == budget }
   claim never panics
 
-  conflicts = @conflicts(step, person, done, records, waivers)
+  conflicts = @conflicts(step, person, facts)
   if not conflicts.is_empty() { return :barred(conflicts) }
 
   var left = budget
@@ -226,14 +187,14 @@ fn Workflow.judge(
   match outcome {
     :finished(people) => {
       sample = roster.named(people)
-      proof sample_by_name(self, question, people, sample, done, records, waivers, away.listed)
-      @check_sample(sample, step, person, done, records, waivers, away)
+      proof sample_by_name(self, question, people, sample, facts)
+      @check_sample(sample, step, person, facts, away)
       :allowed(sample)
     }
     :stuck(found) => {
       cause = trimming.trim(question, found, edit left)
-      dead_end = @dead_end(cause, step, done)
-      proof cause_by_name(self, question, cause, dead_end, done, records, waivers, away.listed)
+      dead_end = @dead_end(cause, step, facts.done)
+      proof cause_by_name(self, question, cause, dead_end, facts)
       :fatal(dead_end)
     }
     :out_of_budget => :undecided
@@ -252,45 +213,25 @@ fn Workflow.dead_end(self, cause: Cause, step: Str, done: Assignment) -> DeadEnd
   }
 }
 
-// Whether `step` is still to be done, in a case that's in order so far.
-pub spec fn Workflow.is_open(
-  self,
-  step: Str,
-  done: Assignment,
-  records: Records,
-  waivers: [Waiver],
-) -> Bool {
-  @has_step(step)
-    and not done.has(step)
-    and @obeys_rules(done, records, waivers)
-    and @accepts_records(records, done)
-    and @accepts_waivers(waivers)
-    and @has_teams_for(done, records)
-    and every name, _ in done { @has_step(name) and not @has_unknown_person(name, done) }
-}
-
 // What's promised of a verdict.
 pub spec fn Workflow.is_justified(
   self,
   verdict: Verdict,
   step: Str,
   person: Str,
-  done: Assignment,
-  records: Records,
-  waivers: [Waiver],
-  away: [Text],
+  facts: Facts,
 ) -> Bool {
   match verdict {
     :allowed(sample) => {
       sample.get(step) == person
-        and @finishes(sample, done, records, waivers, away)
-        and not @is_barred(step, person, done, records, waivers)
+        and @finishes(sample, facts)
+        and not @is_barred(step, person, facts)
     }
-    :barred(conflicts) => not conflicts.is_empty()
-      and @are_all_conflicts(conflicts, step, person, done, records, waivers)
-    :fatal(dead_end) => @strands(dead_end, step, person, done, records, waivers, away)
-      and not @is_barred(step, person, done, records, waivers)
-    :undecided => not @is_barred(step, person, done, records, waivers)
+    :barred(conflicts) =>
+      not conflicts.is_empty() and @are_all_conflicts(conflicts, step, person, facts)
+    :fatal(dead_end) =>
+      @strands(dead_end, step, person, facts) and not @is_barred(step, person, facts)
+    :undecided => not @is_barred(step, person, facts)
   }
 }
 
@@ -301,60 +242,36 @@ pub spec fn Workflow.strands(
   dead_end: DeadEnd,
   step: Str,
   person: Str,
-  done: Assignment,
-  records: Records,
-  waivers: [Waiver],
-  away: [Text],
+  facts: Facts,
 ) -> Bool {
   (every rule in dead_end.rules { @rules.has(rule) })
-    and (every name in dead_end.steps { @has_step(name) and name != step and not done.has(name) })
+    and (every name in dead_end.steps {
+      @has_step(name) and name != step and not facts.done.has(name)
+    })
     and every sample: Assignment {
-      not (sample.get(step) == person
-        and @gets_past(sample, dead_end, done, records, waivers, away))
+      not (sample.get(step) == person and @gets_past(sample, dead_end, facts))
     }
 }
 
 // Whether `sample` keeps what's been done, gives a dead end's steps to candidates who aren't away,
 // and obeys its rules. It may leave out any other step, and break any other rule.
-pub spec fn Workflow.gets_past(
-  self,
-  sample: Assignment,
-  dead_end: DeadEnd,
-  done: Assignment,
-  records: Records,
-  waivers: [Waiver],
-  away: [Text],
-) -> Bool {
-  (every name, done_by in done { sample.get(name) == done_by })
+pub spec fn Workflow.gets_past(self, sample: Assignment, dead_end: DeadEnd, facts: Facts) -> Bool {
+  (every name, done_by in facts.done { sample.get(name) == done_by })
     and (every step in @steps {
       if dead_end.steps.has(step.name) {
         sample.get(step.name) is some(person)
           and step.candidates.has(person)
-          and not away.has(person)
+          and not facts.away.has(person)
       }
     })
-    and every rule in dead_end.rules { @obeys(rule, sample, records, waivers) }
+    and every rule in dead_end.rules { @obeys(rule, sample, facts) }
 }
 
-pub spec fn Workflow.is_sound(
-  self,
-  answer: Answer,
-  step: Str,
-  done: Assignment,
-  records: Records,
-  waivers: [Waiver],
-  away: [Text],
-) -> Bool {
-  (every person, sample in answer.allowed {
-    @is_justified(:allowed(sample), step, person, done, records, waivers, away)
-  })
-    and (every person, why in answer.barred {
-      @is_justified(:barred(why), step, person, done, records, waivers, away)
-    })
-    and (every person, why in answer.fatal {
-      @is_justified(:fatal(why), step, person, done, records, waivers, away)
-    })
-    and every person in answer.undecided { not @is_barred(step, person, done, records, waivers) }
+pub spec fn Workflow.is_sound(self, answer: Answer, step: Str, facts: Facts) -> Bool {
+  (every person, sample in answer.allowed { @is_justified(:allowed(sample), step, person, facts) })
+    and (every person, why in answer.barred { @is_justified(:barred(why), step, person, facts) })
+    and (every person, why in answer.fatal { @is_justified(:fatal(why), step, person, facts) })
+    and every person in answer.undecided { not @is_barred(step, person, facts) }
 }
 
 // How many of the answer's four parts have this person.

@@ -11,34 +11,39 @@ fn review() -> Workflow {
   )
 }
 
-fn nobody() -> Absences { Absences.new([]) }
+fn after(
+  done: Assignment,
+  records: Records = Records(),
+  waivers: [Waiver] = [],
+  away: [Text] = [],
+) -> Facts {
+  Facts { done, records, waivers, away }
+}
+
+fn Workflow.passes(self, sample: Assignment, facts: Facts) -> Bool {
+  @is_finished_by(sample, facts, Absences.new(facts.away))
+}
 
 test "a conflict gives the rule, the earlier step and who did it" {
-  expect review().conflicts("file", "bo", assignment("draft=ann"), Map(), [])
+  expect review().conflicts("file", "bo", after(assignment("draft=ann")))
     == [Conflict { rule: same("draft file"), earlier_step: "draft", done_by: "ann" }]
-  expect review().conflicts("file", "ann", assignment("draft=ann"), Map(), []).is_empty()
+  expect review().conflicts("file", "ann", after(assignment("draft=ann"))).is_empty()
 }
 
 test "every conflict is listed" {
-  conflicts = review().conflicts("review", "ann", assignment("file=ann draft=ann"), Map(), [])
+  conflicts = review().conflicts("review", "ann", after(assignment("file=ann draft=ann")))
   expect conflicts.map(conflict => conflict.earlier_step) == ["draft", "file"]
 }
 
 test "one team in common is enough, and a teammate's teammate is a stranger" {
-  expect review().conflicts("review", "cy", assignment("draft=bo"), Map(), []).size == 1
-  expect review().conflicts("review", "cy", assignment("draft=ann"), Map(), []).is_empty()
+  expect review().conflicts("review", "cy", after(assignment("draft=bo"))).size == 1
+  expect review().conflicts("review", "cy", after(assignment("draft=ann"))).is_empty()
 }
 
 test "the check accepts a finished case, even if an earlier step's person is no longer qualified" {
+  expect review().passes(assignment("draft=ann review=cy file=ann"), after(Map()))
   expect review()
-    .is_finished_by(assignment("draft=ann review=cy file=ann"), Map(), Map(), [], nobody())
-  expect review().is_finished_by(
-    assignment("draft=di review=cy file=di"),
-    assignment("draft=di file=di"),
-    Map(),
-    [],
-    nobody(),
-  )
+    .passes(assignment("draft=di review=cy file=di"), after(assignment("draft=di file=di")))
 }
 
 test "the check rejects each kind of wrong sample" {
@@ -51,18 +56,17 @@ test "the check rejects each kind of wrong sample" {
     "draft=bo review=di file=bo",            // It was Ann who drafted.
   )
 
-  expect not review()
-    .is_finished_by(assignment(wrong), assignment("draft=ann"), Map(), [], nobody())
+  expect not review().passes(assignment(wrong), after(assignment("draft=ann")))
 }
 
 test "what was done has to name real steps, name people with teams, and obey the rules" {
-  review().check_done(assignment("draft=ann review=cy file=ann"), Map(), [])
-  expect review().check_done(assignment("darft=ann"), Map(), []) fails :unknown_step("darft")
-  expect review().check_done(assignment("draft=Ann"), Map(), []) fails :no_team(
+  review().check_done(after(assignment("draft=ann review=cy file=ann")))
+  expect review().check_done(after(assignment("darft=ann"))) fails :unknown_step("darft")
+  expect review().check_done(after(assignment("draft=Ann"))) fails :no_team(
     "apart: draft review",
     "Ann",
   )
-  expect review().check_done(assignment("review=bo draft=ann"), Map(), []) fails :already_broken(
+  expect review().check_done(after(assignment("review=bo draft=ann"))) fails :already_broken(
     "apart: draft review",
     "draft",
     "review",
@@ -72,7 +76,7 @@ test "what was done has to name real steps, name people with teams, and obey the
 test "a conflict goes by the earlier step's record, in place of its doer's teams today" {
   done = assignment("draft=ann")
   barred = ["ann", "bo", "cy", "di"].filter(person => {
-    not review().conflicts("review", person, done, recorded("draft=green"), []).is_empty()
+    not review().conflicts("review", person, after(done, recorded("draft=green"))).is_empty()
   })
 
   expect barred == ["ann", "di"]
@@ -80,30 +84,29 @@ test "a conflict goes by the earlier step's record, in place of its doer's teams
 
 test "the check judges a sample by the records" {
   (done, records) = (assignment("draft=ann"), recorded("draft=green"))
-  expect review()
-    .is_finished_by(assignment("draft=ann review=bo file=ann"), done, records, [], nobody())
-  expect not review()
-    .is_finished_by(assignment("draft=ann review=di file=ann"), done, records, [], nobody())
+  expect review().passes(assignment("draft=ann review=bo file=ann"), after(done, records))
+  expect not review().passes(assignment("draft=ann review=di file=ann"), after(done, records))
 }
 
 test "whether a history breaks a rule goes by either step's record, or both" {
   records = recorded(each("draft=green", "review=green", "draft=red review=blue"))
-  review().check_done(assignment("draft=ann review=bo"), records, [])
+  review().check_done(after(assignment("draft=ann review=bo"), records))
 
   clashing = recorded(each("draft=green", "review=red", "draft=blue review=green,blue"))
-  expect review().check_done(assignment("draft=ann review=di"), clashing, []) fails :already_broken(
-    _,
-    "draft",
-    "review",
-  )
+  expect review()
+    .check_done(after(assignment("draft=ann review=di"), clashing)) fails :already_broken(
+      _,
+      "draft",
+      "review",
+    )
 }
 
 test "a record has to be for a finished step, and have only the workflow's teams" {
   done = assignment("draft=ann")
-  review().check_records(recorded("draft=red,green"), done)
-  expect review().check_records(recorded("darft=red"), done) fails :unknown_step("darft")
-  expect review().check_records(recorded("file=red"), done) fails :not_finished("file")
-  expect review().check_records(recorded("draft=red,Blue"), done) fails :unknown_team(
+  review().check_records(after(done, recorded("draft=red,green")))
+  expect review().check_records(after(done, recorded("darft=red"))) fails :unknown_step("darft")
+  expect review().check_records(after(done, recorded("file=red"))) fails :not_finished("file")
+  expect review().check_records(after(done, recorded("draft=red,Blue"))) fails :unknown_team(
     "draft",
     "Blue",
   )
@@ -124,16 +127,21 @@ test "a conflict is left out if either of its steps is waived for whoever has it
   )
 
   done = assignment("draft=ann")
-  expect lenient_review().conflicts("review", "bo", done, Map(), waived(waivers)).size == count
+  expect lenient_review().conflicts("review", "bo", after(done, waivers: waived(waivers))).size
+    == count
 }
 
 test "a history or a sample may break a rule only where it's waived" {
   (workflow, sample) = (lenient_review(), assignment("draft=ann review=bo file=bo"))
   (one, both) = (waived("outside:review=bo"), waived("outside:review=bo owner:draft=ann"))
-  workflow.check_done(sample, Map(), both)
-  expect workflow.is_finished_by(sample, Map(), Map(), both, nobody())
-  expect workflow.check_done(sample, Map(), one) fails :already_broken("owner", "draft", "file")
-  expect not workflow.is_finished_by(sample, Map(), Map(), one, nobody())
+  workflow.check_done(after(sample, waivers: both))
+  expect workflow.passes(sample, after(Map(), waivers: both))
+  expect workflow.check_done(after(sample, waivers: one)) fails :already_broken(
+    "owner",
+    "draft",
+    "file",
+  )
+  expect not workflow.passes(sample, after(Map(), waivers: one))
 }
 
 test "a waiver has to cover a rule, and then be for someone who's known" {
@@ -145,12 +153,13 @@ test "a waiver has to cover a rule, and then be for someone who's known" {
 
 test "the check rejects a sample that gives an open step to someone who's away" {
   (sample, done) = (assignment("draft=ann review=cy file=ann"), assignment("draft=ann file=ann"))
-  expect not review().is_finished_by(sample, done, Map(), [], Absences.new(names("cy")))
-  expect review().is_finished_by(sample, done, Map(), [], Absences.new(names("ann bo")))
+  expect not review().passes(sample, after(done, away: names("cy")))
+  expect review().passes(sample, after(done, away: names("ann bo")))
 }
 
 test "someone who's away keeps the steps that they did, and is no option for the others" {
-  roster = Roster.new(review(), assignment("draft=ann"), Map(), Absences.new(names("ann cy")))
+  (done, away) = (assignment("draft=ann"), names("ann cy"))
+  roster = Roster.new(review(), after(done, away: away), Absences.new(away))
   options = roster.options.map(people => people.list().map(n => "{roster.people.key_at(n)}"))
   expect options == [names("ann"), names("bo di"), names("bo")]
 }

@@ -9,18 +9,13 @@ part of roster
 pub data Excuse { rule: Size, step: Size, people: BitSet }
 
 // Leaves out the waivers whose people can't have their steps.
-pub fn Roster.excuses(
-  self,
-  workflow: Workflow,
-  done: Assignment,
-  waivers: [Waiver],
-) -> List<Excuse> {
+pub fn Roster.excuses(self, workflow: Workflow, facts: Facts) -> List<Excuse> {
   proved require @has_distinct_steps() and @rules.size == workflow.rules.size
   proved require every number, rule in workflow.rules {
     @rules[number].steps.size == rule.steps.size
   }
 
-  claim @admits(result) and @lists_waivers(result, workflow, done, waivers)
+  claim @admits(result) and @lists_waivers(result, workflow, facts)
 
   var excuses = List<Excuse>()
   for number, rule in workflow.rules {
@@ -32,15 +27,13 @@ pub fn Roster.excuses(
       }
 
       invariant every earlier in 0..number, i in 0..@rules[earlier].steps.size {
-        @lists_waivers_at(excuses, earlier, i, workflow, done, waivers)
+        @lists_waivers_at(excuses, earlier, i, workflow, facts)
       }
 
-      invariant every i in 0..at {
-        @lists_waivers_at(excuses, number, i, workflow, done, waivers)
-      }
+      invariant every i in 0..at { @lists_waivers_at(excuses, number, i, workflow, facts) }
 
       step = @rules[number].steps[at]
-      people = @excused_from(rule, name, step, done, waivers)
+      people = @excused_from(rule, name, step, facts)
       if not people.is_empty() { excuses.push(Excuse { rule: number, step, people }) }
     }
   }
@@ -49,25 +42,18 @@ pub fn Roster.excuses(
 }
 
 // Returns those of a step's options for whom the rule is waived.
-fn Roster.excused_from(
-  self,
-  rule: Rule,
-  name: Str,
-  step: Size,
-  done: Assignment,
-  waivers: [Waiver],
-) -> BitSet {
+fn Roster.excused_from(self, rule: Rule, name: Str, step: Size, facts: Facts) -> BitSet {
   proved require step < @step_count
   claim every n: Int {
-    result.has(n) == (@options[step].has(n) and @is_let_off(n, rule, name, done, waivers))
+    result.has(n) == (@options[step].has(n) and @is_let_off(n, rule, name, facts))
   }
 
   // A finished step's one option may be a past self, who has no name in the roster.
-  if done.get(name) is some(doer) {
-    return if rule.lets_off(name, doer, waivers) { @options[step] } else { BitSet.new() }
+  if facts.done.get(name) is some(doer) {
+    return if rule.lets_off(name, doer, facts.waivers) { @options[step] } else { BitSet.new() }
   }
 
-  var people = numbers_in(@people, rule.people_let_off(name, waivers))
+  var people = numbers_in(@people, rule.people_let_off(name, facts.waivers))
   people.retain_all(@options[step])
   people
 }
@@ -109,11 +95,10 @@ pub spec fn Roster.lists_waivers(
   self,
   excuses: [Excuse],
   workflow: Workflow,
-  done: Assignment,
-  waivers: [Waiver],
+  facts: Facts,
 ) -> Bool {
   every number, rule in @rules, at in 0..rule.steps.size {
-    @lists_waivers_at(excuses, number, at, workflow, done, waivers)
+    @lists_waivers_at(excuses, number, at, workflow, facts)
   }
 }
 
@@ -123,8 +108,7 @@ pub spec fn Roster.lists_waivers_at(
   number: Int,
   at: Int,
   workflow: Workflow,
-  done: Assignment,
-  waivers: [Waiver],
+  facts: Facts,
 ) -> Bool {
   workflow.rules.get(number) is some(rule)
     and rule.steps.get(at) is some(name)
@@ -132,23 +116,16 @@ pub spec fn Roster.lists_waivers_at(
     and numbered.steps.get(at) is some(step)
     and every n: Int {
       is_excused(excuses, number, step, n)
-        == (@options[step].has(n) and @is_let_off(n, rule, name, done, waivers))
+        == (@options[step].has(n) and @is_let_off(n, rule, name, facts))
     }
 }
 
 // Whether a rule is waived for the person who has this number, if they have the step of this name.
-pub spec fn Roster.is_let_off(
-  self,
-  n: Int,
-  rule: Rule,
-  name: Str,
-  done: Assignment,
-  waivers: [Waiver],
-) -> Bool {
-  if done.get(name) is some(doer) {
-    rule.is_waived_for(name, doer, waivers)
+pub spec fn Roster.is_let_off(self, n: Int, rule: Rule, name: Str, facts: Facts) -> Bool {
+  if facts.done.get(name) is some(doer) {
+    rule.is_waived_for(name, doer, facts.waivers)
   } else {
-    0 <= n < @people.size and rule.is_waived_for(name, @people.key_at(n), waivers)
+    0 <= n < @people.size and rule.is_waived_for(name, @people.key_at(n), facts.waivers)
   }
 }
 

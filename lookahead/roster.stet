@@ -1,7 +1,7 @@
 // A case with its names replaced by numbers, which is the form that the search works on.
 
 import bitset { BitSet }
-import ../whomay { Absences, Assignment, Kind, Records, Rule, Step, Team, Waiver, Workflow, fits }
+import ../whomay { Absences, Assignment, Facts, Kind, Records, Rule, Step, Team, Workflow, fits }
 import ./ranking { rank_teams }
 
 part excuses, past
@@ -43,24 +43,26 @@ pub type Roster {
     }
   }
 
-pub fn Roster.new(workflow: Workflow, done: Assignment, given: Records, away: Absences) -> Roster {
-  proved require workflow.accepts_records(given, done) and workflow.has_teams_for(done, given)
-  claim result.describes(workflow, done, given, away.listed) and result.has_distinct_steps()
+pub fn Roster.new(workflow: Workflow, facts: Facts, away: Absences) -> Roster {
+  proved require workflow.accepts_records(facts) and workflow.has_teams_for(facts)
+  proved require identical(away.listed, facts.away)
+  claim result.describes(workflow, facts) and result.has_distinct_steps()
 
   steps = Set.of(workflow.steps.map(step => step.name))
   prove every at, step in workflow.steps { steps.key_at(at) == step.name }
-  records = in_step_order(given, steps)
+  records = in_step_order(facts.records, steps)
   rules = workflow.rules.map(rule => number_rule(rule, steps, records))
-  (people, own_options) = number_people(workflow.steps, done, away)
+  (people, own_options) = number_people(workflow.steps, facts, away)
   options = own_options + past_options(people, records)
-  members = number_teams(workflow.teams, people, records) + teams_of_selves(people, done, records)
+  members =
+    number_teams(workflow.teams, people, records) + teams_of_selves(people, facts.done, records)
   prove every at, rule in rules, step in rule.steps, person: Size {
     if rule.kind == :different_team and options[step].has(person) { is_on_a_team(members, person) }
   } by {
     if step < steps.size {
       prove workflow.rules[at].steps.has(workflow.steps[step].name)
       prove not records.has(workflow.steps[step].name)
-      prove fits(workflow.steps[step], people.key_at(person), done, away.listed)
+      prove fits(workflow.steps[step], people.key_at(person), facts)
       prove workflow.is_on_a_team(people.key_at(person))
     }
   }
@@ -96,16 +98,17 @@ fn number_rule(rule: Rule, steps: Set<Text>, records: Records) -> NumberedRule {
 }
 
 // Returns everyone who has a part in the case, and each step's options.
-fn number_people(steps: [Step], done: Assignment, away: Absences) -> (Set<Text>, List<BitSet>) {
+fn number_people(steps: [Step], facts: Facts, away: Absences) -> (Set<Text>, List<BitSet>) {
+  proved require identical(away.listed, facts.away)
   claim result.1.size == steps.size
-  claim every at, step in steps { are_options(result.1[at], step, done, result.0, away.listed) }
+  claim every at, step in steps { are_options(result.1[at], step, facts, result.0) }
 
   var people = Set<Text>(), options = List<BitSet>()
   for at, step in steps {
     invariant options.size == at
-    invariant every i in 0..at { are_options(options[i], steps[i], done, people, away.listed) }
+    invariant every i in 0..at { are_options(options[i], steps[i], facts, people) }
 
-    names = if done.get(step.name) is some(person) {
+    names = if facts.done.get(step.name) is some(person) {
       [person]
     } else if away.listed.is_empty() {
       step.candidates  // This saves copying every name.
@@ -351,20 +354,14 @@ pub spec fn Roster.share_one_of(self, first: Int, second: Int, teams: BitSet) ->
   any at, team in @members { teams.has(at) and team.has(first) and team.has(second) }
 }
 
-// Whether the roster says just what the workflow, the history and the list of who's away do.
-pub spec fn Roster.describes(
-  self,
-  workflow: Workflow,
-  done: Assignment,
-  records: Records,
-  away: [Text],
-) -> Bool {
+// Whether the roster says just what the workflow and the facts do, waivers aside.
+pub spec fn Roster.describes(self, workflow: Workflow, facts: Facts) -> Bool {
   @steps.size == workflow.steps.size
     and @rules.size == workflow.rules.size
     and (every at, step in workflow.steps {
-      @steps.key_at(at) == step.name and are_options(@options[at], step, done, @people, away)
+      @steps.key_at(at) == step.name and are_options(@options[at], step, facts, @people)
     })
-    and are_same_records(@records, records)
+    and are_same_records(@records, facts.records)
     and (every at, rule in workflow.rules { @rules[at].describes(rule, @steps, @records) })
     and @step_count == @steps.size + @records.size
     and @person_count == @people.size + @records.size
@@ -374,8 +371,8 @@ pub spec fn Roster.describes(
     and every p in 0..@person_count, q in 0..@person_count {
       @are_colleagues(p, q) != workflow.may_pair(
         :different_team,
-        name_of(p, @people, done, @records),
-        name_of(q, @people, done, @records),
+        name_of(p, @people, facts.done, @records),
+        name_of(q, @people, facts.done, @records),
         record_of(p, @people, @records),
         record_of(q, @people, @records),
       )
@@ -399,18 +396,12 @@ spec fn has_member(team: Team, number: Int, people: Set<Text>, records: Records)
 }
 
 // Whether `options` has the numbers of just those who could have the step in a finished case.
-pub spec fn are_options(
-  options: BitSet,
-  step: Step,
-  done: Assignment,
-  people: Set<Text>,
-  away: [Text],
-) -> Bool {
+pub spec fn are_options(options: BitSet, step: Step, facts: Facts, people: Set<Text>) -> Bool {
   (every name: Text {
-    if fits(step, name, done, away) { people.has(name) }
+    if fits(step, name, facts) { people.has(name) }
   })
     and every n: Int {
-      options.has(n) == (0 <= n < people.size and fits(step, people.key_at(n), done, away))
+      options.has(n) == (0 <= n < people.size and fits(step, people.key_at(n), facts))
     }
 }
 

@@ -1,10 +1,12 @@
 import ../tests/helpers { apart, different, same, step, team, waivable, waived }
-import ../whomay { Absences, Workflow }
+import ../whomay { Absences, Assignment, Facts, Records, Workflow }
 
 // Looks ahead from Ann taking the first step. Returns the people, or the cause's steps and rules.
 fn outcome(workflow: Workflow, waivers: Str, take budget: Size = 0) -> Text {
-  roster = Roster.new(workflow, Map(), Map(), Absences.new([]))
-  excuses = roster.excuses(workflow, Map(), waived(waivers))
+  (done, records, granted) = (Assignment(), Records(), waived(waivers))
+  facts = Facts { done, records, waivers: granted, away: [] }
+  roster = Roster.new(workflow, facts, Absences.new([]))
+  excuses = roster.excuses(workflow, facts)
   question = Question { roster, excuses, step: 0, person: 0 }
   match question.look_ahead(roster.rule_numbers(), edit budget) {
     :finished(people) => roster.named(people).values().join(" ")

@@ -33,15 +33,12 @@ proof fn twins_are_in_order(
   workflow: Workflow,
   question: Question,
   twins: [List<Size>],
-  done: Assignment,
-  records: Records,
-  waivers: [Waiver],
-  away: [Text],
+  facts: Facts,
 ) {
   spec roster = question.roster
 
-  require workflow.is_put_by(question, done, records, waivers, away)
-  require workflow.has_twins(twins, roster, done)
+  require workflow.is_put_by(question, facts)
+  require workflow.has_twins(twins, roster, facts.done)
 
   claim lifting.are_twins(twins, question)
 
@@ -50,7 +47,8 @@ proof fn twins_are_in_order(
   } by {
     prove roster.rules[number].describes(workflow.rules[number], roster.steps, roster.records)
     prove workflow.rules[number].steps.has(workflow.steps[step].name)
-    prove done.has(workflow.steps[step].name) or not roster.records.has(workflow.steps[step].name)
+    prove facts.done.has(workflow.steps[step].name)
+      or not roster.records.has(workflow.steps[step].name)
   }
 }
 
@@ -60,21 +58,18 @@ proof fn doubling_by_name(
   twins: [List<Size>],
   people: [Size],
   sample: Assignment,
-  done: Assignment,
-  records: Records,
-  waivers: [Waiver],
-  away: [Text],
+  facts: Facts,
 ) {
   spec roster = question.roster
 
-  require workflow.is_put_by(question, done, records, waivers, away)
-  require workflow.has_twins(twins, roster, done), are_named(people, sample, roster)
+  require workflow.is_put_by(question, facts)
+  require workflow.has_twins(twins, roster, facts.done), are_named(people, sample, roster)
 
-  claim workflow.doubles_up(sample, done) == lifting.doubles_up(people, twins)
+  claim workflow.doubles_up(sample, facts.done) == lifting.doubles_up(people, twins)
 
-  pairs_by_name(workflow, question, people, sample, done, records, waivers, away)
+  pairs_by_name(workflow, question, people, sample, facts)
   prove every step in 0..roster.steps.size {
-    if done.get(roster.steps.key_at(step)) is some(doer) {
+    if facts.done.get(roster.steps.key_at(step)) is some(doer) {
       sample.get(roster.steps.key_at(step)) == doer
     }
   }
@@ -87,23 +82,24 @@ proof fn doubling_by_name(
   prove every number, rule in workflow.rules, open in rule.steps, other in rule.steps {
     if rule.kind == :different_team
         and open != other
-        and not done.has(open)
+        and not facts.done.has(open)
         and sample.get(open) == sample.get(other) {
       lifting.gives_two_of(people, twins[number])
     }
   } by {
     prove any a in twins[number] { roster.steps.key_at(a) == open }
-    prove any b in twins[number] { stand_together(roster.steps.key_at(b), other, done) }
-    prove sample.has(other) and (done.has(other) == false or sample.get(other) == done.get(other))
+    prove any b in twins[number] { stand_together(roster.steps.key_at(b), other, facts.done) }
+    prove sample.has(other)
+      and (facts.done.has(other) == false or sample.get(other) == facts.done.get(other))
   }
 
   prove every number, steps in twins, a in steps, b in steps {
-    if a != b and people.get(a) == people.get(b) { workflow.doubles_up(sample, done) }
+    if a != b and people.get(a) == people.get(b) { workflow.doubles_up(sample, facts.done) }
   } by {
     spec one = roster.steps.key_at(a)
     spec other = roster.steps.key_at(b)
-    prove not stand_together(one, other, done)
-    prove not done.has(one) or not done.has(other)
+    prove not stand_together(one, other, facts.done)
+    prove not facts.done.has(one) or not facts.done.has(other)
     prove workflow.rules[number].steps.has(one) and workflow.rules[number].steps.has(other)
   }
 }

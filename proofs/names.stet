@@ -43,13 +43,12 @@ spec fn stands_for(
   kind: Kind,
   step: Str,
   sample: Assignment,
-  done: Assignment,
-  records: Records,
+  facts: Facts,
 ) -> Bool {
   number < roster.person_count
-    and sample.get(step) == name_of(number, roster.people, done, roster.records)
+    and sample.get(step) == name_of(number, roster.people, facts.done, roster.records)
     and if kind == :different_team {
-      identical(record_of(number, roster.people, roster.records), records.get(step))
+      identical(record_of(number, roster.people, roster.records), facts.records.get(step))
     } else {
       number < roster.people.size
     }
@@ -75,19 +74,17 @@ proof fn pair_by_name(
   first: Str,
   second: Str,
   sample: Assignment,
-  done: Assignment,
-  records: Records,
-  away: [Text],
+  facts: Facts,
 ) {
-  require roster.describes(workflow, done, records, away)
-  require stands_for(roster, p, kind, first, sample, done, records)
-  require stands_for(roster, q, kind, second, sample, done, records)
+  require roster.describes(workflow, facts)
+  require stands_for(roster, p, kind, first, sample, facts)
+  require stands_for(roster, q, kind, second, sample, facts)
   claim roster.may_pair(kind, p, q) == workflow.may_pair(
     kind,
     sample[first],
     sample[second],
-    records.get(first),
-    records.get(second),
+    facts.records.get(first),
+    facts.records.get(second),
   )
 }
 
@@ -97,34 +94,30 @@ proof fn cause_by_name(
   question: Question,
   cause: Cause,
   dead_end: DeadEnd,
-  done: Assignment,
-  records: Records,
-  waivers: [Waiver],
-  away: [Text],
+  facts: Facts,
 ) {
   spec roster = question.roster
 
-  require workflow.is_put_by(question, done, records, waivers, away)
+  require workflow.is_put_by(question, facts)
   require question.step < roster.steps.size, question.person < roster.people.size
   require roster.options[question.step].has(question.person), question.is_stranded_by(cause)
 
   spec step_name = roster.steps.key_at(question.step)
   spec person_name = roster.people.key_at(question.person)
 
-  require workflow.is_named_by(cause, dead_end, step_name, done)
+  require workflow.is_named_by(cause, dead_end, step_name, facts.done)
 
-  claim workflow.strands(dead_end, step_name, person_name, done, records, waivers, away)
+  claim workflow.strands(dead_end, step_name, person_name, facts)
 
   prove every sample: Assignment {
-    not (sample.get(step_name) == person_name
-      and workflow.gets_past(sample, dead_end, done, records, waivers, away))
+    not (sample.get(step_name) == person_name and workflow.gets_past(sample, dead_end, facts))
   } by {
     spec plan = plan_of(roster, sample)
     prove plan.at(question.step) == question.person
     prove every number in cause.steps {
       if number < roster.steps.size {
         sample.get(workflow.steps[number].name) is some(name)
-          and fits(workflow.steps[number], name, done, away)
+          and fits(workflow.steps[number], name, facts)
       }
     }
 
@@ -140,9 +133,9 @@ proof fn cause_by_name(
         question.keeps(number, a, b, plan.at(a), plan.at(b))
       }
     } by {
-      prove workflow.obeys(workflow.rules[number], sample, records, waivers)
-      seat_by_name(workflow, question, number, i, plan.at(a), sample, done, records, waivers, away)
-      seat_by_name(workflow, question, number, j, plan.at(b), sample, done, records, waivers, away)
+      prove workflow.obeys(workflow.rules[number], sample, facts)
+      seat_by_name(workflow, question, number, i, plan.at(a), sample, facts)
+      seat_by_name(workflow, question, number, j, plan.at(b), sample, facts)
       spec rule = workflow.rules[number]
       pair_by_name(
         workflow,
@@ -153,9 +146,7 @@ proof fn cause_by_name(
         rule.steps[i],
         rule.steps[j],
         sample,
-        done,
-        records,
-        away,
+        facts,
       )
     }
 
@@ -172,17 +163,14 @@ proof fn seat_by_name(
   at: Int,
   person: Size,
   sample: Assignment,
-  done: Assignment,
-  records: Records,
-  waivers: [Waiver],
-  away: [Text],
+  facts: Facts,
 ) {
   spec roster = question.roster
 
-  require workflow.is_put_by(question, done, records, waivers, away)
+  require workflow.is_put_by(question, facts)
   require 0 <= number < roster.rules.size, 0 <= at < roster.rules[number].steps.size
-  require every name, doer in done {
-    if records.has(name) { sample.get(name) == doer }
+  require every name, doer in facts.done {
+    if facts.records.has(name) { sample.get(name) == doer }
   }
 
   spec rule = workflow.rules[number]
@@ -193,26 +181,19 @@ proof fn seat_by_name(
     sample.get(roster.steps.key_at(step)) == roster.people.key_at(person)
   }
 
-  claim stands_for(roster, person, rule.kind, rule.steps[at], sample, done, records)
+  claim stands_for(roster, person, rule.kind, rule.steps[at], sample, facts)
   claim is_excused(question.excuses, number, step, person)
-    == rule.is_waived_for(rule.steps[at], sample[rule.steps[at]], waivers)
+    == rule.is_waived_for(rule.steps[at], sample[rule.steps[at]], facts.waivers)
 
   prove roster.rules[number].describes(rule, roster.steps, roster.records)
-  prove roster.lists_waivers_at(question.excuses, number, at, workflow, done, waivers)
+  prove roster.lists_waivers_at(question.excuses, number, at, workflow, facts)
 }
 
 // Whether a question has the case's own roster and excuses.
-spec fn Workflow.is_put_by(
-  self,
-  question: Question,
-  done: Assignment,
-  records: Records,
-  waivers: [Waiver],
-  away: [Text],
-) -> Bool {
-  question.roster.describes(self, done, records, away)
-    and @accepts_records(records, done)
-    and question.roster.lists_waivers(question.excuses, self, done, waivers)
+spec fn Workflow.is_put_by(self, question: Question, facts: Facts) -> Bool {
+  question.roster.describes(self, facts)
+    and @accepts_records(facts)
+    and question.roster.lists_waivers(question.excuses, self, facts)
     and question.is_in_order()
 }
 
@@ -229,16 +210,15 @@ spec fn Workflow.allows_pair(
   i: Int,
   j: Int,
   sample: Assignment,
-  records: Records,
-  waivers: [Waiver],
+  facts: Facts,
 ) -> Bool {
   rule.steps.get(i) is some(a)
     and rule.steps.get(j) is some(b)
     and sample.get(a) is some(first)
     and sample.get(b) is some(second)
-    and (rule.is_waived_for(a, first, waivers)
-      or rule.is_waived_for(b, second, waivers)
-      or @may_pair(rule.kind, first, second, records.get(a), records.get(b)))
+    and (rule.is_waived_for(a, first, facts.waivers)
+      or rule.is_waived_for(b, second, facts.waivers)
+      or @may_pair(rule.kind, first, second, facts.records.get(a), facts.records.get(b)))
 }
 
 // Once every step has one of its options, any two obey a rule by name just when they do by number.
@@ -247,30 +227,26 @@ proof fn pairs_by_name(
   question: Question,
   people: [Size],
   sample: Assignment,
-  done: Assignment,
-  records: Records,
-  waivers: [Waiver],
-  away: [Text],
+  facts: Facts,
 ) {
   spec roster = question.roster
 
-  require workflow.is_put_by(question, done, records, waivers, away),
-    are_named(people, sample, roster)
+  require workflow.is_put_by(question, facts), are_named(people, sample, roster)
 
   claim every step in workflow.steps {
-    sample.get(step.name) is some(name) and fits(step, name, done, away)
+    sample.get(step.name) is some(name) and fits(step, name, facts)
   }
 
   claim every rule in workflow.rules, name in rule.steps { sample.has(name) }
   claim every number, numbered in roster.rules, i, a in numbered.steps, j, b in numbered.steps {
     i == j
       or question.keeps(number, a, b, people[a], people[b])
-        == workflow.allows_pair(workflow.rules[number], i, j, sample, records, waivers)
+        == workflow.allows_pair(workflow.rules[number], i, j, sample, facts)
   } by {
     spec rule = workflow.rules[number]
-    prove every name, _ in records { sample.get(name) == done.get(name) }
-    seat_by_name(workflow, question, number, i, people[a], sample, done, records, waivers, away)
-    seat_by_name(workflow, question, number, j, people[b], sample, done, records, waivers, away)
+    prove every name, _ in facts.records { sample.get(name) == facts.done.get(name) }
+    seat_by_name(workflow, question, number, i, people[a], sample, facts)
+    seat_by_name(workflow, question, number, j, people[b], sample, facts)
     pair_by_name(
       workflow,
       roster,
@@ -280,9 +256,7 @@ proof fn pairs_by_name(
       rule.steps[i],
       rule.steps[j],
       sample,
-      done,
-      records,
-      away,
+      facts,
     )
     prove i == j or a != b
   }
@@ -294,23 +268,20 @@ proof fn sample_by_name(
   question: Question,
   people: [Size],
   sample: Assignment,
-  done: Assignment,
-  records: Records,
-  waivers: [Waiver],
-  away: [Text],
+  facts: Facts,
 ) {
   spec roster = question.roster
 
-  require workflow.is_put_by(question, done, records, waivers, away)
+  require workflow.is_put_by(question, facts)
   require question.is_answered_by(people), are_named(people, sample, roster)
   require every name, _ in sample { roster.steps.has(name) }
 
-  claim workflow.finishes(sample, done, records, waivers, away)
+  claim workflow.finishes(sample, facts)
 
-  pairs_by_name(workflow, question, people, sample, done, records, waivers, away)
-  prove every number, rule in workflow.rules { workflow.obeys(rule, sample, records, waivers) } by {
+  pairs_by_name(workflow, question, people, sample, facts)
+  prove every number, rule in workflow.rules { workflow.obeys(rule, sample, facts) } by {
     prove every j in 0..roster.rules[number].steps.size, i in 0..j {
-      workflow.allows_pair(rule, i, j, sample, records, waivers)
+      workflow.allows_pair(rule, i, j, sample, facts)
     }
   }
 }

@@ -64,46 +64,43 @@ proof fn solution_by_name(
   solution: Solution,
   further: [Waiver],
   sample: Assignment,
-  done: Assignment,
-  records: Records,
-  waivers: [Waiver],
-  away: [Text],
+  facts: Facts,
+  granted: Facts,
 ) {
   spec roster = question.roster
   spec people = solution.people
 
-  require workflow.is_put_by(question, done, records, waivers, away),
-    workflow.lists_lifts(lifts, done)
+  require workflow.is_put_by(question, facts), workflow.lists_lifts(lifts, facts.done)
   require solution.solves(question, lifts), are_named(people, sample, roster)
   require every name, _ in sample { roster.steps.has(name) }
+  require granted.waivers == facts.waivers + further
+  require identical(granted, Facts { ..facts, waivers: granted.waivers })
   require further.size == solution.chosen.size
   require every i, at in solution.chosen {
     at < lifts.size
       and workflow.is_lift_for(lifts[at], further[i].rule, further[i].step)
-      and not done.has(further[i].step)
+      and not facts.done.has(further[i].step)
       and sample.get(further[i].step) == further[i].person
   }
 
-  claim workflow.finishes(sample, done, records, waivers + further, away)
+  claim workflow.finishes(sample, granted)
   claim workflow.accepts_waivers(further)
 
-  pairs_by_name(workflow, question, people, sample, done, records, waivers, away)
-  prove every number, rule in workflow.rules {
-    workflow.obeys(rule, sample, records, waivers + further)
-  } by {
+  pairs_by_name(workflow, question, people, sample, facts)
+  prove every number, rule in workflow.rules { workflow.obeys(rule, sample, granted) } by {
     spec steps = roster.rules[number].steps
     prove roster.rules[number].describes(rule, roster.steps, roster.records)
     prove every i, name in rule.steps {
       if is_lifted(lifts, solution.chosen, number, steps[i])
-          or rule.is_waived_for(name, sample[name], waivers) {
-        rule.is_waived_for(name, sample[name], waivers + further)
+          or rule.is_waived_for(name, sample[name], facts.waivers) {
+        rule.is_waived_for(name, sample[name], granted.waivers)
       }
     }
 
     prove every j in 0..steps.size, i in 0..j {
-      workflow.allows_pair(rule, i, j, sample, records, waivers + further)
+      workflow.allows_pair(rule, i, j, sample, granted)
     } by {
-      prove workflow.allows_pair(rule, i, j, sample, records, waivers)
+      prove workflow.allows_pair(rule, i, j, sample, facts)
         or is_lifted(lifts, solution.chosen, number, steps[i])
         or is_lifted(lifts, solution.chosen, number, steps[j])
     }
@@ -135,30 +132,27 @@ proof fn no_fewer_by_name(
   lifts: [Lift],
   twins: [List<Size>],
   best: Solution,
-  done: Assignment,
-  records: Records,
-  waivers: [Waiver],
-  away: [Text],
+  facts: Facts,
 ) {
   spec roster = question.roster
 
-  require workflow.is_put_by(question, done, records, waivers, away),
-    workflow.lists_lifts(lifts, done)
+  require workflow.is_put_by(question, facts), workflow.lists_lifts(lifts, facts.done)
   require best.is_smallest(question, lifts), lifts.size <= 1 << 56
-  require workflow.has_twins(twins, roster, done)
+  require workflow.has_twins(twins, roster, facts.done)
   require question.step < roster.steps.size, question.person < roster.people.size
 
   spec step_name = roster.steps.key_at(question.step)
   spec person_name = roster.people.key_at(question.person)
 
   claim every further: List<Waiver>, sample: Assignment {
-    if workflow.frees(further, sample, step_name, person_name, done, records, waivers, away) {
+    if workflow.frees(further, sample, step_name, person_name, facts) {
       best.chosen.size <= further.size
         and if lifting.must_double_up(further.size, twins, question, lifts) {
-          workflow.doubles_up(sample, done)
+          workflow.doubles_up(sample, facts.done)
         }
     }
   } by {
+    spec granted = Facts { ..facts, waivers: facts.waivers + further }
     spec people = plan_of(roster, sample).people
     spec solution = Solution {
       chosen: further.map(waiver => workflow.lift_of(waiver, lifts)),
@@ -167,11 +161,11 @@ proof fn no_fewer_by_name(
 
     prove every step in 0..roster.step_count { people[step] == number_of(roster, sample, step) }
     prove every number, step in workflow.steps {
-      sample.get(step.name) is some(name) and fits(step, name, done, away)
+      sample.get(step.name) is some(name) and fits(step, name, facts)
     }
 
     prove roster.offers(people) and are_named(people, sample, roster)
-    pairs_by_name(workflow, question, people, sample, done, records, waivers, away)
+    pairs_by_name(workflow, question, people, sample, facts)
     prove every number, numbered in roster.rules, i, a in numbered.steps, j, b in numbered.steps {
       question.keeps(number, a, b, people[a], people[b])
         or is_lifted(lifts, solution.chosen, number, a)
@@ -184,7 +178,7 @@ proof fn no_fewer_by_name(
           is_lifted(lifts, solution.chosen, number, numbered.steps[at])
         }
       } by {
-        prove not done.has(name) and not records.has(name)
+        prove not facts.done.has(name) and not facts.records.has(name)
         prove any other in lifts { workflow.is_lift_for(other, waiver.rule, waiver.step) }
         prove solution.chosen[k] < lifts.size
           and workflow.is_lift_for(lifts[solution.chosen[k]], rule.name, name)
@@ -192,15 +186,15 @@ proof fn no_fewer_by_name(
           and lifts[solution.chosen[k]].rules.has(Size(number))
       }
 
-      prove workflow.obeys(rule, sample, records, waivers + further)
-      prove i == j or workflow.allows_pair(rule, i, j, sample, records, waivers + further)
+      prove workflow.obeys(rule, sample, granted)
+      prove i == j or workflow.allows_pair(rule, i, j, sample, granted)
       prove i == j
-        or workflow.allows_pair(rule, i, j, sample, records, waivers)
+        or workflow.allows_pair(rule, i, j, sample, facts)
         or rule.is_waived_for(rule.steps[i], sample[rule.steps[i]], further)
         or rule.is_waived_for(rule.steps[j], sample[rule.steps[j]], further)
     }
 
     prove solution.solves(question, lifts)
-    doubling_by_name(workflow, question, twins, people, sample, done, records, waivers, away)
+    doubling_by_name(workflow, question, twins, people, sample, facts)
   }
 }
