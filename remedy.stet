@@ -47,40 +47,42 @@ pub fn Workflow.waivers_needed(
   conflicts = @conflicts(step, person, facts).filter(conflict => not conflict.rule.is_waivable)
   if not conflicts.is_empty() { return :none_would(:barred(conflicts)) }
 
-  absent = Absences.new(away)
-  roster = Roster.new(self, facts, absent)
-  excuses = roster.excuses(self, facts)
-  question = Question {
-    roster,
-    excuses,
-    step: number_in(roster.steps, step),
-    person: number_in(roster.people, person),
+  prove @cites_firm_conflicts([], step, person, facts)
+  Setup.new(self, facts).find_remedy(step, person, budget)
+}
+
+// Looks ahead for a candidate whom only waivable rules bar, if any do.
+fn Setup.find_remedy(self, step: Str, person: Str, take budget: Size) -> Remedy {
+  proved require @workflow.can_answer(step, person, @facts)
+  proved require @workflow.cites_firm_conflicts([], step, person, @facts)
+  claim @workflow.is_right_remedy(result, step, person, @facts)
+  claim if result is :these_would(further, sample) and splitting.guesses() < old budget {
+    not @workflow.doubles_up(sample, @facts.done)
+      or @workflow.must_double_up(further.size, step, person, @facts)
   }
 
-  lifts = @lifts(roster, done)
-  firm = @firm_rules()
-  twins = @rules.map(rule => rule.twin(roster, done))
-  proof twins_are_in_order(self, question, twins, facts)
-  var left = budget
-  match lifting.look_ahead(question, lifts, firm, twins, edit left) {
+  claim splitting.guesses() <= old budget
+  claim if result is :undecided { splitting.guesses() == old budget }
+  claim never panics
+
+  question = @question(step, person)
+  lifts = @workflow.lifts(@roster, @facts.done)
+  twins = @workflow.rules.map(rule => rule.twin(@roster, @facts.done))
+  proof twins_are_in_order(@workflow, question, twins, @facts)
+  match lifting.look_ahead(question, lifts, @workflow.firm_rules(), twins, edit budget) {
     :freed(chosen, people) => {
-      sample = roster.named(people)
-      further = chosen.map(at => @waiver_for(lifts[at], sample))
-      all_waivers = waivers + further
-      granted = Facts { ..facts, waivers: all_waivers }
+      sample = @roster.named(people)
+      further = chosen.map(at => @workflow.waiver_for(lifts[at], sample))
+      waivers = @facts.waivers + further
+      granted = Facts { ..@facts, waivers }
       spec solution = Solution { chosen, people }
-      proof solution_by_name(self, question, lifts, solution, further, sample, facts, granted)
-      proof no_fewer_by_name(self, question, lifts, twins, solution, facts)
-      proof doubling_by_name(self, question, twins, people, sample, facts)
-      @check_sample(sample, step, person, granted, absent)
+      proof solution_by_name(@workflow, question, lifts, solution, further, sample, @facts, granted)
+      proof no_fewer_by_name(@workflow, question, lifts, twins, solution, @facts)
+      proof doubling_by_name(@workflow, question, twins, people, sample, @facts)
+      @workflow.check_sample(sample, step, person, granted, @away)
       :these_would(further, sample)
     }
-    :stuck(found) => {
-      cause = trimming.trim(question, found, edit left)
-      dead_end = @dead_end(cause, step, done)
-      proof cause_by_name(self, question, cause, dead_end, facts)
-      :none_would(:fatal(dead_end))
-    }
+    :stuck(cause) => :none_would(:fatal(@dead_end(question, cause, budget)))
     :out_of_budget => :undecided
   }
 }

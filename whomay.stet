@@ -22,6 +22,7 @@ part proofs/remedies
 part records
 part remedy
 part rules
+part setup
 part waivers
 part workflow
 
@@ -84,25 +85,23 @@ pub fn Workflow.who_may_take(
 
   facts = Facts { done, records, waivers, away }
   @check_question(step, none, facts)
-  absent = Absences.new(away)
-  roster = Roster.new(self, facts, absent)
-  excuses = roster.excuses(self, facts)
-  puzzle = Puzzle.with_all_rules(roster)
+  setup = Setup.new(self, facts)
+  puzzle = Puzzle.with_all_rules(setup.roster)
   candidates = @qualified[step]
   var answer = Answer {}
   for person in candidates {
     invariant @is_sound(answer, step, facts)
     invariant every other: Text {
       answer.mentions(other)
-        == Int(candidates.has(other) and not absent.has(other) and not _rest.has(other))
+        == Int(candidates.has(other) and not away.has(other) and not _rest.has(other))
     }
 
     invariant budget * answer.undecided.size
       <= splitting.guesses()
       <= budget * answer.looked_ahead()
 
-    if absent.has(person) { continue }
-    match take @judge(step, person, facts, absent, roster, excuses, puzzle, budget) {
+    if setup.away.has(person) { continue }
+    match take setup.judge(step, person, puzzle, budget) {
       :allowed(sample) => answer.allowed[person] = sample
       :barred(conflicts) => answer.barred[person] = conflicts
       :fatal(dead_end) => answer.fatal[person] = dead_end
@@ -137,79 +136,39 @@ pub fn Workflow.verdict(
 
   facts = Facts { done, records, waivers, away }
   @check_question(step, person, facts)
-  absent = Absences.new(away)
-  roster = Roster.new(self, facts, absent)
-  excuses = roster.excuses(self, facts)
-  puzzle = Puzzle.with_all_rules(roster)
-  @judge(step, person, facts, absent, roster, excuses, puzzle, budget)
+  setup = Setup.new(self, facts)
+  setup.judge(step, person, Puzzle.with_all_rules(setup.roster), budget)
 }
 
-fn Workflow.judge(
-  self,
-  step: Str,
-  person: Str,
-  facts: Facts,
-  away: Absences,
-  roster: Roster,
-  excuses: [Excuse],
-  puzzle: Puzzle,
-  budget: Size,
-) -> Verdict {
-  proved require @is_open(step, facts) and @is_candidate(step, person)
-  proved require identical(away.listed, facts.away) and not away.has(person)
-  proved require roster.describes(self, facts)
-    and puzzle.follows_from(roster)
-    and puzzle.enforces_all(roster)
-  proved require roster.has_distinct_steps()
-    and roster.admits(excuses)
-    and roster.lists_waivers(excuses, self, facts)
-  claim @is_justified(result, step, person, facts)
-  claim if succeeds {
-    splitting.guesses() <= if result is :barred(_) { 0 } else { budget }
-  }
-
-  claim if result is :undecided { splitting.guesses() == budget }
+// `puzzle` has all of the case's rules. It saves making one for each candidate, if nothing's
+// waived.
+fn Setup.judge(self, step: Str, person: Str, puzzle: Puzzle, take budget: Size) -> Verdict {
+  proved require @workflow.can_answer(step, person, @facts)
+  proved require puzzle.follows_from(@roster) and puzzle.enforces_all(@roster)
+  claim @workflow.is_justified(result, step, person, @facts)
+  claim splitting.guesses() <= if result is :barred(_) { 0 } else { old budget }
+  claim if result is :undecided { splitting.guesses() == old budget }
   claim never panics
 
-  conflicts = @conflicts(step, person, facts)
+  conflicts = @workflow.conflicts(step, person, @facts)
   if not conflicts.is_empty() { return :barred(conflicts) }
 
-  var left = budget
-  step_number = number_in(roster.steps, step)
-  person_number = number_in(roster.people, person)
-  question = Question { roster, excuses, step: step_number, person: person_number }
-  outcome = if excuses.is_empty() {
-    question.search_whole(puzzle, edit left)
+  question = @question(step, person)
+  outcome = if @excuses.is_empty() {
+    question.search_whole(puzzle, edit budget)
   } else {
-    question.look_ahead(roster.rule_numbers(), edit left)
+    question.look_ahead(@roster.rule_numbers(), edit budget)
   }
 
   match outcome {
     :finished(people) => {
-      sample = roster.named(people)
-      proof sample_by_name(self, question, people, sample, facts)
-      @check_sample(sample, step, person, facts, away)
+      sample = @roster.named(people)
+      proof sample_by_name(@workflow, question, people, sample, @facts)
+      @workflow.check_sample(sample, step, person, @facts, @away)
       :allowed(sample)
     }
-    :stuck(found) => {
-      cause = trimming.trim(question, found, edit left)
-      dead_end = @dead_end(cause, step, facts.done)
-      proof cause_by_name(self, question, cause, dead_end, facts)
-      :fatal(dead_end)
-    }
+    :stuck(cause) => :fatal(@dead_end(question, cause, budget))
     :out_of_budget => :undecided
-  }
-}
-
-fn Workflow.dead_end(self, cause: Cause, step: Str, done: Assignment) -> DeadEnd {
-  proved require every number in cause.rules { number < @rules.size }
-  claim @is_named_by(cause, result, step, done)
-
-  // The numbers past the workflow's steps are copies of finished ones.
-  names = cause.steps.filter(number => number < @steps.size).map(number => @steps[number].name)
-  DeadEnd {
-    steps: names.filter(name => name != step and not done.has(name)),
-    rules: cause.rules.map(number => @rules[number]),
   }
 }
 

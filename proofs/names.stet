@@ -99,8 +99,7 @@ proof fn cause_by_name(
   spec roster = question.roster
 
   require workflow.is_put_by(question, facts)
-  require question.step < roster.steps.size, question.person < roster.people.size
-  require roster.options[question.step].has(question.person), question.is_stranded_by(cause)
+  require has_a_candidate(question), question.is_stranded_by(cause)
 
   spec step_name = roster.steps.key_at(question.step)
   spec person_name = roster.people.key_at(question.person)
@@ -195,6 +194,19 @@ spec fn Workflow.is_put_by(self, question: Question, facts: Facts) -> Bool {
     and @accepts_records(facts)
     and question.roster.lists_waivers(question.excuses, self, facts)
     and question.is_in_order()
+}
+
+// Whether a question is about one of the workflow's own steps, and one of that step's options.
+spec fn has_a_candidate(question: Question) -> Bool {
+  question.step < question.roster.steps.size
+    and question.person < question.roster.people.size
+    and question.roster.options[question.step].has(question.person)
+}
+
+spec fn asks_about(question: Question, step: Str, person: Str) -> Bool {
+  has_a_candidate(question)
+    and question.roster.steps.key_at(question.step) == step
+    and question.roster.people.key_at(question.person) == person
 }
 
 spec fn are_named(people: [Size], sample: Assignment, roster: Roster) -> Bool {
