@@ -70,15 +70,14 @@ fn Setup.find_remedy(self, step: Str, person: Str, take budget: Size) -> Remedy 
   twins = @workflow.rules.map(rule => rule.twin(@roster, @facts.done))
   proof twins_are_in_order(@workflow, question, twins, @facts)
   match lifting.look_ahead(question, lifts, @workflow.firm_rules(), twins, edit budget) {
-    :freed(chosen, people) => {
-      sample = @roster.named(people)
-      further = chosen.map(at => @workflow.waiver_for(lifts[at], sample))
+    :freed(solution) => {
+      sample = @roster.named(solution.people)
+      further = solution.chosen.map(at => @workflow.waiver_for(lifts[at], sample))
       waivers = @facts.waivers + further
       granted = Facts { ..@facts, waivers }
-      spec solution = Solution { chosen, people }
       proof solution_by_name(@workflow, question, lifts, solution, further, sample, @facts, granted)
       proof no_fewer_by_name(@workflow, question, lifts, twins, solution, @facts)
-      proof doubling_by_name(@workflow, question, twins, people, sample, @facts)
+      proof doubling_by_name(@workflow, question, twins, solution.people, sample, @facts)
       @workflow.check_sample(sample, step, person, granted, @away)
       :these_would(further, sample)
     }

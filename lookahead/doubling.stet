@@ -72,31 +72,28 @@ fn Fix.spread_out(
   if outcome is not :finished(_) { return }
 
   var hunt = copy @hunt
-  (chosen, people) = hunt.finish_round(strict, lifts, edit budget) else return
-  @chosen = chosen
-  @people = people
+  @solution = hunt.finish_round(strict, lifts, edit budget) else return
 }
 
 fn Fix.doubles_up(self, twins: [List<Size>]) -> Bool {
   proved require is_below(@rules, twins.size)
   proved require every steps in twins {
-    steps.all_distinct(step => step) and every step in steps { step < @people.size }
+    steps.all_distinct(step => step) and every step in steps { step < @solution.people.size }
   }
 
-  claim result != is_spread(@people, @rules, twins)
+  claim result != is_spread(@solution.people, @rules, twins)
 
+  people = @solution.people
   for number in @rules.list() {
     var seen = BitSet.new()
     for at, step in twins[number] {
       invariant every person: Size {
-        seen.has(person) == any earlier in twins[number][..at] { @people[earlier] == person }
+        seen.has(person) == any earlier in twins[number][..at] { people[earlier] == person }
       }
 
-      invariant every j in 0..at, i in 0..j {
-        @people[twins[number][i]] != @people[twins[number][j]]
-      }
+      invariant every j in 0..at, i in 0..j { people[twins[number][i]] != people[twins[number][j]] }
 
-      if not seen.add(@people[step]) { return true }
+      if not seen.add(people[step]) { return true }
     }
   }
 

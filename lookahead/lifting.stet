@@ -16,8 +16,10 @@ part doubling, parts, proofs/lifts, proofs/parts, proofs/twins
 // Frees a step from these rules, whoever takes it.
 pub data Lift { step: Size, rules: List<Size> }
 
-// `freed` holds the positions of the lifts, and each step's person.
-pub type Relief = freed(chosen: List<Size>, people: List<Size>) | stuck(Cause) | out_of_budget
+// Some lifts, by their positions, and a person for each step.
+pub data Solution { chosen: List<Size>, people: List<Size> }
+
+pub type Relief = freed(Solution) | stuck(Cause) | out_of_budget
 
 // Stands for the sets of lifts that have all of `chosen`, and none of `refused`.
 type Branch { chosen: List<Size> = [], refused: BitSet = BitSet.new() }
@@ -38,12 +40,9 @@ pub fn look_ahead(
   proved require question.is_in_order() and are_in_order(lifts, question)
   proved require every number in firm { number < question.roster.rules.size }
   proved require are_twins(twins, question)
-  claim if result is :freed(chosen, people) {
-    Solution { chosen, people }.is_smallest(question, lifts)
-  }
-
-  claim if result is :freed(chosen, people) and budget > 0 and doubles_up(people, twins) {
-    must_double_up(chosen.size, twins, question, lifts)
+  claim if result is :freed(found) { found.is_smallest(question, lifts) }
+  claim if result is :freed(found) and budget > 0 and doubles_up(found.people, twins) {
+    must_double_up(found.chosen.size, twins, question, lifts)
   }
 
   claim if result is :stuck(cause) { question.is_stranded_by(cause) and cause.has_only(firm) }
@@ -53,7 +52,7 @@ pub fn look_ahead(
 
   rules = question.roster.rule_numbers()
   var fixes: List<Fix> = match take question.look_ahead(rules, edit budget) {
-    :finished(people) => [Fix { rules: BitSet.of(rules), chosen: [], people }]
+    :finished(people) => [Fix.without_lifts(BitSet.of(rules), people)]
     :stuck(cause) if cause.rules.all(rule => firm.has(rule)) => return :stuck(cause)
     :stuck(cause) => match take question.look_ahead(firm, edit budget) {
       :finished(_) => fix_parts(question, lifts, cause, edit budget) else return :out_of_budget
@@ -65,21 +64,16 @@ pub fn look_ahead(
 
   prove fix_all(fixes, question, lifts) and not fixes.is_empty()
   spread_out(question, lifts, twins, edit fixes, edit budget)
-  combine(question, proof_only(lifts), proof_only(twins), fixes)
+  :freed(combine(question, proof_only(lifts), proof_only(twins), fixes))
 }
 
-// Returns the positions of the lifts and each step's person, or none if the budget runs out. Each
-// round tries the sets that are one larger than the last round's.
-fn Hunt.fewest(
-  edit self,
-  question: Question,
-  lifts: [Lift],
-  edit budget: Size,
-) -> (List<Size>, List<Size>)? {
+// Returns none if the budget runs out. Each round tries the sets that are one larger than the last
+// round's.
+fn Hunt.fewest(edit self, question: Question, lifts: [Lift], edit budget: Size) -> Solution? {
   proved require question.is_in_order() and are_in_order(lifts, question)
   proved require @is_open(question, lifts) and @limit == 0
   claim @is_open(question, lifts)
-  claim if result is some((chosen, people)) { @has_found(chosen, people, question, lifts) }
+  claim if result is some(found) { @has_found(found, question, lifts) }
   claim budget <= old budget
   claim guesses() == old budget - budget
   claim if result is none { budget == 0 }
@@ -100,16 +94,11 @@ fn Hunt.fewest(
 }
 
 // Tries the sets that are left in this round. One that finishes the case is left to be tried again.
-fn Hunt.finish_round(
-  edit self,
-  question: Question,
-  lifts: [Lift],
-  edit budget: Size,
-) -> (List<Size>, List<Size>)? {
+fn Hunt.finish_round(edit self, question: Question, lifts: [Lift], edit budget: Size) -> Solution? {
   proved require question.is_in_order() and are_in_order(lifts, question)
   proved require @is_open(question, lifts)
   claim @is_open(question, lifts) and @limit == old @limit
-  claim if result is some((chosen, people)) { @has_found(chosen, people, question, lifts) }
+  claim if result is some(found) { @has_found(found, question, lifts) }
   claim if result is none { budget == 0 or @branches.is_empty() }
   claim budget <= old budget
   claim guesses() == old budget - budget
@@ -146,7 +135,7 @@ fn Hunt.finish_round(
     @branches.push(branch)
     rules = question.roster.rule_numbers()
     match take with_lifts(question, lifts, branch.chosen, rules, edit budget) {
-      :finished(people) => return (branch.chosen, people)
+      :finished(people) => return Solution { chosen: branch.chosen, people }
       :stuck(cause) => @needs.push(need_behind(question, lifts, branch.chosen, cause, edit budget))
       :out_of_budget => break
     }
@@ -336,9 +325,6 @@ fn Lift.excuses(self, roster: Roster) -> List<Excuse> {
 
   @rules.map(rule => Excuse { rule, step: @step, people: roster.options[@step] })
 }
-
-// Some lifts, by their positions, and a person for each step.
-pub spec data Solution { chosen: List<Size>, people: List<Size> }
 
 // Whether the people finish the case, given the lifts.
 pub spec fn Solution.solves(self, question: Question, lifts: [Lift]) -> Bool {

@@ -8,7 +8,11 @@ part of lifting
 
 // The fewest lifts that free these rules, and people who obey them given those lifts. The hunt
 // is kept, in case they turn out to have someone double up.
-type Fix { rules: BitSet, chosen: List<Size>, people: List<Size>, hunt: Hunt = Hunt {} }
+type Fix { rules: BitSet, solution: Solution, hunt: Hunt }
+
+fn Fix.without_lifts(take rules: BitSet, take people: List<Size>) -> Fix {
+  Fix { rules, solution: Solution { chosen: [], people }, hunt: Hunt {} }
+}
 
 // Returns fixes that have each rule once between them, or none if the budget runs out.
 //
@@ -43,7 +47,7 @@ fn fix_parts(question: Question, lifts: [Lift], first: Cause, edit budget: Size)
     batch = left.first_items(width)
     match take outcome {
       :finished(people) => {
-        fixes.push(Fix { rules: asked, chosen: [], people })
+        fixes.push(Fix.without_lifts(asked, people))
         left.remove_range(0, batch.size)
         width = usual_width
       }
@@ -110,8 +114,8 @@ fn fix_part(
     hunt.needs.push(need_behind(alone, lifts, [], cause, edit budget))
   }
 
-  (chosen, people) = try hunt.fewest(alone, lifts, edit budget)
-  Fix { rules, chosen, people, hunt }
+  solution = try hunt.fewest(alone, lifts, edit budget)
+  Fix { rules, solution, hunt }
 }
 
 // Takes each step's person from the fix that has its rules.
@@ -120,18 +124,16 @@ fn combine(
   lifts: ProofOnly<[Lift]>,
   twins: ProofOnly<[List<Size>]>,
   fixes: [Fix],
-) -> Relief {
+) -> Solution {
   proved require question.is_in_order() and are_twins(twins, question) and not fixes.is_empty()
   proved require fix_all(fixes, question, lifts)
-  claim result is :freed(chosen, people)
-    and Solution { chosen, people }.is_smallest(question, lifts)
-  claim if result is :freed(chosen, people)
-      and doubles_up(people, twins)
+  claim result.is_smallest(question, lifts)
+  claim if doubles_up(result.people, twins)
       and every fix in fixes { fix.is_spread_if_possible(twins, question, lifts) } {
-    must_double_up(chosen.size, twins, question, lifts)
+    must_double_up(result.chosen.size, twins, question, lifts)
   }
 
-  var chosen = List<Size>(), people = copy fixes[0].people
+  var chosen = List<Size>(), people = copy fixes[0].solution.people
   for at, fix in fixes {
     invariant question.roster.offers(people) and people.get(question.step) == question.person
     invariant every earlier in fixes[..at] { earlier.is_kept_in(chosen, people, question) }
@@ -150,37 +152,38 @@ fn combine(
       }
     }
 
-    chosen.extend(fix.chosen)
+    chosen.extend(fix.solution.chosen)
     spec before = people
     fix.put_people(question.roster, edit people)
     proof one_more_fix(question, lifts, twins, fixes, at)
     proof earlier_fixes_hold(question, lifts, fixes, at, before, people)
   }
 
-  sorted = chosen.sorted()
-  proof fixes_solve(question, lifts, fixes, Solution { chosen: sorted, people })
-  proof fixes_are_spread(question, lifts, twins, fixes, people)
-  :freed(sorted, people)
+  whole = Solution { chosen: chosen.sorted(), people }
+  proof fixes_solve(question, lifts, fixes, whole)
+  proof fixes_are_spread(question, lifts, twins, fixes, whole.people)
+  whole
 }
 
 // Gives the steps of the fix's rules to its people.
 fn Fix.put_people(self, roster: Roster, edit people: List<Size>) {
   proved require roster.offers(people)
-    and roster.offers(@people)
+    and roster.offers(@solution.people)
     and is_below(@rules, roster.rules.size)
   claim people.size == old people.size
   claim every step, person in people {
-    person == if @names(roster, Size(step)) { @people[step] } else { (old people)[step] }
+    person == if @names(roster, Size(step)) { @solution.people[step] } else { (old people)[step] }
   }
 
   steps = @rules.list().flat_map(number => roster.rules[number].steps)
   prove every step: Size { steps.has(step) == @names(roster, step) }
   for at, step in steps {
     invariant every other, person in people {
-      person == if steps[..at].has(Size(other)) { @people[other] } else { (old people)[other] }
+      person
+        == if steps[..at].has(Size(other)) { @solution.people[other] } else { (old people)[other] }
     }
 
-    people[step] = @people[step]
+    people[step] = @solution.people[step]
   }
 }
 

@@ -95,16 +95,10 @@ spec fn Hunt.allows(self, solution: Solution) -> Bool {
     }
 }
 
-spec fn Hunt.has_found(
-  self,
-  chosen: [Size],
-  people: [Size],
-  question: Question,
-  lifts: [Lift],
-) -> Bool {
-  Solution { chosen, people }.solves(question, lifts)
-    and chosen.size == @limit
-    and every at in chosen { at < lifts.size }
+spec fn Hunt.has_found(self, solution: Solution, question: Question, lifts: [Lift]) -> Bool {
+  solution.solves(question, lifts)
+    and solution.chosen.size == @limit
+    and every at in solution.chosen { at < lifts.size }
 }
 
 // A count falls if the test gets stricter, and some item no longer passes.

@@ -85,9 +85,9 @@ proof fn part_of_whole(question: Question, alone: Question, lifts: [Lift], rules
 
 spec fn Fix.is_right(self, question: Question, lifts: [Lift]) -> Bool {
   is_apart(@rules, question, lifts)
-    and (every at in @chosen { at < lifts.size })
-    and Solution { chosen: @chosen, people: @people }.obeys(@rules, question, lifts)
-    and @chosen.size == @hunt.limit
+    and (every at in @solution.chosen { at < lifts.size })
+    and @solution.obeys(@rules, question, lifts)
+    and @solution.chosen.size == @hunt.limit
     and @hunt.is_within(lifts)
     and every other: Solution {
       if other.obeys(@rules, question, lifts) { @hunt.allows(other) }
@@ -117,12 +117,12 @@ spec fn Fix.names(self, roster: Roster, step: Size) -> Bool {
 
 spec fn Fix.agrees_with(self, people: [Size], roster: Roster) -> Bool {
   every step, person in people {
-    if @names(roster, Size(step)) { @people.get(step) == person }
+    if @names(roster, Size(step)) { @solution.people.get(step) == person }
   }
 }
 
 spec fn Fix.is_kept_in(self, chosen: [Size], people: [Size], question: Question) -> Bool {
-  (every lift in @chosen { chosen.has(lift) }) and @agrees_with(people, question.roster)
+  (every lift in @solution.chosen { chosen.has(lift) }) and @agrees_with(people, question.roster)
 }
 
 spec fn Fix.has_lift(self, at: Size, lifts: [Lift]) -> Bool {
@@ -151,7 +151,7 @@ proof fn one_more_fix(
   claim every other: Solution {
     if other.solves(question, lifts) {
       other.chosen.count(lift => is_lift_in(before, lift, lifts))
-          + fix.chosen.size
+          + fix.solution.chosen.size
           + Int(not doubles_up(other.people, twins) and fix.cannot_spread(twins, question, lifts))
         <= other.chosen.count(lift => is_lift_in(after, lift, lifts))
     }
@@ -200,14 +200,19 @@ proof fn earlier_fixes_hold(
   require every earlier in fixes[..at] { earlier.agrees_with(before, roster) }
   require every step, person in people {
     person
-      == if fixes[at].names(roster, Size(step)) { fixes[at].people[step] } else { before[step] }
+      == if fixes[at].names(roster, Size(step)) {
+        fixes[at].solution.people[step]
+      } else {
+        before[step]
+      }
   }
 
   claim every earlier in fixes[..at] { earlier.agrees_with(people, roster) }
 
   prove every i in 0..at, step in 0..people.size {
     if fixes[i].names(roster, Size(step)) and fixes[at].names(roster, Size(step)) {
-      not has_a_choice(question, Size(step)) and fixes[i].people[step] == fixes[at].people[step]
+      not has_a_choice(question, Size(step))
+        and fixes[i].solution.people[step] == fixes[at].solution.people[step]
     }
   }
 }

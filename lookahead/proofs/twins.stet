@@ -46,13 +46,13 @@ spec fn Fix.is_spread_if_possible(
   question: Question,
   lifts: [Lift],
 ) -> Bool {
-  is_spread(@people, @rules, twins) or @cannot_spread(twins, question, lifts)
+  is_spread(@solution.people, @rules, twins) or @cannot_spread(twins, question, lifts)
 }
 
 spec fn Fix.cannot_spread(self, twins: [List<Size>], question: Question, lifts: [Lift]) -> Bool {
   every other: Solution {
     if other.obeys(@rules, question, lifts) and is_spread(other.people, @rules, twins) {
-      @chosen.size < other.chosen.size
+      @solution.chosen.size < other.chosen.size
     }
   }
 }
@@ -116,11 +116,11 @@ proof fn fixes_are_spread(
   require every fix in fixes { fix.agrees_with(people, question.roster) }
 
   claim if doubles_up(people, twins) {
-    any fix in fixes { not is_spread(fix.people, fix.rules, twins) }
+    any fix in fixes { not is_spread(fix.solution.people, fix.rules, twins) }
   }
 
   prove every fix in fixes, number, steps in twins, step in steps {
-    if fix.rules.has(number) { fix.people.get(step) == people.get(step) }
+    if fix.rules.has(number) { fix.solution.people.get(step) == people.get(step) }
   } by {
     prove fix.names(question.roster, step) or not has_a_choice(question, step)
   }
