@@ -7,7 +7,7 @@ type Setup {
   workflow: read Workflow,
   facts: Facts,
   away: Absences,
-  roster: Roster,
+  roster: Frozen<Roster>,
   excuses: List<Excuse>,
 }
   claim @workflow.accepts_records(@facts) and identical(@away.listed, @facts.away)
@@ -21,7 +21,7 @@ fn Setup.new(workflow: Workflow, facts: Facts) -> Setup {
   away = Absences.new(facts.away)
   roster = Roster.new(workflow, facts, away)
   excuses = roster.excuses(workflow, facts)
-  Setup { workflow, facts, away, roster, excuses }
+  Setup { workflow, facts, away, roster: Frozen.of(roster), excuses }
 }
 
 fn Setup.question(self, step: Str, person: Str) -> Question {

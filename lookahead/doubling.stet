@@ -59,16 +59,13 @@ fn Fix.spread_out(
   if not @doubles_up(twins) { return }
   own_twins: List<List<Size>> =
     List.filled_by(twins.size, number => if @rules.has(number) { twins[number] } else { [] })
-  case = question.roster.with_only(@rules)
-  strict_case = case.with_different_people(own_twins)
-  strict = Question { ..question, roster: strict_case }
-  spec alone = Question { ..question, roster: case }
-  proof part_of_whole(question, alone, lifts, @rules)
+  alone = with_only(question, proof_only(lifts), @rules)
+  strict = Question { ..alone, roster: Frozen.of(alone.roster.with_different_people(own_twins)) }
   proof under_twins(alone, strict, lifts, twins, own_twins, @rules)
 
   // If no number of lifts would avoid it, as on a panel that's short of people, one search says so.
   every_lift = BitSet.new().complement(lifts.size).list()
-  outcome = with_lifts(strict, lifts, every_lift, strict_case.rule_numbers(), edit budget)
+  outcome = with_lifts(strict, lifts, every_lift, strict.roster.rule_numbers(), edit budget)
   if outcome is not :finished(_) { return }
 
   var hunt = copy @hunt

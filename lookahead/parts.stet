@@ -62,14 +62,24 @@ fn fix_parts(question: Question, lifts: [Lift], first: Cause, edit budget: Size)
     }
 
     asked = rules_in(left.first_items(width), part_of)
-    outcome = with_only(question, proof_only(lifts), asked, edit budget)
+    outcome = try_without_lifts(question, proof_only(lifts), asked, edit budget)
   }
 
   fixes
 }
 
+// Returns the question as it would be if the case had only these rules.
+fn with_only(question: Question, lifts: ProofOnly<[Lift]>, rules: BitSet) -> Question {
+  proved require question.is_in_order()
+  claim is_share_of(result, question, rules, lifts)
+
+  alone = Question { ..question, roster: Frozen.of(question.roster.with_only(rules)) }
+  proof part_of_whole(question, alone, lifts, rules)
+  alone
+}
+
 // Looks ahead under just these rules, with no lifts.
-fn with_only(
+fn try_without_lifts(
   question: Question,
   lifts: ProofOnly<[Lift]>,
   rules: BitSet,
@@ -81,10 +91,8 @@ fn with_only(
   claim guesses() == old budget - budget
   claim if result is :out_of_budget { budget == 0 }
 
-  case = question.roster.with_only(rules)
-  alone = Question { ..question, roster: case }
-  proof part_of_whole(question, alone, lifts, rules)
-  alone.look_ahead(case.rule_numbers(), edit budget)
+  alone = with_only(question, lifts, rules)
+  alone.look_ahead(alone.roster.rule_numbers(), edit budget)
 }
 
 // Finds the fewest lifts for some rules. A dead end that involves no others saves a search.
@@ -105,9 +113,7 @@ fn fix_part(
   claim guesses() == old budget - budget
   claim if result is none { budget == 0 }
 
-  case = question.roster.with_only(rules)
-  alone = Question { ..question, roster: case }
-  proof part_of_whole(question, alone, lifts, rules)
+  alone = with_only(question, proof_only(lifts), rules)
   var hunt = Hunt {}
   if cause.rules.all(rule => rules.has(rule)) {
     proof lifted_outcome(alone, lifts, [], alone.excuses, cause.rules, :stuck(cause))

@@ -13,8 +13,9 @@ import ./search { Outcome }
 
 part proofs/splits
 
-// Whether the case can be finished after `person` takes `step`.
-pub data Question { roster: read Roster, excuses: [Excuse], step: Size, person: Size }
+// Whether the case can be finished after `person` takes `step`. The roster is frozen so that
+// questions can share one, and a narrower question can have its own.
+pub data Question { roster: Frozen<Roster>, excuses: [Excuse], step: Size, person: Size }
 
 // Some steps that can't all be filled under some rules, while all of the excuses in `used` are
 // used.

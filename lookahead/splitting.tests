@@ -7,7 +7,7 @@ fn outcome(workflow: Workflow, waivers: Str, take budget: Size = 0) -> Text {
   facts = Facts { done, records, waivers: granted, away: [] }
   roster = Roster.new(workflow, facts, Absences.new([]))
   excuses = roster.excuses(workflow, facts)
-  question = Question { roster, excuses, step: 0, person: 0 }
+  question = Question { roster: Frozen.of(roster), excuses, step: 0, person: 0 }
   match question.look_ahead(roster.rule_numbers(), edit budget) {
     :finished(people) => roster.named(people).values().join(" ")
     :stuck(cause) => "{cause.steps} {cause.rules}"

@@ -54,17 +54,35 @@ spec fn is_outcome_for(outcome: Outcome, rules: BitSet, question: Question, lift
   }
 }
 
+// Whether `alone` asks just what these rules ask in the whole question.
+spec fn is_share_of(alone: Question, question: Question, rules: BitSet, lifts: [Lift]) -> Bool {
+  alone.is_in_order()
+    and alone.roster.has_only(rules, question.roster)
+    and (every solution: Solution {
+      solution.solves(alone, lifts) == solution.obeys(rules, question, lifts)
+    })
+    and (every cause: Cause {
+      if alone.is_stranded_by(cause) { question.is_stranded_by(cause) }
+    })
+    and every cause: Cause {
+      if question.is_stranded_by(cause) and every rule in cause.rules { rules.has(rule) } {
+        alone.is_stranded_by(cause)
+      }
+    }
+}
+
 // A case that has only some of the rules asks just what those rules ask of the whole one.
 proof fn part_of_whole(question: Question, alone: Question, lifts: [Lift], rules: BitSet) {
   require question.is_in_order(), alone.roster.has_only(rules, question.roster)
   require identical(alone, Question { ..question, roster: alone.roster })
 
-  claim alone.is_in_order()
-  claim every solution: Solution {
+  claim is_share_of(alone, question, rules, lifts)
+
+  prove every solution: Solution {
     solution.solves(alone, lifts) == solution.obeys(rules, question, lifts)
   }
 
-  claim every cause: Cause {
+  prove every cause: Cause {
     if alone.is_stranded_by(cause) { question.is_stranded_by(cause) }
   } by {
     prove every plan: Plan {
@@ -72,7 +90,7 @@ proof fn part_of_whole(question: Question, alone: Question, lifts: [Lift], rules
     }
   }
 
-  claim every cause: Cause {
+  prove every cause: Cause {
     if question.is_stranded_by(cause) and every rule in cause.rules { rules.has(rule) } {
       alone.is_stranded_by(cause)
     }
