@@ -11,7 +11,7 @@ import ./roster { Excuse, Plan, Roster, is_below, is_excused }
 import ./search { Outcome }
 import ./splitting { Question, guesses, spend }
 
-part doubling, parts, proofs/lifts, proofs/parts, proofs/twins
+part doubling, troubles, proofs/lifts, proofs/troubles, proofs/twins
 
 // Frees a step from these rules, whoever takes it.
 pub data Lift { step: Size, rules: List<Size> }
@@ -55,7 +55,7 @@ pub fn look_ahead(
     :finished(people) => [Fix.without_lifts(BitSet.of(rules), people)]
     :stuck(cause) if cause.rules.all(rule => firm.has(rule)) => return :stuck(cause)
     :stuck(cause) => match take question.look_ahead(firm, edit budget) {
-      :finished(_) => fix_parts(question, lifts, cause, edit budget) else return :out_of_budget
+      :finished(_) => fix_troubles(question, lifts, cause, edit budget) else return :out_of_budget
       :stuck(firm_cause) => return :stuck(firm_cause)
       :out_of_budget => return :out_of_budget
     }

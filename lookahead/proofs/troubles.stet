@@ -1,4 +1,4 @@
-// Why the fewest lifts for each part are the fewest for the case.
+// Why the fewest lifts for each trouble are the fewest for the case.
 
 part of lifting
 
@@ -28,9 +28,9 @@ spec fn is_apart(rules: BitSet, question: Question, lifts: [Lift]) -> Bool {
     }
 }
 
-spec fn are_rules_in(rules: BitSet, parts: [Size], part_of: [Size]) -> Bool {
+spec fn are_rules_in(rules: BitSet, troubles: [Size], trouble_of: [Size]) -> Bool {
   every number: Int {
-    rules.has(number) == (part_of.get(number) is some(part) and parts.has(part))
+    rules.has(number) == (trouble_of.get(number) is some(trouble) and troubles.has(trouble))
   }
 }
 
@@ -72,7 +72,7 @@ spec fn is_share_of(alone: Question, question: Question, rules: BitSet, lifts: [
 }
 
 // A case that has only some of the rules asks just what those rules ask of the whole one.
-proof fn part_of_whole(question: Question, alone: Question, lifts: [Lift], rules: BitSet) {
+proof fn share_of_whole(question: Question, alone: Question, lifts: [Lift], rules: BitSet) {
   require question.is_in_order(), alone.roster.has_only(rules, question.roster)
   require identical(alone, Question { ..question, roster: alone.roster })
 

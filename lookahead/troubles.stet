@@ -1,8 +1,9 @@
-// Divides a case's rules into *parts*, each of which can be freed with no thought for the others.
+// Divides a case's rules into *troubles*, each of which can be freed with no thought for the
+// others. An easy one turns out to need no lift.
 //
-// Two rules are in the same part if they share a step that could go to several people, or if one
-// lift covers both. The fewest lifts for the case are then the fewest for each part. Searching for
-// them all at once would multiply the parts' costs, where this only adds them up.
+// Two rules are in the same trouble if they share a step that could go to several people, or if one
+// lift covers both. The fewest lifts for the case are then the fewest for each trouble. Searching
+// for them all at once would multiply the troubles' costs, where this only adds them up.
 
 part of lifting
 
@@ -16,9 +17,9 @@ fn Fix.without_lifts(take rules: BitSet, take people: List<Size>) -> Fix {
 
 // Returns fixes that have each rule once between them, or none if the budget runs out.
 //
-// Setting up a search takes time for the whole case, so parts are tried in batches, and only one
+// Setting up a search takes time for the whole case, so troubles are tried in batches, and only one
 // that's in a dead end is taken alone. The first batch is the whole case, which ran into `first`.
-fn fix_parts(question: Question, lifts: [Lift], first: Cause, edit budget: Size) -> List<Fix>? {
+fn fix_troubles(question: Question, lifts: [Lift], first: Cause, edit budget: Size) -> List<Fix>? {
   proved require question.is_in_order() and are_in_order(lifts, question)
   proved require question.is_stranded_by(first)
   claim if result is some(fixes) { fix_all(fixes, question, lifts) }
@@ -28,20 +29,20 @@ fn fix_parts(question: Question, lifts: [Lift], first: Cause, edit budget: Size)
   claim never panics
   claim terminates
 
-  part_of = label_parts(question, lifts)
-  var left = Set.of(part_of).keys(), fixes = List<Fix>()
+  trouble_of = label_troubles(question, lifts)
+  var left = Set.of(trouble_of).keys(), fixes = List<Fix>()
   var width = left.size, outcome = Outcome.stuck(first)
-  var asked = BitSet.new().complement(part_of.size)
+  var asked = BitSet.new().complement(trouble_of.size)
   usual_width = left.size.isqrt()
   while not left.is_empty() {
-    invariant left.all_distinct(part => part) and (width > 0 or left.is_empty())
+    invariant left.all_distinct(trouble => trouble) and (width > 0 or left.is_empty())
     invariant every fix in fixes { fix.is_right(question, lifts) }
 
-    // Each rule is either in just one fix, or in a part that's left.
+    // Each rule is either in just one fix, or in a trouble that's left.
     invariant have_no_rule_twice(fixes)
-    invariant every number, part in part_of { has_rule(fixes, number) != left.has(part) }
+    invariant every number, trouble in trouble_of { has_rule(fixes, number) != left.has(trouble) }
     invariant is_outcome_for(outcome, asked, question, lifts)
-    invariant are_rules_in(asked, left[..min(width, left.size)], part_of)
+    invariant are_rules_in(asked, left[..min(width, left.size)], trouble_of)
     decreases left.size
 
     batch = left.first_items(width)
@@ -52,16 +53,19 @@ fn fix_parts(question: Question, lifts: [Lift], first: Cause, edit budget: Size)
         width = usual_width
       }
       :stuck(cause) => {
-        // Any part would be right. One that's in the dead end is likely to need a lift.
-        at = batch.find_where(part => cause.rules.any(rule => part_of[rule] == part)) else 0
-        fixes.push(try fix_part(question, lifts, rules_in([left[at]], part_of), cause, edit budget))
+        // Any trouble would be right. One that's in the dead end is likely to need a lift.
+        at = batch.find_where(trouble => cause.rules.any(rule => trouble_of[rule] == trouble))
+          else 0
+        fixes.push(
+          try fix_trouble(question, lifts, rules_in([left[at]], trouble_of), cause, edit budget)
+        )
         _ = left.remove(at)
         width = width.isqrt()
       }
       :out_of_budget => return none
     }
 
-    asked = rules_in(left.first_items(width), part_of)
+    asked = rules_in(left.first_items(width), trouble_of)
     outcome = try_without_lifts(question, proof_only(lifts), asked, edit budget)
   }
 
@@ -74,7 +78,7 @@ fn with_only(question: Question, lifts: ProofOnly<[Lift]>, rules: BitSet) -> Que
   claim is_share_of(result, question, rules, lifts)
 
   alone = Question { ..question, roster: Frozen.of(question.roster.with_only(rules)) }
-  proof part_of_whole(question, alone, lifts, rules)
+  proof share_of_whole(question, alone, lifts, rules)
   alone
 }
 
@@ -96,7 +100,7 @@ fn try_without_lifts(
 }
 
 // Finds the fewest lifts for some rules. A dead end that involves no others saves a search.
-fn fix_part(
+fn fix_trouble(
   question: Question,
   lifts: [Lift],
   take rules: BitSet,
@@ -193,8 +197,8 @@ fn Fix.put_people(self, roster: Roster, edit people: List<Size>) {
   }
 }
 
-// Gives each rule a number, which is the same for the rules of one part.
-fn label_parts(question: Question, lifts: [Lift]) -> List<Size> {
+// Gives each rule a number, which is the same for the rules of one trouble.
+fn label_troubles(question: Question, lifts: [Lift]) -> List<Size> {
   proved require question.is_in_order() and are_in_order(lifts, question)
   claim result.size == question.roster.rules.size
   claim every a in 0..result.size, b in 0..result.size {
@@ -219,7 +223,7 @@ fn label_parts(question: Question, lifts: [Lift]) -> List<Size> {
     }
   }
 
-  // A rule that has no knots is a part by itself.
+  // A rule that has no knots is a trouble by itself.
   labels = tied.labels(question.roster.step_count)
   List.filled_by(knots.size, number => {
     if knots[number].first() is some(step) { labels[step] } else { Size(labels.size + number) }
@@ -272,13 +276,13 @@ fn is_a_choice(question: Question, step: Size) -> Bool {
   step != question.step and options.first_from(first + 1) is not none
 }
 
-fn rules_in(parts: [Size], part_of: [Size]) -> BitSet {
-  claim are_rules_in(result, parts, part_of)
+fn rules_in(troubles: [Size], trouble_of: [Size]) -> BitSet {
+  claim are_rules_in(result, troubles, trouble_of)
 
-  wanted = BitSet.of(parts)
+  wanted = BitSet.of(troubles)
   var rules = BitSet.new()
-  for number, part in part_of {
-    if wanted.has(part) { rules.add(number) }
+  for number, trouble in trouble_of {
+    if wanted.has(trouble) { rules.add(number) }
   }
 
   rules
