@@ -7,7 +7,7 @@
 import bitset { BitSet }
 import graph { UnionFind }
 import ./puzzle { Cause }
-import ./roster { Excuse, Plan, Roster, is_below, is_excused }
+import ./roster { Excuse, Plan, Roster, has_several, has_two, is_below, is_excused }
 import ./search { Outcome }
 import ./splitting { Question, guesses, spend }
 

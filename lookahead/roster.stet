@@ -277,6 +277,15 @@ pub fn Roster.largest_team_of(self, person: Size) -> Size {
   @teams_of[person].min() else never
 }
 
+// Whether there's a choice among these people. It doesn't count them, since proofs know nothing of
+// a count.
+pub fn has_several(people: BitSet) -> Bool {
+  claim result == has_two(people)
+
+  first = people.first_from(0) else return false
+  people.first_from(first + 1) is not none
+}
+
 // A person for each step, or for each group. Claims use it to speak of every way to fill a case.
 pub spec data Plan { people: List<Size> }
 
@@ -403,6 +412,12 @@ pub spec fn are_options(options: BitSet, step: Step, facts: Facts, people: Set<T
     and every n: Int {
       options.has(n) == (0 <= n < people.size and fits(step, people.key_at(n), facts))
     }
+}
+
+pub spec fn has_two(people: BitSet) -> Bool {
+  any one: Size {
+    any other: Size { one != other and people.has(one) and people.has(other) }
+  }
 }
 
 pub spec fn is_below(numbers: BitSet, limit: Int) -> Bool {

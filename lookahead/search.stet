@@ -13,7 +13,7 @@
 
 import bitset { BitSet }
 import ./puzzle { Cause, Link, Puzzle, filled_group, is_in, kept_link, options_have_teams }
-import ./roster { Plan, Roster, is_below, is_on_a_team }
+import ./roster { Plan, Roster, has_several, has_two, is_below, is_on_a_team }
 
 part counting, retreat, proofs/blame, proofs/choices, proofs/panels
 
@@ -98,14 +98,6 @@ fn Seat.narrow_to(edit self, people: BitSet) {
   @free_count = @free.count()
 }
 
-// Proofs know nothing of a count, so this doesn't use `free_count`.
-fn Seat.has_several(self) -> Bool {
-  claim result == has_two(@free)
-
-  first = @free.first_from(0) else return false
-  @free.first_from(first + 1) is not none
-}
-
 fn Search.run(edit self, edit budget: Size) -> Outcome {
   proved require @is_between_choices()
   claim if result is :stuck(cause) { cause.strands(@roster, @step, @person) }
@@ -136,7 +128,7 @@ fn Search.run(edit self, edit budget: Size) -> Outcome {
       if @back_up() is some(cause) { return :stuck(cause) }
     }
 
-    is_guess = @seats[@latest().group].has_several()
+    is_guess = has_several(@seats[@latest().group].free)
     if is_guess {
       if budget == 0 { return :out_of_budget }
       budget -= 1

@@ -31,46 +31,54 @@ fn fix_troubles(question: Question, lifts: [Lift], first: Cause, edit budget: Si
 
   trouble_of = label_troubles(question, lifts)
   var left = Set.of(trouble_of).keys(), fixes = List<Fix>()
-  var width = left.size, outcome = Outcome.stuck(first)
-  var asked = BitSet.new().complement(trouble_of.size)
-  usual_width = left.size.isqrt()
+  trouble_count = left.size
+  var batch_size = trouble_count
   while not left.is_empty() {
-    invariant left.all_distinct(trouble => trouble) and (width > 0 or left.is_empty())
+    invariant left.all_distinct(trouble => trouble) and (batch_size > 0 or left.is_empty())
     invariant every fix in fixes { fix.is_right(question, lifts) }
 
     // Each rule is either in just one fix, or in a trouble that's left.
     invariant have_no_rule_twice(fixes)
     invariant every number, trouble in trouble_of { has_rule(fixes, number) != left.has(trouble) }
-    invariant is_outcome_for(outcome, asked, question, lifts)
-    invariant are_rules_in(asked, left[..min(width, left.size)], trouble_of)
     decreases left.size
 
-    batch = left.first_items(width)
+    batch = left.first_items(batch_size)
+    rules = rules_in(batch, trouble_of)
+    outcome = if fixes.is_empty() {
+      Outcome.stuck(first)
+    } else {
+      try_without_lifts(question, proof_only(lifts), rules, edit budget)
+    }
+
     match take outcome {
       :finished(people) => {
-        fixes.push(Fix.without_lifts(asked, people))
+        fixes.push(Fix.without_lifts(rules, people))
         left.remove_range(0, batch.size)
-        width = usual_width
+        batch_size = usual_batch_size(trouble_count)
       }
       :stuck(cause) => {
         // Any trouble would be right. One that's in the dead end is likely to need a lift.
         at = batch.find_where(trouble => cause.rules.any(rule => trouble_of[rule] == trouble))
           else 0
-        fixes.push(
-          try fix_trouble(question, lifts, rules_in([left[at]], trouble_of), cause, edit budget)
-        )
+        own_rules = rules_in([left[at]], trouble_of)
+        fixes.push(try fix_trouble(question, lifts, own_rules, cause, edit budget))
         _ = left.remove(at)
-        width = width.isqrt()
+        batch_size = batch_size_after_dead_end(batch_size)
       }
       :out_of_budget => return none
     }
-
-    asked = rules_in(left.first_items(width), trouble_of)
-    outcome = try_without_lifts(question, proof_only(lifts), asked, edit budget)
   }
 
   fixes
 }
+
+// Small batches take many searches, and a large one that's stuck wastes the guesses that it made
+// for its easy troubles. A square root keeps both the number of batches and their size low.
+fn usual_batch_size(trouble_count: Size) -> Size { trouble_count.isqrt() }
+
+// Where one trouble needed lifts, the next may too. A square root brings the whole case down to the
+// usual size, and that down to 1 within a few more dead ends, after which no guess is wasted.
+fn batch_size_after_dead_end(batch_size: Size) -> Size { batch_size.isqrt() }
 
 // Returns the question as it would be if the case had only these rules.
 fn with_only(question: Question, lifts: ProofOnly<[Lift]>, rules: BitSet) -> Question {
@@ -271,9 +279,7 @@ fn is_a_choice(question: Question, step: Size) -> Bool {
   claim result == has_a_choice(question, step)
   claim if result { step < question.roster.steps.size }
 
-  options = question.roster.options[step]
-  first = options.first_from(0) else return false
-  step != question.step and options.first_from(first + 1) is not none
+  step != question.step and has_several(question.roster.options[step])
 }
 
 fn rules_in(troubles: [Size], trouble_of: [Size]) -> BitSet {

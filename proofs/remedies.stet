@@ -112,12 +112,13 @@ proof fn solution_by_name(
   }
 }
 
-// The position of a waiver's lift. One that covers no rule gets a position that has none.
+// The position of a waiver's lift. One that covers no rule gets a position that has none. A proof's
+// lists have no limit, so the claim is only for as many lifts as a list in the code can hold.
 spec fn Workflow.lift_of(self, waiver: Waiver, lifts: [Lift]) -> Size {
   opaque
 
   claim if any lift in lifts { @is_lift_for(lift, waiver.rule, waiver.step) } {
-    lifts.size > 1 << 56
+    lifts.size > Size.max_items()
       or (result < lifts.size and @is_lift_for(lifts[result], waiver.rule, waiver.step))
   }
 
@@ -137,7 +138,7 @@ proof fn no_fewer_by_name(
   spec roster = question.roster
 
   require workflow.is_put_by(question, facts), workflow.lists_lifts(lifts, facts.done)
-  require best.is_smallest(question, lifts), lifts.size <= 1 << 56
+  require best.is_smallest(question, lifts), lifts.size <= Size.max_items()
   require workflow.has_twins(twins, roster, facts.done)
   require question.step < roster.steps.size, question.person < roster.people.size
 

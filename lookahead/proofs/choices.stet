@@ -185,12 +185,6 @@ spec fn restored(seats: [Seat], saved: [(Size, Seat)]) -> [Seat] {
 
 spec fn open_count(seats: [Seat]) -> Int { seats.count(seat => seat.holder is none) }
 
-spec fn has_two(people: BitSet) -> Bool {
-  any one: Size {
-    any other: Size { one != other and people.has(one) and people.has(other) }
-  }
-}
-
 spec fn Search.latest_group(self) -> Size { @choices.last()?.group else 0 }
 
 spec fn Search.has_several_free(self) -> Bool {

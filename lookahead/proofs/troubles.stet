@@ -3,9 +3,7 @@
 part of lifting
 
 pub spec fn has_a_choice(question: Question, step: Size) -> Bool {
-  step != question.step and question.roster.options.get(step) is some(options) and any one: Size {
-    any other: Size { one != other and options.has(one) and options.has(other) }
-  }
+  step != question.step and question.roster.options.get(step) is some(options) and has_two(options)
 }
 
 // Whether what's done about one of these two rules could matter to the other.
