@@ -69,7 +69,7 @@ fn Setup.find_remedy(self, step: Str, person: Str, take budget: Size) -> Remedy 
   lifts = @workflow.lifts(@roster, @facts.done)
   twins = @workflow.rules.map(rule => rule.twin(@roster, @facts.done))
   proof twins_are_in_order(@workflow, question, twins, @facts)
-  match lifting.look_ahead(question, lifts, @workflow.firm_rules(), twins, edit budget) {
+  match lifting.find_relief(question, lifts, @workflow.firm_rules(), twins, edit budget) {
     :freed(solution) => {
       sample = @roster.named(solution.people)
       further = solution.chosen.map(at => @workflow.waiver_for(lifts[at], sample))

@@ -67,7 +67,7 @@ fn Search.tight_reaches(self, panel: [Size], places: Places) -> List<Reach> {
   proved require @is_choosing() and are_a_panel(@puzzle, @seats, panel, places.by_team)
   claim @is_tight(result, places.by_team)
 
-  proof panel_has_teams(@question(), @seats, panel, places.by_team)
+  proof panel_has_teams(@goal(), @seats, panel, places.by_team)
   var tight = List<Reach>()
   for at, group in panel {
     invariant every reach in tight {
@@ -75,7 +75,7 @@ fn Search.tight_reaches(self, panel: [Size], places: Places) -> List<Reach> {
     }
 
     var reach = Reach { group, places: [], people: BitSet.new() }
-    if @widen(edit reach, @seats[group].free, places, panel.size) { tight.push(reach) }
+    if @extend_reach(edit reach, @seats[group].free, places, panel.size) { tight.push(reach) }
   }
 
   tight
@@ -83,7 +83,13 @@ fn Search.tight_reaches(self, panel: [Size], places: Places) -> List<Reach> {
 
 // Adds places to a reach until these people all come under one. Returns false if that would take
 // `plenty` of places or more.
-fn Search.widen(self, edit reach: Reach, people: BitSet, places: Places, plenty: Size) -> Bool {
+fn Search.extend_reach(
+  self,
+  edit reach: Reach,
+  people: BitSet,
+  places: Places,
+  plenty: Size,
+) -> Bool {
   proved require reach.has_places(@roster, places.by_team)
   proved require if places.by_team and plenty > 1 { are_all_on_teams(@roster, people) }
   claim reach.has_places(@roster, places.by_team) and reach.group == old reach.group
@@ -127,7 +133,7 @@ fn is_short_of_places(panel: [Reach]) -> Bool {
   }
 
   if panel.all(reach => reach.places.size >= panel.size) { return false }
-  crowd = rivals_of_unseated(panel) else return false
+  rivals = rivals_of_unseated(panel) else return false
   var seats = List<Size>(), places = Set<Size>()
   for seat, reach in panel {
     invariant every j in 0..seats.size {
@@ -138,7 +144,7 @@ fn is_short_of_places(panel: [Reach]) -> Bool {
       other < seat and every place in panel[other].places { places.has(place) }
     }
 
-    if not crowd.has(seat) { continue }
+    if not rivals.has(seat) { continue }
     seats.push(seat)
     places.extend(reach.places)
   }
@@ -193,7 +199,7 @@ fn make_room(panel: [Reach], newcomer: Size, edit holders: Map<Size, Size>) -> B
 // Blames the links within a panel, and whatever keeps its groups from reaching further.
 fn Search.blame_for(self, shortage: Shortage) -> Blame {
   proved require @is_between_choices() and @is_short(shortage.panel, shortage.places.by_team)
-  claim is_below(result.links, @puzzle.links.size) and @question().refutes(result, @seats)
+  claim is_below(result.links, @puzzle.links.size) and @goal().refutes(result, @seats)
 
   panel = shortage.panel
   var blame = Blame {}

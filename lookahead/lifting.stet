@@ -30,7 +30,7 @@ type Hunt { needs: List<BitSet> = [], limit: Size = 0, branches: List<Branch> = 
 
 // `firm` has the numbers of the rules that can't be lifted. A dead end involves only those. `twins`
 // has, for each rule, the steps on which nobody should double up.
-pub fn look_ahead(
+pub fn find_relief(
   question: Question,
   lifts: [Lift],
   firm: [Size],

@@ -67,7 +67,7 @@ pub fn Puzzle.new(roster: Roster, rules: [Size]) -> Puzzle {
   merged = merge_steps(roster, rules)
   var puzzle = Puzzle.of_groups(roster, merged.labels(roster.step_count))
   for at, number in rules {
-    invariant every i in 0..at { puzzle.records(roster, rules[i]) }
+    invariant every i in 0..at { puzzle.lists_as_inner(roster, rules[i]) }
 
     invariant every i in 0..at {
       roster.rules[rules[i]].kind == :same_person or puzzle.enforces(roster.rules[rules[i]])
@@ -144,7 +144,7 @@ fn Puzzle.of_groups(roster: Roster, labels: [Size]) -> Puzzle {
 
 fn Puzzle.add_rule(edit self, roster: Roster, number: Size) {
   proved require number < roster.rules.size and @has_reasons_in(roster)
-  claim @has_reasons_in(roster) and @extends(old self) and @records(roster, number)
+  claim @has_reasons_in(roster) and @extends(old self) and @lists_as_inner(roster, number)
   claim roster.rules[number].kind == :same_person or @enforces(roster.rules[number])
   claim @adds_only(number, old self)
 

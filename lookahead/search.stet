@@ -55,8 +55,9 @@ fn Blame.add_all(edit self, other: Blame) {
   @teams.add_all(other.teams)
 }
 
-// Looks ahead from `person` taking `step`. Each guess among several people costs 1 of the budget.
-pub fn look_ahead(
+// Fills the puzzle after `person` takes `step`. Each guess among several people costs 1 of the
+// budget.
+pub fn solve(
   roster: Roster,
   puzzle: Puzzle,
   step: Size,
@@ -138,7 +139,7 @@ fn Search.run(edit self, edit budget: Size) -> Outcome {
   }
 
   people = @holders()
-  proof full_seats(@question(), @seats, people)
+  proof full_seats(@goal(), @seats, people)
   :finished(people)
 }
 
@@ -214,16 +215,16 @@ fn Search.back_up(edit self) -> Cause? {
   var blamed = @what_rules_out(spent.group, spent.failed)
   spec narrowing = blamed
   blamed.add_all(spent.blamed)
-  proof spent_choice(@question(), @seats, spent, narrowing, blamed)
+  proof spent_choice(@goal(), @seats, spent, narrowing, blamed)
 
   while not @choices.is_empty() {
     invariant @is_between_choices()
-    invariant @question().is_dead_end(blamed, @seats, spent.group)
+    invariant @goal().is_dead_end(blamed, @seats, spent.group)
     decreases @choices.size
 
     spec filled = @seats
     person = @vacate()
-    proof undone_choice(@question(), blamed, filled, @seats, @latest().group, person)
+    proof undone_choice(@goal(), blamed, filled, @seats, @latest().group, person)
     if not @learn_from(person, blamed) {
       _ = @choices.pop()
       continue
@@ -235,7 +236,7 @@ fn Search.back_up(edit self) -> Cause? {
   }
 
   cause = @puzzle.cause(spent.group, blamed.links)
-  proof last_dead_end(@question(), blamed, @seats, spent.group, cause)
+  proof last_dead_end(@goal(), blamed, @seats, spent.group, cause)
   cause
 }
 
@@ -245,14 +246,14 @@ fn Search.learn_from(edit self, person: Size, blamed: Blame) -> Bool {
   spec group = (old self).latest_group()
   proved require @is_choosing() and @seats[group].free.has(person)
   proved require is_below(blamed.links, @puzzle.links.size)
-  proved require blamed.links.is_empty() or @question().dooms(blamed, @seats, group, person)
+  proved require blamed.links.is_empty() or @goal().dooms(blamed, @seats, group, person)
   claim @is_choosing()
   claim @choices.size == old @choices.size
-  claim result == @question().touches(blamed.links, group)
+  claim result == @goal().touches(blamed.links, group)
   claim if result { @has_tried_someone() }
 
   links = @puzzle.groups[@latest().group].links.values().filter(link => blamed.links.has(link))
-  prove @question().lists_touching(links, blamed.links, group)
+  prove @goal().lists_touching(links, blamed.links, group)
   if links.is_empty() { return false }
   prove could_have(@seats, group, person)
   if links.all(link => @puzzle.links[link].by_team) {
@@ -264,7 +265,7 @@ fn Search.learn_from(edit self, person: Size, blamed: Blame) -> Bool {
 
   @latest().blamed.add_all(blamed)
   proof learned_choice(
-    @question(),
+    @goal(),
     @seats,
     (old @choices)[@choices.size - 1],
     @choices[@choices.size - 1],
@@ -287,30 +288,30 @@ table Ground | by_team: Bool {
 // over, and then earlier choices, so that the search can back up further.
 fn Search.what_rules_out(self, group: Size, except: BitSet) -> Blame {
   proved require group < @seats.size and @seats[group].holder is none
-  proved require @question().allows(@seats)
-    and @question().explains(@seats)
-    and @question().lists_holders(@seats, @choices)
-  claim @question().narrows(result, @seats, group, except)
-  claim result.links.is_empty() or @question().touches(result.links, group)
+  proved require @goal().allows(@seats)
+    and @goal().explains(@seats)
+    and @goal().lists_holders(@seats, @choices)
+  claim @goal().narrows(result, @seats, group, except)
+  claim result.links.is_empty() or @goal().touches(result.links, group)
   claim is_below(result.links, @puzzle.links.size)
 
-  spec question = @question()
+  spec goal = @goal()
   var blame = Blame {}, people = copy @puzzle.groups[group].options
   people.remove_all(except)
   for pass, ground in Ground.all {
     invariant is_below(blame.links, @puzzle.links.size)
-    invariant blame.links.is_empty() or question.touches(blame.links, group)
+    invariant blame.links.is_empty() or goal.touches(blame.links, group)
     invariant every person: Int {
-      if question.may_take(group, person) and not except.has(person) and not people.has(person) {
-        question.keeps_out(blame, @seats, group, person)
+      if goal.may_take(group, person) and not except.has(person) and not people.has(person) {
+        goal.keeps_out(blame, @seats, group, person)
       }
     }
 
     // Nobody who's left is ruled out by a link of a kind that has had its last pass.
     invariant every choice in @choices, person: Int {
       if people.has(person)
-          and question.link_between(group, choice.group) is some(link)
-          and question.rules_out(@puzzle.links[link], @seats, group, person) {
+          and goal.link_between(group, choice.group) is some(link)
+          and goal.rules_out(@puzzle.links[link], @seats, group, person) {
         pass <= 1 + Int(not @puzzle.links[link].by_team)
       }
     }
@@ -318,17 +319,17 @@ fn Search.what_rules_out(self, group: Size, except: BitSet) -> Blame {
     if people.is_empty() { return blame }
     for at, choice in @choices {
       invariant is_below(blame.links, @puzzle.links.size)
-      invariant blame.links.is_empty() or question.touches(blame.links, group)
+      invariant blame.links.is_empty() or goal.touches(blame.links, group)
       invariant every person: Int {
-        if question.may_take(group, person) and not except.has(person) and not people.has(person) {
-          question.keeps_out(blame, @seats, group, person)
+        if goal.may_take(group, person) and not except.has(person) and not people.has(person) {
+          goal.keeps_out(blame, @seats, group, person)
         }
       }
 
       invariant every i, other in @choices, person: Int {
         if people.has(person)
-            and question.link_between(group, other.group) is some(link)
-            and question.rules_out(@puzzle.links[link], @seats, group, person) {
+            and goal.link_between(group, other.group) is some(link)
+            and goal.rules_out(@puzzle.links[link], @seats, group, person) {
           pass + Int(i < at) <= 1 + Int(not @puzzle.links[link].by_team)
         }
       }
@@ -343,7 +344,7 @@ fn Search.what_rules_out(self, group: Size, except: BitSet) -> Blame {
 
       spec before = blame
       if @rule_out(holder, ground, edit people, edit blame.teams) { blame.links.add(link) }
-      proof more_kept_out(question, before, blame, @seats, group, link, holder)
+      proof more_kept_out(goal, before, blame, @seats, group, link, holder)
     }
   }
 
@@ -364,13 +365,13 @@ fn Search.rule_out(
   claim is_within(old teams, teams) and is_within(people, old people)
   claim every person: Int {
     if (old people).has(person) and not people.has(person) {
-      result and @question().clash_over(teams, ground.by_team, holder, person)
+      result and @goal().clash_over(teams, ground.by_team, holder, person)
     }
   }
 
   claim every person: Int {
     if people.has(person) and ground != :main_team {
-      not @question().clash(ground.by_team, holder, person)
+      not @goal().clash(ground.by_team, holder, person)
     }
   }
 
@@ -424,7 +425,7 @@ fn Search.fill(edit self, person: Size, _is_guess: Bool) {
       if links.get(other) is some(number)
           and not _rest.has(Size(other))
           and @seats[other].holder is none {
-        @question().is_narrowed(@seats[other], (old @seats)[other], @puzzle.links[number], person)
+        @goal().is_narrowed(@seats[other], (old @seats)[other], @puzzle.links[number], person)
       } else {
         identical(@seats[other], (old @seats)[other])
       }
@@ -444,10 +445,10 @@ fn Search.fill(edit self, person: Size, _is_guess: Bool) {
   prove identical(@seats.with_item_at(group, Seat { ..@seats[group], holder: none }), narrowed)
   prove identical(undone(@seats, @latest()), old @seats)
   prove identical(@choices[..@choices.size - 1], (old @choices)[..@choices.size - 1])
-  proof filled_seat(@question(), old @seats, @seats, group, person)
-  prove @question().lists_holders(@seats, @choices)
-  prove @question().can_undo(@latest(), @seats, old @seats)
-  proof unfold @question().reaches(@seats, @choices)
+  proof filled_seat(@goal(), old @seats, @seats, group, person)
+  prove @goal().lists_holders(@seats, @choices)
+  prove @goal().can_undo(@latest(), @seats, old @seats)
+  proof unfold @goal().reaches(@seats, @choices)
 }
 
 // Undoes `fill`, and returns the person who had the group.

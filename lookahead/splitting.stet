@@ -87,7 +87,7 @@ pub fn Question.search_whole(self, puzzle: Puzzle, edit budget: Size) -> Outcome
   claim guesses() == old budget - budget
   claim if result is :out_of_budget { budget == 0 }
 
-  outcome = search.look_ahead(@roster, puzzle, @step, @person, edit budget)
+  outcome = search.solve(@roster, puzzle, @step, @person, edit budget)
   proof searched_whole(self, outcome)
   outcome
 }
@@ -124,9 +124,9 @@ fn Question.try_splits(self, rules: [Size], edit budget: Size) -> Outcome {
     before = budget
     var lesson = match take @attempt(rules, every_step, given_up, proof_only(rules), edit budget) {
       :finished(people) => return :finished(people)
-      // A dead end that took no guesses is cheaper to meet again than to widen.
+      // A dead end that took no guesses is cheaper to meet again than to generalize.
       :stuck(found, _) if budget == before => found
-      :stuck(found, blamed) => @widen(found, blamed, given_up, proof_only(rules), edit budget)
+      :stuck(found, blamed) => @generalize(found, blamed, given_up, proof_only(rules), edit budget)
       :out_of_budget => return :out_of_budget
     }
 
@@ -148,7 +148,7 @@ fn Question.try_splits(self, rules: [Size], edit budget: Size) -> Outcome {
 
 // Leaves each blamed step unsplit in turn, and keeps it so if the case is still stuck. Otherwise a
 // panel that's short anyway would be tried with every combination of the waivers on its seats.
-fn Question.widen(
+fn Question.generalize(
   self,
   take found: Lesson,
   take blamed: BitSet,
@@ -166,7 +166,7 @@ fn Question.widen(
     if found.used.count() <= 1 { break }
     if not blamed.remove(step) { continue }
     match take @attempt(found.cause.rules, blamed, given_up, all_rules, edit budget) {
-      :stuck(wider, fewer) => (found, blamed) = (wider, fewer)
+      :stuck(general, fewer) => (found, blamed) = (general, fewer)
       else => blamed.add(step)
     }
   }
@@ -203,7 +203,7 @@ fn Question.attempt(
   (options, splits) = @split(BitSet.of(rules), steps, given_up)
   case = @roster.narrowed(options, @excuses)
   puzzle = Puzzle.new(case, rules)
-  match take search.look_ahead(case, puzzle, @step, @person, edit budget) {
+  match take search.solve(case, puzzle, @step, @person, edit budget) {
     :finished(people) => {
       prove every excuse in @excuses {
         if @has_every_rule(rules) { rules.has(excuse.rule) }

@@ -8,29 +8,29 @@
 part of search
 
 // What a search is asked: whether the puzzle can be filled after `person` takes `step`.
-spec data Question { roster: Roster, puzzle: Puzzle, step: Size, person: Size }
+spec data Goal { roster: Roster, puzzle: Puzzle, step: Size, person: Size }
 
-spec fn Search.question(self) -> Question {
-  Question { roster: @roster, puzzle: @puzzle, step: @step, person: @person }
+spec fn Search.goal(self) -> Goal {
+  Goal { roster: @roster, puzzle: @puzzle, step: @step, person: @person }
 }
 
-spec fn Question.may_take(self, group: Size, person: Int) -> Bool {
+spec fn Goal.may_take(self, group: Size, person: Int) -> Bool {
   group < @puzzle.groups.size
     and @puzzle.groups[group].options.has(person)
     and (person == @person or not is_in(@puzzle.group_of, @step, group))
 }
 
-spec fn Question.clash(self, by_team: Bool, one: Int, other: Int) -> Bool {
+spec fn Goal.clash(self, by_team: Bool, one: Int, other: Int) -> Bool {
   if by_team { @roster.are_colleagues(one, other) } else { one == other }
 }
 
 // Whether two people clash, counting only these teams.
-spec fn Question.clash_over(self, teams: BitSet, by_team: Bool, one: Int, other: Int) -> Bool {
+spec fn Goal.clash_over(self, teams: BitSet, by_team: Bool, one: Int, other: Int) -> Bool {
   if by_team { @roster.share_one_of(one, other, teams) } else { one == other }
 }
 
 // Whether `other` rules out everyone that `holder` does, counting only these teams.
-spec fn Question.stands_in(self, teams: BitSet, by_team: Bool, other: Int, holder: Int) -> Bool {
+spec fn Goal.stands_in(self, teams: BitSet, by_team: Bool, other: Int, holder: Int) -> Bool {
   if by_team { @roster.is_on_teams_of(other, holder, teams) } else { other == holder }
 }
 
@@ -53,7 +53,7 @@ spec fn holder_of(seats: [Seat], group: Size) -> Size? {
   if group < seats.size { seats[group].holder } else { none }
 }
 
-spec fn Question.suits(
+spec fn Goal.suits(
   self,
   plan: Plan,
   group: Size,
@@ -67,7 +67,7 @@ spec fn Question.suits(
     }
 }
 
-spec fn Question.survives(self, plan: Plan, blame: Blame, seats: [Seat]) -> Bool {
+spec fn Goal.survives(self, plan: Plan, blame: Blame, seats: [Seat]) -> Bool {
   every number, link in @puzzle.links {
     if blame.links.has(number) {
       not @clash(link.by_team, plan.at(link.first), plan.at(link.second))
@@ -77,12 +77,12 @@ spec fn Question.survives(self, plan: Plan, blame: Blame, seats: [Seat]) -> Bool
   }
 }
 
-spec fn Question.refutes(self, blame: Blame, seats: [Seat]) -> Bool {
+spec fn Goal.refutes(self, blame: Blame, seats: [Seat]) -> Bool {
   every plan: Plan { not @survives(plan, blame, seats) }
 }
 
 // Whether a blame would refute the choices so far, if `person` had `group` too.
-spec fn Question.dooms(self, blame: Blame, seats: [Seat], group: Size, person: Size) -> Bool {
+spec fn Goal.dooms(self, blame: Blame, seats: [Seat], group: Size, person: Size) -> Bool {
   every plan: Plan {
     if @survives(plan, blame, seats) {
       any number, link in @puzzle.links {
@@ -95,21 +95,21 @@ spec fn Question.dooms(self, blame: Blame, seats: [Seat], group: Size, person: S
 }
 
 // Whether a blame refutes the choices so far, or has no links because `group` never had anyone.
-spec fn Question.is_dead_end(self, blame: Blame, seats: [Seat], group: Size) -> Bool {
+spec fn Goal.is_dead_end(self, blame: Blame, seats: [Seat], group: Size) -> Bool {
   @refutes(blame, seats)
     or (blame.links.is_empty() and every person: Int { not @may_take(group, person) })
 }
 
-spec fn Question.link_between(self, group: Size, neighbor: Size) -> Size? {
+spec fn Goal.link_between(self, group: Size, neighbor: Size) -> Size? {
   if group < @puzzle.groups.size { @puzzle.groups[group].links.get(neighbor) } else { none }
 }
 
-spec fn Question.touches(self, links: BitSet, group: Size) -> Bool {
+spec fn Goal.touches(self, links: BitSet, group: Size) -> Bool {
   any number, link in @puzzle.links { links.has(number) and link.touches(group) }
 }
 
 // Whether a choice's blame accounts for everyone who has failed in it.
-spec fn Question.is_blamed_rightly(self, choice: Choice, seats: [Seat]) -> Bool {
+spec fn Goal.is_blamed_rightly(self, choice: Choice, seats: [Seat]) -> Bool {
   (@touches(choice.blamed.links, choice.group)
       or (choice.failed.is_empty() and choice.blamed.links.is_empty()))
     and every plan: Plan {
@@ -118,14 +118,14 @@ spec fn Question.is_blamed_rightly(self, choice: Choice, seats: [Seat]) -> Bool 
 }
 
 // Whether the holder at a link's other end rules a person out of a group.
-spec fn Question.rules_out(self, link: Link, seats: [Seat], group: Size, person: Int) -> Bool {
+spec fn Goal.rules_out(self, link: Link, seats: [Seat], group: Size, person: Int) -> Bool {
   link.touches(group)
     and holder_of(seats, link.other_end(group)) is some(holder)
     and @clash(link.by_team, holder, person)
 }
 
 // Whether an open group has lost only the people whom a neighbor's holder rules out.
-spec fn Question.explains(self, seats: [Seat]) -> Bool {
+spec fn Goal.explains(self, seats: [Seat]) -> Bool {
   every group in 0..seats.size, person: Int {
     if seats[group].holder is none and @has_lost(seats, Size(group), person) {
       any link in @puzzle.links { @rules_out(link, seats, Size(group), person) }
@@ -133,13 +133,13 @@ spec fn Question.explains(self, seats: [Seat]) -> Bool {
   }
 }
 
-spec fn Question.has_lost(self, seats: [Seat], group: Size, person: Int) -> Bool {
+spec fn Goal.has_lost(self, seats: [Seat], group: Size, person: Int) -> Bool {
   group < seats.size and @may_take(group, person) and not seats[group].free.has(person)
 }
 
 // Whether the holder at a blamed link's other end rules a person out of a group, counting only the
 // blamed teams.
-spec fn Question.keeps_out(self, blame: Blame, seats: [Seat], group: Size, person: Int) -> Bool {
+spec fn Goal.keeps_out(self, blame: Blame, seats: [Seat], group: Size, person: Int) -> Bool {
   any number, link in @puzzle.links {
     blame.links.has(number)
       and link.touches(group)
@@ -149,7 +149,7 @@ spec fn Question.keeps_out(self, blame: Blame, seats: [Seat], group: Size, perso
 }
 
 // Whether a blame accounts for everyone that a group has lost, apart from `except`.
-spec fn Question.narrows(self, blame: Blame, seats: [Seat], group: Size, except: BitSet) -> Bool {
+spec fn Goal.narrows(self, blame: Blame, seats: [Seat], group: Size, except: BitSet) -> Bool {
   every person: Int {
     if @has_lost(seats, group, person) and not except.has(person) {
       @keeps_out(blame, seats, group, person)
@@ -159,7 +159,7 @@ spec fn Question.narrows(self, blame: Blame, seats: [Seat], group: Size, except:
 
 // A blame that grows keeps out all that it did, and those whom a new link's holder clashes with.
 proof fn more_kept_out(
-  question: Question,
+  goal: Goal,
   before: Blame,
   blame: Blame,
   seats: [Seat],
@@ -168,35 +168,35 @@ proof fn more_kept_out(
   holder: Size,
 ) {
   require is_within(before.links, blame.links), is_within(before.teams, blame.teams)
-  require number < question.puzzle.links.size
+  require number < goal.puzzle.links.size
 
-  spec link = question.puzzle.links[number]
+  spec link = goal.puzzle.links[number]
 
   require link.touches(group), holder_of(seats, link.other_end(group)) == holder
 
   claim every person: Int {
-    if question.keeps_out(before, seats, group, person)
+    if goal.keeps_out(before, seats, group, person)
         or (blame.links.has(number)
-          and question.clash_over(blame.teams, link.by_team, holder, person)) {
-      question.keeps_out(blame, seats, group, person)
+          and goal.clash_over(blame.teams, link.by_team, holder, person)) {
+      goal.keeps_out(blame, seats, group, person)
     }
   }
 }
 
 proof fn nobody_kept_out_survives(
-  question: Question,
+  goal: Goal,
   plan: Plan,
   blame: Blame,
   seats: [Seat],
   group: Size,
 ) {
-  require question.survives(plan, blame, seats)
-  claim not question.keeps_out(blame, seats, group, plan.at(group))
-  claim if question.touches(blame.links, group) { question.may_take(group, plan.at(group)) }
+  require goal.survives(plan, blame, seats)
+  claim not goal.keeps_out(blame, seats, group, plan.at(group))
+  claim if goal.touches(blame.links, group) { goal.may_take(group, plan.at(group)) }
 }
 
 // Whether `listed` has just those of the links that touch a group.
-spec fn Question.lists_touching(self, listed: [Size], links: BitSet, group: Size) -> Bool {
+spec fn Goal.lists_touching(self, listed: [Size], links: BitSet, group: Size) -> Bool {
   (every number in listed {
     number < @puzzle.links.size and @puzzle.links[number].touches(group) and links.has(number)
   })
@@ -207,7 +207,7 @@ spec fn Question.lists_touching(self, listed: [Size], links: BitSet, group: Size
 
 // A blame that dooms a person dooms anyone who stands in for them across all of its links.
 proof fn learned_choice(
-  question: Question,
+  goal: Goal,
   seats: [Seat],
   before: Choice,
   after: Choice,
@@ -217,64 +217,53 @@ proof fn learned_choice(
 ) {
   spec group = before.group
 
-  require question.is_blamed_rightly(before, seats), question.dooms(blamed, seats, group, person)
-  require question.lists_touching(touching, blamed.links, group),
+  require goal.is_blamed_rightly(before, seats), goal.dooms(blamed, seats, group, person)
+  require goal.lists_touching(touching, blamed.links, group),
     touching.size > 0,
     after.group == group
   require after.blamed.is_union_of(before.blamed, blamed)
   require every number in touching, other: Size {
     if after.failed.has(other) and not before.failed.has(other) {
-      question.stands_in(blamed.teams, question.puzzle.links[number].by_team, other, person)
+      goal.stands_in(blamed.teams, goal.puzzle.links[number].by_team, other, person)
     }
   }
 
-  claim question.is_blamed_rightly(after, seats)
+  claim goal.is_blamed_rightly(after, seats)
 
   prove every plan: Plan {
-    if question.survives(plan, after.blamed, seats) { not after.failed.has(plan.at(group)) }
+    if goal.survives(plan, after.blamed, seats) { not after.failed.has(plan.at(group)) }
   } by {
     prove any number in touching {
-      not question.stands_in(
-        blamed.teams,
-        question.puzzle.links[number].by_team,
-        plan.at(group),
-        person,
-      )
+      not goal.stands_in(blamed.teams, goal.puzzle.links[number].by_team, plan.at(group), person)
     }
   }
 }
 
 // A choice that has nobody left to try is a dead end.
-proof fn spent_choice(
-  question: Question,
-  seats: [Seat],
-  spent: Choice,
-  narrowing: Blame,
-  blamed: Blame,
-) {
-  require spent.group < seats.size, question.is_blamed_rightly(spent, seats)
+proof fn spent_choice(goal: Goal, seats: [Seat], spent: Choice, narrowing: Blame, blamed: Blame) {
+  require spent.group < seats.size, goal.is_blamed_rightly(spent, seats)
   require every person: Size {
     if seats[spent.group].free.has(person) { spent.failed.has(person) }
   }
 
-  require question.narrows(narrowing, seats, spent.group, spent.failed)
-  require narrowing.links.is_empty() or question.touches(narrowing.links, spent.group)
+  require goal.narrows(narrowing, seats, spent.group, spent.failed)
+  require narrowing.links.is_empty() or goal.touches(narrowing.links, spent.group)
   require blamed.is_union_of(narrowing, spent.blamed)
 
-  claim question.is_dead_end(blamed, seats, spent.group)
+  claim goal.is_dead_end(blamed, seats, spent.group)
 
-  if question.touches(blamed.links, spent.group) {
-    prove every plan: Plan { not question.survives(plan, blamed, seats) } by {
+  if goal.touches(blamed.links, spent.group) {
+    prove every plan: Plan { not goal.survives(plan, blamed, seats) } by {
       // The plan's person can't be one who failed, so they're one whom the group had lost.
       prove not spent.failed.has(plan.at(spent.group))
-      nobody_kept_out_survives(question, plan, blamed, seats, spent.group)
+      nobody_kept_out_survives(goal, plan, blamed, seats, spent.group)
     }
   }
 }
 
 // A blame that refutes some choices dooms the holder of the last, once it's undone.
 proof fn undone_choice(
-  question: Question,
+  goal: Goal,
   blame: Blame,
   filled: [Seat],
   seats: [Seat],
@@ -286,21 +275,15 @@ proof fn undone_choice(
     other == group or holder_of(filled, other) == holder_of(seats, other)
   }
 
-  claim if question.refutes(blame, filled) { question.dooms(blame, seats, group, person) }
+  claim if goal.refutes(blame, filled) { goal.dooms(blame, seats, group, person) }
 }
 
 // A dead end that no choice had a part in strands the case.
-proof fn last_dead_end(
-  question: Question,
-  blamed: Blame,
-  seats: [Seat],
-  group: Size,
-  cause: Cause,
-) {
-  spec puzzle = question.puzzle
-  spec roster = question.roster
+proof fn last_dead_end(goal: Goal, blamed: Blame, seats: [Seat], group: Size, cause: Cause) {
+  spec puzzle = goal.puzzle
+  spec roster = goal.roster
 
-  require puzzle.follows_from(roster), question.is_dead_end(blamed, seats, group)
+  require puzzle.follows_from(roster), goal.is_dead_end(blamed, seats, group)
   require every link in puzzle.links {
     holder_of(seats, link.first) is none and holder_of(seats, link.second) is none
   }
@@ -309,21 +292,21 @@ proof fn last_dead_end(
     not blamed.links.is_empty() or puzzle.shows_group(cause, group)
   require cause.is_within(roster)
 
-  claim cause.strands(roster, question.step, question.person)
+  claim cause.strands(roster, goal.step, goal.person)
 
   prove every plan: Plan {
-    not (plan.at(question.step) == question.person and cause.is_filled_by(plan, roster))
+    not (plan.at(goal.step) == goal.person and cause.is_filled_by(plan, roster))
   } by {
     spec by_group = puzzle.by_group(plan)
     prove every at in 0..puzzle.groups.size {
-      if puzzle.shows_group(cause, Size(at)) { question.may_take(Size(at), by_group.at(at)) }
+      if puzzle.shows_group(cause, Size(at)) { goal.may_take(Size(at), by_group.at(at)) }
     } by {
       filled_group(puzzle, roster, cause, plan, Size(at))
     }
 
     prove every number, link in puzzle.links {
       if blamed.links.has(number) {
-        not question.clash(link.by_team, by_group.at(link.first), by_group.at(link.second))
+        not goal.clash(link.by_team, by_group.at(link.first), by_group.at(link.second))
       }
     } by {
       kept_link(puzzle, roster, cause, plan, link)

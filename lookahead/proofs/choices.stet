@@ -3,18 +3,18 @@
 part of search
 
 // Whether every choice has a holder.
-spec fn Search.is_between_choices(self) -> Bool { @question().reaches(@seats, @choices) }
+spec fn Search.is_between_choices(self) -> Bool { @goal().reaches(@seats, @choices) }
 
 // Whether the latest choice has no holder, and the others do.
 spec fn Search.is_choosing(self) -> Bool {
   @choices.last() is some(choice)
     and choice.saved.is_empty()
-    and @question().is_open(choice, @seats)
-    and @question().reaches(@seats, @choices[..@choices.size - 1])
+    and @goal().is_open(choice, @seats)
+    and @goal().reaches(@seats, @choices[..@choices.size - 1])
 }
 
 // Whether the seats are in order, and would stay so as the choices were undone one by one.
-spec fn Question.reaches(self, seats: [Seat], choices: [Choice]) -> Bool {
+spec fn Goal.reaches(self, seats: [Seat], choices: [Choice]) -> Bool {
   opaque
 
   claim if result {
@@ -32,7 +32,7 @@ spec fn Question.reaches(self, seats: [Seat], choices: [Choice]) -> Bool {
 
 // Whether each group's holder, or else each of its free people, may take it beside the other
 // holders.
-spec fn Question.allows(self, seats: [Seat]) -> Bool {
+spec fn Goal.allows(self, seats: [Seat]) -> Bool {
   every group: Size, person: Size {
     if could_have(seats, group, person) {
       @may_take(group, person)
@@ -51,7 +51,7 @@ spec fn could_have(seats: [Seat], group: Size, person: Size) -> Bool {
 }
 
 // Whether a seat has lost just those whom `holder` rules out across a link.
-spec fn Question.is_narrowed(self, seat: Seat, before: Seat, link: Link, holder: Size) -> Bool {
+spec fn Goal.is_narrowed(self, seat: Seat, before: Seat, link: Link, holder: Size) -> Bool {
   every person: Size {
     seat.free.has(person) == (before.free.has(person) and not @clash(link.by_team, holder, person))
   }
@@ -59,11 +59,11 @@ spec fn Question.is_narrowed(self, seat: Seat, before: Seat, link: Link, holder:
 
 // Giving a group to someone who's free for it, and narrowing its neighbors, keeps the seats in
 // order.
-proof fn filled_seat(question: Question, before: [Seat], seats: [Seat], group: Size, person: Size) {
-  spec puzzle = question.puzzle
+proof fn filled_seat(goal: Goal, before: [Seat], seats: [Seat], group: Size, person: Size) {
+  spec puzzle = goal.puzzle
 
   require before.size == puzzle.groups.size, seats.size == before.size, group < seats.size
-  require question.allows(before), question.explains(before)
+  require goal.allows(before), goal.explains(before)
   require before[group].holder is none,
     before[group].free.has(person),
     seats[group].holder == person
@@ -72,25 +72,25 @@ proof fn filled_seat(question: Question, before: [Seat], seats: [Seat], group: S
       seats[other].holder == before[other].holder
         and if puzzle.groups[group].links.get(other) is some(number)
             and seats[other].holder is none {
-              question.is_narrowed(seats[other], before[other], puzzle.links[number], person)
+              goal.is_narrowed(seats[other], before[other], puzzle.links[number], person)
             } else {
               identical(seats[other], before[other])
             }
     }
   }
 
-  claim question.allows(seats), question.explains(seats)
+  claim goal.allows(seats), goal.explains(seats)
 
   prove every other in 0..seats.size, lost: Int {
-    if seats[other].holder is none and question.has_lost(seats, Size(other), lost) {
-      any link in puzzle.links { question.rules_out(link, seats, Size(other), lost) }
+    if seats[other].holder is none and goal.has_lost(seats, Size(other), lost) {
+      any link in puzzle.links { goal.rules_out(link, seats, Size(other), lost) }
     }
   } by {
     if before[other].free.has(lost) {
       prove puzzle.groups[group].links.get(other) is some(number)
-        and question.rules_out(puzzle.links[number], seats, Size(other), lost)
+        and goal.rules_out(puzzle.links[number], seats, Size(other), lost)
     } else {
-      prove any link in puzzle.links { question.rules_out(link, before, Size(other), lost) }
+      prove any link in puzzle.links { goal.rules_out(link, before, Size(other), lost) }
     }
   }
 
@@ -99,43 +99,41 @@ proof fn filled_seat(question: Question, before: [Seat], seats: [Seat], group: S
   }
 
   prove every link in puzzle.links, other: Size, kept: Size {
-    if could_have(seats, other, kept) { not question.rules_out(link, seats, other, kept) }
+    if could_have(seats, other, kept) { not goal.rules_out(link, seats, other, kept) }
   } by {
     prove could_have(before, other, kept) and could_have(before, group, person)
-    prove not question.rules_out(link, before, other, kept)
-    prove not question.rules_out(link, before, group, person)
+    prove not goal.rules_out(link, before, other, kept)
+    prove not goal.rules_out(link, before, group, person)
   }
 }
 
 // Once every group has a holder, they finish the case.
-proof fn full_seats(question: Question, seats: [Seat], people: [Size]) {
-  spec puzzle = question.puzzle
-  spec roster = question.roster
+proof fn full_seats(goal: Goal, seats: [Seat], people: [Size]) {
+  spec puzzle = goal.puzzle
+  spec roster = goal.roster
 
-  require puzzle.follows_from(roster), question.allows(seats), people.size == puzzle.group_of.size
+  require puzzle.follows_from(roster), goal.allows(seats), people.size == puzzle.group_of.size
   require every step, group in puzzle.group_of { holder_of(seats, group) == people[step] }
 
   claim if puzzle.enforces_all(roster) { roster.is_filled_by(people) }
-  claim if question.step < people.size { people[question.step] == question.person }
+  claim if goal.step < people.size { people[goal.step] == goal.person }
 
   prove every step, group in puzzle.group_of {
-    could_have(seats, group, people[step]) and question.may_take(group, people[step])
+    could_have(seats, group, people[step]) and goal.may_take(group, people[step])
   }
 
   prove every step, person in people { roster.options[step].has(person) }
   prove every a, first in puzzle.group_of, b, second in puzzle.group_of, by_team: Bool {
-    if puzzle.keeps_apart(first, second, by_team) {
-      not question.clash(by_team, people[a], people[b])
-    }
+    if puzzle.keeps_apart(first, second, by_team) { not goal.clash(by_team, people[a], people[b]) }
   } by {
     prove first != second
     spec link = puzzle.links[puzzle.groups[first].links[second]]
-    prove not question.rules_out(link, seats, second, people[b])
+    prove not goal.rules_out(link, seats, second, people[b])
   }
 }
 
 // Whether each group that has both a holder and a neighbor got its holder from one of the choices.
-spec fn Question.lists_holders(self, seats: [Seat], choices: [Choice]) -> Bool {
+spec fn Goal.lists_holders(self, seats: [Seat], choices: [Choice]) -> Bool {
   every link in @puzzle.links {
     is_listed(link.first, seats, choices) and is_listed(link.second, seats, choices)
   }
@@ -145,7 +143,7 @@ spec fn is_listed(group: Size, seats: [Seat], choices: [Choice]) -> Bool {
   holder_of(seats, group) is none or any choice in choices { choice.group == group }
 }
 
-spec fn Question.can_undo(self, choice: Choice, seats: [Seat], before: [Seat]) -> Bool {
+spec fn Goal.can_undo(self, choice: Choice, seats: [Seat], before: [Seat]) -> Bool {
   (every (at, seat) in choice.saved {
     at < seats.size and at != choice.group and identical(before.get(at), some(seat))
   })
@@ -157,7 +155,7 @@ spec fn Question.can_undo(self, choice: Choice, seats: [Seat], before: [Seat]) -
     }
 }
 
-spec fn Question.is_open(self, choice: Choice, seats: [Seat]) -> Bool {
+spec fn Goal.is_open(self, choice: Choice, seats: [Seat]) -> Bool {
   choice.group < seats.size
     and seats[choice.group].holder is none
     and is_below(choice.blamed.links, @puzzle.links.size)

@@ -24,22 +24,22 @@ spec fn are_all_on_teams(roster: Roster, people: BitSet) -> Bool {
   }
 }
 
-proof fn panel_has_teams(question: Question, seats: [Seat], panel: [Size], by_team: Bool) {
-  spec puzzle = question.puzzle
+proof fn panel_has_teams(goal: Goal, seats: [Seat], panel: [Size], by_team: Bool) {
+  spec puzzle = goal.puzzle
 
-  require puzzle.follows_from(question.roster), seats.size == puzzle.groups.size
-  require question.allows(seats), are_a_panel(puzzle, seats, panel, by_team)
+  require puzzle.follows_from(goal.roster), seats.size == puzzle.groups.size
+  require goal.allows(seats), are_a_panel(puzzle, seats, panel, by_team)
 
   claim if by_team and panel.size > 1 {
-    every group in panel { are_all_on_teams(question.roster, seats[group].free) }
+    every group in panel { are_all_on_teams(goal.roster, seats[group].free) }
   }
 
   if by_team and panel.size > 1 {
-    prove every at, group in panel { are_all_on_teams(question.roster, seats[group].free) } by {
+    prove every at, group in panel { are_all_on_teams(goal.roster, seats[group].free) } by {
       spec later = panel[max(at, 1)]
       spec earlier = panel[if at == 0 { 0 } else { at - 1 }]
       spec link = puzzle.links[puzzle.groups[later].links[earlier]]
-      options_have_teams(puzzle, question.roster, link)
+      options_have_teams(puzzle, goal.roster, link)
     }
   }
 }
@@ -94,8 +94,8 @@ spec fn Search.is_short(self, panel: [Reach], by_team: Bool) -> Bool {
 // Whether what's blamed keeps a panel's groups apart, and keeps each within its reach.
 spec fn Search.holds_in(self, blame: Blame, panel: [Reach]) -> Bool {
   every j, reach in panel {
-    @question().narrows(blame, @seats, reach.group, reach.people) and every i in 0..j {
-      @question().link_between(reach.group, panel[i].group) is some(link) and blame.links.has(link)
+    @goal().narrows(blame, @seats, reach.group, reach.people) and every i in 0..j {
+      @goal().link_between(reach.group, panel[i].group) is some(link) and blame.links.has(link)
     }
   }
 }
@@ -110,19 +110,18 @@ spec fn place_of(roster: Roster, by_team: Bool, reach: Reach, person: Size) -> S
 
 // A plan that survived the blame would seat the whole panel.
 proof fn overfull_panel(search: Search, panel: [Reach], by_team: Bool, blame: Blame) {
-  spec question = search.question()
+  spec goal = search.goal()
 
   require panel.size > 1, search.is_tight(panel, by_team), search.holds_in(blame, panel)
   require every seating: Plan { not seats_all(seating, panel) }
 
-  claim question.refutes(blame, search.seats)
+  claim goal.refutes(blame, search.seats)
 
-  prove every plan: Plan { not question.survives(plan, blame, search.seats) } by {
+  prove every plan: Plan { not goal.survives(plan, blame, search.seats) } by {
     prove every j in 0..panel.size { panel[j].people.has(plan.at(panel[j].group)) } by {
-      prove question.touches(blame.links, panel[1].group)
-        and question.touches(blame.links, panel[0].group)
-      prove question.touches(blame.links, panel[j].group)
-      nobody_kept_out_survives(question, plan, blame, search.seats, panel[j].group)
+      prove goal.touches(blame.links, panel[1].group) and goal.touches(blame.links, panel[0].group)
+      prove goal.touches(blame.links, panel[j].group)
+      nobody_kept_out_survives(goal, plan, blame, search.seats, panel[j].group)
     }
 
     spec seating = Plan {
@@ -137,31 +136,31 @@ proof fn overfull_panel(search: Search, panel: [Reach], by_team: Bool, blame: Bl
     }
 
     prove every j in 0..panel.size, i in 0..j {
-      not question.clash(by_team, plan.at(panel[i].group), plan.at(panel[j].group))
+      not goal.clash(by_team, plan.at(panel[i].group), plan.at(panel[j].group))
     }
 
     prove seats_all(seating, panel)
   }
 }
 
-// Whether a crowd is a panel that has fewer places than groups.
-spec fn Question.is_crowded(self, crowd: Crowd, seats: [Seat], by_team: Bool) -> Bool {
-  are_a_panel(@puzzle, seats, crowd.groups, by_team)
-    and crowd.groups.size > max(1, crowd.reach.places.size)
-    and crowd.reach.has_places(@roster, by_team)
-    and every group in crowd.groups { is_within(seats[group].free, crowd.reach.people) }
+// Whether the groups are a panel, and their one reach has too few places for them.
+spec fn Goal.is_pool_short(self, pooled: PooledShortage, seats: [Seat]) -> Bool {
+  are_a_panel(@puzzle, seats, pooled.groups, pooled.places.by_team)
+    and pooled.groups.size > max(1, pooled.reach.places.size)
+    and pooled.reach.has_places(@roster, pooled.places.by_team)
+    and every group in pooled.groups { is_within(seats[group].free, pooled.reach.people) }
 }
 
-proof fn crowd_is_short(search: Search, crowd: Crowd, panel: [Reach], by_team: Bool) {
-  require search.question().is_crowded(crowd, search.seats, by_team)
-  require panel.size == crowd.groups.size
+proof fn unpooled_is_short(search: Search, pooled: PooledShortage, panel: [Reach]) {
+  require search.goal().is_pool_short(pooled, search.seats)
+  require panel.size == pooled.groups.size
   require every at, reach in panel {
-    identical(reach, Reach { ..crowd.reach, group: crowd.groups[at] })
+    identical(reach, Reach { ..pooled.reach, group: pooled.groups[at] })
   }
 
-  claim search.is_short(panel, by_team)
+  claim search.is_short(panel, pooled.places.by_team)
 
   prove every seating: Plan { not seats_all(seating, panel) } by {
-    pigeonhole(range_list(0, panel.size), seat => seating.at(seat), crowd.reach.places)
+    pigeonhole(range_list(0, panel.size), seat => seating.at(seat), pooled.reach.places)
   }
 }

@@ -70,7 +70,7 @@ proof fn merging_is_forced(
 }
 
 // Whether a same-person rule is among the inner rules of its group.
-spec fn Puzzle.records(self, roster: Roster, number: Size) -> Bool {
+spec fn Puzzle.lists_as_inner(self, roster: Roster, number: Size) -> Bool {
   number < roster.rules.size
     and if roster.rules[number].kind == :same_person
         and roster.rules[number].steps.first() is some(step) {
@@ -99,7 +99,7 @@ spec fn Puzzle.adds_only(self, number: Size, before: Puzzle) -> Bool {
 proof fn groups_are_tied(puzzle: Puzzle, roster: Roster, rules: [Size], merged: UnionFind) {
   require puzzle.group_of.size == roster.step_count, is_forced(merged, roster, rules)
   require every number in rules {
-    puzzle.records(roster, number) and has_merged(merged, roster.rules[number])
+    puzzle.lists_as_inner(roster, number) and has_merged(merged, roster.rules[number])
   }
 
   require every a in 0..roster.step_count, b in 0..roster.step_count {
