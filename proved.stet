@@ -1,6 +1,9 @@
-// The harm that the rules are there to prevent, said without the definitions that the other claims
-// use. This file is only here for its proofs.
-import ./whomay { Answer, Assignment, Facts, Problem, Remedy, Rule, Verdict, Waiver, Workflow }
+// The harm that the rules are there to prevent. The claims about the calls use only the terms that
+// are defined here, so a slip in one of the package's own definitions can't make them true. Only
+// the lemmas and the steps mention those. This file is only here for its proofs.
+import ./whomay {
+  Answer, Assignment, Conflict, Facts, Problem, Remedy, Rule, Team, Verdict, Waiver, Workflow,
+}
 
 // These make the three calls for a case's facts.
 
@@ -21,6 +24,63 @@ fn remedy_for(workflow: Workflow, step: Str, person: Str, facts: Facts, budget: 
 // Whether someone signed off this very exception, from a rule that allows any.
 spec fn is_signed_off(rule: Rule, step: Str, person: Str, waivers: [Waiver]) -> Bool {
   rule.is_waivable and waivers.has(Waiver { rule: rule.name, step, person })
+}
+
+// Whether someone counts as on a team when they have this step.
+spec fn is_on(team: Team, step: Str, person: Str, facts: Facts) -> Bool {
+  if facts.records.get(step) is some(record) {
+    record.has(team.name)
+  } else {
+    team.members.has(person)
+  }
+}
+
+// Whether every two steps that a rule names are in order, unless one has its own waiver from it.
+spec fn breaks_nothing_else(workflow: Workflow, assignment: Assignment, facts: Facts) -> Bool {
+  every rule in workflow.rules, first in rule.steps, second in rule.steps {
+    if first != second
+        and assignment.get(first) is some(one)
+        and assignment.get(second) is some(other)
+        and not is_signed_off(rule, first, one, facts.waivers)
+        and not is_signed_off(rule, second, other, facts.waivers) {
+      match rule.kind {
+        :same_person => one == other
+        :different_person => one != other
+        :different_team => one != other and every team in workflow.teams {
+          not (is_on(team, first, one, facts) and is_on(team, second, other, facts))
+        }
+      }
+    }
+  }
+}
+
+// Whether the people who are left could finish the case in this way.
+spec fn would_finish(workflow: Workflow, sample: Assignment, facts: Facts) -> Bool {
+  (every name, _ in sample {
+    any step in workflow.steps { step.name == name }
+  })
+    and (every step in workflow.steps {
+      sample.get(step.name) is some(person)
+        and if facts.done.get(step.name) is some(author) {
+          person == author
+        } else {
+          step.candidates.has(person) and not facts.away.has(person)
+        }
+    })
+    and breaks_nothing_else(workflow, sample, facts)
+}
+
+// Whether each step that's still open goes to someone who's here.
+spec fn relies_on_none_of(away: [Text], sample: Assignment, done: Assignment) -> Bool {
+  every step, person in sample { done.has(step) or not away.has(person) }
+}
+
+// Whether each name is a candidate's or a team member's.
+spec fn all_match_someone(names: [Text], workflow: Workflow) -> Bool {
+  every name in names {
+    (any step in workflow.steps { step.candidates.has(name) })
+      or any team in workflow.teams { team.members.has(name) }
+  }
 }
 
 pub fn nobody_checks_their_own_work(
@@ -189,51 +249,27 @@ pub fn nobody_who_could_finish_is_turned_away(
   // undecided.
   claim if succeeds {
     every sample: Assignment {
-      if workflow.finishes(sample, facts) and sample.get(step) is some(person) {
+      if would_finish(workflow, sample, facts) and sample.get(step) is some(person) {
         result.allowed.has(person) or result.undecided.has(person)
       }
     }
   }
 
   answer = answer_for(workflow, step, facts, budget)
-  prove every _, dead_end in answer.fatal, sample: Assignment {
-    if workflow.finishes(sample, facts) { workflow.gets_past(sample, dead_end, facts) }
+  proof terms_agree(workflow, facts)
+  prove every person, dead_end in answer.fatal, sample: Assignment {
+    not (workflow.finishes(sample, facts) and sample.get(step) == person)
+  } by {
+    turning_away_is_right(workflow, :fatal(dead_end), step, person, facts)
   }
 
   prove every person, conflicts in answer.barred, sample: Assignment {
-    if workflow.finishes(sample, facts) { sample.get(step) != person }
+    not (workflow.finishes(sample, facts) and sample.get(step) == person)
   } by {
-    prove workflow.is_real_conflict(conflicts[0], step, person, facts)
-    prove workflow.obeys(conflicts[0].rule, sample, facts)
-    prove sample.get(conflicts[0].earlier_step) == conflicts[0].done_by
+    turning_away_is_right(workflow, :barred(conflicts), step, person, facts)
   }
 
   answer
-}
-
-// Whether every two steps that a rule names are in order, unless one has its own waiver from it.
-spec fn breaks_nothing_else(workflow: Workflow, assignment: Assignment, facts: Facts) -> Bool {
-  every rule in workflow.rules, first in rule.steps, second in rule.steps {
-    if first != second
-        and assignment.get(first) is some(one)
-        and assignment.get(second) is some(other) {
-      is_signed_off(rule, first, one, facts.waivers)
-        or is_signed_off(rule, second, other, facts.waivers)
-        or workflow.may_pair(
-          rule.kind,
-          one,
-          other,
-          facts.records.get(first),
-          facts.records.get(second),
-        )
-    }
-  }
-}
-
-proof fn obeying_breaks_nothing(workflow: Workflow, facts: Facts) {
-  claim every assignment: Assignment {
-    if workflow.obeys_rules(assignment, facts) { breaks_nothing_else(workflow, assignment, facts) }
-  }
 }
 
 pub fn a_waiver_excuses_nobody_else(
@@ -247,7 +283,7 @@ pub fn a_waiver_excuses_nobody_else(
     every _, sample in result.allowed { breaks_nothing_else(workflow, sample, facts) }
   }
 
-  proof obeying_breaks_nothing(workflow, facts)
+  proof terms_agree(workflow, facts)
   answer_for(workflow, step, facts, budget)
 }
 
@@ -265,35 +301,13 @@ pub fn granting_what_is_needed_is_enough(
 
   remedy = remedy_for(workflow, step, person, facts, budget) catch _ { return none }
 
-  :these_would(further, sample) = remedy else return none
+  :these_would(further, _) = remedy else return none
   all_waivers = facts.waivers + further
   granted = Facts { ..facts, waivers: all_waivers }
   prove workflow.obeys_rules(facts.done, granted)
   verdict = verdict_on(workflow, step, person, granted, budget)
-  proof finishing_is_not_turned_away(workflow, verdict, sample, step, person, granted)
+  proof turning_away_is_right(workflow, verdict, step, person, granted)
   verdict
-}
-
-proof fn finishing_is_not_turned_away(
-  workflow: Workflow,
-  verdict: Verdict,
-  sample: Assignment,
-  step: Str,
-  person: Str,
-  facts: Facts,
-) {
-  require workflow.is_justified(verdict, step, person, facts)
-  require workflow.is_open(step, facts)
-  require workflow.finishes(sample, facts), sample.get(step) == person
-  claim verdict is :allowed(_) or verdict is :undecided
-
-  if verdict is :fatal(dead_end) { prove workflow.gets_past(sample, dead_end, facts) }
-
-  if verdict is :barred(conflicts) {
-    prove workflow.is_real_conflict(conflicts[0], step, person, facts)
-    prove workflow.obeys(conflicts[0].rule, sample, facts)
-    prove sample.get(conflicts[0].earlier_step) == conflicts[0].done_by
-  }
 }
 
 pub fn nobody_is_told_to_give_up_in_vain(
@@ -305,57 +319,32 @@ pub fn nobody_is_told_to_give_up_in_vain(
 ) -> Remedy fails Problem {
   // If none would help, then no waivers at all would, not even for steps that are finished.
   claim if succeeds and result is :none_would(_) {
-    every others: List<Waiver>, sample: Assignment {
-      not (workflow.finishes(sample, Facts { ..facts, waivers: others })
+    every waivers: List<Waiver>, sample: Assignment {
+      not (would_finish(workflow, sample, Facts { ..facts, waivers })
         and sample.get(step) == person)
     }
   }
 
   remedy = remedy_for(workflow, step, person, facts, budget)
-  if remedy is :none_would(:fatal(dead_end)) {
-    prove every others: List<Waiver>, sample: Assignment {
-      if workflow.finishes(sample, Facts { ..facts, waivers: others }) {
-        workflow.gets_past(sample, dead_end, facts)
-      }
-    } by {
-      prove every rule in dead_end.rules {
-        workflow.obeys(rule, sample, Facts { ..facts, waivers: others })
-      }
-
-      prove every rule in dead_end.rules { workflow.obeys(rule, sample, facts) }
+  prove every waivers: List<Waiver>, sample: Assignment {
+    if remedy is :none_would(_) and would_finish(workflow, sample, Facts { ..facts, waivers }) {
+      sample.get(step) != person
     }
-  }
+  } by {
+    spec waived = Facts { ..facts, waivers }
+    terms_agree(workflow, waived)
+    if remedy is :none_would(:fatal(dead_end)) {
+      prove every rule in dead_end.rules { workflow.obeys(rule, sample, waived) }
+      prove every rule in dead_end.rules { workflow.obeys(rule, sample, facts) }
+      prove workflow.gets_past(sample, dead_end, facts)
+    }
 
-  if remedy is :none_would(:barred(conflicts)) {
-    prove every others: List<Waiver>, sample: Assignment {
-      if workflow.finishes(sample, Facts { ..facts, waivers: others }) {
-        sample.get(step) != person
-      }
-    } by {
-      prove workflow.is_real_conflict(conflicts[0], step, person, Facts {
-        ..facts,
-        waivers: others,
-      })
-
-      prove workflow.obeys(conflicts[0].rule, sample, Facts { ..facts, waivers: others })
-      prove sample.get(conflicts[0].earlier_step) == conflicts[0].done_by
+    if remedy is :none_would(:barred(conflicts)) {
+      a_conflict_holds(workflow, conflicts[0], step, person, waived)
     }
   }
 
   remedy
-}
-
-// Whether each step that's still open goes to someone who's here.
-spec fn relies_on_none_of(away: [Text], sample: Assignment, done: Assignment) -> Bool {
-  every step, person in sample { done.has(step) or not away.has(person) }
-}
-
-// Whether each name is a candidate's or a team member's.
-spec fn all_match_someone(names: [Text], workflow: Workflow) -> Bool {
-  every name in names {
-    (any step in workflow.steps { step.candidates.has(name) })
-      or any team in workflow.teams { team.members.has(name) }
-  }
 }
 
 pub fn nobody_who_is_away_is_counted_on(
@@ -417,4 +406,54 @@ pub fn nobody_who_is_away_is_offered_a_waiver(
   }
 
   remedy_for(workflow, step, person, facts, budget)
+}
+
+// The terms here mean just what the package's own do.
+proof fn terms_agree(workflow: Workflow, facts: Facts) {
+  claim every assignment: Assignment {
+    breaks_nothing_else(workflow, assignment, facts) == workflow.obeys_rules(assignment, facts)
+  }
+
+  claim every sample: Assignment {
+    would_finish(workflow, sample, facts) == workflow.finishes(sample, facts)
+  }
+}
+
+// If someone's barred or fatal, no way to finish the case gives them the step.
+proof fn turning_away_is_right(
+  workflow: Workflow,
+  verdict: Verdict,
+  step: Str,
+  person: Str,
+  facts: Facts,
+) {
+  require workflow.is_justified(verdict, step, person, facts), workflow.is_open(step, facts)
+  claim every sample: Assignment {
+    if workflow.finishes(sample, facts) and sample.get(step) == person {
+      verdict is :allowed(_) or verdict is :undecided
+    }
+  } by {
+    if verdict is :fatal(dead_end) { prove workflow.gets_past(sample, dead_end, facts) }
+    if verdict is :barred(conflicts) {
+      a_conflict_holds(workflow, conflicts[0], step, person, facts)
+    }
+  }
+}
+
+// Every way to finish the case keeps the earlier step, and obeys the conflict's rule.
+proof fn a_conflict_holds(
+  workflow: Workflow,
+  conflict: Conflict,
+  step: Str,
+  person: Str,
+  facts: Facts,
+) {
+  require workflow.is_real_conflict(conflict, step, person, facts)
+  require not facts.done.has(step), not facts.records.has(step)
+  claim every sample: Assignment {
+    if workflow.finishes(sample, facts) { sample.get(step) != person }
+  } by {
+    prove workflow.obeys(conflict.rule, sample, facts)
+    prove sample.get(conflict.earlier_step) == conflict.done_by
+  }
 }

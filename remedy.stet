@@ -53,7 +53,7 @@ pub fn Workflow.waivers_needed(
 
 // Looks ahead for a candidate whom only waivable rules bar, if any do.
 fn Setup.find_remedy(self, step: Str, person: Str, take budget: Size) -> Remedy {
-  proved require @workflow.can_answer(step, person, @facts)
+  proved require @is_in_order() and @workflow.can_answer(step, person, @facts)
   proved require @workflow.cites_firm_conflicts([], step, person, @facts)
   claim @workflow.is_right_remedy(result, step, person, @facts)
   claim if result is :these_would(further, sample) and splitting.guesses() < old budget {
@@ -61,7 +61,7 @@ fn Setup.find_remedy(self, step: Str, person: Str, take budget: Size) -> Remedy 
       or @workflow.must_double_up(further.size, step, person, @facts)
   }
 
-  claim splitting.guesses() <= old budget
+  claim if succeeds { splitting.guesses() <= old budget }
   claim if result is :undecided { splitting.guesses() == old budget }
   claim never panics
 

@@ -10,13 +10,11 @@ type Setup {
   roster: Frozen<Roster>,
   excuses: List<Excuse>,
 }
-  claim @workflow.accepts_records(@facts) and identical(@away.listed, @facts.away)
-  claim @roster.describes(@workflow, @facts) and @roster.has_distinct_steps()
-  claim @roster.admits(@excuses) and @roster.lists_waivers(@excuses, @workflow, @facts)
 
 fn Setup.new(workflow: Workflow, facts: Facts) -> Setup {
   proved require workflow.accepts_records(facts) and workflow.has_teams_for(facts)
   claim identical(result.workflow, workflow) and identical(result.facts, facts)
+  claim result.is_in_order()
 
   away = Absences.new(facts.away)
   roster = Roster.new(workflow, facts, away)
@@ -25,7 +23,7 @@ fn Setup.new(workflow: Workflow, facts: Facts) -> Setup {
 }
 
 fn Setup.question(self, step: Str, person: Str) -> Question {
-  proved require @workflow.can_answer(step, person, @facts)
+  proved require @is_in_order() and @workflow.can_answer(step, person, @facts)
   claim @workflow.is_put_by(result, @facts) and asks_about(result, step, person)
   claim identical(result.roster, @roster) and identical(result.excuses, @excuses)
 
@@ -50,7 +48,7 @@ fn Setup.dead_end(self, question: Question, found: Cause, take budget: Size) -> 
     any number in found.rules { @workflow.rules[number] == rule }
   }
 
-  claim splitting.guesses() <= old budget
+  claim if succeeds { splitting.guesses() <= old budget }
 
   cause = trimming.trim(question, found, edit budget)
   dead_end = @workflow.name_cause(cause, question.roster.steps.key_at(question.step), @facts.done)
@@ -68,4 +66,13 @@ fn Workflow.name_cause(self, cause: Cause, step: Str, done: Assignment) -> DeadE
     steps: names.filter(name => name != step and not done.has(name)),
     rules: cause.rules.map(number => @rules[number]),
   }
+}
+
+// Whether the roster and the excuses say just what the workflow and the facts do.
+spec fn Setup.is_in_order(self) -> Bool {
+  identical(@away.listed, @facts.away)
+    and @roster.describes(@workflow, @facts)
+    and @roster.has_distinct_steps()
+    and @roster.admits(@excuses)
+    and @roster.lists_waivers(@excuses, @workflow, @facts)
 }

@@ -143,10 +143,13 @@ pub fn Workflow.verdict(
 // `puzzle` has all of the case's rules. It saves making one for each candidate, if nothing's
 // waived.
 fn Setup.judge(self, step: Str, person: Str, puzzle: Puzzle, take budget: Size) -> Verdict {
-  proved require @workflow.can_answer(step, person, @facts)
+  proved require @is_in_order() and @workflow.can_answer(step, person, @facts)
   proved require puzzle.follows_from(@roster) and puzzle.enforces_all(@roster)
   claim @workflow.is_justified(result, step, person, @facts)
-  claim splitting.guesses() <= if result is :barred(_) { 0 } else { old budget }
+  claim if succeeds {
+    splitting.guesses() <= if result is :barred(_) { 0 } else { old budget }
+  }
+
   claim if result is :undecided { splitting.guesses() == old budget }
   claim never panics
 
