@@ -249,21 +249,13 @@ fn knots_of(question: Question, lifts: [Lift]) -> List<List<Size>> {
     }
   }
 
-  rules = question.roster.rules
-  var knots = rules.map(rule => rule.steps.filter(step => is_a_choice(question, step)))
+  var knots = question.roster.rules.map(rule => choices_among(rule.steps, question))
   for at, lift in lifts {
+    invariant has_knots_for(knots, question, lifts[..at])
+
     if lift.rules.size == 1 { continue }
     for next, number in lift.rules {
-      invariant knots.size == rules.size
-      invariant every steps in knots, step in steps { step < question.roster.steps.size }
-      invariant every other, rule in rules, step in rule.steps {
-        if has_a_choice(question, step) { knots[other].has(step) }
-      }
-
-      invariant every earlier in lifts[..at], other in earlier.rules {
-        earlier.rules.size == 1 or knots[other].has(earlier.step)
-      }
-
+      invariant has_knots_for(knots, question, lifts[..at])
       invariant every other in lift.rules[..next] { knots[other].has(lift.step) }
 
       knots[number].push(lift.step)
@@ -273,13 +265,15 @@ fn knots_of(question: Question, lifts: [Lift]) -> List<List<Size>> {
   knots
 }
 
-// Whether a step could go to several people.
-fn is_a_choice(question: Question, step: Size) -> Bool {
-  proved require step < question.roster.step_count
-  claim result == has_a_choice(question, step)
-  claim if result { step < question.roster.steps.size }
+// Returns those of the steps that could go to several people.
+fn choices_among(steps: [Size], question: Question) -> List<Size> {
+  proved require every step in steps { step < question.roster.step_count }
+  claim every step in result { step < question.roster.steps.size }
+  claim every step in steps {
+    if has_a_choice(question, step) { result.has(step) }
+  }
 
-  step != question.step and has_several(question.roster.options[step])
+  steps.filter(step => step != question.step and has_several(question.roster.options[step]))
 }
 
 fn rules_in(troubles: [Size], trouble_of: [Size]) -> BitSet {

@@ -14,6 +14,18 @@ spec fn are_tied(a: Int, b: Int, question: Question, lifts: [Lift]) -> Bool {
     or any lift in lifts { lift.covers(a) and lift.covers(b) }
 }
 
+// Whether each rule's knots have its choices, and the step of each of these lifts that it shares.
+spec fn has_knots_for(knots: [List<Size>], question: Question, lifts: [Lift]) -> Bool {
+  knots.size == question.roster.rules.size
+    and (every steps in knots, step in steps { step < question.roster.steps.size })
+    and (every number, rule in question.roster.rules, step in rule.steps {
+      if has_a_choice(question, step) { knots[number].has(step) }
+    })
+    and every lift in lifts, number in lift.rules {
+      lift.rules.size == 1 or (number < knots.size and knots[number].has(lift.step))
+    }
+}
+
 spec fn Lift.covers(self, rule: Int) -> Bool {
   any number in @rules { number == rule }
 }
