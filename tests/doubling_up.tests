@@ -108,7 +108,7 @@ test "one trouble avoids doubling up though another can't, whichever rule comes 
     ]
 }
 
-test "as reviewers go away, the waiver is for nobody, an old teammate, the author, and then no use" {
+test "as reviewers go away, it takes no waiver, an old teammate's, the author's, or none helps" {
   teams = [team("Sales", "Bo"), team("Audit", "Ann Cy")]
   steps = [step("draft", "Ann"), step("file", "Di"), step("review", "Ann Bo Cy")]
   workflow = Workflow.new(steps, teams, [outside])
