@@ -336,6 +336,8 @@ pub fn nobody_is_told_to_give_up_in_vain(
     if remedy is :none_would(:fatal(dead_end)) {
       prove every rule in dead_end.rules { workflow.obeys(rule, sample, waived) }
       prove every rule in dead_end.rules { workflow.obeys(rule, sample, facts) }
+
+      // None of its rules is waivable, so the sample would get past it under the waivers given.
       prove workflow.gets_past(sample, dead_end, facts)
     }
 

@@ -13,6 +13,7 @@ pub fn trim(question: Question, found: Cause, edit budget: Size) -> Cause {
 
   var cause = copy found
   for rule in found.rules {
+    // The cause stays true as it gets shorter.
     invariant question.is_stranded_by(cause) and cause.has_only(found.rules)
 
     if not cause.rules.has(rule) { continue }

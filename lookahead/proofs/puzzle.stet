@@ -147,9 +147,6 @@ pub proof fn filled_group(puzzle: Puzzle, roster: Roster, cause: Cause, plan: Pl
   }
 
   prove puzzle.keeps_together(roster, plan, group)
-  prove every step in 0..puzzle.group_of.size {
-    if puzzle.group_of[step] == group { plan.at(step) == person }
-  }
 
   prove may_take_all(roster, puzzle.group_of, group, person)
 }
