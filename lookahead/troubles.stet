@@ -74,11 +74,19 @@ fn fix_troubles(question: Question, lifts: [Lift], first: Cause, edit budget: Si
 
 // Small batches take many searches, and a large one that's stuck wastes the guesses that it made
 // for its easy troubles. A square root keeps both the number of batches and their size low.
-fn usual_batch_size(trouble_count: Size) -> Size { trouble_count.isqrt() }
+fn usual_batch_size(trouble_count: Size) -> Size {
+  claim result > 0 or trouble_count == 0
+
+  trouble_count.isqrt()
+}
 
 // Where one trouble needed lifts, the next may too. A square root brings the whole case down to the
 // usual size, and that down to 1 within a few more dead ends, after which no guess is wasted.
-fn batch_size_after_dead_end(batch_size: Size) -> Size { batch_size.isqrt() }
+fn batch_size_after_dead_end(batch_size: Size) -> Size {
+  claim result > 0 or batch_size == 0
+
+  batch_size.isqrt()
+}
 
 // Returns the question as it would be if the case had only these rules.
 fn with_only(question: Question, lifts: ProofOnly<[Lift]>, rules: BitSet) -> Question {
