@@ -86,8 +86,9 @@ for it, and a step that no rule names may have been done by anyone.
 unknown step, a step twice or fewer than two steps. It also fails if a candidate under a
 different-team rule is on no team.
 
-A question fails with a `Problem` in these cases:
-- It names an unknown step, its step is already done, or its person isn't a candidate for that step.
+A question fails with a `Problem` for any of the reasons below. The sections that follow explain
+records, waivers and who's away.
+- It or `done` names an unknown step, its step is already done, or its person isn't a candidate.
 - What's done already breaks a rule, and that isn't waived.
 - Someone unknown did a step that a rule names, or someone on no team did a step under a
   different-team rule. An empty record counts as no team.
@@ -301,7 +302,7 @@ These are only tested, in part by comparing cases of up to 20 steps with a slow 
   answer, though it may decide which of several problems a refusal names.
 - Records change nothing if no team rule names a finished step. A list of who's away gives the very
   answer that striking them from the candidates would.
-- Each problem gets its own kind of refusal, and its own message.
+- Each problem gets its own kind of refusal and message, and several are refused in a fixed order.
 
 ## Changing the package
 NOTES.md has the rules that must always hold, and lookahead/README.md is a map of the search.
